@@ -1,0 +1,60 @@
+// Amounts of groceries, such as 12 oz or 2 L.
+import json { Json }
+
+// What a quantity measures. Nothing converts one of these to another.
+pub type Measure = weight | volume | count
+
+// `grains` is the unit's size in milligrams, microliters or pieces. The US units are whole
+// multiples of a rounded ounce, so that 16 oz is exactly 1 lb.
+pub table Unit | label: Str | measure: Measure | grains: Int {
+  ounce        | "oz"       | :weight          | 28_350
+  pound        | "lb"       | :weight          | 453_600
+  gram         | "g"        | :weight          | 1_000
+  kilogram     | "kg"       | :weight          | 1_000_000
+  fluid_ounce  | "fl oz"    | :volume          | 29_574
+  pint         | "pt"       | :volume          | 473_184
+  quart        | "qt"       | :volume          | 946_368
+  gallon       | "gal"      | :volume          | 3_785_472
+  milliliter   | "ml"       | :volume          | 1_000
+  liter        | "L"        | :volume          | 1_000_000
+  piece        | "ct"       | :count           | 1
+  dozen        | "dozen"    | :count           | 12
+}
+
+// Returns the unit to quote prices in for a package that's marked in this one. A price per gram
+// would be too small to read.
+pub fn Unit.for_prices(self) -> Unit {
+  claim result.measure == @measure
+
+  match self {
+    :gram => :kilogram
+    :milliliter => :liter
+    :dozen => :piece
+    else => self
+  }
+}
+
+pub type Thousandths = Decimal(3)
+pub type Amount = Thousandths where 0 < it <= 100_000, "Enter a number above 0, up to 100,000."
+
+pub data Quantity { amount: Amount, unit: Unit }
+pub Quantity is Json
+
+pub fn Quantity.measure(self) -> Measure { @unit.measure }
+
+// Returns the quantity as a whole number, on a scale that all the units of its measure share. It's
+// an i128 so that callers can cross-multiply, and never have to round.
+pub fn Quantity.magnitude(self) -> i128 {
+  claim 0 < result <= 400_000_000_000_000
+
+  i128(@amount.units * @unit.grains)
+}
+
+pub fn Quantity.label(self) -> Text { "{plain_number(@amount)} {@unit.label}" }
+
+// Writes a number without the zeros at the end of its decimals.
+pub fn plain_number(number: Thousandths) -> Text {
+  var text = "{number}"
+  while text.ends_with("0") { text.truncate(text.size - 1) }
+  text.strip_suffix(".") else text
+}
