@@ -1,0 +1,49 @@
+// Prices for a unit of weight, volume or count. The fields are private, so other files can only
+// compare two of them here, and have to prove that both have the same measure.
+import ./quantity { Measure, Quantity, Unit }
+import ./tag { Tag }
+
+// The price is the exact fraction `cents / magnitude`.
+pub type UnitPrice { pub readonly measure: Measure, cents: i128, magnitude: i128 }
+  claim @cents > 0 and @magnitude > 0
+
+// Returns the price for someone who takes as many as the offer requires.
+pub fn UnitPrice.best(tag: Tag) -> UnitPrice {
+  claim result.measure == tag.size.measure()
+  claim result.cents == tag.bill(tag.group_size()).total().units
+  claim result.magnitude == tag.size.magnitude() * tag.group_size()
+
+  UnitPrice {
+    measure: tag.size.measure(),
+    cents: tag.group_price().units,
+    magnitude: tag.size.magnitude() * tag.group_size(),
+  }
+}
+
+// Returns the price for someone who takes one package.
+pub fn UnitPrice.single(tag: Tag) -> UnitPrice {
+  claim result.measure == tag.size.measure()
+  claim result.cents == tag.bill(1).total().units and result.magnitude == tag.size.magnitude()
+
+  UnitPrice { measure: tag.size.measure(), cents: tag.price.units, magnitude: tag.size.magnitude() }
+}
+
+pub fn UnitPrice.is_below(self, other: UnitPrice) -> Bool {
+  proved require @measure == other.measure
+
+  @cents * other.magnitude < other.cents * @magnitude
+}
+
+// Returns whether this price is at least `percent` lower than the other.
+pub fn UnitPrice.undercuts(self, other: UnitPrice, percent: u8) -> Bool {
+  proved require @measure == other.measure
+
+  @cents * other.magnitude * 100 <= other.cents * @magnitude * (100 - Int(percent))
+}
+
+// Returns the price of one `unit`, to show or to plot.
+pub fn UnitPrice.per(self, unit: Unit) -> F64 {
+  proved require @measure == unit.measure
+
+  F64(@cents * Quantity { amount: 1, unit }.magnitude()) / F64(@magnitude * 100)
+}
