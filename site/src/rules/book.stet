@@ -1,0 +1,82 @@
+// A whole price book, as it's saved.
+import json { Json }
+import unicode
+import ./item { Item, Note }
+
+// A book's prices are all in one currency, and choosing another only changes the symbol.
+pub table Currency | code: Str | label: Str {
+  dollar           | "USD"     | "Dollar ($)"
+  euro             | "EUR"     | "Euro (€)"
+  pound            | "GBP"     | "Pound (£)"
+  rupee            | "INR"     | "Rupee (₹)"
+}
+
+pub type Book {
+  pub readonly items: Map<Int, Item> = Map(),
+  pub currency: Currency = :dollar,
+  next_id: Int = 1,
+}
+  // A new item never takes the place of another.
+  claim every id, _ in @items { id < @next_id }
+
+pub Book is Json
+
+pub fn Book.new() -> Book { Book {} }
+
+pub fn is_same_name(a: Str, b: Str) -> Bool { unicode.name_key(a) == unicode.name_key(b) }
+
+pub fn Book.id_of(self, name: Str) -> Int? {
+  for id, item in @items {
+    if is_same_name(item.name, name) { return id }
+  }
+
+  none
+}
+
+// Returns the id of the item with this name, and adds the item if it's new.
+pub fn Book.find_or_add(edit self, name: Str) -> Int {
+  claim every id, item in old @items { @items.get(id) == item }
+
+  if @id_of(name) is some(id) { return id }
+  @items[@next_id] = Item { name: unicode.trim(name) }
+  @next_id += 1
+  @next_id - 1
+}
+
+// This does nothing if the item has gone, as when another tab has deleted it.
+pub fn Book.change_item(edit self, id: Int, change: pure fn(edit Item)) {
+  if edit @items.get(id) is some(item) { change(edit item) }
+}
+
+pub fn Book.remove_item(edit self, id: Int) { @items.retain((other, _) => other != id) }
+
+// Returns false if the name is blank, or another item has it.
+pub fn Book.rename(edit self, id: Int, name: Str) -> Bool {
+  if unicode.trim(name).is_empty() or (@id_of(name) else id) != id { return false }
+  @change_item(id, item => item.name = unicode.trim(name))
+  true
+}
+
+// Returns false if the book already had this note.
+pub fn Book.add_note(edit self, item_name: Str, note: Note) -> ignorable Bool {
+  id = @find_or_add(item_name)
+  @items[id].add_note(note)
+}
+
+// Returns the stores, with the most recently visited first.
+pub fn Book.stores(self) -> List<Text> {
+  var last_visits = Map<Text, Int>()
+  for _, item in @items {
+    for note in item.notes {
+      day = note.day.day_number()
+      last_visits[note.store] = max(day, last_visits.get(note.store) else day)
+    }
+  }
+
+  last_visits.keys().sorted_by(store => -last_visits[store])
+}
+
+// Returns a store's name as the book already spells it, so that "aldi" and "Aldi" are one store.
+pub fn Book.spell_store(self, typed: Str) -> Text {
+  @stores().first_where(store => is_same_name(store, typed)) else unicode.trim(typed)
+}

@@ -1,0 +1,55 @@
+// One product, with the prices that were noted for it and the way that the household uses it.
+import json { Json }
+import time { Date }
+import ./quantity { Quantity }
+import ./tag { Tag }
+
+// A shelf tag, as it was seen in one store on one day.
+pub data Note { day: Date, store: Text, tag: Tag }
+
+pub table Period | days: Int {
+  day            | 1
+  week           | 7
+  month          | 30
+  year           | 365
+}
+
+pub type PeriodCount = Int where 1 <= it <= 9_999, "Enter a whole number from 1 to 9,999."
+
+// A length of time as people say it, such as 3 weeks.
+pub data Span { count: PeriodCount, period: Period }
+
+pub fn Span.days(self) -> Int { @count * @period.days }
+
+// The household gets through `amount` in each `interval`, and the product is good for `keeps`
+// after it's bought.
+pub data Habit { amount: Quantity, interval: Span, keeps: Span }
+
+// `in_basket` is how much of the item is in the usual basket.
+pub data Item {
+  name: Text,
+  notes: List<Note> = [],
+  habit: Habit? = none,
+  in_basket: Quantity? = none,
+}
+
+pub Item is Json
+
+// Returns false if the item already has this very note, which would count twice in its history.
+pub fn Item.add_note(edit self, note: Note) -> ignorable Bool {
+  claim result == not old @notes.has(note)
+  claim @notes == if result { old @notes + [note] } else { old @notes }
+
+  if @notes.has(note) { return false }
+  @notes.push(note)
+  true
+}
+
+pub fn Item.remove_note(edit self, note: Note) { @notes.retain(other => other != note) }
+
+// The corrected note keeps its place among those of the same day.
+pub fn Item.correct_note(edit self, before: Note, after: Note) {
+  if before == after { return }
+  @remove_note(after)
+  if @notes.find(before) is some(at) { @notes[at] = after } else { @notes.push(after) }
+}
