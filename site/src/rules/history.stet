@@ -1,0 +1,70 @@
+// An item's prices in one measure, and how a new price ranks among them.
+import ./item { Note }
+import ./quantity { Measure, Unit }
+import ./unit_price { UnitPrice }
+
+// An item that's sold both by weight and by count has two histories, which never meet.
+pub type History { pub readonly measure: Measure, pub readonly notes: List<Note> }
+  claim every note in @notes { note.tag.size.measure() == @measure }
+
+// The notes are put in order of their days, and those of one day stay as they were entered.
+pub fn History.of(notes: [Note], measure: Measure) -> History {
+  claim result.measure == measure
+  claim is_permutation(result.notes, notes.filter(note => note.tag.size.measure() == measure))
+  claim result.notes.is_sorted_by(note => note.day.day_number())
+
+  var kept = notes.filter(note => note.tag.size.measure() == measure)
+  kept.sort_by(note => note.day.day_number())
+  History { measure, notes: kept }
+}
+
+// Returns the unit that prices are quoted in. It comes from the first package, so that it doesn't
+// change from one note to the next.
+pub fn History.unit(self) -> Unit? {
+  claim if result is some(unit) { unit.measure == @measure } else { @notes.is_empty() }
+
+  (try @notes.first()).tag.size.unit.for_prices()
+}
+
+// Returns the note with the lowest unit price, and of several, the latest.
+pub fn History.lowest(self) -> Note? {
+  claim (result is none) == @notes.is_empty()
+  claim if result is some(found) {
+    @notes.has(found) and every note in @notes {
+      not UnitPrice.best(note.tag).is_below(UnitPrice.best(found.tag))
+    }
+  }
+
+  var lowest = try @notes.first()
+  for note in @notes {
+    if not UnitPrice.best(lowest.tag).is_below(UnitPrice.best(note.tag)) { lowest = note }
+  }
+
+  lowest
+}
+
+// How many of the earlier prices were below, equal to and above a new one.
+pub data Rank { cheaper: Int, same: Int, dearer: Int }
+
+pub fn History.rank(self, price: UnitPrice) -> Rank {
+  proved require price.measure == @measure
+  claim result.cheaper + result.same + result.dearer == @notes.size
+
+  cheaper = @notes.count(note => UnitPrice.best(note.tag).is_below(price))
+  dearer = @notes.count(note => price.is_below(UnitPrice.best(note.tag)))
+  Rank { cheaper, same: @notes.size - cheaper - dearer, dearer }
+}
+
+pub fn Rank.others(self) -> Int { @cheaper + @same + @dearer }
+
+pub type Verdict = first | lowest | good | ordinary | high
+
+// A good price is in the cheapest third, and a high one in the dearest. Ties count half on each
+// side, so the price that's nearly always charged comes out as ordinary.
+pub fn Rank.verdict(self) -> Verdict {
+  if @others() == 0 { return :first }
+  if @dearer == @others() { return :lowest }
+  halves_below = 2 * @cheaper + @same
+  if halves_below * 3 < @others() * 2 { return :good }
+  if halves_below * 3 > @others() * 4 { :high } else { :ordinary }
+}
