@@ -50,6 +50,14 @@ pub fn Quantity.magnitude(self) -> i128 {
   i128(@amount.units * @unit.grains)
 }
 
+// Returns whether two sizes are within 1% of each other, as the 16 oz and 454 g on one label are.
+pub fn Quantity.is_about(self, other: Quantity) -> Bool {
+  claim if result { @measure() == other.measure() }
+
+  (a, b) = (@magnitude(), other.magnitude())
+  @measure() == other.measure() and min(a, b) * 100 >= max(a, b) * 99
+}
+
 pub fn Quantity.label(self) -> Text { "{plain_number(@amount)} {@unit.label}" }
 
 // Writes a number without the zeros at the end of its decimals.

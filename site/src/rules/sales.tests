@@ -1,0 +1,50 @@
+import ./examples { days_ago, seen }
+import ./item { Note }
+
+fn sales(notes: [Note]) -> List<Sale> { sales_in(History.of(notes, :weight)) }
+
+fn marked_down_on(days: [Int]) -> List<Sale> {
+  sales(days.map(ago => seen(ago, 10, 2, offer: :marked_down)))
+}
+
+test "one sale that's seen on two trips counts once" {
+  expect marked_down_on([40, 30, 19]) == [
+    Sale { first: days_ago(40), last: days_ago(30) },
+    Sale { first: days_ago(19), last: days_ago(19) },
+  ]
+}
+
+test "an offer is a sale, and so is an unmarked price that's a tenth lower" {
+  found = sales([
+    seen(90, 10, 3),
+    seen(70, 10, 2.70),
+    seen(60, 10, 3),
+    seen(50, 10, 2.71),
+    seen(30, 10, 3, offer: :for_total(2, 5)),
+  ])
+
+  expect found.map(sale => sale.first) == [days_ago(70), days_ago(30)]
+}
+
+test "a cheaper store, a family size and the price before a rise aren't sales" {
+  expect sales([seen(90, 10, 3), seen(60, 10, 2, store: "Depot")]).is_empty()
+  expect sales([seen(90, 10, 3), seen(60, 40, 6)]).is_empty()
+  expect sales([seen(90, 10, 2), seen(60, 10, 3), seen(30, 10, 3)]).is_empty()
+}
+
+test "a price that stays low stops being a sale" {
+  regular = [seen(99, 10, 3), seen(92, 10, 3), seen(85, 10, 3)]
+  lowered = [78, 71, 64, 30, 0].map(ago => seen(ago, 10, 2))
+  expect sales(regular.list() + lowered) == [Sale { first: days_ago(78), last: days_ago(71) }]
+}
+
+test "the next sale is a median gap after the start of the last" {
+  expect rhythm_of(marked_down_on([20])) is none
+  expect rhythm_of(marked_down_on([140, 110, 50, 20, 15]))
+    == Rhythm { gap: 30, next: days_ago(-10) }
+  expect rhythm_of(marked_down_on([70, 40, 0])) == Rhythm { gap: 35, next: days_ago(-35) }
+}
+
+test "a sale that has outlasted the usual gap isn't overdue" {
+  expect rhythm_of(marked_down_on([35, 21, 14, 7, 0])) == Rhythm { gap: 14, next: days_ago(-14) }
+}
