@@ -1,0 +1,135 @@
+// How many packages to buy today.
+import time { Date, days_between }
+import ./item { Habit }
+import ./quantity { Thousandths }
+import ./tag { Packages, Tag, max_packages }
+
+// With no sale in sight, she buys for a week, which is about one shopping trip.
+const trip_days = 7
+
+pub type Stock = Thousandths where 0 <= it <= 9_999, "Enter a number from 0 to 9,999."
+
+// `at_home` counts packages of today's size, and they get used first. `use_by` is the date on
+// today's package.
+pub data Situation {
+  day: Date,
+  tag: Tag,
+  habit: Habit,
+  next_sale: Date? = none,
+  at_home: Stock = 0,
+  use_by: Date? = none,
+}
+
+pub type Reason =
+  | covers_wait      // It's the fewest that will last, which may be none.
+  | completes_offer  // It's more than that, to make up the offer's multiple.
+  | would_spoil      // It's fewer than that, since another would spoil.
+
+// `days_supplied` is how long these and the ones at home will last.
+pub data Advice { count: Packages, reason: Reason, days_supplied: Int }
+
+pub fn Situation.days_to_cover(self) -> Int {
+  claim result > 0
+  claim if @next_sale is some(sale) and days_between(@day, sale) > 0 {
+    result == days_between(@day, sale)
+  }
+
+  wait = days_between(@day, @next_sale else @day)
+  if wait > 0 { wait } else { trip_days }
+}
+
+pub fn Situation.days_fresh(self) -> Int {
+  keeps = @habit.keeps.days()
+  days_between(@day, @use_by else return keeps).clamp(0, keeps)
+}
+
+// The next two are the claims' terms. They're about `count` new packages and those at home, and
+// both sides are multiplied out so that nothing is rounded.
+spec fn Situation.lasts(self, count: Int, days: Int) -> Bool {
+  (count * 1000 + @at_home.units) * @tag.size.magnitude() * @habit.interval.days()
+    >= days * @habit.amount.magnitude() * 1000
+}
+
+spec fn Situation.is_used_within(self, count: Int, days: Int) -> Bool {
+  (count * 1000 + @at_home.units) * @tag.size.magnitude() * @habit.interval.days()
+    <= days * @habit.amount.magnitude() * 1000
+}
+
+// Returns how many packages short she'd be after this many days, as a numerator and a denominator.
+fn Situation.shortfall(self, days: Int) -> (i128, i128) {
+  thousandth = @tag.size.magnitude() * @habit.interval.days()
+  (@habit.amount.magnitude() * days * 1000 - thousandth * @at_home.units, thousandth * 1000)
+}
+
+fn Situation.fewest_that_last(self, days: Int) -> Packages {
+  claim result == max_packages or @lasts(result, days)
+  claim result == 0 or not @lasts(result - 1, days)
+
+  (short, package) = @shortfall(days)
+  Int(min((max(short, 0) + package - 1) / package, max_packages))
+}
+
+fn Situation.most_used_within(self, days: Int) -> Packages {
+  claim every count in 1..=result { @is_used_within(count, days) }
+  claim result == max_packages or not @is_used_within(result + 1, days)
+
+  (short, package) = @shortfall(days)
+  Int(min(max(short, 0) / package, max_packages))
+}
+
+// Returns the next multiple of the offer, if it's worth going up to. That's when she needs at least
+// half of the last group anyway, or when the rest of it would cost nothing.
+fn round_up_to_offer(tag: Tag, needed: Packages) -> Packages? {
+  claim if result is some(count) {
+    needed < count < needed + tag.group_size() and count % tag.group_size() == 0
+  }
+
+  bill = tag.bill(needed)
+  if bill.singles == 0 { return none }
+  rounded = try Packages.of((bill.groups + 1) * tag.group_size())
+  is_worth_it = bill.singles * 2 >= tag.group_size() or tag.bill(rounded).total() <= bill.total()
+  if is_worth_it { rounded } else { none }
+}
+
+// Returns none if the package and the habit are in different measures.
+pub fn Situation.advise(self) -> Advice? {
+  claim (result is none) == (@tag.size.measure() != @habit.amount.measure())
+
+  // She's never told to buy more than she can use before it spoils.
+  claim if result is some(advice) and advice.count > 0 {
+    @is_used_within(advice.count, @habit.keeps.days())
+  }
+
+  claim if result is some(advice) and advice.count > 0 and @use_by is some(last_day) {
+    @is_used_within(advice.count, days_between(@day, last_day))
+  }
+
+  // It's enough to last, unless one more would spoil or the cart is full.
+  claim if result is some(advice) and not @lasts(advice.count, @days_to_cover()) {
+    advice.count == max_packages or not @is_used_within(advice.count + 1, @days_fresh())
+  }
+
+  // One fewer wouldn't last, unless it makes up an offer's multiple.
+  claim if result is some(advice)
+      and advice.count > 0
+      and @lasts(advice.count - 1, @days_to_cover()) {
+    advice.count % @tag.group_size() == 0
+      and not @lasts(advice.count - @tag.group_size(), @days_to_cover())
+  }
+
+  if @tag.size.measure() != @habit.amount.measure() { return none }
+  needed = @fewest_that_last(@days_to_cover())
+  limit = @most_used_within(@days_fresh())
+  if needed > limit { return @advice_to_buy(limit, :would_spoil) }
+  if round_up_to_offer(@tag, needed) is some(rounded) and rounded <= limit {
+    return @advice_to_buy(rounded, :completes_offer)
+  }
+
+  @advice_to_buy(needed, :covers_wait)
+}
+
+fn Situation.advice_to_buy(self, count: Packages, reason: Reason) -> Advice {
+  supply = @tag.size.magnitude() * (count * 1000 + @at_home.units) * @habit.interval.days()
+  days = supply / (@habit.amount.magnitude() * 1000)
+  Advice { count, reason, days_supplied: Int(min(days, Int.max_value())) }
+}

@@ -1,0 +1,74 @@
+import ./examples { days_ago, ounces, today }
+import ./item { PeriodCount, Span }
+import ./quantity { Quantity }
+import ./tag { Offer }
+
+// The household uses an ounce a day, so a package lasts ten days.
+fn situation(wait: Int, keeps: PeriodCount = 365, offer: Offer = :marked_down) -> Situation {
+  Situation {
+    day: today,
+    tag: Tag { size: ounces(10), price: 3, offer },
+    habit: Habit {
+      amount: ounces(7),
+      interval: Span { count: 1, period: :week },
+      keeps: Span { count: keeps, period: :day },
+    },
+    next_sale: days_ago(-wait),
+  }
+}
+
+fn advised(given: Situation) -> (Int, Reason) {
+  advice = given.advise() else panic("the measures match")
+  (advice.count, advice.reason)
+}
+
+test "she buys the fewest that last until the next sale" {
+  expect advised(situation(40)) == (4, :covers_wait)
+  expect situation(41).advise() == Advice { count: 5, reason: :covers_wait, days_supplied: 50 }
+}
+
+test "with no sale in sight, she buys for a week" {
+  expect Situation { ..situation(40), next_sale: none }.days_to_cover() == 7
+  expect situation(0).days_to_cover() == 7 and situation(-30).days_to_cover() == 7
+  expect situation(1).days_to_cover() == 1
+}
+
+test "what's at home counts toward the wait, and toward spoiling" {
+  expect advised(Situation { ..situation(40), at_home: 1.5 }) == (3, :covers_wait)
+  expect advised(Situation { ..situation(40), at_home: 4 }) == (0, :covers_wait)
+  expect advised(Situation { ..situation(40, keeps: 40), at_home: 1.5 }) == (2, :would_spoil)
+}
+
+test "she buys no more than she can finish, even if that's none" {
+  expect advised(situation(60, keeps: 30)) == (3, :would_spoil)
+  expect advised(situation(60, keeps: 29)) == (2, :would_spoil)
+  expect advised(situation(60, keeps: 9)) == (0, :would_spoil)
+}
+
+test "a use-by date can shorten how long it keeps, but can't lengthen it" {
+  expect advised(Situation { ..situation(60), use_by: days_ago(-25) }) == (2, :would_spoil)
+  expect advised(Situation { ..situation(60), use_by: days_ago(3) }) == (0, :would_spoil)
+  expect advised(Situation { ..situation(60, keeps: 30), use_by: days_ago(-9000) })
+    == (3, :would_spoil)
+}
+
+test "an offer's group is completed if half is needed, or the rest is free" {
+  expect advised(situation(50, offer: :for_price_of(3, 2))) == (6, :completes_offer)
+  expect advised(situation(40, offer: :for_price_of(3, 2))) == (4, :covers_wait)
+  expect advised(situation(30, offer: :for_total(2, 5))) == (4, :completes_offer)
+  expect advised(situation(10, offer: :for_price_of(3, 1))) == (3, :completes_offer)
+}
+
+test "even a free package isn't advised if it would spoil" {
+  expect advised(situation(20, keeps: 29, offer: :for_price_of(3, 2))) == (2, :covers_wait)
+}
+
+test "there's no advice across measures" {
+  tag = Tag { size: Quantity { amount: 10, unit: :fluid_ounce }, price: 3 }
+  expect Situation { ..situation(40), tag }.advise() is none
+}
+
+test "whatever is advised is used up while it's fresh" (given: Situation) {
+  advice = given.advise() else return
+  expect advice.count == 0 or advice.days_supplied <= given.days_fresh()
+}
