@@ -1,0 +1,74 @@
+// All that's been learned from one history, in the form that the screens show it.
+import ./history { History, Rank }
+import ./item { Note }
+import ./quantity { Measure, Unit }
+import ./sales { Rhythm, Sale }
+import ./shrinks { Shrink }
+import ./unit_price { UnitPrice }
+
+// `price` is for one of the ledger's units, with any offer taken in full, and `single_price` is the
+// same for someone who buys just one package.
+pub data Entry { note: Note, price: F64, single_price: F64, is_sale: Bool, shrink: Shrink? }
+
+pub type Ledger {
+  pub readonly unit: Unit,
+  pub readonly entries: List<Entry>,
+  pub readonly sales: List<Sale>,
+  // These two hold the latest price against the ones before it.
+  pub readonly rank: Rank,
+  pub readonly earlier_low: Entry?,
+} where entries.size > 0
+
+// Returns none if no note is in this measure.
+pub fn Ledger.of(notes: [Note], measure: Measure) -> Ledger? {
+  claim if result is some(ledger) {
+    ledger.unit.measure == measure
+      and every entry in ledger.entries { entry.note.tag.size.measure() == measure }
+  }
+
+  whole = History.of(notes, measure)
+  unit = try whole.unit()
+  entries = List.filled_by(whole.notes.size, at => entry_at(whole, at, unit))
+
+  last = whole.notes.size - 1
+  earlier = History.of(whole.notes[..last], measure)
+  lowest = earlier.lowest()
+  Ledger {
+    unit,
+    sales: sales.sales_in(whole),
+    rank: earlier.rank(UnitPrice.best(whole.notes[last].tag)),
+    earlier_low: entries.first_where(entry => entry.note == lowest),
+    entries,
+  }
+}
+
+fn entry_at(whole: History, at: Size, unit: Unit) -> Entry {
+  proved require at < whole.notes.size and unit.measure == whole.measure
+
+  note = whole.notes[at]
+  Entry {
+    note,
+    price: UnitPrice.best(note.tag).per(unit),
+    single_price: UnitPrice.single(note.tag).per(unit),
+    is_sale: sales.is_sale(whole, at),
+    shrink: shrinks.shrink_at(whole, at),
+  }
+}
+
+// Returns the ledger as it stood on a note's day, with that note last. It's the same whether or
+// not the note has been saved, so that a price is never ranked against itself.
+pub fn Ledger.ending_with(note: Note, saved: [Note]) -> Ledger {
+  var notes = saved.filter(other => other.day <= note.day and other != note)
+  notes.push(note)
+  Ledger.of(notes, note.tag.size.measure()) else panic("the note is in its own measure")
+}
+
+pub fn Ledger.latest(self) -> read Entry { @entries[@entries.size - 1] }
+
+pub fn Ledger.lowest(self) -> Entry {
+  if @earlier_low is some(entry) and @rank.cheaper > 0 { entry } else { @latest() }
+}
+
+pub fn Ledger.rhythm(self) -> Rhythm? { sales.rhythm_of(@sales) }
+
+pub fn Ledger.shrinks(self) -> List<Shrink> { @entries.filter_map(entry => entry.shrink) }
