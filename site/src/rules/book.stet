@@ -33,6 +33,11 @@ pub fn Book.id_of(self, name: Str) -> Int? {
   none
 }
 
+// Returns a blank item if the book has none by this name.
+pub fn Book.item_named(self, name: Str) -> Item {
+  if @id_of(name) is some(id) { @items[id] } else { Item { name: unicode.trim(name) } }
+}
+
 // Returns the id of the item with this name, and adds the item if it's new.
 pub fn Book.find_or_add(edit self, name: Str) -> Int {
   claim every id, item in old @items { @items.get(id) == item }

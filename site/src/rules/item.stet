@@ -53,3 +53,8 @@ pub fn Item.correct_note(edit self, before: Note, after: Note) {
   @remove_note(after)
   if @notes.find(before) is some(at) { @notes[at] = after } else { @notes.push(after) }
 }
+
+pub fn Item.latest_note(self) -> Note? {
+  last_day = try @notes.map(note => note.day).max()
+  @notes.last_where(note => note.day == last_day)
+}

@@ -1,0 +1,33 @@
+// The screen that she has open in the store.
+import ../frame { Frame }
+import ../rules/item { Item, Note }
+import ../rules/ledger { Ledger }
+import ./price_form { PriceForm }
+import ./shelf_tag { ShelfTag }
+
+view AisleScreen() at "/" in Frame {
+  <title>"Price Book"</title>
+  <header>
+    <hgroup>
+      <h1>"Is it a good price?"</h1>
+      <p>"Copy the shelf tag, and see how it ranks and how many to buy."</p>
+    </hgroup>
+  </header>
+  <div class="aisle">
+    <PriceForm/>
+    <div class="stack">
+      if price_form.shown is some((item, note)) { <Appraisal item={item} note={note}/> }
+    </div>
+  </div>
+}
+
+view Appraisal(item: Item, note: Note) {
+  live record = Ledger.ending_with(note, item.notes)
+
+  <ShelfTag
+    name={item.name}
+    entry={@record.latest()}
+    unit={@record.unit}
+    is_saved={price_form.is_saved}
+  />
+}

@@ -1,0 +1,110 @@
+// The form for noting a price. Its vars are outside the view, so that a half-filled form outlasts a
+// look at another screen.
+import icons { Icon }
+import unicode
+import ../parts/inputs { NameField }
+import ../parts/note_fields { NoteFields }
+import ../rules/draft { NoteDraft, Problem }
+import ../rules/item { Item, Note }
+import ../state/books
+import ../state/calendar
+
+var name = ""
+var typed = NoteDraft {}
+
+var has_tried_saving = false
+
+// The note that was just saved stays on show until she starts the next.
+var last_saved: (Text, Note)? = none
+
+pub live is_saved = @last_saved is not none
+live problem = find_problem()
+
+// The item and the note to pass judgment on.
+pub live shown: (Item, Note)? = find_shown()
+
+fn spelled() -> NoteDraft {
+  NoteDraft { ..@typed, store: books.current.spell_store(@typed.store) }
+}
+
+fn find_shown() -> (Item, Note)? {
+  if @last_saved is some((saved_name, saved_note)) {
+    saved_item = books.current.item_named(saved_name)
+    return if saved_item.notes.has(saved_note) { (saved_item, saved_note) } else { none }
+  }
+
+  note = spelled().preview(calendar.today) catch _ { return none }
+  (books.current.item_named(@name), note)
+}
+
+// A blank field is only pointed out once she has tried to save, but a wrong entry is at once.
+fn find_problem() -> Problem? {
+  if @has_tried_saving {
+    _ = finish() catch found { return found }
+  } else {
+    _ = @typed.preview(calendar.today) catch found {
+      return if found is :no_saving | :future_day | :ancient_day { found } else { none }
+    }
+  }
+
+  none
+}
+
+fn finish() -> Note fails Problem {
+  if unicode.trim(@name).is_empty() { fail Problem.no_item }
+  spelled().finish(calendar.today)
+}
+
+// A known item brings its unit, but not its size. She has to read that off the package, or a
+// smaller one would slip by.
+fn set_name(text: Str) {
+  (@name, @last_saved) = (text, none)
+  if @typed.amount is none and books.current.item_named(text).latest_note() is some(note) {
+    @typed.unit = note.tag.size.unit
+  }
+}
+
+// The store and the date stay, since the next item is likely from the same trip.
+fn clear() {
+  (@name, @last_saved, @has_tried_saving) = ("", none, false)
+  @typed = NoteDraft { store: @typed.store, day: @typed.day, unit: @typed.unit }
+}
+
+fn save() {
+  @has_tried_saving = true
+  note = finish() catch _ { return }
+  item_name = copy @name
+  _ = books.change(book => book.add_note(item_name, note))
+  clear()
+  @last_saved = (item_name, note)
+}
+
+pub view PriceForm() {
+  <form
+    class="card"
+    aria-label="Note a price"
+    on.input={@last_saved = none}
+    on.submit={if @is_saved { Window.focus("item") } else { save() }}
+  >
+    <NameField
+      id="item"
+      label="Item"
+      hint="Coffee, dish soap, eggs…"
+      text={@name}
+      known={books.current.items.map((_, item) => item.name)}
+      on.input={set_name(value)}
+    />
+    <NoteFields typed={edit @typed}/>
+    if @problem is some(problem) { <p class="alert danger" role="alert">{problem.message}</p> }
+    <footer>
+      <button class="primary">
+        if @is_saved {
+          <Icon name={icons.plus}/>"Note another"
+        } else {
+          <Icon name={icons.check}/>"Save price"
+        }
+      </button>
+      <button type="button" class="ghost" on.click={clear()}>"Clear"</button>
+    </footer>
+  </form>
+}

@@ -1,0 +1,71 @@
+// A note while it's being typed, when any part of it may be missing.
+import time { Date }
+import unicode
+import ./item { Note }
+import ./quantity { Amount, Quantity, Unit }
+import ./tag { GroupSize, Offer, PaidCount, Price, Tag, is_real_offer }
+
+pub table OfferKind | label: Str {
+  regular           | "None"
+  marked_down       | "On sale"
+  for_price_of      | "Some free"
+  for_total         | "Bundle"
+}
+
+// A `day` of none stands for today, so a form that's left open overnight keeps up.
+pub data NoteDraft {
+  store: Text = "",
+  day: Date? = none,
+  amount: Amount? = none,
+  unit: Unit = :ounce,
+  price: Price? = none,
+  kind: OfferKind = :regular,
+  group: GroupSize? = 3,
+  paid: PaidCount? = 2,
+  total: Price? = none,
+}
+
+pub table Problem | message: Str {
+  no_item         | "Name the item."
+  no_store        | "Name the store."
+  no_size         | "Enter the package's size."
+  no_price        | "Enter the price of one package."
+  half_an_offer   | "Finish the offer, or choose None."
+  no_saving       | "That offer is no cheaper than buying them one at a time."
+  future_day      | "That date hasn't come yet."
+  ancient_day     | "Check the year of that date."
+}
+
+fn NoteDraft.offer(self) -> Offer? {
+  match @kind {
+    :regular => Offer.regular
+    :marked_down => Offer.marked_down
+    :for_price_of => Offer.for_price_of(try @group, try @paid)
+    :for_total => Offer.for_total(try @group, try @total)
+  }
+}
+
+// The store may still be blank, since a price can be judged without it.
+pub fn NoteDraft.preview(self, today: Date) -> Note fails Problem {
+  amount = @amount else fail Problem.no_size
+  price = @price else fail Problem.no_price
+  offer = @offer() else fail Problem.half_an_offer
+  if not is_real_offer(offer, price) { fail Problem.no_saving }
+
+  day = @day else today
+  if day > today { fail Problem.future_day }
+
+  // A date field reads a year of "27" as the year 27.
+  if day.year < 1000 { fail Problem.ancient_day }
+
+  Note {
+    day,
+    store: unicode.trim(@store),
+    tag: Tag { size: Quantity { amount, unit: @unit }, price, offer },
+  }
+}
+
+pub fn NoteDraft.finish(self, today: Date) -> Note fails Problem {
+  if unicode.trim(@store).is_empty() { fail Problem.no_store }
+  @preview(today)
+}

@@ -1,0 +1,36 @@
+// Steps that the page tests share.
+import json
+import test_tabs { BrowserTab, css, open_tab }
+import ./rules/book { Book }
+import ./rules/item { Item }
+
+pub fn book_of(items: [Item]) -> Book {
+  var built = Book()
+  for given in items {
+    id = built.find_or_add(given.name)
+    built.change_item(id, added => added = copy given)
+  }
+
+  built
+}
+
+// The items get ids from 1.
+pub fn open_with(items: [Item], address: Str = "/") -> BrowserTab {
+  tab = open_tab("/")
+  tab.store(:unsent, "book", json.encode(book_of(items)))
+  tab.visit(address)
+  tab
+}
+
+pub fn saved_items(tab: BrowserTab) -> List<Item> {
+  json.decode<Book>(tab.stored(:unsent, "book") else panic("nothing is saved")).items.values()
+}
+
+pub fn copy_tag(tab: BrowserTab, name: Str, size: Str, price: Str, store: Str = "Corner") {
+  tab.type("Item", name)
+  tab.type("Store", store)
+  tab.type("Package size", size)
+  tab.type("Price for one", price)
+}
+
+pub fn shown(tab: BrowserTab, selector: Str) -> List<Text> { tab.texts(css(selector)) }
