@@ -26,3 +26,7 @@ h1 { font-size: clamp(1.6rem, 4vw, 2.2rem); }
 .with-unit label { grid-template-columns: minmax(0, 1fr); white-space: nowrap; }
 :is(.field, .pair, .with-unit) input { width: 100%; min-width: 0; }
 input:invalid:not(:focus) { border-color: var(--dear); }
+
+.verdict-first, .verdict-ordinary { --verdict: var(--foreground); }
+.verdict-lowest, .verdict-good { --verdict: var(--cheap); }
+.verdict-high { --verdict: var(--dear); }

@@ -32,5 +32,3 @@ pub fn copy_tag(tab: BrowserTab, name: Str, size: Str, price: Str, store: Str = 
   tab.type("Package size", size)
   tab.type("Price for one", price)
 }
-
-pub fn shown(tab: BrowserTab, selector: Str) -> List<Text> { tab.texts(css(selector)) }

@@ -1,8 +1,10 @@
 // The screen that she has open in the store.
 import ../frame { Frame }
+import ../parts/shrink_notice { ShrinkNotice }
 import ../rules/item { Item, Note }
 import ../rules/ledger { Ledger }
 import ./price_form { PriceForm }
+import ./rank_card { RankCard }
 import ./shelf_tag { ShelfTag }
 
 view AisleScreen() at "/" in Frame {
@@ -30,4 +32,6 @@ view Appraisal(item: Item, note: Note) {
     unit={@record.unit}
     is_saved={price_form.is_saved}
   />
+  if @record.latest().shrink is some(shrink) { <ShrinkNotice shrink={shrink}/> }
+  <RankCard item={item} record={@record}/>
 }

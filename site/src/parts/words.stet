@@ -1,5 +1,6 @@
 // How the page writes prices and offers.
 import locale
+import ../rules/history { Rank, Verdict }
 import ../rules/quantity { Unit }
 import ../rules/tag { Money, Offer }
 import ../state/books
@@ -29,3 +30,36 @@ pub fn offer(given: Offer) -> Text {
     :for_total(group, total) => "{group} for {money(total)}"
   }
 }
+
+pub table verdict(given: Verdict) -> Str {
+  :first    => "First price"
+  :lowest   => "Lowest yet"
+  :good     => "Good price"
+  :ordinary => "Ordinary price"
+  :high     => "High price"
+}
+
+// A place is counted from the nearer end.
+pub fn place(rank: Rank) -> Text {
+  (beyond, end) = if rank.dearer < rank.cheaper {
+    (rank.dearer, "highest")
+  } else {
+    (rank.cheaper, "lowest")
+  }
+
+  position = if beyond == 0 { "{end}" } else { "{ordinal(beyond + 1)} {end}" }
+  "{if rank.same > 0 { "Tied for" } else { "The" }} {position} of {rank.others() + 1} prices"
+}
+
+fn ordinal(number: Int) -> Text {
+  if number % 100 is 11..=13 { return "{number}th" }
+  match number % 10 {
+    1 => "{number}st"
+    2 => "{number}nd"
+    3 => "{number}rd"
+    else => "{number}th"
+  }
+}
+
+expect [2, 3, 4, 11, 12, 21, 113].map(ordinal)
+  == ["2nd", "3rd", "4th", "11th", "12th", "21st", "113th"]
