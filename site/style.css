@@ -30,3 +30,6 @@ input:invalid:not(:focus) { border-color: var(--dear); }
 .verdict-first, .verdict-ordinary { --verdict: var(--foreground); }
 .verdict-lowest, .verdict-good { --verdict: var(--cheap); }
 .verdict-high { --verdict: var(--dear); }
+
+.cards { display: grid; grid-template-columns: repeat(auto-fit, minmax(min(20rem, 100%), 1fr)); gap: 1rem; }
+.card.stack { --gap: 0.8rem; align-content: start; }

@@ -3,6 +3,7 @@ import ../frame { Frame }
 import ../parts/shrink_notice { ShrinkNotice }
 import ../rules/item { Item, Note }
 import ../rules/ledger { Ledger }
+import ./advice_card { AdviceCard }
 import ./price_form { PriceForm }
 import ./rank_card { RankCard }
 import ./shelf_tag { ShelfTag }
@@ -33,5 +34,8 @@ view Appraisal(item: Item, note: Note) {
     is_saved={price_form.is_saved}
   />
   if @record.latest().shrink is some(shrink) { <ShrinkNotice shrink={shrink}/> }
-  <RankCard item={item} record={@record}/>
+  <div class="cards">
+    <RankCard item={item} record={@record}/>
+    <AdviceCard item={item} record={@record}/>
+  </div>
 }

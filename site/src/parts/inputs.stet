@@ -1,11 +1,11 @@
 // Fields that several forms share.
 import text_search
 import widgets/combobox
-import ../rules/quantity { Amount, Measure, Unit }
+import ../rules/quantity { Measure, TypedAmount, Unit }
 
-pub view QuantityField(label: Str, edit amount: Amount?, edit unit: Unit) {
+pub view QuantityField(label: Str, edit amount: TypedAmount?, edit unit: Unit, ...input) {
   <div class="with-unit">
-    <label>{label} <input inputmode="decimal" value={edit @amount}/></label>
+    <label>{label} <input inputmode="decimal" value={edit @amount} .../></label>
     <select aria-label="{label}: unit" value={edit @unit}>
       for measure in Measure.all {
         <optgroup label="By {measure.name}">

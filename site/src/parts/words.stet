@@ -1,7 +1,10 @@
 // How the page writes prices and offers.
 import locale
+import time { Date, days_between }
 import ../rules/history { Rank, Verdict }
+import ../rules/item { Habit, Span }
 import ../rules/quantity { Unit }
+import ../rules/sales { Rhythm }
 import ../rules/tag { Money, Offer }
 import ../state/books
 
@@ -63,3 +66,27 @@ fn ordinal(number: Int) -> Text {
 
 expect [2, 3, 4, 11, 12, 21, 113].map(ordinal)
   == ["2nd", "3rd", "4th", "11th", "12th", "21st", "113th"]
+
+pub fn days(count: Int) -> Text { count.with_noun("day", "days") }
+
+fn span(length: Span) -> Text {
+  length.count.with_noun(length.period.name, "{length.period.name}s")
+}
+
+pub fn habit(given: Habit) -> Text {
+  interval = if given.interval.count == 1 {
+    "{given.interval.period.name}"
+  } else {
+    span(given.interval)
+  }
+
+  "You use {given.amount.label()} every {interval}, and it keeps for {span(given.keeps)}."
+}
+
+pub fn outlook(learned: Rhythm?, today: Date) -> Text {
+  rhythm = learned else return "It takes two sales to learn when the next is due."
+  wait = days_between(today, rhythm.next)
+  date = locale.date(rhythm.next, :month_and_day)
+  next = if wait > 0 { "The next is due around {date}." } else { "The next could come any day." }
+  "It goes on sale about every {days(rhythm.gap)}. {next}"
+}

@@ -28,14 +28,19 @@ pub type Reason =
 // `days_supplied` is how long these and the ones at home will last.
 pub data Advice { count: Packages, reason: Reason, days_supplied: Int }
 
+// Returns none if no sale is expected, or if it's already due.
+pub fn Situation.days_to_sale(self) -> Int? {
+  wait = days_between(@day, try @next_sale)
+  if wait > 0 { wait } else { none }
+}
+
 pub fn Situation.days_to_cover(self) -> Int {
   claim result > 0
   claim if @next_sale is some(sale) and days_between(@day, sale) > 0 {
     result == days_between(@day, sale)
   }
 
-  wait = days_between(@day, @next_sale else @day)
-  if wait > 0 { wait } else { trip_days }
+  @days_to_sale() else trip_days
 }
 
 pub fn Situation.days_fresh(self) -> Int {

@@ -1,7 +1,7 @@
 // A whole price book, as it's saved.
 import json { Json }
 import unicode
-import ./item { Item, Note }
+import ./item { Habit, Item, Note }
 
 // A book's prices are all in one currency, and choosing another only changes the symbol.
 pub table Currency | code: Str | label: Str {
@@ -66,6 +66,11 @@ pub fn Book.rename(edit self, id: Int, name: Str) -> Bool {
 pub fn Book.add_note(edit self, item_name: Str, note: Note) -> ignorable Bool {
   id = @find_or_add(item_name)
   @items[id].add_note(note)
+}
+
+pub fn Book.set_habit(edit self, item_name: Str, habit: Habit) {
+  id = @find_or_add(item_name)
+  @items[id].habit = habit
 }
 
 // Returns the stores, with the most recently visited first.

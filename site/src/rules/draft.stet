@@ -2,7 +2,7 @@
 import time { Date }
 import unicode
 import ./item { Note }
-import ./quantity { Amount, Quantity, Unit }
+import ./quantity { Quantity, TypedAmount, Unit }
 import ./tag { GroupSize, Offer, PaidCount, Price, Tag, is_real_offer }
 
 pub table OfferKind | label: Str {
@@ -16,7 +16,7 @@ pub table OfferKind | label: Str {
 pub data NoteDraft {
   store: Text = "",
   day: Date? = none,
-  amount: Amount? = none,
+  amount: TypedAmount? = none,
   unit: Unit = :ounce,
   price: Price? = none,
   kind: OfferKind = :regular,
@@ -47,7 +47,7 @@ fn NoteDraft.offer(self) -> Offer? {
 
 // The store may still be blank, since a price can be judged without it.
 pub fn NoteDraft.preview(self, today: Date) -> Note fails Problem {
-  amount = @amount else fail Problem.no_size
+  size = Quantity.typed(@amount, @unit) else fail Problem.no_size
   price = @price else fail Problem.no_price
   offer = @offer() else fail Problem.half_an_offer
   if not is_real_offer(offer, price) { fail Problem.no_saving }
@@ -58,11 +58,7 @@ pub fn NoteDraft.preview(self, today: Date) -> Note fails Problem {
   // A date field reads a year of "27" as the year 27.
   if day.year < 1000 { fail Problem.ancient_day }
 
-  Note {
-    day,
-    store: unicode.trim(@store),
-    tag: Tag { size: Quantity { amount, unit: @unit }, price, offer },
-  }
+  Note { day, store: unicode.trim(@store), tag: Tag { size, price, offer } }
 }
 
 pub fn NoteDraft.finish(self, today: Date) -> Note fails Problem {

@@ -35,10 +35,20 @@ pub fn Unit.for_prices(self) -> Unit {
 }
 
 pub type Thousandths = Decimal(3)
-pub type Amount = Thousandths where 0 < it <= 100_000, "Enter a number above 0, up to 100,000."
+pub type Amount = Thousandths where 0 < it <= 100_000
+
+// A field holds an amount as a float, since it would show a Decimal's 14 as 14.000.
+pub type TypedAmount = F64 where 0.001 <= it <= 100_000.0, "Enter a number from 0.001 to 100,000."
 
 pub data Quantity { amount: Amount, unit: Unit }
 pub Quantity is Json
+
+pub fn Quantity.typed(number: TypedAmount?, unit: Unit) -> Quantity? {
+  rounded = try Thousandths.from_float(try number, :half_up)
+  Quantity { amount: try Amount.of(rounded), unit }
+}
+
+pub fn Quantity.typed_amount(self) -> TypedAmount? { TypedAmount.of(F64(@amount)) }
 
 pub fn Quantity.measure(self) -> Measure { @unit.measure }
 

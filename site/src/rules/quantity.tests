@@ -20,3 +20,7 @@ test "a quantity is written without needless zeros" {
   expect Quantity { amount: 100, unit: :gram }.label() == "100 g"
   expect plain_number(0) == "0"
 }
+
+test "a quantity comes back from a field unchanged" (given: Quantity) {
+  expect Quantity.typed(given.typed_amount(), given.unit) == given
+}

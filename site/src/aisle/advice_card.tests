@@ -1,0 +1,92 @@
+import test_tabs { BrowserTab, css }
+import ../rules/examples { ounces, seen }
+import ../rules/item { Habit, PeriodCount, Span }
+import ../steps { copy_tag, open_with, saved_items }
+
+with test_tabs
+
+// A 10 oz package lasts ten days, and the sales were 70 and 30 days ago.
+fn open_coffee(keeps: PeriodCount) -> BrowserTab {
+  habit = Habit {
+    amount: ounces(14),
+    interval: Span { count: 2, period: :week },
+    keeps: Span { count: keeps, period: :day },
+  }
+
+  notes = [70, 30].map(ago => seen(ago, 10, 2, offer: :marked_down))
+  tab = open_with([Item { name: "Coffee", notes, habit }, Item { name: "Tea", habit }])
+  copy_tag(tab, "Coffee", "10", "3")
+  tab
+}
+
+fn advised(tab: BrowserTab) -> List<Text> { tab.texts(css(".advice > h2, .receipt li")) }
+
+test "at the usual price, she buys just enough to reach the next sale" {
+  tab = open_coffee(365)
+  expect advised(tab) == ["Buy 1", "1 × $3.00 $3.00", "Total $3.00"]
+  expect tab.texts(css(".why")) == [
+    "It goes on sale about every 40 days. The next is due around Mar 11. You'll have enough for 10 days.",
+  ]
+}
+
+test "in a sale, she stocks up until the next, and the odd package gets no offer" {
+  tab = open_coffee(365)
+  tab.click("Some free")
+  expect advised(tab)
+    == ["Buy 4", "1 × “3 for the price of 2” $6.00", "1 × $3.00, no offer $3.00", "Total $9.00"]
+  expect tab.texts(css(".bars dd:last-child")) == ["35 days", "40 days", "365 days"]
+  expect tab.attribute(css(".sale .bar"), "style") == "width: 70%;"
+  expect tab.attribute(css(".supply .bar"), "style") == "width: 80%;"
+}
+
+test "she isn't told to take a free package that would spoil" {
+  tab = open_coffee(29)
+  tab.click("Some free")
+  expect advised(tab) == ["Buy 2", "2 × $3.00, no offer $6.00", "Total $6.00"]
+  expect tab.has_text(css(".why"), "Any more would spoil.")
+  tab.type("Use-by date", "2027-03-10")
+  expect advised(tab) == ["Skip it"]
+}
+
+test "what's at home outlasts a retyped price and a save, but not a change of item" {
+  tab = open_coffee(365)
+  tab.type("Packs at home", "1.5")
+  tab.type("Price for one", "")
+  tab.type("Price for one", "3.10")
+  tab.click("Save price")
+  expect advised(tab) == ["None needed"] and tab.has_text(css(".why"), "will last 15 days.")
+  copy_tag(tab, "Tea", "2", "3")
+  expect tab.value("Packs at home") == "" and advised(tab)[0] == "Buy 4"
+  expect tab.has_text(css(".why"), "For now, plan on a week.")
+}
+
+test "usage by weight gives no advice on a package that's sold by count" {
+  tab = open_coffee(365)
+  tab.type("Package size: unit", "ct")
+  expect advised(tab) == ["How many?"] and tab.has_text(css(".why"), "sold by count")
+}
+
+test "usage can be set for a new item, but not without saying how long it keeps" {
+  tab = open_with([])
+  copy_tag(tab, "Jam", "8", "3")
+  tab.click("Set usage")
+  tab.type("Every", "3")
+  tab.type("Every: period", "days")
+  tab.click("Save usage")
+  expect saved_items(tab).is_empty()
+  tab.type("Once bought, it keeps for", "2")
+  tab.type("Once bought, it keeps for: period", "months")
+  tab.click("Save usage")
+  expect tab.is_visible("You use 8 oz every 3 days, and it keeps for 2 months.")
+  expect advised(tab)[0] == "Buy 3"
+    and tab.texts(css(".bars dd:last-child")) == ["9 days", "60 days"]
+}
+
+test "a change of usage that's abandoned is forgotten" {
+  tab = open_coffee(365)
+  tab.click("Change usage")
+  tab.type("We use", "99")
+  tab.press("escape")
+  tab.click("Change usage")
+  expect tab.value("We use") == "14"
+}
