@@ -1,11 +1,35 @@
 // What surrounds every screen.
 import icons { Icon }
+import router
+import ./state/books
 
 pub view Frame(children: view()) {
   <div class="shell">
     <header>
       <a class="brand" href="/"><Icon name={icons.tag}/>"Price Book"</a>
     </header>
-    <main class="flow">children()</main>
+    <main class="flow">
+      <BookNotice/>
+      children()
+    </main>
   </div>
+}
+
+view BookNotice() {
+  if books.is_sample {
+    <aside class="sample">
+      <span>"This is a " <strong>"sample book"</strong> ", with a year of made-up prices."</span>
+      <button
+        class="small"
+        on.click={
+          books.open_own()
+          router.push("/")
+        }
+      >
+        if books.has_own { "Back to my book" } else { "Start my own book" }
+      </button>
+    </aside>
+  } else if books.is_unreadable {
+    <p class="alert danger">"Your saved book couldn't be read, so this one is empty."</p>
+  }
 }

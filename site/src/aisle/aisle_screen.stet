@@ -1,7 +1,9 @@
 // The screen that she has open in the store.
+import icons { Icon }
 import ../frame { Frame }
 import ../parts/shrink_notice { ShrinkNotice }
-import ../rules/item { Item, Note }
+import ../parts/words
+import ../rules/item { Item }
 import ../rules/ledger { Ledger }
 import ./advice_card { AdviceCard }
 import ./price_form { PriceForm }
@@ -9,33 +11,49 @@ import ./rank_card { RankCard }
 import ./shelf_tag { ShelfTag }
 
 view AisleScreen() at "/" in Frame {
+  live judged = price_form.shown.map(((item, note)) => (item, Ledger.ending_with(note, item.notes)))
+
   <title>"Price Book"</title>
-  <header>
-    <hgroup>
-      <h1>"Is it a good price?"</h1>
-      <p>"Copy the shelf tag, and see how it ranks and how many to buy."</p>
-    </hgroup>
-  </header>
+  <h1>"Is it a good price?"</h1>
   <div class="aisle">
-    <PriceForm/>
-    <div class="stack">
-      if price_form.shown is some((item, note)) { <Appraisal item={item} note={note}/> }
+    <PriceForm>
+      if @judged is some((item, record)) { <Gist item={item} record={record}/> }
+    </PriceForm>
+    <div id="appraisal" class="stack">
+      if @judged is some((item, record)) {
+        <Appraisal item={item} record={record}/>
+      } else {
+        <div class="empty">
+          <Icon name={icons.scan_barcode}/>
+          <h2>"Copy a shelf tag"</h2>
+          <p>"Enter a size and a price to see the unit price, how it ranks and how many to buy."</p>
+        </div>
+      }
     </div>
   </div>
 }
 
-view Appraisal(item: Item, note: Note) {
-  live record = Ledger.ending_with(note, item.notes)
+// On a phone the appraisal is below the form, so its gist shows where she's typing.
+view Gist(item: Item, record: Ledger) {
+  <button type="button" class="gist plain" on.click={Window.scroll_to("appraisal")}>
+    <span>
+      <strong>{words.unit_price(record.latest(), record.unit)}</strong>
+      " · {words.verdict(record.rank.verdict())} · {advice_card.headline(item, record)}"
+    </span>
+    <Icon name={icons.arrow_down}/>
+  </button>
+}
 
+view Appraisal(item: Item, record: Ledger) {
   <ShelfTag
     name={item.name}
-    entry={@record.latest()}
-    unit={@record.unit}
+    entry={record.latest()}
+    unit={record.unit}
     is_saved={price_form.is_saved}
   />
-  if @record.latest().shrink is some(shrink) { <ShrinkNotice shrink={shrink}/> }
+  if record.latest().shrink is some(shrink) { <ShrinkNotice shrink={shrink}/> }
   <div class="cards">
-    <RankCard item={item} record={@record}/>
-    <AdviceCard item={item} record={@record}/>
+    <RankCard item={item} record={record}/>
+    <AdviceCard item={item} record={record}/>
   </div>
 }

@@ -6,6 +6,7 @@ import ../parts/inputs { NameField }
 import ../parts/note_fields { NoteFields }
 import ../rules/draft { NoteDraft, Problem }
 import ../rules/item { Item, Note }
+import ../rules/sample
 import ../state/books
 import ../state/calendar
 
@@ -23,6 +24,14 @@ live problem = find_problem()
 
 // The item and the note to pass judgment on.
 pub live shown: (Item, Note)? = find_shown()
+
+// A first visit opens on a worked example, and nothing is carried from one book into the other.
+task start_afresh {
+  restart on books.is_sample
+
+  clear()
+  (@name, @typed) = if books.is_sample { sample.first_tag() } else { ("", NoteDraft {}) }
+}
 
 fn spelled() -> NoteDraft {
   NoteDraft { ..@typed, store: books.current.spell_store(@typed.store) }
@@ -58,7 +67,7 @@ fn finish() -> Note fails Problem {
 
 // A known item brings its unit, but not its size. She has to read that off the package, or a
 // smaller one would slip by.
-fn set_name(text: Str) {
+pub fn set_name(text: Str) {
   (@name, @last_saved) = (text, none)
   if @typed.amount is none and books.current.item_named(text).latest_note() is some(note) {
     @typed.unit = note.tag.size.unit
@@ -80,7 +89,8 @@ fn save() {
   @last_saved = (item_name, note)
 }
 
-pub view PriceForm() {
+// The children are drawn just above the buttons.
+pub view PriceForm(children: view()) {
   <form
     class="card"
     aria-label="Note a price"
@@ -97,6 +107,7 @@ pub view PriceForm() {
     />
     <NoteFields typed={edit @typed}/>
     if @problem is some(problem) { <p class="alert danger" role="alert">{problem.message}</p> }
+    children()
     <footer>
       <button class="primary">
         if @is_saved {

@@ -25,7 +25,7 @@ pub view RankCard(item: Item, record: Ledger) {
     if record.earlier_low is some(low) {
       <PriceLine record={record}/>
       <p class="earlier-low">
-        "The best before this was {words.unit_price(low.price, record.unit)}, at {low.note.store} "
+        "The best before this was {words.unit_price(low, record.unit)}, at {low.note.store} "
         "on {locale.date(low.note.day)}."
       </p>
     }

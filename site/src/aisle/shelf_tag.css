@@ -3,7 +3,6 @@
   position: relative;
   display: grid;
   grid-template-columns: minmax(0, 1fr) minmax(0, 1fr);
-  gap: 0;
   overflow: hidden;
   border: 2px solid #22201a;
   border-radius: var(--radius);
@@ -12,6 +11,7 @@
   overflow-wrap: anywhere;
 }
 
+.shelf-tag > * { margin: 0; }
 .unit-side, .product-side { display: grid; align-content: center; gap: 0.3rem; padding: clamp(0.8rem, 2vw, 1.25rem); }
 .unit-side { background: var(--tag-yellow); }
 .unit-side small { color: inherit; font-weight: 700; letter-spacing: 0.12em; text-transform: uppercase; }

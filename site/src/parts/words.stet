@@ -3,6 +3,7 @@ import locale
 import time { Date, days_between }
 import ../rules/history { Rank, Verdict }
 import ../rules/item { Habit, Span }
+import ../rules/ledger { Entry }
 import ../rules/quantity { Unit }
 import ../rules/sales { Rhythm }
 import ../rules/tag { Money, Offer }
@@ -23,7 +24,11 @@ pub fn per(unit: Unit) -> Text {
   if unit == :piece { "each" } else { "per {unit.label}" }
 }
 
-pub fn unit_price(price: F64, unit: Unit) -> Text { "{rate(price)} {per(unit)}" }
+// An offer's unit price is always given with the number that it takes.
+pub fn unit_price(entry: Entry, unit: Unit) -> Text {
+  group_size = entry.note.tag.group_size()
+  "{rate(entry.price)} {per(unit)}" + (if group_size > 1 { " (taking {group_size})" } else { "" })
+}
 
 pub fn offer(given: Offer) -> Text {
   match given {

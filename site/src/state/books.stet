@@ -1,10 +1,28 @@
-// The price book, which is saved in the browser.
+// Her own price book and the sample one. Both are saved in the browser, and one is open.
 import storage
 import ../rules/book { Book }
+import ../rules/sample { sample_book }
+import ./calendar
 
 live own = storage.slot("book", Book(), area: :unsent)
+live example = storage.slot("sample", sample_book(calendar.today))
 
-pub live current = @own.value
+// This belongs to one tab, so that a look at the sample in another can't send her notes there.
+var wants_sample = false
+
+// Someone who has no book yet is shown the sample.
+pub live has_own = @own.found is not none or @own.is_unreadable
+pub live is_sample = @wants_sample or not @has_own
+pub live is_unreadable = @own.is_unreadable
+
+pub live current = if @is_sample { @example.value } else { @own.value }
 pub live stores = @current.stores()
 
-pub fn change<R: Owned>(make_change: pure fn(edit Book) -> R) -> R { @own.change(make_change) }
+pub fn change<R: Owned>(make_change: pure fn(edit Book) -> R) -> R {
+  if @is_sample { @example.change(make_change) } else { @own.change(make_change) }
+}
+
+pub fn open_own() {
+  if not @has_own { @own.set(Book()) }
+  @wants_sample = false
+}
