@@ -1,5 +1,6 @@
 // Where today's price falls among the earlier ones.
 import locale
+import ../parts/store_prices { StorePrices }
 import ../parts/words
 import ../rules/item { Item }
 import ../rules/ledger { Ledger }
@@ -28,6 +29,7 @@ pub view RankCard(item: Item, record: Ledger) {
         "The best before this was {words.unit_price(low, record.unit)}, at {low.note.store} "
         "on {locale.date(low.note.day)}."
       </p>
+      <StorePrices record={record}/>
     }
     if @left_out > 0 {
       <p class="muted left-out">

@@ -67,3 +67,11 @@ test "a high price is counted from the top" {
   copy_tag(tab, "Apples", "6", "3")
   expect tab.texts(css(".rank hgroup > *")) == ["High price", "The highest of 2 prices."]
 }
+
+test "she sees what the other stores last charged" {
+  tab = open_with([apples])
+  copy_tag(tab, "Apples", "20", "4")
+  tab.type("Package size: unit", "oz")
+  expect tab.texts(css(".stores li"))
+    == ["Depot 1 month ago $0.100 per oz", "Corner today, on sale $0.200 per oz"]
+}

@@ -72,3 +72,15 @@ pub fn Ledger.lowest(self) -> Entry {
 pub fn Ledger.rhythm(self) -> Rhythm? { sales.rhythm_of(@sales) }
 
 pub fn Ledger.shrinks(self) -> List<Shrink> { @entries.filter_map(entry => entry.shrink) }
+
+// Returns the latest price at each store, with the cheapest first. If several packages were noted
+// there on that day, it's the cheapest of those.
+pub fn Ledger.by_store(self) -> List<Entry> {
+  var latest = Map<Text, Entry>()
+  for entry in @entries {
+    edit kept = latest.get_or_insert(entry.note.store, entry)
+    if entry.note.day > kept.note.day or entry.price < kept.price { kept = entry }
+  }
+
+  latest.values().sorted_by(entry => entry.price)
+}

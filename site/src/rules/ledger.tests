@@ -26,3 +26,9 @@ test "notes in other measures change nothing" (notes: List<Note>, note: Note) {
   alike = notes.filter(other => other.tag.size.unit.measure == note.tag.size.unit.measure)
   expect Ledger.ending_with(note, notes) == Ledger.ending_with(note, alike)
 }
+
+test "each store is listed by the best price of its latest day" {
+  notes = [seen(30, 10, 1), seen(9, 20, 6), seen(9, 10, 4), seen(20, 10, 2, store: "Depot")]
+  ledger = Ledger.of(notes, :weight) else panic("there are weights")
+  expect ledger.by_store().map(entry => entry.note) == [notes[3], notes[1]]
+}
