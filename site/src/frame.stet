@@ -1,6 +1,7 @@
 // What surrounds every screen.
 import icons { Icon }
 import router
+import widgets/tooltips
 import ./state/books
 
 pub view Frame(children: view()) {
@@ -12,6 +13,7 @@ pub view Frame(children: view()) {
       <BookNotice/>
       children()
     </main>
+    <tooltips.Tooltips delay={50ms}/>
   </div>
 }
 

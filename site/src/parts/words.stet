@@ -16,7 +16,7 @@ pub fn rate(price: F64) -> Text {
   locale.money(
     price,
     books.current.currency.code,
-    decimals: if price < 0.01 { 4 } else if price < 1.0 { 3 } else { 2 },
+    decimals: if 0.0 < price < 0.01 { 4 } else if 0.0 < price < 1.0 { 3 } else { 2 },
   )
 }
 

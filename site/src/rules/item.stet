@@ -1,7 +1,7 @@
 // One product, with the prices that were noted for it and the way that the household uses it.
 import json { Json }
 import time { Date }
-import ./quantity { Quantity }
+import ./quantity { Measure, Quantity }
 import ./tag { Tag }
 
 // A shelf tag, as it was seen in one store on one day.
@@ -57,4 +57,8 @@ pub fn Item.correct_note(edit self, before: Note, after: Note) {
 pub fn Item.latest_note(self) -> Note? {
   last_day = try @notes.map(note => note.day).max()
   @notes.last_where(note => note.day == last_day)
+}
+
+pub fn Item.measures(self) -> List<Measure> {
+  Measure.all.filter(measure => @notes.any(note => note.tag.size.measure() == measure))
 }

@@ -1,0 +1,2 @@
+.findings { --gap: 1rem; }
+.sales { --gap: 0.4rem; }
