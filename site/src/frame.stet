@@ -1,6 +1,8 @@
 // What surrounds every screen.
 import icons { Icon }
 import router
+import widgets/dialog
+import widgets/toasts
 import widgets/tooltips
 import ./state/books
 
@@ -13,6 +15,8 @@ pub view Frame(children: view()) {
       <BookNotice/>
       children()
     </main>
+    <dialog.ConfirmDialog/>
+    <toasts.ToastList/>
     <tooltips.Tooltips delay={50ms}/>
   </div>
 }

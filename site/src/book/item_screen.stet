@@ -12,12 +12,15 @@ import ../rules/ledger { Entry, Ledger }
 import ../rules/quantity { Measure, Unit }
 import ../state/books
 import ../state/calendar
+import ./item_menu { ItemMenu }
+import ./note_table { NoteTable }
 
 view ItemScreen(id: Int) at "/book/{id}" in Frame {
   if books.current.items.get(id) is some(item) {
     <title>"{item.name} · Price Book"</title>
     <header>
       <h1>{item.name}</h1>
+      <ItemMenu id={id} item={item}/>
     </header>
     <Measures id={id} item={item}/>
   } else {
@@ -86,6 +89,10 @@ view Findings(id: Int, item: Item, record: Ledger) {
         <h2>"Latest at each store"</h2><StorePrices record={record}/>
       </section>
     </div>
+    <section class="card stack">
+      <h2>"Every price"</h2>
+      <NoteTable id={id} record={record}/>
+    </section>
   </div>
 }
 

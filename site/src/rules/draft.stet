@@ -65,3 +65,21 @@ pub fn NoteDraft.finish(self, today: Date) -> Note fails Problem {
   if unicode.trim(@store).is_empty() { fail Problem.no_store }
   @preview(today)
 }
+
+pub fn NoteDraft.of(note: Note) -> NoteDraft {
+  tag = note.tag
+  plain = NoteDraft {
+    store: note.store,
+    day: note.day,
+    amount: tag.size.typed_amount(),
+    unit: tag.size.unit,
+    price: tag.price,
+  }
+
+  match tag.offer {
+    :regular => plain
+    :marked_down => NoteDraft { ..plain, kind: :marked_down }
+    :for_price_of(group, paid) => NoteDraft { ..plain, kind: :for_price_of, group, paid }
+    :for_total(group, total) => NoteDraft { ..plain, kind: :for_total, group, total }
+  }
+}

@@ -1,6 +1,7 @@
 // Her own price book and the sample one. Both are saved in the browser, and one is open.
 import storage
 import ../rules/book { Book }
+import ../rules/item { Item }
 import ../rules/sample { sample_book }
 import ./calendar
 
@@ -9,6 +10,9 @@ live example = storage.slot("sample", sample_book(calendar.today))
 
 // This belongs to one tab, so that a look at the sample in another can't send her notes there.
 var wants_sample = false
+
+// This goes up whenever a different book takes the open one's place.
+pub var opened = 0
 
 // Someone who has no book yet is shown the sample.
 pub live has_own = @own.found is not none or @own.is_unreadable
@@ -22,7 +26,12 @@ pub fn change<R: Owned>(make_change: pure fn(edit Book) -> R) -> R {
   if @is_sample { @example.change(make_change) } else { @own.change(make_change) }
 }
 
+pub fn change_item(id: Int, make_change: pure fn(edit Item)) {
+  change(book => book.change_item(id, make_change))
+}
+
 pub fn open_own() {
   if not @has_own { @own.set(Book()) }
   @wants_sample = false
+  @opened += 1
 }

@@ -1,0 +1,47 @@
+import test_tabs { css, in_row, open_tab }
+import ../rules/examples { seen }
+import ../rules/item { Item }
+import ../steps { open_with, saved_items }
+
+with test_tabs
+
+const soup = Item {
+  name: "Soup",
+  notes: [seen(28, 10, 4), seen(0, 10, 3, offer: :for_total(2, 5), store: "Depot")],
+}
+
+test "every price is listed, with the newest first" {
+  tab = open_with([soup], address: "/book/1")
+  expect tab.texts(css("tbody tr")) == [
+    "Mar 1, 2027 Depot 10 oz for $3.00 2 for $5.00 $0.250 per oz (taking 2)",
+    "Feb 1, 2027 Corner 10 oz for $4.00 $0.400 per oz",
+  ]
+}
+
+test "a correction changes only what was retyped, and has to make sense" {
+  tab = open_with([soup], address: "/book/1")
+  tab.click(in_row("Mar 1, 2027", "Correct"))
+  tab.type("Price for one", "2")
+  tab.click("Save")
+  expect tab.is_visible("That offer is no cheaper than buying them one at a time.")
+  tab.type("Price for one", "2.80")
+  tab.click("Save")
+  expect saved_items(tab)[0].notes
+    == [soup.notes[0], seen(0, 10, 2.80, offer: :for_total(2, 5), store: "Depot")]
+}
+
+test "a double click deletes one price, and Undo brings it back" {
+  tab = open_with([soup], address: "/book/1")
+  tab.double_click(in_row("Mar 1, 2027", "Delete"))
+  expect saved_items(tab)[0].notes == [soup.notes[0]]
+  tab.click("Undo")
+  expect saved_items(tab) == [soup]
+}
+
+test "Undo is withdrawn when she leaves the sample" {
+  tab = open_tab("/book/1")
+  tab.click(in_row("Feb 15, 2027", "Delete"))
+  expect tab.is_visible("Undo")
+  tab.click("Start my own book")
+  expect not tab.is_visible("Undo")
+}
