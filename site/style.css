@@ -14,7 +14,8 @@
 }
 
 body, .shell { background: var(--paper); }
-h1, h2, h3, p { margin: 0; }
+h1, h2, h3, p { margin: 0; overflow-wrap: anywhere; }
+main > h1 { margin-bottom: 1rem; }
 h1 { font-size: clamp(1.6rem, 4vw, 2.2rem); }
 .brand { font-family: var(--font-heading); font-size: 1.25rem; }
 .brand svg { fill: var(--tag-yellow); color: #22201a; }

@@ -6,10 +6,18 @@ import widgets/toasts
 import widgets/tooltips
 import ./state/books
 
+fn current_if(section: Str) -> Str? {
+  if (router.segments().first() else "") == section { "page" } else { none }
+}
+
 pub view Frame(children: view()) {
   <div class="shell">
     <header>
       <a class="brand" href="/"><Icon name={icons.tag}/>"Price Book"</a>
+      <nav>
+        <a href="/" aria-current={current_if("")}><Icon name={icons.scan_barcode}/>"Aisle"</a>
+        <a href="/book" aria-current={current_if("book")}><Icon name={icons.book_open}/>"Book"</a>
+      </nav>
     </header>
     <main class="flow">
       <BookNotice/>

@@ -67,7 +67,7 @@ fn finish() -> Note fails Problem {
 
 // A known item brings its unit, but not its size. She has to read that off the package, or a
 // smaller one would slip by.
-pub fn set_name(text: Str) {
+fn set_name(text: Str) {
   (@name, @last_saved) = (text, none)
   if @typed.amount is none and books.current.item_named(text).latest_note() is some(note) {
     @typed.unit = note.tag.size.unit
@@ -78,6 +78,11 @@ pub fn set_name(text: Str) {
 fn clear() {
   (@name, @last_saved, @has_tried_saving) = ("", none, false)
   @typed = NoteDraft { store: @typed.store, day: @typed.day, unit: @typed.unit }
+}
+
+pub fn begin(item_name: Str) {
+  clear()
+  set_name(item_name)
 }
 
 fn save() {

@@ -4,6 +4,7 @@ import ../parts/store_prices { StorePrices }
 import ../parts/words
 import ../rules/item { Item }
 import ../rules/ledger { Ledger }
+import ../state/books
 
 pub view RankCard(item: Item, record: Ledger) {
   live verdict = record.rank.verdict()
@@ -35,6 +36,9 @@ pub view RankCard(item: Item, record: Ledger) {
       <p class="muted left-out">
         "This leaves out {@left_out.with_noun("price", "prices")} not sold by {record.unit.measure.name}."
       </p>
+    }
+    if books.current.id_of(item.name) is some(id) {
+      <div><a href="/book/{id}">"Full history"</a></div>
     }
   </section>
 }

@@ -19,7 +19,7 @@ action ask_to_delete(id: Int, item: Item) {
     is_destructive: true,
   ) {
     books.change(book => book.remove_item(id))
-    router.replace("/")
+    router.replace("/book")
   }
 }
 

@@ -1,9 +1,12 @@
 // All that the book knows about one item.
 import locale
+import router
 import widgets/tabs
+import ../aisle/price_form
 import ../frame { Frame }
 import ../parts/chart { Chart, Mark, Point, Series }
 import ../parts/habit_editor { HabitEditor }
+import ../parts/picture { Picture }
 import ../parts/shrink_notice { ShrinkNotice }
 import ../parts/store_prices { StorePrices }
 import ../parts/words
@@ -19,12 +22,25 @@ view ItemScreen(id: Int) at "/book/{id}" in Frame {
   if books.current.items.get(id) is some(item) {
     <title>"{item.name} · Price Book"</title>
     <header>
-      <h1>{item.name}</h1>
-      <ItemMenu id={id} item={item}/>
+      <div class="title"><Picture name={item.name}/><h1>{item.name}</h1></div>
+      <div class="row">
+        <button
+          class="primary"
+          on.click={
+            price_form.begin(item.name)
+            router.push("/")
+          }
+        >
+          "Note a price"
+        </button>
+        <ItemMenu id={id} item={item}/>
+      </div>
     </header>
     <Measures id={id} item={item}/>
   } else {
-    <div class="empty"><h1>"That item isn't in this book"</h1></div>
+    <div class="empty">
+      <h1>"That item isn't in this book"</h1><a href="/book">"See what is"</a>
+    </div>
   }
 }
 

@@ -1,4 +1,4 @@
-import test_tabs { css, in_row, open_tab }
+import test_tabs { css, in_row, open_tab, wait }
 import ../rules/examples { seen }
 import ../rules/item { Item }
 import ../steps { open_with, saved_items }
@@ -34,6 +34,7 @@ test "a double click deletes one price, and Undo brings it back" {
   tab = open_with([soup], address: "/book/1")
   tab.double_click(in_row("Mar 1, 2027", "Delete"))
   expect saved_items(tab)[0].notes == [soup.notes[0]]
+  wait(1s)
   tab.click("Undo")
   expect saved_items(tab) == [soup]
 }
