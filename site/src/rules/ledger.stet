@@ -71,7 +71,18 @@ pub fn Ledger.lowest(self) -> Entry {
 
 pub fn Ledger.rhythm(self) -> Rhythm? { sales.rhythm_of(@sales) }
 
-pub fn Ledger.shrinks(self) -> List<Shrink> { @entries.filter_map(entry => entry.shrink) }
+// A smaller package reaches one store after another, and is listed only where it was first seen.
+pub fn Ledger.shrinks(self) -> List<Shrink> {
+  var found = List<Shrink>()
+  for entry in @entries {
+    shrink = entry.shrink else continue
+    if not found.any(known => known.after.tag.size.is_about(shrink.after.tag.size)) {
+      found.push(shrink)
+    }
+  }
+
+  found
+}
 
 // Returns the latest price at each store, with the cheapest first. If several packages were noted
 // there on that day, it's the cheapest of those.

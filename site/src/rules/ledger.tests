@@ -32,3 +32,13 @@ test "each store is listed by the best price of its latest day" {
   ledger = Ledger.of(notes, :weight) else panic("there are weights")
   expect ledger.by_store().map(entry => entry.note) == [notes[3], notes[1]]
 }
+
+test "a shrink that reaches two stores is listed once" {
+  notes = [
+    seen(40, 10, 3),
+    seen(30, 10, 3, store: "Depot"),
+    seen(20, 9, 3),
+    seen(9, 9, 3, store: "Depot"),
+  ]
+  expect Ledger.ending_with(notes[3], notes).shrinks().map(shrink => shrink.after) == [notes[2]]
+}
