@@ -18,13 +18,11 @@ pub type Ledger {
   pub readonly rank: Rank,
   pub readonly earlier_low: Entry?,
 } where entries.size > 0
+  claim every entry in @entries { entry.note.tag.size.measure() == @unit.measure }
 
 // Returns none if no note is in this measure.
 pub fn Ledger.of(notes: [Note], measure: Measure) -> Ledger? {
-  claim if result is some(ledger) {
-    ledger.unit.measure == measure
-      and every entry in ledger.entries { entry.note.tag.size.measure() == measure }
-  }
+  claim if result is some(ledger) { ledger.unit.measure == measure }
 
   whole = History.of(notes, measure)
   unit = try whole.unit()

@@ -1,0 +1,123 @@
+// What the usual basket has cost over time. It holds fixed amounts and not packages, so a smaller
+// package shows up as a rise.
+import time { Date, days_between }
+import ./book { Book }
+import ./ledger { Entry, Ledger }
+import ./quantity { Quantity }
+import ./tag { Tag }
+
+// A store's price is dropped once the item has been noted elsewhere this much later.
+const stale_days = 90
+
+// A sale price is taken to hold for this long after it was seen.
+const sale_days = 7
+
+// A huge amount that's bought in tiny packages could cost more than a Decimal holds.
+pub type Cents = i128
+
+// Returns the cost of an amount, to the nearest cent.
+pub fn cost_of(amount: Quantity, tag: Tag) -> Cents {
+  proved require amount.measure() == tag.size.measure()
+
+  // The offer's discount is given once for each whole group that the amount fills.
+  spec package = tag.size.magnitude()
+  spec discount = (tag.price * tag.group_size() - tag.group_price()).units
+  claim result
+    == (amount.magnitude() * tag.price.units + package / 2) / package
+      - amount.magnitude() / (package * tag.group_size()) * discount
+
+  size = tag.size.magnitude()
+  groups = amount.magnitude() / (size * tag.group_size())
+  rest = amount.magnitude() - groups * size * tag.group_size()
+  groups * tag.group_price().units + (rest * tag.price.units + size / 2) / size
+}
+
+// A tag for several packages still gives the usual price of one.
+fn shows_usual_price(entry: Entry) -> Bool { not entry.is_sale or entry.note.tag.group_size() > 1 }
+
+pub type Line {
+  pub readonly id: Int,
+  pub readonly name: Text,
+  pub readonly amount: Quantity,
+  record: Ledger,
+}
+  claim @amount.measure() == @record.unit.measure
+
+// Returns the cheapest of the stores' latest usual prices, as a cost and the size of its package.
+// The first price stands in for the days before it, so adding an item doesn't look like a rise.
+fn Line.usual(self, day: Date) -> (Cents, Quantity) {
+  has_usual = @record.entries.any(shows_usual_price)
+  first = @record.entries.first_where(shows_usual_price) else @record.entries[0]
+
+  var last_visits = Map<Text, Date>(), choices = List<(Cents, Quantity)>()
+  for entry in reverse @record.entries {
+    note = entry.note
+    if note.day > max(day, first.note.day) or (has_usual and not shows_usual_price(entry)) {
+      continue
+    }
+
+    if last_visits.any((_, later) => days_between(note.day, later) > stale_days) { break }
+    if last_visits.get_or_insert(note.store, note.day) != note.day { continue }
+    choices.push((cost_of(@amount, Tag { ..note.tag, offer: :regular }), note.tag.size))
+  }
+
+  choices.min_by(choice => choice.0) else panic("the first price is always a choice")
+}
+
+pub fn Line.usual_cost(self, day: Date) -> Cents { @usual(day).0 }
+
+// Returns the cost for someone who takes up any sale of the past week.
+pub fn Line.sale_cost(self, day: Date) -> Cents {
+  var cost = @usual_cost(day)
+  for entry in @record.entries {
+    if entry.is_sale and 0 <= days_between(entry.note.day, day) < sale_days {
+      cost = min(cost, cost_of(@amount, entry.note.tag))
+    }
+  }
+
+  cost
+}
+
+// Returns how much of today's cost is there because the package has shrunk since `start`.
+pub fn Line.shrink_cost(self, start: Date, today: Date) -> Cents {
+  (cost, size) = @usual(today)
+  var original = size
+  for shrink in reverse @record.shrinks() {
+    if shrink.after.day > start and shrink.after.tag.size.is_about(original) {
+      original = shrink.before.tag.size
+    }
+  }
+
+  cost - (cost * size.magnitude() + original.magnitude() / 2) / original.magnitude()
+}
+
+// `unpriced` has the ids of the items that have no price in the measure of their amount.
+pub data Basket { lines: List<Line> = [], unpriced: List<Int> = [] }
+
+pub fn Basket.of(given: Book) -> Basket {
+  var basket = Basket {}
+  for id, item in given.items {
+    amount = item.in_basket else continue
+    match Ledger.of(item.notes, amount.measure()) {
+      some(record) => basket.lines.push(Line { id, name: item.name, amount, record })
+      none => basket.unpriced.push(id)
+    }
+  }
+
+  basket
+}
+
+// Returns the days to chart, from the first price or from `reach` days back, up to today. They're
+// a week apart, or a day in a young book, or more in one that's years old.
+pub fn Basket.chart_days(self, today: Date, reach: Int?) -> List<Date> {
+  first = @lines.map(line => line.record.entries[0].note.day).min() else today
+  age = max(days_between(first, today), 0)
+  span = min(age, reach else age)
+  step = if span <= 28 { 1 } else { max(7, span.ceil_div(104)) }
+  List
+    .filled_by(
+      span.ceil_div(step) + 1,
+      i => today.plus_days(-min(i * step, span)) else panic("it's after the first price"),
+    )
+    .reversed()
+}
