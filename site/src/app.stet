@@ -1,6 +1,7 @@
 // A shopper's record of shelf prices. Each screen's file gives its own address.
 import calls { CallError }
 import ./aisle/aisle_screen
+import ./basket/basket_screen
 import ./book/book_screen
 import ./book/item_screen
 import ./frame { Frame }

@@ -17,6 +17,9 @@ pub view Frame(children: view()) {
       <nav>
         <a href="/" aria-current={current_if("")}><Icon name={icons.scan_barcode}/>"Aisle"</a>
         <a href="/book" aria-current={current_if("book")}><Icon name={icons.book_open}/>"Book"</a>
+        <a href="/basket" aria-current={current_if("basket")}>
+          <Icon name={icons.shopping_basket}/>"Basket"
+        </a>
       </nav>
     </header>
     <main class="flow">

@@ -32,6 +32,7 @@ test "a correction changes only what was retyped, and has to make sense" {
 
 test "a double click deletes one price, and Undo brings it back" {
   tab = open_with([soup], address: "/book/1")
+  tab.resize(1280, 2000)  // This keeps the toast from covering the button.
   tab.double_click(in_row("Mar 1, 2027", "Delete"))
   expect saved_items(tab)[0].notes == [soup.notes[0]]
   wait(1s)

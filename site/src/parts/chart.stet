@@ -23,8 +23,12 @@ pub view Chart(label: Str, lines: List<Series>) {
     <div class="plot" role="img" aria-label={label}>
       <Axes frame={frame}/>
       <svg viewBox="0 0 100 100" preserveAspectRatio="none">
-        for i, line in lines key line.name {
-          <polyline class="series-{i % 5}" points={frame.polyline(line.pairs())}/>
+        // The first line is drawn last, so that it's on top.
+        for i, line in lines.reversed() key line.name {
+          <polyline
+            class="series-{(lines.size - 1 - i) % 5}"
+            points={frame.polyline(line.pairs())}
+          />
         }
       </svg>
       for i, line in lines key line.name {

@@ -1,6 +1,7 @@
 // How the page writes prices and offers.
 import locale
 import time { Date, days_between }
+import ../rules/basket { Cents }
 import ../rules/history { Rank, Verdict }
 import ../rules/item { Habit, Span }
 import ../rules/ledger { Entry }
@@ -10,6 +11,12 @@ import ../rules/tag { Money, Offer }
 import ../state/books
 
 pub fn money(amount: Money) -> Text { locale.money(amount, books.current.currency.code) }
+
+pub fn cents(cost: Cents) -> Text { locale.money(F64(cost) / 100.0, books.current.currency.code) }
+
+pub fn change(fraction: F64) -> Text {
+  (if fraction > 0.0 { "+" } else { "" }) + locale.percent(fraction, decimals: 1)
+}
 
 // A small unit price gets more decimals, or two different ones would look the same.
 pub fn rate(price: F64) -> Text {

@@ -32,6 +32,9 @@ pub fn cost_of(amount: Quantity, tag: Tag) -> Cents {
   groups * tag.group_price().units + (rest * tag.price.units + size / 2) / size
 }
 
+// Returns a change in cost as a fraction. A tiny amount may have cost less than a cent.
+pub fn growth(then: Cents, now: Cents) -> F64 { F64(now - then) / F64(max(then, 1)) }
+
 // A tag for several packages still gives the usual price of one.
 fn shows_usual_price(entry: Entry) -> Bool { not entry.is_sale or entry.note.tag.group_size() > 1 }
 

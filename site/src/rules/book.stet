@@ -73,6 +73,16 @@ pub fn Book.set_habit(edit self, item_name: Str, habit: Habit) {
   @items[id].habit = habit
 }
 
+// An item that's new to the basket starts with the amount in its latest package.
+pub fn Book.choose_basket(edit self, ids: [Int]) {
+  for id in @items.keys() {
+    @change_item(id, item => {
+      amount = item.in_basket else item.latest_note()?.tag.size
+      item.in_basket = if ids.has(id) { amount } else { none }
+    })
+  }
+}
+
 // Returns the stores, with the most recently visited first.
 pub fn Book.stores(self) -> List<Text> {
   var last_visits = Map<Text, Int>()

@@ -1,0 +1,1 @@
+.stats > div { padding-top: 0; border: 0; }

@@ -1,0 +1,89 @@
+// The changing cost of the usual basket.
+import icons { Icon }
+import locale
+import time { Date }
+import ../frame { Frame }
+import ../parts/chart { Chart, Point, Series }
+import ../parts/words
+import ../rules/basket { Basket, Cents, Line }
+import ../state/books
+import ../state/calendar
+import ./contents { Contents }
+
+table Range  | label: Str | days: Int? {
+  quarter    | "3 months" | 91
+  year       | "Year"     | 364
+  everything | "All"      | none
+}
+
+view BasketScreen(edit range: Range = :year) at "/basket" in Frame {
+  live usual = Basket.of(books.current)
+  live days = @usual.chart_days(calendar.today, @range.days)
+
+  <title>"Basket · Price Book"</title>
+  <header>
+    <h1>"Your usual basket"</h1>
+    <div class="segmented" role="group" aria-label="Range">
+      for choice in Range.all {
+        <button aria-pressed={@range == choice} on.click={@range = choice}>{choice.label}</button>
+      }
+    </div>
+  </header>
+  <div class="stack">
+    if @usual.lines.is_empty() {
+      <div class="empty">
+        <Icon name={icons.shopping_basket}/>
+        <p>"Once you've noted some prices, choose your usual items below to chart their cost."</p>
+      </div>
+    } else {
+      <section class="card stack" aria-label="Cost over time">
+        <Totals lines={@usual.lines} start={@days[0]}/>
+        <Chart label="The basket's cost over time" lines={chart_lines(@usual.lines, @days)}/>
+      </section>
+    }
+    <Contents usual={@usual} start={@days[0]}/>
+  </div>
+}
+
+fn chart_lines(lines: [Line], days: [Date]) -> List<Series> {
+  [
+    series("At usual prices", days, day => lines.sum(line => line.usual_cost(day))),
+    series("With that week's sales", days, day => lines.sum(line => line.sale_cost(day))),
+  ]
+}
+
+fn series(name: Str, days: [Date], cost_on: fn(Date) -> Cents) -> Series {
+  points = days.map(day => {
+    cost = cost_on(day)
+    tip = "{name}: {words.cents(cost)}, {locale.date(day)}"
+    Point { day, value: F64(cost) / 100.0, tip, mark: if days.size == 1 { :dot } else { :hidden } }
+  })
+
+  Series { name, points }
+}
+
+view Totals(lines: List<Line>, start: Date) {
+  live then = lines.sum(line => line.usual_cost(start))
+  live now = lines.sum(line => line.usual_cost(calendar.today))
+  live from_shrinks = lines.sum(line => line.shrink_cost(start, calendar.today))
+
+  <dl class="stats">
+    <div>
+      <dt>"Today, at usual prices"</dt>
+      <dd>{words.cents(@now)}</dd>
+      <dd>{lines.size.with_noun("item", "items")}</dd>
+    </div>
+    <div>
+      <dt>"Since {locale.date(start)}"</dt>
+      <dd class.danger={@now > @then} class.success={@now < @then}>
+        {words.change(basket.growth(@then, @now))}
+      </dd>
+      <dd>"from {words.cents(@then)}"</dd>
+    </div>
+    <div>
+      <dt>"Hidden in smaller packages"</dt>
+      <dd>{words.cents(@from_shrinks)}</dd>
+      <dd>"of today's cost"</dd>
+    </div>
+  </dl>
+}
