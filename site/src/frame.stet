@@ -20,6 +20,9 @@ pub view Frame(children: view()) {
         <a href="/basket" aria-current={current_if("basket")}>
           <Icon name={icons.shopping_basket}/>"Basket"
         </a>
+        <a href="/settings" aria-current={current_if("settings")}>
+          <Icon name={icons.settings}/>"Settings"
+        </a>
       </nav>
     </header>
     <main class="flow">
@@ -47,6 +50,8 @@ view BookNotice() {
       </button>
     </aside>
   } else if books.is_unreadable {
-    <p class="alert danger">"Your saved book couldn't be read, so this one is empty."</p>
+    <p class="alert danger">
+      "Your saved book couldn't be read, so this one is empty. You can restore a backup in Settings."
+    </p>
   }
 }

@@ -28,5 +28,7 @@ test "a book that can't be read is reported, and not hidden behind the sample" {
   tab = open_tab("/")
   tab.store(:unsent, "book", "[oops")
   tab.reload()
-  expect tab.is_visible("Your saved book couldn't be read, so this one is empty.")
+  expect tab.is_visible(
+    "Your saved book couldn't be read, so this one is empty. You can restore a backup in Settings."
+  )
 }

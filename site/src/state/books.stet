@@ -35,3 +35,13 @@ pub fn open_own() {
   @wants_sample = false
   @opened += 1
 }
+
+pub fn open_sample() {
+  @wants_sample = true
+  @opened += 1
+}
+
+pub fn replace_own(restored: Book) {
+  @own.set(restored)
+  open_own()
+}

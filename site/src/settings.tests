@@ -1,0 +1,59 @@
+import test_tabs { BrowserTab, css, open_tab }
+import ./rules/examples { seen, today }
+import ./rules/item { Item }
+import ./rules/sample { sample_book }
+import ./steps { open_with, saved_items }
+
+with test_tabs
+
+const tea = Item { name: "Tea", notes: [seen(7, 4, 5)] }
+
+fn choose_backup(tab: BrowserTab, contents: [u8]) {
+  tab.add_file("backup.json", "application/json", contents)
+  tab.click("Restore a backup")
+  tab.type(css("input[type=file]"), "backup.json")
+}
+
+test "a backup brings a whole book back, but only once she agrees" {
+  tab = open_with([tea], address: "/settings")
+  elsewhere = open_tab("/settings", browser: "phone")
+  elsewhere.click("Download")
+  file = elsewhere.downloads()[0]
+  expect file.name == "price-book-2027-03-01.json"
+
+  choose_backup(tab, file.body)
+  tab.click("Cancel")
+  expect saved_items(tab) == [tea]
+  choose_backup(tab, file.body)
+  tab.click("Restore")
+  expect saved_items(tab) == sample_book(today).items.values()
+}
+
+test "a file that isn't a backup, or that breaks the rules, changes nothing" {
+  tab = open_with([tea], address: "/settings")
+  tab.click("Download")
+  empty_package = tab.downloads()[0].text().replace("4.000", "0")
+  for text in ["", `{}`, empty_package[..]] {
+    tab.reload()
+    choose_backup(tab, text)
+    expect tab.has_text(css(".toast"), "That file isn't a Price Book backup.")
+  }
+
+  expect saved_items(tab) == [tea]
+}
+
+test "the currency changes the symbol on prices" {
+  tab = open_with([tea], address: "/settings")
+  tab.type("Currency", "Euro (€)")
+  tab.visit("/book")
+  expect tab.texts(css(".item p")) == ["€1.25 per oz"]
+}
+
+test "she can look at the sample, and come back to her own book" {
+  tab = open_with([tea], address: "/settings")
+  tab.click("Open the sample")
+  expect tab.count(css(".item")) == 9
+  tab.click("Back to my book")
+  tab.click("Book")
+  expect tab.texts(css(".item h2")) == ["Tea"]
+}
