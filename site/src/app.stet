@@ -1,5 +1,6 @@
 // A shopper's record of shelf prices. Each screen's file gives its own address.
 import calls { CallError }
+import site
 import widgets/dialog
 import ./aisle/aisle_screen
 import ./basket/basket_screen
@@ -8,6 +9,12 @@ import ./book/item_screen
 import ./frame { Frame }
 import ./settings
 import ./state/books
+
+// There's often no signal at the back of a store.
+const config = site.Config {
+  offline: site.Offline { files: ["icon.png"] },
+  install: site.Install { name: "Price Book", icon: "icon.png", theme_color: "#1d6b45" },
+}
 
 // Her book is only replaced once she has agreed to it.
 claim before books.replace_own(_) { dialog.confirm returned true }
