@@ -15,17 +15,17 @@
 
 body, .shell { background: var(--paper); }
 h1, h2, h3, p { margin: 0; overflow-wrap: anywhere; }
-main > h1 { margin-bottom: 1rem; }
+main > h1, dialog h2 { margin-bottom: 1rem; }
 h1 { font-size: clamp(1.6rem, 4vw, 2.2rem); }
 .brand { font-family: var(--font-heading); font-size: 1.25rem; }
 .brand svg { fill: var(--tag-yellow); color: #22201a; }
 
 /* These lay out the fields of every form. */
 .field > :first-child { display: block; margin-bottom: 0.375rem; font-weight: 500; }
-.pair { display: grid; grid-template-columns: minmax(0, 6fr) minmax(0, 5fr); align-items: end; gap: 0.75rem; }
-.with-unit { display: grid; grid-template-columns: minmax(0, 1fr) auto; align-items: end; gap: 0.3rem; }
+.pair { display: grid; grid-template-columns: minmax(0, 6fr) minmax(8.6rem, 5fr); align-items: end; gap: 0.75rem; }
+.with-unit { display: grid; grid-template-columns: minmax(0, 1fr) minmax(0, 1fr); align-items: end; gap: 0.3rem; }
 .with-unit label { grid-template-columns: minmax(0, 1fr); white-space: nowrap; }
-:is(.field, .pair, .with-unit) input { width: 100%; min-width: 0; }
+:is(.field, .pair, .with-unit) :is(input, select) { width: 100%; min-width: 0; }
 input:invalid:not(:focus) { border-color: var(--dear); }
 
 .verdict-first, .verdict-ordinary { --verdict: var(--foreground); }

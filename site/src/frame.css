@@ -9,5 +9,5 @@
   font-size: 0.9rem;
 }
 
-.sample button { flex: none; }
+.sample button { flex: none; background: var(--foreground); color: var(--paper); }
 main { --gap: 1.25rem; padding-top: 1.25rem; }

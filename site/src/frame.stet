@@ -38,7 +38,7 @@ pub view Frame(children: view()) {
 view BookNotice() {
   if books.is_sample {
     <aside class="sample">
-      <span>"This is a " <strong>"sample book"</strong> ", with a year of made-up prices."</span>
+      <span>"This is a " <strong>"sample book"</strong> " of made-up prices."</span>
       <button
         class="small"
         on.click={

@@ -10,7 +10,7 @@ test "a first visit opens on a worked example" {
   expect tab.texts(css(".unit-price, .shrink h3, .advice > h2"))
     == ["$0.603 per oz", "Shrunk from 12 oz to 10.5 oz", "Buy 4"]
   tab.resize(390, 800)
-  expect tab.texts(css(".gist")) == ["$0.603 per oz (taking 3) · Good price · Buy 4"]
+  expect tab.texts(css(".gist")) == ["$0.603 per oz (taking 3) Good price · Buy 4 · It has shrunk"]
 }
 
 test "nothing from the sample gets into her own book, which opens from then on" {

@@ -12,6 +12,8 @@
   font-size: 0.9rem;
 }
 
+.gist strong { display: block; font-size: 1.05rem; }
+
 @media (min-width: 56rem) {
   .aisle { grid-template-columns: 25rem minmax(0, 1fr); }
   .gist { display: none; }

@@ -27,6 +27,7 @@ view AisleScreen() at "/" in Frame {
           <Icon name={icons.scan_barcode}/>
           <h2>"Copy a shelf tag"</h2>
           <p>"Enter a size and a price to see the unit price, how it ranks and how many to buy."</p>
+          <p>"For something that's weighed out, enter the price of 1 lb or 1 kg."</p>
         </div>
       }
     </div>
@@ -38,7 +39,8 @@ view Gist(item: Item, record: Ledger) {
   <button type="button" class="gist plain" on.click={Window.scroll_to("appraisal")}>
     <span>
       <strong>{words.unit_price(record.latest(), record.unit)}</strong>
-      " · {words.verdict(record.rank.verdict())} · {advice_card.headline(item, record)}"
+      " {words.verdict(record.rank.verdict())} · {advice_card.headline(item, record)}"
+      if record.latest().shrink is not none { " · It has shrunk" }
     </span>
     <Icon name={icons.arrow_down}/>
   </button>

@@ -11,7 +11,7 @@
   overflow-wrap: anywhere;
 }
 
-[role="status"] { display: contents; }
+.shelf-tag > * { margin: 0; }
 .unit-side, .product-side { display: grid; align-content: center; gap: 0.3rem; padding: clamp(0.8rem, 2vw, 1.25rem); }
 .unit-side { background: var(--tag-yellow); }
 .unit-side small { color: inherit; font-weight: 700; letter-spacing: 0.12em; text-transform: uppercase; }

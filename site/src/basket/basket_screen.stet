@@ -81,7 +81,7 @@ view Totals(lines: List<Line>, start: Date) {
       <dd>"from {words.cents(@then)}"</dd>
     </div>
     <div>
-      <dt>"Hidden in smaller packages"</dt>
+      <dt>"Lost to shrinking"</dt>
       <dd>{words.cents(@from_shrinks)}</dd>
       <dd>"of today's cost"</dd>
     </div>

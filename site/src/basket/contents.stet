@@ -94,7 +94,7 @@ view LineTable(lines: List<Line>, start: Date, on.edit: Int) {
     data_table.column("amount", "Amount", sortable: false),
     data_table.column("then", "Then", numeric: true),
     data_table.column("now", "Now", numeric: true),
-    data_table.column("growth", "Change"),
+    data_table.column("growth", "Change", cell_class: "card-top"),
   ]
   live table = data_table.table(@rows, row => "{row.id}", @columns, default_sort: "-growth")
 
