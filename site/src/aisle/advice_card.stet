@@ -2,14 +2,15 @@
 import time { Date }
 import ../parts/habit_editor { HabitEditor }
 import ../parts/words
-import ../rules/advice { Advice, Situation, Stock }
+import ../rules/advice { Advice, Situation, TypedStock }
 import ../rules/item { Item }
 import ../rules/ledger { Ledger }
+import ../state/calendar
 import ./price_form
 import ./receipt { Receipt }
 
 // These two are outside the view, since it goes away for a moment whenever a price is retyped.
-var at_home: Stock? = none
+var at_home: TypedStock? = none
 var use_by: Date? = none
 
 task forget_last_item {
@@ -18,6 +19,8 @@ task forget_last_item {
   (@at_home, @use_by) = (none, none)
 }
 
+fn is_past(record: Ledger) -> Bool { record.latest().note.day < calendar.today }
+
 fn situation_for(item: Item, record: Ledger) -> Situation? {
   note = record.latest().note
   Situation {
@@ -25,12 +28,13 @@ fn situation_for(item: Item, record: Ledger) -> Situation? {
     tag: note.tag,
     habit: try item.habit,
     next_sale: record.rhythm()?.next,
-    at_home: @at_home else 0,
+    at_home: advice.stock_of(@at_home else 0.0),
     use_by: @use_by,
   }
 }
 
 pub fn headline(item: Item, record: Ledger) -> Text {
+  if is_past(record) { return "A past price" }
   given = situation_for(item, record)?.advise() else return "How many?"
   if given.count > 0 { return "Buy {given.count}" }
   if given.reason == :would_spoil { "Skip it" } else { "None needed" }
@@ -50,7 +54,9 @@ fn explain(given: Advice) -> Text {
 pub view AdviceCard(item: Item, record: Ledger) {
   <section class="card stack advice" aria-label="How many to buy">
     <h2>{headline(item, record)}</h2>
-    if situation_for(item, record) is some(situation) {
+    if is_past(record) {
+      <p>"How many to buy is only worked out for a price that's dated today."</p>
+    } else if situation_for(item, record) is some(situation) {
       if situation.advise() is some(given) {
         <p class="why">
           "{words.outlook(record.rhythm(), situation.day)} "

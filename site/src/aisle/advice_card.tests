@@ -53,6 +53,7 @@ test "what's at home outlasts a retyped price and a save, but not a change of it
   tab.type("Packs at home", "1.5")
   tab.type("Price for one", "")
   tab.type("Price for one", "3.10")
+  expect tab.value("Packs at home") == "1.5"
   tab.click("Save price")
   expect advised(tab) == ["None needed"] and tab.has_text(css(".why"), "will last 15 days.")
   copy_tag(tab, "Tea", "2", "3")
@@ -89,4 +90,12 @@ test "a change of usage that's abandoned is forgotten" {
   tab.press("escape")
   tab.click("Change usage")
   expect tab.value("We use") == "14"
+}
+
+test "an old receipt gets no advice, since its days to spoiling would count from back then" {
+  tab = open_coffee(365)
+  tab.type("Use-by date", "2027-03-03")
+  tab.type("Date", "2027-02-01")
+  tab.focus("Item")
+  expect advised(tab) == ["A past price"]
 }

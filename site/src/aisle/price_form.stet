@@ -90,6 +90,7 @@ fn save() {
   note = finish() catch _ { return }
   item_name = copy @name
   _ = books.change(book => book.add_note(item_name, note))
+  if books.has_save_failed { return }  // The page's own notice says why.
   clear()
   @last_saved = (item_name, note)
 }

@@ -104,3 +104,14 @@ test "two tabs that are filled in at once both keep their notes" {
   second.click("Save price")
   expect saved_items(first) == [Item { name: "Tea", notes: [seen(0, 4, 2), seen(0, 8, 3)] }]
 }
+
+test "a note that the browser can't store isn't called saved, and can be tried again" {
+  tab = open_with([])
+  copy_tag(tab, "Tea", "4", "2")
+  tab.set_storage_full(true)
+  tab.click("Save price")
+  expect not tab.is_visible("Saved") and tab.value("Item") == "Tea"
+  tab.set_storage_full(false)
+  tab.click("Save price")
+  expect tab.is_visible("Saved") and saved_items(tab)[0].notes == [seen(0, 4, 2)]
+}

@@ -57,7 +57,7 @@ test "a smaller package is exposed as she types" {
   tab.type("Package size: unit", "oz")
   expect tab.texts(css(".shrink h3, .shrink p")) == [
     "Shrunk from 20 oz to 16 oz",
-    "That's 20% less, which is a hidden price rise of 25%. The old size was $10.00 at Corner on Feb 15, 2027.",
+    "That's 20% less. At the same price, it's a hidden rise of 25%. The old size was $10.00 at Corner on Feb 15, 2027.",
   ]
   expect tab.attribute(css(".new-box"), "style") == "height: 80%;"
 }

@@ -14,7 +14,7 @@ pub view ShrinkNotice(shrink: Shrink) {
     <div>
       <h3>"Shrunk from {@before.size.label()} to {@after.size.label()}"</h3>
       <p>
-        "That's {locale.percent(1.0 - shrink.fraction_left())} less, which is a hidden price rise of "
+        "That's {locale.percent(1.0 - shrink.fraction_left())} less. At the same price, it's a hidden rise of "
         "{locale.percent(shrink.hidden_rise())}. The old size was {words.money(@before.price)} at "
         "{shrink.before.store} on {locale.date(shrink.before.day)}."
       </p>

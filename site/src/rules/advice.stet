@@ -7,7 +7,15 @@ import ./tag { Packages, Tag, max_packages }
 // With no sale in sight, she buys for a week, which is about one shopping trip.
 const trip_days = 7
 
-pub type Stock = Thousandths where 0 <= it <= 9_999, "Enter a number from 0 to 9,999."
+pub type Stock = Thousandths where 0 <= it <= 9_999
+
+// A field holds a float, since it would show a Decimal's 2 as 2.000.
+pub type TypedStock = F64 where 0.0 <= it <= 9_999.0, "Enter a number from 0 to 9,999."
+
+pub fn stock_of(typed: TypedStock) -> Stock {
+  rounded = Thousandths.from_float(typed, :half_up) else panic("the number is small")
+  Stock.of(rounded) else panic("the two types have the same range")
+}
 
 // `at_home` counts packages of today's size, and they get used first. `use_by` is the date on
 // today's package.

@@ -20,6 +20,7 @@ pub live is_sample = @wants_sample or not @has_own
 pub live is_unreadable = @own.is_unreadable
 
 pub live current = if @is_sample { @example.value } else { @own.value }
+pub live has_save_failed = if @is_sample { @example.has_failed } else { @own.has_failed }
 pub live stores = @current.stores()
 
 pub fn change<R: Owned>(make_change: pure fn(edit Book) -> R) -> R {
