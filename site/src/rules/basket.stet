@@ -26,6 +26,9 @@ pub fn cost_of(amount: Quantity, tag: Tag) -> Cents {
     == (amount.magnitude() * tag.price.units + package / 2) / package
       - amount.magnitude() / (package * tag.group_size()) * discount
 
+  // No discount makes a cost negative.
+  claim result >= 0
+
   size = tag.size.magnitude()
   groups = amount.magnitude() / (size * tag.group_size())
   rest = amount.magnitude() - groups * size * tag.group_size()

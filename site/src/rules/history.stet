@@ -49,9 +49,15 @@ pub data Rank { cheaper: Int, same: Int, dearer: Int }
 pub fn History.rank(self, price: UnitPrice) -> Rank {
   proved require price.measure == @measure
   claim result.cheaper + result.same + result.dearer == @notes.size
+  claim result.cheaper == @notes.count(note => UnitPrice.best(note.tag).is_below(price))
+
+  // A price is called the lowest yet exactly when it beats every earlier one.
+  claim (result.verdict() == :lowest)
+    == (not @notes.is_empty() and every note in @notes { price.is_below(UnitPrice.best(note.tag)) })
 
   cheaper = @notes.count(note => UnitPrice.best(note.tag).is_below(price))
   dearer = @notes.count(note => price.is_below(UnitPrice.best(note.tag)))
+  prove (dearer == @notes.size) == @notes.all(note => price.is_below(UnitPrice.best(note.tag)))
   Rank { cheaper, same: @notes.size - cheaper - dearer, dearer }
 }
 

@@ -47,3 +47,13 @@ pub fn UnitPrice.per(self, unit: Unit) -> F64 {
 
   F64(@cents * Quantity { amount: 1, unit }.magnitude()) / F64(@magnitude * 100)
 }
+
+// Of two packages of one size, the one that costs less at the till has the lower unit price. Of two
+// that cost the same, it's the larger.
+pub proof fn cheaper_means_more_for_the_money(a: Tag, b: Tag) {
+  require a.size.measure() == b.size.measure()
+
+  spec is_cheaper = UnitPrice.single(a).is_below(UnitPrice.single(b))
+  claim if a.size == b.size { is_cheaper == (a.price < b.price) }
+  claim if a.price == b.price { is_cheaper == (a.size.magnitude() > b.size.magnitude()) }
+}
