@@ -31,13 +31,15 @@ test "a correction changes only what was retyped, and has to make sense" {
 }
 
 test "a double click deletes one price, and Undo brings it back" {
-  tab = open_with([soup], address: "/book/1")
-  tab.resize(1280, 2000)  // This keeps the toast from covering the button.
+  // With one store and a tall window, the next row's button moves to just where this one was.
+  rice = Item { name: "Rice", notes: [seen(14, 10, 3), seen(7, 10, 3), seen(0, 10, 3)] }
+  tab = open_with([rice], address: "/book/1")
+  tab.resize(1280, 2000)
   tab.double_click(in_row("Mar 1, 2027", "Delete"))
-  expect saved_items(tab)[0].notes == [soup.notes[0]]
+  expect saved_items(tab)[0].notes == rice.notes[..2]
   wait(1s)
   tab.click("Undo")
-  expect saved_items(tab) == [soup]
+  expect saved_items(tab) == [rice]
 }
 
 test "Undo is withdrawn when she leaves the sample" {
@@ -46,4 +48,13 @@ test "Undo is withdrawn when she leaves the sample" {
   expect tab.is_visible("Undo")
   tab.click("Start my own book")
   expect not tab.is_visible("Undo")
+}
+
+test "a double click deletes one price when the oldest are first, too" {
+  rice = Item { name: "Rice", notes: [seen(14, 10, 3), seen(7, 10, 3), seen(0, 10, 3)] }
+  tab = open_with([rice], address: "/book/1")
+  tab.resize(1280, 2000)
+  tab.click("Date")
+  tab.double_click(in_row("Feb 15, 2027", "Delete"))
+  expect saved_items(tab)[0].notes == rice.notes[1..]
 }
