@@ -26,6 +26,7 @@ h1 { font-size: clamp(1.6rem, 4vw, 2.2rem); }
 .with-unit { display: grid; grid-template-columns: minmax(0, 1fr) minmax(0, 1fr); align-items: end; gap: 0.3rem; }
 .with-unit label { grid-template-columns: minmax(0, 1fr); white-space: nowrap; }
 :is(.field, .pair, .with-unit) :is(input, select) { width: 100%; min-width: 0; }
+.with-unit select { padding-inline: 0.5rem 1.5rem; }
 input:invalid:not(:focus) { border-color: var(--dear); }
 
 .verdict-first, .verdict-ordinary { --verdict: var(--foreground); }

@@ -5,6 +5,7 @@
   display: flex;
   align-items: center;
   justify-content: space-between;
+  width: 100%;
   padding: 0.6rem 0.75rem;
   border-radius: var(--radius);
   background: var(--tag-yellow);
