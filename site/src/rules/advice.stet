@@ -52,6 +52,10 @@ pub fn Situation.days_to_cover(self) -> Int {
 }
 
 pub fn Situation.days_fresh(self) -> Int {
+  // Only a use-by date cuts it short, so spoiling is never an excuse for buying too few.
+  claim result == @habit.keeps.days()
+    or (@use_by is some(last_day) and result == max(days_between(@day, last_day), 0))
+
   keeps = @habit.keeps.days()
   days_between(@day, @use_by else return keeps).clamp(0, keeps)
 }
