@@ -1,5 +1,5 @@
 import test_tabs { BrowserTab, css }
-import ../rules/examples { ounces, seen }
+import ../rules/examples { butter, ounces, seen }
 import ../rules/item { Habit, PeriodCount, Span }
 import ../steps { copy_tag, open_with, saved_items }
 
@@ -98,4 +98,37 @@ test "an old receipt gets no advice, since its days to spoiling would count from
   tab.type("Date", "2027-02-01")
   tab.focus("Item")
   expect advised(tab) == ["A past price"]
+}
+
+fn copy_butter(tab: BrowserTab, size: Str, unit: Str, price: Str) {
+  tab.type("Package size", size)
+  tab.type("Package size: unit", unit)
+  tab.type("Price for one", price)
+}
+
+// It keeps for three weeks, which is 3 lb.
+fn open_butter(size: Str, unit: Str, price: Str) -> BrowserTab {
+  tab = open_with([butter(keeps: 21)])
+  tab.type("Item", "Butter")
+  tab.type("Store", "Alder")
+  copy_butter(tab, size, unit, price)
+  tab
+}
+
+test "the packs at home don't shrink when she looks at a smaller package" {
+  tab = open_butter("1", "lb", "4.50")
+  tab.type("Packs at home", "2")
+  expect advised(tab)[0] == "Buy 1"
+  copy_butter(tab, "4", "oz", "1.25")
+  expect advised(tab) == ["Buy 4", "4 × $1.25 $5.00", "Total $5.00"]
+  expect tab.has_text(css(".why"), "enough for 21 days.")
+}
+
+test "the packs at home don't grow when she looks at a larger package" {
+  tab = open_butter("4", "oz", "1.25")
+  tab.type("Packs at home", "2")
+  expect advised(tab)[0] == "Buy 10"
+  copy_butter(tab, "1", "lb", "4.50")
+  expect advised(tab) == ["Buy 2", "2 × $4.50 $9.00", "Total $9.00"]
+  expect tab.has_text(css(".why"), "enough for 17 days.")
 }

@@ -1,6 +1,6 @@
 // Short ways to write the tests' data.
 import time { Date }
-import ./item { Note }
+import ./item { Habit, Item, Note, PeriodCount, Span }
 import ./quantity { Amount, Quantity, Unit }
 import ./tag { Offer, Price, Tag }
 
@@ -20,4 +20,16 @@ pub fn seen(
   store: Str = "Corner",
 ) -> Note {
   Note { day: days_ago(ago), store, tag: Tag { size: Quantity { amount, unit }, price, offer } }
+}
+
+// The household uses a pound a week, and Alder has had three sales, 56 days apart.
+pub fn butter(keeps: PeriodCount = 365, also: [Note] = []) -> Item {
+  sales = [119, 63, 7].map(ago => seen(ago, 1, 3, offer: :marked_down, unit: :pound, store: "Alder"))
+  habit = Habit {
+    amount: Quantity { amount: 1, unit: :pound },
+    interval: Span { count: 1, period: :week },
+    keeps: Span { count: keeps, period: :day },
+  }
+
+  Item { name: "Butter", notes: sales + also.list(), habit }
 }
