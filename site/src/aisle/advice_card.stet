@@ -28,7 +28,7 @@ fn situation_for(item: Item, record: Ledger) -> Situation? {
     tag: note.tag,
     habit: try item.habit,
     next_sale: record.rhythm()?.next,
-    at_home: advice.stock_of(@at_home else 0.0),
+    at_home: advice.stock_of(@at_home else 0.0, note.tag.size),
     use_by: @use_by,
   }
 }

@@ -132,3 +132,21 @@ test "the packs at home don't grow when she looks at a larger package" {
   expect advised(tab) == ["Buy 2", "2 × $4.50 $9.00", "Total $9.00"]
   expect tab.has_text(css(".why"), "enough for 17 days.")
 }
+
+type PackOunces = Int where 1 <= it <= 24
+type FewPacks = Int where 1 <= it <= 4
+
+test "whatever the two sizes, she's told to buy just what will keep beside what's at home" (
+  packs: FewPacks,
+  home_size: PackOunces,
+  shelf_size: PackOunces,
+) {
+  set_time_limit(120s)
+  tab = open_butter("{home_size}", "oz", "4.50")
+  tab.type("Packs at home", "{packs}")
+  tab.type("Package size", "{shelf_size}")
+
+  // The next sale is seven weeks off, so the limit is the 48 oz that she uses in three.
+  room = (48 - packs * home_size) / shelf_size
+  expect advised(tab)[0] == if room > 0 { "Buy {room}" } else { "Skip it" }
+}

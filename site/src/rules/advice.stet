@@ -1,30 +1,32 @@
 // How many packages to buy today.
 import time { Date, days_between }
 import ./item { Habit }
-import ./quantity { Thousandths }
+import ./quantity { Quantity, Thousandths }
 import ./tag { Packages, Tag, max_packages }
 
 // With no sale in sight, she buys for a week, which is about one shopping trip.
 const trip_days = 7
 
-pub type Stock = Thousandths where 0 <= it <= 9_999
+pub type PackCount = Thousandths where 0 < it <= 9_999
+
+// The packs at home, which needn't be the size of those on the shelf.
+pub data Stock { packs: PackCount, size: Quantity }
 
 // A field holds a float, since it would show a Decimal's 2 as 2.000.
 pub type TypedStock = F64 where 0.0 <= it <= 9_999.0, "Enter a number from 0 to 9,999."
 
-pub fn stock_of(typed: TypedStock) -> Stock {
+pub fn stock_of(typed: TypedStock, size: Quantity) -> Stock? {
   rounded = Thousandths.from_float(typed, :half_up) else panic("the number is small")
-  Stock.of(rounded) else panic("the two types have the same range")
+  Stock { packs: try PackCount.of(rounded), size }
 }
 
-// `at_home` counts packages of today's size, and they get used first. `use_by` is the date on
-// today's package.
+// What's at home gets used first. `use_by` is the date on today's package.
 pub data Situation {
   day: Date,
   tag: Tag,
   habit: Habit,
   next_sale: Date? = none,
-  at_home: Stock = 0,
+  at_home: Stock? = none,
   use_by: Date? = none,
 }
 
@@ -60,22 +62,28 @@ pub fn Situation.days_fresh(self) -> Int {
   days_between(@day, @use_by else return keeps).clamp(0, keeps)
 }
 
-// The next two are the claims' terms. They're about `count` new packages and those at home, and
-// both sides are multiplied out so that nothing is rounded.
+// The next three are the claims' terms. They're about `count` new packages and those at home, each
+// at its own size, and both sides are multiplied out so that nothing is rounded.
+spec fn Situation.supply(self, count: Int) -> i128 {
+  bought = count * 1000 * @tag.size.magnitude()
+  if @at_home is some(stock) { bought + stock.packs.units * stock.size.magnitude() } else { bought }
+}
+
 spec fn Situation.lasts(self, count: Int, days: Int) -> Bool {
-  (count * 1000 + @at_home.units) * @tag.size.magnitude() * @habit.interval.days()
-    >= days * @habit.amount.magnitude() * 1000
+  @supply(count) * @habit.interval.days() >= days * @habit.amount.magnitude() * 1000
 }
 
 spec fn Situation.is_used_within(self, count: Int, days: Int) -> Bool {
-  (count * 1000 + @at_home.units) * @tag.size.magnitude() * @habit.interval.days()
-    <= days * @habit.amount.magnitude() * 1000
+  @supply(count) * @habit.interval.days() <= days * @habit.amount.magnitude() * 1000
 }
 
 // Returns how many packages short she'd be after this many days, as a numerator and a denominator.
 fn Situation.shortfall(self, days: Int) -> (i128, i128) {
   thousandth = @tag.size.magnitude() * @habit.interval.days()
-  (@habit.amount.magnitude() * days * 1000 - thousandth * @at_home.units, thousandth * 1000)
+  (
+    @habit.amount.magnitude() * days * 1000 - thousandth * (@at_home?.packs.units else 0),
+    thousandth * 1000,
+  )
 }
 
 fn Situation.fewest_that_last(self, days: Int) -> Packages {
@@ -108,9 +116,11 @@ fn round_up_to_offer(tag: Tag, needed: Packages) -> Packages? {
   if is_worth_it { rounded } else { none }
 }
 
-// Returns none if the package and the habit are in different measures.
+// Returns none unless the package, the habit and any packs at home are all in one measure.
 pub fn Situation.advise(self) -> Advice? {
-  claim (result is none) == (@tag.size.measure() != @habit.amount.measure())
+  claim (result is none)
+    == (@tag.size.measure() != @habit.amount.measure()
+      or (@at_home is some(stock) and stock.size.measure() != @tag.size.measure()))
 
   // She's never told to buy more than she can use before it spoils.
   claim if result is some(advice) and advice.count > 0 {
@@ -146,7 +156,8 @@ pub fn Situation.advise(self) -> Advice? {
 }
 
 fn Situation.advice_to_buy(self, count: Packages, reason: Reason) -> Advice {
-  supply = @tag.size.magnitude() * (count * 1000 + @at_home.units) * @habit.interval.days()
+  supply =
+    @tag.size.magnitude() * (count * 1000 + (@at_home?.packs.units else 0)) * @habit.interval.days()
   days = supply / (@habit.amount.magnitude() * 1000)
   Advice { count, reason, days_supplied: Int(min(days, Int.max_value())) }
 }

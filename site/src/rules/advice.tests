@@ -1,6 +1,6 @@
 import ./examples { days_ago, ounces, today }
 import ./item { PeriodCount, Span }
-import ./quantity { Quantity }
+import ./quantity { Amount }
 import ./tag { Offer }
 
 // The household uses an ounce a day, so a package lasts ten days.
@@ -16,6 +16,8 @@ fn situation(wait: Int, keeps: PeriodCount = 365, offer: Offer = :marked_down) -
     next_sale: days_ago(-wait),
   }
 }
+
+fn packs(count: PackCount, size: Amount) -> Stock { Stock { packs: count, size: ounces(size) } }
 
 fn advised(given: Situation) -> (Int, Reason) {
   advice = given.advise() else panic("the measures match")
@@ -34,9 +36,10 @@ test "with no sale in sight, she buys for a week" {
 }
 
 test "what's at home counts toward the wait, and toward spoiling" {
-  expect advised(Situation { ..situation(40), at_home: 1.5 }) == (3, :covers_wait)
-  expect advised(Situation { ..situation(40), at_home: 4 }) == (0, :covers_wait)
-  expect advised(Situation { ..situation(40, keeps: 40), at_home: 1.5 }) == (2, :would_spoil)
+  expect advised(Situation { ..situation(40), at_home: packs(1.5, 10) }) == (3, :covers_wait)
+  expect advised(Situation { ..situation(40), at_home: packs(4, 10) }) == (0, :covers_wait)
+  expect advised(Situation { ..situation(40, keeps: 40), at_home: packs(1.5, 10) })
+    == (2, :would_spoil)
 }
 
 test "she buys no more than she can finish, even if that's none" {
