@@ -19,7 +19,7 @@ Serve site/dist at the top of a site, with index.html as the answer to any unkno
 ## The rules that it keeps
 
 **Prices by weight are never compared with prices by volume or count.** An item that's sold in two ways has two histories.
-- Proved: a history has all of an item's prices in one measure, and no others. Every comparison of exact unit prices, every shrink and every cost in the basket stays within one measure. There's no advice if the package and your usage are in different measures.
+- Proved: a history has all of an item's prices in one measure, and no others. Every comparison of exact unit prices, every shrink and every cost in the basket stays within one measure. There's no advice unless the package, your usage and any packs at home are all in one measure.
 - Only tested: which measure each unit has, its size, and that each screen draws from one history at a time.
 
 **An offer's price applies only to the whole multiples that it requires.**
@@ -27,7 +27,7 @@ Serve site/dist at the top of a site, with index.html as the answer to any unkno
 - Only tested: the receipt on the screen, and that an offer's unit price is shown with the number that it takes.
 
 **You're never told to buy more than you can use before it spoils.** That holds even if the next package would be free, and the answer may be none.
-- Proved: if you're told to buy any, those and the packs at home get used up within the time that the item keeps, and by the use-by date if you gave one. It's enough to last until the expected sale, unless one more would spoil or it has reached 9,999. It's no more than that takes, except to complete one group of an offer.
+- Proved: if you're told to buy any, those and the packs at home, each at its own size, get used up within the time that the item keeps, and by the use-by date if you gave one. It's enough to last until the expected sale, unless one more would spoil or it has reached 9,999. It's no more than that takes, except to complete one group of an offer.
 - Only tested: turning weeks and months into days, predicting the sale, and passing what you typed to the rule.
 
 It's also proved that a price is ranked "Lowest yet" exactly when it beats all those that it's ranked against, that a reported shrink is a smaller package at the same store, and that a backup is only restored once you've agreed. Choosing the prices to rank against, finding sales and shrinks, the basket's totals, the charts and saving are only tested.
@@ -41,6 +41,7 @@ The brief leaves these open.
 - **The next sale** is one median gap after the start of the last, or after its latest sighting if it has outlasted that gap. With fewer than two sales, or one that's overdue, the advice is for a week.
 - **An offer's group is completed** if you need at least half of it or the rest would cost nothing. An offer that saves nothing is refused.
 - **Advice** is only for a price that's dated today. The page doesn't track your pantry, so enter any packs at home each time. A month is 30 days.
+- **The packs at home** have a size of their own. It starts as the tag's when you enter their number, and after that only you change it. It's forgotten with the number, when you clear that or go on to another item. There's no count and no bill while they're in another measure than the tag, or their number or size can't be read.
 - **A shrink** is a size that's new to a store and from 1% to 25% smaller than the last similar one there. It's withdrawn if the larger size is seen there again. For goods that are weighed out, enter the price of 1 lb or 1 kg, or a lighter piece will look like a shrink.
 - **The basket** holds fixed amounts, and charges for part of a package in proportion. Each item is at the cheapest of the stores' latest usual prices, leaving out any that's over 90 days older than the newest. An item's first price stands in for earlier days.
 

@@ -1,34 +1,62 @@
 // How many to buy, why, and what they'll cost.
+import editing { Draft }
 import time { Date }
 import ../parts/habit_editor { HabitEditor }
+import ../parts/inputs { QuantityField }
 import ../parts/words
 import ../rules/advice { Advice, Situation, TypedStock }
-import ../rules/item { Item }
+import ../rules/item { Habit, Item }
 import ../rules/ledger { Ledger }
+import ../rules/quantity { Measure, Quantity, TypedAmount, Unit }
 import ../state/calendar
 import ./price_form
 import ./receipt { Receipt }
 
-// These two are outside the view, since it goes away for a moment whenever a price is retyped.
-var at_home: TypedStock? = none
+data TypedSize { amount: TypedAmount?, unit: Unit }
+
+fn TypedSize.quantity(self) -> Quantity? { Quantity.typed(@amount, @unit) }
+
+// These are outside the view, since it goes away for a moment whenever a price is retyped. A Draft
+// can tell a blank field from a mistyped one, so a slip in the number doesn't lose the size.
+var typed_packs = Draft<TypedStock?>.blank()
+var typed_size: TypedSize? = none
 var use_by: Date? = none
+
+live packs_at_home: TypedStock? = if @typed_packs.text().is_blank() {
+  0.0
+} else {
+  @typed_packs.value()
+}
+
+live size_at_home = @typed_size?.quantity()
 
 task forget_last_item {
   restart on price_form.item_key
 
-  (@at_home, @use_by) = (none, none)
+  (@typed_packs, @typed_size, @use_by) = (Draft<TypedStock?>.blank(), none, none)
+}
+
+// The size comes and goes with the number, and only takes the tag's when it first comes.
+fn follow_number(on_tag: Quantity) {
+  if @typed_packs.text().is_blank() {
+    @typed_size = none
+  } else if @typed_size is none {
+    @typed_size = TypedSize { amount: on_tag.typed_amount(), unit: on_tag.unit }
+  }
 }
 
 fn is_past(record: Ledger) -> Bool { record.latest().note.day < calendar.today }
 
+// Returns none until she has given her usage, and the number and size of any packs at home.
 fn situation_for(item: Item, record: Ledger) -> Situation? {
   note = record.latest().note
+  packs = try @packs_at_home
   Situation {
     day: note.day,
     tag: note.tag,
     habit: try item.habit,
     next_sale: record.rhythm()?.next,
-    at_home: advice.stock_of(@at_home else 0.0, note.tag.size),
+    at_home: if packs > 0.0 { advice.stock_of(packs, try @size_at_home) } else { none },
     use_by: @use_by,
   }
 }
@@ -56,8 +84,8 @@ pub view AdviceCard(item: Item, record: Ledger) {
     <h2>{headline(item, record)}</h2>
     if is_past(record) {
       <p>"How many to buy is only worked out for a price that's dated today."</p>
-    } else if situation_for(item, record) is some(situation) {
-      if situation.advise() is some(given) {
+    } else if item.habit is some(habit) {
+      if situation_for(item, record) is some(situation) and situation.advise() is some(given) {
         <p class="why">
           "{words.outlook(record.rhythm(), situation.day)} "
           if situation.days_to_sale() is none { "For now, plan on a week. " }
@@ -65,18 +93,10 @@ pub view AdviceCard(item: Item, record: Ledger) {
         </p>
         <DayBars situation={situation} given={given}/>
         if given.count > 0 { <Receipt tag={situation.tag} count={given.count}/> }
-        <div class="pair">
-          <label>
-            "Packs at home" <input inputmode="decimal" placeholder="0" value={edit @at_home}/>
-          </label>
-          <label>"Use-by date" <input type="date" value={edit @use_by}/></label>
-        </div>
       } else {
-        <p class="why">
-          "This package is sold by {record.unit.measure.name}, and you gave your usage by "
-          "{situation.habit.amount.measure().name}, so there's no telling how long it would last."
-        </p>
+        <Obstacles habit={habit} sold_by={record.unit.measure}/>
       }
+      <PantryFields on_tag={record.latest().note.tag.size}/>
     }
     if item.name.is_empty() {
       <p>"Name the item to find out."</p>
@@ -84,6 +104,44 @@ pub view AdviceCard(item: Item, record: Ledger) {
       <HabitEditor item={item} package={record.latest().note.tag.size}/>
     }
   </section>
+}
+
+// Says why there's no count.
+view Obstacles(habit: Habit, sold_by: Measure) {
+  if habit.amount.measure() != sold_by {
+    <p class="why">
+      "This package is sold by {sold_by.name}, and you gave your usage by "
+      "{habit.amount.measure().name}, so there's no telling how long it would last."
+    </p>
+  }
+  if @packs_at_home != 0.0 {
+    if @packs_at_home is none or @size_at_home is none {
+      <p class="why">"Enter the number and the size of your packs at home."</p>
+    } else if @size_at_home is some(size) and size.measure() != sold_by {
+      <p class="why">
+        "This package is sold by {sold_by.name}, and you gave your packs at home by "
+        "{size.measure().name}, so they can't be added up."
+      </p>
+    }
+  }
+}
+
+view PantryFields(on_tag: Quantity) {
+  <div class="pair">
+    <label>
+      "Packs at home"
+      <input
+        inputmode="decimal"
+        placeholder="0"
+        value={edit @typed_packs}
+        on.input={follow_number(on_tag)}
+      />
+    </label>
+    if @typed_size is some(size) {
+      <QuantityField label="Size of each" amount={edit size.amount} unit={edit size.unit}/>
+    }
+    <label>"Use-by date" <input type="date" value={edit @use_by}/></label>
+  </div>
 }
 
 view DayBars(situation: Situation, given: Advice) {

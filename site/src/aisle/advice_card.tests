@@ -1,3 +1,4 @@
+import random
 import test_tabs { BrowserTab, css }
 import ../rules/examples { butter, ounces, seen }
 import ../rules/item { Habit, PeriodCount, Span }
@@ -115,11 +116,22 @@ fn open_butter(size: Str, unit: Str, price: Str) -> BrowserTab {
   tab
 }
 
+fn size_each(tab: BrowserTab) -> Text {
+  "{tab.value("Size of each")} {tab.value("Size of each: unit")}"
+}
+
+fn enter_packs(tab: BrowserTab, packs: Str, size: Str, unit: Str) {
+  tab.type("Packs at home", packs)
+  tab.type("Size of each", size)
+  tab.type("Size of each: unit", unit)
+}
+
 test "the packs at home don't shrink when she looks at a smaller package" {
   tab = open_butter("1", "lb", "4.50")
   tab.type("Packs at home", "2")
   expect advised(tab)[0] == "Buy 1"
   copy_butter(tab, "4", "oz", "1.25")
+  expect size_each(tab) == "1 pound"
   expect advised(tab) == ["Buy 4", "4 × $1.25 $5.00", "Total $5.00"]
   expect tab.has_text(css(".why"), "enough for 21 days.")
 }
@@ -133,20 +145,85 @@ test "the packs at home don't grow when she looks at a larger package" {
   expect tab.has_text(css(".why"), "enough for 17 days.")
 }
 
-type PackOunces = Int where 1 <= it <= 24
-type FewPacks = Int where 1 <= it <= 4
+test "the packs at home can be in any unit" {
+  tab = open_butter("4", "oz", "1.25")
+  enter_packs(tab, "2", "500", "g")
+  expect advised(tab) == ["Buy 3", "3 × $1.25 $3.75", "Total $3.75"]
+}
 
-test "whatever the two sizes, she's told to buy just what will keep beside what's at home" (
-  packs: FewPacks,
-  home_size: PackOunces,
-  shelf_size: PackOunces,
-) {
+test "packs in another measure give no count and no bill until they're corrected" {
+  tab = open_butter("1", "lb", "4.50")
+  tab.resize(390, 800)
+  enter_packs(tab, "2", "500", "ml")
+  expect advised(tab) == ["How many?"] and tab.has_text(css(".gist"), "· How many?")
+  expect tab.texts(css(".why")) == [
+    "This package is sold by weight, and you gave your packs at home by volume, so they can't be added up.",
+  ]
+  tab.type("Size of each: unit", "g")
+  expect advised(tab) == ["Skip it"] and tab.has_text(css(".gist"), "· Skip it")
+}
+
+test "a tag that matches neither her usage nor her packs gives both reasons" {
+  tab = open_butter("1", "lb", "4.50")
+  tab.type("Packs at home", "2")
+  tab.type("Package size: unit", "ct")
+  expect advised(tab) == ["How many?"] and tab.count(css(".why")) == 2
+  expect size_each(tab) == "1 pound"
+}
+
+test "packs of no size give no count, and the size of no packs doesn't matter" {
+  tab = open_butter("1", "lb", "4.50")
+  tab.type("Packs at home", "2")
+  tab.type("Size of each", "")
+  expect advised(tab) == ["How many?"] and tab.is_focused("Size of each")
+  expect tab.texts(css(".why")) == ["Enter the number and the size of your packs at home."]
+  tab.type("Packs at home", "0")
+  expect advised(tab)[0] == "Buy 3"
+  enter_packs(tab, "0", "500", "ml")
+  expect advised(tab)[0] == "Buy 3"
+}
+
+test "the size at home outlasts a changed number, a slip in it and a save" {
+  tab = open_butter("1", "lb", "4.50")
+  tab.type("Packs at home", "2")
+  copy_butter(tab, "4", "oz", "1.25")
+  tab.type("Packs at home", "2x")
+  expect advised(tab) == ["How many?"] and tab.has_text(css(".why"), "Enter the number")
+  tab.type("Packs at home", ".5")
+  tab.click("Save price")
+  expect size_each(tab) == "1 pound" and advised(tab)[0] == "Buy 10"
+}
+
+test "the size at home is forgotten whenever the number is" {
+  tab = open_butter("4", "oz", "1.25")
+  enter_packs(tab, "2", "500", "g")
+  tab.type("Packs at home", "")
+  expect not tab.is_visible("Size of each")
+  tab.type("Packs at home", "2")
+  expect size_each(tab) == "4 ounce" and advised(tab)[0] == "Buy 10"
+
+  tab.type("Item", "Jam")
+  copy_tag(tab, "Butter", "8", "2.40")
+  expect tab.value("Packs at home") == "" and not tab.is_visible("Size of each")
+  tab.type("Packs at home", "2")
+  expect size_each(tab) == "8 ounce" and advised(tab)[0] == "Buy 4"
+}
+
+test "whatever the two sizes, she's told to buy just what will keep beside what's at home" {
   set_time_limit(120s)
-  tab = open_butter("{home_size}", "oz", "4.50")
-  tab.type("Packs at home", "{packs}")
-  tab.type("Package size", "{shelf_size}")
 
-  // The next sale is seven weeks off, so the limit is the 48 oz that she uses in three.
-  room = (48 - packs * home_size) / shelf_size
-  expect advised(tab)[0] == if room > 0 { "Buy {room}" } else { "Skip it" }
+  // The cases share a tab, since opening one is slow.
+  tab = open_butter("1", "oz", "4.50")
+  var dice = random.new(1)
+  for _ in 0..200 {
+    (packs, home_size, shelf_size) = (dice.below(4) + 1, dice.below(24) + 1, dice.below(24) + 1)
+    tab.type("Packs at home", "")
+    tab.type("Package size", "{home_size}")
+    tab.type("Packs at home", "{packs}")
+    tab.type("Package size", "{shelf_size}")
+
+    // The next sale is seven weeks off, so the limit is the 48 oz that she uses in three.
+    room = (48 - packs * home_size) / shelf_size
+    expect advised(tab)[0] == if room > 0 { "Buy {room}" } else { "Skip it" }
+  }
 }

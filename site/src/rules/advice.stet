@@ -15,6 +15,7 @@ pub data Stock { packs: PackCount, size: Quantity }
 // A field holds a float, since it would show a Decimal's 2 as 2.000.
 pub type TypedStock = F64 where 0.0 <= it <= 9_999.0, "Enter a number from 0 to 9,999."
 
+// Returns none if there are no packs.
 pub fn stock_of(typed: TypedStock, size: Quantity) -> Stock? {
   rounded = Thousandths.from_float(typed, :half_up) else panic("the number is small")
   Stock { packs: try PackCount.of(rounded), size }
@@ -77,13 +78,16 @@ spec fn Situation.is_used_within(self, count: Int, days: Int) -> Bool {
   @supply(count) * @habit.interval.days() <= days * @habit.amount.magnitude() * 1000
 }
 
+// Returns the amount at home, in thousandths of a magnitude, since a pack may be partly used.
+fn Situation.stocked(self) -> i128 {
+  stock = @at_home else return 0
+  stock.size.magnitude() * stock.packs.units
+}
+
 // Returns how many packages short she'd be after this many days, as a numerator and a denominator.
 fn Situation.shortfall(self, days: Int) -> (i128, i128) {
-  thousandth = @tag.size.magnitude() * @habit.interval.days()
-  (
-    @habit.amount.magnitude() * days * 1000 - thousandth * (@at_home?.packs.units else 0),
-    thousandth * 1000,
-  )
+  short = @habit.amount.magnitude() * days * 1000 - @stocked() * @habit.interval.days()
+  (short, @tag.size.magnitude() * @habit.interval.days() * 1000)
 }
 
 fn Situation.fewest_that_last(self, days: Int) -> Packages {
@@ -145,6 +149,7 @@ pub fn Situation.advise(self) -> Advice? {
   }
 
   if @tag.size.measure() != @habit.amount.measure() { return none }
+  if @at_home is some(stock) and stock.size.measure() != @tag.size.measure() { return none }
   needed = @fewest_that_last(@days_to_cover())
   limit = @most_used_within(@days_fresh())
   if needed > limit { return @advice_to_buy(limit, :would_spoil) }
@@ -156,8 +161,7 @@ pub fn Situation.advise(self) -> Advice? {
 }
 
 fn Situation.advice_to_buy(self, count: Packages, reason: Reason) -> Advice {
-  supply =
-    @tag.size.magnitude() * (count * 1000 + (@at_home?.packs.units else 0)) * @habit.interval.days()
-  days = supply / (@habit.amount.magnitude() * 1000)
+  total = @tag.size.magnitude() * count * 1000 + @stocked()
+  days = total * @habit.interval.days() / (@habit.amount.magnitude() * 1000)
   Advice { count, reason, days_supplied: Int(min(days, Int.max_value())) }
 }

@@ -42,6 +42,11 @@ test "what's at home counts toward the wait, and toward spoiling" {
     == (2, :would_spoil)
 }
 
+test "the packs at home count at their own size" {
+  expect Situation { ..situation(40), at_home: packs(3, 4) }.advise()
+    == Advice { count: 3, reason: :covers_wait, days_supplied: 42 }
+}
+
 test "she buys no more than she can finish, even if that's none" {
   expect advised(situation(60, keeps: 30)) == (3, :would_spoil)
   expect advised(situation(60, keeps: 29)) == (2, :would_spoil)
