@@ -1,6 +1,6 @@
 import random
 import test_tabs { BrowserTab, css }
-import ../rules/examples { butter, ounces, seen }
+import ../rules/examples { birch_offer, butter, every_week, ounces, seen }
 import ../rules/item { Habit, PeriodCount, Span }
 import ../steps { copy_tag, open_with, saved_items }
 
@@ -226,4 +226,31 @@ test "whatever the two sizes, she's told to buy just what will keep beside what'
     room = (48 - packs * home_size) / shelf_size
     expect advised(tab)[0] == if room > 0 { "Buy {room}" } else { "Skip it" }
   }
+}
+
+fn open_alder_sale(birch_days: [Int]) -> BrowserTab {
+  tab = open_with([butter(also: birch_offer(birch_days))])
+  copy_tag(tab, "Butter", "1", "3", store: "Alder")
+  tab.click("On sale")
+  tab
+}
+
+test "another store's everyday offer doesn't hide the sales" {
+  tab = open_alder_sale(every_week)
+  expect advised(tab) == ["Buy 7", "7 × $3.00 $21.00", "Total $21.00"]
+  expect tab.has_text(css(".why"), "about every 56 days.")
+  expect tab.texts(css(".bars .sale dd:last-child")) == ["49 days"]
+  tab.click("Book")
+  expect tab.texts(css(".badge")) == ["Sale due in 49 days"]
+}
+
+test "an offer that ran for just 28 days is a sale" {
+  tab = open_alder_sale([48, 41, 34, 27, 20])
+  expect advised(tab)[0] == "Buy 5" and tab.has_text(css(".why"), "about every 41 days.")
+  expect tab.texts(css(".bars .sale dd:last-child")) == ["34 days"]
+}
+
+test "an offer that ran for 29 days is an everyday offer" {
+  tab = open_alder_sale([48, 41, 34, 27, 19])
+  expect advised(tab)[0] == "Buy 7" and tab.has_text(css(".why"), "about every 56 days.")
 }

@@ -1,5 +1,5 @@
 import test_tabs { css }
-import ../rules/examples { seen }
+import ../rules/examples { birch_offer, butter, every_week, seen }
 import ../steps { open_with }
 
 with test_tabs
@@ -37,6 +37,18 @@ test "it gives the lowest price, the sales, the shrink and the stores" {
   ]
   expect tab.texts(css(".sales .badge")) == ["Dec 31", "Feb 4"]
   expect tab.texts(css(".stores .number")) == ["$3.00 per lb", "$4.00 per lb"]
+}
+
+test "an everyday offer is neither charted nor labeled as a sale" {
+  tab = open_with([butter(also: birch_offer(every_week))], address: "/book/1")
+  expect tab.count(css(".point.mark-sale")) == 3 and tab.count(css(".point.mark-dot")) == 18
+  expect tab.texts(css(".sales .badge")) == ["Nov 2", "Dec 28", "Feb 22"]
+  expect tab.texts(css(".stores li"))
+    == ["Alder 1 week ago, on sale $3.00 per lb", "Birch yesterday $4.75 per lb (taking 2)"]
+
+  // The table still gives its terms, but not in a sale's color.
+  expect tab.count(css("tbody .badge", text: "2 for $9.50")) == 18
+  expect tab.texts(css("tbody .badge.warning")) == ["On sale", "On sale", "On sale"]
 }
 
 test "prices by count are on a tab of their own" {

@@ -33,3 +33,10 @@ pub fn butter(keeps: PeriodCount = 365, also: [Note] = []) -> Item {
 
   Item { name: "Butter", notes: sales + also.list(), habit }
 }
+
+pub fn birch_offer(days: [Int]) -> List<Note> {
+  days.map(ago => seen(ago, 1, 5, offer: :for_total(2, 9.50), unit: :pound, store: "Birch"))
+}
+
+// This runs from 120 days ago to yesterday.
+pub const every_week: List<Int> = List.filled_by(18, week => 120 - 7 * week)
