@@ -36,6 +36,12 @@ test "a sale leaves the usual cost alone, and lowers the other for a week" {
   expect [11, 10, 4, 3].map(ago => line.sale_cost(days_ago(ago))) == [600, 400, 400, 600]
 }
 
+test "an everyday offer gives the usual price of one, and lowers the other cost" {
+  notes = [30, 20, 10, 0].map(ago => seen(ago, 10, 3, offer: :for_total(2, 5)))
+  line = basket_with(notes.list() + [seen(40, 10, 4)]).lines[0]
+  expect line.usual_cost(today) == 600 and line.sale_cost(today) == 500
+}
+
 test "an item that has only been seen on sale still has a cost" {
   expect usual_costs([seen(10, 10, 2, offer: :marked_down)], [0]) == [400]
   expect usual_costs([seen(10, 10, 2, offer: :for_price_of(2, 1))], [0]) == [400]

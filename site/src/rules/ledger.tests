@@ -1,4 +1,7 @@
+import time { days_between }
 import ./examples { seen }
+import ./quantity { Amount }
+import ./tag { Offer, Price }
 
 const saved = [
   seen(60, 20, 5),
@@ -41,4 +44,90 @@ test "a shrink that reaches two stores is listed once" {
     seen(9, 9, 3, store: "Depot"),
   ]
   expect Ledger.ending_with(notes[3], notes).shrinks().map(shrink => shrink.after) == [notes[2]]
+}
+
+// There are few of each thing, so that drawn notes often share a store, a package and an offer.
+type Shop = alder | birch
+
+table Package | ounces: Amount {
+  small       | 8
+  large       | 16
+}
+
+table Deal | price: Price | offer: Offer {
+  usual    | 5            | :regular
+  quiet    | 4            | :regular
+  marked   | 3            | :marked_down
+  free     | 5            | :for_price_of(3, 2)
+  bundle   | 5            | :for_total(2, 9)
+  better   | 5            | :for_total(2, 8)
+}
+
+type DaysAgo = Int where 0 <= it <= 150
+type Gap = Int where 7 <= it <= 11
+type ShortGap = Int where 1 <= it <= 10
+type Gaps = List<Gap> where it.size <= 8
+
+// One tag, seen on a string of trips.
+data Trips { shop: Shop, package: Package, deal: Deal, start: DaysAgo, gaps: Gaps }
+type Shopping = List<Trips> where it.size <= 8
+
+fn Trips.note(self, ago: Int, offer: Offer) -> Note {
+  seen(ago, @package.ounces, @deal.price, offer: offer, store: @shop.name)
+}
+
+fn Trips.notes(self) -> List<Note> {
+  List.filled_by(@gaps.size + 1, i => @note(@start - @gaps[..i].sum(gap => Int(gap)), @deal.offer))
+}
+
+fn labeled_as_sales(ledger: Ledger) -> List<Note> {
+  ledger.entries.filter(entry => entry.is_sale).map(entry => entry.note)
+}
+
+test "an everyday offer changes no sale, nor when the next is expected" (
+  shopping: Shopping,
+  place: Trips,
+  gap: ShortGap,
+  length: DaysAgo,
+  is_bundle: Bool,
+) {
+  others = shopping.flat_map(trips => trips.notes())
+  offer: Offer = if is_bundle { :for_total(2, 5) } else { :for_price_of(2, 1) }
+  run = List.filled_by((28 + length) / gap + 2, i => place.note(place.start - i * gap, offer))
+
+  before = Ledger.of(others, :weight) else return
+  after = Ledger.of(run + others, :weight) else panic("there are weights")
+  expect after.sales == before.sales and after.rhythm() == before.rhythm()
+  expect labeled_as_sales(after) == labeled_as_sales(before)
+}
+
+// This is the rule at its slowest: spread out from one sighting, and see how far that reaches.
+fn is_everyday(note: Note, notes: [Note]) -> Bool {
+  alike = notes.filter(
+    other => (other.store, other.tag.size, other.tag.offer)
+      == (note.store, note.tag.size, note.tag.offer)
+  )
+
+  var first = note.day, last = note.day
+  for _ in alike {
+    for other in alike {
+      if days_between(other.day, first) is 1..=10 { first = other.day }
+      if days_between(last, other.day) is 1..=10 { last = other.day }
+    }
+  }
+
+  note.tag.offer is :for_price_of(_, _) | :for_total(_, _) and days_between(first, last) > 28
+}
+
+test "an offer is a sale unless it's an everyday one, whichever note is being judged" (
+  shopping: Shopping,
+  pick: u8,
+) {
+  notes = shopping.flat_map(trips => trips.notes())
+  if notes.is_empty() { return }
+  typed = notes[Int(pick) % notes.size]
+  for entry in Ledger.ending_with(typed, notes.filter(note => note != typed)).entries {
+    if entry.note.tag.offer is :regular { continue }
+    expect entry.is_sale == not is_everyday(entry.note, notes)
+  }
 }
