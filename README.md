@@ -30,6 +30,8 @@ Serve site/dist at the top of a site, with index.html as the answer to any unkno
 - Proved: if you're told to buy any, those and the packs at home, each at its own size, get used up within the time that the item keeps, and by the use-by date if you gave one. It's enough to last until the expected sale, unless one more would spoil or it has reached 9,999. It's no more than that takes, except to complete one group of an offer.
 - Only tested: turning weeks and months into days, predicting the sale, and passing what you typed to the rule.
 
+**An everyday offer never changes when the next sale is expected.** That's only tested, on drawn histories and against a slow model of the rule below.
+
 It's also proved that a price is ranked "Lowest yet" exactly when it beats all those that it's ranked against, that a reported shrink is a smaller package at the same store, and that a backup is only restored once you've agreed. Choosing the prices to rank against, finding sales and shrinks, the basket's totals, the charts and saving are only tested.
 
 ## How it decides
@@ -37,7 +39,8 @@ It's also proved that a price is ranked "Lowest yet" exactly when it beats all t
 The brief leaves these open.
 
 - **A rank** is among the item's other prices up to that day, with each offer taken in full. The cheapest third is good and the dearest third is high.
-- **A sale** is a price that you marked as one, an offer, or a price that's at least 10% under half or more of the last three unmarked prices for that package at that store. Sightings no more than 10 days apart are one sale.
+- **A sale** is a price that you marked as one, an offer that isn't an everyday one, or a price that's at least 10% under half or more of the last three unmarked prices for that package at that store. Sightings no more than 10 days apart are one sale.
+- **An everyday offer** is a "Some free" or "Bundle" offer that's been noted with the same terms, for the same package at the same store, at most 10 days apart each time, for more than 28 days from first to last. The tag that you're typing counts as a sighting. The terms are the offer's own, such as "2 for $9.50", so the price of one may change, and sizes within 1% are the same package. No sighting in such a run is counted, labeled or charted as a sale. It's still an offer for its unit price, its rank, the bill and the basket, where it lowers the cost "With that week's sales". An offer that's noted less often can't be told from a string of sales, and is counted as those.
 - **The next sale** is one median gap after the start of the last, or after its latest sighting if it has outlasted that gap. With fewer than two sales, or one that's overdue, the advice is for a week.
 - **An offer's group is completed** if you need at least half of it or the rest would cost nothing. An offer that saves nothing is refused.
 - **Advice** is only for a price that's dated today. The page doesn't track your pantry, so enter any packs at home each time. A month is 30 days.

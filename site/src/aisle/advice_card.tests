@@ -254,3 +254,31 @@ test "an offer that ran for 29 days is an everyday offer" {
   tab = open_alder_sale([48, 41, 34, 27, 19])
   expect advised(tab)[0] == "Buy 7" and tab.has_text(css(".why"), "about every 56 days.")
 }
+
+fn open_birch_offer(birch_days: [Int]) -> BrowserTab {
+  tab = open_with([butter(also: birch_offer(birch_days))])
+  copy_tag(tab, "Butter", "1", "5", store: "birch")
+  tab.click("Bundle")
+  tab.type("Packages in the offer", "2")
+  tab.type("Price for all", "9.50")
+  tab
+}
+
+test "the tag being typed can make an offer an everyday one, which is ranked and billed as ever" {
+  tab = open_birch_offer([29, 22, 15, 8])
+  expect tab.texts(css(".stores small")) == ["1 week ago, on sale", "today"]
+  expect tab.texts(css(".bars .sale dd:last-child")) == ["49 days"]
+  expect advised(tab) == ["Buy 8", "4 × “2 for $9.50” $38.00", "Total $38.00"]
+  expect tab.texts(css(".unit-price")) == ["$4.75 per lb"]
+  expect tab.is_visible("Tied for highest of 8 prices, if you take 2.")
+}
+
+test "an old receipt from the start of an everyday offer isn't labeled as a sale" {
+  tab = open_birch_offer([22, 15, 8, 1])
+  tab.type("Date", "2027-01-31")
+  tab.focus("Item")
+  expect tab.texts(css(".stores small"))[1] == "1 month ago, on sale"
+  tab.type("Date", "2027-01-30")
+  tab.focus("Item")
+  expect tab.texts(css(".stores small"))[1] == "1 month ago"
+}

@@ -62,7 +62,7 @@ pub view NoteTable(id: Int, record: Ledger) {
         "package" => <span>
           "{tag.size.label()} for {words.money(tag.price)} "
           if tag.offer is not :regular {
-            <span class="badge warning">{words.offer(tag.offer)}</span>
+            <span class="badge" class.warning={entry.is_sale}>{words.offer(tag.offer)}</span>
           }
         </span>
         "unit_price" => "{words.unit_price(entry, record.unit)}"

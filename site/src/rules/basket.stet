@@ -41,6 +41,9 @@ pub fn growth(then: Cents, now: Cents) -> F64 { F64(now - then) / F64(max(then, 
 // A tag for several packages still gives the usual price of one.
 fn shows_usual_price(entry: Entry) -> Bool { not entry.is_sale or entry.note.tag.group_size() > 1 }
 
+// An everyday offer is no sale, but it still saves money.
+fn shows_discount(entry: Entry) -> Bool { entry.is_sale or entry.note.tag.group_size() > 1 }
+
 pub type Line {
   pub readonly id: Int,
   pub readonly name: Text,
@@ -72,11 +75,11 @@ fn Line.usual(self, day: Date) -> (Cents, Quantity) {
 
 pub fn Line.usual_cost(self, day: Date) -> Cents { @usual(day).0 }
 
-// Returns the cost for someone who takes up any sale of the past week.
+// Returns the cost for someone who takes up any sale or offer of the past week.
 pub fn Line.sale_cost(self, day: Date) -> Cents {
   var cost = @usual_cost(day)
   for entry in @record.entries {
-    if entry.is_sale and 0 <= days_between(entry.note.day, day) < sale_days {
+    if shows_discount(entry) and 0 <= days_between(entry.note.day, day) < sale_days {
       cost = min(cost, cost_of(@amount, entry.note.tag))
     }
   }

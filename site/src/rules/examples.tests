@@ -24,7 +24,8 @@ pub fn seen(
 
 // The household uses a pound a week, and Alder has had three sales, 56 days apart.
 pub fn butter(keeps: PeriodCount = 365, also: [Note] = []) -> Item {
-  sales = [119, 63, 7].map(ago => seen(ago, 1, 3, offer: :marked_down, unit: :pound, store: "Alder"))
+  sales =
+    [119, 63, 7].map(ago => seen(ago, 1, 3, offer: :marked_down, unit: :pound, store: "Alder"))
   habit = Habit {
     amount: Quantity { amount: 1, unit: :pound },
     interval: Span { count: 1, period: :week },

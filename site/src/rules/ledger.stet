@@ -20,27 +20,29 @@ pub type Ledger {
 } where entries.size > 0
   claim every entry in @entries { entry.note.tag.size.measure() == @unit.measure }
 
-// Returns none if no note is in this measure.
-pub fn Ledger.of(notes: [Note], measure: Measure) -> Ledger? {
+// Returns none if no note is in this measure. The `later` notes get no entries, but may show that
+// an offer was an everyday one.
+pub fn Ledger.of(notes: [Note], measure: Measure, later: [Note] = []) -> Ledger? {
   claim if result is some(ledger) { ledger.unit.measure == measure }
 
   whole = History.of(notes, measure)
   unit = try whole.unit()
-  entries = List.filled_by(whole.notes.size, at => entry_at(whole, at, unit))
+  everyday = sales.everyday_offers(History.of(notes + later, measure))
+  entries = List.filled_by(whole.notes.size, at => entry_at(whole, at, unit, everyday))
 
   last = whole.notes.size - 1
   earlier = History.of(whole.notes[..last], measure)
   lowest = earlier.lowest()
   Ledger {
     unit,
-    sales: sales.sales_in(whole),
+    sales: sales.sales_in(whole, everyday),
     rank: earlier.rank(UnitPrice.best(whole.notes[last].tag)),
     earlier_low: entries.first_where(entry => entry.note == lowest),
     entries,
   }
 }
 
-fn entry_at(whole: History, at: Size, unit: Unit) -> Entry {
+fn entry_at(whole: History, at: Size, unit: Unit, everyday: Set<Note>) -> Entry {
   proved require at < whole.notes.size and unit.measure == whole.measure
 
   note = whole.notes[at]
@@ -48,7 +50,7 @@ fn entry_at(whole: History, at: Size, unit: Unit) -> Entry {
     note,
     price: UnitPrice.best(note.tag).per(unit),
     single_price: UnitPrice.single(note.tag).per(unit),
-    is_sale: sales.is_sale(whole, at),
+    is_sale: sales.is_sale(whole, at, everyday),
     shrink: shrinks.shrink_at(whole, at),
   }
 }
@@ -58,7 +60,9 @@ fn entry_at(whole: History, at: Size, unit: Unit) -> Entry {
 pub fn Ledger.ending_with(note: Note, saved: [Note]) -> Ledger {
   var notes = saved.filter(other => other.day <= note.day and other != note)
   notes.push(note)
-  Ledger.of(notes, note.tag.size.measure()) else panic("the note is in its own measure")
+  later = saved.filter(other => other.day > note.day)
+  Ledger.of(notes, note.tag.size.measure(), later: later)
+    else panic("the note is in its own measure")
 }
 
 pub fn Ledger.latest(self) -> read Entry { @entries[@entries.size - 1] }

@@ -1,7 +1,10 @@
-import ./examples { days_ago, seen }
+import ./examples { birch_offer, days_ago, every_week, seen }
 import ./item { Note }
 
-fn sales(notes: [Note]) -> List<Sale> { sales_in(History.of(notes, :weight)) }
+fn sales(notes: [Note]) -> List<Sale> {
+  whole = History.of(notes, :weight)
+  sales_in(whole, everyday_offers(whole))
+}
 
 fn marked_down_on(days: [Int]) -> List<Sale> {
   sales(days.map(ago => seen(ago, 10, 2, offer: :marked_down)))
@@ -47,4 +50,26 @@ test "the next sale is a median gap after the start of the last" {
 
 test "a sale that has outlasted the usual gap isn't overdue" {
   expect rhythm_of(marked_down_on([35, 21, 14, 7, 0])) == Rhythm { gap: 14, next: days_ago(-14) }
+}
+
+test "an offer that's noted over 10 days apart is a string of sales" {
+  expect sales(birch_offer([30, 20, 10, 0])).is_empty()
+  expect sales(birch_offer([33, 22, 11, 0])).size == 4
+  expect sales(birch_offer([41, 31, 21, 11, 0])).map(sale => sale.first) == [days_ago(0)]
+}
+
+test "an everyday offer outlasts a new price for one, and a size that's copied in grams" {
+  changed = seen(20, 454, 5.20, offer: :for_total(2, 9.50), unit: :gram, store: "Birch")
+  expect sales(birch_offer([30, 10, 0]) + [changed]).is_empty()
+}
+
+test "a store with an everyday offer can still have sales" {
+  others = [
+    seen(90, 1, 3, offer: :marked_down, unit: :pound, store: "Birch"),
+    seen(60, 1, 5, offer: :for_total(2, 7), unit: :pound, store: "Birch"),
+    seen(30, 2, 9, offer: :for_total(2, 9.50), unit: :pound, store: "Birch"),
+  ]
+
+  found = sales(birch_offer(every_week) + others.list())
+  expect found == others.map(note => Sale { first: note.day, last: note.day })
 }
