@@ -84,6 +84,45 @@ test "usage can be set for a new item, but not without saying how long it keeps"
     and tab.texts(css(".bars dd:last-child")) == ["9 days", "60 days"]
 }
 
+test "each period in the usage's lists is as long as its name says" {
+  tab = open_coffee(365)
+  for (period, days) in [("days", 20), ("weeks", 140), ("months", 600), ("years", 7_300)] {
+    tab.click("Change usage")
+    tab.type("We use", "10")
+    tab.type("Every", "10")
+    tab.type("Every: period", period)
+    tab.type("Once bought, it keeps for", "20")
+    tab.type("Once bought, it keeps for: period", period)
+    tab.click("Save usage")
+    expect tab.texts(css(".bars dd:last-child"))[1..]
+      == ["{(days / 2).with_commas()} days", "{days.with_commas()} days"]
+  }
+}
+
+test "each unit in the tag's list is as large as its label says" {
+  tab = open_coffee(9_999)
+
+  // She uses 1 g, 1 ml or one piece a day, so a package's days are its size in those.
+  for (unit, daily, days) in [
+    ("oz", "g", 56),
+    ("lb", "g", 907),
+    ("kg", "g", 2_000),
+    ("fl oz", "ml", 59),
+    ("pt", "ml", 946),
+    ("qt", "ml", 1_892),
+    ("gal", "ml", 7_570),
+    ("L", "ml", 2_000),
+    ("dozen", "ct", 24),
+  ] {
+    tab.type("Package size", "2")
+    tab.type("Package size: unit", unit)
+    tab.click("Change usage")
+    tab.type("We use: unit", daily)
+    tab.click("Save usage")
+    expect tab.texts(css(".bars .supply dd:last-child")) == ["{days.with_commas()} days"]
+  }
+}
+
 test "a change of usage that's abandoned is forgotten" {
   tab = open_coffee(365)
   tab.click("Change usage")

@@ -19,7 +19,17 @@ pub type PeriodCount = Int where 1 <= it <= 9_999, "Enter a whole number from 1 
 // A length of time as people say it, such as 3 weeks.
 pub data Span { count: PeriodCount, period: Period }
 
-pub fn Span.days(self) -> Int { @count * @period.days }
+pub fn Span.days(self) -> Int {
+  // Every claim about spoiling counts in these days, so they're stated apart from the table.
+  claim result == match @period {
+    :day => @count
+    :week => @count * 7
+    :month => @count * 30
+    :year => @count * 365
+  }
+
+  @count * @period.days
+}
 
 // The household gets through `amount` in each `interval`, and the product is good for `keeps`
 // after it's bought.

@@ -21,6 +21,37 @@ pub table Unit | label: Str | measure: Measure | grains: Int {
   dozen        | "dozen"    | :count           | 12
 }
 
+// A unit's size by law, in billionths of a milligram, a microliter or a piece. A pound is
+// 453.59237 g, and a gallon is 231 cubic inches of 25.4 mm.
+spec fn Unit.legal_size(self) -> Int {
+  (pound, gallon) = (453_592_370_000_000, 231 * 25_400 * 25_400 * 25_400)
+  match self {
+    :ounce => pound / 16
+    :pound => pound
+    :fluid_ounce => gallon / 128
+    :pint => gallon / 8
+    :quart => gallon / 4
+    :gallon => gallon
+    :gram | :milliliter => 1_000_000_000_000
+    :kilogram | :liter => 1_000_000_000_000_000
+    :piece => 1_000_000_000
+    :dozen => 12_000_000_000
+  }
+}
+
+spec fn Unit.is_american(self) -> Bool {
+  self is :ounce | :pound | :fluid_ounce | :pint | :quart | :gallon
+}
+
+// Only the US units are rounded, by under 0.002%, and they convert to each other exactly.
+pub proof fn units_have_their_legal_sizes(unit: Unit, other: Unit) {
+  spec error = unit.grains * 1_000_000_000 - unit.legal_size()
+  claim if unit.is_american() { 0 <= error * 50_000 < unit.legal_size() } else { error == 0 }
+  claim if unit.measure == other.measure and unit.is_american() == other.is_american() {
+    unit.grains * other.legal_size() == other.grains * unit.legal_size()
+  }
+}
+
 // Returns the unit to quote prices in for a package that's marked in this one. A price per gram
 // would be too small to read.
 pub fn Unit.for_prices(self) -> Unit {
@@ -50,11 +81,17 @@ pub fn Quantity.typed(number: TypedAmount?, unit: Unit) -> Quantity? {
 
 pub fn Quantity.typed_amount(self) -> TypedAmount? { TypedAmount.of(F64(@amount)) }
 
-pub fn Quantity.measure(self) -> Measure { @unit.measure }
+pub fn Quantity.measure(self) -> Measure {
+  claim (result == :weight) == (@unit is :ounce | :pound | :gram | :kilogram)
+  claim (result == :count) == (@unit is :piece | :dozen)
+
+  @unit.measure
+}
 
 // Returns the quantity as a whole number, on a scale that all the units of its measure share. It's
 // an i128 so that callers can cross-multiply, and never have to round.
 pub fn Quantity.magnitude(self) -> i128 {
+  claim result == @amount.units * @unit.grains
   claim 0 < result <= 400_000_000_000_000
 
   i128(@amount.units * @unit.grains)
@@ -63,6 +100,10 @@ pub fn Quantity.magnitude(self) -> i128 {
 // Returns whether two sizes are within 1% of each other, as the 16 oz and 454 g on one label are.
 pub fn Quantity.is_about(self, other: Quantity) -> Bool {
   claim if result { @measure() == other.measure() }
+  claim if @measure() == other.measure() {
+    result
+      == ((@magnitude() - other.magnitude()).abs() * 100 <= max(@magnitude(), other.magnitude()))
+  }
 
   (a, b) = (@magnitude(), other.magnitude())
   @measure() == other.measure() and min(a, b) * 100 >= max(a, b) * 99
