@@ -49,6 +49,26 @@ test "she isn't told to take a free package that would spoil" {
   expect advised(tab) == ["Skip it"]
 }
 
+test "each reason for a count is put in its own words" {
+  tab = open_coffee(365)
+  tab.click("Some free")
+
+  // The next sale is 35 days off.
+  for (packs, use_by, headline, reason) in [
+    ("1", "", "Buy 3", "You'll have enough for 40 days."),
+    ("2", "", "Buy 3", "That completes the offer, and you'll have enough for 50 days."),
+    ("4", "", "None needed", "What's at home will last 40 days."),
+    ("1", "2027-03-21", "Buy 1", "You'll have enough for 20 days. Any more would spoil."),
+    ("1", "2027-03-20", "Skip it", "Even one would spoil before you finished it."),
+  ] {
+    tab.type("Packs at home", packs)
+    tab.type("Use-by date", use_by)
+    expect advised(tab)[0] == headline
+    expect tab.texts(css(".why"))
+      == ["It goes on sale about every 35 days. The next is due around Apr 5. {reason}"]
+  }
+}
+
 test "what's at home outlasts a retyped price and a save, but not a change of item" {
   tab = open_coffee(365)
   tab.type("Packs at home", "1.5")

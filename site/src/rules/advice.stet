@@ -41,6 +41,12 @@ pub data Advice { count: Packages, reason: Reason, days_supplied: Int }
 
 // Returns none if no sale is expected, or if it's already due.
 pub fn Situation.days_to_sale(self) -> Int? {
+  claim if @next_sale is some(sale) and days_between(@day, sale) > 0 {
+    result == days_between(@day, sale)
+  } else {
+    result is none
+  }
+
   wait = days_between(@day, try @next_sale)
   if wait > 0 { wait } else { none }
 }
@@ -49,6 +55,8 @@ pub fn Situation.days_to_cover(self) -> Int {
   claim result > 0
   claim if @next_sale is some(sale) and days_between(@day, sale) > 0 {
     result == days_between(@day, sale)
+  } else {
+    result == 7
   }
 
   @days_to_sale() else trip_days
@@ -58,6 +66,8 @@ pub fn Situation.days_fresh(self) -> Int {
   // Only a use-by date cuts it short, so spoiling is never an excuse for buying too few.
   claim result == @habit.keeps.days()
     or (@use_by is some(last_day) and result == max(days_between(@day, last_day), 0))
+  claim result <= @habit.keeps.days()
+  claim if @use_by is some(last_day) { result <= max(days_between(@day, last_day), 0) }
 
   keeps = @habit.keeps.days()
   days_between(@day, @use_by else return keeps).clamp(0, keeps)
@@ -65,17 +75,45 @@ pub fn Situation.days_fresh(self) -> Int {
 
 // The next three are the claims' terms. They're about `count` new packages and those at home, each
 // at its own size, and both sides are multiplied out so that nothing is rounded.
-spec fn Situation.supply(self, count: Int) -> i128 {
-  bought = count * 1000 * @tag.size.magnitude()
-  if @at_home is some(stock) { bought + stock.packs.units * stock.size.magnitude() } else { bought }
+spec fn Situation.supply(self, count: Int) -> Int {
+  bought = count * 1000 * Int(@tag.size.magnitude())
+  if @at_home is some(stock) {
+    bought + stock.packs.units * Int(stock.size.magnitude())
+  } else {
+    bought
+  }
 }
 
 spec fn Situation.lasts(self, count: Int, days: Int) -> Bool {
+  opaque
+
   @supply(count) * @habit.interval.days() >= days * @habit.amount.magnitude() * 1000
 }
 
 spec fn Situation.is_used_within(self, count: Int, days: Int) -> Bool {
+  opaque
+
   @supply(count) * @habit.interval.days() <= days * @habit.amount.magnitude() * 1000
+}
+
+// The supply lasts these whole days and not one more, unless that's more than an Int holds.
+spec fn Situation.runs_out_after(self, count: Int, days: Int) -> Bool {
+  @lasts(count, days) and (days == Int.max_value() or not @lasts(count, days + 1))
+}
+
+proof fn more_lasts_longer(given: Situation, fewer: Int, more: Int, days: Int) {
+  claim if fewer <= more and given.lasts(fewer, days) { given.lasts(more, days) }
+  claim if fewer <= more and given.is_used_within(more, days) { given.is_used_within(fewer, days) }
+
+  if fewer <= more { prove given.supply(fewer) <= given.supply(more) }
+}
+
+proof fn used_up_by_any_later_day(given: Situation, count: Int, sooner: Int, later: Int) {
+  claim if count > 0 and given.is_used_within(count, sooner) and sooner <= max(later, 0) {
+    given.is_used_within(count, later)
+  }
+
+  if count > 0 { prove given.supply(count) * given.habit.interval.days() > 0 }
 }
 
 // Returns the amount at home, in thousandths of a magnitude, since a pack may be partly used.
@@ -106,14 +144,33 @@ fn Situation.most_used_within(self, days: Int) -> Packages {
   Int(min(max(short, 0) / package, max_packages))
 }
 
-// Returns the next multiple of the offer, if it's worth going up to. That's when she needs at least
-// half of the last group anyway, or when the rest of it would cost nothing.
+// The packages that `count` leaves out of the offer's last group.
+spec fn rest_of_group(tag: Tag, count: Packages) -> Int {
+  tag.group_size() - count % tag.group_size()
+}
+
+// She needs at least half of the last group anyway, or the rest of it would cost nothing.
+spec fn is_worth_completing(tag: Tag, needed: Packages) -> Bool {
+  opaque
+
+  rest = rest_of_group(tag, needed)
+  rest < tag.group_size()
+    and needed + rest <= max_packages
+    and (rest * 2 <= tag.group_size()
+      or tag.bill(needed + rest).total() <= tag.bill(needed).total())
+}
+
+// Returns the next multiple of the offer, if it's worth going up to.
 fn round_up_to_offer(tag: Tag, needed: Packages) -> Packages? {
+  claim (result is not none) == is_worth_completing(tag, needed)
+  claim if result is some(count) { count == needed + rest_of_group(tag, needed) }
   claim if result is some(count) {
     needed < count < needed + tag.group_size() and count % tag.group_size() == 0
   }
 
   bill = tag.bill(needed)
+  prove bill.singles == needed % tag.group_size()
+  prove (bill.groups + 1) * tag.group_size() == needed + rest_of_group(tag, needed)
   if bill.singles == 0 { return none }
   rounded = try Packages.of((bill.groups + 1) * tag.group_size())
   is_worth_it = bill.singles * 2 >= tag.group_size() or tag.bill(rounded).total() <= bill.total()
@@ -148,10 +205,45 @@ pub fn Situation.advise(self) -> Advice? {
       and not @lasts(advice.count - @tag.group_size(), @days_to_cover())
   }
 
+  // An offer's group is completed exactly when that's worth it and none of it would spoil.
+  spec fewest = @fewest_that_last(@days_to_cover())
+  claim if result is some(advice) {
+    (advice.count > fewest)
+      == (is_worth_completing(@tag, fewest)
+        and @is_used_within(fewest + rest_of_group(@tag, fewest), @days_fresh()))
+  }
+
+  // The reason says truly how the count differs from the fewest that would last.
+  claim if result is some(advice) {
+    match advice.reason {
+      :covers_wait => advice.count == fewest
+      :completes_offer => advice.count > fewest and advice.count % @tag.group_size() == 0
+      :would_spoil => advice.count < fewest and not @is_used_within(advice.count + 1, @days_fresh())
+    }
+  }
+
+  claim if result is some(advice) { @runs_out_after(advice.count, advice.days_supplied) }
+
   if @tag.size.measure() != @habit.amount.measure() { return none }
   if @at_home is some(stock) and stock.size.measure() != @tag.size.measure() { return none }
   needed = @fewest_that_last(@days_to_cover())
   limit = @most_used_within(@days_fresh())
+  proof more_lasts_longer(self, limit + 1, needed + rest_of_group(@tag, needed), @days_fresh())
+  prove every count in -99..needed { needed == 0 or not @lasts(count, @days_to_cover()) } by {
+    more_lasts_longer(self, count, needed - 1, @days_to_cover())
+  }
+
+  proof more_lasts_longer(self, needed, needed + rest_of_group(@tag, needed), @days_to_cover())
+  prove every count in 1..=limit { @is_used_within(count, @habit.keeps.days()) } by {
+    used_up_by_any_later_day(self, count, @days_fresh(), @habit.keeps.days())
+  }
+
+  prove every count in 1..=limit {
+    if @use_by is some(last_day) { @is_used_within(count, days_between(@day, last_day)) }
+  } by {
+    used_up_by_any_later_day(self, count, @days_fresh(), days_between(@day, @use_by else @day))
+  }
+
   if needed > limit { return @advice_to_buy(limit, :would_spoil) }
   if round_up_to_offer(@tag, needed) is some(rounded) and rounded <= limit {
     return @advice_to_buy(rounded, :completes_offer)
@@ -161,6 +253,9 @@ pub fn Situation.advise(self) -> Advice? {
 }
 
 fn Situation.advice_to_buy(self, count: Packages, reason: Reason) -> Advice {
+  claim result.count == count and result.reason == reason
+  claim @runs_out_after(count, result.days_supplied)
+
   total = @tag.size.magnitude() * count * 1000 + @stocked()
   days = total * @habit.interval.days() / (@habit.amount.magnitude() * 1000)
   Advice { count, reason, days_supplied: Int(min(days, Int.max_value())) }

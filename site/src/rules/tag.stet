@@ -36,6 +36,8 @@ pub fn is_real_offer(offer: Offer, price: Price) -> Bool {
 // Returns how many packages it takes to get the tag's best price.
 pub fn Tag.group_size(self) -> Packages {
   claim 1 <= result <= 99
+  claim (result == 1) == (@offer is :regular | :marked_down)
+  claim if @offer is :for_price_of(group, _) | :for_total(group, _) { result == group }
 
   match @offer {
     :regular | :marked_down => 1
