@@ -1,6 +1,7 @@
 // All that's been learned from one history, in the form that the screens show it.
 import ./history { History, Rank }
 import ./item { Note }
+import ./offer_runs { everyday_offers }
 import ./quantity { Measure, Unit }
 import ./sales { Rhythm, Sale }
 import ./shrinks { Shrink }
@@ -27,7 +28,7 @@ pub fn Ledger.of(notes: [Note], measure: Measure, later: [Note] = []) -> Ledger?
 
   whole = History.of(notes, measure)
   unit = try whole.unit()
-  everyday = sales.everyday_offers(History.of(notes + later, measure))
+  everyday = everyday_offers(History.of(notes + later, measure))
   entries = List.filled_by(whole.notes.size, at => entry_at(whole, at, unit, everyday))
 
   last = whole.notes.size - 1

@@ -1,3 +1,4 @@
+import random
 import time { days_between }
 import ./examples { seen }
 import ./quantity { Amount }
@@ -49,9 +50,12 @@ test "a shrink that reaches two stores is listed once" {
 // There are few of each thing, so that drawn notes often share a store, a package and an offer.
 type Shop = alder | birch
 
+// `large` is within 1% of the two after it, which aren't within 1% of each other.
 table Package | ounces: Amount {
   small       | 8
   large       | 16
+  lighter     | 15.9
+  heavier     | 16.1
 }
 
 table Deal | price: Price | offer: Offer {
@@ -101,22 +105,26 @@ test "an everyday offer changes no sale, nor when the next is expected" (
   expect labeled_as_sales(after) == labeled_as_sales(before)
 }
 
-// This is the rule at its slowest: spread out from one sighting, and see how far that reaches.
-fn is_everyday(note: Note, notes: [Note]) -> Bool {
-  alike = notes.filter(
-    other => (other.store, other.tag.size, other.tag.offer)
-      == (note.store, note.tag.size, note.tag.offer)
-  )
+fn is_next_sighting(a: Note, b: Note) -> Bool {
+  (a.store, a.tag.offer) == (b.store, b.tag.offer)
+    and (a.tag.size.amount - b.tag.size.amount).units.abs() <= 100
+    and days_between(a.day, b.day) is 1..=10
+}
 
-  var first = note.day, last = note.day
-  for _ in alike {
-    for other in alike {
-      if days_between(other.day, first) is 1..=10 { first = other.day }
-      if days_between(last, other.day) is 1..=10 { last = other.day }
-    }
+// This is the rule at its slowest: spread out from one sighting, and see how far that reaches.
+fn is_everyday_by_model(note: Note, notes: [Note]) -> Bool {
+  in_order = notes.sorted_by(other => other.day)
+  var back: List<Note> = [note], on: List<Note> = [note]
+  for other in reverse in_order {
+    if back.any(reached => is_next_sighting(other, reached)) { back.push(other) }
   }
 
-  note.tag.offer is :for_price_of(_, _) | :for_total(_, _) and days_between(first, last) > 28
+  for other in in_order {
+    if on.any(reached => is_next_sighting(reached, other)) { on.push(other) }
+  }
+
+  note.tag.offer is :for_price_of(_, _) | :for_total(_, _)
+    and days_between(back[back.size - 1].day, on[on.size - 1].day) > 28
 }
 
 test "an offer is a sale unless it's an everyday one, whichever note is being judged" (
@@ -128,6 +136,19 @@ test "an offer is a sale unless it's an everyday one, whichever note is being ju
   typed = notes[Int(pick) % notes.size]
   for entry in Ledger.ending_with(typed, notes.filter(note => note != typed)).entries {
     if entry.note.tag.offer is :regular { continue }
-    expect entry.is_sale == not is_everyday(entry.note, notes)
+    expect entry.is_sale == not is_everyday_by_model(entry.note, notes)
+  }
+}
+
+test "one offer on packages of nearly one size is told apart as the model does" (seed: u32) {
+  var dice = random.new(seed), notes = List<Note>()
+  for _ in 0..16 {
+    package = Package.all[dice.below(3) + 1]
+    notes.push(seen(dice.below(50), package.ounces, 5, offer: :for_total(2, 9)))
+  }
+
+  ledger = Ledger.of(notes, :weight) else panic("there are weights")
+  for entry in ledger.entries {
+    expect entry.is_sale == not is_everyday_by_model(entry.note, notes)
   }
 }

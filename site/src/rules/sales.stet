@@ -10,32 +10,6 @@ const quiet_sale_percent = 10
 // Sale prices that are no further apart than this are one sale, seen on two trips.
 const same_sale_days = 10
 
-// An offer on several packages that goes on for longer than this is an everyday offer.
-const longest_sale_days = 28
-
-// Returns every sighting of an everyday offer, including the first few of each run.
-pub fn everyday_offers(history: History) -> Set<Note> {
-  var runs = List<List<Note>>()
-  for note in history.notes {
-    if note.tag.group_size() == 1 { continue }
-    match runs.find_last_where(run => continues_offer(run[run.size - 1], note)) {
-      some(at) => runs[at].push(note)
-      none => runs.push([note])
-    }
-  }
-
-  runs.retain(run => days_between(run[0].day, run[run.size - 1].day) > longest_sale_days)
-  Set.of(runs.flat_map(run => run))
-}
-
-// The price of one package isn't among an offer's terms, so it may have changed.
-fn continues_offer(earlier: Note, note: Note) -> Bool {
-  earlier.store == note.store
-    and earlier.tag.offer == note.tag.offer
-    and days_between(earlier.day, note.day) <= same_sale_days
-    and earlier.tag.size.is_about(note.tag.size)
-}
-
 // Returns whether the note at this place in the history is a sale price. One that isn't marked is
 // held against the same package in the same store, so that a discount store or a family size
 // doesn't look like an endless sale.

@@ -1,5 +1,7 @@
 import ./examples { birch_offer, days_ago, every_week, seen }
 import ./item { Note }
+import ./offer_runs { everyday_offers }
+import ./tag { Offer }
 
 fn sales(notes: [Note]) -> List<Sale> {
   whole = History.of(notes, :weight)
@@ -61,6 +63,15 @@ test "an offer that's noted over 10 days apart is a string of sales" {
 test "an everyday offer outlasts a new price for one, and a size that's copied in grams" {
   changed = seen(20, 454, 5.20, offer: :for_total(2, 9.50), unit: :gram, store: "Birch")
   expect sales(birch_offer([30, 10, 0]) + [changed]).is_empty()
+}
+
+test "a package of nearly the same size doesn't break an everyday offer's run" {
+  offer = Offer.for_total(2, 9)
+  weekly = [35, 28, 21, 14, 7, 0].map(ago => seen(ago, 450, 5, offer: offer, unit: :gram))
+
+  // A pound is within 1% of both 450 g and 455 g, which aren't within 1% of each other.
+  near = [seen(20, 1, 5, offer: offer, unit: :pound), seen(19, 455, 5, offer: offer, unit: :gram)]
+  expect sales(weekly.list() + near.list()) == [Sale { first: days_ago(19), last: days_ago(19) }]
 }
 
 test "a store with an everyday offer can still have sales" {
