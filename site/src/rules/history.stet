@@ -1,4 +1,5 @@
 // An item's prices in one measure, and how a new price ranks among them.
+import time { days_between }
 import ./item { Note }
 import ./quantity { Measure, Unit }
 import ./unit_price { UnitPrice }
@@ -6,6 +7,13 @@ import ./unit_price { UnitPrice }
 // An item that's sold both by weight and by count has two histories, which never meet.
 pub type History { pub readonly measure: Measure, pub readonly notes: List<Note> }
   claim every note in @notes { note.tag.size.measure() == @measure }
+  claim is_by_day(@notes)
+
+pub spec fn is_by_day(notes: [Note]) -> Bool {
+  every later in 0..notes.size {
+    every earlier in 0..later { days_between(notes[earlier].day, notes[later].day) >= 0 }
+  }
+}
 
 // The notes are put in order of their days, and those of one day stay as they were entered.
 pub fn History.of(notes: [Note], measure: Measure) -> History {
