@@ -20,6 +20,7 @@ pub type Ledger {
   pub readonly earlier_low: Entry?,
 } where entries.size > 0
   claim every entry in @entries { entry.note.tag.size.measure() == @unit.measure }
+  claim sales.are_apart(@sales)
 
 // Returns none if no note is in this measure. The `later` notes get no entries, but may show that
 // an offer was an everyday one.

@@ -1,8 +1,10 @@
 // Finding an item's past sales, and telling from their spacing when the next is due.
 import time { Date, days_between }
-import ./history { History }
+import ./history { History, is_by_day }
 import ./item { Note }
 import ./unit_price { UnitPrice }
+
+part sales_spec
 
 // A price that's this far under the usual one is a sale, whether or not its tag says so.
 const quiet_sale_percent = 10
@@ -10,23 +12,35 @@ const quiet_sale_percent = 10
 // Sale prices that are no further apart than this are one sale, seen on two trips.
 const same_sale_days = 10
 
+const end_of_calendar = Date { year: 9999, month: 12, day: 31 }
+
 // Returns whether the note at this place in the history is a sale price. One that isn't marked is
 // held against the same package in the same store, so that a discount store or a family size
 // doesn't look like an endless sale.
 pub fn is_sale(history: History, at: Size, everyday: Set<Note>) -> Bool {
   require at < history.notes.size
+  claim result
+    == (is_counted(history.notes[at], everyday)
+      and is_sale_price(history.notes[..at], history.notes[at]))
 
   note = history.notes[at]
   if note.tag.offer is not :regular { return not everyday.has(note) }
 
   // It has to undercut at least half of the last three such prices.
   var compared = 0, undercut = 0
-  for other in reverse history.notes[..at] {
-    if not is_usual_price_for(other, note) { continue }
-    if UnitPrice.best(note.tag).undercuts(UnitPrice.best(other.tag), quiet_sale_percent) {
-      undercut += 1
-    }
+  for done, other in reverse history.notes[..at] {
+    invariant compared < 3 and compared == usual_prices(history.notes[done..at], note).size
+    invariant undercut
+      == usual_prices(history.notes[done..at], note).count(usual => is_a_tenth_under(note, usual))
 
+    proof filter_join(
+      history.notes[..done],
+      history.notes[done..at],
+      usual => is_same_unmarked_package(usual, note),
+    )
+    prove history.notes[..at] == history.notes[..done] + history.notes[done..at]
+    if not is_usual_price_for(other, note) { continue }
+    if undercuts(note, other) { undercut += 1 }
     compared += 1
     if compared == 3 { break }
   }
@@ -34,7 +48,16 @@ pub fn is_sale(history: History, at: Size, everyday: Set<Note>) -> Bool {
   undercut > 0 and undercut * 2 >= compared
 }
 
+fn undercuts(note: Note, other: Note) -> Bool {
+  proved require note.tag.offer is :regular and is_same_unmarked_package(other, note)
+  claim result == is_a_tenth_under(note, other)
+
+  UnitPrice.best(note.tag).undercuts(UnitPrice.best(other.tag), quiet_sale_percent)
+}
+
 fn is_usual_price_for(other: Note, note: Note) -> Bool {
+  claim result == is_same_unmarked_package(other, note)
+
   other.store == note.store
     and other.tag.offer is :regular
     and other.tag.size.is_about(note.tag.size)
@@ -44,8 +67,16 @@ fn is_usual_price_for(other: Note, note: Note) -> Bool {
 pub data Sale { first: Date, last: Date }
 
 pub fn sales_in(history: History, everyday: Set<Note>) -> List<Sale> {
+  // They're the sales that would be found if the everyday offers had never been noted.
+  claim result == sales_among(history.notes.filter(note => is_counted(note, everyday)))
+  claim are_apart(result)
+
+  proof sales_are_apart(history.notes.filter(note => is_counted(note, everyday)))
   var sales = List<Sale>()
   for at, note in history.notes {
+    invariant sales == sales_among(history.notes[..at].filter(other => is_counted(other, everyday)))
+
+    proof next_note_is_judged_alike(history.notes, at, everyday)
     if not is_sale(history, at, everyday) { continue }
     if edit sales.last() is some(sale) and days_between(sale.last, note.day) <= same_sale_days {
       sale.last = note.day
@@ -63,7 +94,21 @@ pub data Rhythm { gap: Int, next: Date }
 // It takes two sales to learn a rhythm. The gap is a median, so that a sale that she missed
 // doesn't stretch it.
 pub fn rhythm_of(sales: [Sale]) -> Rhythm? {
+  proved require are_apart(sales)
   claim (result is none) == (sales.size < 2)
+  claim if result is some(rhythm) { rhythm.gap == median(gaps_between(sales)) }
+
+  // It counts from the last sale's start, or its latest sighting if it has outlasted the gap.
+  claim if result is some(rhythm) and sales.last() is some(sale) {
+    length = days_between(sale.first, sale.last)
+    wait = if length < rhythm.gap { rhythm.gap } else { length + rhythm.gap }
+    days_between(sale.first, rhythm.next) == min(wait, days_between(sale.first, end_of_calendar))
+  }
+
+  // A sale is never expected on a day that's already known to have been part of the last one.
+  claim if result is some(rhythm) and sales.last() is some(sale) {
+    rhythm.gap > 10 and (days_between(sale.last, rhythm.next) > 0 or rhythm.next == end_of_calendar)
+  }
 
   if sales.size < 2 { return none }
   gaps =
@@ -73,5 +118,5 @@ pub fn rhythm_of(sales: [Sale]) -> Rhythm? {
   latest = sales[sales.size - 1]
   has_outlasted_gap = days_between(latest.first, latest.last) >= gap
   start = if has_outlasted_gap { latest.last } else { latest.first }
-  Rhythm { gap, next: start.plus_days(gap) else Date { year: 9999, month: 12, day: 31 } }
+  Rhythm { gap, next: start.plus_days(gap) else end_of_calendar }
 }
