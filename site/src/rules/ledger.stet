@@ -1,9 +1,9 @@
 // All that's been learned from one history, in the form that the screens show it.
 import ./history { History, Rank }
 import ./item { Note }
-import ./offer_runs { everyday_offers }
+import ./offer_runs { everyday_offers, is_everyday }
 import ./quantity { Measure, Unit }
-import ./sales { Rhythm, Sale }
+import ./sales { Rhythm, Sale, is_sale_price, sales_among }
 import ./shrinks { Shrink }
 import ./unit_price { UnitPrice }
 
@@ -26,10 +26,44 @@ pub type Ledger {
 // an offer was an everyday one.
 pub fn Ledger.of(notes: [Note], measure: Measure, later: [Note] = []) -> Ledger? {
   claim if result is some(ledger) { ledger.unit.measure == measure }
+  claim (result is none) == not notes.any(note => note.tag.size.measure() == measure)
+
+  spec in_order = History.of(notes, measure).notes
+  spec known = (notes + later).filter(note => note.tag.size.measure() == measure)
+  claim if result is some(ledger) { ledger.entries.map(entry => entry.note) == in_order }
+
+  // The sales are those that would be found if no everyday offer had been noted.
+  claim if result is some(ledger) {
+    ledger.sales == sales_among(in_order.filter(note => not is_everyday(known, note)))
+  }
+
+  claim if result is some(ledger) {
+    every at in 0..in_order.size {
+      ledger.entries[at].is_sale
+        == (is_sale_price(in_order[..at], in_order[at]) and not is_everyday(known, in_order[at]))
+    }
+  }
 
   whole = History.of(notes, measure)
   unit = try whole.unit()
-  everyday = everyday_offers(History.of(notes + later, measure))
+  with_later = History.of(notes + later, measure)
+  everyday = everyday_offers(with_later)
+  spec all = with_later.notes
+  prove every note in whole.notes {
+    sales.is_counted(note, everyday) == not is_everyday(known, note)
+  } by {
+    prove known.has(note) and all.has(note)
+    offer_runs.stays_everyday(known, all, note)
+    offer_runs.stays_everyday(all, known, note)
+    offer_runs.only_offers_are_everyday(known, note)
+  }
+
+  proof filter_same(
+    whole.notes,
+    note => sales.is_counted(note, everyday),
+    note => not is_everyday(known, note),
+  )
+
   entries = List.filled_by(whole.notes.size, at => entry_at(whole, at, unit, everyday))
 
   last = whole.notes.size - 1
@@ -46,6 +80,9 @@ pub fn Ledger.of(notes: [Note], measure: Measure, later: [Note] = []) -> Ledger?
 
 fn entry_at(whole: History, at: Size, unit: Unit, everyday: Set<Note>) -> Entry {
   proved require at < whole.notes.size and unit.measure == whole.measure
+  claim result.note == whole.notes[at]
+  claim result.is_sale
+    == (sales.is_counted(result.note, everyday) and is_sale_price(whole.notes[..at], result.note))
 
   note = whole.notes[at]
   Entry {
