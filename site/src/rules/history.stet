@@ -1,5 +1,5 @@
 // An item's prices in one measure, and how a new price ranks among them.
-import time { days_between }
+import ./day_order { by_day, is_before, is_by_day }
 import ./item { Note }
 import ./quantity { Measure, Unit }
 import ./unit_price { UnitPrice }
@@ -9,20 +9,18 @@ pub type History { pub readonly measure: Measure, pub readonly notes: List<Note>
   claim every note in @notes { note.tag.size.measure() == @measure }
   claim is_by_day(@notes)
 
-pub spec fn is_by_day(notes: [Note]) -> Bool {
-  every later in 0..notes.size {
-    every earlier in 0..later { days_between(notes[earlier].day, notes[later].day) >= 0 }
-  }
-}
-
 // The notes are put in order of their days, and those of one day stay as they were entered.
 pub fn History.of(notes: [Note], measure: Measure) -> History {
   claim result.measure == measure
   claim is_permutation(result.notes, notes.filter(note => note.tag.size.measure() == measure))
   claim result.notes.is_sorted_by(note => note.day.day_number())
+  claim result.notes == by_day(notes.filter(note => note.tag.size.measure() == measure))
 
   var kept = notes.filter(note => note.tag.size.measure() == measure)
+  spec as_entered = kept
   kept.sort_by(note => note.day.day_number())
+  proof day_order.is_a_stable_sort(as_entered)
+  proof stable_sorts_agree(kept, by_day(as_entered), as_entered, (a, b) => is_before(a, b))
   History { measure, notes: kept }
 }
 

@@ -1,4 +1,5 @@
 // All that's been learned from one history, in the form that the screens show it.
+import ./day_order { by_day }
 import ./history { History, Rank }
 import ./item { Note }
 import ./offer_runs { everyday_offers, is_everyday }
@@ -6,6 +7,8 @@ import ./quantity { Measure, Unit }
 import ./sales { Rhythm, Sale, is_sale_price, sales_among }
 import ./shrinks { Shrink }
 import ./unit_price { UnitPrice }
+
+part ledger_proof
 
 // `price` is for one of the ledger's units, with any offer taken in full, and `single_price` is the
 // same for someone who buys just one package.
@@ -28,8 +31,8 @@ pub fn Ledger.of(notes: [Note], measure: Measure, later: [Note] = []) -> Ledger?
   claim if result is some(ledger) { ledger.unit.measure == measure }
   claim (result is none) == not notes.any(note => note.tag.size.measure() == measure)
 
-  spec in_order = History.of(notes, measure).notes
-  spec known = (notes + later).filter(note => note.tag.size.measure() == measure)
+  spec in_order = history_in(notes, measure)
+  spec known = notes + later
   claim if result is some(ledger) { ledger.entries.map(entry => entry.note) == in_order }
 
   // The sales are those that would be found if no everyday offer had been noted.

@@ -1,6 +1,7 @@
 // Telling an everyday offer from a sale, by how long a run of its sightings lasts.
 import time { days_between }
-import ./history { History, is_by_day }
+import ./day_order { is_by_day }
+import ./history { History }
 import ./item { Note }
 
 part offer_runs_proof
@@ -16,7 +17,7 @@ spec fn is_next_in_run(a: Note, b: Note) -> Bool {
   opaque
 
   claim if result { 0 < days_between(a.day, b.day) <= 10 }
-  claim if result { a.tag.group_size() > 1 and b.tag.group_size() > 1 }
+  claim if result { is_offer_like(a, b) and is_offer_like(b, a) }
 
   a.tag.offer is :for_price_of(_, _) | :for_total(_, _)
     and (a.store, a.tag.offer) == (b.store, b.tag.offer)

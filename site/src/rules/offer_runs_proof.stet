@@ -1,11 +1,15 @@
 // Why the earliest start and the latest end of a sighting's runs settle whether it's everyday.
 part of offer_runs
 
+spec fn is_offer_like(other: Note, note: Note) -> Bool {
+  other.tag.group_size() > 1 and other.tag.size.measure() == note.tag.size.measure()
+}
+
 proof fn runs_are_of_offers(notes: [Note], first: Note, last: Note) {
   decreases max(days_between(first.day, last.day), 0)
   claim if has_run(notes, first, last) and first != last {
-    first.tag.group_size() > 1
-      and last.tag.group_size() > 1
+    is_offer_like(first, last)
+      and is_offer_like(last, first)
       and days_between(first.day, last.day) > 0
   }
 
@@ -36,7 +40,7 @@ pub proof fn only_offers_are_everyday(notes: [Note], note: Note) {
 }
 
 proof fn run_stays(notes: [Note], others: [Note], first: Note, last: Note) {
-  require every note in notes { note.tag.group_size() == 1 or others.has(note) }
+  require every note in notes { not is_offer_like(note, first) or others.has(note) }
   decreases max(days_between(first.day, last.day), 0)
   claim if has_run(notes, first, last) { has_run(others, first, last) }
 
@@ -49,7 +53,7 @@ proof fn run_stays(notes: [Note], others: [Note], first: Note, last: Note) {
 
 // No other note, whatever it says, can turn an everyday offer back into a sale.
 pub proof fn stays_everyday(notes: [Note], others: [Note], note: Note) {
-  require every offer in notes { offer.tag.group_size() == 1 or others.has(offer) }
+  require every offer in notes { not is_offer_like(offer, note) or others.has(offer) }
   claim if is_everyday(notes, note) { is_everyday(others, note) }
 
   prove every end in notes {

@@ -1,6 +1,7 @@
 // Finding an item's past sales, and telling from their spacing when the next is due.
 import time { Date, days_between }
-import ./history { History, is_by_day }
+import ./day_order { is_by_day }
+import ./history { History }
 import ./item { Note }
 import ./unit_price { UnitPrice }
 
