@@ -21,6 +21,15 @@ spec fn inserted(sorted: [Note], added: Note) -> [Note] {
     + sorted.filter(note => is_before(added, note))
 }
 
+pub proof fn latest_stays_last(notes: [Note], last: Note) {
+  require every note in notes { not is_before(last, note) }
+  claim by_day(notes + [last]) == by_day(notes) + [last]
+
+  is_a_stable_sort(notes)
+  filter_all(by_day(notes), note => not is_before(last, note))
+  filter_none(by_day(notes), note => is_before(last, note))
+}
+
 // Leaving some notes out doesn't change the order of the rest.
 pub proof fn rest_keep_their_order(notes: [Note], gone: [Note]) {
   claim by_day(notes.filter(note => not gone.has(note)))

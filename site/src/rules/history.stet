@@ -50,12 +50,13 @@ pub fn History.lowest(self) -> Note? {
 }
 
 // How many of the earlier prices were below, equal to and above a new one.
-pub data Rank { cheaper: Int, same: Int, dearer: Int }
+pub data Rank { cheaper: Size, same: Size, dearer: Size }
 
 pub fn History.rank(self, price: UnitPrice) -> Rank {
   proved require price.measure == @measure
   claim result.cheaper + result.same + result.dearer == @notes.size
   claim result.cheaper == @notes.count(note => UnitPrice.best(note.tag).is_below(price))
+  claim result.dearer == @notes.count(note => price.is_below(UnitPrice.best(note.tag)))
 
   // A price is called the lowest yet exactly when it beats every earlier one.
   claim (result.verdict() == :lowest)
@@ -74,6 +75,16 @@ pub type Verdict = first | lowest | good | ordinary | high
 // A good price is in the cheapest third, and a high one in the dearest. Ties count half on each
 // side, so the price that's nearly always charged comes out as ordinary.
 pub fn Rank.verdict(self) -> Verdict {
+  spec all = @cheaper + @same + @dearer
+  claim (result == :first) == (all == 0)
+  claim (result == :lowest) == (all != 0 and @dearer == all)
+
+  // The prices on one side of it outnumber those on the other by more than two to one.
+  claim if all > 0 and @dearer < all {
+    (below, above) = (2 * @cheaper + @same, 2 * @dearer + @same)
+    (result == :good) == (above > 2 * below) and (result == :high) == (below > 2 * above)
+  }
+
   if @others() == 0 { return :first }
   if @dearer == @others() { return :lowest }
   halves_below = 2 * @cheaper + @same

@@ -1,4 +1,5 @@
 // All that's been learned from one history, in the form that the screens show it.
+import time { days_between }
 import ./day_order { by_day }
 import ./history { History, Rank }
 import ./item { Note }
@@ -6,7 +7,7 @@ import ./offer_runs { everyday_offers, is_everyday }
 import ./quantity { Measure, Unit }
 import ./sales { Rhythm, Sale, is_sale_price, sales_among }
 import ./shrinks { Shrink }
-import ./unit_price { UnitPrice }
+import ./unit_price { UnitPrice, is_better_buy }
 
 part ledger_proof
 
@@ -47,6 +48,11 @@ pub fn Ledger.of(notes: [Note], measure: Measure, later: [Note] = []) -> Ledger?
     }
   }
 
+  claim if result is some(ledger) and in_order.last() is some(note) {
+    is_ranked_among(ledger.rank, note, in_order[..in_order.size - 1])
+      and is_lowest_of(ledger.earlier_low?.note, in_order[..in_order.size - 1])
+  }
+
   whole = History.of(notes, measure)
   unit = try whole.unit()
   with_later = History.of(notes + later, measure)
@@ -70,15 +76,45 @@ pub fn Ledger.of(notes: [Note], measure: Measure, later: [Note] = []) -> Ledger?
   entries = List.filled_by(whole.notes.size, at => entry_at(whole, at, unit, everyday))
 
   last = whole.notes.size - 1
-  earlier = History.of(whole.notes[..last], measure)
-  lowest = earlier.lowest()
+  (rank, lowest) = compare(whole.notes[last], whole.notes[..last])
   Ledger {
     unit,
     sales: sales.sales_in(whole, everyday),
-    rank: earlier.rank(UnitPrice.best(whole.notes[last].tag)),
+    rank,
     earlier_low: entries.first_where(entry => entry.note == lowest),
     entries,
   }
+}
+
+// Returns a note's rank among the others, and the lowest of those.
+fn compare(note: Note, others: [Note]) -> (Rank, Note?) {
+  proved require every other in others { other.tag.size.measure() == note.tag.size.measure() }
+  claim is_ranked_among(result.0, note, others) and is_lowest_of(result.1, others)
+
+  earlier = History.of(others, note.tag.size.measure())
+  prove is_permutation(earlier.notes, others) by {
+    filter_all(others, other => other.tag.size.measure() == note.tag.size.measure())
+  }
+
+  lowest = earlier.lowest()
+  prove every other in earlier.notes {
+    UnitPrice.best(other.tag).is_below(UnitPrice.best(note.tag))
+        == is_better_buy(other.tag, note.tag)
+      and UnitPrice.best(note.tag).is_below(UnitPrice.best(other.tag))
+        == is_better_buy(note.tag, other.tag)
+      and if lowest is some(low) { not is_better_buy(other.tag, low.tag) }
+  } by {
+    unit_price.below_means_better_buy(other.tag, note.tag)
+    unit_price.below_means_better_buy(note.tag, other.tag)
+    unit_price.below_means_better_buy(other.tag, (lowest else note).tag)
+  }
+
+  rank = earlier.rank(UnitPrice.best(note.tag))
+  prove rank.cheaper == earlier.notes.count(other => is_better_buy(other.tag, note.tag))
+  prove rank.dearer == earlier.notes.count(other => is_better_buy(note.tag, other.tag))
+  prove is_lowest_of(lowest, earlier.notes)
+  proof order_changes_no_rank(rank, lowest, note, earlier.notes, others)
+  (rank, lowest)
 }
 
 fn entry_at(whole: History, at: Size, unit: Unit, everyday: Set<Note>) -> Entry {
@@ -100,9 +136,21 @@ fn entry_at(whole: History, at: Size, unit: Unit, everyday: Set<Note>) -> Entry 
 // Returns the ledger as it stood on a note's day, with that note last. It's the same whether or
 // not the note has been saved, so that a price is never ranked against itself.
 pub fn Ledger.ending_with(note: Note, saved: [Note]) -> Ledger {
+  spec others = rivals(note, saved)
+  claim result.latest().note == note
+  claim is_ranked_among(result.rank, note, others)
+  claim is_lowest_of(result.earlier_low?.note, others)
+
+  // The note counts as a sighting, and later ones only help to tell which offers are everyday.
+  claim result.sales == sales_among(
+    (by_day(others) + [note]).filter(other => not is_everyday(saved + [note], other))
+  )
+
   var notes = saved.filter(other => other.day <= note.day and other != note)
   notes.push(note)
   later = saved.filter(other => other.day > note.day)
+  proof note_comes_last(note, saved, notes)
+  proof every_sighting_is_known(note, saved, notes + later)
   Ledger.of(notes, note.tag.size.measure(), later: later)
     else panic("the note is in its own measure")
 }

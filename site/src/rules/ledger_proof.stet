@@ -5,6 +5,76 @@ pub spec fn history_in(notes: [Note], measure: Measure) -> [Note] {
   by_day(notes.filter(note => note.tag.size.measure() == measure))
 }
 
+// A price is ranked against the item's others in its measure, up to its own day.
+pub spec fn rivals(note: Note, saved: [Note]) -> [Note] {
+  saved.filter(
+    other => other != note
+      and other.tag.size.measure() == note.tag.size.measure()
+      and days_between(other.day, note.day) >= 0
+  )
+}
+
+pub spec fn is_ranked_among(rank: Rank, note: Note, others: [Note]) -> Bool {
+  rank.cheaper == others.count(other => is_better_buy(other.tag, note.tag))
+    and rank.dearer == others.count(other => is_better_buy(note.tag, other.tag))
+    and rank.cheaper + rank.same + rank.dearer == others.size
+}
+
+pub spec fn is_lowest_of(lowest: Note?, notes: [Note]) -> Bool {
+  low = lowest else return notes.is_empty()
+  notes.has(low) and every note in notes { not is_better_buy(note.tag, low.tag) }
+}
+
+proof fn order_changes_no_rank(rank: Rank, lowest: Note?, note: Note, a: [Note], b: [Note]) {
+  require is_permutation(a, b)
+  claim is_ranked_among(rank, note, a) == is_ranked_among(rank, note, b)
+  claim is_lowest_of(lowest, a) == is_lowest_of(lowest, b)
+}
+
+proof fn rivals_are_kept(note: Note, saved: [Note]) {
+  claim rivals(note, saved)
+    == saved
+      .filter(other => other.day <= note.day and other != note)
+      .filter(other => other.tag.size.measure() == note.tag.size.measure())
+
+  last = saved.last() else return
+  rivals_are_kept(note, saved[..saved.size - 1])
+  time.epoch_day_is_monotonic(note.day, last.day)
+}
+
+proof fn note_comes_last(note: Note, saved: [Note], notes: [Note]) {
+  require notes == saved.filter(other => other.day <= note.day and other != note) + [note]
+  claim history_in(notes, note.tag.size.measure()) == by_day(rivals(note, saved)) + [note]
+  claim is_permutation(by_day(rivals(note, saved)), rivals(note, saved))
+
+  rivals_are_kept(note, saved)
+  prove notes.filter(other => other.tag.size.measure() == note.tag.size.measure())
+    == rivals(note, saved) + [note]
+  day_order.is_a_stable_sort(rivals(note, saved))
+  day_order.latest_stays_last(rivals(note, saved), note)
+}
+
+proof fn every_sighting_is_known(note: Note, saved: [Note], known: [Note]) {
+  require every other: Note { known.has(other) == (other == note or saved.has(other)) }
+
+  spec shown = by_day(rivals(note, saved)) + [note]
+  claim shown.filter(other => not is_everyday(known, other))
+    == shown.filter(other => not is_everyday(saved + [note], other))
+
+  prove every other in shown {
+    is_everyday(known, other) == is_everyday(saved + [note], other)
+  } by {
+    offer_runs.stays_everyday(known, saved + [note], other)
+    offer_runs.stays_everyday(saved + [note], known, other)
+  }
+
+  filter_same(
+    shown,
+    other => not is_everyday(known, other),
+    other => not is_everyday(saved + [note], other),
+  )
+}
+
 spec fn without(notes: [Note], gone: [Note]) -> [Note] { notes.filter(note => not gone.has(note)) }
 
 // `gone` has only sightings of everyday offers, and doesn't leave a stub of a run behind. That

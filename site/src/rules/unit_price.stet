@@ -5,7 +5,7 @@ import ./tag { Tag }
 
 // The price is the exact fraction `cents / magnitude`.
 pub type UnitPrice { pub readonly measure: Measure, cents: i128, magnitude: i128 }
-  claim @cents > 0 and @magnitude > 0
+  claim 0 < @cents <= 99_000_000_000 and 0 < @magnitude <= 40_000_000_000_000_000
 
 // Returns the price for someone who takes as many as the offer requires.
 pub fn UnitPrice.best(tag: Tag) -> UnitPrice {
@@ -46,6 +46,19 @@ pub fn UnitPrice.per(self, unit: Unit) -> F64 {
   proved require @measure == unit.measure
 
   F64(@cents * Quantity { amount: 1, unit }.magnitude()) / F64(@magnitude * 100)
+}
+
+// With each offer taken in full, `a` costs less at the till than `b` does for the same amount.
+pub spec fn is_better_buy(a: Tag, b: Tag) -> Bool {
+  opaque
+
+  a.bill(a.group_size()).total().units * (b.size.magnitude() * b.group_size())
+    < b.bill(b.group_size()).total().units * (a.size.magnitude() * a.group_size())
+}
+
+pub proof fn below_means_better_buy(a: Tag, b: Tag) {
+  require a.size.measure() == b.size.measure()
+  claim UnitPrice.best(a).is_below(UnitPrice.best(b)) == is_better_buy(a, b)
 }
 
 // Of two packages of one size, the one that costs less at the till has the lower unit price. Of two
