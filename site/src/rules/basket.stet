@@ -6,6 +6,8 @@ import ./ledger { Entry, Ledger }
 import ./quantity { Quantity }
 import ./tag { Tag }
 
+part basket_spec
+
 // A store's price is dropped once the item has been noted elsewhere this much later.
 const stale_days = 90
 
@@ -20,11 +22,7 @@ pub fn cost_of(amount: Quantity, tag: Tag) -> Cents {
   proved require amount.measure() == tag.size.measure()
 
   // The offer's discount is given once for each whole group that the amount fills.
-  spec package = tag.size.magnitude()
-  spec discount = (tag.price * tag.group_size() - tag.group_price()).units
-  claim result
-    == (amount.magnitude() * tag.price.units + package / 2) / package
-      - amount.magnitude() / (package * tag.group_size()) * discount
+  claim result == with_offer(amount, tag)
 
   // No discount makes a cost negative.
   claim result >= 0
@@ -55,30 +53,75 @@ pub type Line {
 // Returns the cheapest of the stores' latest usual prices, as a cost and the size of its package.
 // The first price stands in for the days before it, so adding an item doesn't look like a rise.
 fn Line.usual(self, day: Date) -> (Cents, Quantity) {
-  has_usual = @record.entries.any(shows_usual_price)
-  first = @record.entries.first_where(shows_usual_price) else @record.entries[0]
+  claim @is_usual_cost(result.0, day) and result.0 >= 0
 
-  var last_visits = Map<Text, Date>(), choices = List<(Cents, Quantity)>()
-  for entry in reverse @record.entries {
-    note = entry.note
-    if note.day > max(day, first.note.day) or (has_usual and not shows_usual_price(entry)) {
-      continue
-    }
-
-    if last_visits.any((_, later) => days_between(note.day, later) > stale_days) { break }
-    if last_visits.get_or_insert(note.store, note.day) != note.day { continue }
-    choices.push((cost_of(@amount, Tag { ..note.tag, offer: :regular }), note.tag.size))
-  }
+  choices = @current_prices(day).map(at => {
+    tag = @record.entries[at].note.tag
+    (single_cost(@amount, tag), tag.size)
+  })
 
   choices.min_by(choice => choice.0) else panic("the first price is always a choice")
 }
 
-pub fn Line.usual_cost(self, day: Date) -> Cents { @usual(day).0 }
+fn single_cost(amount: Quantity, tag: Tag) -> Cents {
+  proved require amount.measure() == tag.size.measure()
+  claim result == in_proportion(amount, tag) and result >= 0
+
+  cost_of(amount, Tag { ..tag, offer: :regular })
+}
+
+// Returns the places of the entries that give each store's latest usual price.
+fn Line.current_prices(self, day: Date) -> List<Int> {
+  claim every at in result { 0 <= at < @record.entries.size }
+  claim every at in 0..@record.entries.size {
+    result.has(at) == @is_current(@record.entries[at], day)
+  }
+
+  claim not result.is_empty()
+
+  entries = @record.entries
+  has_usual = entries.any(shows_usual_price)
+  first = entries.first_where(shows_usual_price) else entries[0]
+  last_day = max(day, first.note.day)
+  proof known_by_last_day(self, day, first)
+
+  var last_visits = Map<Text, Date>(), current = List<Int>()
+  for at, entry in reverse entries {
+    invariant @are_last_visits(last_visits, at, day)
+    invariant every i in current { at <= i < entries.size }
+    invariant every i in at..entries.size { current.has(i) == @is_current(entries[i], day) }
+    invariant not current.is_empty() or last_visits.size == 0
+
+    note = entry.note
+    if note.day > last_day or (has_usual and not shows_usual_price(entry)) { continue }
+    if last_visits.any((_, later) => days_between(note.day, later) > stale_days) {
+      proof rest_are_stale(self, last_visits, at, day)
+      break
+    }
+
+    proof last_visit_decides(self, last_visits, at, day)
+    if last_visits.get_or_insert(note.store, note.day) == note.day { current.push(at) }
+  }
+
+  current
+}
+
+pub fn Line.usual_cost(self, day: Date) -> Cents {
+  claim @is_usual_cost(result, day)
+
+  @usual(day).0
+}
 
 // Returns the cost for someone who takes up any sale or offer of the past week.
 pub fn Line.sale_cost(self, day: Date) -> Cents {
+  claim 0 <= result <= @usual_cost(day)
+  claim @is_sale_cost(result, @record.entries, @usual_cost(day), day)
+
   var cost = @usual_cost(day)
-  for entry in @record.entries {
+  spec usual = cost
+  for at, entry in @record.entries {
+    invariant 0 <= cost <= usual and @is_sale_cost(cost, @record.entries[..at], usual, day)
+
     if shows_discount(entry) and 0 <= days_between(entry.note.day, day) < sale_days {
       cost = min(cost, cost_of(@amount, entry.note.tag))
     }

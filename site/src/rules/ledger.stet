@@ -1,6 +1,6 @@
 // All that's been learned from one history, in the form that the screens show it.
 import time { days_between }
-import ./day_order { by_day }
+import ./day_order { by_day, is_by_day }
 import ./history { History, Rank }
 import ./item { Note }
 import ./offer_runs { everyday_offers, is_everyday }
@@ -24,6 +24,7 @@ pub type Ledger {
   pub readonly earlier_low: Entry?,
 } where entries.size > 0
   claim every entry in @entries { entry.note.tag.size.measure() == @unit.measure }
+  claim is_by_day(@entries.map(entry => entry.note))
   claim sales.are_apart(@sales)
 
 // Returns none if no note is in this measure. The `later` notes get no entries, but may show that
