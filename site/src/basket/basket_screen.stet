@@ -5,7 +5,7 @@ import time { Date }
 import ../frame { Frame }
 import ../parts/chart { Chart, Point, Series }
 import ../parts/words
-import ../rules/basket { Basket, Cents, Line }
+import ../rules/basket { Basket, Cents }
 import ../state/books
 import ../state/calendar
 import ./contents { Contents }
@@ -37,18 +37,18 @@ view BasketScreen(edit range: Range = :year) at "/basket" in Frame {
       </div>
     } else {
       <section class="card stack" aria-label="Cost over time">
-        <Totals lines={@usual.lines} start={@days[0]}/>
-        <Chart label="The basket's cost over time" lines={chart_lines(@usual.lines, @days)}/>
+        <Totals usual={@usual} start={@days[0]}/>
+        <Chart label="The basket's cost over time" lines={chart_lines(@usual, @days)}/>
       </section>
     }
     <Contents usual={@usual} start={@days[0]}/>
   </div>
 }
 
-fn chart_lines(lines: [Line], days: [Date]) -> List<Series> {
+fn chart_lines(usual: Basket, days: [Date]) -> List<Series> {
   [
-    series("At usual prices", days, day => lines.sum(line => line.usual_cost(day))),
-    series("With that week's sales", days, day => lines.sum(line => line.sale_cost(day))),
+    series("At usual prices", days, day => usual.usual_cost(day)),
+    series("With that week's sales", days, day => usual.sale_cost(day)),
   ]
 }
 
@@ -62,16 +62,16 @@ fn series(name: Str, days: [Date], cost_on: fn(Date) -> Cents) -> Series {
   Series { name, points }
 }
 
-view Totals(lines: List<Line>, start: Date) {
-  live then = lines.sum(line => line.usual_cost(start))
-  live now = lines.sum(line => line.usual_cost(calendar.today))
-  live from_shrinks = lines.sum(line => line.shrink_cost(start, calendar.today))
+view Totals(usual: Basket, start: Date) {
+  live then = usual.usual_cost(start)
+  live now = usual.usual_cost(calendar.today)
+  live from_shrinks = usual.shrink_cost(start, calendar.today)
 
   <dl class="stats">
     <div>
       <dt>"Today, at usual prices"</dt>
       <dd>{words.cents(@now)}</dd>
-      <dd>{lines.size.with_noun("item", "items")}</dd>
+      <dd>{usual.lines.size.with_noun("item", "items")}</dd>
     </div>
     <div>
       <dt>"Since {locale.date(start)}"</dt>

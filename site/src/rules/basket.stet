@@ -2,6 +2,7 @@
 // package shows up as a rise.
 import time { Date, days_between }
 import ./book { Book }
+import ./item { Item }
 import ./ledger { Entry, Ledger }
 import ./quantity { Quantity }
 import ./tag { Tag }
@@ -132,9 +133,15 @@ pub fn Line.sale_cost(self, day: Date) -> Cents {
 
 // Returns how much of today's cost is there because the package has shrunk since `start`.
 pub fn Line.shrink_cost(self, start: Date, today: Date) -> Cents {
+  claim 0 <= result <= @usual_cost(today)
+  claim result == 0 or @has_shrunk_since(start)
+
   (cost, size) = @usual(today)
   var original = size
   for shrink in reverse @record.shrinks() {
+    invariant original.magnitude() >= size.magnitude()
+    invariant original == size or @has_shrunk_since(start)
+
     if shrink.after.day > start and shrink.after.tag.size.is_about(original) {
       original = shrink.before.tag.size
     }
@@ -147,6 +154,13 @@ pub fn Line.shrink_cost(self, start: Date, today: Date) -> Cents {
 pub data Basket { lines: List<Line> = [], unpriced: List<Int> = [] }
 
 pub fn Basket.of(given: Book) -> Basket {
+  // Each of her usual items is counted once, or else is named as having no price.
+  claim result.lines.map(line => line.id)
+    == given.items.entry_list().filter(pair => is_priced(pair.value)).map(pair => pair.key)
+  claim result.unpriced
+    == given.items.entry_list().filter(pair => is_unpriced(pair.value)).map(pair => pair.key)
+  claim every line in result.lines { given.items.get(line.id) is some(item) and line.is_for(item) }
+
   var basket = Basket {}
   for id, item in given.items {
     amount = item.in_basket else continue
@@ -157,6 +171,24 @@ pub fn Basket.of(given: Book) -> Basket {
   }
 
   basket
+}
+
+pub fn Basket.usual_cost(self, day: Date) -> Cents {
+  claim result == @lines.sum(line => Int(line.usual_cost(day)))
+
+  @lines.sum(line => line.usual_cost(day))
+}
+
+pub fn Basket.sale_cost(self, day: Date) -> Cents {
+  claim result == @lines.sum(line => Int(line.sale_cost(day)))
+
+  @lines.sum(line => line.sale_cost(day))
+}
+
+pub fn Basket.shrink_cost(self, start: Date, today: Date) -> Cents {
+  claim result == @lines.sum(line => Int(line.shrink_cost(start, today)))
+
+  @lines.sum(line => line.shrink_cost(start, today))
 }
 
 // Returns the days to chart, from the first price or from `reach` days back, up to today. They're

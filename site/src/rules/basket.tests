@@ -70,3 +70,10 @@ test "any notes can be costed" (notes: List<Note>, day: Date) {
     expect 0 <= line.shrink_cost(day, today) <= line.usual_cost(today)
   }
 }
+
+test "a chart of any age runs in order from its start to today" (age: u16, reach: u16?) {
+  days = basket_with([seen(age, 10, 2)]).chart_days(today, reach.map(limit => Int(limit)))
+  expect days[0] == days_ago(min(age, reach else age)) and days.last() == today
+  expect days.size <= 105
+  for i in 1..days.size { expect days[i - 1] < days[i] }
+}

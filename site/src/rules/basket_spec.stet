@@ -73,6 +73,28 @@ spec fn Line.is_sale_cost(self, cost: Cents, entries: [Entry], usual: Cents, day
     }
 }
 
+spec fn Line.has_shrunk_since(self, start: Date) -> Bool {
+  any entry in @record.entries { entry.shrink is some(shrink) and shrink.after.day > start }
+}
+
+spec fn is_priced(item: Item) -> Bool {
+  item.in_basket is some(amount)
+    and item.notes.any(note => note.tag.size.measure() == amount.measure())
+}
+
+spec fn is_unpriced(item: Item) -> Bool { item.in_basket is not none and not is_priced(item) }
+
+// It has the item's amount, and all of its prices in that measure.
+spec fn Line.is_for(self, item: Item) -> Bool {
+  @name == item.name
+    and item.in_basket == @amount
+    and ledger.are_entries_of(
+      @record.entries,
+      ledger.history_in(item.notes, @amount.measure()),
+      item.notes,
+    )
+}
+
 // The rest is for the proof of `current_prices`, which has been through the entries from `done` on.
 spec fn Line.are_last_visits(self, visits: Map<Text, Date>, done: Int, day: Date) -> Bool {
   require 0 <= done

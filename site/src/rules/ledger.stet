@@ -35,20 +35,9 @@ pub fn Ledger.of(notes: [Note], measure: Measure, later: [Note] = []) -> Ledger?
 
   spec in_order = history_in(notes, measure)
   spec known = notes + later
-  claim if result is some(ledger) { ledger.entries.map(entry => entry.note) == in_order }
+  claim if result is some(ledger) { are_entries_of(ledger.entries, in_order, known) }
 
-  // The sales are those that would be found if no everyday offer had been noted.
-  claim if result is some(ledger) {
-    ledger.sales == sales_among(in_order.filter(note => not is_everyday(known, note)))
-  }
-
-  claim if result is some(ledger) {
-    every at in 0..in_order.size {
-      ledger.entries[at].is_sale
-        == (is_sale_price(in_order[..at], in_order[at]) and not is_everyday(known, in_order[at]))
-    }
-  }
-
+  claim if result is some(ledger) { ledger.sales == real_sales(in_order, known) }
   claim if result is some(ledger) and in_order.last() is some(note) {
     is_ranked_among(ledger.rank, note, in_order[..in_order.size - 1])
       and is_lowest_of(ledger.earlier_low?.note, in_order[..in_order.size - 1])
@@ -143,9 +132,7 @@ pub fn Ledger.ending_with(note: Note, saved: [Note]) -> Ledger {
   claim is_lowest_of(result.earlier_low?.note, others)
 
   // The note counts as a sighting, and later ones only help to tell which offers are everyday.
-  claim result.sales == sales_among(
-    (by_day(others) + [note]).filter(other => not is_everyday(saved + [note], other))
-  )
+  claim result.sales == real_sales(by_day(others) + [note], saved + [note])
 
   var notes = saved.filter(other => other.day <= note.day and other != note)
   notes.push(note)
@@ -166,6 +153,10 @@ pub fn Ledger.rhythm(self) -> Rhythm? { sales.rhythm_of(@sales) }
 
 // A smaller package reaches one store after another, and is listed only where it was first seen.
 pub fn Ledger.shrinks(self) -> List<Shrink> {
+  claim every shrink in result {
+    any entry in @entries { entry.shrink == shrink }
+  }
+
   var found = List<Shrink>()
   for entry in @entries {
     shrink = entry.shrink else continue

@@ -1,8 +1,24 @@
-// The rules that compare two ledgers, and the lemmas that a ledger's claims need.
+// The terms and lemmas of a ledger's claims, and the rules that compare two ledgers.
 part of ledger
 
 pub spec fn history_in(notes: [Note], measure: Measure) -> [Note] {
   by_day(notes.filter(note => note.tag.size.measure() == measure))
+}
+
+// The sales that would be found if no everyday offer had been noted. Runs are sought in `known`.
+pub spec fn real_sales(notes: [Note], known: [Note]) -> [Sale] {
+  opaque
+
+  sales_among(notes.filter(note => not is_everyday(known, note)))
+}
+
+// Each note has its entry, which is labeled as a sale unless it's a usual price or an everyday
+// offer.
+pub spec fn are_entries_of(entries: [Entry], notes: [Note], known: [Note]) -> Bool {
+  entries.map(entry => entry.note) == notes and every at in 0..notes.size {
+    entries[at].is_sale
+      == (is_sale_price(notes[..at], notes[at]) and not is_everyday(known, notes[at]))
+  }
 }
 
 // A price is ranked against the item's others in its measure, up to its own day.
@@ -58,8 +74,7 @@ proof fn every_sighting_is_known(note: Note, saved: [Note], known: [Note]) {
   require every other: Note { known.has(other) == (other == note or saved.has(other)) }
 
   spec shown = by_day(rivals(note, saved)) + [note]
-  claim shown.filter(other => not is_everyday(known, other))
-    == shown.filter(other => not is_everyday(saved + [note], other))
+  claim real_sales(shown, known) == real_sales(shown, saved + [note])
 
   prove every other in shown {
     is_everyday(known, other) == is_everyday(saved + [note], other)
@@ -94,14 +109,21 @@ pub proof fn everyday_offers_change_no_sale(notes: [Note], gone: [Note], measure
   }
 
   same_notes_are_counted(notes, gone, measure)
+  no_prices_have_no_sales(without(notes, gone), measure)
+  prove notes + List<Note>() == notes
+    and without(notes, gone) + List<Note>() == without(notes, gone)
+}
+
+proof fn no_prices_have_no_sales(notes: [Note], measure: Measure) {
+  claim notes.any(note => note.tag.size.measure() == measure)
+    or real_sales(history_in(notes, measure), notes).is_empty()
 }
 
 proof fn same_notes_are_counted(notes: [Note], gone: [Note], measure: Measure) {
   require are_whole_everyday_offers(gone, notes)
 
   spec rest = without(notes, gone)
-  claim history_in(notes, measure).filter(note => not is_everyday(notes, note))
-    == history_in(rest, measure).filter(note => not is_everyday(rest, note))
+  claim real_sales(history_in(notes, measure), notes) == real_sales(history_in(rest, measure), rest)
 
   measure_can_be_chosen_first(notes, gone, measure)
   alike = notes.filter(note => note.tag.size.measure() == measure)

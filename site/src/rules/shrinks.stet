@@ -7,6 +7,10 @@ import ./quantity { Quantity }
 pub type Shrink { pub readonly before: Note, pub readonly after: Note }
   claim @after.tag.size.measure() == @before.tag.size.measure()
   claim @after.tag.size.magnitude() < @before.tag.size.magnitude()
+  // It's smaller by more than 1%, and by no more than a quarter.
+  claim @before.tag.size.magnitude() * 75
+    <= @after.tag.size.magnitude() * 100
+    < @before.tag.size.magnitude() * 99
   claim @after.store == @before.store
 
 // Sizes that are further apart than this, such as 18 eggs and 12, are two different packages.
