@@ -92,6 +92,28 @@ proof fn every_sighting_is_known(note: Note, saved: [Note], known: [Note]) {
 
 spec fn without(notes: [Note], gone: [Note]) -> [Note] { notes.filter(note => not gone.has(note)) }
 
+// The Aisle and the Book's cards judge the newest note, and find the sales of the whole history.
+pub proof fn newest_note_sees_the_same_sales(note: Note, saved: [Note]) {
+  require every other in saved { days_between(other.day, note.day) >= 0 }
+
+  spec notes = saved.filter(other => other != note) + [note]
+  claim every whole: List<Note> {
+    if whole == notes
+        and Ledger.of(whole, note.tag.size.measure()) returns some(all)
+        and Ledger.ending_with(note, saved) returns judged {
+      judged.sales == all.sales
+    }
+  }
+
+  prove every other in saved { other.day <= note.day } by {
+    time.epoch_day_is_monotonic(note.day, other.day)
+  }
+
+  filter_same(saved, other => other != note, other => other.day <= note.day and other != note)
+  note_comes_last(note, saved, notes)
+  every_sighting_is_known(note, saved, notes)
+}
+
 // `gone` has only sightings of everyday offers, and doesn't leave a stub of a run behind. That
 // would be too short to tell from a sale.
 spec fn are_whole_everyday_offers(gone: [Note], notes: [Note]) -> Bool {

@@ -1,0 +1,20 @@
+import ./examples { birch_offer, butter, every_week, seen, today }
+
+test "an everyday offer doesn't move a card's next sale, even as the latest note" {
+  expect Summary.of(1, butter(), today).days_to_sale == 49
+  expect Summary.of(1, butter(also: birch_offer(every_week)), today).days_to_sale == 49
+}
+
+test "a card is about the measure that was noted last, and the other keeps its next sale" {
+  sticks = every_week.map(ago => seen(ago, 4, 5, offer: :for_total(2, 9), unit: :piece))
+  item = butter(also: sticks)
+  card = Summary.of(1, item, today)
+  expect card.record?.unit.measure == :count and card.days_to_sale is none
+  expect Ledger.of(item.notes, :weight)?.rhythm()?.next == today.plus_days(49)
+}
+
+test "a sale is soon from two weeks before it's due, and stays so once it's overdue" {
+  days = [34, 35, 49, 60].map(later => today.plus_days(later) else panic("it's this year"))
+  expect days.map(day => Summary.of(1, butter(), day).passes(:sale_soon))
+    == [false, true, true, true]
+}
