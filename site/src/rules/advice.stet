@@ -73,7 +73,7 @@ pub fn Situation.days_fresh(self) -> Int {
   days_between(@day, @use_by else return keeps).clamp(0, keeps)
 }
 
-// The next three are the claims' terms. They're about `count` new packages and those at home, each
+// The next four are the claims' terms. They're about `count` new packages and those at home, each
 // at its own size, and both sides are multiplied out so that nothing is rounded.
 spec fn Situation.supply(self, count: Int) -> Int {
   bought = count * 1000 * Int(@tag.size.magnitude())
@@ -104,16 +104,12 @@ spec fn Situation.runs_out_after(self, count: Int, days: Int) -> Bool {
 proof fn more_lasts_longer(given: Situation, fewer: Int, more: Int, days: Int) {
   claim if fewer <= more and given.lasts(fewer, days) { given.lasts(more, days) }
   claim if fewer <= more and given.is_used_within(more, days) { given.is_used_within(fewer, days) }
-
-  if fewer <= more { prove given.supply(fewer) <= given.supply(more) }
 }
 
 proof fn used_up_by_any_later_day(given: Situation, count: Int, sooner: Int, later: Int) {
   claim if count > 0 and given.is_used_within(count, sooner) and sooner <= max(later, 0) {
     given.is_used_within(count, later)
   }
-
-  if count > 0 { prove given.supply(count) * given.habit.interval.days() > 0 }
 }
 
 // Returns the amount at home, in thousandths of a magnitude, since a pack may be partly used.
@@ -170,7 +166,6 @@ fn round_up_to_offer(tag: Tag, needed: Packages) -> Packages? {
 
   bill = tag.bill(needed)
   prove bill.singles == needed % tag.group_size()
-  prove (bill.groups + 1) * tag.group_size() == needed + rest_of_group(tag, needed)
   if bill.singles == 0 { return none }
   rounded = try Packages.of((bill.groups + 1) * tag.group_size())
   is_worth_it = bill.singles * 2 >= tag.group_size() or tag.bill(rounded).total() <= bill.total()
@@ -228,20 +223,23 @@ pub fn Situation.advise(self) -> Advice? {
   if @at_home is some(stock) and stock.size.measure() != @tag.size.measure() { return none }
   needed = @fewest_that_last(@days_to_cover())
   limit = @most_used_within(@days_fresh())
-  proof more_lasts_longer(self, limit + 1, needed + rest_of_group(@tag, needed), @days_fresh())
-  prove every count in -99..needed { needed == 0 or not @lasts(count, @days_to_cover()) } by {
-    more_lasts_longer(self, count, needed - 1, @days_to_cover())
-  }
 
+  // A full group that's over the limit would spoil.
+  proof more_lasts_longer(self, limit + 1, needed + rest_of_group(@tag, needed), @days_fresh())
+
+  // A full group lasts, since fewer do.
   proof more_lasts_longer(self, needed, needed + rest_of_group(@tag, needed), @days_to_cover())
+
+  // One group fewer, which is up to 99 packages, wouldn't.
+  prove every count in -99..needed { needed == 0 or not @lasts(count, @days_to_cover()) }
+
+  // What's used while it's fresh is used before either deadline.
   prove every count in 1..=limit { @is_used_within(count, @habit.keeps.days()) } by {
     used_up_by_any_later_day(self, count, @days_fresh(), @habit.keeps.days())
   }
 
   prove every count in 1..=limit {
     if @use_by is some(last_day) { @is_used_within(count, days_between(@day, last_day)) }
-  } by {
-    used_up_by_any_later_day(self, count, @days_fresh(), days_between(@day, @use_by else @day))
   }
 
   if needed > limit { return @advice_to_buy(limit, :would_spoil) }

@@ -119,10 +119,7 @@ pub fn Line.sale_cost(self, day: Date) -> Cents {
   claim @is_sale_cost(result, @record.entries, @usual_cost(day), day)
 
   var cost = @usual_cost(day)
-  spec usual = cost
-  for at, entry in @record.entries {
-    invariant 0 <= cost <= usual and @is_sale_cost(cost, @record.entries[..at], usual, day)
-
+  for entry in @record.entries {
     if shows_discount(entry) and 0 <= days_between(entry.note.day, day) < sale_days {
       cost = min(cost, cost_of(@amount, entry.note.tag))
     }

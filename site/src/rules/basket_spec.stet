@@ -124,8 +124,6 @@ proof fn known_by_last_day(line: Line, day: Date, first: Entry) {
         and (shows_usual_price(entry) or not entries.any(shows_usual_price)))
   }
 
-  prove every entry in entries { shows_usual_price(entry) == not is_reduced(entry) }
-  prove line.counts(first)
   prove every entry in entries {
     not line.counts(entry) or days_between(first.note.day, entry.note.day) >= 0
   }
@@ -135,7 +133,6 @@ proof fn known_by_last_day(line: Line, day: Date, first: Entry) {
       == (days_between(entry.note.day, day) >= 0
         or days_between(entry.note.day, first.note.day) >= 0)
   } by {
-    time.epoch_day_is_monotonic(day, entry.note.day)
     time.epoch_day_is_monotonic(first.note.day, entry.note.day)
   }
 }

@@ -81,7 +81,6 @@ proof fn places_give_the_notes(notes: [Note], count: Int) {
   if count == 0 { return }
   places_give_the_notes(notes, count - 1)
   places_split_alike(notes, places(notes, count - 1), notes[count - 1])
-  prove by_day(notes[..count]) == inserted(by_day(notes[..count - 1]), notes[count - 1])
 }
 
 proof fn places_split_alike(notes: [Note], given: [Int], added: Note) {

@@ -82,10 +82,6 @@ fn compare(note: Note, others: [Note]) -> (Rank, Note?) {
   claim is_ranked_among(result.0, note, others) and is_lowest_of(result.1, others)
 
   earlier = History.of(others, note.tag.size.measure())
-  prove is_permutation(earlier.notes, others) by {
-    filter_all(others, other => other.tag.size.measure() == note.tag.size.measure())
-  }
-
   lowest = earlier.lowest()
   prove every other in earlier.notes {
     UnitPrice.best(other.tag).is_below(UnitPrice.best(note.tag))

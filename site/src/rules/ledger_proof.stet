@@ -64,8 +64,6 @@ proof fn note_comes_last(note: Note, saved: [Note], notes: [Note]) {
   claim is_permutation(by_day(rivals(note, saved)), rivals(note, saved))
 
   rivals_are_kept(note, saved)
-  prove notes.filter(other => other.tag.size.measure() == note.tag.size.measure())
-    == rivals(note, saved) + [note]
   day_order.is_a_stable_sort(rivals(note, saved))
   day_order.latest_stays_last(rivals(note, saved), note)
 }
@@ -105,12 +103,12 @@ pub proof fn newest_note_sees_the_same_sales(note: Note, saved: [Note]) {
     }
   }
 
-  prove every other in saved { other.day <= note.day } by {
-    time.epoch_day_is_monotonic(note.day, other.day)
-  }
+  prove every other in saved { other.day <= note.day }
 
-  filter_same(saved, other => other != note, other => other.day <= note.day and other != note)
+  // Both have the same notes in the same order.
   note_comes_last(note, saved, notes)
+
+  // Both look for runs among the same sightings.
   every_sighting_is_known(note, saved, notes)
 }
 
@@ -132,6 +130,8 @@ pub proof fn everyday_offers_change_no_sale(notes: [Note], gone: [Note], measure
 
   same_notes_are_counted(notes, gone, measure)
   no_prices_have_no_sales(without(notes, gone), measure)
+
+  // Neither ledger is given any later notes.
   prove notes + List<Note>() == notes
     and without(notes, gone) + List<Note>() == without(notes, gone)
 }

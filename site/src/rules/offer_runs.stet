@@ -58,7 +58,6 @@ pub fn everyday_offers(history: History) -> Set<Note> {
     is_everyday(history.notes, note) == (offers.has(note) and is_everyday(offers, note))
   } by {
     stays_everyday(history.notes, offers, note)
-    stays_everyday(offers, history.notes, note)
     only_offers_are_everyday(history.notes, note)
   }
 
@@ -99,7 +98,10 @@ fn run_starts(offers: [Note]) -> List<Int> {
 
     var first = at
     for other in reverse 0..at {
+      // A run leads here from `first`.
       invariant leads_to(offers, first, at)
+
+      // None that comes by way of a sighting that's been looked at starts earlier.
       invariant every i in other..at {
         if is_next_in_run(offers[i], note) { first <= firsts[i] }
       }

@@ -65,9 +65,7 @@ pub proof fn stays_everyday(notes: [Note], others: [Note], note: Note) {
           })
   } by {
     run_stays(notes, others, end, note)
-    run_stays(notes, others, note, end)
     runs_are_of_offers(notes, end, note)
-    runs_are_of_offers(notes, note, end)
     only_offers_are_everyday(notes, note)
   }
 }
@@ -83,9 +81,6 @@ spec fn leads_to(offers: [Note], first: Int, last: Int) -> Bool {
 proof fn runs_join(offers: [Note], first: Int, middle: Int, last: Int) {
   require leads_to(offers, first, middle) and leads_to(offers, middle, last)
   claim leads_to(offers, first, last)
-
-  runs_are_of_offers(offers, offers[first], offers[middle])
-  runs_are_of_offers(offers, offers[middle], offers[last])
 }
 
 // From one sighting to the next, neither the earliest start nor the latest end can get later.

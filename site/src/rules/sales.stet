@@ -75,8 +75,6 @@ pub fn sales_in(history: History, everyday: Set<Note>) -> List<Sale> {
   proof sales_are_apart(history.notes.filter(note => is_counted(note, everyday)))
   var sales = List<Sale>()
   for at, note in history.notes {
-    invariant sales == sales_among(history.notes[..at].filter(other => is_counted(other, everyday)))
-
     proof next_note_is_judged_alike(history.notes, at, everyday)
     if not is_sale(history, at, everyday) { continue }
     if edit sales.last() is some(sale) and days_between(sale.last, note.day) <= same_sale_days {
