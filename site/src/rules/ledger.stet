@@ -145,7 +145,11 @@ pub fn Ledger.lowest(self) -> Entry {
   if @earlier_low is some(entry) and @rank.cheaper > 0 { entry } else { @latest() }
 }
 
-pub fn Ledger.rhythm(self) -> Rhythm? { sales.rhythm_of(@sales) }
+pub fn Ledger.rhythm(self) -> Rhythm? {
+  claim sales.is_rhythm_of(result, @sales)
+
+  sales.rhythm_of(@sales)
+}
 
 // A smaller package reaches one store after another, and is listed only where it was first seen.
 pub fn Ledger.shrinks(self) -> List<Shrink> {

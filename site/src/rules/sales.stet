@@ -95,14 +95,7 @@ pub data Rhythm { gap: Int, next: Date }
 pub fn rhythm_of(sales: [Sale]) -> Rhythm? {
   proved require are_apart(sales)
   claim (result is none) == (sales.size < 2)
-  claim if result is some(rhythm) { rhythm.gap == median(gaps_between(sales)) }
-
-  // It counts from the last sale's start, or its latest sighting if it has outlasted the gap.
-  claim if result is some(rhythm) and sales.last() is some(sale) {
-    length = days_between(sale.first, sale.last)
-    wait = if length < rhythm.gap { rhythm.gap } else { length + rhythm.gap }
-    days_between(sale.first, rhythm.next) == min(wait, days_between(sale.first, end_of_calendar))
-  }
+  claim is_rhythm_of(result, sales)
 
   // A sale is never expected on a day that's already known to have been part of the last one.
   claim if result is some(rhythm) and sales.last() is some(sale) {
@@ -113,6 +106,11 @@ pub fn rhythm_of(sales: [Sale]) -> Rhythm? {
   gaps =
     List.filled_by(sales.size - 1, i => days_between(sales[i].first, sales[i + 1].first)).sorted()
   gap = (gaps[(gaps.size - 1) / 2] + gaps[gaps.size / 2]) / 2
+
+  // Sales are over 10 days apart, so the date below can only run off the far end of the calendar.
+  prove gap > 10 by {
+    prove every one in gaps { one > 10 }
+  }
 
   latest = sales[sales.size - 1]
   has_outlasted_gap = days_between(latest.first, latest.last) >= gap

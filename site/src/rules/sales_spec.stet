@@ -95,6 +95,19 @@ pub proof fn sales_are_apart(notes: [Note]) {
   if notes.size > 0 { sales_are_apart(notes[..notes.size - 1]) }
 }
 
+// The next sale is a median gap after the start of the last, or after its latest sighting if it has
+// outlasted that gap.
+pub spec fn is_rhythm_of(learned: Rhythm?, sales: [Sale]) -> Bool {
+  if sales.size < 2 { return learned is none }
+  rhythm = learned else return false
+  sale = sales[sales.size - 1]
+  length = days_between(sale.first, sale.last)
+  wait = if length < rhythm.gap { rhythm.gap } else { length + rhythm.gap }
+  rhythm.gap == median(gaps_between(sales))
+    and days_between(sale.first, rhythm.next)
+      == min(wait, days_between(sale.first, end_of_calendar))
+}
+
 spec fn gaps_between(sales: [Sale]) -> [Int] {
   range_list(1, sales.size).map(i => days_between(sales[i - 1].first, sales[i].first))
 }
