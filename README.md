@@ -9,47 +9,63 @@ A shopper's record of shelf prices. It exposes shrinking packages, learns how of
 
 A first visit opens on a sample book, which is kept apart from your own. Press "Start my own book" to begin.
 
-    stet run --watch    # serves the page for development
-    stet test           # runs the tests, a few of which need Chromium
-    stet prove          # proves the claims
-    stet release        # writes the site to site/dist
+    stet run --watch     # serves the page for development
+    stet test            # runs the tests, a few of which need Chromium
+    stet test --scripts  # also tries the built site without a signal, in Chromium
+    stet prove           # proves the claims
+    stet release         # writes the site to site/dist
 
-Serve site/dist at the top of a site, with index.html as the answer to any unknown path. A release has a service worker, so that it can open without a signal, but no test covers that.
+Serve site/dist at the top of a site, with index.html as the answer to any unknown path. A release has a service worker, so that it can open without a signal.
 
 ## The rules that it keeps
 
+The proofs are about the answers that the rules give. Passing what you typed to them, showing their answers, and that they give one without a panic are only tested.
+
 **Prices by weight are never compared with prices by volume or count.** An item that's sold in two ways has two histories.
-- Proved: a history has all of an item's prices in one measure, and no others. Every comparison of exact unit prices, every shrink and every cost in the basket stays within one measure. There's no advice unless the package, your usage and any packs at home are all in one measure.
-- Only tested: which measure each unit has, its size, and that each screen draws from one history at a time.
+- Proved: a history has all of an item's prices in one measure, and no others. Every comparison of exact unit prices, every shrink and every cost in the basket stays within one measure. There's no advice unless the package, your usage and any packs at home are all in one measure. Each unit has the right measure and its legal size, except that the US units are rounded up by under 0.002%. Those convert to each other exactly.
+- Only tested: that each unit's label picks that unit, and that each screen draws from one history at a time.
 
 **An offer's price applies only to the whole multiples that it requires.**
 - Proved: the bill for any number of packages gives the offer on each whole group, and charges the single price for the rest. It's never more than buying them singly. The cost of an amount in the basket gets the discount once for each whole group that it fills.
 - Only tested: the receipt on the screen, and that an offer's unit price is shown with the number that it takes.
 
 **You're never told to buy more than you can use before it spoils.** That holds even if the next package would be free, and the answer may be none.
-- Proved: if you're told to buy any, those and the packs at home, each at its own size, get used up within the time that the item keeps, and by the use-by date if you gave one. It's enough to last until the expected sale, unless one more would spoil or it has reached 9,999. It's no more than that takes, except to complete one group of an offer.
-- Only tested: turning weeks and months into days, predicting the sale, and passing what you typed to the rule.
+- Proved: if you're told to buy any, those and the packs at home, each at its own size, get used up within the time that the item keeps, and by the use-by date if you gave one. It's enough to last until the expected sale, unless one more would spoil or it has reached 9,999. It's no more than that takes, except to complete one group of an offer. A week is 7 days, a month 30 and a year 365.
+- Proved: a group is completed when the rule below says so, and only then. The days of supply are the whole days that those and the packs at home will last. The reason says truly whether the count is the fewest that will last (up to 9,999), more to complete an offer, or fewer since another would spoil.
+- Only tested: that the screen hands the expected sale to the rule, and the words for each reason.
 
-**An everyday offer never changes when the next sale is expected.** That's only tested, on drawn histories and against a slow model of the rule below.
+**An everyday offer never changes when the next sale is expected.**
+- Proved: the everyday offers, the sales and the next sale's date are just what the rules below say. If you delete every sighting of an everyday offer, and any other everyday offers remain so, each history's sales and next sale stay the same, in whatever order the notes were entered. A tag with no note dated after it finds the same sales as the whole history would with that tag in it. The next sale is expected after the last was seen, unless the calendar has run out.
+- Only tested: the Book's cards. Each is about the measure that was noted last, so a note in another measure, even an everyday offer, switches the card to that history's next sale.
 
-It's also proved that a price is ranked "Lowest yet" exactly when it beats all those that it's ranked against, that a reported shrink is a smaller package at the same store, and that a backup is only restored once you've agreed. Choosing the prices to rank against, finding sales and shrinks, the basket's totals, the charts and saving are only tested.
+**A price is ranked against the right ones.**
+- Proved: those are all of the item's other prices in that measure, up to that day, and no others. The numbers that are cheaper and dearer, and the best before it, go by what the till charges for a full group. It's "Lowest yet" exactly when it beats them all, and good or high by the thirds below.
+- Only tested: the unit price that's shown, the lowest on an item's page, and the list of stores' prices.
+
+**The basket adds up.**
+- Proved: each of your usual items is counted once, at its own amount, or else is listed as having no price in that measure. Its usual cost follows the rule below. Its cost with sales is the lowest of that and the sales and offers of that day and the six before. Each total is the sum of its items'. An item's loss to shrinking is between nothing and its whole cost, and is nothing unless a shrink was found since the chart's start.
+- Only tested: the size of that loss, the percentages, and which days are charted.
+
+**After one visit, it opens without a signal.** That's only tested, by site/test/offline.mjs, which `stet release --scripts` runs on the release itself. It restarts Chromium with a server that drops every request, opens each screen and saves a price. It then finds that price again with a server that never answers. It doesn't cover a new release replacing an old one, or a browser that clears its storage.
+
+It's also proved that a reported shrink is a package at the same store that's over 1% and at most 25% smaller, and that a backup is only restored once you've agreed. Finding every shrink, the charts and saving are only tested. The limits on sizes and prices, and that an offer saves something, are checked at run time, as a form, a backup or the saved book is read.
 
 ## How it decides
 
 The brief leaves these open.
 
-- **A rank** is among the item's other prices up to that day, with each offer taken in full. The cheapest third is good and the dearest third is high.
+- **A rank** is among the item's other prices up to that day, with each offer taken in full. The cheapest third is good and the dearest third is high, with ties counted half on each side.
 - **A sale** is a price that you marked as one, an offer that isn't an everyday one, or a price that's at least 10% under half or more of the last three unmarked prices for that package at that store. Sightings no more than 10 days apart are one sale.
 - **An everyday offer** is a "Some free" or "Bundle" offer that's been noted with the same terms, for the same package at the same store, at most 10 days apart each time, for more than 28 days from first to last. The tag that you're typing counts as a sighting. The terms are the offer's own, such as "2 for $9.50", so the price of one may change, and a size within 1% of the run's last, on an earlier day, is the same package. Other notes in between don't break a run. No sighting in such a run is counted, labeled or charted as a sale. It's still an offer for its unit price, its rank, the bill and the basket, where it lowers the cost "With that week's sales". An offer that's noted less often can't be told from a string of sales, and is counted as those.
 - **The next sale** is one median gap after the start of the last, or after its latest sighting if it has outlasted that gap. With fewer than two sales, or one that's overdue, the advice is for a week.
-- **An offer's group is completed** if you need at least half of it or the rest would cost nothing. An offer that saves nothing is refused.
+- **An offer's group is completed** if you need at least half of it or the rest would cost nothing, unless any would spoil or that makes over 9,999. An offer that saves nothing is refused.
 - **Advice** is only for a price that's dated today. The page doesn't track your pantry, so enter any packs at home each time. A month is 30 days.
 - **The packs at home** have a size of their own. It starts as the tag's when you enter their number, and after that only you change it. It's forgotten with the number, when you clear that or go on to another item. There's no count and no bill while they're in another measure than the tag, or their number or size can't be read.
 - **A shrink** is a size that's new to a store and from 1% to 25% smaller than the last similar one there. It's withdrawn if the larger size is seen there again. For goods that are weighed out, enter the price of 1 lb or 1 kg, or a lighter piece will look like a shrink.
-- **The basket** holds fixed amounts, and charges for part of a package in proportion. Each item is at the cheapest of the stores' latest usual prices, leaving out any that's over 90 days older than the newest. An item's first price stands in for earlier days.
+- **The basket** holds fixed amounts, and charges for part of a package in proportion. Each item is at the cheapest of the stores' latest usual prices, leaving out any that's over 90 days older than the newest. A usual price is the price of one package, unless that itself was reduced in a sale. If all of an item's prices were, they all count. An item's first usual price stands in for earlier days.
 
 ## The code
 
-In site/src, rules/ has the rules, with no vars or views. state/ has the saved books and today's date, aisle/, book/ and basket/ have the screens, and parts/ has what they share. Tests are beside what they test. saved/ records the layout of what's stored, so run `stet accept` after changing that.
+In site/src, rules/ has the rules, with no vars or views. state/ has the saved books and today's date, aisle/, book/ and basket/ have the screens, and parts/ has what they share. Tests are beside what they test. In rules/, day_order.stet and the files that end in _spec or _proof are only for proofs. They state the rules apart from the code, so don't merge them with it. saved/ records the layout of what's stored, so run `stet accept` after changing that.
 
 The page uses Stet's look, data table, icons, file button, dialogs, toasts, tabs, menus, tooltips and comboboxes. The charts are drawn here, since Stet has no part for them. The receipt and the few stores' prices are plain lists and not data tables, since they have no headers and nothing to sort.
