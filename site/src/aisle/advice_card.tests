@@ -287,6 +287,20 @@ test "whatever the two sizes, she's told to buy just what will keep beside what'
   }
 }
 
+fn press_keys(tab: BrowserTab, field: Str, keys: Str) {
+  tab.focus(field)
+  for key in keys.words() { tab.press(key) }
+}
+
+test "a use-by date with no year isn't taken for no date" {
+  tab = open_butter("1", "lb", "4.50")
+  press_keys(tab, "Use-by date", "0 3 1 0")
+  expect advised(tab) == ["How many?"]
+  expect tab.texts(css(".why")) == ["Finish the use-by date, or leave it out."]
+  for key in "2 0 2 7".words() { tab.press(key) }
+  expect advised(tab)[0] == "Buy 1"
+}
+
 fn open_alder_sale(birch_days: [Int]) -> BrowserTab {
   tab = open_with([butter(also: birch_offer(birch_days))])
   copy_tag(tab, "Butter", "1", "3", store: "Alder")
