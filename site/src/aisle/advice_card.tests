@@ -301,6 +301,39 @@ test "a use-by date with no year isn't taken for no date" {
   expect advised(tab)[0] == "Buy 1"
 }
 
+test "no count is given while any entry that it rests on can't be read" {
+  set_time_limit(120s)
+  tab = open_butter("1", "lb", "4.50")
+  tab.click("Some free")
+  enter_packs(tab, "1", "4", "oz")
+  for field in [
+    "Package size",
+    "Price for one",
+    "Packages in the offer",
+    "Packages paid for",
+    "Packs at home",
+    "Size of each",
+  ] {
+    whole = tab.value(field)
+    for slip in ["{whole}x", "-1", "99999999"] {
+      tab.type(field, slip)
+      expect advised(tab) is [] | ["How many?"]
+    }
+
+    tab.type(field, whole)
+    expect advised(tab)[0] == "Buy 2"
+  }
+
+  // These rub out the month, the day or the year, or make it February 30.
+  for slip in ["backspace", "right backspace", "right right backspace", "0 2 3 0"] {
+    tab.type("Use-by date", "2027-03-10")
+    tab.focus("Item")
+    expect advised(tab)[0] == "Buy 1"
+    press_keys(tab, "Use-by date", slip)
+    expect advised(tab) == ["How many?"]
+  }
+}
+
 fn open_alder_sale(birch_days: [Int]) -> BrowserTab {
   tab = open_with([butter(also: birch_offer(birch_days))])
   copy_tag(tab, "Butter", "1", "3", store: "Alder")
