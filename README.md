@@ -59,7 +59,7 @@ The brief leaves these open.
 - **An everyday offer** is a "Some free" or "Bundle" offer that's been noted with the same terms, for the same package at the same store, at most 10 days apart each time, for more than 28 days from first to last. The tag that you're typing counts as a sighting. The terms are the offer's own, such as "2 for $9.50", so the price of one may change, and a size within 1% of the run's last, on an earlier day, is the same package. Other notes in between don't break a run. No sighting in such a run is counted, labeled or charted as a sale. It's still an offer for its unit price, its rank, the bill and the basket, where it lowers the cost "With that week's sales". An offer that's noted less often can't be told from a string of sales, and is counted as those.
 - **The next sale** is one median gap after the start of the last, or after its latest sighting if it has outlasted that gap. With fewer than two sales, or one that's overdue, the advice is for a week.
 - **An offer's group is completed** if you need at least half of it or the rest would cost nothing, unless any would spoil or that makes over 9,999. An offer that saves nothing is refused.
-- **Advice** is only for a price that's dated today. The page doesn't track your pantry, so enter any packs at home each time. A month is 30 days.
+- **Advice** is only for a price that's dated today. The page doesn't track your pantry, so enter any packs at home each time. There's no count while a use-by date is half typed. A month is 30 days.
 - **The packs at home** have a size of their own. It starts as the tag's when you enter their number, and after that only you change it. It's forgotten with the number, when you clear that or go on to another item. There's no count and no bill while they're in another measure than the tag, or their number or size can't be read.
 - **A shrink** is a size that's new to a store and from 1% to 25% smaller than the last similar one there. It's withdrawn if the larger size is seen there again. For goods that are weighed out, enter the price of 1 lb or 1 kg, or a lighter piece will look like a shrink.
 - **The basket** holds fixed amounts, and charges for part of a package in proportion. Each item is at the cheapest of the stores' latest usual prices, leaving out any that's over 90 days older than the newest. A usual price is the price of one package, unless that itself was reduced in a sale. If all of an item's prices were, they all count. An item's first usual price stands in for earlier days.

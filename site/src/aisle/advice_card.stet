@@ -1,4 +1,5 @@
 // How many to buy, why, and what they'll cost.
+import browser
 import editing { Draft }
 import time { Date }
 import ../parts/habit_editor { HabitEditor }
@@ -21,6 +22,9 @@ fn TypedSize.quantity(self) -> Quantity? { Quantity.typed(@amount, @unit) }
 var typed_packs = Draft<TypedStock?>.blank()
 var typed_size: TypedSize? = none
 var use_by: Date? = none
+
+// A date that's half typed reads as a blank one and sends no input event, so the field is asked.
+var is_use_by_unfinished = false
 
 live packs_at_home: TypedStock? = if @typed_packs.text().is_blank() {
   0.0
@@ -45,10 +49,15 @@ fn follow_number(on_tag: Quantity) {
   }
 }
 
+fn check_use_by(heard: browser.Event?) {
+  @is_use_by_unfinished = heard?.target?.as<HTMLInputElement>()?.validity.bad_input == true
+}
+
 fn is_past(record: Ledger) -> Bool { record.latest().note.day < calendar.today }
 
-// Returns none until she has given her usage, and the number and size of any packs at home.
+// Returns none until she has given her usage, and any packs at home and use-by date can be read.
 fn situation_for(item: Item, record: Ledger) -> Situation? {
+  if @is_use_by_unfinished { return none }
   note = record.latest().note
   packs = try @packs_at_home
   Situation {
@@ -124,6 +133,9 @@ view Obstacles(habit: Habit, sold_by: Measure) {
       </p>
     }
   }
+  if @is_use_by_unfinished {
+    <p class="why">"Finish the use-by date, or leave it out."</p>
+  }
 }
 
 view PantryFields(on_tag: Quantity) {
@@ -140,7 +152,17 @@ view PantryFields(on_tag: Quantity) {
     if @typed_size is some(size) {
       <QuantityField label="Size of each" amount={edit size.amount} unit={edit size.unit}/>
     }
-    <label>"Use-by date" <input type="date" value={edit @use_by}/></label>
+    <label>
+      "Use-by date"
+      <input
+        type="date"
+        value={edit @use_by}
+        on.mount={@is_use_by_unfinished = false}
+        on.input={check_use_by(browser.event_of(event.handle))}
+        on.keyup={check_use_by(browser.event_of(event.handle))}
+        on.blur={check_use_by(browser.event_of(event.handle))}
+      />
+    </label>
   </div>
 }
 

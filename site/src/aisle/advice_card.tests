@@ -301,6 +301,22 @@ test "a use-by date with no year isn't taken for no date" {
   expect advised(tab)[0] == "Buy 1"
 }
 
+test "the count comes back just when the unfinished date has gone from its field" {
+  set_time_limit(120s)
+  tab = open_butter("1", "lb", "4.50")
+  press_keys(tab, "Use-by date", "0 3")
+  tab.click("On sale")
+  expect advised(tab) == ["How many?"] and tab.count(css("input:invalid")) == 1
+  press_keys(tab, "Use-by date", "backspace")
+  expect advised(tab)[0] == "Buy 3" and tab.count(css("input:invalid")) == 0
+
+  // The field is drawn afresh when the price is retyped.
+  press_keys(tab, "Use-by date", "0 3")
+  tab.type("Price for one", "")
+  tab.type("Price for one", "4")
+  expect advised(tab)[0] == "Buy 3" and tab.count(css("input:invalid")) == 0
+}
+
 test "no count is given while any entry that it rests on can't be read" {
   set_time_limit(120s)
   tab = open_butter("1", "lb", "4.50")
