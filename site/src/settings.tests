@@ -2,16 +2,22 @@ import test_tabs { BrowserTab, css, open_tab }
 import ./rules/examples { seen, today }
 import ./rules/item { Item }
 import ./rules/sample { sample_book }
-import ./steps { open_with, saved_items }
+import ./steps { book_of, open_with, saved_items }
 
 with test_tabs
 
 const tea = Item { name: "Tea", notes: [seen(7, 4, 5)] }
+const rice = Item { name: "Rice", notes: [seen(3, 40, 2)] }
 
 fn choose_backup(tab: BrowserTab, contents: [u8]) {
   tab.add_file("backup.json", "application/json", contents)
   tab.click("Restore a backup")
   tab.type(css("input[type=file]"), "backup.json")
+}
+
+fn restore_items(tab: BrowserTab, items: [Item]) {
+  choose_backup(tab, json.encode(Backup { price_book: book_of(items) }))
+  tab.click("Restore")
 }
 
 test "a backup brings a whole book back, but only once she agrees" {
@@ -40,6 +46,16 @@ test "a file that isn't a backup, or that breaks the rules, changes nothing" {
   }
 
   expect saved_items(tab) == [tea]
+}
+
+test "agreeing to delete one item doesn't delete another that has since been restored" {
+  tab = open_with([tea], address: "/book/1")
+  tab.click("More")
+  tab.click("Delete item")
+  restore_items(open_tab("/settings"), [rice])
+  expect tab.is_visible("Delete Tea?")
+  tab.click("Delete it")
+  expect saved_items(tab) == [rice]
 }
 
 test "the currency changes the symbol on prices" {
