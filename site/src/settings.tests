@@ -1,13 +1,13 @@
 import test_tabs { BrowserTab, css, open_tab }
-import ./rules/examples { seen, today }
+import ./rules/examples { butter, ounces, seen, today }
 import ./rules/item { Item }
 import ./rules/sample { sample_book }
 import ./steps { book_of, open_with, saved_items }
 
 with test_tabs
 
-const tea = Item { name: "Tea", notes: [seen(7, 4, 5)] }
-const rice = Item { name: "Rice", notes: [seen(3, 40, 2)] }
+const tea = Item { name: "Tea", notes: [seen(7, 4, 5)], in_basket: ounces(8) }
+const rice = Item { name: "Rice", notes: [seen(3, 40, 2)], in_basket: ounces(40) }
 
 fn choose_backup(tab: BrowserTab, contents: [u8]) {
   tab.add_file("backup.json", "application/json", contents)
@@ -55,6 +55,35 @@ test "agreeing to delete one item doesn't delete another that has since been res
   restore_items(open_tab("/settings"), [rice])
   expect tab.is_visible("Delete Tea?")
   tab.click("Delete it")
+  expect saved_items(tab) == [rice]
+}
+
+// Each has its screen, the clicks that begin it, and the click that ends it.
+const changes: List<(Text, List<Text>, Text)> = [
+  ("/book/1", ["More", "Delete item"], "Delete it"),
+  ("/book/1", ["More", "Rename"], "Save"),
+  ("/book/1", ["Delete"], "Undo"),
+  ("/book/1", ["Correct"], "Save"),
+  ("/book/1", ["Change usage"], "Save usage"),
+  ("/basket", ["Change 8 oz of Tea"], "Save"),
+]
+
+test "no change that's begun in one book lands in another that has taken its place" {
+  set_time_limit(120s)
+  (address, clicks, last_click) = changes[each(0..changes.size)]
+  tab = open_tab("/")
+  first_book = json.encode(book_of([Item { ..tea, habit: butter().habit }]))
+  if each(false, true) {
+    tab.store(:local, "sample", first_book)
+  } else {
+    tab.store(:unsent, "book", first_book)
+  }
+
+  tab.visit(address)
+  for label in clicks { tab.click(label) }
+  expect tab.is_visible(last_click)
+  restore_items(open_tab("/settings"), [rice])
+  if tab.is_visible(last_click) { tab.click(last_click) }
   expect saved_items(tab) == [rice]
 }
 

@@ -55,6 +55,16 @@ pub fn Book.change_item(edit self, id: Int, change: pure fn(edit Item)) {
 
 pub fn Book.remove_item(edit self, id: Int) { @items.retain((other, _) => other != id) }
 
+// Puts a backup's contents in place of the book's.
+pub fn Book.restore(edit self, backup: Book) {
+  claim @items.values() == backup.items.values() and @currency == backup.currency
+
+  // An id that a dialog or an Undo still holds never comes to mean another item.
+  claim @next_id >= old @next_id and every id, _ in @items { id >= old @next_id }
+
+  self = backup
+}
+
 // Returns false if the name is blank, or another item has it.
 pub fn Book.rename(edit self, id: Int, name: Str) -> Bool {
   if unicode.trim(name).is_empty() or (@id_of(name) else id) != id { return false }

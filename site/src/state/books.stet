@@ -43,6 +43,6 @@ pub fn open_sample() {
 }
 
 pub fn replace_own(restored: Book) {
-  @own.set(restored)
+  @own.change(book => book.restore(restored))
   open_own()
 }
