@@ -62,6 +62,7 @@ The brief leaves these open.
 - **Advice** is only for a price that's dated today. The page doesn't track your pantry, so enter any packs at home each time. There's no count while a use-by date is half typed. A month is 30 days.
 - **The packs at home** have a size of their own. It starts as the tag's when you enter their number, and after that only you change it. It's forgotten with the number, when you clear that or go on to another item. There's no count and no bill while they're in another measure than the tag, or their number or size can't be read.
 - **A shrink** is a size that's new to a store and from 1% to 25% smaller than the last similar one there. It's withdrawn if the larger size is seen there again. For goods that are weighed out, enter the price of 1 lb or 1 kg, or a lighter piece will look like a shrink.
+- **A restore** replaces your whole book, and gives its items new addresses. So a dialog or an Undo that's still open in another tab can't change a restored item, and an old bookmark of an item's page finds nothing.
 - **The basket** holds fixed amounts, and charges for part of a package in proportion. Each item is at the cheapest of the stores' latest usual prices, leaving out any that's over 90 days older than the newest. A usual price is the price of one package, unless that itself was reduced in a sale. If all of an item's prices were, they all count. An item's first usual price stands in for earlier days.
 
 ## The code

@@ -25,7 +25,8 @@ pub view Frame(children: view()) {
         </a>
       </nav>
     </header>
-    <main class="flow">
+    // The key closes any dialog that was about the other book.
+    <main class="flow" key={books.is_sample}>
       <BookNotice/>
       children()
     </main>

@@ -2,7 +2,7 @@ import test_tabs { BrowserTab, css, open_tab }
 import ./rules/examples { butter, ounces, seen, today }
 import ./rules/item { Item }
 import ./rules/sample { sample_book }
-import ./steps { book_of, open_with, saved_items }
+import ./steps { book_of, copy_tag, open_with, saved_items }
 
 with test_tabs
 
@@ -85,6 +85,19 @@ test "no change that's begun in one book lands in another that has taken its pla
   restore_items(open_tab("/settings"), [rice])
   if tab.is_visible(last_click) { tab.click(last_click) }
   expect saved_items(tab) == [rice]
+}
+
+test "a backup replaces an unreadable book, and takes new items whatever its own ids were" {
+  tab = open_tab("/settings")
+  tab.store(:unsent, "book", "[oops")
+  text = json.encode(Backup { price_book: book_of([tea]) })
+  expect text.contains(`"next_id":2`)
+  choose_backup(tab, text.replace(`"next_id":2`, `"next_id":9223372036854775807`))
+  tab.click("Restore")
+  tab.click("Aisle")
+  copy_tag(tab, "Jam", "4", "3")
+  tab.click("Save price")
+  expect saved_items(tab).map(item => item.name) == ["Tea", "Jam"]
 }
 
 test "the currency changes the symbol on prices" {

@@ -23,6 +23,13 @@ action ask_to_delete(id: Int, item: Item) {
   }
 }
 
+// A yes mustn't delete an item from the other book.
+task drop_question {
+  restart on books.is_sample
+
+  ask_to_delete.stop()
+}
+
 pub view ItemMenu(id: Int, item: Item) {
   var is_renaming = false
 

@@ -34,9 +34,9 @@ action delete_note(id: Int, note: Note) {
   }
 }
 
-// An Undo mustn't put a price into some other book.
+// An Undo mustn't put a price into the other book.
 task drop_undo {
-  restart on books.opened
+  restart on books.is_sample
 
   delete_note.stop()
 }

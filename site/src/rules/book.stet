@@ -62,7 +62,11 @@ pub fn Book.restore(edit self, backup: Book) {
   // An id that a dialog or an Undo still holds never comes to mean another item.
   claim @next_id >= old @next_id and every id, _ in @items { id >= old @next_id }
 
-  self = backup
+  (@items, @currency) = (Map(), backup.currency)
+  for item in backup.items.values() {
+    @items[@next_id] = item
+    @next_id += 1
+  }
 }
 
 // Returns false if the name is blank, or another item has it.

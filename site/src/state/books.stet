@@ -11,10 +11,8 @@ live example = storage.slot("sample", sample_book(calendar.today))
 // This belongs to one tab, so that a look at the sample in another can't send her notes there.
 var wants_sample = false
 
-// This goes up whenever a different book takes the open one's place.
-pub var opened = 0
-
-// Someone who has no book yet is shown the sample.
+// Someone who has no book yet is shown the sample, until she starts one in any tab. The two books
+// use the same ids, so whatever holds an id has to let go of it when `is_sample` changes.
 pub live has_own = @own.found is not none or @own.is_unreadable
 pub live is_sample = @wants_sample or not @has_own
 pub live is_unreadable = @own.is_unreadable
@@ -34,13 +32,9 @@ pub fn change_item(id: Int, make_change: pure fn(edit Item)) {
 pub fn open_own() {
   if not @has_own { @own.set(Book()) }
   @wants_sample = false
-  @opened += 1
 }
 
-pub fn open_sample() {
-  @wants_sample = true
-  @opened += 1
-}
+pub fn open_sample() { @wants_sample = true }
 
 pub fn replace_own(restored: Book) {
   @own.change(book => book.restore(restored))
