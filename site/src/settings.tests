@@ -100,6 +100,16 @@ test "a backup replaces an unreadable book, and takes new items whatever its own
   expect saved_items(tab).map(item => item.name) == ["Tea", "Jam"]
 }
 
+test "a backup is only called restored once the browser has stored it" {
+  is_full = each(false, true)
+  tab = open_with([tea], address: "/settings")
+  tab.set_storage_full(is_full)
+  restore_items(tab, [rice, tea])
+  expect tab.is_visible("Backup restored") == not is_full
+  expect tab.is_visible("Your changes couldn't be saved on this device.") == is_full
+  expect (saved_items(tab) == [rice, tea]) == not is_full
+}
+
 test "the currency changes the symbol on prices" {
   tab = open_with([tea], address: "/settings")
   tab.type("Currency", "Euro (€)")
