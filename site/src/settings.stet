@@ -42,6 +42,7 @@ action restore(file: File) {
     is_destructive: true,
   ) {
     books.replace_own(backup.price_book)
+    if books.has_save_failed { return }  // The page's own notice says why.
     toasts.show("Backup restored", kind: :success)
   }
 }
