@@ -5,12 +5,17 @@ test "an everyday offer doesn't move a card's next sale, even as the latest note
   expect Summary.of(1, butter(also: birch_offer(every_week)), today).days_to_sale == 49
 }
 
-test "a card is about the measure that was noted last, and the other keeps its next sale" {
+test "a card shows the price that was noted last, and keeps another measure's next sale" {
   sticks = every_week.map(ago => seen(ago, 4, 5, offer: :for_total(2, 9), unit: :piece))
   item = butter(also: sticks)
   card = Summary.of(1, item, today)
-  expect card.record?.unit.measure == :count and card.days_to_sale is none
+  expect card.record?.unit.measure == :count and card.days_to_sale == 49
   expect Ledger.of(item.notes, :weight)?.rhythm()?.next == today.plus_days(49)
+}
+
+test "a price by count doesn't hide a shrink by weight" {
+  notes = [seen(30, 20, 4), seen(20, 16, 4), seen(0, 6, 3, unit: :piece)]
+  expect Summary.of(1, Item { name: "Apples", notes: notes.list() }, today).passes(:shrunk)
 }
 
 test "a sale is soon from two weeks before it's due, and stays so once it's overdue" {
