@@ -2,6 +2,7 @@
 import time { Date, days_between }
 import ./item { Item }
 import ./ledger { Ledger }
+import ./quantity { Measure }
 import ./shrinks { Shrink }
 
 const soon_days = 14
@@ -15,7 +16,21 @@ pub data Summary {
   last_shrink: Shrink? = none,
 }
 
+spec fn wait_for_sale(item: Item, measure: Measure, today: Date) -> Int? {
+  days_between(today, try Ledger.of(item.notes, measure)?.rhythm()?.next)
+}
+
 pub fn Summary.of(id: Int, item: Item, today: Date) -> Summary {
+  // No history's next sale is hidden by one that's further off, whichever was noted last.
+  claim every measure: Measure {
+    if wait_for_sale(item, measure, today) returns some(wait) {
+      result.days_to_sale is some(shown) and shown.abs() <= wait.abs()
+    }
+  }
+
+  claim result.days_to_sale is none
+    or any measure: Measure { result.days_to_sale == wait_for_sale(item, measure, today) }
+
   latest = item.latest_note() else return Summary { id, name: item.name }
   record = Ledger.ending_with(latest, item.notes)
   Summary {

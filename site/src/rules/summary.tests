@@ -1,4 +1,7 @@
+import random
 import ./examples { birch_offer, butter, every_week, seen, today }
+import ./item { Note }
+import ./quantity { Amount, Unit }
 
 test "an everyday offer doesn't move a card's next sale, even as the latest note" {
   expect Summary.of(1, butter(), today).days_to_sale == 49
@@ -16,6 +19,25 @@ test "a card shows the price that was noted last, and keeps another measure's ne
 test "a price by count doesn't hide a shrink by weight" {
   notes = [seen(30, 20, 4), seen(20, 16, 4), seen(0, 6, 3, unit: :piece)]
   expect Summary.of(1, Item { name: "Apples", notes: notes.list() }, today).passes(:shrunk)
+}
+
+test "an item passes a filter just when its prices in some one measure would" (seed: u32) {
+  sizes: List<Amount> = [14, 16]
+  var dice = random.new(seed), histories = List<List<Note>>()
+  for unit in [Unit.ounce, Unit.liter, Unit.piece] {
+    var notes = List<Note>()
+    for _ in 0..dice.below(4) {
+      notes.push(seen(dice.below(100), sizes[dice.below(2)], 3, offer: :marked_down, unit: unit))
+    }
+
+    histories.push(notes)
+  }
+
+  whole = Summary.of(1, Item { name: "Figs", notes: histories.flat_map(notes => notes) }, today)
+  parts = histories.map(notes => Summary.of(1, Item { name: "Figs", notes }, today))
+  for filter in Filter.all {
+    expect whole.passes(filter) == parts.any(card => card.passes(filter))
+  }
 }
 
 test "a sale is soon from two weeks before it's due, and stays so once it's overdue" {
