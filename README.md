@@ -36,7 +36,8 @@ The proofs are about the answers that the rules give. Passing what you typed to 
 
 **An everyday offer never changes when the next sale is expected.**
 - Proved: the everyday offers, the sales and the next sale's date are just what the rules below say. If you delete every sighting of an everyday offer, and any other everyday offers remain so, each history's sales and next sale stay the same, in whatever order the notes were entered. A tag with no note dated after it finds the same sales as the whole history would with that tag in it. The next sale is expected after the last was seen, unless the calendar has run out.
-- Only tested: the Book's cards. Each is about the measure that was noted last, so a note in another measure, even an everyday offer, switches the card to that history's next sale.
+- Proved: a Book card has a next sale whenever one of the item's histories does, and it's the one nearest to today.
+- Only tested: the words on the cards, and the Book's filters.
 
 **A price is ranked against the right ones.**
 - Proved: those are all of the item's other prices in that measure, up to that day, and no others. The numbers that are cheaper and dearer, and the best before it, go by what the till charges for a full group. It's "Lowest yet" exactly when it beats them all, and good or high by the thirds below.
@@ -58,6 +59,7 @@ The brief leaves these open.
 - **A sale** is a price that you marked as one, an offer that isn't an everyday one, or a price that's at least 10% under half or more of the last three unmarked prices for that package at that store. Sightings no more than 10 days apart are one sale.
 - **An everyday offer** is a "Some free" or "Bundle" offer that's been noted with the same terms, for the same package at the same store, at most 10 days apart each time, for more than 28 days from first to last. The tag that you're typing counts as a sighting. The terms are the offer's own, such as "2 for $9.50", so the price of one may change, and a size within 1% of the run's last, on an earlier day, is the same package. Other notes in between don't break a run. No sighting in such a run is counted, labeled or charted as a sale. It's still an offer for its unit price, its rank, the bill and the basket, where it lowers the cost "With that week's sales". An offer that's noted less often can't be told from a string of sales, and is counted as those.
 - **The next sale** is one median gap after the start of the last, or after its latest sighting if it has outlasted that gap. With fewer than two sales, or one that's overdue, the advice is for a week.
+- **A Book card** shows the price that was noted last. If the item is sold in several measures, it has the latest shrink in any of them, and the expected sale that's nearest to today, whether coming or overdue.
 - **An offer's group is completed** if you need at least half of it or the rest would cost nothing, unless any would spoil or that makes over 9,999. An offer that saves nothing is refused.
 - **Advice** is only for a price that's dated today. The page doesn't track your pantry, so enter any packs at home each time. There's no count while a use-by date is half typed. A month is 30 days.
 - **The packs at home** have a size of their own. It starts as the tag's when you enter their number, and after that only you change it. It's forgotten with the number, when you clear that or go on to another item. There's no count and no bill while they're in another measure than the tag, or their number or size can't be read.

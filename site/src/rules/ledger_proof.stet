@@ -90,7 +90,7 @@ proof fn every_sighting_is_known(note: Note, saved: [Note], known: [Note]) {
 
 spec fn without(notes: [Note], gone: [Note]) -> [Note] { notes.filter(note => not gone.has(note)) }
 
-// The Aisle and the Book's cards judge the newest note, and find the sales of the whole history.
+// The Aisle judges the newest note, and finds the sales of the whole history.
 pub proof fn newest_note_sees_the_same_sales(note: Note, saved: [Note]) {
   require every other in saved { days_between(other.day, note.day) >= 0 }
 

@@ -7,7 +7,7 @@ import ./shrinks { Shrink }
 
 const soon_days = 14
 
-// `record` is in the measure that was noted last.
+// `record` is in the measure that was noted last, but the sale and the shrink may be in any.
 pub data Summary {
   key id: Int,
   name: Text,
@@ -16,29 +16,35 @@ pub data Summary {
   last_shrink: Shrink? = none,
 }
 
-spec fn wait_for_sale(item: Item, measure: Measure, today: Date) -> Int? {
+fn wait_for_sale(item: Item, measure: Measure, today: Date) -> Int? {
   days_between(today, try Ledger.of(item.notes, measure)?.rhythm()?.next)
 }
 
-pub fn Summary.of(id: Int, item: Item, today: Date) -> Summary {
+// It isn't the earliest, since a sale that's long overdue would then hide one that's coming.
+fn nearest_sale(item: Item, today: Date) -> Int? {
   // No history's next sale is hidden by one that's further off, whichever was noted last.
   claim every measure: Measure {
     if wait_for_sale(item, measure, today) returns some(wait) {
-      result.days_to_sale is some(shown) and shown.abs() <= wait.abs()
+      result is some(shown) and shown.abs() <= wait.abs()
     }
   }
 
-  claim result.days_to_sale is none
-    or any measure: Measure { result.days_to_sale == wait_for_sale(item, measure, today) }
+  claim result is none or any measure: Measure { result == wait_for_sale(item, measure, today) }
 
-  latest = item.latest_note() else return Summary { id, name: item.name }
-  record = Ledger.ending_with(latest, item.notes)
+  Measure.all.filter_map(measure => wait_for_sale(item, measure, today)).min_by(wait => wait.abs())
+}
+
+pub fn Summary.of(id: Int, item: Item, today: Date) -> Summary {
+  claim result.days_to_sale == nearest_sale(item, today)
+
+  ledgers = Measure.all.filter_map(measure => Ledger.of(item.notes, measure))
+  noted_last = item.latest_note()?.tag.size.measure()
   Summary {
     id,
     name: item.name,
-    days_to_sale: record.rhythm().map(rhythm => days_between(today, rhythm.next)),
-    last_shrink: record.shrinks().last(),
-    record,
+    days_to_sale: nearest_sale(item, today),
+    last_shrink: ledgers.filter_map(one => one.shrinks().last()).max_by(shrink => shrink.after.day),
+    record: ledgers.first_where(one => one.unit.measure == noted_last),
   }
 }
 

@@ -21,7 +21,9 @@ test "a price by count doesn't hide a shrink by weight" {
   expect Summary.of(1, Item { name: "Apples", notes: notes.list() }, today).passes(:shrunk)
 }
 
-test "an item passes a filter just when its prices in some one measure would" (seed: u32) {
+test "no measure hides another's shrink, or a sale that's due within two weeks of today" (
+  seed: u32,
+) {
   sizes: List<Amount> = [14, 16]
   var dice = random.new(seed), histories = List<List<Note>>()
   for unit in [Unit.ounce, Unit.liter, Unit.piece] {
@@ -35,9 +37,14 @@ test "an item passes a filter just when its prices in some one measure would" (s
 
   whole = Summary.of(1, Item { name: "Figs", notes: histories.flat_map(notes => notes) }, today)
   parts = histories.map(notes => Summary.of(1, Item { name: "Figs", notes }, today))
-  for filter in Filter.all {
-    expect whole.passes(filter) == parts.any(card => card.passes(filter))
-  }
+  expect whole.passes(:shrunk) == parts.any(card => card.passes(:shrunk))
+  expect parts.any(card => card.days_to_sale == whole.days_to_sale)
+  if parts.any(card => card.days_to_sale is some(-14..=14)) { expect whole.passes(:sale_soon) }
+}
+
+test "a measure that she gave up long ago doesn't keep a sale due any day" {
+  sticks = [400, 370].map(ago => seen(ago, 4, 3, offer: :marked_down, unit: :piece))
+  expect Summary.of(1, butter(also: sticks), today).days_to_sale == 49
 }
 
 test "a sale is soon from two weeks before it's due, and stays so once it's overdue" {
