@@ -53,6 +53,22 @@ test "shrinks since the start are counted, and earlier ones aren't" {
   expect [90, 60, 30].map(ago => line.shrink_cost(days_ago(ago), today)) == [333, 200, 0]
 }
 
+test "a package that was always this small at her store has lost nothing" {
+  line = basket_with([seen(80, 8, 2, store: "Depot"), seen(80, 10, 9), seen(30, 8, 9)]).lines[0]
+  expect line.shrink_cost(days_ago(80), today) == 0
+}
+
+test "a shrink counts when it reaches her store, though another had it before the start" {
+  depot = [seen(80, 10, 2, store: "Depot"), seen(30, 8, 2, store: "Depot")]
+  line = basket_with(depot.list() + [seen(80, 10, 9), seen(70, 8, 9)]).lines[0]
+  expect line.shrink_cost(days_ago(60), today) == 100
+}
+
+test "a shrink that was seen elsewhere counts at a store that she only came to afterward" {
+  line = basket_with([seen(80, 10, 9), seen(30, 8, 9), seen(20, 8, 2, store: "Depot")]).lines[0]
+  expect line.shrink_cost(days_ago(80), today) == 100
+}
+
 test "an amount by weight isn't priced by volume" {
   expect basket_with([seen(0, 10, 2, unit: :fluid_ounce)]) == Basket { unpriced: [1] }
 }
