@@ -1,5 +1,8 @@
+import random
 import ./examples { days_ago, ounces, seen, today }
 import ./item { Note }
+import ./quantity { Amount }
+import ./tag { Price }
 
 // The basket has 20 oz of one item.
 fn basket_with(notes: [Note]) -> Basket {
@@ -67,6 +70,24 @@ test "a shrink counts when it reaches her store, though another had it before th
 test "a shrink that was seen elsewhere counts at a store that she only came to afterward" {
   line = basket_with([seen(80, 10, 9), seen(30, 8, 9), seen(20, 8, 2, store: "Depot")]).lines[0]
   expect line.shrink_cost(days_ago(80), today) == 100
+}
+
+test "if the shelf prices never change, the whole rise is lost to shrinking" (seed: u32) {
+  sizes: List<Amount> = [10, 8, 6.25, 5]
+  stores: List<(Text, Price)> = [("Depot", 2), ("Corner", 7), ("Hall", 9)]
+
+  // Each store starts with any of the sizes, and gets the smaller ones in its own time.
+  var dice = random.new(seed), notes = List<Note>()
+  for (store, price) in stores {
+    var ago = 90
+    for size in sizes[dice.below(sizes.size)..] {
+      if ago >= 0 { notes.push(seen(ago, size, price, store: store)) }
+      ago -= dice.below(50) + 1
+    }
+  }
+
+  (line, start) = (basket_with(notes).lines[0], days_ago(dice.below(100)))
+  expect line.shrink_cost(start, today) == line.usual_cost(today) - line.usual_cost(start)
 }
 
 test "an amount by weight isn't priced by volume" {
