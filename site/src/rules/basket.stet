@@ -2,7 +2,7 @@
 // package shows up as a rise.
 import time { Date, days_between }
 import ./book { Book }
-import ./item { Item }
+import ./item { Item, Note }
 import ./ledger { Entry, Ledger }
 import ./quantity { Quantity }
 import ./tag { Tag }
@@ -51,14 +51,14 @@ pub type Line {
 }
   claim @amount.measure() == @record.unit.measure
 
-// Returns the cheapest of the stores' latest usual prices, as a cost and the size of its package.
+// Returns the cheapest of the stores' latest usual prices, as a cost and the note that gives it.
 // The first price stands in for the days before it, so adding an item doesn't look like a rise.
-fn Line.usual(self, day: Date) -> (Cents, Quantity) {
+fn Line.usual(self, day: Date) -> (Cents, Note) {
   claim @is_usual_cost(result.0, day) and result.0 >= 0
 
   choices = @current_prices(day).map(at => {
-    tag = @record.entries[at].note.tag
-    (single_cost(@amount, tag), tag.size)
+    note = @record.entries[at].note
+    (single_cost(@amount, note.tag), note)
   })
 
   choices.min_by(choice => choice.0) else panic("the first price is always a choice")
@@ -133,9 +133,10 @@ pub fn Line.shrink_cost(self, start: Date, today: Date) -> Cents {
   claim 0 <= result <= @usual_cost(today)
   claim result == 0 or @has_shrunk_since(start)
 
-  (cost, size) = @usual(today)
+  (cost, note) = @usual(today)
+  size = note.tag.size
   var original = size
-  for shrink in reverse @record.shrinks() {
+  for shrink in reverse @record.shrinks_reaching(note.store) {
     invariant original.magnitude() >= size.magnitude()
     invariant original == size or @has_shrunk_since(start)
 

@@ -168,6 +168,34 @@ pub fn Ledger.shrinks(self) -> List<Shrink> {
   found
 }
 
+// Returns the shrinks that account for one store's packages. Those are its own, and any that was
+// first seen elsewhere before this store had the smaller size.
+pub fn Ledger.shrinks_reaching(self, store: Str) -> List<Shrink> {
+  claim every shrink in result {
+    any entry in @entries { entry.shrink == shrink }
+  }
+
+  first_seen = @shrinks()
+  var found = List<Shrink>()
+  for entry in @entries {
+    shrink = entry.shrink else continue
+    if shrink.after.store == store
+        or (first_seen.has(shrink) and not @had_size_before(store, shrink.after)) {
+      found.push(shrink)
+    }
+  }
+
+  found
+}
+
+fn Ledger.had_size_before(self, store: Str, note: Note) -> Bool {
+  @entries.any(
+    entry => entry.note.store == store
+      and entry.note.day < note.day
+      and entry.note.tag.size.is_about(note.tag.size)
+  )
+}
+
 // Returns the latest price at each store, with the cheapest first. If several packages were noted
 // there on that day, it's the cheapest of those.
 pub fn Ledger.by_store(self) -> List<Entry> {
