@@ -62,6 +62,17 @@ test "a smaller package is exposed as she types" {
   expect tab.attribute(css(".new-box"), "style") == "height: 80%;"
 }
 
+test "an old receipt isn't called a shrink if the larger size has been seen there since" {
+  tab = open_with([apples])
+  copy_tag(tab, "Apples", "16", "10")
+  tab.type("Package size: unit", "oz")
+  for (day, warnings) in [("2027-02-16", 1), ("2027-02-14", 0)] {
+    tab.type("Date", day)
+    tab.focus("Item")
+    expect tab.count(css(".shrink")) == warnings
+  }
+}
+
 test "a high price is counted from the top" {
   tab = open_with([apples])
   copy_tag(tab, "Apples", "6", "3")
