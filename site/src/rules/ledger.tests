@@ -152,3 +152,18 @@ test "one offer on packages of nearly one size is told apart as the model does" 
     expect entry.is_sale == not is_everyday_by_model(entry.note, notes)
   }
 }
+
+test "a tag of any date is judged in the aisle as it will be in the book" (seed: u32) {
+  sizes: List<Amount> = [12, 14, 15.9, 16]
+  var dice = random.new(seed), notes = List<Note>()
+  for _ in 0..12 {
+    (deal, shop) = (Deal.all[dice.below(6)], Shop.all[dice.below(2)])
+    typed =
+      seen(dice.below(40), sizes[dice.below(4)], deal.price, offer: deal.offer, store: shop.name)
+    if notes.has(typed) { continue }
+    in_aisle = Ledger.ending_with(typed, notes)
+    notes.push(typed)
+    in_book = Ledger.of(notes, :weight) else panic("there are weights")
+    expect in_book.entries.has(in_aisle.latest())
+  }
+}
