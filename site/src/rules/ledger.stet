@@ -28,7 +28,7 @@ pub type Ledger {
   claim sales.are_apart(@sales)
 
 // Returns none if no note is in this measure. The `later` notes get no entries, but may show that
-// an offer was an everyday one.
+// an offer was an everyday one, or that a package hadn't shrunk.
 pub fn Ledger.of(notes: [Note], measure: Measure, later: [Note] = []) -> Ledger? {
   claim if result is some(ledger) { ledger.unit.measure == measure }
   claim (result is none) == not notes.any(note => note.tag.size.measure() == measure)
@@ -63,7 +63,8 @@ pub fn Ledger.of(notes: [Note], measure: Measure, later: [Note] = []) -> Ledger?
     note => not is_everyday(known, note),
   )
 
-  entries = List.filled_by(whole.notes.size, at => entry_at(whole, at, unit, everyday))
+  entries =
+    List.filled_by(whole.notes.size, at => entry_at(whole, at, unit, everyday, with_later.notes))
 
   last = whole.notes.size - 1
   (rank, lowest) = compare(whole.notes[last], whole.notes[..last])
@@ -103,7 +104,7 @@ fn compare(note: Note, others: [Note]) -> (Rank, Note?) {
   (rank, lowest)
 }
 
-fn entry_at(whole: History, at: Size, unit: Unit, everyday: Set<Note>) -> Entry {
+fn entry_at(whole: History, at: Size, unit: Unit, everyday: Set<Note>, known: [Note]) -> Entry {
   proved require at < whole.notes.size and unit.measure == whole.measure
   claim result.note == whole.notes[at]
   claim result.is_sale
@@ -115,7 +116,7 @@ fn entry_at(whole: History, at: Size, unit: Unit, everyday: Set<Note>) -> Entry 
     price: UnitPrice.best(note.tag).per(unit),
     single_price: UnitPrice.single(note.tag).per(unit),
     is_sale: sales.is_sale(whole, at, everyday),
-    shrink: shrinks.shrink_at(whole, at),
+    shrink: shrinks.shrink_at(whole, at, known),
   }
 }
 

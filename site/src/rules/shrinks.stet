@@ -23,8 +23,9 @@ fn is_same_package(a: Note, b: Note) -> Bool {
 }
 
 // Returns the shrink that the note at this place in the history reveals. A store may stock two
-// sizes side by side, so the smaller has to be new there, and the larger mustn't be seen again.
-pub fn shrink_at(history: History, at: Size) -> Shrink? {
+// sizes side by side, so the smaller has to be new there, and the larger mustn't be seen again
+// in `known`, which may go on past the history's end.
+pub fn shrink_at(history: History, at: Size, known: [Note]) -> Shrink? {
   require at < history.notes.size
 
   (earlier, after) = (history.notes[..at], history.notes[at])
@@ -33,20 +34,9 @@ pub fn shrink_at(history: History, at: Size) -> Shrink? {
   )
   if before.tag.size.magnitude() <= after.tag.size.magnitude() { return none }
   if earlier.any(note => is_same_package(note, after)) { return none }
-  if history.notes.any(note => note.day >= after.day and is_same_package(note, before)) {
-    return none
-  }
+  if known.any(note => note.day >= after.day and is_same_package(note, before)) { return none }
 
   Shrink { before, after }
-}
-
-pub fn shrinks_in(history: History) -> List<Shrink> {
-  var shrinks = List<Shrink>()
-  for at in 0..history.notes.size {
-    if shrink_at(history, at) is some(shrink) { shrinks.push(shrink) }
-  }
-
-  shrinks
 }
 
 // Returns the new size as a fraction of the old.

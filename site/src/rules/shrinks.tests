@@ -1,7 +1,12 @@
 import ./examples { seen }
+import ./ledger { Ledger }
+
+fn shrinks_in(notes: [Note]) -> List<Shrink> {
+  (Ledger.of(notes, :weight) else panic("there are weights")).shrinks()
+}
 
 fn found(notes: [Note]) -> List<Text> {
-  shrinks_in(History.of(notes, :weight))
+  shrinks_in(notes)
     .map(shrink => "{shrink.before.tag.size.label()} to {shrink.after.tag.size.label()}")
 }
 
@@ -31,6 +36,6 @@ test "a package that grows back a little hasn't shrunk again" {
 }
 
 test "a fifth less in the package is a quarter more for each ounce" {
-  shrink = shrinks_in(History.of([seen(30, 20, 4), seen(0, 16, 4)], :weight))[0]
+  shrink = shrinks_in([seen(30, 20, 4), seen(0, 16, 4)])[0]
   expect shrink.fraction_left() == 0.8 and shrink.hidden_rise() == 0.25
 }
