@@ -143,6 +143,19 @@ test "each unit in the tag's list is as large as its label says" {
   }
 }
 
+test "the longest supply that can be entered still gets its bars" {
+  tab = open_coffee(365)
+  tab.click("Change usage")
+  tab.type("We use", "0.001")
+  tab.type("We use: unit", "g")
+  tab.type("Every", "9999")
+  tab.type("Every: period", "years")
+  tab.click("Save usage")
+  enter_packs(tab, "9999", "100000", "kg")
+  expect advised(tab) == ["None needed"]
+  expect tab.attribute(css(".supply .bar"), "style") == "width: 80%;"
+}
+
 test "a change of usage that's abandoned is forgotten" {
   tab = open_coffee(365)
   tab.click("Change usage")
