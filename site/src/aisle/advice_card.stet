@@ -168,7 +168,7 @@ view PantryFields(on_tag: Quantity) {
 
 view DayBars(situation: Situation, given: Advice) {
   // A shelf life of years would flatten the other bars, so it's left to run off the end.
-  live scale = max(given.days_supplied, situation.days_to_cover()) * 5 / 4
+  live scale = F64(max(given.days_supplied, situation.days_to_cover())) * 1.25
 
   <dl class="bars">
     if situation.days_to_sale() is some(wait) {
@@ -179,13 +179,13 @@ view DayBars(situation: Situation, given: Advice) {
   </dl>
 }
 
-view DayBar(label: Str, days: Int, scale: Int, ...div) {
+view DayBar(label: Str, days: Int, scale: F64, ...div) {
   <div ...>
     <dt>{label}</dt>
     <dd
       class="bar"
       aria-hidden="true"
-      style.width="{(F64(min(days, scale)) / F64(scale) * 100.0).round()}%"
+      style.width="{(min(F64(days) / scale, 1.0) * 100.0).round()}%"
     ></dd>
     <dd>{words.days(days)}</dd>
   </div>
