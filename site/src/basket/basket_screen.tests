@@ -67,6 +67,13 @@ test "an amount can be changed, and one in another measure is left out" {
   expect totals(tab)[0] == "$38.00"
 }
 
+test "a basket that costs less than a cent is charted at nothing" {
+  salt = Item { name: "Salt", notes: [seen(1, 26, 0.99)], in_basket: ounces(0.1) }
+  tab = open_with([salt], address: "/basket")
+  expect tab.texts(css(".grid-line span"))[0] == "$0.00"
+  expect tab.attribute(css("polyline.series-0"), "points") == "0,100 100,100"
+}
+
 test "an empty basket says how to fill it" {
   expect open_with([], address: "/basket").has_text(css(".empty"), "choose your usual items")
 }
