@@ -15,8 +15,8 @@ test "a single price is drawn in the middle" {
 }
 
 test "every point is on the chart" (first: u32, rest: List<(u16, u32)>) {
-  var points = rest.map(((ago, cents)) => (days_ago(ago), (F64(cents) + 1.0) / 100.0))
-  points.push((today, (F64(first) + 1.0) / 100.0))
+  var points = rest.map(((ago, cents)) => (days_ago(ago), F64(cents) / 100.0))
+  points.push((today, F64(first) / 100.0))
   chart = around(points)
   expect points.all(
     ((day, value)) => 0.0 <= chart.x(day) <= 100.0 and 0.0 <= chart.y(value) <= 100.0
