@@ -9,8 +9,8 @@ pub fn Plot.around(points: [(Date, F64)]) -> Plot? {
   (days, values) = (points.map(point => point.0), points.map(point => point.1))
   (least, most) = (try values.min(), try values.max())
 
-  // A flat line still needs some room above and below it.
-  margin = max((most - least) * 0.05, most * 0.02)
+  // A flat line still needs some room around it, even if it's at zero.
+  margin = if most == 0.0 { 0.01 } else { max((most - least) * 0.05, most * 0.02) }
   step = round_step((most - least + 2.0 * margin) / 5.0)
   Plot {
     first: try days.min(),
