@@ -44,6 +44,20 @@ test "the chart steps down with the usual price, and dips for the week of the sa
   expect on_sale == usual.replace("84.6,50", "84.6,75")
 }
 
+test "the keyboard can reach every figure that the chart shows to a mouse" {
+  tab = open_with(pantry, address: "/basket?range={each("quarter", "year", "everything")}")
+  tab.press_in("Show the figures", "enter")
+  rows = tab.texts(css("details tbody td")).chunks(3).list().reversed()
+  expect rows.size * 2 == tab.count(css(".point"))
+  for row in rows {
+    for (name, cost) in [("At usual prices", row[1]), ("With that week's sales", row[2])] {
+      expect tab.count(css("[data-tip=\"{name}: {cost}, {row[0]}\"]")) == 1
+    }
+  }
+
+  expect tab.texts(css("details tbody tr"))[2] == "Feb 15, 2027 $26.00 $24.00"
+}
+
 test "an item joins with one package, and leaves without disturbing the others" {
   tab = open_with(pantry, address: "/basket")
   tab.type("Items in the basket", "te")
