@@ -4,7 +4,7 @@ A shopper's record of shelf prices. It exposes shrinking packages, learns how of
 
 - **Aisle:** copy a shelf tag, with any offer. As you type, you get the unit price, its rank in the item's history, and a warning if the package has shrunk. Say once how fast you use the item and how long it keeps, and you're also told how many to buy and what they'll cost.
 - **Book:** see each item's chart, sales, shrinks and stores, and correct or delete its prices.
-- **Basket:** choose your usual items to chart their cost, and see how much of it is down to smaller packages.
+- **Basket:** choose your usual items to chart their cost, and see how much of it is down to smaller packages. The chart's figures are in a table below it.
 - **Settings:** download or restore a backup. The book is kept only in your browser.
 
 A first visit opens on a sample book, which is kept apart from your own. Press "Start my own book" to begin.

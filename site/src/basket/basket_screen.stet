@@ -3,12 +3,12 @@ import icons { Icon }
 import locale
 import time { Date }
 import ../frame { Frame }
-import ../parts/chart { Chart, Point, Series }
 import ../parts/words
-import ../rules/basket { Basket, Cents }
+import ../rules/basket { Basket }
 import ../state/books
 import ../state/calendar
 import ./contents { Contents }
+import ./cost_chart { CostChart }
 
 table Range  | label: Str | days: Int? {
   quarter    | "3 months" | 91
@@ -38,28 +38,11 @@ view BasketScreen(edit range: Range = :year) at "/basket" in Frame {
     } else {
       <section class="card stack" aria-label="Cost over time">
         <Totals usual={@usual} start={@days[0]}/>
-        <Chart label="The basket's cost over time" lines={chart_lines(@usual, @days)}/>
+        <CostChart usual={@usual} days={@days}/>
       </section>
     }
     <Contents usual={@usual} start={@days[0]}/>
   </div>
-}
-
-fn chart_lines(usual: Basket, days: [Date]) -> List<Series> {
-  [
-    series("At usual prices", days, day => usual.usual_cost(day)),
-    series("With that week's sales", days, day => usual.sale_cost(day)),
-  ]
-}
-
-fn series(name: Str, days: [Date], cost_on: fn(Date) -> Cents) -> Series {
-  points = days.map(day => {
-    cost = cost_on(day)
-    tip = "{name}: {words.cents(cost)}, {locale.date(day)}"
-    Point { day, value: F64(cost) / 100.0, tip, mark: if days.size == 1 { :dot } else { :hidden } }
-  })
-
-  Series { name, points }
 }
 
 view Totals(usual: Basket, start: Date) {
