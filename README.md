@@ -49,7 +49,7 @@ The proofs are about the answers that the rules give. Passing what you typed to 
 
 **After one visit, it opens without a signal.** That's only tested, by site/test/offline.mjs, which `stet release --scripts` runs on the release itself. It restarts Chromium with a server that drops every request, opens each screen and saves a price. It then finds that price again with a server that never answers. It doesn't cover a new release replacing an old one, or a browser that clears its storage.
 
-It's also proved that a reported shrink is a package at the same store that's over 1% and at most 25% smaller, and that a backup is only restored once you've agreed. Finding every shrink, the charts and saving are only tested. The limits on sizes and prices, and that an offer saves something, are checked at run time, as a form, a backup or the saved book is read.
+It's also proved that a reported shrink is a package at the same store that's over 1% and at most 25% smaller, and that a backup is only restored, or an item deleted, after you've answered yes to a question. Deleting an item or a price, or correcting a price, loses no other, and a restore brings all of a backup's items. What the question says, which item or price a button acts on, finding every shrink, the charts and saving are only tested. The limits on sizes and prices, and that an offer saves something, are checked at run time, as a form, a backup or the saved book is read.
 
 ## How it decides
 

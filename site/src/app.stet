@@ -7,6 +7,7 @@ import ./basket/basket_screen
 import ./book/book_screen
 import ./book/item_screen
 import ./frame { Frame }
+import ./rules/book { Book }
 import ./settings
 import ./state/books
 
@@ -16,8 +17,10 @@ const config = site.Config {
   install: site.Install { name: "Price Book", icon: "icon.png", theme_color: "#1d6b45" },
 }
 
-// Her book is only replaced once she has agreed to it.
+// Her book is only replaced, or an item deleted, once she has agreed to it.
 claim before books.replace_own(_) { dialog.confirm returned true }
+claim before Book.restore(_, _) { dialog.confirm returned true }
+claim before Book.remove_item(_, _) { dialog.confirm returned true }
 
 view NotFound(error: CallError) at else in Frame {
   <title>"Not found · Price Book"</title>

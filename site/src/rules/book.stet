@@ -53,7 +53,12 @@ pub fn Book.change_item(edit self, id: Int, change: pure fn(edit Item)) {
   if edit @items.get(id) is some(item) { change(edit item) }
 }
 
-pub fn Book.remove_item(edit self, id: Int) { @items.retain((other, _) => other != id) }
+pub fn Book.remove_item(edit self, id: Int) {
+  claim not @items.has(id)
+  claim every other, item in old @items { other == id or @items.get(other) == item }
+
+  @items.retain((other, _) => other != id)
+}
 
 // Puts a backup's contents in place of the book's.
 pub fn Book.restore(edit self, backup: Book) {

@@ -1,3 +1,4 @@
+import json
 import ./examples { seen }
 
 test "an item is found however its name is typed" {
@@ -38,6 +39,15 @@ test "a deleted item's id isn't used again" {
   tea = book.find_or_add("Tea")
   book.remove_item(tea)
   expect book.find_or_add("Rice") != tea
+}
+
+test "whatever is saved can be read back" (items: List<Item>) {
+  var book = Book()
+  for given in items {
+    book.change_item(book.find_or_add(given.name), added => added = copy given)
+  }
+
+  expect json.try_decode<Book>(json.encode(book)) == book
 }
 
 test "stores are listed from the latest visit, and keep their spelling" {

@@ -55,10 +55,18 @@ pub fn Item.add_note(edit self, note: Note) -> ignorable Bool {
   true
 }
 
-pub fn Item.remove_note(edit self, note: Note) { @notes.retain(other => other != note) }
+pub fn Item.remove_note(edit self, note: Note) {
+  claim every other: Note { @notes.has(other) == (old @notes.has(other) and other != note) }
+
+  @notes.retain(other => other != note)
+}
 
 // The corrected note keeps its place among those of the same day.
 pub fn Item.correct_note(edit self, before: Note, after: Note) {
+  // No other price is lost.
+  claim every note in old @notes { note == before or @notes.has(note) }
+  claim before == after or @notes.has(after)
+
   if before == after { return }
   @remove_note(after)
   if @notes.find(before) is some(at) { @notes[at] = after } else { @notes.push(after) }
