@@ -17,6 +17,18 @@ A first visit opens on a sample book, which is kept apart from your own. Press "
 
 Serve site/dist at the top of a site, with index.html as the answer to any unknown path. A release has a service worker, so that it can open without a signal.
 
+## Questions for the owner
+
+The brief doesn't settle these. Each says what the page does today.
+
+1. **Should a standing "On sale" tag be an everyday offer too?** If one is noted each week, it joins all of an item's sales into one, so the advice is only ever for a week. Only "Some free" and "Bundle" can be everyday offers.
+2. **Should a lasting price cut stop counting as a sale?** A cut of 10% or more counts as one for good, which moves the next sale's date. It could be withdrawn once the lower price has stayed.
+3. **Should more shrinks be reported, at the risk of false ones?** 16 oz to 14.5 oz is missed if a 12 oz package was noted there in between, and one leftover 16 oz package withdraws a shrink for good. Yet a lighter cut of meat is reported as one, as there's no way to mark goods that are weighed out.
+4. **Should the packs at home spoil?** With nine weeks' butter that keeps for one, you're told that it will last 63 days. They could count for no longer than the item keeps.
+5. **Should an unreadable book be offered as a download?** Download gives an empty book, and the warning goes at the next save. The old text is then only in the browser's storage, under "book.unread".
+6. **Should the sample's backup be marked as such?** It has the same file name as your own book's, and restoring it replaces yours.
+7. **Should a store's name be correctable?** Changing "aldi" to "Aldi" does nothing, since the first spelling always wins.
+
 ## The rules that it keeps
 
 The proofs are about the answers that the rules give. Passing what you typed to them, showing their answers, and that they give one without a panic are only tested.
@@ -36,8 +48,8 @@ The proofs are about the answers that the rules give. Passing what you typed to 
 
 **An everyday offer never changes when the next sale is expected.**
 - Proved: the everyday offers, the sales and the next sale's date are just what the rules below say. If you delete every sighting of an everyday offer, and any other everyday offers remain so, each history's sales and next sale stay the same, in whatever order the notes were entered. A tag with no note dated after it finds the same sales as the whole history would with that tag in it. The next sale is expected after the last was seen, unless the calendar has run out.
-- Proved: a Book card has a next sale whenever one of the item's histories does, and it's the one nearest to today.
-- Only tested: the words on the cards, and the Book's filters.
+- Proved: of the waits for a sale that are found for an item's measures, a Book card has the one nearest to today, whichever measure was noted last.
+- Only tested: turning each history's next sale into such a wait, and the Book's filters.
 
 **A price is ranked against the right ones.**
 - Proved: those are all of the item's other prices in that measure, up to that day, and no others. The numbers that are cheaper and dearer, and the best before it, go by what the till charges for a full group. It's "Lowest yet" exactly when it beats them all, and good or high by the thirds below.
