@@ -56,7 +56,9 @@ pub fn Item.add_note(edit self, note: Note) -> ignorable Bool {
 }
 
 pub fn Item.remove_note(edit self, note: Note) {
-  claim every other: Note { @notes.has(other) == (old @notes.has(other) and other != note) }
+  claim every other: Note {
+    @notes.has(other) == (old @notes.has(other) and other != note)
+  }
 
   @notes.retain(other => other != note)
 }
