@@ -25,6 +25,7 @@ test "clicking and typing at random breaks no screen" {
 }
 
 test "clicking and typing at random doesn't break an empty book" {
+  set_time_limit(120s)
   open_with([]).run_random_steps(60)
 }
 

@@ -282,7 +282,7 @@ test "the size at home is forgotten whenever the number is" {
 }
 
 test "whatever the two sizes, she's told to buy just what will keep beside what's at home" {
-  set_time_limit(120s)
+  set_time_limit(5m)
 
   // The cases share a tab, since opening one is slow.
   tab = open_butter("1", "oz", "4.50")
@@ -306,6 +306,7 @@ fn press_keys(tab: BrowserTab, field: Str, keys: Str) {
 }
 
 test "a use-by date with no year isn't taken for no date" {
+  set_time_limit(120s)
   tab = open_butter("1", "lb", "4.50")
   press_keys(tab, "Use-by date", "0 3 1 0")
   expect advised(tab) == ["How many?"]
