@@ -1,5 +1,5 @@
 import test_tabs { BrowserTab, css }
-import ../rules/examples { ounces, seen }
+import ../rules/examples { butter, ounces, seen, standing_tag }
 import ../rules/item { Item }
 import ../steps { open_with, saved_items }
 
@@ -79,6 +79,12 @@ test "an amount can be changed, and one in another measure is left out" {
   tab.type("Usual amount: unit", "lb")
   tab.click("Save")
   expect totals(tab)[0] == "$38.00"
+}
+
+test "an everyday price is a usual price, though its tag says On sale" {
+  item = butter(also: standing_tag + [seen(2, 1, 5, unit: :pound, store: "Alder")])
+  tab = open_with([Item { ..item, in_basket: ounces(16) }], address: "/basket")
+  expect totals(tab)[0] == "$4.75"
 }
 
 test "a basket that costs less than a cent is charted at nothing" {

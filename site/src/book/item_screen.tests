@@ -1,5 +1,5 @@
-import test_tabs { css }
-import ../rules/examples { birch_offer, butter, every_week, seen }
+import test_tabs { css, in_row }
+import ../rules/examples { birch_offer, butter, every_week, seen, standing_tag }
 import ../steps { open_with }
 
 with test_tabs
@@ -49,6 +49,18 @@ test "an everyday offer is neither charted nor labeled as a sale" {
   // The table still gives its terms, but not in a sale's color.
   expect tab.count(css("tbody .badge", text: "2 for $9.50")) == 18
   expect tab.texts(css("tbody .badge.warning")) == ["On sale", "On sale", "On sale"]
+}
+
+test "an everyday price is neither charted nor labeled as a sale, but keeps her mark" {
+  tab = open_with([butter(also: standing_tag)], address: "/book/1")
+  expect tab.count(css(".point.mark-sale")) == 3 and tab.count(css(".point.mark-dot")) == 18
+  expect tab.texts(css(".sales .badge")) == ["Nov 2", "Dec 28", "Feb 22"]
+  expect tab.texts(css(".stores li"))
+    == ["Alder 1 week ago, on sale $3.00 per lb", "Birch yesterday $4.75 per lb"]
+  expect tab.texts(css("tbody .badge")) == ["On sale", "On sale", "On sale"]
+
+  tab.click(in_row("Feb 28, 2027", "Correct"))
+  expect tab.texts(css("dialog [aria-pressed=true]")) == ["On sale"]
 }
 
 test "prices by count are on a tab of their own" {

@@ -39,5 +39,11 @@ pub fn birch_offer(days: [Int]) -> List<Note> {
   days.map(ago => seen(ago, 1, 5, offer: :for_total(2, 9.50), unit: :pound, store: "Birch"))
 }
 
+pub fn birch_price(days: [Int], price: Price, offer: Offer = :regular) -> List<Note> {
+  days.map(ago => seen(ago, 1, price, offer: offer, unit: :pound, store: "Birch"))
+}
+
 // This runs from 120 days ago to yesterday.
 pub const every_week: List<Int> = List.filled_by(18, week => 120 - 7 * week)
+
+pub const standing_tag: List<Note> = birch_price(every_week, 4.75, offer: :marked_down)
