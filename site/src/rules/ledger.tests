@@ -61,6 +61,7 @@ table Package | ounces: Amount {
 table Deal | price: Price | offer: Offer {
   usual    | 5            | :regular
   quiet    | 4            | :regular
+  flagged  | 4            | :marked_down
   marked   | 3            | :marked_down
   free     | 5            | :for_price_of(3, 2)
   bundle   | 5            | :for_total(2, 9)
@@ -105,10 +106,44 @@ test "an everyday offer changes no sale, nor when the next is expected" (
   expect labeled_as_sales(after) == labeled_as_sales(before)
 }
 
+test "another store's everyday price changes no sale, whichever sightings are marked" (
+  shopping: Shopping,
+  start: DaysAgo,
+  seed: u32,
+) {
+  // The price is cut from $6, and stays down for at least 29 days.
+  var dice = random.new(seed), ago: Int = start
+  var run: List<Note> = [seen(start + 1, 16, 6, store: "cedar")]
+  end = start - 29 - dice.below(60)
+  loop {
+    offer: Offer = if dice.below(2) == 0 { :regular } else { :marked_down }
+    run.push(seen(ago, 16, 4, offer: offer, store: "cedar"))
+    if ago <= end { break }
+    ago -= dice.below(10) + 1
+  }
+
+  others = shopping.flat_map(trips => trips.notes())
+  before = Ledger.of(others, :weight) else return
+  after = Ledger.of(run + others, :weight) else panic("there are weights")
+  expect after.sales == before.sales and after.rhythm() == before.rhythm()
+  expect labeled_as_sales(after) == labeled_as_sales(before)
+}
+
+// What has to stay the same along a run.
+fn terms(note: Note) -> Text {
+  match note.tag.offer {
+    :regular | :marked_down => "{note.tag.price}"
+    :for_price_of(group, paid) => "{group} for the price of {paid}"
+    :for_total(group, total) => "{group} for {total}"
+  }
+}
+
+fn is_same_package(a: Note, b: Note) -> Bool {
+  a.store == b.store and (a.tag.size.amount - b.tag.size.amount).units.abs() <= 100
+}
+
 fn is_next_sighting(a: Note, b: Note) -> Bool {
-  (a.store, a.tag.offer) == (b.store, b.tag.offer)
-    and (a.tag.size.amount - b.tag.size.amount).units.abs() <= 100
-    and days_between(a.day, b.day) is 1..=10
+  is_same_package(a, b) and days_between(a.day, b.day) is 1..=10 and terms(a) == terms(b)
 }
 
 // This is the rule at its slowest: spread out from one sighting, and see how far that reaches.
@@ -123,28 +158,44 @@ fn is_everyday_by_model(note: Note, notes: [Note]) -> Bool {
     if on.any(reached => is_next_sighting(reached, other)) { on.push(other) }
   }
 
-  note.tag.offer is :for_price_of(_, _) | :for_total(_, _)
-    and days_between(back[back.size - 1].day, on[on.size - 1].day) > 28
+  days_between(back[back.size - 1].day, on[on.size - 1].day) > 28
 }
 
-test "an offer is a sale unless it's an everyday one, whichever note is being judged" (
+// A drop is measured from the unmarked prices, whether or not they're everyday ones.
+fn looks_reduced_by_model(note: Note, earlier: [Note]) -> Bool {
+  if note.tag.offer is not :regular { return true }
+  unmarked = earlier.filter(other => other.tag.offer is :regular and is_same_package(other, note))
+  compared = unmarked.last_items(3)
+  undercut = compared.count(
+    other => note.tag.price.units * other.tag.size.amount.units * 10
+      <= other.tag.price.units * note.tag.size.amount.units * 9
+  )
+
+  undercut > 0 and undercut >= compared.size - undercut
+}
+
+test "a drop or an offer is a sale unless it's an everyday one, whichever note is being judged" (
   shopping: Shopping,
   pick: u8,
 ) {
   notes = shopping.flat_map(trips => trips.notes())
   if notes.is_empty() { return }
   typed = notes[Int(pick) % notes.size]
+  var earlier = List<Note>()
   for entry in Ledger.ending_with(typed, notes.filter(note => note != typed)).entries {
-    if entry.note.tag.offer is :regular { continue }
-    expect entry.is_sale == not is_everyday_by_model(entry.note, notes)
+    expect entry.is_sale
+      == (looks_reduced_by_model(entry.note, earlier)
+        and not is_everyday_by_model(entry.note, notes))
+    earlier.push(entry.note)
   }
 }
 
-test "one offer on packages of nearly one size is told apart as the model does" (seed: u32) {
+test "one tag on packages of nearly one size is told apart as the model does" (seed: u32) {
+  offer = each(Offer.for_total(2, 9), Offer.marked_down)
   var dice = random.new(seed), notes = List<Note>()
   for _ in 0..16 {
     package = Package.all[dice.below(3) + 1]
-    notes.push(seen(dice.below(50), package.ounces, 5, offer: :for_total(2, 9)))
+    notes.push(seen(dice.below(50), package.ounces, 5, offer: offer))
   }
 
   ledger = Ledger.of(notes, :weight) else panic("there are weights")
@@ -157,7 +208,7 @@ test "a tag of any date is judged in the aisle as it will be in the book" (seed:
   sizes: List<Amount> = [12, 14, 15.9, 16]
   var dice = random.new(seed), notes = List<Note>()
   for _ in 0..12 {
-    (deal, shop) = (Deal.all[dice.below(6)], Shop.all[dice.below(2)])
+    (deal, shop) = (Deal.all[dice.below(Deal.all.size)], Shop.all[dice.below(2)])
     typed =
       seen(dice.below(40), sizes[dice.below(4)], deal.price, offer: deal.offer, store: shop.name)
     if notes.has(typed) { continue }
