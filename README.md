@@ -21,8 +21,6 @@ Serve site/dist at the top of a site, with index.html as the answer to any unkno
 
 The brief doesn't settle these. Each says what the page does today.
 
-1. **Should a standing "On sale" tag be an everyday offer too?** If one is noted each week, it joins all of an item's sales into one, so the advice is only ever for a week. Only "Some free" and "Bundle" can be everyday offers.
-2. **Should a lasting price cut stop counting as a sale?** A cut of 10% or more counts as one for good, which moves the next sale's date. It could be withdrawn once the lower price has stayed.
 3. **Should more shrinks be reported, at the risk of false ones?** 16 oz to 14.5 oz is missed if a 12 oz package was noted there in between, and one leftover 16 oz package withdraws a shrink for good. Yet a lighter cut of meat is reported as one, as there's no way to mark goods that are weighed out.
 4. **Should the packs at home spoil?** With nine weeks' butter that keeps for one, you're told that it will last 63 days. They could count for no longer than the item keeps.
 5. **Should an unreadable book be offered as a download?** Download gives an empty book, and the warning goes at the next save. The old text is then only in the browser's storage, under "book.unread".
@@ -46,10 +44,11 @@ The proofs are about the answers that the rules give. Passing what you typed to 
 - Proved: a group is completed when the rule below says so, and only then. The days of supply are the whole days that those and the packs at home will last. The reason says truly whether the count is the fewest that will last (up to 9,999), more to complete an offer, or fewer since another would spoil.
 - Only tested: that the screen hands the expected sale to the rule, and the words for each reason.
 
-**An everyday offer never changes when the next sale is expected.**
-- Proved: the everyday offers, the sales and the next sale's date are just what the rules below say. If you delete every sighting of an everyday offer, and any other everyday offers remain so, each history's sales and next sale stay the same, in whatever order the notes were entered. A tag with no note dated after it finds the same sales as the whole history would with that tag in it. The next sale is expected after the last was seen, unless the calendar has run out.
+**An everyday price or offer is never counted as a sale.** So an everyday offer never changes when the next sale is expected.
+- Proved: the everyday prices and offers, the sales and the next sale's date are just what the rules below say. No everyday sighting is judged to be a sale, in the book or beside the tag that you're typing, and none begins or ends one.
+- Proved: if you delete every sighting of an everyday price or offer, and any other everyday ones remain so, each history's sales and next sale stay the same, in whatever order the notes were entered. That leaves out deleting unmarked sightings while another unmarked price remains for that package at that store, since a drop is measured from them. A tag with no note dated after it finds the same sales as the whole history would with that tag in it. The next sale is expected after the last was seen, unless the calendar has run out.
 - Proved: of the waits for a sale that are found for an item's measures, a Book card has the one nearest to today, whichever measure was noted last.
-- Only tested: turning each history's next sale into such a wait, and the Book's filters.
+- Only tested: turning each history's next sale into such a wait, the Book's filters, and each screen's labels and chart marks.
 
 **A price is ranked against the right ones.**
 - Proved: those are all of the item's other prices in that measure, up to that day, and no others. The numbers that are cheaper and dearer, and the best before it, go by what the till charges for a full group. It's "Lowest yet" exactly when it beats them all, and good or high by the thirds below.
@@ -68,8 +67,9 @@ It's also proved that a reported shrink is a package at the same store that's ov
 The brief leaves these open.
 
 - **A rank** is among the item's other prices up to that day, with each offer taken in full. The cheapest third is good and the dearest third is high, with ties counted half on each side.
-- **A sale** is a price that you marked as one, an offer that isn't an everyday one, or a price that's at least 10% under half or more of the last three unmarked prices for that package at that store. Sightings no more than 10 days apart are one sale.
+- **A sale** is a price that you marked as one, an offer, or a price that's at least 10% under half or more of the last three unmarked prices for that package at that store, unless it's an everyday price or offer. Sightings no more than 10 days apart are one sale.
 - **An everyday offer** is a "Some free" or "Bundle" offer that's been noted with the same terms, for the same package at the same store, at most 10 days apart each time, for more than 28 days from first to last. The tag that you're typing counts as a sighting. The terms are the offer's own, such as "2 for $9.50", so the price of one may change, and a size within 1% of the run's last, on an earlier day, is the same package. Other notes in between don't break a run. No sighting in such a run is counted, labeled or charted as a sale. It's still an offer for its unit price, its rank, the bill and the basket, where it lowers the cost "With that week's sales". An offer that's noted less often can't be told from a string of sales, and is counted as those.
+- **An everyday price** is a price with no "Some free" or "Bundle" offer that has had such a run, at exactly the same price. Sightings count whether or not you marked them "On sale". None of them is counted, labeled or charted as a sale, and each is a usual price for the basket. Your mark is kept, and shows when you correct the price. Unmarked sightings are still what a later drop of 10% is measured from. A price that's noted more than 10 days apart never becomes an everyday one, so a standing "On sale" tag that you note every other week is a string of sales, and the start of a lasting cut is a sale.
 - **The next sale** is one median gap after the start of the last, or after its latest sighting if it has outlasted that gap. With fewer than two sales, or one that's overdue, the advice is for a week.
 - **A Book card** shows the price that was noted last. If the item is sold in several measures, it has the latest shrink in any of them, and the expected sale that's nearest to today, whether coming or overdue.
 - **An offer's group is completed** if you need at least half of it or the rest would cost nothing, unless any would spoil or that makes over 9,999. An offer that saves nothing is refused.

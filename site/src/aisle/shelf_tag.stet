@@ -21,7 +21,7 @@ pub view ShelfTag(name: Str, entry: Entry, unit: Unit, is_saved: Bool) {
         if name.is_empty() { "This package" } else { {name} }
       </h2>
       <p class="package">"{@tag.size.label()} for {words.money(@tag.price)}"</p>
-      if @tag.offer is not :regular { <p class="offer">{words.offer(@tag.offer)}</p> }
+      if entry.shown_offer() is some(offer) { <p class="offer">{words.offer(offer)}</p> }
       <div class="barcode" aria-hidden="true"></div>
     </div>
     <div role="status">

@@ -61,8 +61,8 @@ pub view NoteTable(id: Int, record: Ledger) {
         "day" => "{locale.date(row.day)}"
         "package" => <span>
           "{tag.size.label()} for {words.money(tag.price)} "
-          if tag.offer is not :regular {
-            <span class="badge" class.warning={entry.is_sale}>{words.offer(tag.offer)}</span>
+          if entry.shown_offer() is some(offer) {
+            <span class="badge" class.warning={entry.is_sale}>{words.offer(offer)}</span>
           }
         </span>
         "unit_price" => "{words.unit_price(entry, record.unit)}"

@@ -3,10 +3,11 @@ import time { days_between }
 import ./day_order { by_day, is_by_day }
 import ./history { History, Rank }
 import ./item { Note }
-import ./offer_runs { everyday_offers, is_everyday }
+import ./offer_runs { everyday_sightings, is_everyday }
 import ./quantity { Measure, Unit }
 import ./sales { Rhythm, Sale, is_sale_price, sales_among }
 import ./shrinks { Shrink }
+import ./tag { Offer }
 import ./unit_price { UnitPrice, is_better_buy }
 
 part ledger_proof
@@ -14,6 +15,13 @@ part ledger_proof
 // `price` is for one of the ledger's units, with any offer taken in full, and `single_price` is the
 // same for someone who buys just one package.
 pub data Entry { note: Note, price: F64, single_price: F64, is_sale: Bool, shrink: Shrink? }
+
+// Returns the offer to label it with. An everyday offer keeps its terms, but an everyday price
+// isn't called a sale, even if she marked it as one.
+pub fn Entry.shown_offer(self) -> Offer? {
+  if @note.tag.offer is :regular { return none }
+  if @is_sale or @note.tag.group_size() > 1 { @note.tag.offer } else { none }
+}
 
 pub type Ledger {
   pub readonly unit: Unit,
@@ -28,7 +36,7 @@ pub type Ledger {
   claim sales.are_apart(@sales)
 
 // Returns none if no note is in this measure. The `later` notes get no entries, but may show that
-// an offer was an everyday one, or that a package hadn't shrunk.
+// a price or an offer was an everyday one, or that a package hadn't shrunk.
 pub fn Ledger.of(notes: [Note], measure: Measure, later: [Note] = []) -> Ledger? {
   claim if result is some(ledger) { ledger.unit.measure == measure }
   claim (result is none) == not notes.any(note => note.tag.size.measure() == measure)
@@ -37,7 +45,7 @@ pub fn Ledger.of(notes: [Note], measure: Measure, later: [Note] = []) -> Ledger?
   spec known = notes + later
   claim if result is some(ledger) { are_entries_of(ledger.entries, in_order, known) }
 
-  claim if result is some(ledger) { ledger.sales == real_sales(in_order, known) }
+  claim if result is some(ledger) { ledger.sales == sales_among(in_order, known) }
   claim if result is some(ledger) and in_order.last() is some(note) {
     is_ranked_among(ledger.rank, note, in_order[..in_order.size - 1])
       and is_lowest_of(ledger.earlier_low?.note, in_order[..in_order.size - 1])
@@ -46,22 +54,17 @@ pub fn Ledger.of(notes: [Note], measure: Measure, later: [Note] = []) -> Ledger?
   whole = History.of(notes, measure)
   unit = try whole.unit()
   with_later = History.of(notes + later, measure)
-  everyday = everyday_offers(with_later)
+  everyday = everyday_sightings(with_later)
   spec all = with_later.notes
   prove every note in whole.notes {
-    sales.is_counted(note, everyday) == not is_everyday(known, note)
+    everyday.has(note) == is_everyday(known, note) and everyday.has(note) == is_everyday(all, note)
   } by {
     prove known.has(note) and all.has(note)
     offer_runs.stays_everyday(known, all, note)
     offer_runs.stays_everyday(all, known, note)
-    offer_runs.only_offers_are_everyday(known, note)
   }
 
-  proof filter_same(
-    whole.notes,
-    note => sales.is_counted(note, everyday),
-    note => not is_everyday(known, note),
-  )
+  proof sales.same_runs_give_same_sales(whole.notes, known, all)
 
   entries =
     List.filled_by(whole.notes.size, at => entry_at(whole, at, unit, everyday, with_later.notes))
@@ -108,7 +111,7 @@ fn entry_at(whole: History, at: Size, unit: Unit, everyday: Set<Note>, known: [N
   proved require at < whole.notes.size and unit.measure == whole.measure
   claim result.note == whole.notes[at]
   claim result.is_sale
-    == (sales.is_counted(result.note, everyday) and is_sale_price(whole.notes[..at], result.note))
+    == (not everyday.has(result.note) and is_sale_price(whole.notes[..at], result.note))
 
   note = whole.notes[at]
   Entry {
@@ -128,8 +131,11 @@ pub fn Ledger.ending_with(note: Note, saved: [Note]) -> Ledger {
   claim is_ranked_among(result.rank, note, others)
   claim is_lowest_of(result.earlier_low?.note, others)
 
-  // The note counts as a sighting, and later ones only help to tell which offers are everyday.
-  claim result.sales == real_sales(by_day(others) + [note], saved + [note])
+  // The note counts as a sighting, and later ones only help to tell which are everyday.
+  claim result.sales == sales_among(by_day(others) + [note], saved + [note])
+  claim every entry in result.entries {
+    not (entry.is_sale and is_everyday(saved + [note], entry.note))
+  }
 
   var notes = saved.filter(other => other.day <= note.day and other != note)
   notes.push(note)

@@ -5,15 +5,8 @@ pub spec fn history_in(notes: [Note], measure: Measure) -> [Note] {
   by_day(notes.filter(note => note.tag.size.measure() == measure))
 }
 
-// The sales that would be found if no everyday offer had been noted. Runs are sought in `known`.
-pub spec fn real_sales(notes: [Note], known: [Note]) -> [Sale] {
-  opaque
-
-  sales_among(notes.filter(note => not is_everyday(known, note)))
-}
-
 // Each note has its entry, which is labeled as a sale unless it's a usual price or an everyday
-// offer.
+// price or offer.
 pub spec fn are_entries_of(entries: [Entry], notes: [Note], known: [Note]) -> Bool {
   entries.map(entry => entry.note) == notes and every at in 0..notes.size {
     entries[at].is_sale
@@ -72,7 +65,10 @@ proof fn every_sighting_is_known(note: Note, saved: [Note], known: [Note]) {
   require every other: Note { known.has(other) == (other == note or saved.has(other)) }
 
   spec shown = by_day(rivals(note, saved)) + [note]
-  claim real_sales(shown, known) == real_sales(shown, saved + [note])
+  claim sales_among(shown, known) == sales_among(shown, saved + [note])
+  claim every other in shown {
+    is_everyday(known, other) == is_everyday(saved + [note], other)
+  }
 
   prove every other in shown {
     is_everyday(known, other) == is_everyday(saved + [note], other)
@@ -81,11 +77,7 @@ proof fn every_sighting_is_known(note: Note, saved: [Note], known: [Note]) {
     offer_runs.stays_everyday(saved + [note], known, other)
   }
 
-  filter_same(
-    shown,
-    other => not is_everyday(known, other),
-    other => not is_everyday(saved + [note], other),
-  )
+  sales.same_runs_give_same_sales(shown, known, saved + [note])
 }
 
 spec fn without(notes: [Note], gone: [Note]) -> [Note] { notes.filter(note => not gone.has(note)) }
@@ -112,17 +104,23 @@ pub proof fn newest_note_sees_the_same_sales(note: Note, saved: [Note]) {
   every_sighting_is_known(note, saved, notes)
 }
 
-// `gone` has only sightings of everyday offers, and doesn't leave a stub of a run behind. That
-// would be too short to tell from a sale.
-spec fn are_whole_everyday_offers(gone: [Note], notes: [Note]) -> Bool {
-  rest = without(notes, gone)
-  (every note in gone { is_everyday(notes, note) })
-    and every note in rest { is_everyday(rest, note) or not is_everyday(notes, note) }
+// A drop in an unmarked price is measured from the unmarked prices of its package at its store.
+spec fn is_measured_from(note: Note, others: [Note]) -> Bool {
+  note.tag.offer is :regular and any other in others { sales.is_same_unmarked_package(other, note) }
 }
 
-// With everyday offers or without them, the sales are the same, and so is the day of the next.
-pub proof fn everyday_offers_change_no_sale(notes: [Note], gone: [Note], measure: Measure) {
-  require are_whole_everyday_offers(gone, notes)
+// `gone` has only everyday sightings, and doesn't leave a stub of a run behind. That would be too
+// short to tell from a sale. Nor does it leave a price that's measured from one of them.
+spec fn are_whole_runs(gone: [Note], notes: [Note]) -> Bool {
+  rest = without(notes, gone)
+  (every note in gone { is_everyday(notes, note) })
+    and (every note in rest { is_everyday(rest, note) or not is_everyday(notes, note) })
+    and every note in rest { not is_measured_from(note, gone) }
+}
+
+// With everyday sightings or without them, the sales are the same, and so is the day of the next.
+pub proof fn everyday_sightings_change_no_sale(notes: [Note], gone: [Note], measure: Measure) {
+  require are_whole_runs(gone, notes)
   claim if Ledger.of(notes, measure) returns some(before)
       and Ledger.of(without(notes, gone), measure) returns after {
     before.sales == (after?.sales else []) and before.rhythm() == after?.rhythm()
@@ -138,14 +136,15 @@ pub proof fn everyday_offers_change_no_sale(notes: [Note], gone: [Note], measure
 
 proof fn no_prices_have_no_sales(notes: [Note], measure: Measure) {
   claim notes.any(note => note.tag.size.measure() == measure)
-    or real_sales(history_in(notes, measure), notes).is_empty()
+    or sales_among(history_in(notes, measure), notes).is_empty()
 }
 
 proof fn same_notes_are_counted(notes: [Note], gone: [Note], measure: Measure) {
-  require are_whole_everyday_offers(gone, notes)
+  require are_whole_runs(gone, notes)
 
   spec rest = without(notes, gone)
-  claim real_sales(history_in(notes, measure), notes) == real_sales(history_in(rest, measure), rest)
+  claim sales_among(history_in(notes, measure), notes)
+    == sales_among(history_in(rest, measure), rest)
 
   measure_can_be_chosen_first(notes, gone, measure)
   alike = notes.filter(note => note.tag.size.measure() == measure)
@@ -159,7 +158,7 @@ proof fn same_notes_are_counted(notes: [Note], gone: [Note], measure: Measure) {
     offer_runs.stays_everyday(rest, notes, note)
   }
 
-  offers_can_go_in_two_steps(by_day(alike), notes, gone, rest)
+  sightings_can_go(by_day(alike), notes, gone, rest)
 }
 
 proof fn measure_can_be_chosen_first(notes: [Note], gone: [Note], measure: Measure) {
@@ -167,15 +166,26 @@ proof fn measure_can_be_chosen_first(notes: [Note], gone: [Note], measure: Measu
     == without(notes.filter(note => note.tag.size.measure() == measure), gone)
 }
 
-proof fn offers_can_go_in_two_steps(given: [Note], notes: [Note], gone: [Note], rest: [Note]) {
+proof fn sightings_can_go(given: [Note], notes: [Note], gone: [Note], rest: [Note]) {
   require every note in given {
     is_everyday(notes, note) == (gone.has(note) or is_everyday(rest, note))
   }
 
-  claim given.filter(note => not is_everyday(notes, note))
-    == without(given, gone).filter(note => not is_everyday(rest, note))
+  require every note in given { gone.has(note) or not is_measured_from(note, gone) }
+  claim sales_among(given, notes) == sales_among(without(given, gone), rest)
 
-  if given.size > 0 {
-    offers_can_go_in_two_steps(given[..given.size - 1], notes, gone, rest)
-  }
+  note = given.last() else return
+  earlier = given[..given.size - 1]
+  sightings_can_go(earlier, notes, gone, rest)
+  if gone.has(note) { return }
+  if note.tag.offer is :regular { usual_prices_stay(earlier, gone, note) }
+  prove is_sale_price(earlier, note) == is_sale_price(without(earlier, gone), note)
+  prove without(given, gone) == without(earlier, gone) + [note]
+}
+
+proof fn usual_prices_stay(earlier: [Note], gone: [Note], note: Note) {
+  require every other in gone { not sales.is_same_unmarked_package(other, note) }
+  claim sales.usual_prices(without(earlier, gone), note) == sales.usual_prices(earlier, note)
+
+  if earlier.size > 0 { usual_prices_stay(earlier[..earlier.size - 1], gone, note) }
 }

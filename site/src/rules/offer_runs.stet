@@ -1,26 +1,34 @@
-// Telling an everyday offer from a sale, by how long a run of its sightings lasts.
+// Telling an everyday price or offer from a sale, by how long a run of its sightings lasts.
 import time { days_between }
 import ./day_order { is_by_day }
 import ./history { History }
 import ./item { Note }
+import ./tag { Tag }
 
 part offer_runs_proof
 
-// A run ends if its offer isn't noted again within this time.
+// A run ends if its terms aren't noted again within this time.
 const longest_gap_days = 10
 
-// An offer on several packages that goes on for longer than this is an everyday offer.
+// A price or an offer that goes on for longer than this is an everyday one.
 const longest_sale_days = 28
 
-// The next three are README.md's rule. They take the notes in any order.
+// The next four are README.md's rule. They take the notes in any order.
+spec fn have_same_terms(a: Tag, b: Tag) -> Bool {
+  match a.offer {
+    :regular | :marked_down => b.offer is :regular | :marked_down and a.price == b.price
+    :for_price_of(_, _) | :for_total(_, _) => a.offer == b.offer
+  }
+}
+
 spec fn is_next_in_run(a: Note, b: Note) -> Bool {
   opaque
 
   claim if result { 0 < days_between(a.day, b.day) <= 10 }
-  claim if result { is_offer_like(a, b) and is_offer_like(b, a) }
+  claim if result { share_measure(a, b) }
 
-  a.tag.offer is :for_price_of(_, _) | :for_total(_, _)
-    and (a.store, a.tag.offer) == (b.store, b.tag.offer)
+  a.store == b.store
+    and have_same_terms(a.tag, b.tag)
     and a.tag.size.is_about(b.tag.size)
     and days_between(a.day, b.day) is 1..=10
 }
@@ -48,37 +56,24 @@ pub spec fn is_everyday(notes: [Note], note: Note) -> Bool {
   }
 }
 
-// Returns every sighting of an everyday offer, including the first few of each run. A size can be
-// within 1% of two that aren't within 1% of each other, so a sighting may be in several runs.
-pub fn everyday_offers(history: History) -> Set<Note> {
-  claim every note in history.notes { result.has(note) == is_everyday(history.notes, note) }
-
-  offers = history.notes.filter(note => note.tag.group_size() > 1)
-  prove every note in history.notes {
-    is_everyday(history.notes, note) == (offers.has(note) and is_everyday(offers, note))
-  } by {
-    stays_everyday(history.notes, offers, note)
-    only_offers_are_everyday(history.notes, note)
-  }
-
-  in_long_runs(offers)
-}
-
-fn in_long_runs(offers: [Note]) -> Set<Note> {
-  proved require are_offers_by_day(offers)
+// Returns every sighting of an everyday price or offer, including the first few of each run. A size
+// can be within 1% of two that aren't within 1% of each other, so a sighting may be in several
+// runs.
+pub fn everyday_sightings(history: History) -> Set<Note> {
   claim every note: Note {
-    result.has(note) == (offers.has(note) and is_everyday(offers, note))
+    result.has(note) == (history.notes.has(note) and is_everyday(history.notes, note))
   }
 
-  (firsts, lasts) = (run_starts(offers), run_ends(offers))
+  notes = history.notes
+  (firsts, lasts) = (run_starts(notes), run_ends(notes))
   var found = Set<Note>()
-  for at, note in offers {
+  for at, note in notes {
     invariant every other: Note {
-      found.has(other) == (offers[..at].has(other) and is_everyday(offers, other))
+      found.has(other) == (notes[..at].has(other) and is_everyday(notes, other))
     }
 
-    proof longest_run_decides(offers, firsts, lasts, at)
-    if days_between(offers[firsts[at]].day, offers[lasts[at]].day) > longest_sale_days {
+    proof longest_run_decides(notes, firsts, lasts, at)
+    if days_between(notes[firsts[at]].day, notes[lasts[at]].day) > longest_sale_days {
       found.add(note)
     }
   }
@@ -86,29 +81,29 @@ fn in_long_runs(offers: [Note]) -> Set<Note> {
   found
 }
 
-// Returns, for each offer, the place of the earliest one from which a run leads to it.
-fn run_starts(offers: [Note]) -> List<Int> {
-  proved require are_offers_by_day(offers)
-  claim are_run_starts(offers, result)
+// Returns, for each note, the place of the earliest one from which a run leads to it.
+fn run_starts(notes: [Note]) -> List<Int> {
+  proved require is_by_day(notes)
+  claim are_run_starts(notes, result)
 
   var firsts = List<Int>()
-  for at, note in offers {
-    invariant firsts.size == at and falls_along_runs(offers, firsts, 0, at)
-    invariant every i in 0..at { leads_to(offers, firsts[i], i) }
+  for at, note in notes {
+    invariant firsts.size == at and falls_along_runs(notes, firsts, 0, at)
+    invariant every i in 0..at { leads_to(notes, firsts[i], i) }
 
     var first = at
     for other in reverse 0..at {
       // A run leads here from `first`.
-      invariant leads_to(offers, first, at)
+      invariant leads_to(notes, first, at)
 
       // None that comes by way of a sighting that's been looked at starts earlier.
       invariant every i in other..at {
-        if is_next_in_run(offers[i], note) { first <= firsts[i] }
+        if is_next_in_run(notes[i], note) { first <= firsts[i] }
       }
 
-      if days_between(offers[other].day, note.day) > longest_gap_days { break }
-      if firsts[other] < first and continues_offer(offers[other], note) {
-        proof runs_join(offers, firsts[other], other, at)
+      if days_between(notes[other].day, note.day) > longest_gap_days { break }
+      if firsts[other] < first and continues_run(notes[other], note) {
+        proof runs_join(notes, firsts[other], other, at)
         first = firsts[other]
       }
     }
@@ -119,26 +114,26 @@ fn run_starts(offers: [Note]) -> List<Int> {
   firsts
 }
 
-// Returns, for each offer, the place of the latest one that a run leads to from it.
-fn run_ends(offers: [Note]) -> List<Int> {
-  proved require are_offers_by_day(offers)
-  claim are_run_ends(offers, result)
+// Returns, for each note, the place of the latest one that a run leads to from it.
+fn run_ends(notes: [Note]) -> List<Int> {
+  proved require is_by_day(notes)
+  claim are_run_ends(notes, result)
 
-  var lasts = List.filled(offers.size, 0)
-  for at, note in reverse offers {
-    invariant lasts.size == offers.size and falls_along_runs(offers, lasts, at, offers.size)
-    invariant every i in at..offers.size { leads_to(offers, i, lasts[i]) }
+  var lasts = List.filled(notes.size, 0)
+  for at, note in reverse notes {
+    invariant lasts.size == notes.size and falls_along_runs(notes, lasts, at, notes.size)
+    invariant every i in at..notes.size { leads_to(notes, i, lasts[i]) }
 
     var last = at
-    for other in at + 1..offers.size {
-      invariant leads_to(offers, at, last)
+    for other in at + 1..notes.size {
+      invariant leads_to(notes, at, last)
       invariant every i in at + 1..other {
-        if is_next_in_run(note, offers[i]) { lasts[i] <= last }
+        if is_next_in_run(note, notes[i]) { lasts[i] <= last }
       }
 
-      if days_between(note.day, offers[other].day) > longest_gap_days { break }
-      if lasts[other] > last and continues_offer(note, offers[other]) {
-        proof runs_join(offers, at, other, lasts[other])
+      if days_between(note.day, notes[other].day) > longest_gap_days { break }
+      if lasts[other] > last and continues_run(note, notes[other]) {
+        proof runs_join(notes, at, other, lasts[other])
         last = lasts[other]
       }
     }
@@ -149,12 +144,19 @@ fn run_ends(offers: [Note]) -> List<Int> {
   lasts
 }
 
-// The price of one package isn't among an offer's terms, so it may have changed.
-fn continues_offer(earlier: Note, note: Note) -> Bool {
-  claim if note.tag.group_size() > 1 { result == is_next_in_run(earlier, note) }
+// The price of one package isn't among an offer's terms, and her "On sale" mark isn't among a
+// price's, so those may have changed.
+fn continues_run(earlier: Note, note: Note) -> Bool {
+  claim result == is_next_in_run(earlier, note)
+
+  has_same_terms = if note.tag.group_size() > 1 {
+    earlier.tag.offer == note.tag.offer
+  } else {
+    earlier.tag.group_size() == 1 and earlier.tag.price == note.tag.price
+  }
 
   earlier.store == note.store
-    and earlier.tag.offer == note.tag.offer
+    and has_same_terms
     and 0 < days_between(earlier.day, note.day) <= longest_gap_days
     and earlier.tag.size.is_about(note.tag.size)
 }

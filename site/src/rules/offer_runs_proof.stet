@@ -1,21 +1,17 @@
 // Why the earliest start and the latest end of a sighting's runs settle whether it's everyday.
 part of offer_runs
 
-spec fn is_offer_like(other: Note, note: Note) -> Bool {
-  other.tag.group_size() > 1 and other.tag.size.measure() == note.tag.size.measure()
-}
+spec fn share_measure(a: Note, b: Note) -> Bool { a.tag.size.measure() == b.tag.size.measure() }
 
-proof fn runs_are_of_offers(notes: [Note], first: Note, last: Note) {
+proof fn runs_keep_their_measure(notes: [Note], first: Note, last: Note) {
   decreases max(days_between(first.day, last.day), 0)
   claim if has_run(notes, first, last) and first != last {
-    is_offer_like(first, last)
-      and is_offer_like(last, first)
-      and days_between(first.day, last.day) > 0
+    share_measure(first, last) and days_between(first.day, last.day) > 0
   }
 
   if notes.first_where(note => is_on_the_way(notes, first, note, last)) is some(middle) {
-    runs_are_of_offers(notes, first, middle)
-    runs_are_of_offers(notes, middle, last)
+    runs_keep_their_measure(notes, first, middle)
+    runs_keep_their_measure(notes, middle, last)
   }
 }
 
@@ -26,34 +22,21 @@ spec fn is_on_the_way(notes: [Note], first: Note, middle: Note, last: Note) -> B
     and has_run(notes, middle, last)
 }
 
-pub proof fn only_offers_are_everyday(notes: [Note], note: Note) {
-  claim if is_everyday(notes, note) { note.tag.group_size() > 1 }
-
-  prove every other in notes {
-    if other != note and (has_run(notes, other, note) or has_run(notes, note, other)) {
-      note.tag.group_size() > 1
-    }
-  } by {
-    runs_are_of_offers(notes, other, note)
-    runs_are_of_offers(notes, note, other)
-  }
-}
-
 proof fn run_stays(notes: [Note], others: [Note], first: Note, last: Note) {
-  require every note in notes { not is_offer_like(note, first) or others.has(note) }
+  require every note in notes { not share_measure(note, first) or others.has(note) }
   decreases max(days_between(first.day, last.day), 0)
   claim if has_run(notes, first, last) { has_run(others, first, last) }
 
   if notes.first_where(note => is_on_the_way(notes, first, note, last)) is some(middle) {
-    runs_are_of_offers(notes, first, middle)
+    runs_keep_their_measure(notes, first, middle)
     run_stays(notes, others, first, middle)
     run_stays(notes, others, middle, last)
   }
 }
 
-// No other note, whatever it says, can turn an everyday offer back into a sale.
+// No other note, whatever it says, can turn an everyday price or offer back into a sale.
 pub proof fn stays_everyday(notes: [Note], others: [Note], note: Note) {
-  require every offer in notes { not is_offer_like(offer, note) or others.has(offer) }
+  require every other in notes { not share_measure(other, note) or others.has(other) }
   claim if is_everyday(notes, note) { is_everyday(others, note) }
 
   prove every end in notes {
@@ -65,78 +48,71 @@ pub proof fn stays_everyday(notes: [Note], others: [Note], note: Note) {
           })
   } by {
     run_stays(notes, others, end, note)
-    runs_are_of_offers(notes, end, note)
-    only_offers_are_everyday(notes, note)
+    runs_keep_their_measure(notes, end, note)
   }
 }
 
-spec fn are_offers_by_day(offers: [Note]) -> Bool {
-  is_by_day(offers) and every note in offers { note.tag.group_size() > 1 }
+spec fn leads_to(notes: [Note], first: Int, last: Int) -> Bool {
+  0 <= first <= last < notes.size and has_run(notes, notes[first], notes[last])
 }
 
-spec fn leads_to(offers: [Note], first: Int, last: Int) -> Bool {
-  0 <= first <= last < offers.size and has_run(offers, offers[first], offers[last])
-}
-
-proof fn runs_join(offers: [Note], first: Int, middle: Int, last: Int) {
-  require leads_to(offers, first, middle) and leads_to(offers, middle, last)
-  claim leads_to(offers, first, last)
+proof fn runs_join(notes: [Note], first: Int, middle: Int, last: Int) {
+  require leads_to(notes, first, middle) and leads_to(notes, middle, last)
+  claim leads_to(notes, first, last)
 }
 
 // From one sighting to the next, neither the earliest start nor the latest end can get later.
-spec fn falls_along_runs(offers: [Note], places: [Int], from: Int, to: Int) -> Bool {
-  0 <= from and to <= min(offers.size, places.size) and every j in from..to {
+spec fn falls_along_runs(notes: [Note], places: [Int], from: Int, to: Int) -> Bool {
+  0 <= from and to <= min(notes.size, places.size) and every j in from..to {
     every i in from..j {
-      if is_next_in_run(offers[i], offers[j]) { places[j] <= places[i] }
+      if is_next_in_run(notes[i], notes[j]) { places[j] <= places[i] }
     }
   }
 }
 
-spec fn are_run_starts(offers: [Note], firsts: [Int]) -> Bool {
-  falls_along_runs(offers, firsts, 0, offers.size)
-    and every i in 0..offers.size { leads_to(offers, firsts[i], i) }
+spec fn are_run_starts(notes: [Note], firsts: [Int]) -> Bool {
+  falls_along_runs(notes, firsts, 0, notes.size)
+    and every i in 0..notes.size { leads_to(notes, firsts[i], i) }
 }
 
-spec fn are_run_ends(offers: [Note], lasts: [Int]) -> Bool {
-  falls_along_runs(offers, lasts, 0, offers.size)
-    and every i in 0..offers.size { leads_to(offers, i, lasts[i]) }
+spec fn are_run_ends(notes: [Note], lasts: [Int]) -> Bool {
+  falls_along_runs(notes, lasts, 0, notes.size)
+    and every i in 0..notes.size { leads_to(notes, i, lasts[i]) }
 }
 
-proof fn falls_along_whole_run(offers: [Note], places: [Int], first: Int, last: Int) {
-  require is_by_day(offers) and falls_along_runs(offers, places, 0, offers.size)
-  require 0 <= first < offers.size and 0 <= last < offers.size
-  decreases max(days_between(offers[first].day, offers[last].day), 0)
-  claim if has_run(offers, offers[first], offers[last]) and offers[first] != offers[last] {
+proof fn falls_along_whole_run(notes: [Note], places: [Int], first: Int, last: Int) {
+  require is_by_day(notes) and falls_along_runs(notes, places, 0, notes.size)
+  require 0 <= first < notes.size and 0 <= last < notes.size
+  decreases max(days_between(notes[first].day, notes[last].day), 0)
+  claim if has_run(notes, notes[first], notes[last]) and notes[first] != notes[last] {
     places[last] <= places[first]
   }
 
-  if offers.find_where(note => is_on_the_way(offers, offers[first], note, offers[last]))
+  if notes.find_where(note => is_on_the_way(notes, notes[first], note, notes[last]))
       is some(middle) {
-    falls_along_whole_run(offers, places, first, middle)
-    falls_along_whole_run(offers, places, middle, last)
+    falls_along_whole_run(notes, places, first, middle)
+    falls_along_whole_run(notes, places, middle, last)
   }
 }
 
-proof fn longest_run_decides(offers: [Note], firsts: [Int], lasts: [Int], at: Int) {
-  require is_by_day(offers) and 0 <= at < offers.size
-  require are_run_starts(offers, firsts) and are_run_ends(offers, lasts)
-  claim is_everyday(offers, offers[at])
-    == (days_between(offers[firsts[at]].day, offers[lasts[at]].day) > 28)
+proof fn longest_run_decides(notes: [Note], firsts: [Int], lasts: [Int], at: Int) {
+  require is_by_day(notes) and 0 <= at < notes.size
+  require are_run_starts(notes, firsts) and are_run_ends(notes, lasts)
+  claim is_everyday(notes, notes[at])
+    == (days_between(notes[firsts[at]].day, notes[lasts[at]].day) > 28)
 
-  prove leads_to(offers, firsts[at], at) and leads_to(offers, at, lasts[at])
-  prove every i in 0..offers.size {
-    if has_run(offers, offers[i], offers[at]) {
-      days_between(offers[firsts[at]].day, offers[i].day) >= 0
+  prove leads_to(notes, firsts[at], at) and leads_to(notes, at, lasts[at])
+  prove every i in 0..notes.size {
+    if has_run(notes, notes[i], notes[at]) {
+      days_between(notes[firsts[at]].day, notes[i].day) >= 0
     }
   } by {
-    falls_along_whole_run(offers, firsts, i, at)
+    falls_along_whole_run(notes, firsts, i, at)
   }
 
-  prove every i in 0..offers.size {
-    if has_run(offers, offers[at], offers[i]) {
-      days_between(offers[i].day, offers[lasts[at]].day) >= 0
-    }
+  prove every i in 0..notes.size {
+    if has_run(notes, notes[at], notes[i]) { days_between(notes[i].day, notes[lasts[at]].day) >= 0 }
   } by {
-    falls_along_whole_run(offers, lasts, at, i)
+    falls_along_whole_run(notes, lasts, at, i)
   }
 }

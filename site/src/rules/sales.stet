@@ -3,6 +3,7 @@ import time { Date, days_between }
 import ./day_order { is_by_day }
 import ./history { History }
 import ./item { Note }
+import ./offer_runs { is_everyday }
 import ./unit_price { UnitPrice }
 
 part sales_spec
@@ -21,13 +22,14 @@ const end_of_calendar = Date { year: 9999, month: 12, day: 31 }
 pub fn is_sale(history: History, at: Size, everyday: Set<Note>) -> Bool {
   require at < history.notes.size
   claim result
-    == (is_counted(history.notes[at], everyday)
+    == (not everyday.has(history.notes[at])
       and is_sale_price(history.notes[..at], history.notes[at]))
 
   note = history.notes[at]
-  if note.tag.offer is not :regular { return not everyday.has(note) }
+  if everyday.has(note) { return false }
+  if note.tag.offer is not :regular { return true }
 
-  // It has to undercut at least half of the last three such prices.
+  // It has to undercut at least half of the last three such prices, which may be everyday ones.
   var compared = 0, undercut = 0
   for done, other in reverse history.notes[..at] {
     invariant compared < 3 and compared == usual_prices(history.notes[done..at], note).size
@@ -68,14 +70,16 @@ fn is_usual_price_for(other: Note, note: Note) -> Bool {
 pub data Sale { first: Date, last: Date }
 
 pub fn sales_in(history: History, everyday: Set<Note>) -> List<Sale> {
-  // They're the sales that would be found if the everyday offers had never been noted.
-  claim result == sales_among(history.notes.filter(note => is_counted(note, everyday)))
+  claim are_sales_of(result, history.notes, everyday)
   claim are_apart(result)
 
-  proof sales_are_apart(history.notes.filter(note => is_counted(note, everyday)))
   var sales = List<Sale>()
   for at, note in history.notes {
-    proof next_note_is_judged_alike(history.notes, at, everyday)
+    invariant are_sales_of(sales, history.notes[..at], everyday) and are_apart(sales)
+    invariant if sales.last() is some(sale) {
+      any seen in history.notes[..at] { seen.day == sale.last }
+    }
+
     if not is_sale(history, at, everyday) { continue }
     if edit sales.last() is some(sale) and days_between(sale.last, note.day) <= same_sale_days {
       sale.last = note.day

@@ -1,11 +1,11 @@
 import ./examples { birch_offer, days_ago, every_week, seen }
 import ./item { Note }
-import ./offer_runs { everyday_offers }
+import ./offer_runs { everyday_sightings }
 import ./tag { Offer }
 
 fn sales(notes: [Note]) -> List<Sale> {
   whole = History.of(notes, :weight)
-  sales_in(whole, everyday_offers(whole))
+  sales_in(whole, everyday_sightings(whole))
 }
 
 fn marked_down_on(days: [Int]) -> List<Sale> {

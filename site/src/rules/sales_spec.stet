@@ -1,7 +1,7 @@
 // README.md's rules for a sale and for the next one, stated apart from the code that follows them.
 part of sales
 
-spec fn is_same_unmarked_package(other: Note, note: Note) -> Bool {
+pub spec fn is_same_unmarked_package(other: Note, note: Note) -> Bool {
   opaque
 
   claim if result { other.tag.offer is :regular }
@@ -11,7 +11,7 @@ spec fn is_same_unmarked_package(other: Note, note: Note) -> Bool {
     and other.tag.size.is_about(note.tag.size)
 }
 
-spec fn usual_prices(earlier: [Note], note: Note) -> [Note] {
+pub spec fn usual_prices(earlier: [Note], note: Note) -> [Note] {
   earlier.filter(other => is_same_unmarked_package(other, note))
 }
 
@@ -40,43 +40,43 @@ spec fn with_sighting(sales: [Sale], day: Date) -> [Sale] {
   }
 }
 
-// This knows nothing of everyday offers, and takes each offer that it's given for a sale.
-pub spec fn sales_among(notes: [Note]) -> [Sale] {
+// Everyday prices and offers are sought in `known`.
+pub spec fn sales_among(notes: [Note], known: [Note]) -> [Sale] {
   note = notes.last() else return []
   earlier = notes[..notes.size - 1]
-  if is_sale_price(earlier, note) {
-    with_sighting(sales_among(earlier), note.day)
+  if is_sale_price(earlier, note) and not is_everyday(known, note) {
+    with_sighting(sales_among(earlier, known), note.day)
   } else {
-    sales_among(earlier)
+    sales_among(earlier, known)
   }
 }
 
-pub spec fn is_counted(note: Note, everyday: Set<Note>) -> Bool {
-  note.tag.offer is :regular or not everyday.has(note)
-}
-
-// An offer is never a usual price, so leaving one out doesn't change what else is a sale.
-proof fn usual_prices_ignore_offers(earlier: [Note], note: Note, everyday: Set<Note>) {
-  claim usual_prices(earlier.filter(other => is_counted(other, everyday)), note)
-    == usual_prices(earlier, note)
-
-  if earlier.size > 0 {
-    usual_prices_ignore_offers(earlier[..earlier.size - 1], note, everyday)
-  }
-}
-
-proof fn next_note_is_judged_alike(notes: [Note], at: Int, everyday: Set<Note>) {
-  require 0 <= at < notes.size
-
-  spec before = sales_among(notes[..at].filter(note => is_counted(note, everyday)))
-  claim sales_among(notes[..at + 1].filter(note => is_counted(note, everyday)))
-    == if is_counted(notes[at], everyday) and is_sale_price(notes[..at], notes[at]) {
-      with_sighting(before, notes[at].day)
-    } else {
-      before
+// They're the rule's sales, whichever notes the everyday sightings were found in.
+spec fn are_sales_of(sales: [Sale], notes: [Note], everyday: Set<Note>) -> Bool {
+  every known: List<Note> {
+    if notes.all(note => everyday.has(note) == is_everyday(known, note)) {
+      sales == sales_among(notes, known)
     }
+  }
+}
 
-  usual_prices_ignore_offers(notes[..at], notes[at], everyday)
+pub proof fn same_runs_give_same_sales(notes: [Note], known: [Note], other_known: [Note]) {
+  require every note in notes { is_everyday(known, note) == is_everyday(other_known, note) }
+  claim sales_among(notes, known) == sales_among(notes, other_known)
+
+  if notes.size > 0 {
+    same_runs_give_same_sales(notes[..notes.size - 1], known, other_known)
+  }
+}
+
+// No sale is begun or drawn out by an everyday price or offer.
+pub proof fn sales_are_never_everyday(notes: [Note], known: [Note]) {
+  claim every sale in sales_among(notes, known) {
+    (any note in notes { note.day == sale.first and not is_everyday(known, note) })
+      and any note in notes { note.day == sale.last and not is_everyday(known, note) }
+  }
+
+  if notes.size > 0 { sales_are_never_everyday(notes[..notes.size - 1], known) }
 }
 
 pub spec fn are_apart(sales: [Sale]) -> Bool {
@@ -85,14 +85,14 @@ pub spec fn are_apart(sales: [Sale]) -> Bool {
 }
 
 // One sale is never counted twice, which would make sales seem more frequent than they are.
-pub proof fn sales_are_apart(notes: [Note]) {
+pub proof fn sales_are_apart(notes: [Note], known: [Note]) {
   require is_by_day(notes)
-  claim are_apart(sales_among(notes))
-  claim if sales_among(notes).last() is some(sale) {
+  claim are_apart(sales_among(notes, known))
+  claim if sales_among(notes, known).last() is some(sale) {
     any note in notes { note.day == sale.last }
   }
 
-  if notes.size > 0 { sales_are_apart(notes[..notes.size - 1]) }
+  if notes.size > 0 { sales_are_apart(notes[..notes.size - 1], known) }
 }
 
 // The next sale is a median gap after the start of the last, or after its latest sighting if it has
