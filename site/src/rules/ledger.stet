@@ -3,7 +3,7 @@ import time { days_between }
 import ./day_order { by_day, is_by_day }
 import ./history { History, Rank }
 import ./item { Note }
-import ./offer_runs { everyday_sightings, is_everyday }
+import ./runs { everyday_sightings, is_everyday }
 import ./quantity { Measure, Unit }
 import ./sales { Rhythm, Sale, is_sale_price, sales_among }
 import ./shrinks { Shrink }
@@ -60,8 +60,8 @@ pub fn Ledger.of(notes: [Note], measure: Measure, later: [Note] = []) -> Ledger?
     everyday.has(note) == is_everyday(known, note) and everyday.has(note) == is_everyday(all, note)
   } by {
     prove known.has(note) and all.has(note)
-    offer_runs.stays_everyday(known, all, note)
-    offer_runs.stays_everyday(all, known, note)
+    runs.stays_everyday(known, all, note)
+    runs.stays_everyday(all, known, note)
   }
 
   proof sales.same_runs_give_same_sales(whole.notes, known, all)

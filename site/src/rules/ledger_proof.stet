@@ -73,8 +73,8 @@ proof fn every_sighting_is_known(note: Note, saved: [Note], known: [Note]) {
   prove every other in shown {
     is_everyday(known, other) == is_everyday(saved + [note], other)
   } by {
-    offer_runs.stays_everyday(known, saved + [note], other)
-    offer_runs.stays_everyday(saved + [note], known, other)
+    runs.stays_everyday(known, saved + [note], other)
+    runs.stays_everyday(saved + [note], known, other)
   }
 
   sales.same_runs_give_same_sales(shown, known, saved + [note])
@@ -155,7 +155,7 @@ proof fn same_notes_are_counted(notes: [Note], gone: [Note], measure: Measure) {
   } by {
     prove notes.has(note)
     prove gone.has(note) or rest.has(note)
-    offer_runs.stays_everyday(rest, notes, note)
+    runs.stays_everyday(rest, notes, note)
   }
 
   sightings_can_go(by_day(alike), notes, gone, rest)

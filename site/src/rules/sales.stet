@@ -3,7 +3,7 @@ import time { Date, days_between }
 import ./day_order { is_by_day }
 import ./history { History }
 import ./item { Note }
-import ./offer_runs { is_everyday }
+import ./runs { is_everyday }
 import ./unit_price { UnitPrice }
 
 part sales_spec

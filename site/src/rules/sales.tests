@@ -1,6 +1,6 @@
 import ./examples { birch_offer, days_ago, every_week, seen }
 import ./item { Note }
-import ./offer_runs { everyday_sightings }
+import ./runs { everyday_sightings }
 import ./tag { Offer }
 
 fn sales(notes: [Note]) -> List<Sale> {

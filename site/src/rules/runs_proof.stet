@@ -1,5 +1,5 @@
 // Why the earliest start and the latest end of a sighting's runs settle whether it's everyday.
-part of offer_runs
+part of runs
 
 spec fn share_measure(a: Note, b: Note) -> Bool { a.tag.size.measure() == b.tag.size.measure() }
 

@@ -5,7 +5,7 @@ import ./history { History }
 import ./item { Note }
 import ./tag { Tag }
 
-part offer_runs_proof
+part runs_proof
 
 // A run ends if its terms aren't noted again within this time.
 const longest_gap_days = 10
