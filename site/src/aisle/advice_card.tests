@@ -302,6 +302,38 @@ test "whatever the two sizes, she's told to buy just what will keep beside what'
   }
 }
 
+fn supply(tab: BrowserTab) -> Text { tab.texts(css(".bars .supply dd:last-child"))[0] }
+
+fn warns_of_spoiling(tab: BrowserTab) -> Bool {
+  tab.has_text(css(".why"), "Some of what's at home will spoil before you can use it.")
+}
+
+test "what's at home lasts no longer than it keeps, whatever the shelf's use-by date" {
+  tab = open_butter("1", "lb", "3")
+  tab.click("On sale")
+  tab.type("Packs at home", "9")
+  tab.type("Use-by date", each("", "2027-03-02"))
+  expect advised(tab) == ["None needed"] and supply(tab) == "21 days"
+  expect tab.has_text(css(".why"), "What's at home will last 21 days.") and warns_of_spoiling(tab)
+
+  tab.type("Packs at home", "3")
+  expect advised(tab) == ["Skip it"] and supply(tab) == "21 days" and not warns_of_spoiling(tab)
+
+  // This is too much by less than a day's use.
+  tab.type("Packs at home", "3.1")
+  expect advised(tab) == ["Skip it"] and supply(tab) == "21 days" and warns_of_spoiling(tab)
+}
+
+test "a use-by date isn't shown as how long the item keeps" {
+  tab = open_butter("1", "lb", "3")
+  tab.type("Packs at home", "2")
+  expect tab.texts(css(".bars dt, .bars dd:last-child"))[2..]
+    == ["Supply", "21 days", "Keeps", "21 days"]
+  tab.type("Use-by date", "2027-03-02")
+  expect tab.texts(css(".bars dt, .bars dd:last-child"))[2..]
+    == ["Supply", "14 days", "Shelf use-by", "1 day"]
+}
+
 fn press_keys(tab: BrowserTab, field: Str, keys: Str) {
   tab.focus(field)
   for key in keys.words() { tab.press(key) }
