@@ -187,6 +187,9 @@ pub fn Situation.advise(self) -> Advice? {
     @is_used_within(advice.count, days_between(@day, last_day))
   }
 
+  // She's never told that her supply will last longer than the item keeps.
+  claim if result is some(advice) { advice.days_supplied <= @habit.keeps.days() }
+
   // It's enough to last, unless one more would spoil or the cart is full.
   claim if result is some(advice) and not @lasts(advice.count, @days_to_cover()) {
     advice.count == max_packages or not @is_used_within(advice.count + 1, @days_fresh())
