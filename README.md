@@ -22,7 +22,6 @@ Serve site/dist at the top of a site, with index.html as the answer to any unkno
 The brief doesn't settle these. Each says what the page does today.
 
 3. **Should more shrinks be reported, at the risk of false ones?** 16 oz to 14.5 oz is missed if a 12 oz package was noted there in between, and one leftover 16 oz package withdraws a shrink for good. Yet a lighter cut of meat is reported as one, as there's no way to mark goods that are weighed out.
-4. **Should the packs at home spoil?** With nine weeks' butter that keeps for one, you're told that it will last 63 days. They could count for no longer than the item keeps.
 5. **Should an unreadable book be offered as a download?** Download gives an empty book, and the warning goes at the next save. The old text is then only in the browser's storage, under "book.unread".
 6. **Should the sample's backup be marked as such?** It has the same file name as your own book's, and restoring it replaces yours.
 7. **Should a store's name be correctable?** Changing "aldi" to "Aldi" does nothing, since the first spelling always wins.
@@ -41,8 +40,12 @@ The proofs are about the answers that the rules give. Passing what you typed to 
 
 **You're never told to buy more than you can use before it spoils.** That holds even if the next package would be free, and the answer may be none.
 - Proved: if you're told to buy any, those and the packs at home, each at its own size, get used up within the time that the item keeps, and by the use-by date if you gave one. It's enough to last until the expected sale, unless one more would spoil or it has reached 9,999. It's no more than that takes, except to complete one group of an offer. A week is 7 days, a month 30 and a year 365.
-- Proved: a group is completed when the rule below says so, and only then. The days of supply are the whole days that those and the packs at home will last. The reason says truly whether the count is the fewest that will last (up to 9,999), more to complete an offer, or fewer since another would spoil.
+- Proved: a group is completed when the rule below says so, and only then. The days of supply are the whole days that those and the packs at home will last, up to the time that the item keeps. The reason says truly whether the count is the fewest that will last (up to 9,999), more to complete an offer, or fewer since another would spoil.
 - Only tested: that the screen hands the expected sale to the rule, and the words for each reason.
+
+**You're never told that your supply will last longer than the item keeps.**
+- Proved: that holds of the days of supply for any count, including none. Some of what's at home is said to spoil exactly when it can't all be used in that time, whatever the use-by date.
+- Only tested: the words and the bars that show those.
 
 **An everyday price or offer is never counted as a sale.** So an everyday offer never changes when the next sale is expected.
 - Proved: the everyday prices and offers, the sales and the next sale's date are just what the rules below say. No everyday sighting is judged to be a sale, in the book or beside the tag that you're typing, and none begins or ends one.
@@ -74,7 +77,7 @@ The brief leaves these open.
 - **A Book card** shows the price that was noted last. If the item is sold in several measures, it has the latest shrink in any of them, and the expected sale that's nearest to today, whether coming or overdue.
 - **An offer's group is completed** if you need at least half of it or the rest would cost nothing, unless any would spoil or that makes over 9,999. An offer that saves nothing is refused.
 - **Advice** is only for a price that's dated today. The page doesn't track your pantry, so enter any packs at home each time. There's no count while a use-by date is half typed. A month is 30 days.
-- **The packs at home** have a size of their own. It starts as the tag's when you enter their number, and after that only you change it. It's forgotten with the number, when you clear that or go on to another item. There's no count and no bill while they're in another measure than the tag, or their number or size can't be read.
+- **The packs at home** have a size of their own. It starts as the tag's when you enter their number, and after that only you change it. It's forgotten with the number, when you clear that or go on to another item. There's no count and no bill while they're in another measure than the tag, or their number or size can't be read. They're taken to keep for the item's full time from today. The use-by date is the shelf package's and doesn't shorten that, so when it comes sooner, the last bar is called "Shelf use-by" and not "Keeps".
 - **A shrink** is a size that's new to a store and from 1% to 25% smaller than the last similar one there. It's withdrawn if the larger size is seen there again. For goods that are weighed out, enter the price of 1 lb or 1 kg, or a lighter piece will look like a shrink.
 - **A restore** replaces your whole book, and gives its items new addresses. So a dialog or an Undo that's still open in another tab can't change a restored item, and an old bookmark of an item's page finds nothing.
 - **The basket** holds fixed amounts, and charges for part of a package in proportion. Each item is at the cheapest of the stores' latest usual prices, leaving out any that's over 90 days older than the newest. A usual price is the price of one package, unless that itself was reduced in a sale. If all of an item's prices were, they all count. An item's first usual price stands in for earlier days.

@@ -99,6 +99,7 @@ pub view AdviceCard(item: Item, record: Ledger) {
           "{words.outlook(record.rhythm(), situation.day)} "
           if situation.days_to_sale() is none { "For now, plan on a week. " }
           {explain(given)}
+          if given.spoils_at_home { " Some of what's at home will spoil before you can use it." }
         </p>
         <DayBars situation={situation} given={given}/>
         if given.count > 0 { <Receipt tag={situation.tag} count={given.count}/> }
@@ -170,12 +171,19 @@ view DayBars(situation: Situation, given: Advice) {
   // A shelf life of years would flatten the other bars, so it's left to run off the end.
   live scale = F64(max(given.days_supplied, situation.days_to_cover())) * 1.25
 
+  // What's at home may outlast the package on the shelf.
+  live is_cut_short = situation.days_fresh() < situation.habit.keeps.days()
+
   <dl class="bars">
     if situation.days_to_sale() is some(wait) {
       <DayBar label="Next sale" days={wait} scale={@scale} class="sale"/>
     }
     <DayBar label="Supply" days={given.days_supplied} scale={@scale} class="supply"/>
-    <DayBar label="Keeps" days={situation.days_fresh()} scale={@scale}/>
+    <DayBar
+      label={if @is_cut_short { "Shelf use-by" } else { "Keeps" }}
+      days={situation.days_fresh()}
+      scale={@scale}
+    />
   </dl>
 }
 

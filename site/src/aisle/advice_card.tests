@@ -152,6 +152,8 @@ test "the longest supply that can be entered still gets its bars" {
   tab.type("We use: unit", "g")
   tab.type("Every", "9999")
   tab.type("Every: period", "years")
+  tab.type("Once bought, it keeps for", "9999")
+  tab.type("Once bought, it keeps for: period", "years")
   tab.click("Save usage")
   enter_packs(tab, "9999", "100000", "kg")
   expect advised(tab) == ["None needed"]

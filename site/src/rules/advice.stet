@@ -36,8 +36,13 @@ pub type Reason =
   | completes_offer  // It's more than that, to make up the offer's multiple.
   | would_spoil      // It's fewer than that, since another would spoil.
 
-// `days_supplied` is how long these and the ones at home will last.
-pub data Advice { count: Packages, reason: Reason, days_supplied: Int }
+// `days_supplied` is how long these and the ones at home will last, until they run out or spoil.
+pub data Advice {
+  count: Packages,
+  reason: Reason,
+  days_supplied: Int,
+  spoils_at_home: Bool = false,
+}
 
 // Returns none if no sale is expected, or if it's already due.
 pub fn Situation.days_to_sale(self) -> Int? {
@@ -96,9 +101,10 @@ spec fn Situation.is_used_within(self, count: Int, days: Int) -> Bool {
   @supply(count) * @habit.interval.days() <= days * @habit.amount.magnitude() * 1000
 }
 
-// The supply lasts these whole days and not one more, unless that's more than an Int holds.
+// The supply is good for these whole days, and by one more it's used up or has spoiled.
 spec fn Situation.runs_out_after(self, count: Int, days: Int) -> Bool {
-  @lasts(count, days) and (days == Int.max_value() or not @lasts(count, days + 1))
+  keeps = @habit.keeps.days()
+  @lasts(count, days) and days <= keeps and (days == keeps or not @lasts(count, days + 1))
 }
 
 proof fn more_lasts_longer(given: Situation, fewer: Int, more: Int, days: Int) {
@@ -222,6 +228,11 @@ pub fn Situation.advise(self) -> Advice? {
 
   claim if result is some(advice) { @runs_out_after(advice.count, advice.days_supplied) }
 
+  // She's warned just when what's at home can't all be used in time. The use-by date isn't its own.
+  claim if result is some(advice) {
+    advice.spoils_at_home == not @is_used_within(0, @habit.keeps.days())
+  }
+
   if @tag.size.measure() != @habit.amount.measure() { return none }
   if @at_home is some(stock) and stock.size.measure() != @tag.size.measure() { return none }
   needed = @fewest_that_last(@days_to_cover())
@@ -256,8 +267,11 @@ pub fn Situation.advise(self) -> Advice? {
 fn Situation.advice_to_buy(self, count: Packages, reason: Reason) -> Advice {
   claim result.count == count and result.reason == reason
   claim @runs_out_after(count, result.days_supplied)
+  claim result.spoils_at_home == not @is_used_within(0, @habit.keeps.days())
 
+  keeps = @habit.keeps.days()
+  (short, _) = @shortfall(keeps)
   total = @tag.size.magnitude() * count * 1000 + @stocked()
   days = total * @habit.interval.days() / (@habit.amount.magnitude() * 1000)
-  Advice { count, reason, days_supplied: Int(min(days, Int.max_value())) }
+  Advice { count, reason, days_supplied: Int(min(days, keeps)), spoils_at_home: short < 0 }
 }

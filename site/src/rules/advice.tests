@@ -79,4 +79,5 @@ test "there's no advice across measures" {
 test "whatever is advised is used up while it's fresh" (given: Situation) {
   advice = given.advise() else return
   expect advice.count == 0 or advice.days_supplied <= given.days_fresh()
+  expect advice.count == 0 or not advice.spoils_at_home
 }
