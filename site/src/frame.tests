@@ -1,4 +1,4 @@
-import test_tabs { css, open_tab }
+import test_tabs { BrowserTab, css, open_tab }
 import ./steps { copy_tag, saved_items }
 
 with test_tabs
@@ -31,4 +31,40 @@ test "a book that can't be read is reported, and not hidden behind the sample" {
   expect tab.is_visible(
     "Your saved book couldn't be read, so this one is empty. You can restore a backup in Settings."
   )
+}
+
+const cut_off = `{"items":[[1,{"name":"Tea"`
+
+fn open_unreadable() -> BrowserTab {
+  tab = open_tab("/")
+  tab.store(:unsent, "book", cut_off)
+  tab.reload()
+  tab
+}
+
+fn warnings(tab: BrowserTab) -> Int {
+  tab.texts(css(".alert")).count(text => text.contains("couldn't be read"))
+}
+
+fn saved_names(tab: BrowserTab) -> List<Text> { saved_items(tab).map(item => item.name) }
+
+test "an unreadable book can be downloaded until she agrees to discard it" {
+  tab = open_unreadable()
+  copy_tag(tab, "Rice", "12", "9")
+  tab.click("Save price")
+  tab.reload()
+  expect saved_names(tab) == ["Rice"] and warnings(tab) == 1
+
+  tab.click("Discard the text")
+  tab.click("Cancel")
+  tab.reload()
+  tab.click("Download the text")
+  expect tab.downloads()[0].name == "price-book-unreadable-2027-03-01.json"
+  expect tab.downloads()[0].text() == cut_off
+
+  tab.click("Discard the text")
+  tab.click("Discard it")
+  expect warnings(tab) == 0
+  tab.reload()
+  expect saved_names(tab) == ["Rice"] and warnings(tab) == 0
 }
