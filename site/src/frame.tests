@@ -1,5 +1,9 @@
+import json
+import random
 import test_tabs { BrowserTab, css, open_tab }
-import ./steps { copy_tag, saved_items }
+import ./rules/book { Book }
+import ./rules/item { Item }
+import ./steps { book_of, choose_backup, copy_tag, saved_items }
 
 with test_tabs
 
@@ -67,4 +71,63 @@ test "an unreadable book can be downloaded until she agrees to discard it" {
   expect warnings(tab) == 0
   tab.reload()
   expect saved_names(tab) == ["Rice"] and warnings(tab) == 0
+}
+
+// Presses each warning's download button, and returns what's in the files.
+fn rescued(tab: BrowserTab) -> List<Text> {
+  earlier = tab.downloads().size
+  for place in 1..=warnings(tab) {
+    tab.click(css(".unreadable:nth-child({place}) button", text: "Download the text"))
+  }
+
+  tab.downloads()[earlier..].map(file => file.text())
+}
+
+type Event = damage | save | restore | reload | see_sample | decline | discard
+
+test "whatever happens in either of two tabs, an unreadable book goes only when she agrees" {
+  set_time_limit(120s)
+  damaged: List<Text> = [cut_off, "", " [\"Café ☕\",\r\n", `{"items":7}`]
+  tabs = [open_unreadable(), open_tab("/")]
+  var dice = random.new(each(1, 2, 3)), kept: List<Text> = [cut_off]
+  for step in 0..30 {
+    tab = tabs[dice.below(2)]
+    match Event.all[dice.below(Event.all.size)] {
+      // The page can't stop an outsider from writing over a text, so only a sound book is damaged.
+      :damage => if json.try_decode<Book>(tab.stored(:unsent, "book") else "") is not none {
+        text = damaged[dice.below(damaged.size)]
+        tab.store(:unsent, "book", text)
+        if not kept.has(text) { kept.push(text) }
+      }
+      :save => {
+        tab.visit("/")
+        copy_tag(tab, "Item {step}", "12", "9")
+        tab.click("Save price")
+        expect saved_names(tab).has("Item {step}")
+      }
+      :restore => {
+        tab.click("Settings")
+        choose_backup(tab, `{"price_book":` + json.encode(book_of([Item { name: "Jam" }])) + "}")
+        tab.click("Restore")
+        expect saved_names(tab) == ["Jam"]
+      }
+      :reload => tab.reload()
+      :see_sample => {
+        tab.visit("/settings")
+        tab.click("Open the sample")
+      }
+      :decline => if not kept.is_empty() { answer_first_warning(tab, "Cancel") }
+      :discard => if rescued(tab).first() is some(first) {
+        answer_first_warning(tab, "Discard it")
+        kept.retain(text => text != first)
+      }
+    }
+
+    for one in tabs { expect rescued(one).sorted() == kept.sorted() }
+  }
+}
+
+fn answer_first_warning(tab: BrowserTab, answer: Str) {
+  tab.click(css(".unreadable:first-child button", text: "Discard the text"))
+  tab.click(answer)
 }

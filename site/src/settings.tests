@@ -2,18 +2,12 @@ import test_tabs { BrowserTab, css, open_tab }
 import ./rules/examples { butter, ounces, seen, today }
 import ./rules/item { Item }
 import ./rules/sample { sample_book }
-import ./steps { book_of, copy_tag, open_with, saved_items }
+import ./steps { book_of, choose_backup, copy_tag, open_with, saved_items }
 
 with test_tabs
 
 const tea = Item { name: "Tea", notes: [seen(7, 4, 5)], in_basket: ounces(8) }
 const rice = Item { name: "Rice", notes: [seen(3, 40, 2)], in_basket: ounces(40) }
-
-fn choose_backup(tab: BrowserTab, contents: [u8]) {
-  tab.add_file("backup.json", "application/json", contents)
-  tab.click("Restore a backup")
-  tab.type(css("input[type=file]"), "backup.json")
-}
 
 fn restore_items(tab: BrowserTab, items: [Item]) {
   choose_backup(tab, json.encode(Backup { price_book: book_of(items) }))

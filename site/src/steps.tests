@@ -32,3 +32,9 @@ pub fn copy_tag(tab: BrowserTab, name: Str, size: Str, price: Str, store: Str = 
   tab.type("Package size", size)
   tab.type("Price for one", price)
 }
+
+pub fn choose_backup(tab: BrowserTab, contents: [u8]) {
+  tab.add_file("backup.json", "application/json", contents)
+  tab.click("Restore a backup")
+  tab.type(css("input[type=file]"), "backup.json")
+}
