@@ -10,6 +10,7 @@ import ./frame { Frame }
 import ./rules/book { Book }
 import ./settings
 import ./state/books
+import ./state/unreadable
 
 // There's often no signal at the back of a store.
 const config = site.Config {
@@ -21,6 +22,17 @@ const config = site.Config {
 claim before books.replace_own(_) { dialog.confirm returned true }
 claim before Book.restore(_, _) { dialog.confirm returned true }
 claim before Book.remove_item(_, _) { dialog.confirm returned true }
+
+// Nor is an unreadable book discarded. The other ways to save go through a slot, which keeps a
+// copy.
+claim before unreadable.discard(_) { dialog.confirm returned true }
+
+claim never uses Storage.set except [
+  unreadable.discard,
+  books.change,
+  books.open_own,
+  books.replace_own,
+]
 
 view NotFound(error: CallError) at else in Frame {
   <title>"Not found · Price Book"</title>

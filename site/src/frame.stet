@@ -4,7 +4,9 @@ import router
 import widgets/dialog
 import widgets/toasts
 import widgets/tooltips
+import ./parts/unreadable_notice { UnreadableNotice }
 import ./state/books
+import ./state/unreadable
 
 fn current_if(section: Str) -> Str? {
   if (router.segments().first() else "") == section { "page" } else { none }
@@ -27,7 +29,8 @@ pub view Frame(children: view()) {
     </header>
     // The key closes any dialog that was about the other book.
     <main class="flow" key={books.is_sample}>
-      <BookNotice/>
+      for text in unreadable.texts { <UnreadableNotice text={text}/> }
+      <SampleNotice/>
       children()
     </main>
     <dialog.ConfirmDialog/>
@@ -36,7 +39,7 @@ pub view Frame(children: view()) {
   </div>
 }
 
-view BookNotice() {
+view SampleNotice() {
   if books.is_sample {
     <aside class="sample">
       <span>"This is a " <strong>"sample book"</strong> " of made-up prices."</span>
@@ -50,9 +53,5 @@ view BookNotice() {
         if books.has_own { "Back to my book" } else { "Start my own book" }
       </button>
     </aside>
-  } else if books.is_unreadable {
-    <p class="alert danger">
-      "Your saved book couldn't be read, so this one is empty. You can restore a backup in Settings."
-    </p>
   }
 }

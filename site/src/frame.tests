@@ -1,6 +1,6 @@
 import json
 import random
-import test_tabs { BrowserTab, css, open_tab }
+import test_tabs { BrowserTab, css, open_tab, wait }
 import ./rules/book { Book }
 import ./rules/item { Item }
 import ./steps { book_of, choose_backup, copy_tag, saved_items }
@@ -33,7 +33,7 @@ test "a book that can't be read is reported, and not hidden behind the sample" {
   tab.store(:unsent, "book", "[oops")
   tab.reload()
   expect tab.is_visible(
-    "Your saved book couldn't be read, so this one is empty. You can restore a backup in Settings."
+    "Your saved book couldn't be read, so a new one was started. You can download the old one's text, or restore a backup in Settings."
   )
 }
 
@@ -73,6 +73,34 @@ test "an unreadable book can be downloaded until she agrees to discard it" {
   expect saved_names(tab) == ["Rice"] and warnings(tab) == 0
 }
 
+test "discarding the text before any save leaves her an empty book, if the browser can store one" {
+  is_full = each(false, true)
+  tab = open_unreadable()
+  tab.set_storage_full(is_full)
+  answer_first_warning(tab, "Discard it")
+  expect tab.is_visible("The text couldn't be discarded.") == is_full
+  tab.set_storage_full(false)
+  copy_tag(tab, "Rice", "12", "9")
+  tab.click("Save price")
+  tab.reload()
+  expect saved_names(tab) == ["Rice"] and warnings(tab) == if is_full { 1 } else { 0 }
+}
+
+test "a yes discards only the text that she was asked about" {
+  (tab, other) = (open_unreadable(), open_tab("/"))
+  tab.click("Discard the text")
+  copy_tag(other, "Rice", "12", "9")
+  other.click("Save price")
+  is_damaged_again = each(false, true)
+  if is_damaged_again { other.store(:unsent, "book", "[oops") }
+  tab.click("Discard it")
+  if is_damaged_again {
+    expect rescued(tab) == ["[oops"]
+  } else {
+    expect warnings(tab) == 0 and saved_names(tab) == ["Rice"]
+  }
+}
+
 // Presses each warning's download button, and returns what's in the files.
 fn rescued(tab: BrowserTab) -> List<Text> {
   earlier = tab.downloads().size
@@ -80,6 +108,7 @@ fn rescued(tab: BrowserTab) -> List<Text> {
     tab.click(css(".unreadable:nth-child({place}) button", text: "Download the text"))
   }
 
+  wait(2s)  // Only ten downloads can begin every 1.2 s.
   tab.downloads()[earlier..].map(file => file.text())
 }
 

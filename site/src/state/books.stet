@@ -5,7 +5,9 @@ import ../rules/item { Item }
 import ../rules/sample { sample_book }
 import ./calendar
 
-live own = storage.slot("book", Book(), area: :unsent)
+pub const own_key = "book"
+
+live own = storage.slot(own_key, Book(), area: :unsent)
 live example = storage.slot("sample", sample_book(calendar.today))
 
 // This belongs to one tab, so that a look at the sample in another can't send her notes there.
@@ -15,7 +17,6 @@ var wants_sample = false
 // use the same ids, so whatever holds an id has to let go of it when `is_sample` changes.
 pub live has_own = @own.found is not none or @own.is_unreadable
 pub live is_sample = @wants_sample or not @has_own
-pub live is_unreadable = @own.is_unreadable
 
 pub live current = if @is_sample { @example.value } else { @own.value }
 pub live has_save_failed = if @is_sample { @example.has_failed } else { @own.has_failed }
