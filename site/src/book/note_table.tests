@@ -1,7 +1,7 @@
-import test_tabs { css, in_row, open_tab, wait }
+import test_tabs { BrowserTab, css, in_row, open_tab, wait }
 import ../rules/examples { seen }
 import ../rules/item { Item }
-import ../steps { open_with, saved_items }
+import ../steps { copy_tag, open_with, saved_items }
 
 with test_tabs
 
@@ -57,4 +57,32 @@ test "a double click deletes one price when the oldest are first, too" {
   tab.click("Date")
   tab.double_click(in_row("Feb 15, 2027", "Delete"))
   expect saved_items(tab)[0].notes == rice.notes[1..]
+}
+
+fn tea_and_rice(store: Str) -> List<Item> {
+  [
+    Item { name: "Tea", notes: [seen(7, 4, 5, store: store)] },
+    Item { name: "Rice", notes: [seen(3, 40, 2, store: store)] },
+  ]
+}
+
+fn correct_store(tab: BrowserTab, store: Str) {
+  tab.click("Correct")
+  tab.type("Store", store)
+  tab.click("Save")
+}
+
+fn saved_stores(tab: BrowserTab) -> List<Text> {
+  saved_items(tab).flat_map(item => item.notes.map(note => note.store))
+}
+
+test "correcting a store's capitals changes the whole book, but a new price doesn't" {
+  tab = open_with(tea_and_rice("aldi"), address: "/book/1")
+  correct_store(tab, "Aldi")
+  expect saved_items(tab) == tea_and_rice("Aldi") and tab.has_text(css(".stores"), "Aldi")
+
+  tab.click("Aisle")
+  copy_tag(tab, "Jam", "8", "3", store: "ALDI")
+  tab.click("Save price")
+  expect saved_stores(tab) == ["Aldi", "Aldi", "Aldi"]
 }
