@@ -1,3 +1,4 @@
+import random
 import test_tabs { BrowserTab, css, in_row, open_tab, wait }
 import ../rules/examples { seen }
 import ../rules/item { Item }
@@ -85,4 +86,48 @@ test "correcting a store's capitals changes the whole book, but a new price does
   copy_tag(tab, "Jam", "8", "3", store: "ALDI")
   tab.click("Save price")
   expect saved_stores(tab) == ["Aldi", "Aldi", "Aldi"]
+}
+
+test "a store has the capitals that she last corrected it to, however its prices move" {
+  set_time_limit(120s)
+  names = ["aldi", "Aldi", "ALDI", "éco", "Éco"]
+  shops = [0, 0, 0, 1, 1]
+
+  // `places` has the place in `names` of each item's store.
+  var dice = random.new(1), places = [0, 0]
+  tab = open_with(tea_and_rice("aldi"))
+  for _ in 0..30 {
+    (item, typed) = (dice.below(2), dice.below(names.size))
+    tab.visit("/book/{item + 1}")
+    correct_store(tab, "{names[typed]} ")
+    if shops[typed] != shops[places[1 - item]] {
+      places[item] = typed
+    } else if shops[typed] == shops[places[item]] {
+      places = [typed, typed]
+    } else {
+      places[item] = places[1 - item]
+    }
+
+    expect saved_stores(tab).join(" ") == "{names[places[0]]} {names[places[1]]}"
+  }
+}
+
+test "a change that was begun under a store's old capitals doesn't bring them back" {
+  (first_click, last_click) = each(("Delete", "Undo"), ("Correct", "Save"))
+  tab = open_with(tea_and_rice("aldi"), address: "/book/2")
+  tab.click(first_click)
+  correct_store(open_tab("/book/1"), "Aldi")
+  if first_click == "Correct" { tab.type("Price for one", "2.50") }
+  tab.click(last_click)
+  expect saved_stores(tab) == ["Aldi", "Aldi"]
+  expect tab.has_text(css("tbody"), if first_click == "Correct" { "$2.50" } else { "$2.00" })
+}
+
+test "the price that she has just saved stays on show when its store's capitals change" {
+  tab = open_with(tea_and_rice("aldi"))
+  copy_tag(tab, "Jam", "8", "3", store: "aldi")
+  tab.click("Save price")
+  correct_store(open_tab("/book/1"), "Aldi")
+  expect saved_stores(tab) == ["Aldi", "Aldi", "Aldi"]
+  expect tab.is_visible("Saved") and tab.is_visible("First price")
 }
