@@ -23,7 +23,6 @@ The brief doesn't settle these. Each says what the page does today.
 
 3. **Should more shrinks be reported, at the risk of false ones?** 16 oz to 14.5 oz is missed if a 12 oz package was noted there in between, and one leftover 16 oz package withdraws a shrink for good. Yet a lighter cut of meat is reported as one, as there's no way to mark goods that are weighed out.
 6. **Should the sample's backup be marked as such?** It has the same file name as your own book's, and restoring it replaces yours.
-7. **Should a store's name be correctable?** Changing "aldi" to "Aldi" does nothing, since the first spelling always wins.
 
 ## The rules that it keeps
 
@@ -66,7 +65,7 @@ The proofs are about the answers that the rules give. Passing what you typed to 
 
 **After one visit, it opens without a signal.** That's only tested, by site/test/offline.mjs, which `stet release --scripts` runs on the release itself. It restarts Chromium with a server that drops every request, opens each screen and saves a price. It then finds that price again with a server that never answers. It doesn't cover a new release replacing an old one, or a browser that clears its storage.
 
-It's also proved that a reported shrink is a package at the same store that's over 1% and at most 25% smaller, and that a backup is only restored, or an item deleted, after you've answered yes to a question. Deleting an item or a price, or correcting a price, loses no other, and a restore brings all of a backup's items. What the question says, which item or price a button acts on, finding every shrink, the charts and saving are only tested. The limits on sizes and prices, and that an offer saves something, are checked at run time, as a form, a backup or the saved book is read.
+It's also proved that a reported shrink is a package at the same store that's over 1% and at most 25% smaller, and that a backup is only restored, or an item deleted, after you've answered yes to a question. Deleting an item or a price, or correcting a price, loses no other, and a restore brings all of a backup's items. Correcting a store's capitals leaves it with no other spelling. What the question says, which item or price a button acts on, finding every shrink, the charts and saving are only tested. The limits on sizes and prices, and that an offer saves something, are checked at run time, as a form, a backup or the saved book is read.
 
 ## How it decides
 
@@ -82,6 +81,7 @@ The brief leaves these open.
 - **Advice** is only for a price that's dated today. The page doesn't track your pantry, so enter any packs at home each time. There's no count while a use-by date is half typed. A month is 30 days.
 - **The packs at home** have a size of their own. It starts as the tag's when you enter their number, and after that only you change it. It's forgotten with the number, when you clear that or go on to another item. There's no count and no bill while they're in another measure than the tag, or their number or size can't be read. They're taken to keep for the item's full time from today. The use-by date is the shelf package's and doesn't shorten that, so when it comes sooner, the last bar is called "Shelf use-by" and not "Keeps".
 - **A shrink** is a size that's new to a store and from 1% to 25% smaller than the last similar one there. It's withdrawn if the larger size is seen there again. For goods that are weighed out, enter the price of 1 lb or 1 kg, or a lighter piece will look like a shrink.
+- **A store's capitals** change throughout the book when you correct a price and retype the same name with other capitals, whatever else you correct with it. A new price, one that's moved from another store and one that's brought back by Undo all take the book's spelling.
 - **A restore** replaces your whole book, and gives its items new addresses. So a dialog or an Undo that's still open in another tab can't change a restored item, and an old bookmark of an item's page finds nothing.
 - **An unreadable book** gets a warning on every screen, in the sample too, and each further one gets its own. The first save afterward has to keep a copy of its text. If the browser has no room for that, as with some 25,000 prices, you're told that the save failed, until you've discarded the text.
 - **The basket** holds fixed amounts, and charges for part of a package in proportion. Each item is at the cheapest of the stores' latest usual prices, leaving out any that's over 90 days older than the newest. A usual price is the price of one package, unless that itself was reduced in a sale. If all of an item's prices were, they all count. An item's first usual price stands in for earlier days.

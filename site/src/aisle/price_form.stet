@@ -40,7 +40,8 @@ fn spelled() -> NoteDraft {
 fn find_shown() -> (Item, Note)? {
   if @last_saved is some((saved_name, saved_note)) {
     saved_item = books.current.item_named(saved_name)
-    return if saved_item.notes.has(saved_note) { (saved_item, saved_note) } else { none }
+    found = books.current.find_again(saved_item, saved_note)
+    return if saved_item.notes.has(found) { (saved_item, found) } else { none }
   }
 
   note = spelled().preview(calendar.today) catch _ { return none }

@@ -30,7 +30,7 @@ action delete_note(id: Int, note: Note) {
 
   books.change_item(id, item => item.remove_note(note))
   if await toasts.show_with_button("Price deleted", "Undo") {
-    books.change_item(id, item => item.add_note(note))
+    books.change(book => book.put_back(id, note))
   }
 }
 
@@ -94,14 +94,13 @@ view CorrectionDialog(id: Int, note: Note, on.close) {
   var problem: Problem? = none
 
   fn save() {
-    @typed.store = books.current.spell_store(@typed.store)
     corrected = @typed.finish(calendar.today) catch found {
       @problem = found
       return
     }
 
-    original = copy note
-    books.change_item(id, item => item.correct_note(original, corrected))
+    (item_id, original) = (id, copy note)
+    books.change(book => book.correct_note(item_id, original, corrected))
     on.close()
   }
 

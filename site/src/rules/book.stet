@@ -119,3 +119,70 @@ pub fn Book.stores(self) -> List<Text> {
 pub fn Book.spell_store(self, typed: Str) -> Text {
   @stores().first_where(store => is_same_name(store, typed)) else unicode.trim(typed)
 }
+
+fn Book.spelled(self, note: Note) -> Note { Note { ..note, store: @spell_store(note.store) } }
+
+// Returns a note that was read from this item earlier, whose store may have been respelled since.
+pub fn Book.find_again(self, item: Item, note: Note) -> Note {
+  claim if item.notes.has(note) { result == note }
+  claim (result.day, result.tag) == (note.day, note.tag)
+
+  if item.notes.has(note) { note } else { @spelled(note) }
+}
+
+// Undoes a note's deletion.
+pub fn Book.put_back(edit self, id: Int, deleted: Note) {
+  note = @spelled(deleted)
+  @change_item(id, item => item.add_note(note))
+}
+
+// A note that's moved to another store takes the book's spelling of it. But if only the store's
+// capitals are changed, the whole book takes those.
+pub fn Book.correct_note(edit self, id: Int, before: Note, after: Note) {
+  spec respells =
+    old @items.has(id) and before.store != after.store and is_same_name(before.store, after.store)
+  claim if respells {
+    every _, item in @items { has_one_spelling(item.notes, after.store) }
+  }
+
+  // No other price is lost or changed, apart from those capitals.
+  claim every other, item in old @items {
+    @items.get(other) is some(now) and every note in item.notes {
+      (other == id and note == old @find_again(item, before))
+        or now.notes.has(if respells { respelled(note, after.store) } else { note })
+    }
+  }
+
+  original = @find_again(@items.get(id) else return, before)
+  if before.store == after.store or not is_same_name(before.store, after.store) {
+    corrected = @spelled(after)
+    @items[id].correct_note(original, corrected)
+    return
+  }
+
+  @items[id].correct_note(original, after)
+  @respell_store(after.store)
+}
+
+spec fn has_one_spelling(notes: [Note], store: Str) -> Bool {
+  every note in notes { note.store == store or not is_same_name(note.store, store) }
+}
+
+fn respelled(note: Note, store: Str) -> Note {
+  claim (result.day, result.tag) == (note.day, note.tag) and is_same_name(result.store, note.store)
+
+  if is_same_name(note.store, store) { Note { ..note, store } } else { note }
+}
+
+fn Book.respell_store(edit self, store: Str) {
+  claim every _, item in @items { has_one_spelling(item.notes, store) }
+  claim every id, item in old @items {
+    @items.get(id) is some(now)
+      and every note in item.notes { now.notes.has(respelled(note, store)) }
+  }
+
+  // Two notes that differed only in those capitals become one.
+  for _, edit item in @items {
+    item.notes = Set.of(item.notes.map(note => respelled(note, store))).keys()
+  }
+}

@@ -58,3 +58,19 @@ test "stores are listed from the latest visit, and keep their spelling" {
   expect book.stores() == ["Depot", "Corner"]
   expect book.spell_store(" depot") == "Depot" and book.spell_store("Hall ") == "Hall"
 }
+
+test "new capitals reach only that store, keep the notes in order, and join its spellings" {
+  var book = Book()
+  for store in ["aldi", "Depot", "ALDI"] { book.add_note("Tea", seen(0, 12, 8, store: store)) }
+  book.add_note("Rice", seen(0, 40, 2, store: "aldi"))
+  book.correct_note(2, seen(0, 40, 2, store: "aldi"), seen(0, 40, 3, store: "Aldi"))
+  expect book.items[1].notes == [seen(0, 12, 8, store: "Aldi"), seen(0, 12, 8, store: "Depot")]
+  expect book.items[2].notes == [seen(0, 40, 3, store: "Aldi")]
+}
+
+test "a correction to an item that has gone respells nothing" {
+  var book = Book()
+  book.add_note("Tea", seen(0, 12, 8, store: "aldi"))
+  book.correct_note(2, seen(0, 40, 2, store: "aldi"), seen(0, 40, 2, store: "Aldi"))
+  expect book.stores() == ["aldi"]
+}
