@@ -5,7 +5,7 @@ A shopper's record of shelf prices. It exposes shrinking packages, learns how of
 - **Aisle:** copy a shelf tag, with any offer. As you type, you get the unit price, its rank in the item's history, and a warning if the package has shrunk. Say once how fast you use the item and how long it keeps, and you're also told how many to buy and what they'll cost.
 - **Book:** see each item's chart, sales, shrinks and stores, and correct or delete its prices.
 - **Basket:** choose your usual items to chart their cost, and see how much of it is down to smaller packages. The chart's figures are in a table below it.
-- **Settings:** download or restore a backup. The book is kept only in your browser.
+- **Settings:** download or restore a backup. The book is kept only in your browser. Your backup is named like "price-book-2027-03-01.json", and the sample's like "price-book-sample-2027-03-01.json".
 
 A first visit opens on a sample book, which is kept apart from your own. Press "Start my own book" to begin.
 
@@ -22,7 +22,6 @@ Serve site/dist at the top of a site, with index.html as the answer to any unkno
 The brief doesn't settle these. Each says what the page does today.
 
 3. **Should more shrinks be reported, at the risk of false ones?** 16 oz to 14.5 oz is missed if a 12 oz package was noted there in between, and one leftover 16 oz package withdraws a shrink for good. Yet a lighter cut of meat is reported as one, as there's no way to mark goods that are weighed out.
-6. **Should the sample's backup be marked as such?** It has the same file name as your own book's, and restoring it replaces yours.
 
 ## The rules that it keeps
 

@@ -17,7 +17,8 @@ Backup is Json { is_saved = true }
 
 fn download() {
   text = json.encode(Backup { price_book: books.current })
-  Files.download(File([text], "price-book-{calendar.today}.json"))
+  name = if books.is_sample { "price-book-sample" } else { "price-book" }
+  Files.download(File([text], "{name}-{calendar.today}.json"))
 }
 
 fn describe(given: Book) -> Text {

@@ -19,7 +19,7 @@ test "a backup brings a whole book back, but only once she agrees" {
   elsewhere = open_tab("/settings", browser: "phone")
   elsewhere.click("Download")
   file = elsewhere.downloads()[0]
-  expect file.name == "price-book-2027-03-01.json"
+  expect file.name == "price-book-sample-2027-03-01.json"
 
   choose_backup(tab, file.body)
   tab.click("Cancel")
@@ -27,6 +27,16 @@ test "a backup brings a whole book back, but only once she agrees" {
   choose_backup(tab, file.body)
   tab.click("Restore")
   expect saved_items(tab) == sample_book(today).items.values()
+}
+
+test "a backup is named for the book that's open" {
+  tab = open_with([tea], address: "/settings")
+  tab.click("Download")
+  tab.click("Open the sample")
+  tab.click("Settings")
+  tab.click("Download")
+  expect tab.downloads().map(file => file.name)
+    == ["price-book-2027-03-01.json", "price-book-sample-2027-03-01.json"]
 }
 
 test "a file that isn't a backup, or that breaks the rules, changes nothing" {
