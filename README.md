@@ -72,7 +72,7 @@ The brief leaves these open.
 
 - **A rank** is among the item's other prices up to that day, with each offer taken in full. The cheapest third is good and the dearest third is high, with ties counted half on each side.
 - **A sale** is a price that you marked as one, an offer, or a price that's at least 10% under half or more of the last three unmarked prices for that package at that store, unless it's an everyday price or offer. Sightings no more than 10 days apart are one sale.
-- **An everyday offer** is a "Some free" or "Bundle" offer that's been noted with the same terms, for the same package at the same store, at most 10 days apart each time, for more than 28 days from first to last. The tag that you're typing counts as a sighting. The terms are the offer's own, such as "2 for $9.50", so the price of one may change, and a size within 1% of the run's last, on an earlier day, is the same package. Other notes in between don't break a run. No sighting in such a run is counted, labeled or charted as a sale. It's still an offer for its unit price, its rank, the bill and the basket, where it lowers the cost "With that week's sales". An offer that's noted less often can't be told from a string of sales, and is counted as those.
+- **An everyday offer** is a "Some free" or "Bundle" offer that's been noted with the same terms, for the same package at the same store, at most 10 days apart each time, for more than 28 days from first to last. The tag that you're typing counts as a sighting. The terms are the offer's own, such as "2 for $9.50", so the price of one may change, and a size within 1% of the run's last, on an earlier day, is the same package. Other notes in between don't break a run. No sighting in such a run is counted, labeled or charted as a sale. It's still an offer for its unit price, its rank, the bill and the basket, where it lowers the cost "With sales and offers". An offer that's noted less often can't be told from a string of sales, and is counted as those.
 - **An everyday price** is a price with no "Some free" or "Bundle" offer that has had such a run, at exactly the same price. Sightings count whether or not you marked them "On sale". None of them is counted, labeled or charted as a sale, and each is a usual price for the basket. Your mark is kept, and shows when you correct the price. Unmarked sightings are still what a later drop of 10% is measured from. A price that's noted more than 10 days apart never becomes an everyday one, so a standing "On sale" tag that you note every other week is a string of sales, and the start of a lasting cut is a sale.
 - **The next sale** is one median gap after the start of the last, or after its latest sighting if it has outlasted that gap. With fewer than two sales, or one that's overdue, the advice is for a week.
 - **A Book card** shows the price that was noted last. If the item is sold in several measures, it has the latest shrink in any of them, and the expected sale that's nearest to today, whether coming or overdue.

@@ -50,7 +50,7 @@ test "the keyboard can reach every figure that the chart shows to a mouse" {
   rows = tab.texts(css("details tbody td")).chunks(3).list().reversed()
   expect rows.size * 2 == tab.count(css(".point"))
   for row in rows {
-    for (name, cost) in [("At usual prices", row[1]), ("With that week's sales", row[2])] {
+    for (name, cost) in [("At usual prices", row[1]), ("With sales and offers", row[2])] {
       expect tab.count(css("[data-tip=\"{name}: {cost}, {row[0]}\"]")) == 1
     }
   }

@@ -11,7 +11,7 @@ data Row { day: Date, usual: Cents, with_sales: Cents }
 pub Row is fields.Fields
 
 const usual_name = "At usual prices"
-const sales_name = "With that week's sales"
+const sales_name = "With sales and offers"
 
 fn series(name: Str, rows: [Row], cost_in: fn(Row) -> Cents) -> Series {
   points = rows.map(row => {
