@@ -17,12 +17,6 @@ A first visit opens on a sample book, which is kept apart from your own. Press "
 
 Serve site/dist at the top of a site, with index.html as the answer to any unknown path. A release has a service worker, so that it can open without a signal.
 
-## Questions for the owner
-
-The brief doesn't settle these. Each says what the page does today.
-
-3. **Should more shrinks be reported, at the risk of false ones?** 16 oz to 14.5 oz is missed if a 12 oz package was noted there in between, and one leftover 16 oz package withdraws a shrink for good. Yet a lighter cut of meat is reported as one, as there's no way to mark goods that are weighed out.
-
 ## The rules that it keeps
 
 The proofs are about the answers that the rules give. Passing what you typed to them, showing their answers, and that they give one without a panic are only tested.
@@ -79,7 +73,7 @@ The brief leaves these open.
 - **An offer's group is completed** if you need at least half of it or the rest would cost nothing, unless any would spoil or that makes over 9,999. An offer that saves nothing is refused.
 - **Advice** is only for a price that's dated today. The page doesn't track your pantry, so enter any packs at home each time. There's no count while a use-by date is half typed. A month is 30 days.
 - **The packs at home** have a size of their own. It starts as the tag's when you enter their number, and after that only you change it. It's forgotten with the number, when you clear that or go on to another item. There's no count and no bill while they're in another measure than the tag, or their number or size can't be read. They're taken to keep for the item's full time from today. The use-by date is the shelf package's and doesn't shorten that, so when it comes sooner, the last bar is called "Shelf use-by" and not "Keeps".
-- **A shrink** is a size that's new to a store and from 1% to 25% smaller than the last similar one there. It's withdrawn if the larger size is seen there again. For goods that are weighed out, enter the price of 1 lb or 1 kg, or a lighter piece will look like a shrink.
+- **A shrink** is a size that's new to a store and from 1% to 25% smaller than the last similar one there. It's withdrawn if the larger size is seen there again. The rule would rather miss a shrink than accuse a store wrongly: 16 oz to 14.5 oz is missed if a 12 oz package was noted there in between, and one leftover 16 oz package withdraws a shrink for good. There's no way to mark goods that are weighed out, so enter the price of 1 lb or 1 kg, or a lighter piece will look like a shrink.
 - **A store's capitals** change throughout the book when you correct a price and retype the same name with other capitals, whatever else you correct with it. A new price, one that's moved from another store and one that's brought back by Undo all take the book's spelling.
 - **A restore** replaces your whole book, and gives its items new addresses. So a dialog or an Undo that's still open in another tab can't change a restored item, and an old bookmark of an item's page finds nothing.
 - **An unreadable book** gets a warning on every screen, in the sample too, and each further one gets its own. The first save afterward has to keep a copy of its text. If the browser has no room for that, as with some 25,000 prices, you're told that the save failed, until you've discarded the text.
