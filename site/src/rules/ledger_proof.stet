@@ -76,8 +76,6 @@ proof fn every_sighting_is_known(note: Note, saved: [Note], known: [Note]) {
     runs.stays_everyday(known, saved + [note], other)
     runs.stays_everyday(saved + [note], known, other)
   }
-
-  sales.same_runs_give_same_sales(shown, known, saved + [note])
 }
 
 spec fn without(notes: [Note], gone: [Note]) -> [Note] { notes.filter(note => not gone.has(note)) }
@@ -180,7 +178,6 @@ proof fn sightings_can_go(given: [Note], notes: [Note], gone: [Note], rest: [Not
   if gone.has(note) { return }
   if note.tag.offer is :regular { usual_prices_stay(earlier, gone, note) }
   prove is_sale_price(earlier, note) == is_sale_price(without(earlier, gone), note)
-  prove without(given, gone) == without(earlier, gone) + [note]
 }
 
 proof fn usual_prices_stay(earlier: [Note], gone: [Note], note: Note) {

@@ -45,7 +45,12 @@ pub fn is_sale(history: History, at: Size, everyday: Set<Note>) -> Bool {
     if not is_usual_price_for(other, note) { continue }
     if undercuts(note, other) { undercut += 1 }
     compared += 1
-    if compared == 3 { break }
+    if compared == 3 {
+      // These are the last three, whatever came before them.
+      prove usual_prices(history.notes[..at], note).last_items(3)
+        == usual_prices(history.notes[done..at], note)
+      break
+    }
   }
 
   undercut > 0 and undercut * 2 >= compared
