@@ -86,6 +86,19 @@ test "discarding the text before any save leaves her an empty book, if the brows
   expect saved_names(tab) == ["Rice"] and warnings(tab) == if is_full { 1 } else { 0 }
 }
 
+test "a text that's discarded after a save has failed stays gone, and the next save works" {
+  tab = open_unreadable()
+  tab.set_storage_full(true)
+  copy_tag(tab, "Rice", "12", "9")
+  tab.click("Save price")
+  expect rescued(tab) == [cut_off]
+  tab.set_storage_full(false)
+  answer_first_warning(tab, "Discard it")
+  tab.click("Save price")
+  tab.reload()
+  expect saved_names(tab) == ["Rice"] and warnings(tab) == 0
+}
+
 test "a yes discards only the text that she was asked about" {
   (tab, other) = (open_unreadable(), open_tab("/"))
   tab.click("Discard the text")
