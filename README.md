@@ -76,7 +76,7 @@ The brief leaves these open.
 - **A shrink** is a size that's new to a store and from 1% to 25% smaller than the last similar one there. It's withdrawn if the larger size is seen there again. The rule would rather miss a shrink than accuse a store wrongly: 16 oz to 14.5 oz is missed if a 12 oz package was noted there in between, and one leftover 16 oz package withdraws a shrink for good. There's no way to mark goods that are weighed out, so enter the price of 1 lb or 1 kg, or a lighter piece will look like a shrink.
 - **A store's capitals** change throughout the book when you correct a price and retype the same name with other capitals, whatever else you correct with it. A new price, one that's moved from another store and one that's brought back by Undo all take the book's spelling.
 - **A restore** replaces your whole book, and gives its items new addresses. So a dialog or an Undo that's still open in another tab can't change a restored item, and an old bookmark of an item's page finds nothing.
-- **An unreadable book** gets a warning on every screen, in the sample too, and each further one gets its own. The first save afterward has to keep a copy of its text. If the browser has no room for that, as with some 25,000 prices, you're told that the save failed, until you've discarded the text.
+- **An unreadable book** gets a warning on every screen, in the sample too, and each further one gets its own. The first save afterward has to keep a copy of its text. If the browser has no room for that, as with some 25,000 prices, or the text was cut in the middle of an emoji, you're told that the save failed. It goes through once you've discarded the text, which you can download first.
 - **The basket** holds fixed amounts, and charges for part of a package in proportion. Each item is at the cheapest of the stores' latest usual prices, leaving out any that's over 90 days older than the newest. A usual price is the price of one package, unless that itself was reduced in a sale. If all of an item's prices were, they all count. An item's first usual price stands in for earlier days.
 - **The loss to shrinking** is what an item would save today if its package still had its old size, at the store that gives its cost. It counts that store's shrinks since the chart's start, and any that was first seen elsewhere in that time, before that store had the smaller size.
 

@@ -35,6 +35,10 @@ pub fn open_own() {
   @wants_sample = false
 }
 
+pub fn retry_failed_save() {
+  if @own.has_failed { @own.set(@own.value) }
+}
+
 pub fn open_sample() { @wants_sample = true }
 
 pub fn replace_own(restored: Book) {

@@ -28,12 +28,18 @@ fn find_texts() -> List<Text> {
 // Returns false if the browser refused. It goes by the text, since another tab may have saved a
 // sound book, or found another that's unreadable, while she was being asked.
 pub fn discard(text: Str) -> Bool {
+  if Storage.get(:unsent, own_key) == text {
+    // This goes around the slot, which would need room for a copy.
+    _ = Storage.set(:unsent, own_key, json.encode(Book()))
+
+    // A slot whose save has failed still has the text, and copies it as it saves.
+    books.retry_failed_save()
+  }
+
   for key in keys_of_copies() {
     if Storage.get(:unsent, key) == text { _ = Storage.set(:unsent, key, none) }
   }
 
-  // A save through the slot would copy the text again.
-  _ = Storage.set_if_unchanged(:unsent, own_key, text, json.encode(Book()))
   look_again()
   not @texts.has(text)
 }
