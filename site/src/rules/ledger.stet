@@ -3,8 +3,8 @@ import time { days_between }
 import ./day_order { by_day, is_by_day }
 import ./history { History, Rank }
 import ./item { Note }
-import ./runs { everyday_sightings, is_everyday }
 import ./quantity { Measure, Unit }
+import ./runs { everyday_sightings, is_everyday }
 import ./sales { Rhythm, Sale, is_sale_price, sales_among }
 import ./shrinks { Shrink }
 import ./tag { Offer }
