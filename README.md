@@ -2,10 +2,12 @@
 
 A shopper's record of shelf prices. It exposes shrinking packages, learns how often things go on sale, and says how many to buy today. It's a web page with no server, written in Stet. Stet's pages are experimental, and this one has only been tried in Chromium.
 
-- **Aisle:** copy a shelf tag, with any offer. As you type, you get the unit price, its rank in the item's history, and a warning if the package has shrunk. Say once how fast you use the item and how long it keeps, and you're also told how many to buy and what they'll cost.
+- **Aisle:** copy a shelf tag, with any offer. As you type, you get the unit price, its rank in the item's history, and a warning if the package has shrunk. Say once how fast you use the item and how long it keeps, and you're also told how many to buy and what they'll cost. "I bought" saves the price and puts the packs in your pantry.
+- **Pantry:** see each item's lots, what's left, the days of supply and how much will spoil. It runs itself down at your usage. You can add, correct or remove a lot, or take an item out.
+- **Trip:** see what has under 7 days of supply, where to buy it, how many, and the bill at each store.
 - **Book:** see each item's chart, sales, shrinks and stores, and correct or delete its prices.
 - **Basket:** choose your usual items to chart their cost, and see how much of it is down to smaller packages. The chart's figures are in a table below it.
-- **Settings:** download or restore a backup. The book is kept only in your browser. Your backup is named like "price-book-2027-03-01.json", and the sample's like "price-book-sample-2027-03-01.json".
+- **Settings:** download or restore a backup, which has your pantry too. The book is kept only in your browser. Your backup is named like "price-book-2027-03-01.json", and the sample's like "price-book-sample-2027-03-01.json".
 
 A first visit opens on a sample book, which is kept apart from your own. Press "Start my own book" to begin.
 
@@ -29,7 +31,9 @@ The proofs are about the answers that the rules give. Passing what you typed to 
 - Proved: the bill for any number of packages gives the offer on each whole group, and charges the single price for the rest. It's never more than buying them singly. The cost of an amount in the basket gets the discount once for each whole group that it fills.
 - Only tested: the receipt on the screen, and that an offer's unit price is shown with the number that it takes.
 
-**You're never told to buy more than you can use before it spoils.** That holds even if the next package would be free, and the answer may be none.
+**The pantry never counts what's been used up or has spoiled,** however often or seldom you open the page.
+
+**You're never told to buy more than you can use before it spoils,** in the Aisle or on the list for the trip. That holds even if the next package would be free, and the answer may be none.
 - Proved: if you're told to buy any, those and the packs at home, each at its own size, get used up within the time that the item keeps, and by the use-by date if you gave one. It's enough to last until the expected sale, unless one more would spoil or it has reached 9,999. It's no more than that takes, except to complete one group of an offer. A week is 7 days, a month 30 and a year 365.
 - Proved: a group is completed when the rule below says so, and only then. The days of supply are the whole days that those and the packs at home will last, up to the time that the item keeps. The reason says truly whether the count is the fewest that will last (up to 9,999), more to complete an offer, or fewer since another would spoil.
 - Only tested: that the screen hands the expected sale to the rule, and the words for each reason.
@@ -71,8 +75,12 @@ The brief leaves these open.
 - **The next sale** is one median gap after the start of the last, or after its latest sighting if it has outlasted that gap. With fewer than two sales, or one that's overdue, the advice is for a week.
 - **A Book card** shows the price that was noted last. If the item is sold in several measures, it has the latest shrink in any of them, and the expected sale that's nearest to today, whether coming or overdue.
 - **An offer's group is completed** if you need at least half of it or the rest would cost nothing, unless any would spoil or that makes over 9,999. An offer that saves nothing is refused.
-- **Advice** is only for a price that's dated today. The page doesn't track your pantry, so enter any packs at home each time. There's no count while a use-by date is half typed. A month is 30 days.
-- **The packs at home** have a size of their own. It starts as the tag's when you enter their number, and after that only you change it. It's forgotten with the number, when you clear that or go on to another item. There's no count and no bill while they're in another measure than the tag, or their number or size can't be read. They're taken to keep for the item's full time from today. The use-by date is the shelf package's and doesn't shorten that, so when it comes sooner, the last bar is called "Shelf use-by" and not "Keeps".
+- **Advice** is only for a price that's dated today. While "Packs at home" is blank, it counts the part of your pantry that you can use before it spoils, and warns of the rest. A typed number, even 0, overrides the pantry. There's no count while a use-by date is half typed. A month is 30 days.
+- **Typed packs at home** have a size of their own. It starts as the tag's when you enter their number, and after that only you change it. It's forgotten with the number, when you clear that or go on to another item. There's no count and no bill while they're in another measure than the tag, or their number or size can't be read. They're taken to keep for the item's full time from today. The use-by date is the shelf package's and doesn't shorten that, so when it comes sooner, the last bar is called "Shelf use-by" and not "Keeps".
+- **A purchase** is from 1 to 9,999 packs of today's tag. It saves the price, and adds a lot with today's date and any use-by date. Typed packs at home first replace the item's lots, dated today. Undo puts the pantry back and keeps the price.
+- **Lots** are used steadily at your usage, the one that spoils first going first, with ties to the older. Days with nothing at home use nothing. A lot spoils on its date plus the time that the item keeps, or on any earlier use-by date, and on that day what's left is gone. A change of usage or keeping time applies from today, and nothing that's gone comes back. An amount that you enter is what's left today. Correcting or deleting a price never changes a lot.
+- **An item's supply is unknown** while it has no usage, or has a lot in another measure. That lot isn't used, though it can spoil, and the pantry gives the item no days and no count.
+- **The list for the trip** tries the prices in your usage's measure. Those are the stores' latest usual prices, as the basket finds them, with any everyday offer, and the sales and offers of today and the six days before, unless that package was noted at that store on a later day. Each gets the Aisle's count, with the next sale that the saved prices give. The lowest bill per unit bought wins, and a tie goes to the latest price. An item is listed apart if it has no price to try, if even one would spoil, or if its supply is unknown.
 - **A shrink** is a size that's new to a store and from 1% to 25% smaller than the last similar one there. It's withdrawn if the larger size is seen there again. The rule would rather miss a shrink than accuse a store wrongly: 16 oz to 14.5 oz is missed if a 12 oz package was noted there in between, and one leftover 16 oz package withdraws a shrink for good. There's no way to mark goods that are weighed out, so enter the price of 1 lb or 1 kg, or a lighter piece will look like a shrink.
 - **A store's capitals** change throughout the book when you correct a price and retype the same name with other capitals, whatever else you correct with it. A new price, one that's moved from another store and one that's brought back by Undo all take the book's spelling.
 - **A restore** replaces your whole book, and gives its items new addresses. So a dialog or an Undo that's still open in another tab can't change a restored item, and an old bookmark of an item's page finds nothing.
