@@ -3,6 +3,7 @@ import widgets/dialog
 import ../rules/item { Habit, Item, Period, PeriodCount, Span }
 import ../rules/quantity { Quantity, TypedAmount }
 import ../state/books
+import ../state/calendar
 import ./inputs { QuantityField }
 import ./words
 
@@ -39,8 +40,8 @@ view HabitDialog(item: Item, package: Quantity?, on.close) {
       keeps: Span { count: @keeps else return, period: @keeps_period },
     }
 
-    name = copy item.name
-    books.change(book => book.set_habit(name, habit))
+    (name, today) = (copy item.name, calendar.today)
+    books.change(book => book.set_habit(name, habit, today))
     on.close()
   }
 

@@ -1,13 +1,12 @@
 // How many packages to buy today.
 import time { Date, days_between }
 import ./item { Habit }
+import ./pantry { PackCount }
 import ./quantity { Quantity, Thousandths }
 import ./tag { Packages, Tag, max_packages }
 
 // With no sale in sight, she buys for a week, which is about one shopping trip.
 const trip_days = 7
-
-pub type PackCount = Thousandths where 0 < it <= 9_999
 
 // The packs at home, which needn't be the size of those on the shelf.
 pub data Stock { packs: PackCount, size: Quantity }

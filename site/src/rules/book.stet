@@ -1,7 +1,9 @@
 // A whole price book, as it's saved.
 import json { Json }
+import time { Date }
 import unicode
 import ./item { Habit, Item, Note }
+import ./stocking
 
 // A book's prices are all in one currency, and choosing another only changes the symbol.
 pub table Currency | code: Str | label: Str {
@@ -87,9 +89,9 @@ pub fn Book.add_note(edit self, item_name: Str, note: Note) -> ignorable Bool {
   @items[id].add_note(note)
 }
 
-pub fn Book.set_habit(edit self, item_name: Str, habit: Habit) {
+pub fn Book.set_habit(edit self, item_name: Str, habit: Habit, today: Date) {
   id = @find_or_add(item_name)
-  @items[id].habit = habit
+  stocking.set_habit(edit @items[id], habit, today)
 }
 
 // An item that's new to the basket starts with the amount in its latest package.

@@ -1,7 +1,9 @@
 // Short ways to write the tests' data.
 import time { Date }
 import ./item { Habit, Item, Note, PeriodCount, Span }
+import ./pantry { PackCount, Packs }
 import ./quantity { Amount, Quantity, Unit }
+import ./stocking { NewLot }
 import ./tag { Offer, Price, Tag }
 
 // A page test's clock starts on this day too.
@@ -10,6 +12,29 @@ pub const today = Date { year: 2027, month: 3, day: 1 }
 pub fn days_ago(count: Int) -> Date { today.plus_days(-count) else panic("that's too far") }
 
 pub fn ounces(amount: Amount) -> Quantity { Quantity { amount, unit: :ounce } }
+
+pub fn pounds(amount: Amount) -> Quantity { Quantity { amount, unit: :pound } }
+
+pub fn usage(amount: Quantity, every_days: PeriodCount, keeps: PeriodCount = 365) -> Habit {
+  Habit {
+    amount,
+    interval: Span { count: every_days, period: :day },
+    keeps: Span { count: keeps, period: :day },
+  }
+}
+
+// Returns the item with a lot that was added on the day that it was bought.
+pub fn stocked(
+  take item: Item,
+  count: PackCount,
+  ago: Int = 0,
+  size: Quantity = pounds(1),
+  use_by: Date? = none,
+) -> Item {
+  day = days_ago(ago)
+  stocking.add_lot(edit item, NewLot { packs: Packs { count, size }, bought: day, use_by }, day)
+  item
+}
 
 pub fn seen(
   ago: Int,

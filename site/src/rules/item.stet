@@ -1,6 +1,7 @@
 // One product, with the prices that were noted for it and the way that the household uses it.
 import json { Json }
 import time { Date }
+import ./pantry { Pantry }
 import ./quantity { Measure, Quantity }
 import ./tag { Tag }
 
@@ -35,12 +36,15 @@ pub fn Span.days(self) -> Int {
 // after it's bought.
 pub data Habit { amount: Quantity, interval: Span, keeps: Span }
 
-// `in_basket` is how much of the item is in the usual basket.
+// `in_basket` is how much of the item is in the usual basket. `pantry` is none unless the item is
+// in the pantry, and `lots_added` outlasts it, so that an Undo's ids never come to mean other lots.
 pub data Item {
   name: Text,
   notes: List<Note> = [],
   habit: Habit? = none,
   in_basket: Quantity? = none,
+  pantry: Pantry? = none,
+  lots_added: Int = 0,
 }
 
 pub Item is Json

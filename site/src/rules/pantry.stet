@@ -1,0 +1,99 @@
+// What's at home of one item. It's saved as it stood on the day of its last change, and any later
+// day is worked out from that, so opening the page changes nothing.
+import time { Date, days_between }
+import ./item { Habit }
+import ./quantity { Quantity, Thousandths }
+
+pub type PackCount = Thousandths where 0 < it <= 9_999
+
+// The packs at home, which needn't be the size of those on the shelf.
+pub data Packs { count: PackCount, size: Quantity }
+
+// Returns the amount in thousandths of a magnitude, since a pack may be partly used.
+pub fn Packs.amount(self) -> i128 { @size.magnitude() * @count.units }
+
+const largest_amount: i128 = 4_000_000_000_000_000_000_000
+
+// An egg every three days is a third of one a day. So a pantry splits each thousandth of a
+// magnitude into `scale` crumbs, enough to make a day's use a whole number of them.
+pub type Scale = Int where 1 <= it <= 10_000_000_000
+pub type Crumbs = i128 where 0 <= it <= largest_amount * 10_000_000_000
+
+// `size` is that of one pack. A later lot has a higher id.
+pub data Lot { key id: Int, size: Quantity, bought: Date, use_by: Date? = none, left: Crumbs }
+
+pub data Pantry { day: Date, scale: Scale = 1, lots: List<Lot> = [] }
+  where lots.all(lot => days_between(lot.bought, day) >= 0 and lot.left <= largest_amount * scale)
+
+// Returns the days from `day` until it spoils, or none if nothing says when that is.
+pub fn Lot.days_fresh(self, day: Date, habit: Habit?) -> Int? {
+  by_label = @use_by.map(last_day => days_between(day, last_day))
+  by_age = (habit else return by_label).keeps.days() - days_between(@bought, day)
+  min(by_age, by_label else by_age)
+}
+
+pub fn Lot.is_used_by(self, habit: Habit) -> Bool { @size.measure() == habit.amount.measure() }
+
+// Returns the pantry as it stands today, with its lots in the order that they'll be used. `habit`
+// has to have held since the pantry's own day.
+pub fn Pantry.on(self, today: Date, habit: Habit?) -> Pantry {
+  // A clock that's set back brings nothing back, and uses no day twice.
+  day = if @lots.is_empty() or days_between(@day, today) > 0 { today } else { @day }
+
+  var ready = @in_multiple_of(habit?.interval.days() else 1)
+  ready.lots = ready.lots.sorted_by(
+    lot => (lot.days_fresh(@day, habit) else Int.max_value(), lot.bought.day_number(), lot.id)
+  )
+  ready.run_down(day, habit)
+}
+
+fn Pantry.run_down(self, day: Date, habit: Habit?) -> Pantry {
+  used = if habit is some(usage) {
+    @portions(usage, days_between(@day, day))
+  } else {
+    List.filled(@lots.size, i128(0))
+  }
+
+  var lots = List<Lot>()
+  for at, lot in @lots {
+    has_spoiled = lot.days_fresh(day, habit) is some(days) and days <= 0
+    if used[at] < lot.left and not has_spoiled {
+      lots.push(Lot { ..lot, left: lot.left - used[at] })
+    }
+  }
+
+  Pantry { day, scale: @scale, lots }
+}
+
+// Returns the crumbs that she uses in a day.
+pub fn Pantry.daily_use(self, habit: Habit) -> i128 {
+  require @scale % habit.interval.days() == 0
+
+  habit.amount.magnitude() * 1000 * (@scale / habit.interval.days())
+}
+
+// Returns the crumbs of each lot that she uses in the next `days`, taking the lots in order.
+pub fn Pantry.portions(self, habit: Habit, days: Int) -> List<i128> {
+  daily = @daily_use(habit)
+  var portions = List<i128>(), used: i128 = 0
+  for lot in @lots {
+    time = min(days, lot.days_fresh(@day, habit) else days)
+    portion = if lot.is_used_by(habit) { (daily * time - used).clamp(0, lot.left) } else { 0 }
+    portions.push(portion)
+    used += portion
+  }
+
+  portions
+}
+
+// Returns the same pantry, at a scale that `divisor` goes into. That's exact, unless many odd
+// intervals have outgrown a Scale. Then each lot is rounded down, by under a millionth of a piece.
+pub fn Pantry.in_multiple_of(self, divisor: Scale) -> Pantry {
+  scale = Scale.of(i128(@scale / @scale.gcd(divisor)) * divisor) else divisor
+  lots = @lots.map(lot => Lot { ..lot, left: rescaled(lot.left, @scale, scale) })
+  Pantry { day: @day, scale, lots }
+}
+
+fn rescaled(crumbs: Crumbs, from: Scale, to: Scale) -> Crumbs {
+  if to % from == 0 { crumbs * (to / from) } else { crumbs / from * to }
+}
