@@ -32,6 +32,9 @@ pub fn Lot.days_fresh(self, day: Date, habit: Habit?) -> Int? {
   min(by_age, by_label else by_age)
 }
 
+// This is also none for a day past the end of the calendar.
+pub fn Lot.spoils_on(self, habit: Habit?) -> Date? { @bought.plus_days(try @days_fresh(@bought, habit)) }
+
 pub fn Lot.is_used_by(self, habit: Habit) -> Bool { @size.measure() == habit.amount.measure() }
 
 // Returns the pantry as it stands today, with its lots in the order that they'll be used. `habit`

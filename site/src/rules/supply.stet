@@ -1,0 +1,99 @@
+// What an item's pantry comes to today: what's left, how long it will last, and what will spoil.
+import time { Date }
+import ./item { Habit, Item }
+import ./pantry { Lot, Pantry }
+import ./quantity { Measure, Quantity, Unit }
+
+// An amount to show, which is never added up or compared.
+pub data Rough { number: F64, unit: Unit }
+
+// A lot as it stands today. `spoiling` is the crumbs of it that she won't get to in time.
+pub data Holding { key id: Int, lot: Lot, spoils_on: Date?, spoiling: i128 }
+
+pub type Portion = i128 where 0 <= it <= 1_500_000_000_000_000_000_000_000
+
+// What she can use before it spoils. `amount` is in thousandths of a magnitude, times the days in
+// her usage's interval, which is how the advice counts.
+pub data Usable { amount: Portion, days: Int, will_spoil: Bool }
+
+pub type Unknown = no_usage | other_measure(Measure)
+pub type Outlook = known(Usable) | unknown(Unknown)
+
+pub type Supply {
+  pub readonly lots: List<Holding>,
+  pub readonly outlook: Outlook,
+  scale: Int,
+  usage_unit: Unit?,
+}
+
+// Returns none if the item isn't in the pantry.
+pub fn Supply.of(item: Item, today: Date) -> Supply? {
+  now = (try item.pantry).on(today, item.habit)
+  usable = item.habit.map(habit => now.portions(habit, habit.keeps.days()))
+  lots = List.filled_by(now.lots.size, at => {
+    lot = now.lots[at]
+    is_used = item.habit is some(habit) and lot.is_used_by(habit)
+    Holding {
+      id: lot.id,
+      lot,
+      spoils_on: lot.spoils_on(item.habit),
+      spoiling: if is_used and usable is some(portions) { lot.left - portions[at] } else { 0 },
+    }
+  })
+
+  Supply {
+    lots,
+    outlook: outlook_for(now, item.habit),
+    scale: now.scale,
+    usage_unit: item.habit?.amount.unit,
+  }
+}
+
+fn outlook_for(now: Pantry, usage: Habit?) -> Outlook {
+  habit = usage else return :unknown(:no_usage)
+  if now.lots.first_where(lot => not lot.is_used_by(habit)) is some(stray) {
+    return :unknown(:other_measure(stray.size.measure()))
+  }
+
+  usable = now.portions(habit, habit.keeps.days()).sum()
+
+  // It's rounded up, so that the advice never finds room that isn't there.
+  step = now.scale / habit.interval.days()
+  :known(Usable {
+    amount: (usable + step - 1) / step,
+    days: Int(usable / now.daily_use(habit)),
+    will_spoil: usable < now.lots.sum(lot => lot.left),
+  })
+}
+
+pub fn Supply.days(self) -> Int? {
+  if @outlook is :known(usable) { usable.days } else { none }
+}
+
+// Returns how many packs of this size some crumbs come to.
+pub fn Supply.packs(self, crumbs: i128, size: Quantity) -> F64 {
+  F64(crumbs) / F64(size.magnitude() * 1000 * @scale)
+}
+
+pub fn Supply.rough(self, crumbs: i128, unit: Unit) -> Rough {
+  Rough { number: @packs(crumbs, Quantity { amount: 1, unit }), unit }
+}
+
+// Returns a total for each measure, in her usage's unit if that fits.
+pub fn Supply.left(self) -> List<Rough> {
+  @lots.group_by(held => held.lot.size.measure()).map((measure, lots) => {
+    unit = if @usage_unit is some(used) and used.measure == measure {
+      used
+    } else {
+      lots[0].lot.size.unit
+    }
+
+    @rough(lots.sum(held => held.lot.left), unit)
+  })
+}
+
+// Returns none if she'll get through every lot that's being used.
+pub fn Supply.spoiling(self) -> Rough? {
+  crumbs = @lots.sum(held => held.spoiling)
+  if crumbs > 0 { @rough(crumbs, try @usage_unit) } else { none }
+}

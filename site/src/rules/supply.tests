@@ -1,0 +1,161 @@
+import ./examples { butter, days_ago, ounces, pounds, stocked, today, usage }
+import ./pantry { Packs }
+import ./stocking { NewLot }
+
+fn supply_of(item: Item, days: Int = 0) -> Supply {
+  Supply.of(item, days_ago(-days)) else panic("it's in the pantry")
+}
+
+fn lb(number: F64) -> Rough { Rough { number, unit: :pound } }
+
+test "the supply is the whole days that what won't spoil will last" {
+  short = supply_of(stocked(butter(keeps: 21), 9, ago: 14))
+  expect (short.left(), short.days(), short.spoiling()) == ([lb(7.0)], 7, lb(6.0))
+  expect short.lots[0].spoils_on == days_ago(-7)
+
+  mixed = supply_of(stocked(stocked(butter(), 3), 1, size: ounces(8)))
+  expect (mixed.left(), mixed.days(), mixed.spoiling()) == ([lb(3.5)], 24, none)
+}
+
+test "an item that has run out has no days, and one that was never in the pantry has no supply" {
+  expect supply_of(stocked(butter(), 1, ago: 7)).days() == 0
+  expect Supply.of(butter(), today) is none
+}
+
+test "the supply is unknown without a usage, or until a lot in another measure has gone" {
+  expect supply_of(stocked(Item { name: "Jam" }, 2)).outlook == :unknown(:no_usage)
+
+  bottle = Quantity { amount: 500, unit: :milliliter }
+  item = stocked(stocked(butter(), 7), 1, size: bottle, use_by: days_ago(-7))
+  expect supply_of(item).outlook == :unknown(:other_measure(:volume))
+  expect supply_of(item).left() == [Rough { number: 500.0, unit: :milliliter }, lb(7.0)]
+  expect supply_of(item, days: 7).days() == 42
+}
+
+// The rest compares the pantry with a model that lives through every day. It counts in 420ths of an
+// ounce or a piece, so that any interval up to a week divides them.
+type Few = Int where 1 <= it <= 7
+type Days = Int where 1 <= it <= 24
+type Age = Int where 0 <= it <= 6
+
+type Step =
+  | add(halves: Few, size: Few, is_counted: Bool, ago: Age, use_in: Days?)
+  | use_at(amount: Few, interval: Few, keeps: Days, is_counted: Bool)
+  | pass(days: Few)
+
+data ModelLot { id: Int, size: Int, is_counted: Bool, bought: Int, use_by: Int?, left: Int }
+data ModelHabit { daily: Int, keeps: Int, is_counted: Bool }
+data Model { day: Int = 0, added: Int = 0, lots: List<ModelLot> = [], habit: ModelHabit? = none }
+
+fn Model.last_day(self, lot: ModelLot) -> Int {
+  min(lot.use_by else 1_000_000, lot.bought + (@habit?.keeps else 1_000_000))
+}
+
+fn Model.throw_out(edit self) {
+  @lots = @lots.filter(lot => lot.left > 0 and @last_day(lot) > @day)
+}
+
+// Returns how much was used.
+fn Model.live_a_day(edit self) -> ignorable Int {
+  @lots = @lots.sorted_by(lot => (@last_day(lot), lot.bought, lot.id))
+  var used = 0
+  if @habit is some(habit) {
+    for edit lot in @lots {
+      if lot.is_counted != habit.is_counted { continue }
+      taken = min(lot.left, habit.daily - used)
+      lot.left -= taken
+      used += taken
+    }
+  }
+
+  @day += 1
+  @throw_out()
+  used
+}
+
+// Returns the whole days that she'd get her fill, and whether anything would be thrown out.
+fn Model.outlook(self) -> (Int, Bool)? {
+  habit = try @habit
+  if @lots.any(lot => lot.is_counted != habit.is_counted) { return none }
+  var future = copy self, days = 0, used = 0
+  while not future.lots.is_empty() {
+    in_a_day = future.live_a_day()
+    used += in_a_day
+    if in_a_day == habit.daily { days += 1 }
+  }
+
+  (days, used < @lots.sum(lot => lot.left))
+}
+
+fn amount_of(number: Few, is_counted: Bool) -> Quantity {
+  Quantity.typed(F64(number), if is_counted { :piece } else { :ounce }) else panic("it's small")
+}
+
+fn half_packs(halves: Few) -> pantry.PackCount { quantity.Thousandths.units(halves * 500) }
+
+fn take_step(edit item: Item, edit model: Model, step: Step) {
+  day = days_ago(-model.day)
+  match step {
+    :add(halves, size, is_counted, ago, use_in) => {
+      (bought, use_by) = (model.day - ago, use_in.map(days => model.day + days - 2))
+      added = NewLot {
+        packs: Packs { count: half_packs(halves), size: amount_of(size, is_counted) },
+        bought: days_ago(-bought),
+        use_by: use_by.map(last => days_ago(-last)),
+      }
+
+      stocking.add_lot(edit item, added, day)
+      model.added += 1
+      model.lots.push(ModelLot {
+        id: model.added,
+        size,
+        is_counted,
+        bought,
+        use_by,
+        left: halves * size * 210,
+      })
+    }
+    :use_at(amount, interval, keeps, is_counted) => {
+      habit = usage(amount_of(amount, is_counted), interval, keeps: keeps)
+      stocking.set_habit(edit item, habit, day)
+      model.habit = ModelHabit { daily: amount * 420 / interval, keeps, is_counted }
+    }
+    :pass(days) => for _ in 0..days { model.live_a_day() }
+  }
+
+  model.throw_out()
+}
+
+fn agrees(item: Item, model: Model) -> Bool {
+  found = supply_of(item, days: model.day)
+  outlook = if found.outlook is :known(usable) { (usable.days, usable.will_spoil) } else { none }
+  outlook == model.outlook()
+    and found.lots.size == model.lots.size
+    and model.lots.all(lot => found.lots.any(held => {
+      one = amount_of(1, lot.is_counted).magnitude() * 1000 * found.scale
+      held.id == lot.id and held.lot.left * 420 == one * lot.left
+    }))
+}
+
+test "the pantry agrees with a model that lives through every day" (steps: List<Step>) {
+  var item = Item { name: "Rice", pantry: Pantry { day: today } }, model = Model {}
+  if each(false, true) { take_step(edit item, edit model, :use_at(1, 3, 20, false)) }
+  for step in steps {
+    take_step(edit item, edit model, step)
+    expect agrees(item, model)
+  }
+}
+
+test "running a pantry down every day comes to the same as doing it once" (steps: List<Step>) {
+  var item = Item { name: "Rice" }, model = Model {}
+  for step in [Step.use_at(2, 7, 20, false), :add(7, 2, false, 0, none)] + steps {
+    take_step(edit item, edit model, step)
+  }
+
+  saved = item.pantry else panic("a lot was added")
+  var daily = copy saved
+  for day in model.day..model.day + 30 {
+    daily = daily.on(days_ago(-day), item.habit)
+    expect daily == saved.on(days_ago(-day), item.habit)
+  }
+}
