@@ -7,6 +7,7 @@ import ./basket/basket_screen
 import ./book/book_screen
 import ./book/item_screen
 import ./frame { Frame }
+import ./pantry/pantry_screen
 import ./rules/book { Book }
 import ./settings
 import ./state/books

@@ -18,6 +18,9 @@ pub view Frame(children: view()) {
       <a class="brand" href="/"><Icon name={icons.tag}/>"Price Book"</a>
       <nav>
         <a href="/" aria-current={current_if("")}><Icon name={icons.scan_barcode}/>"Aisle"</a>
+        <a href="/pantry" aria-current={current_if("pantry")}>
+          <Icon name={icons.refrigerator}/>"Pantry"
+        </a>
         <a href="/book" aria-current={current_if("book")}><Icon name={icons.book_open}/>"Book"</a>
         <a href="/basket" aria-current={current_if("basket")}>
           <Icon name={icons.shopping_basket}/>"Basket"

@@ -1,6 +1,6 @@
 // Steps that the page tests share.
 import json
-import test_tabs { BrowserTab, css, open_tab }
+import test_tabs { BrowserTab, css, open_tab, wait }
 import ./rules/book { Book }
 import ./rules/item { Item }
 
@@ -37,4 +37,24 @@ pub fn choose_backup(tab: BrowserTab, contents: [u8]) {
   tab.add_file("backup.json", "application/json", contents)
   tab.click("Restore a backup")
   tab.type(css("input[type=file]"), "backup.json")
+}
+
+// The page is closed meanwhile.
+pub fn come_back(tab: BrowserTab, days: Int, address: Str) -> BrowserTab {
+  tab.close()
+  wait(24h * days)
+  open_tab(address)
+}
+
+// Returns what the Pantry screen says of each item, apart from its lots.
+pub fn pantry_says(tab: BrowserTab) -> List<Text> { tab.texts(css(".left, .days, .spoiling")) }
+
+pub fn lots_left(tab: BrowserTab) -> List<Text> { tab.texts(css(".lots strong")) }
+
+pub fn begin_lot(tab: BrowserTab, name: Str, packs: Str, size: Str, unit: Str) {
+  tab.click("Add a lot")
+  tab.type("Item", name)
+  tab.type("Packs left today", packs)
+  tab.type("Size of each", size)
+  tab.type("Size of each: unit", unit)
 }

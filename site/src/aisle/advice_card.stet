@@ -5,9 +5,10 @@ import time { Date }
 import ../parts/habit_editor { HabitEditor }
 import ../parts/inputs { QuantityField }
 import ../parts/words
-import ../rules/advice { Advice, Situation, TypedStock }
+import ../rules/advice { Advice, Situation }
 import ../rules/item { Habit, Item }
 import ../rules/ledger { Ledger }
+import ../rules/pantry { TypedStock }
 import ../rules/quantity { Measure, Quantity, TypedAmount, Unit }
 import ../state/calendar
 import ./price_form

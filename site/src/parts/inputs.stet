@@ -1,7 +1,9 @@
 // Fields that several forms share.
 import text_search
+import time { Date }
 import widgets/combobox
 import ../rules/quantity { Measure, TypedAmount, Unit }
+import ../state/calendar
 
 pub view QuantityField(label: Str, edit amount: TypedAmount?, edit unit: Unit, ...input) {
   <div class="with-unit">
@@ -16,6 +18,19 @@ pub view QuantityField(label: Str, edit amount: TypedAmount?, edit unit: Unit, .
       }
     </select>
   </div>
+}
+
+// A `day` of none stands for today.
+pub view DayField(edit day: Date?) {
+  <label>
+    "Date"
+    <input
+      type="date"
+      required
+      value={@day else calendar.today}
+      on.change={@day = if value == calendar.today { none } else { value }}
+    />
+  </label>
 }
 
 // A field that takes any name, and suggests those that are already known.

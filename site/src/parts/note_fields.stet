@@ -1,8 +1,7 @@
 // The fields for a shelf tag, and for where and when it was seen.
 import ../rules/draft { NoteDraft, OfferKind }
 import ../state/books
-import ../state/calendar
-import ./inputs { NameField, QuantityField }
+import ./inputs { DayField, NameField, QuantityField }
 
 pub view NoteFields(edit typed: NoteDraft) {
   <div class="pair">
@@ -14,15 +13,7 @@ pub view NoteFields(edit typed: NoteDraft) {
       known={books.stores}
       on.input={@typed.store = value}
     />
-    <label>
-      "Date"
-      <input
-        type="date"
-        required
-        value={@typed.day else calendar.today}
-        on.change={@typed.day = if value == calendar.today { none } else { value }}
-      />
-    </label>
+    <DayField day={edit @typed.day}/>
   </div>
   <div class="pair">
     <QuantityField label="Package size" amount={edit @typed.amount} unit={edit @typed.unit}/>

@@ -1,4 +1,4 @@
-// How the page writes prices and offers.
+// How the page writes prices, offers and amounts.
 import locale
 import time { Date, days_between }
 import ../rules/basket { Cents }
@@ -7,6 +7,7 @@ import ../rules/item { Habit, Span }
 import ../rules/ledger { Entry }
 import ../rules/quantity { Unit }
 import ../rules/sales { Rhythm }
+import ../rules/supply { Rough, Supply, Unknown }
 import ../rules/tag { Money, Offer }
 import ../state/books
 
@@ -101,4 +102,21 @@ pub fn outlook(learned: Rhythm?, today: Date) -> Text {
   date = locale.date(rhythm.next, :month_and_day)
   next = if wait > 0 { "The next is due around {date}." } else { "The next could come any day." }
   "It goes on sale about every {days(rhythm.gap)}. {next}"
+}
+
+// What's nearly gone isn't written as 0.
+pub fn about(number: F64) -> Text {
+  if number < 0.001 { return "under {locale.number(0.001)}" }
+  locale.number(number, max_decimals: if number < 1.0 { 3 } else { 2 })
+}
+
+pub fn rough(amount: Rough) -> Text { "{about(amount.number)} {amount.unit.label}" }
+
+pub fn left(stock: Supply) -> Text { stock.left().map(amount => rough(amount)).join(" and ") }
+
+pub fn unknown_supply(reason: Unknown) -> Text {
+  match reason {
+    :no_usage => "You haven't said how fast you use it, so there's no telling how long it lasts."
+    :other_measure(measure) => "A lot in your pantry is by {measure.name}, and your usage isn't, so there's no telling how long it lasts."
+  }
 }

@@ -1,8 +1,8 @@
 // How many packages to buy today.
 import time { Date, days_between }
 import ./item { Habit }
-import ./pantry { PackCount }
-import ./quantity { Quantity, Thousandths }
+import ./pantry { PackCount, TypedStock }
+import ./quantity { Quantity }
 import ./tag { Packages, Tag, max_packages }
 
 // With no sale in sight, she buys for a week, which is about one shopping trip.
@@ -11,13 +11,9 @@ const trip_days = 7
 // The packs at home, which needn't be the size of those on the shelf.
 pub data Stock { packs: PackCount, size: Quantity }
 
-// A field holds a float, since it would show a Decimal's 2 as 2.000.
-pub type TypedStock = F64 where 0.0 <= it <= 9_999.0, "Enter a number from 0 to 9,999."
-
 // Returns none if there are no packs.
 pub fn stock_of(typed: TypedStock, size: Quantity) -> Stock? {
-  rounded = Thousandths.from_float(typed, :half_up) else panic("the number is small")
-  Stock { packs: try PackCount.of(rounded), size }
+  Stock { packs: try pantry.pack_count(typed), size }
 }
 
 // What's at home gets used first. `use_by` is the date on today's package.

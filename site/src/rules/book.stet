@@ -3,7 +3,7 @@ import json { Json }
 import time { Date }
 import unicode
 import ./item { Habit, Item, Note }
-import ./stocking
+import ./stocking { NewLot }
 
 // A book's prices are all in one currency, and choosing another only changes the symbol.
 pub table Currency | code: Str | label: Str {
@@ -92,6 +92,12 @@ pub fn Book.add_note(edit self, item_name: Str, note: Note) -> ignorable Bool {
 pub fn Book.set_habit(edit self, item_name: Str, habit: Habit, today: Date) {
   id = @find_or_add(item_name)
   stocking.set_habit(edit @items[id], habit, today)
+}
+
+// Returns false if the lot has already spoiled.
+pub fn Book.add_lot(edit self, item_name: Str, added: NewLot, today: Date) -> Bool {
+  id = @find_or_add(item_name)
+  stocking.add_lot(edit @items[id], added, today)
 }
 
 // An item that's new to the basket starts with the amount in its latest package.

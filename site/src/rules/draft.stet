@@ -1,8 +1,10 @@
-// A note while it's being typed, when any part of it may be missing.
+// A note or a lot while it's being typed, when any part of it may be missing.
 import time { Date }
 import unicode
 import ./item { Note }
+import ./pantry { Packs, TypedStock }
 import ./quantity { Quantity, TypedAmount, Unit }
+import ./stocking { NewLot }
 import ./tag { GroupSize, Offer, PaidCount, Price, Tag, is_real_offer }
 
 pub table OfferKind | label: Str {
@@ -29,6 +31,7 @@ pub table Problem | message: Str {
   no_item         | "Name the item."
   no_store        | "Name the store."
   no_size         | "Enter the package's size."
+  no_packs        | "Enter how many packs are left."
   no_price        | "Enter the price of one package."
   half_an_offer   | "Finish the offer, or choose None."
   no_saving       | "That offer is no cheaper than buying them one at a time."
@@ -52,13 +55,17 @@ pub fn NoteDraft.preview(self, today: Date) -> Note fails Problem {
   offer = @offer() else fail Problem.half_an_offer
   if not is_real_offer(offer, price) { fail Problem.no_saving }
 
-  day = @day else today
+  Note { day: day_up_to(today, @day), store: unicode.trim(@store), tag: Tag { size, price, offer } }
+}
+
+fn day_up_to(today: Date, typed: Date?) -> Date fails Problem {
+  day = typed else today
   if day > today { fail Problem.future_day }
 
   // A date field reads a year of "27" as the year 27.
   if day.year < 1000 { fail Problem.ancient_day }
 
-  Note { day, store: unicode.trim(@store), tag: Tag { size, price, offer } }
+  day
 }
 
 pub fn NoteDraft.finish(self, today: Date) -> Note fails Problem {
@@ -82,4 +89,18 @@ pub fn NoteDraft.of(note: Note) -> NoteDraft {
     :for_price_of(group, paid) => NoteDraft { ..plain, kind: :for_price_of, group, paid }
     :for_total(group, total) => NoteDraft { ..plain, kind: :for_total, group, total }
   }
+}
+
+pub data LotDraft {
+  packs: TypedStock? = none,
+  amount: TypedAmount? = none,
+  unit: Unit = :ounce,
+  day: Date? = none,
+  use_by: Date? = none,
+}
+
+pub fn LotDraft.finish(self, today: Date) -> NewLot fails Problem {
+  count = pantry.pack_count(@packs else fail Problem.no_packs) else fail Problem.no_packs
+  size = Quantity.typed(@amount, @unit) else fail Problem.no_size
+  NewLot { packs: Packs { count, size }, bought: day_up_to(today, @day), use_by: @use_by }
 }

@@ -6,6 +6,14 @@ import ./quantity { Quantity, Thousandths }
 
 pub type PackCount = Thousandths where 0 < it <= 9_999
 
+// A field holds a float, since it would show a Decimal's 2 as 2.000.
+pub type TypedStock = F64 where 0.0 <= it <= 9_999.0, "Enter a number from 0 to 9,999."
+
+// Returns none if there are no packs.
+pub fn pack_count(typed: TypedStock) -> PackCount? {
+  PackCount.of(Thousandths.from_float(typed, :half_up) else panic("the number is small"))
+}
+
 // The packs at home, which needn't be the size of those on the shelf.
 pub data Packs { count: PackCount, size: Quantity }
 
@@ -33,7 +41,9 @@ pub fn Lot.days_fresh(self, day: Date, habit: Habit?) -> Int? {
 }
 
 // This is also none for a day past the end of the calendar.
-pub fn Lot.spoils_on(self, habit: Habit?) -> Date? { @bought.plus_days(try @days_fresh(@bought, habit)) }
+pub fn Lot.spoils_on(self, habit: Habit?) -> Date? {
+  @bought.plus_days(try @days_fresh(@bought, habit))
+}
 
 pub fn Lot.is_used_by(self, habit: Habit) -> Bool { @size.measure() == habit.amount.measure() }
 

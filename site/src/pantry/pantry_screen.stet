@@ -1,0 +1,103 @@
+// What's at home, with the shortest supply first.
+import icons { Icon }
+import locale
+import ../frame { Frame }
+import ../parts/habit_editor { HabitEditor }
+import ../parts/picture { Picture }
+import ../parts/words
+import ../rules/supply { Holding, Supply }
+import ../state/books
+import ../state/calendar
+import ./lot_dialogs { AddLotDialog }
+
+data Stocked { key id: Int, name: Text, supply: Supply }
+
+fn all_stocked() -> List<Stocked> {
+  var all = List<Stocked>()
+  for id, item in books.current.items {
+    all.push(Stocked { id, name: item.name, supply: Supply.of(item, calendar.today) else continue })
+  }
+
+  locale.sort_by(edit all, one => one.name)
+  all.sorted_by(one => one.supply.days() else Int.max_value())
+}
+
+view PantryScreen() at "/pantry" in Frame {
+  var is_adding = false
+  live all = all_stocked()
+
+  <title>"Pantry · Price Book"</title>
+  <header>
+    <h1>"Your pantry"</h1>
+    <button class="primary" on.click={@is_adding = true}>
+      <Icon name={icons.plus}/>"Add a lot"
+    </button>
+  </header>
+  if @all.is_empty() {
+    <div class="empty">
+      <Icon name={icons.refrigerator}/>
+      <p>
+        "Add what you have at home, or record what you buy in the Aisle. It runs down as you use it."
+      </p>
+    </div>
+  }
+  <div class="cards">
+    for one in @all { <StockedCard id={one.id} supply={one.supply}/> }
+  </div>
+  if @is_adding { <AddLotDialog on.close={@is_adding = false}/> }
+}
+
+view StockedCard(id: Int, supply: Supply) {
+  var is_adding = false
+
+  item = books.current.items.get(id) else return
+  package = supply.lots.last()?.lot.size else item.latest_note()?.tag.size
+
+  <section class="card stack stocked" aria-label={item.name}>
+    <div class="title">
+      <Picture name={item.name}/>
+      <div>
+        <h2><a href="/book/{id}">{item.name}</a></h2>
+        <p class="left">
+          if supply.lots.is_empty() { "It has run out" } else { "{words.left(supply)} left" }
+        </p>
+      </div>
+      <span class="badge days">
+        if supply.days() is some(days) { "{words.days(days)} of supply" } else { "Supply unknown" }
+      </span>
+    </div>
+    if supply.outlook is :unknown(reason) { <p class="unknown">{words.unknown_supply(reason)}</p> }
+    if supply.spoiling() is some(amount) {
+      <p class="spoiling warning">"{words.rough(amount)} will spoil before you can use it."</p>
+    }
+    if not supply.lots.is_empty() {
+      <ul class="list lots" aria-label="Lots of {item.name}">
+        for held in supply.lots { <LotRow supply={supply} held={held}/> }
+      </ul>
+    }
+    <HabitEditor item={item} package={package}/>
+    <div class="row">
+      <button class="small" aria-label="Add a lot of {item.name}" on.click={@is_adding = true}>
+        "Add a lot"
+      </button>
+    </div>
+    if @is_adding {
+      <AddLotDialog item_name={item.name} package={package} on.close={@is_adding = false}/>
+    }
+  </section>
+}
+
+view LotRow(supply: Supply, held: Holding) {
+  lot = held.lot
+
+  <li>
+    <div>
+      <strong>{words.rough(supply.rough(lot.left, lot.size.unit))}</strong>
+      " ({words.about(supply.packs(lot.left, lot.size))} × {lot.size.label()})"
+      <small>
+        "From {locale.date(lot.bought)}"
+        if held.spoils_on is some(day) { ", spoils {locale.date(day)}" }
+      </small>
+    </div>
+  </li>
+}
