@@ -1,5 +1,5 @@
 import test_tabs { BrowserTab, css, open_tab }
-import ./rules/examples { butter, ounces, seen, today }
+import ./rules/examples { butter, ounces, seen, stocked, today }
 import ./rules/item { Item }
 import ./rules/sample { sample_book }
 import ./steps { book_of, choose_backup, copy_tag, open_with, saved_items }
@@ -69,6 +69,10 @@ const changes: List<(Text, List<Text>, Text)> = [
   ("/book/1", ["Delete"], "Undo"),
   ("/book/1", ["Correct"], "Save"),
   ("/book/1", ["Change usage"], "Save usage"),
+  ("/pantry", ["Take out Tea"], "Undo"),
+  ("/pantry", ["Remove 2 lb of Tea"], "Undo"),
+  ("/pantry", ["Correct 2 lb of Tea"], "Save"),
+  ("/pantry", ["Add a lot of Tea"], "Add to pantry"),
   ("/basket", ["Change 8 oz of Tea"], "Save"),
 ]
 
@@ -76,7 +80,7 @@ test "no change that's begun in one book lands in another that has taken its pla
   set_time_limit(120s)
   (address, clicks, last_click) = changes[each(0..changes.size)]
   tab = open_tab("/")
-  first_book = json.encode(book_of([Item { ..tea, habit: butter().habit }]))
+  first_book = json.encode(book_of([stocked(Item { ..tea, habit: butter().habit }, 2)]))
   if each(false, true) {
     tab.store(:local, "sample", first_book)
   } else {

@@ -11,7 +11,9 @@ fn rename(id: Int, name: Str) -> Bool { books.change(book => book.rename(id, nam
 action ask_to_delete(id: Int, item: Item) {
   skip if running
 
-  detail = "That also deletes {item.notes.size.with_noun("price", "prices")}, and can't be undone."
+  prices = item.notes.size.with_noun("price", "prices")
+  lots = if item.pantry is none { "" } else { " and takes it out of your pantry" }
+  detail = "That also deletes {prices}{lots}, and can't be undone."
   if await dialog.confirm(
     "Delete {item.name}?",
     detail: detail,

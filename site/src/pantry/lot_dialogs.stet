@@ -4,7 +4,9 @@ import widgets/dialog
 import widgets/toasts
 import ../parts/inputs { DayField, NameField, QuantityField }
 import ../rules/draft { LotDraft, Problem }
+import ../rules/pantry { Lot, TypedStock }
 import ../rules/quantity { Quantity }
+import ../rules/stocking
 import ../state/books
 import ../state/calendar
 
@@ -61,7 +63,43 @@ pub view AddLotDialog(item_name: Str = "", package: Quantity? = none, on.close) 
       if @problem is some(problem) { <p class="alert danger" role="alert">{problem.message}</p> }
       <footer>
         <button type="button" on.click={on.close()}>"Cancel"</button>
-        <button class="primary">"Add"</button>
+        <button class="primary">"Add to pantry"</button>
+      </footer>
+    </form>
+  </dialog.Dialog>
+}
+
+// `id` is the item's, and `packs` is what the pantry makes of the lot.
+pub view CorrectLotDialog(id: Int, lot: Lot, packs: F64, on.empty, on.close) {
+  live shown = TypedStock.of(max((packs * 1000.0).round(), 1.0) / 1000.0)
+  var typed: TypedStock? = @shown
+
+  fn save() {
+    entered = @typed else return
+    (item_id, lot_id, today) = (id, lot.id, calendar.today)
+    match pantry.pack_count(entered) {
+      none => on.empty()
+
+      // The field's number is rounded, so it mustn't replace the exact amount by itself.
+      some(count) => if entered != @shown {
+        books.change_item(item_id, item => stocking.correct_lot(edit item, lot_id, count, today))
+      }
+    }
+
+    on.close()
+  }
+
+  <dialog.Dialog aria-label="Correct a lot" on.close={on.close()}>
+    <h2>"Correct a lot"</h2>
+    <form on.submit={save()}>
+      <label>
+        "Packs left today"
+        <input inputmode="decimal" required value={edit @typed}/>
+      </label>
+      <small>"Each pack is {lot.size.label()}. The lot keeps its dates."</small>
+      <footer>
+        <button type="button" on.click={on.close()}>"Cancel"</button>
+        <button class="primary">"Save"</button>
       </footer>
     </form>
   </dialog.Dialog>

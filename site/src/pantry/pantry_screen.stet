@@ -8,7 +8,8 @@ import ../parts/words
 import ../rules/supply { Holding, Supply }
 import ../state/books
 import ../state/calendar
-import ./lot_dialogs { AddLotDialog }
+import ../state/pantry_changes
+import ./lot_dialogs { AddLotDialog, CorrectLotDialog }
 
 data Stocked { key id: Int, name: Text, supply: Supply }
 
@@ -72,13 +73,22 @@ view StockedCard(id: Int, supply: Supply) {
     }
     if not supply.lots.is_empty() {
       <ul class="list lots" aria-label="Lots of {item.name}">
-        for held in supply.lots { <LotRow supply={supply} held={held}/> }
+        for held in supply.lots {
+          <LotRow id={id} name={item.name} supply={supply} held={held}/>
+        }
       </ul>
     }
     <HabitEditor item={item} package={package}/>
     <div class="row">
       <button class="small" aria-label="Add a lot of {item.name}" on.click={@is_adding = true}>
         "Add a lot"
+      </button>
+      <button
+        class="small ghost end"
+        aria-label="Take out {item.name}"
+        on.click={pantry_changes.make(id, :take_out, "{item.name} taken out of the pantry")}
+      >
+        "Take out"
       </button>
     </div>
     if @is_adding {
@@ -87,17 +97,44 @@ view StockedCard(id: Int, supply: Supply) {
   </section>
 }
 
-view LotRow(supply: Supply, held: Holding) {
+view LotRow(id: Int, name: Str, supply: Supply, held: Holding) {
+  var is_correcting = false
+
+  fn remove() {
+    pantry_changes.make(id, :remove_lot(held.id), "Lot of {name} removed")
+  }
+
   lot = held.lot
+  packs = supply.packs(lot.left, lot.size)
+  left = words.rough(supply.rough(lot.left, lot.size.unit))
 
   <li>
     <div>
-      <strong>{words.rough(supply.rough(lot.left, lot.size.unit))}</strong>
-      " ({words.about(supply.packs(lot.left, lot.size))} × {lot.size.label()})"
+      <strong>{left}</strong>
+      " ({words.about(packs)} × {lot.size.label()})"
       <small>
         "From {locale.date(lot.bought)}"
         if held.spoils_on is some(day) { ", spoils {locale.date(day)}" }
       </small>
     </div>
+    <button
+      class="icon ghost"
+      aria-label="Correct {left} of {name}"
+      on.click={@is_correcting = true}
+    >
+      <Icon name={icons.pencil}/>
+    </button>
+    <button class="icon ghost" aria-label="Remove {left} of {name}" on.click={remove()}>
+      <Icon name={icons.trash_2}/>
+    </button>
+    if @is_correcting {
+      <CorrectLotDialog
+        id={id}
+        lot={lot}
+        packs={packs}
+        on.empty={remove()}
+        on.close={@is_correcting = false}
+      />
+    }
   </li>
 }

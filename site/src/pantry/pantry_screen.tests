@@ -1,5 +1,5 @@
-import test_tabs { BrowserTab, css, wait }
-import ../rules/examples { butter, pounds, stocked, usage }
+import test_tabs { BrowserTab, css, open_tab, wait }
+import ../rules/examples { butter, days_ago, pounds, stocked, usage }
 import ../rules/item { Item }
 import ../rules/pantry
 import ../steps { begin_lot, come_back, lots_left, open_with, pantry_says, saved_items }
@@ -27,7 +27,7 @@ test "a lot that she adds is what's left today, and spoils by its own date" {
   expect tab.count(css(".empty")) == 1
   begin_lot(tab, "butter", "7", "1", "lb")
   tab.type("Date", "2027-02-15")
-  tab.click("Add")
+  tab.click("Add to pantry")
   expect pantry_says(tab)
     == ["7 lb left", "7 days of supply", "6 lb will spoil before you can use it."]
   expect tab.texts(css(".lots li")) == ["7 lb (7 × 1 lb) From Feb 15, 2027, spoils Mar 8, 2027"]
@@ -38,7 +38,7 @@ test "an item's own button brings its name and its size" {
   tab.click("Add a lot of Butter")
   tab.type("Packs left today", "1.5")
   tab.type("Use-by date", "2027-03-08")
-  tab.click("Add")
+  tab.click("Add to pantry")
   expect lots_left(tab) == ["1.5 lb", "3 lb"]
   expect pantry_says(tab)
     == ["4.5 lb left", "28 days of supply", "0.5 lb will spoil before you can use it."]
@@ -54,12 +54,12 @@ test "a lot that makes no sense isn't added, and she's told if one has already s
     ("Enter the package's size.", "Size of each", "1"),
     ("That date hasn't come yet.", "Date", "2027-02-08"),
   ] {
-    tab.click("Add")
+    tab.click("Add to pantry")
     expect tab.is_visible(message) and saved_items(tab) == [butter(keeps: 21)]
     tab.type(field, entry)
   }
 
-  tab.click("Add")
+  tab.click("Add to pantry")
   expect tab.is_visible("That lot has already spoiled, so it isn't counted.")
   expect pantry_says(tab) == ["It has run out", "0 days of supply"]
 }
@@ -93,4 +93,88 @@ test "what has spoiled doesn't come back when she says that it keeps for longer"
   tab.click("Save usage")
   expect tab.is_visible("You use 1 lb every week, and it keeps for 365 days.")
   expect pantry_says(tab) == ["It has run out", "0 days of supply"]
+}
+
+// Today these have 3 lb and 2 lb.
+fn two_lots() -> Item {
+  stocked(stocked(butter(), 4, ago: 14), 3, ago: 7, use_by: days_ago(-7))
+}
+
+fn correct(tab: BrowserTab, lot: Str, packs: Str) {
+  tab.click("Correct {lot} of Butter")
+  tab.type("Packs left today", packs)
+  tab.click("Save")
+}
+
+test "a correction is what's left today, and keeps the lot's dates" {
+  tab = open_pantry([two_lots()])
+  expect pantry_says(tab)
+    == ["5 lb left", "28 days of supply", "1 lb will spoil before you can use it."]
+  correct(tab, "2 lb", "0.5")
+  expect pantry_says(tab) == ["3.5 lb left", "24 days of supply"]
+  expect tab.texts(css(".lots small"))
+    == ["From Feb 22, 2027, spoils Mar 8, 2027", "From Feb 15, 2027, spoils Feb 15, 2028"]
+}
+
+test "a correction that changes nothing doesn't round what's left, and one to none has an Undo" {
+  tab = open_pantry([stocked(butter(), 1, ago: 1)])
+  tab.click("Correct 0.857 lb of Butter")
+  expect tab.value("Packs left today") == "0.857"
+  tab.click("Save")
+  expect pantry_says(tab) == ["0.857 lb left", "6 days of supply"]
+  correct(tab, "0.857 lb", "0")
+  expect pantry_says(tab) == ["It has run out", "0 days of supply"]
+  tab.click("Undo")
+  expect pantry_says(tab) == ["0.857 lb left", "6 days of supply"]
+}
+
+test "a lot in another measure hides the days until it's removed" {
+  var tab = open_pantry([stocked(butter(), 7, ago: 14)])
+  begin_lot(tab, "Butter", "1", "500", "ml")
+  tab.click("Add to pantry")
+  tab = come_back(tab, 7, "/pantry")
+  expect pantry_says(tab) == ["4 lb and 500 ml left", "Supply unknown"]
+  expect tab.has_text(css(".unknown"), "A lot in your pantry is by volume, and your usage isn't")
+  tab.click("Remove 500 ml of Butter")
+  expect pantry_says(tab) == ["4 lb left", "28 days of supply"]
+}
+
+test "a double click removes one lot, or takes out one item" {
+  tab = open_pantry([two_lots(), rice("Rice", 9)])
+  tab.double_click("Remove 2 lb of Butter")
+  expect lots_left(tab) == ["3 lb", "9 lb"]
+  tab.double_click("Take out Butter")
+  expect lots_left(tab) == ["9 lb"]
+}
+
+test "an item that's taken out keeps its prices, and comes back with Undo even if it had run out" {
+  tab = open_pantry([if each(false, true) { two_lots() } else { stocked(butter(), 1, ago: 7) }])
+  before = pantry_says(tab)
+  tab.click("Take out Butter")
+  expect pantry_says(tab) == [] and saved_items(tab)[0].notes == butter().notes
+  tab.click("Undo")
+  expect pantry_says(tab) == before
+}
+
+test "an Undo keeps what another tab has done meanwhile" {
+  first = open_pantry([two_lots()])
+  second = open_tab("/pantry")
+  first.click(each("Remove 2 lb of Butter", "Take out Butter"))
+  begin_lot(second, "Butter", "6", "1", "lb")
+  second.click("Add to pantry")
+  first.click("Undo")
+  expect lots_left(first) == ["2 lb", "3 lb", "6 lb"] and lots_left(second) == lots_left(first)
+}
+
+test "correcting or deleting a price leaves the pantry as it was" {
+  item = Item { ..two_lots(), notes: butter().notes[..1] }
+  tab = open_with([item], address: "/book/1")
+  tab.click("Correct")
+  tab.type("Package size", "2")
+  tab.click("Save")
+  tab.click("Delete")
+  expect saved_items(tab) == [Item { ..item, notes: [] }]
+  tab.click("More")
+  tab.click("Delete item")
+  expect tab.has_text(css("dialog"), "and takes it out of your pantry")
 }

@@ -3,7 +3,7 @@ import json { Json }
 import time { Date }
 import unicode
 import ./item { Habit, Item, Note }
-import ./stocking { NewLot }
+import ./stocking { Change, NewLot, Undo }
 
 // A book's prices are all in one currency, and choosing another only changes the symbol.
 pub table Currency | code: Str | label: Str {
@@ -98,6 +98,11 @@ pub fn Book.set_habit(edit self, item_name: Str, habit: Habit, today: Date) {
 pub fn Book.add_lot(edit self, item_name: Str, added: NewLot, today: Date) -> Bool {
   id = @find_or_add(item_name)
   stocking.add_lot(edit @items[id], added, today)
+}
+
+// Returns none if the item has gone.
+pub fn Book.change_pantry(edit self, id: Int, change: Change, today: Date) -> Undo? {
+  if edit @items.get(id) is some(item) { stocking.make(edit item, change, today) } else { none }
 }
 
 // An item that's new to the basket starts with the amount in its latest package.

@@ -99,9 +99,18 @@ pub fn Pantry.portions(self, habit: Habit, days: Int) -> List<i128> {
   portions
 }
 
+// Returns this pantry with another's lots too.
+pub fn Pantry.joined(self, other: Pantry) -> Pantry {
+  require @day == other.day
+
+  own = @in_multiple_of(other.scale)
+  lots = other.lots.map(lot => Lot { ..lot, left: rescaled(lot.left, other.scale, own.scale) })
+  Pantry { ..own, lots: own.lots + lots }
+}
+
 // Returns the same pantry, at a scale that `divisor` goes into. That's exact, unless many odd
 // intervals have outgrown a Scale. Then each lot is rounded down, by under a millionth of a piece.
-pub fn Pantry.in_multiple_of(self, divisor: Scale) -> Pantry {
+fn Pantry.in_multiple_of(self, divisor: Scale) -> Pantry {
   scale = Scale.of(i128(@scale / @scale.gcd(divisor)) * divisor) else divisor
   lots = @lots.map(lot => Lot { ..lot, left: rescaled(lot.left, @scale, scale) })
   Pantry { day: @day, scale, lots }

@@ -2,7 +2,7 @@
 // applies from today and brings nothing back.
 import time { Date }
 import ./item { Habit, Item }
-import ./pantry { Lot, Packs, Pantry }
+import ./pantry { Lot, PackCount, Packs, Pantry }
 
 fn run_down(edit item: Item, today: Date) { item.pantry = item.pantry?.on(today, item.habit) }
 
@@ -30,4 +30,45 @@ pub fn add_lot(edit item: Item, added: NewLot, today: Date) -> ignorable Bool {
 
   item.pantry = pantry.on(today, item.habit)
   item.pantry is some(now) and now.lots.any(lot => lot.id == item.lots_added)
+}
+
+// This does nothing if the lot has gone meanwhile.
+pub fn correct_lot(edit item: Item, id: Int, count: PackCount, today: Date) {
+  run_down(edit item, today)
+  if edit item.pantry is some(now) {
+    now.lots = now.lots.map(lot => {
+      left = Packs { count, size: lot.size }.amount() * now.scale
+      if lot.id == id { Lot { ..lot, left } } else { lot }
+    })
+  }
+}
+
+pub type Change = remove_lot(id: Int) | take_out
+
+// The pantry on each side of a change, and the habit at the time.
+pub type Undo { before: Pantry?, after: Pantry?, habit: Habit? }
+
+pub fn make(edit item: Item, change: Change, today: Date) -> Undo {
+  run_down(edit item, today)
+  before = copy item.pantry
+  match change {
+    :remove_lot(id) => if edit item.pantry is some(now) { now.lots.retain(lot => lot.id != id) }
+    :take_out => item.pantry = none
+  }
+
+  Undo { before, after: item.pantry, habit: item.habit }
+}
+
+fn has_lot(given: Pantry?, id: Int) -> Bool { given is some(it) and it.lots.any(lot => lot.id == id) }
+
+// Takes back just that change, and keeps any that she has made since, here or in another tab. The
+// pantry isn't run down to today first, so the days since count as if there had been no change.
+pub fn Undo.apply(self, edit item: Item) {
+  before = @before else return
+  now = item.pantry else Pantry { day: before.day }
+  var removed = before.on(max(before.day, now.day), @habit)
+  removed.lots.retain(lot => not has_lot(@after, lot.id) and not has_lot(now, lot.id))
+  if @after is none or not removed.lots.is_empty() {
+    item.pantry = now.on(removed.day, item.habit).joined(removed)
+  }
 }

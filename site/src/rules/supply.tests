@@ -41,6 +41,8 @@ type Age = Int where 0 <= it <= 6
 type Step =
   | add(halves: Few, size: Few, is_counted: Bool, ago: Age, use_in: Days?)
   | use_at(amount: Few, interval: Few, keeps: Days, is_counted: Bool)
+  | correct(place: Few, halves: Few)
+  | remove(place: Few, undo_after: Age?)
   | pass(days: Few)
 
 data ModelLot { id: Int, size: Int, is_counted: Bool, bought: Int, use_by: Int?, left: Int }
@@ -119,6 +121,21 @@ fn take_step(edit item: Item, edit model: Model, step: Step) {
       habit = usage(amount_of(amount, is_counted), interval, keeps: keeps)
       stocking.set_habit(edit item, habit, day)
       model.habit = ModelHabit { daily: amount * 420 / interval, keeps, is_counted }
+    }
+    :correct(place, halves) => if not model.lots.is_empty() {
+      edit lot = model.lots[place % model.lots.size]
+      stocking.correct_lot(edit item, lot.id, half_packs(halves), day)
+      lot.left = halves * lot.size * 210
+    }
+    :remove(place, undo_after) => if not model.lots.is_empty() {
+      at = place % model.lots.size
+      undo = stocking.make(edit item, :remove_lot(model.lots[at].id), day)
+      if undo_after is some(days) {
+        for _ in 0..days { model.live_a_day() }
+        undo.apply(edit item)
+      } else {
+        model.lots.remove(at)
+      }
     }
     :pass(days) => for _ in 0..days { model.live_a_day() }
   }
