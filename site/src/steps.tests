@@ -33,6 +33,15 @@ pub fn copy_tag(tab: BrowserTab, name: Str, size: Str, price: Str, store: Str = 
   tab.type("Price for one", price)
 }
 
+// Returns the advice's headline and its receipt.
+pub fn advised(tab: BrowserTab) -> List<Text> { tab.texts(css(".advice > h2, .receipt li")) }
+
+// The tag is like those of the example butter's sales.
+pub fn copy_alder_sale(tab: BrowserTab) {
+  copy_tag(tab, "Butter", "1", "3", store: "Alder")
+  tab.click("On sale")
+}
+
 pub fn choose_backup(tab: BrowserTab, contents: [u8]) {
   tab.add_file("backup.json", "application/json", contents)
   tab.click("Restore a backup")

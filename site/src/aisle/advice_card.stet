@@ -5,11 +5,12 @@ import time { Date }
 import ../parts/habit_editor { HabitEditor }
 import ../parts/inputs { QuantityField }
 import ../parts/words
-import ../rules/advice { Advice, Situation }
+import ../rules/advice { Advice, Situation, Stock }
 import ../rules/item { Habit, Item }
 import ../rules/ledger { Ledger }
-import ../rules/pantry { TypedStock }
+import ../rules/pantry { Packs, TypedStock }
 import ../rules/quantity { Measure, Quantity, TypedAmount, Unit }
+import ../rules/supply { Supply }
 import ../state/calendar
 import ./price_form
 import ./receipt { Receipt }
@@ -27,11 +28,9 @@ var use_by: Date? = none
 // A date that's half typed reads as a blank one and sends no input event, so the field is asked.
 var is_use_by_unfinished = false
 
-live packs_at_home: TypedStock? = if @typed_packs.text().is_blank() {
-  0.0
-} else {
-  @typed_packs.value()
-}
+// Any number, even 0, overrides the pantry.
+live is_overridden = not @typed_packs.text().is_blank()
+live packs_at_home: TypedStock? = if @is_overridden { @typed_packs.value() } else { 0.0 }
 
 live size_at_home = @typed_size?.quantity()
 
@@ -56,17 +55,29 @@ fn check_use_by(heard: browser.Event?) {
 
 fn is_past(record: Ledger) -> Bool { record.latest().note.day < calendar.today }
 
-// Returns none until she has given her usage, and any packs at home and use-by date can be read.
+// Returns none until she has given her usage, what's at home is known, and any use-by date can be
+// read.
 fn situation_for(item: Item, record: Ledger) -> Situation? {
   if @is_use_by_unfinished { return none }
   note = record.latest().note
-  packs = try @packs_at_home
+  at_home: Stock? = if @is_overridden {
+    match pantry.pack_count(try @packs_at_home) {
+      some(count) => Stock.typed(Packs { count, size: try @size_at_home })
+      none => none
+    }
+  } else if Supply.of(item, note.day) is some(stock) {
+    :known(usable) = stock.outlook else return none
+    Stock.in_pantry(usable)
+  } else {
+    none
+  }
+
   Situation {
     day: note.day,
     tag: note.tag,
     habit: try item.habit,
     next_sale: record.rhythm()?.next,
-    at_home: if packs > 0.0 { advice.stock_of(packs, try @size_at_home) } else { none },
+    at_home,
     use_by: @use_by,
   }
 }
@@ -92,6 +103,9 @@ fn explain(given: Advice) -> Text {
 pub view AdviceCard(item: Item, record: Ledger) {
   <section class="card stack advice" aria-label="How many to buy">
     <h2>{headline(item, record)}</h2>
+    if not is_past(record) and not @is_overridden {
+      <InPantry stock={Supply.of(item, calendar.today)}/>
+    }
     if is_past(record) {
       <p>"How many to buy is only worked out for a price that's dated today."</p>
     } else if item.habit is some(habit) {
@@ -115,6 +129,20 @@ pub view AdviceCard(item: Item, record: Ledger) {
       <HabitEditor item={item} package={record.latest().note.tag.size}/>
     }
   </section>
+}
+
+view InPantry(stock: Supply?) {
+  <p class="in-pantry">
+    if stock is some(found) and not found.lots.is_empty() {
+      "Your pantry has {words.left(found)}."
+      if found.spoiling() is some(amount) {
+        " {words.rough(amount)} of that will spoil, and isn't counted."
+      }
+      if found.outlook is :unknown(reason) { " {words.unknown_supply(reason)}" }
+    } else {
+      "Your pantry has none."
+    }
+  </p>
 }
 
 // Says why there's no count.
@@ -146,7 +174,7 @@ view PantryFields(on_tag: Quantity) {
       "Packs at home"
       <input
         inputmode="decimal"
-        placeholder="0"
+        placeholder="From pantry"
         value={edit @typed_packs}
         on.input={follow_number(on_tag)}
       />

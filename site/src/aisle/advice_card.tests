@@ -1,10 +1,14 @@
 import random
 import test_tabs { BrowserTab, css }
 import ../rules/examples {
-  birch_offer, birch_price, butter, every_week, ounces, seen, standing_tag,
+  birch_offer, birch_price, butter, every_week, days_ago, ounces, seen, standing_tag, stocked,
 }
 import ../rules/item { Habit, Note, PeriodCount, Span }
-import ../steps { copy_tag, open_with, saved_items }
+import ../rules/quantity { Quantity }
+import ../steps {
+  advised, begin_lot, come_back, copy_alder_sale, copy_tag, lots_left, open_with, pantry_says,
+  saved_items,
+}
 
 with test_tabs
 
@@ -21,8 +25,6 @@ fn open_coffee(keeps: PeriodCount) -> BrowserTab {
   copy_tag(tab, "Coffee", "10", "3")
   tab
 }
-
-fn advised(tab: BrowserTab) -> List<Text> { tab.texts(css(".advice > h2, .receipt li")) }
 
 test "at the usual price, she buys just enough to reach the next sale" {
   tab = open_coffee(365)
@@ -402,8 +404,7 @@ test "no count is given while any entry that it rests on can't be read" {
 
 fn open_alder_sale(at_birch: [Note]) -> BrowserTab {
   tab = open_with([butter(also: at_birch)])
-  copy_tag(tab, "Butter", "1", "3", store: "Alder")
-  tab.click("On sale")
+  copy_alder_sale(tab)
   tab
 }
 
@@ -495,4 +496,67 @@ test "the tag being typed can make an everyday price, and is then not labeled as
   tab.click("On sale")
   expect tab.texts(css(".stores small"))[1] == if first == 28 { "today, on sale" } else { "today" }
   expect tab.has_text(css(".shelf-tag"), "On sale") == (first == 28)
+}
+
+fn open_tag(item: Item) -> BrowserTab {
+  tab = open_with([item])
+  copy_alder_sale(tab)
+  tab
+}
+
+fn in_pantry(tab: BrowserTab) -> List<Text> { tab.texts(css(".in-pantry")) }
+
+test "just the part of the pantry that she can use counts, unless she types a number" {
+  is_added_today = each(false, true)
+  tab = open_tag(
+    if is_added_today { butter(keeps: 21) } else { stocked(butter(keeps: 21), 9, ago: 14) }
+  )
+  if is_added_today {
+    expect in_pantry(tab) == ["Your pantry has none."]
+    tab.click("Pantry")
+    begin_lot(tab, "Butter", "7", "1", "lb")
+    tab.type("Date", "2027-02-15")
+    tab.click("Add to pantry")
+    tab.click("Aisle")
+  }
+
+  expect advised(tab) == ["Buy 2", "2 × $3.00 $6.00", "Total $6.00"]
+  expect in_pantry(tab) == ["Your pantry has 7 lb. 6 lb of that will spoil, and isn't counted."]
+  expect supply(tab) == "21 days" and warns_of_spoiling(tab)
+  tab.type("Packs at home", "0")
+  expect advised(tab)[0] == "Buy 3" and in_pantry(tab) == [] and not warns_of_spoiling(tab)
+  tab.type("Packs at home", "")
+  expect advised(tab)[0] == "Buy 2"
+}
+
+test "the count follows a corrected lot" {
+  tab = open_tag(stocked(stocked(butter(), 4, ago: 14), 3, ago: 7, use_by: days_ago(-7)))
+  expect advised(tab)[0] == "Buy 3" and warns_of_spoiling(tab)
+  tab.click("Pantry")
+  tab.click("Correct 2 lb of Butter")
+  tab.type("Packs left today", "0.5")
+  tab.click("Save")
+  tab.click("Aisle")
+  expect advised(tab)[0] == "Buy 4" and not warns_of_spoiling(tab)
+}
+
+test "a new usage applies to what's left today" {
+  tab = open_tag(stocked(butter(), 7, ago: 14))
+  expect advised(tab)[0] == "Buy 2" and in_pantry(tab) == ["Your pantry has 5 lb."]
+  tab.click("Change usage")
+  tab.type("We use", "2")
+  tab.click("Save usage")
+  expect advised(tab)[0] == "Buy 9" and in_pantry(tab) == ["Your pantry has 5 lb."]
+  tab.click("Pantry")
+  expect pantry_says(tab) == ["5 lb left", "17 days of supply"]
+  expect lots_left(come_back(tab, 7, "/pantry")) == ["3 lb"]
+}
+
+test "a lot in another measure gives no count and says why, unless she types a number" {
+  bottle = Quantity { amount: 500, unit: :milliliter }
+  tab = open_tag(stocked(stocked(butter(), 7, ago: 14), 1, size: bottle))
+  expect advised(tab) == ["How many?"]
+  expect tab.has_text(css(".in-pantry"), "A lot in your pantry is by volume, and your usage isn't")
+  tab.type("Packs at home", "5")
+  expect advised(tab)[0] == "Buy 2"
 }

@@ -1,20 +1,15 @@
 // How many packages to buy today.
 import time { Date, days_between }
 import ./item { Habit }
-import ./pantry { PackCount, TypedStock }
-import ./quantity { Quantity }
+import ./pantry { Packs }
+import ./supply { Usable }
 import ./tag { Packages, Tag, max_packages }
 
 // With no sale in sight, she buys for a week, which is about one shopping trip.
 const trip_days = 7
 
-// The packs at home, which needn't be the size of those on the shelf.
-pub data Stock { packs: PackCount, size: Quantity }
-
-// Returns none if there are no packs.
-pub fn stock_of(typed: TypedStock, size: Quantity) -> Stock? {
-  Stock { packs: try pantry.pack_count(typed), size }
-}
+// What's at home. Typed packs are taken to be fresh, and of the pantry only the usable part counts.
+pub type Stock = typed(Packs) | in_pantry(Usable)
 
 // What's at home gets used first. `use_by` is the date on today's package.
 pub data Situation {
@@ -77,29 +72,35 @@ pub fn Situation.days_fresh(self) -> Int {
 // at its own size, and both sides are multiplied out so that nothing is rounded.
 spec fn Situation.supply(self, count: Int) -> Int {
   bought = count * 1000 * Int(@tag.size.magnitude())
-  if @at_home is some(stock) {
-    bought + stock.packs.units * Int(stock.size.magnitude())
-  } else {
-    bought
+  match @at_home {
+    none => bought * @habit.interval.days()
+    some(:typed(packs)) =>
+      (bought + packs.count.units * Int(packs.size.magnitude())) * @habit.interval.days()
+    some(:in_pantry(usable)) => bought * @habit.interval.days() + Int(usable.amount)
   }
 }
 
 spec fn Situation.lasts(self, count: Int, days: Int) -> Bool {
   opaque
 
-  @supply(count) * @habit.interval.days() >= days * @habit.amount.magnitude() * 1000
+  @supply(count) >= days * @habit.amount.magnitude() * 1000
 }
 
 spec fn Situation.is_used_within(self, count: Int, days: Int) -> Bool {
   opaque
 
-  @supply(count) * @habit.interval.days() <= days * @habit.amount.magnitude() * 1000
+  @supply(count) <= days * @habit.amount.magnitude() * 1000
 }
 
 // The supply is good for these whole days, and by one more it's used up or has spoiled.
 spec fn Situation.runs_out_after(self, count: Int, days: Int) -> Bool {
   keeps = @habit.keeps.days()
   @lasts(count, days) and days <= keeps and (days == keeps or not @lasts(count, days + 1))
+}
+
+spec fn Situation.has_too_much(self) -> Bool {
+  not @is_used_within(0, @habit.keeps.days())
+    or (@at_home is some(:in_pantry(usable)) and usable.will_spoil)
 }
 
 proof fn more_lasts_longer(given: Situation, fewer: Int, more: Int, days: Int) {
@@ -113,15 +114,18 @@ proof fn used_up_by_any_later_day(given: Situation, count: Int, sooner: Int, lat
   }
 }
 
-// Returns the amount at home, in thousandths of a magnitude, since a pack may be partly used.
+// Returns the amount at home, in thousandths of a magnitude, times the days in her interval.
 fn Situation.stocked(self) -> i128 {
-  stock = @at_home else return 0
-  stock.size.magnitude() * stock.packs.units
+  match @at_home {
+    none => 0
+    some(:typed(packs)) => packs.amount() * @habit.interval.days()
+    some(:in_pantry(usable)) => usable.amount
+  }
 }
 
 // Returns how many packages short she'd be after this many days, as a numerator and a denominator.
 fn Situation.shortfall(self, days: Int) -> (i128, i128) {
-  short = @habit.amount.magnitude() * days * 1000 - @stocked() * @habit.interval.days()
+  short = @habit.amount.magnitude() * days * 1000 - @stocked()
   (short, @tag.size.magnitude() * @habit.interval.days() * 1000)
 }
 
@@ -177,7 +181,7 @@ fn round_up_to_offer(tag: Tag, needed: Packages) -> Packages? {
 pub fn Situation.advise(self) -> Advice? {
   claim (result is none)
     == (@tag.size.measure() != @habit.amount.measure()
-      or (@at_home is some(stock) and stock.size.measure() != @tag.size.measure()))
+      or (@at_home is some(:typed(packs)) and packs.size.measure() != @tag.size.measure()))
 
   // She's never told to buy more than she can use before it spoils.
   claim if result is some(advice) and advice.count > 0 {
@@ -224,12 +228,10 @@ pub fn Situation.advise(self) -> Advice? {
   claim if result is some(advice) { @runs_out_after(advice.count, advice.days_supplied) }
 
   // She's warned just when what's at home can't all be used in time. The use-by date isn't its own.
-  claim if result is some(advice) {
-    advice.spoils_at_home == not @is_used_within(0, @habit.keeps.days())
-  }
+  claim if result is some(advice) { advice.spoils_at_home == @has_too_much() }
 
   if @tag.size.measure() != @habit.amount.measure() { return none }
-  if @at_home is some(stock) and stock.size.measure() != @tag.size.measure() { return none }
+  if @at_home is some(:typed(packs)) and packs.size.measure() != @tag.size.measure() { return none }
   needed = @fewest_that_last(@days_to_cover())
   limit = @most_used_within(@days_fresh())
 
@@ -262,11 +264,12 @@ pub fn Situation.advise(self) -> Advice? {
 fn Situation.advice_to_buy(self, count: Packages, reason: Reason) -> Advice {
   claim result.count == count and result.reason == reason
   claim @runs_out_after(count, result.days_supplied)
-  claim result.spoils_at_home == not @is_used_within(0, @habit.keeps.days())
+  claim result.spoils_at_home == @has_too_much()
 
   keeps = @habit.keeps.days()
   (short, _) = @shortfall(keeps)
-  total = @tag.size.magnitude() * count * 1000 + @stocked()
-  days = total * @habit.interval.days() / (@habit.amount.magnitude() * 1000)
-  Advice { count, reason, days_supplied: Int(min(days, keeps)), spoils_at_home: short < 0 }
+  total = @tag.size.magnitude() * count * 1000 * @habit.interval.days() + @stocked()
+  days = total / (@habit.amount.magnitude() * 1000)
+  spoils_at_home = short < 0 or (@at_home is some(:in_pantry(usable)) and usable.will_spoil)
+  Advice { count, reason, days_supplied: Int(min(days, keeps)), spoils_at_home }
 }

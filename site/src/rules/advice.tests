@@ -1,6 +1,7 @@
 import ./examples { days_ago, ounces, today }
 import ./item { PeriodCount, Span }
-import ./quantity { Amount }
+import ./pantry { PackCount }
+import ./quantity { Amount, Quantity }
 import ./tag { Offer }
 
 // The household uses an ounce a day, so a package lasts ten days.
@@ -17,7 +18,7 @@ fn situation(wait: Int, keeps: PeriodCount = 365, offer: Offer = :marked_down) -
   }
 }
 
-fn packs(count: PackCount, size: Amount) -> Stock { Stock { packs: count, size: ounces(size) } }
+fn packs(count: PackCount, size: Amount) -> Stock { :typed(Packs { count, size: ounces(size) }) }
 
 fn advised(given: Situation) -> (Int, Reason) {
   advice = given.advise() else panic("the measures match")
@@ -79,5 +80,8 @@ test "there's no advice across measures" {
 test "whatever is advised is used up while it's fresh" (given: Situation) {
   advice = given.advise() else return
   expect advice.count == 0 or advice.days_supplied <= given.days_fresh()
-  expect advice.count == 0 or not advice.spoils_at_home
+
+  // A lot in the pantry may spoil sooner than a new package would.
+  has_old_lot = given.at_home is some(:in_pantry(usable)) and usable.will_spoil
+  expect advice.count == 0 or advice.spoils_at_home == has_old_lot
 }
