@@ -6,13 +6,17 @@ import ../parts/habit_editor { HabitEditor }
 import ../parts/inputs { QuantityField }
 import ../parts/words
 import ../rules/advice { Advice, Situation, Stock }
+import ../rules/draft { Problem }
 import ../rules/item { Habit, Item }
 import ../rules/ledger { Ledger }
 import ../rules/pantry { Packs, TypedStock }
 import ../rules/quantity { Measure, Quantity, TypedAmount, Unit }
+import ../rules/stocking { Bought, Purchase }
 import ../rules/supply { Supply }
+import ../state/books
 import ../state/calendar
 import ./price_form
+import ./purchase_form { PurchaseForm }
 import ./receipt { Receipt }
 
 data TypedSize { amount: TypedAmount?, unit: Unit }
@@ -35,9 +39,26 @@ live packs_at_home: TypedStock? = if @is_overridden { @typed_packs.value() } els
 live size_at_home = @typed_size?.quantity()
 
 task forget_last_item {
-  restart on price_form.item_key
+  restart on price_form.item_key, books.is_sample
 
-  (@typed_packs, @typed_size, @use_by) = (Draft<TypedStock?>.blank(), none, none)
+  forget_packs()
+  @use_by = none
+}
+
+pub fn forget_packs() {
+  (@typed_packs, @typed_size) = (Draft<TypedStock?>.blank(), none)
+}
+
+// Returns the packs that she has typed, which are an empty list for 0, and none for a blank.
+fn recount() -> List<Packs>? fails Problem {
+  if not @is_overridden { return none }
+  count = pantry.pack_count(@packs_at_home else fail Problem.half_a_recount) else return some([])
+  some([Packs { count, size: @size_at_home else fail Problem.half_a_recount }])
+}
+
+pub fn purchase_of(count: Bought, size: Quantity) -> Purchase fails Problem {
+  if @is_use_by_unfinished { fail Problem.half_a_use_by }
+  Purchase { count, size, use_by: @use_by, recount: recount() }
 }
 
 // The size comes and goes with the number, and only takes the tag's when it first comes.
@@ -60,11 +81,8 @@ fn is_past(record: Ledger) -> Bool { record.latest().note.day < calendar.today }
 fn situation_for(item: Item, record: Ledger) -> Situation? {
   if @is_use_by_unfinished { return none }
   note = record.latest().note
-  at_home: Stock? = if @is_overridden {
-    match pantry.pack_count(try @packs_at_home) {
-      some(count) => Stock.typed(Packs { count, size: try @size_at_home })
-      none => none
-    }
+  at_home: Stock? = if (recount() catch _ { return none }) is some(typed) {
+    typed.first().map(packs => Stock.typed(packs))
   } else if Supply.of(item, note.day) is some(stock) {
     :known(usable) = stock.outlook else return none
     Stock.in_pantry(usable)
@@ -121,7 +139,10 @@ pub view AdviceCard(item: Item, record: Ledger) {
       } else {
         <Obstacles habit={habit} sold_by={record.unit.measure}/>
       }
+    }
+    if not is_past(record) and not item.name.is_empty() {
       <PantryFields on_tag={record.latest().note.tag.size}/>
+      <PurchaseForm advised={situation_for(item, record)?.advise()?.count}/>
     }
     if item.name.is_empty() {
       <p>"Name the item to find out."</p>
@@ -155,7 +176,7 @@ view Obstacles(habit: Habit, sold_by: Measure) {
   }
   if @packs_at_home != 0.0 {
     if @packs_at_home is none or @size_at_home is none {
-      <p class="why">"Enter the number and the size of your packs at home."</p>
+      <p class="why">{Problem.half_a_recount.message}</p>
     } else if @size_at_home is some(size) and size.measure() != sold_by {
       <p class="why">
         "This package is sold by {sold_by.name}, and you gave your packs at home by "
@@ -164,7 +185,7 @@ view Obstacles(habit: Habit, sold_by: Measure) {
     }
   }
   if @is_use_by_unfinished {
-    <p class="why">"Finish the use-by date, or leave it out."</p>
+    <p class="why">{Problem.half_a_use_by.message}</p>
   }
 }
 

@@ -92,8 +92,18 @@ fn save() {
   item_name = copy @name
   _ = books.change(book => book.add_note(item_name, note))
   if books.has_save_failed { return }  // The page's own notice says why.
+  show_saved(item_name, note)
+}
+
+pub fn show_saved(item_name: Str, note: Note) {
   clear()
   @last_saved = (item_name, note)
+}
+
+// Returns the item's name and the note that's on show, whether or not it has been saved.
+pub fn finish_shown() -> (Text, Note) fails Problem {
+  if @is_saved and @shown is some((item, note)) { return (item.name, note) }
+  (unicode.trim(@name), finish())
 }
 
 // The children are drawn just above the buttons.

@@ -3,7 +3,7 @@ import json { Json }
 import time { Date }
 import unicode
 import ./item { Habit, Item, Note }
-import ./stocking { Change, NewLot, Undo }
+import ./stocking { Change, NewLot, Purchase, Undo }
 
 // A book's prices are all in one currency, and choosing another only changes the symbol.
 pub table Currency | code: Str | label: Str {
@@ -98,6 +98,19 @@ pub fn Book.set_habit(edit self, item_name: Str, habit: Habit, today: Date) {
 pub fn Book.add_lot(edit self, item_name: Str, added: NewLot, today: Date) -> Bool {
   id = @find_or_add(item_name)
   stocking.add_lot(edit @items[id], added, today)
+}
+
+// Returns the item's id, and an Undo that keeps the price.
+pub fn Book.buy(
+  edit self,
+  item_name: Str,
+  note: Note,
+  purchase: Purchase,
+  today: Date,
+) -> (Int, Undo) {
+  id = @find_or_add(item_name)
+  @items[id].add_note(note)
+  (id, stocking.make(edit @items[id], :buy(purchase), today))
 }
 
 // Returns none if the item has gone.

@@ -33,6 +33,9 @@ pub table Problem | message: Str {
   no_size         | "Enter the package's size."
   no_packs        | "Enter how many packs are left."
   no_price        | "Enter the price of one package."
+  no_count        | "Enter how many you bought."
+  half_a_recount  | "Enter the number and the size of your packs at home."
+  half_a_use_by   | "Finish the use-by date, or leave it out."
   half_an_offer   | "Finish the offer, or choose None."
   no_saving       | "That offer is no cheaper than buying them one at a time."
   future_day      | "That date hasn't come yet."

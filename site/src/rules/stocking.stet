@@ -3,6 +3,7 @@
 import time { Date }
 import ./item { Habit, Item }
 import ./pantry { Lot, PackCount, Packs, Pantry }
+import ./quantity { Quantity, Thousandths }
 
 fn run_down(edit item: Item, today: Date) { item.pantry = item.pantry?.on(today, item.habit) }
 
@@ -43,7 +44,27 @@ pub fn correct_lot(edit item: Item, id: Int, count: PackCount, today: Date) {
   }
 }
 
-pub type Change = remove_lot(id: Int) | take_out
+pub type Bought = Int where 1 <= it <= 9_999, "Enter a whole number from 1 to 9,999."
+
+// If she has typed her packs at home, even 0, `recount` is what replaces the item's lots.
+pub data Purchase {
+  count: Bought,
+  size: Quantity,
+  use_by: Date? = none,
+  recount: List<Packs>? = none,
+}
+
+fn buy(edit item: Item, purchase: Purchase, today: Date) {
+  if purchase.recount is some(at_home) {
+    item.pantry = Pantry { day: today }
+    for packs in at_home { add_lot(edit item, NewLot { packs, bought: today }, today) }
+  }
+
+  packs = Packs { count: Thousandths.units(purchase.count * 1000), size: purchase.size }
+  add_lot(edit item, NewLot { packs, bought: today, use_by: purchase.use_by }, today)
+}
+
+pub type Change = buy(Purchase) | remove_lot(id: Int) | take_out
 
 // The pantry on each side of a change, and the habit at the time.
 pub type Undo { before: Pantry?, after: Pantry?, habit: Habit? }
@@ -52,6 +73,7 @@ pub fn make(edit item: Item, change: Change, today: Date) -> Undo {
   run_down(edit item, today)
   before = copy item.pantry
   match change {
+    :buy(purchase) => buy(edit item, purchase, today)
     :remove_lot(id) => if edit item.pantry is some(now) { now.lots.retain(lot => lot.id != id) }
     :take_out => item.pantry = none
   }
@@ -59,15 +81,25 @@ pub fn make(edit item: Item, change: Change, today: Date) -> Undo {
   Undo { before, after: item.pantry, habit: item.habit }
 }
 
-fn has_lot(given: Pantry?, id: Int) -> Bool { given is some(it) and it.lots.any(lot => lot.id == id) }
+fn has_lot(given: Pantry?, id: Int) -> Bool {
+  given is some(found) and found.lots.any(lot => lot.id == id)
+}
 
 // Takes back just that change, and keeps any that she has made since, here or in another tab. The
 // pantry isn't run down to today first, so the days since count as if there had been no change.
 pub fn Undo.apply(self, edit item: Item) {
-  before = @before else return
+  if edit item.pantry is some(kept) {
+    kept.lots.retain(lot => has_lot(@before, lot.id) or not has_lot(@after, lot.id))
+  }
+
+  before = @before else {
+    if item.pantry?.lots.is_empty() == true { item.pantry = none }
+    return
+  }
+
   now = item.pantry else Pantry { day: before.day }
   var removed = before.on(max(before.day, now.day), @habit)
-  removed.lots.retain(lot => not has_lot(@after, lot.id) and not has_lot(now, lot.id))
+  removed.lots.retain(lot => not has_lot(@after, lot.id) and not has_lot(item.pantry, lot.id))
   if @after is none or not removed.lots.is_empty() {
     item.pantry = now.on(removed.day, item.habit).joined(removed)
   }

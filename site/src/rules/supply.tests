@@ -1,6 +1,6 @@
 import ./examples { butter, days_ago, ounces, pounds, stocked, today, usage }
 import ./pantry { Packs }
-import ./stocking { NewLot }
+import ./stocking { NewLot, Purchase }
 
 fn supply_of(item: Item, days: Int = 0) -> Supply {
   Supply.of(item, days_ago(-days)) else panic("it's in the pantry")
@@ -43,6 +43,7 @@ type Step =
   | use_at(amount: Few, interval: Few, keeps: Days, is_counted: Bool)
   | correct(place: Few, halves: Few)
   | remove(place: Few, undo_after: Age?)
+  | buy(count: Few, size: Few, use_in: Days?, typed_halves: Age?, undo_after: Age?)
   | pass(days: Few)
 
 data ModelLot { id: Int, size: Int, is_counted: Bool, bought: Int, use_by: Int?, left: Int }
@@ -135,6 +136,37 @@ fn take_step(edit item: Item, edit model: Model, step: Step) {
         undo.apply(edit item)
       } else {
         model.lots.remove(at)
+      }
+    }
+    :buy(count, size, use_in, typed_halves, undo_after) => {
+      (package, use_by) = (amount_of(size, false), use_in.map(days => model.day + days))
+      recount = typed_halves.map(halves => [halves].filter_map(one => Few.of(one)
+        .map(few => Packs { count: half_packs(few), size: package })))
+      purchase = Purchase {
+        count,
+        size: package,
+        use_by: use_by.map(last => days_ago(-last)),
+        recount,
+      }
+
+      undo = stocking.make(edit item, :buy(purchase), day)
+
+      typed = ModelLot {
+        id: model.added + 1,
+        size,
+        is_counted: false,
+        bought: model.day,
+        use_by: none,
+        left: (typed_halves else 0) * size * 210,
+      }
+
+      model.added += if typed.left > 0 { 2 } else { 1 }
+      if undo_after is some(days) {
+        for _ in 0..days { model.live_a_day() }
+        undo.apply(edit item)
+      } else {
+        if typed_halves is not none { model.lots = [typed] }
+        model.lots.push(ModelLot { ..typed, id: model.added, use_by, left: count * size * 420 })
       }
     }
     :pass(days) => for _ in 0..days { model.live_a_day() }

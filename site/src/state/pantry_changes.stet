@@ -1,6 +1,7 @@
 // The changes to a pantry that have an Undo.
 import widgets/toasts
-import ../rules/stocking { Change, Undo }
+import ../rules/item { Note }
+import ../rules/stocking { Change, Purchase, Undo }
 import ./books
 import ./calendar
 
@@ -10,7 +11,21 @@ pub fn make(id: Int, change: Change, message: Str) {
   offer_undo(id, undo, message)
 }
 
-pub action offer_undo(id: Int, undo: Undo, message: Text) {
+// Returns false if the browser couldn't store it.
+pub fn buy(item_name: Str, note: Note, purchase: Purchase, message: Str) -> Bool {
+  today = calendar.today
+  (id, undo) = books.change(book => book.buy(item_name, note, purchase, today))
+  if books.has_save_failed {
+    // The page keeps a change that it couldn't store, so trying again would count the lot twice.
+    books.change_item(id, item => undo.apply(edit item))
+    return false
+  }
+
+  offer_undo(id, undo, message)
+  true
+}
+
+action offer_undo(id: Int, undo: Undo, message: Text) {
   overlap if running
 
   if await toasts.show_with_button(message, "Undo") {

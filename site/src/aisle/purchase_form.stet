@@ -1,0 +1,64 @@
+// Where she says how many she bought, which saves the price and puts them in the pantry.
+import ../rules/draft { Problem }
+import ../rules/stocking { Bought }
+import ../state/calendar
+import ../state/pantry_changes
+import ./advice_card
+import ./price_form
+
+var purchases = 0
+
+// The form is replaced after each purchase, so a double press can't record the next advised count.
+pub view PurchaseForm(advised: Int?) {
+  <CountForm key={(@purchases, price_form.item_key)} advised={Bought.of(advised else 0)}/>
+}
+
+// Returns false if the browser couldn't store it.
+fn record(typed: Bought?) -> Bool fails Problem {
+  count = typed else fail Problem.no_count
+  (name, note) = price_form.finish_shown()
+  purchase = advice_card.purchase_of(count, note.tag.size)
+  message = if purchase.use_by is some(last_day) and last_day <= calendar.today {
+    "Its use-by date has come, so it isn't counted in your pantry."
+  } else {
+    "{count.with_noun("pack", "packs")} of {name} added to your pantry"
+  }
+
+  if not pantry_changes.buy(name, note, purchase, message) { return false }
+  price_form.show_saved(name, note)
+  advice_card.forget_packs()
+  @purchases += 1
+  true
+}
+
+view CountForm(advised: Bought?) {
+  var count = advised
+  var is_her_own = false
+  var refusal: Text? = none
+
+  task follow_advice {
+    restart on advised
+
+    if not @is_her_own { @count = advised }
+  }
+
+  fn submit() {
+    is_stored = record(@count) catch found {
+      @refusal = found.message
+      return
+    }
+
+    @refusal = if is_stored { none } else { "That couldn't be saved, so it isn't in your pantry." }
+  }
+
+  <form aria-label="Record a purchase" on.submit={submit()}>
+    <div class="pair">
+      <label>
+        "I bought"
+        <input inputmode="numeric" value={edit @count} on.input={@is_her_own = true}/>
+      </label>
+      <button>"Record"</button>
+    </div>
+    if @refusal is some(message) { <p class="alert danger" role="alert">{message}</p> }
+  </form>
+}
