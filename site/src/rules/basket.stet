@@ -43,13 +43,22 @@ fn shows_usual_price(entry: Entry) -> Bool { not entry.is_sale or entry.note.tag
 // An everyday offer is no sale, but it still saves money.
 fn shows_discount(entry: Entry) -> Bool { entry.is_sale or entry.note.tag.group_size() > 1 }
 
+pub fn is_recent_deal(entry: Entry, day: Date) -> Bool {
+  shows_discount(entry) and 0 <= days_between(entry.note.day, day) < sale_days
+}
+
 pub type Line {
   pub readonly id: Int,
   pub readonly name: Text,
   pub readonly amount: Quantity,
-  record: Ledger,
+  pub readonly record: Ledger,
 }
   claim @amount.measure() == @record.unit.measure
+
+// Returns none if the item has no price in the amount's measure.
+pub fn Line.of(id: Int, item: Item, amount: Quantity) -> Line? {
+  Line { id, name: item.name, amount, record: try Ledger.of(item.notes, amount.measure()) }
+}
 
 // Returns the cheapest of the stores' latest usual prices, as a cost and the note that gives it.
 // The first price stands in for the days before it, so adding an item doesn't look like a rise.
@@ -72,7 +81,7 @@ fn single_cost(amount: Quantity, tag: Tag) -> Cents {
 }
 
 // Returns the places of the entries that give each store's latest usual price.
-fn Line.current_prices(self, day: Date) -> List<Int> {
+pub fn Line.current_prices(self, day: Date) -> List<Int> {
   claim every at in result { 0 <= at < @record.entries.size }
   claim every at in 0..@record.entries.size {
     result.has(at) == @is_current(@record.entries[at], day)
@@ -120,9 +129,7 @@ pub fn Line.sale_cost(self, day: Date) -> Cents {
 
   var cost = @usual_cost(day)
   for entry in @record.entries {
-    if shows_discount(entry) and 0 <= days_between(entry.note.day, day) < sale_days {
-      cost = min(cost, cost_of(@amount, entry.note.tag))
-    }
+    if is_recent_deal(entry, day) { cost = min(cost, cost_of(@amount, entry.note.tag)) }
   }
 
   cost
@@ -162,8 +169,8 @@ pub fn Basket.of(given: Book) -> Basket {
   var basket = Basket {}
   for id, item in given.items {
     amount = item.in_basket else continue
-    match Ledger.of(item.notes, amount.measure()) {
-      some(record) => basket.lines.push(Line { id, name: item.name, amount, record })
+    match Line.of(id, item, amount) {
+      some(line) => basket.lines.push(line)
       none => basket.unpriced.push(id)
     }
   }

@@ -72,3 +72,16 @@ pub fn birch_price(days: [Int], price: Price, offer: Offer = :regular) -> List<N
 pub const every_week: List<Int> = List.filled_by(18, week => 120 - 7 * week)
 
 pub const standing_tag: List<Note> = birch_price(every_week, 4.75, offer: :marked_down)
+
+// The household uses 2 qt a week and has run out, and its only prices are yesterday's.
+pub fn milk(keeps: PeriodCount) -> Item {
+  notes = [
+    seen(1, 1, 4, unit: :gallon, store: "Alder"),
+    seen(1, 1, 1.50, unit: :quart, store: "Birch"),
+    seen(1, 1, 1.80, offer: :for_price_of(3, 2), unit: :quart, store: "Cedar"),
+  ]
+
+  two_quarts = Quantity { amount: 2, unit: :quart }
+  item = Item { name: "Milk", notes, habit: usage(two_quarts, 7, keeps: keeps) }
+  stocked(item, 1, ago: 7, size: two_quarts)
+}

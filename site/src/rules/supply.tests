@@ -1,6 +1,10 @@
+import ./advice { Situation }
 import ./examples { butter, days_ago, ounces, pounds, stocked, today, usage }
+import ./item { Note }
 import ./pantry { Packs }
 import ./stocking { NewLot, Purchase }
+import ./tag { Offer, Tag }
+import ./trip
 
 fn supply_of(item: Item, days: Int = 0) -> Supply {
   Supply.of(item, days_ago(-days)) else panic("it's in the pantry")
@@ -206,5 +210,60 @@ test "running a pantry down every day comes to the same as doing it once" (steps
   for day in model.day..model.day + 30 {
     daily = daily.on(days_ago(-day), item.habit)
     expect daily == saved.on(days_ago(-day), item.habit)
+  }
+}
+
+// Returns how much would be thrown out if she did nothing more.
+fn Model.waste(self) -> Int {
+  var future = copy self, used = 0
+  while not future.lots.is_empty() { used += future.live_a_day() }
+  @lots.sum(lot => lot.left) - used
+}
+
+data Shelf { size: Few, group: Few, use_in: Days?, sale_in: Days }
+
+test "buying what the Aisle or the list says never adds to what's thrown out" (
+  lots: List<(Few, Age, Days?)>,
+  habit: (Few, Few, Days),
+  days: Age,
+  shelf: Shelf,
+) {
+  var item = Item { name: "Rice", pantry: Pantry { day: today } }, model = Model {}
+  take_step(edit item, edit model, :use_at(habit.0, habit.1, habit.2, false))
+  for (halves, ago, use_in) in lots.first_items(3) {
+    take_step(edit item, edit model, :add(halves, 1, false, ago, use_in))
+  }
+
+  for _ in 0..days { model.live_a_day() }
+  day = days_ago(-model.day)
+  offer: Offer = if shelf.group > 1 { :for_price_of(shelf.group, 1) } else { :marked_down }
+  tag = Tag { size: amount_of(shelf.size, false), price: 1, offer }
+  item.notes = [Note { day, store: "Corner", tag }]
+
+  :known(usable) = supply_of(item, days: model.day).outlook else panic("it's all by weight")
+  in_aisle = Situation {
+    day,
+    tag,
+    habit: item.habit else panic("it was set"),
+    next_sale: day.plus_days(shelf.sale_in),
+    at_home: :in_pantry(usable),
+    use_by: shelf.use_in.map(more => days_ago(-model.day - more)),
+  }.advise()?.count else panic("it's all by weight")
+
+  on_list = if trip.need_of(1, item, day) is some(:buy(pick)) { pick.count } else { 0 }
+
+  told: List<(Int, Days?)> = [(in_aisle, shelf.use_in), (on_list, none)]
+  for (count, use_in) in told {
+    var after = copy model
+    after.lots.push(ModelLot {
+      id: model.added + 1,
+      size: shelf.size,
+      is_counted: false,
+      bought: model.day,
+      use_by: use_in.map(more => model.day + more),
+      left: count * shelf.size * 420,
+    })
+
+    expect after.waste() == model.waste()
   }
 }

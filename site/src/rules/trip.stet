@@ -1,0 +1,117 @@
+// The list for the trip: what's running out, and where it's cheapest to buy.
+import time { Date }
+import ./advice { Situation }
+import ./basket { Line }
+import ./book { Book }
+import ./item { Item, Note }
+import ./quantity { Measure }
+import ./supply { Supply, Unknown }
+import ./tag { Money, Packages, Tag }
+
+const low_days = 7
+
+// How many to buy of the package in a note.
+pub data Pick { note: Note, count: Packages }
+
+pub fn Pick.bill(self) -> Money { @note.tag.bill(@count).total() }
+
+// Why an item is listed apart.
+pub type Excuse =
+  | unknown_supply(Unknown)
+  | no_price(Measure)
+  | would_spoil
+  | lasts_until_sale  // The next sale comes before it runs out, so the Aisle would say none.
+
+pub type Need = buy(Pick) | apart(Excuse)
+
+// Returns none unless the item belongs on the list.
+pub fn need_of(id: Int, item: Item, today: Date) -> Need? {
+  usable = match (try Supply.of(item, today)).outlook {
+    :unknown(reason) => return :apart(:unknown_supply(reason))
+    :known(found) => found
+  }
+
+  if usable.days >= low_days { return none }
+  habit = item.habit else panic("a supply is only known with a usage")
+  line = Line.of(id, item, habit.amount) else return :apart(:no_price(habit.amount.measure()))
+  next_sale = line.record.rhythm()?.next
+
+  var best: Pick? = none, excuse = Excuse.lasts_until_sale
+  for note in prices_to_try(line, today) {
+    given = Situation {
+      day: today,
+      tag: note.tag,
+      habit,
+      next_sale,
+      at_home: :in_pantry(usable),
+    }.advise() else panic("the price is in her usage's measure")
+
+    pick = Pick { note, count: given.count }
+    if given.reason == :would_spoil { excuse = :would_spoil }
+    if pick.count > 0 and not (best is some(leader) and leader.is_cheaper_than(pick)) {
+      best = pick
+    }
+  }
+
+  if best is some(pick) { :buy(pick) } else { :apart(excuse) }
+}
+
+// It has the lower bill per unit bought.
+fn Pick.is_cheaper_than(self, other: Pick) -> Bool {
+  other.note.tag.size.magnitude() * other.count * @bill().units
+    < @note.tag.size.magnitude() * @count * other.bill().units
+}
+
+// Returns the prices from the earliest to the latest. A usual price keeps only an everyday offer.
+fn prices_to_try(line: Line, today: Date) -> List<Note> {
+  entries = line.record.entries
+  usual = line.current_prices(today)
+  var notes = List<Note>()
+  for at, entry in entries {
+    note = entry.note
+    if usual.has(at) {
+      is_everyday_offer = not entry.is_sale and note.tag.group_size() > 1
+      notes.push(
+        if is_everyday_offer {
+          note
+        } else {
+          Note { ..note, tag: Tag { ..note.tag, offer: :regular } }
+        }
+      )
+    }
+
+    if basket.is_recent_deal(entry, today)
+        and not entries[at..].any(later => supersedes(later.note, note)) {
+      notes.push(note)
+    }
+  }
+
+  notes
+}
+
+fn supersedes(later: Note, note: Note) -> Bool {
+  later.day > note.day and later.store == note.store and later.tag.size.is_about(note.tag.size)
+}
+
+pub data Errand { key id: Int, name: Text, pick: Pick }
+pub data Excused { key id: Int, name: Text, excuse: Excuse }
+pub data Stop { key store: Text, errands: List<Errand> }
+pub data Trip { stops: List<Stop>, apart: List<Excused> }
+
+pub fn Stop.total(self) -> Money { @errands.sum(errand => errand.pick.bill()) }
+
+pub fn Trip.total(self) -> Money { @stops.sum(stop => stop.total()) }
+
+pub fn Trip.of(given: Book, today: Date) -> Trip {
+  var errands = List<Errand>(), apart = List<Excused>()
+  for id, item in given.items {
+    need = need_of(id, item, today) else continue
+    match need {
+      :buy(pick) => errands.push(Errand { id, name: item.name, pick })
+      :apart(excuse) => apart.push(Excused { id, name: item.name, excuse })
+    }
+  }
+
+  by_store = errands.group_by(errand => errand.pick.note.store)
+  Trip { stops: by_store.map((store, there) => Stop { store, errands: there }), apart }
+}
