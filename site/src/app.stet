@@ -8,6 +8,7 @@ import ./book/book_screen
 import ./book/item_screen
 import ./frame { Frame }
 import ./pantry/pantry_screen
+import ./pantry/trip_screen
 import ./rules/book { Book }
 import ./settings
 import ./state/books

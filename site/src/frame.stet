@@ -21,6 +21,7 @@ pub view Frame(children: view()) {
         <a href="/pantry" aria-current={current_if("pantry")}>
           <Icon name={icons.refrigerator}/>"Pantry"
         </a>
+        <a href="/trip" aria-current={current_if("trip")}><Icon name={icons.list_checks}/>"Trip"</a>
         <a href="/book" aria-current={current_if("book")}><Icon name={icons.book_open}/>"Book"</a>
         <a href="/basket" aria-current={current_if("basket")}>
           <Icon name={icons.shopping_basket}/>"Basket"

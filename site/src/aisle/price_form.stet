@@ -6,6 +6,7 @@ import ../parts/inputs { NameField }
 import ../parts/note_fields { NoteFields }
 import ../rules/draft { NoteDraft, Problem }
 import ../rules/item { Item, Note }
+import ../rules/quantity { Unit }
 import ../rules/sample
 import ../state/books
 import ../state/calendar
@@ -84,6 +85,12 @@ fn clear() {
 pub fn begin(item_name: Str) {
   clear()
   set_name(item_name)
+}
+
+// She's in that store today, whatever old receipt she was copying before.
+pub fn begin_at(item_name: Str, store: Str, unit: Unit) {
+  begin(item_name)
+  @typed = NoteDraft { store, unit }
 }
 
 fn save() {

@@ -1,0 +1,114 @@
+import test_tabs { BrowserTab, css, open_tab }
+import ../rules/examples { butter, milk, pounds, seen, stocked, usage }
+import ../rules/item { Item, Note }
+import ../rules/quantity { Quantity }
+import ../steps { advised, choose_backup, open_with }
+
+with test_tabs
+
+fn listed(tab: BrowserTab) -> List<Text> {
+  tab.texts(css(".trip-total, .stop h2, .what strong, .what small, .stop .number"))
+}
+
+fn open_trip(also: [Note] = []) -> BrowserTab {
+  usual = [
+    seen(3, 1, 4.75, unit: :pound, store: "Birch"),
+    seen(2, 1, 5, unit: :pound, store: "Alder"),
+  ]
+  cup = Quantity { amount: 1, unit: :piece }
+  offers = [45, 38, 31, 24, 17, 10].map(
+    ago => seen(ago, 1, 1, offer: :for_price_of(3, 2), unit: :piece, store: "Birch")
+  )
+  weekly = Item { name: "Tea", habit: usage(pounds(1), 7), notes: usual }
+  items = [
+    stocked(Item { name: "Yogurt", notes: offers, habit: usage(cup, 1, keeps: 14) }, 2, size: cup),
+    milk(14),
+    stocked(butter(also: usual + also.list()), 0.5),
+    stocked(Item { ..weekly, name: "Rice" }, 1),
+    weekly,
+  ]
+
+  open_with(items, address: "/trip")
+}
+
+const whole_list: List<Text> = [
+  "$41.25 in all",
+  "Alder", "$4.00",
+  "Milk", "1 × 1 gal at $4.00", "$4.00",
+  "Birch", "$37.25",
+  "Butter", "7 × 1 lb at $4.75", "$33.25",
+  "Yogurt", "6 × 1 ct at $1.00 3 for the price of 2", "$4.00",
+]
+
+fn alder_sale(ago: Int) -> List<Note> {
+  [seen(ago, 1, 3, offer: :marked_down, unit: :pound, store: "Alder")]
+}
+
+test "the list is by store, with each store's total and the trip's, and a backup carries it" {
+  tab = open_trip()
+  expect listed(tab) == whole_list and tab.count(css(".apart")) == 0
+  tab.click("Settings")
+  tab.click("Download")
+  elsewhere = open_tab("/settings", browser: "phone")
+  choose_backup(elsewhere, tab.downloads()[0].body)
+  elsewhere.click("Restore")
+  elsewhere.click("Trip")
+  expect listed(elsewhere) == whole_list
+}
+
+test "a sale that was followed by a higher price isn't tried, but one that came after it is" {
+  expect listed(open_trip(also: alder_sale(4))) == whole_list
+  expect listed(open_trip(also: alder_sale(1))) == [
+    "$29.00 in all",
+    "Alder", "$25.00",
+    "Butter", "7 × 1 lb at $3.00 On sale", "$21.00",
+    "Milk", "1 × 1 gal at $4.00", "$4.00",
+    "Birch", "$4.00",
+    "Yogurt", "6 × 1 ct at $1.00 3 for the price of 2", "$4.00",
+  ]
+}
+
+test "a line opens the Aisle on that item and store, today, and buying it takes it off the list" {
+  tab = open_trip()
+  tab.click("Aisle")
+  tab.type("Date", "2027-02-01")
+  tab.type("Price for one", "9")
+  tab.click("Trip")
+  tab.click(css(".what strong", text: "Milk"))
+  expect ["Item", "Store", "Date", "Package size: unit", "Price for one"].map(
+    field => tab.value(field)
+  ) == ["Milk", "Alder", "2027-03-01", "gallon", ""]
+  tab.type("Package size", "1")
+  tab.type("Price for one", "4")
+  expect advised(tab)[0] == "Buy 1"
+  tab.click("Record")
+  tab.click("Trip")
+  expect listed(tab)[0] == "$37.25 in all" and tab.texts(css(".stop h2")) == ["Birch"]
+}
+
+test "what can't be counted is listed apart, with the reason and no cost" {
+  bottle = Quantity { amount: 500, unit: :milliliter }
+  weekly = Item { name: "oats", habit: usage(pounds(1), 7) }
+  items = [
+    stocked(Item { ..weekly, name: "Rice", notes: alder_sale(58) + alder_sale(28) }, 0.5),
+    stocked(weekly, 0.5),
+    milk(3),
+    stocked(Item { name: "Jam" }, 2),
+    stocked(stocked(butter(), 7, ago: 14), 1, size: bottle),
+  ]
+
+  tab = open_with(items, address: "/trip")
+  expect listed(tab) == []
+  expect tab.texts(css(".apart li")) == [
+    "Butter A lot in your pantry is by volume, and your usage isn't, so there's no telling how long it lasts.",
+    "Jam You haven't said how fast you use it, so there's no telling how long it lasts.",
+    "Milk Even one would spoil before you finished it.",
+    "oats It has no price by weight to try.",
+    "Rice What's at home will last until its next sale.",
+  ]
+}
+
+test "with nothing running out, the list says so" {
+  tab = open_with([stocked(butter(), 1)], address: "/trip")
+  expect tab.is_visible("Nothing in your pantry has under 7 days of supply.")
+}
