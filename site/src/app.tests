@@ -3,7 +3,7 @@ import ./steps { open_with }
 
 with test_tabs
 
-const screens = ["/", "/book", "/book/2", "/basket", "/settings"]
+const screens = ["/", "/pantry", "/trip", "/book", "/book/2", "/basket", "/settings"]
 
 test "every screen fits a small phone" {
   set_time_limit(120s)

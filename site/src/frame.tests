@@ -17,6 +17,15 @@ test "a first visit opens on a worked example" {
   expect tab.texts(css(".gist")) == ["$0.603 per oz (taking 3) Good price · Buy 4 · It has shrunk"]
 }
 
+test "the sample has a pantry, with something to buy and something that will spoil" {
+  tab = open_tab("/pantry")
+  expect tab.texts(css(".stocked h2"))[..4] == ["Milk", "Coffee", "Eggs", "Pasta"]
+  expect tab.count(css(".stocked")) == 9 and tab.count(css(".spoiling")) == 1
+  tab.click("Trip")
+  expect tab.texts(css(".what strong")).sorted() == ["Coffee", "Eggs", "Milk"]
+  expect tab.texts(css(".apart li")) == ["Pasta What's at home will last until its next sale."]
+}
+
 test "nothing from the sample gets into her own book, which opens from then on" {
   tab = open_tab("/")
   tab.click("Save price")

@@ -46,6 +46,8 @@ async function visitAtHome(tab) {
 async function openEveryScreen(tab) {
   for (const [address, text] of [
     ["/", "Buy 4"],
+    ["/pantry", "3 days of supply"],
+    ["/trip", "in all"],
     ["/book", "Toilet paper"],
     ["/book/2", "Shrunk from 18 oz to 15.5 oz"],
     ["/basket?range=quarter", "Today, at usual prices"],

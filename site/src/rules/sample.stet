@@ -3,7 +3,9 @@ import time { Date }
 import ./book { Book }
 import ./draft { NoteDraft }
 import ./item { Habit, Note, PeriodCount, Span }
+import ./pantry { PackCount, Packs }
 import ./quantity { Amount, Quantity, Unit }
+import ./stocking { NewLot }
 import ./tag { Money, Offer, Price, Tag }
 
 const weeks = 52
@@ -30,6 +32,19 @@ table shrunk(product: Product) -> (Amount, Int)? {
   :juice  => (46, 32)
   :paper  => (10, 8)
   else    => none
+}
+
+// Returns the packs that are left of each lot, and how many days ago it was bought.
+table lots_of(product: Product) -> List<(PackCount, Int)> {
+  :coffee => [(0.25, 40)]
+  :cereal => [(2, 26)]
+  :butter => [(0.5, 19), (2, 3)]
+  :eggs   => [(0.5, 4)]
+  :milk   => [(0.25, 4)]
+  :juice  => [(3, 12)]
+  :oil    => [(0.6, 61)]
+  :pasta  => [(1, 48)]
+  :paper  => [(1.5, 33)]
 }
 
 fn Product.size(self, weeks_ago: Int) -> Quantity {
@@ -96,6 +111,10 @@ pub fn sample_book(today: Date) -> Book {
         List.filled_by(weeks, week => product.note(weeks - week, today)).filter_map(note => note)
       added.habit = product.habit()
       added.in_basket = product.size(weeks)
+      for (count, ago) in lots_of(product) {
+        packs = Packs { count, size: product.size(ago / 7) }
+        stocking.add_lot(edit added, NewLot { packs, bought: today.plus_days(-ago) else continue }, today)
+      }
     })
   }
 
