@@ -29,6 +29,23 @@ test "a backup brings a whole book back, but only once she agrees" {
   expect saved_items(tab) == sample_book(today).items.values()
 }
 
+// This is what the page saved before it had a pantry.
+const older_book = `{"items":[[1,{"name":"Tea","notes":[{"day":"2027-02-22","store":"Corner","tag":{"size":{"amount":4.000,"unit":"ounce"},"price":5.00,"offer":"regular"}}],"in_basket":{"amount":8.000,"unit":"ounce"}}]],"currency":"dollar","next_id":2}`
+
+test "an older book or backup opens with an empty pantry" {
+  tab = open_with([stocked(rice, 2)], address: "/settings")
+  if each(false, true) {
+    tab.store(:unsent, "book", older_book)
+    tab.reload()
+  } else {
+    choose_backup(tab, `{"price_book":` + older_book + "}")
+    tab.click("Restore")
+  }
+
+  tab.click("Pantry")
+  expect saved_items(tab) == [tea] and tab.has_text(css(".empty"), "Add what you have at home")
+}
+
 test "a backup is named for the book that's open" {
   tab = open_with([tea], address: "/settings")
   tab.click("Download")
