@@ -7,3 +7,4 @@
 
 .lots { margin: 0; }
 .lots li { gap: 0.25rem; }
+.lots small { white-space: normal; }

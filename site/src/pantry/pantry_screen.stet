@@ -6,6 +6,7 @@ import ../parts/habit_editor { HabitEditor }
 import ../parts/picture { Picture }
 import ../parts/words
 import ../rules/supply { Holding, Supply }
+import ../rules/trip
 import ../state/books
 import ../state/calendar
 import ../state/pantry_changes
@@ -63,7 +64,7 @@ view StockedCard(id: Int, supply: Supply) {
           if supply.lots.is_empty() { "It has run out" } else { "{words.left(supply)} left" }
         </p>
       </div>
-      <span class="badge days">
+      <span class="badge days" class.danger={supply.days() is some(days) and days < trip.low_days}>
         if supply.days() is some(days) { "{words.days(days)} of supply" } else { "Supply unknown" }
       </span>
     </div>

@@ -3,6 +3,7 @@
 
 .heading { display: flex; align-items: baseline; justify-content: space-between; gap: 0.75rem; }
 .list { margin: 0; }
+.list small { white-space: normal; }
 .stop li { padding: 0; }
 
 .errand { display: flex; align-items: center; gap: 0.75rem; width: 100%; padding-block: 0.6rem; text-align: start; }

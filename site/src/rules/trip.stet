@@ -8,7 +8,7 @@ import ./quantity { Measure }
 import ./supply { Supply, Unknown }
 import ./tag { Money, Packages, Tag }
 
-const low_days = 7
+pub const low_days = 7
 
 // How many to buy of the package in a note.
 pub data Pick { note: Note, count: Packages }
