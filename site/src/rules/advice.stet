@@ -1,7 +1,7 @@
 // How many packages to buy today.
 import time { Date, days_between }
 import ./item { Habit }
-import ./pantry { Packs }
+import ./pantry { Packs, Pantry }
 import ./supply { Usable }
 import ./tag { Packages, Tag, max_packages }
 
@@ -86,7 +86,7 @@ spec fn Situation.lasts(self, count: Int, days: Int) -> Bool {
   @supply(count) >= days * @habit.amount.magnitude() * 1000
 }
 
-spec fn Situation.is_used_within(self, count: Int, days: Int) -> Bool {
+pub spec fn Situation.is_used_within(self, count: Int, days: Int) -> Bool {
   opaque
 
   @supply(count) <= days * @habit.amount.magnitude() * 1000
@@ -272,4 +272,54 @@ fn Situation.advice_to_buy(self, count: Packages, reason: Reason) -> Advice {
   days = total / (@habit.amount.magnitude() * 1000)
   spoils_at_home = short < 0 or (@at_home is some(:in_pantry(usable)) and usable.will_spoil)
   Advice { count, reason, days_supplied: Int(min(days, keeps)), spoils_at_home }
+}
+
+// What she's told to buy is finished before it spoils, however many of the pantry's lots go first.
+pub proof fn new_lot_is_finished_in_time(given: Situation, now: Pantry, ahead: Int) {
+  spec habit = given.habit
+
+  require now.scale % habit.interval.days() == 0 and 0 <= ahead <= now.lots.size
+  require given.at_home is some(:in_pantry(usable)) and usable.is_part_of(now, habit)
+
+  claim if given.advise() returns some(advice) and advice.count > 0 {
+    bought = advice.count * 1000 * Int(given.tag.size.magnitude()) * now.scale
+    now.used_before(habit, habit.keeps.days(), ahead) + bought
+      <= now.daily_use(habit) * given.days_fresh()
+  }
+
+  pantry.more_lots_give_more(now, habit, habit.keeps.days(), ahead, now.lots.size)
+  if given.advise() returns some(advice)
+      and advice.count > 0
+      and given.at_home is some(:in_pantry(usable)) {
+    prove given.is_used_within(advice.count, given.days_fresh())
+    holds_in_crumbs(
+      now.used_before(habit, habit.keeps.days(), now.lots.size),
+      Int(usable.amount),
+      advice.count * 1000 * Int(given.tag.size.magnitude()),
+      Int(now.daily_use(habit)),
+      Int(habit.amount.magnitude()) * 1000,
+      given.days_fresh(),
+      habit.interval.days(),
+      now.scale,
+    )
+  }
+}
+
+proof fn holds_in_crumbs(
+  crumbs: Int,
+  usable: Int,
+  bought: Int,
+  daily: Int,
+  usage: Int,
+  days: Int,
+  interval: Int,
+  scale: Int,
+) {
+  require interval > 0 and scale > 0 and daily * interval == usage * scale
+  require crumbs * interval <= usable * scale and bought * interval + usable <= days * usage
+  claim crumbs + bought * scale <= daily * days
+
+  mul_monotonic(bought * interval + usable, days * usage, scale)
+  prove daily * interval * days == usage * scale * days
+  prove (crumbs + bought * scale) * interval <= daily * days * interval
 }

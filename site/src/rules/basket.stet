@@ -44,6 +44,8 @@ fn shows_usual_price(entry: Entry) -> Bool { not entry.is_sale or entry.note.tag
 fn shows_discount(entry: Entry) -> Bool { entry.is_sale or entry.note.tag.group_size() > 1 }
 
 pub fn is_recent_deal(entry: Entry, day: Date) -> Bool {
+  claim result == is_deal_of_week(entry, day)
+
   shows_discount(entry) and 0 <= days_between(entry.note.day, day) < sale_days
 }
 

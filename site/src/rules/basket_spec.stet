@@ -37,7 +37,7 @@ spec fn Line.is_known(self, entry: Entry, day: Date) -> Bool {
 }
 
 // It's the latest at its store, and no more than 90 days older than the newest anywhere.
-spec fn Line.is_current(self, entry: Entry, day: Date) -> Bool {
+pub spec fn Line.is_current(self, entry: Entry, day: Date) -> Bool {
   opaque
 
   claim if result { @is_known(entry, day) }
@@ -58,7 +58,7 @@ spec fn Line.is_usual_cost(self, cost: Cents, day: Date) -> Bool {
     }
 }
 
-spec fn is_deal_of_week(entry: Entry, day: Date) -> Bool {
+pub spec fn is_deal_of_week(entry: Entry, day: Date) -> Bool {
   (entry.is_sale or entry.note.tag.offer is :for_price_of(_, _) | :for_total(_, _))
     and days_between(entry.note.day, day) is 0..=6
 }

@@ -179,6 +179,10 @@ pub fn Book.correct_note(edit self, id: Int, before: Note, after: Note) {
     }
   }
 
+  claim every other, item in old @items {
+    @items.get(other) is some(now) and now.pantry == item.pantry
+  }
+
   original = @find_again(@items.get(id) else return, before)
   if before.store == after.store or not is_same_name(before.store, after.store) {
     corrected = @spelled(after)
@@ -206,6 +210,8 @@ fn Book.respell_store(edit self, store: Str) {
     @items.get(id) is some(now)
       and every note in item.notes { now.notes.has(respelled(note, store)) }
   }
+
+  claim every id, item in old @items { @items.get(id) is some(now) and now.pantry == item.pantry }
 
   // Two notes that differed only in those capitals become one.
   for _, edit item in @items {

@@ -60,6 +60,7 @@ pub fn Item.add_note(edit self, note: Note) -> ignorable Bool {
 }
 
 pub fn Item.remove_note(edit self, note: Note) {
+  claim @pantry == old @pantry and @habit == old @habit
   claim every other: Note {
     @notes.has(other) == (old @notes.has(other) and other != note)
   }
@@ -72,6 +73,7 @@ pub fn Item.correct_note(edit self, before: Note, after: Note) {
   // No other price is lost.
   claim every note in old @notes { note == before or @notes.has(note) }
   claim before == after or @notes.has(after)
+  claim @pantry == old @pantry and @habit == old @habit
 
   if before == after { return }
   @remove_note(after)

@@ -4,6 +4,8 @@ import time { Date, days_between }
 import ./item { Habit }
 import ./quantity { Quantity, Thousandths }
 
+part pantry_spec
+
 pub type PackCount = Thousandths where 0 < it <= 9_999
 
 // A field holds a float, since it would show a Decimal's 2 as 2.000.
@@ -35,6 +37,11 @@ pub data Pantry { day: Date, scale: Scale = 1, lots: List<Lot> = [] }
 
 // Returns the days from `day` until it spoils, or none if nothing says when that is.
 pub fn Lot.days_fresh(self, day: Date, habit: Habit?) -> Int? {
+  claim (result is none) == (@use_by is none and habit is none)
+  claim every later: Date {
+    @has_spoiled(later, habit) == (result is some(days) and days_between(day, later) >= days)
+  }
+
   by_label = @use_by.map(last_day => days_between(day, last_day))
   by_age = (habit else return by_label).keeps.days() - days_between(@bought, day)
   min(by_age, by_label else by_age)
@@ -50,17 +57,49 @@ pub fn Lot.is_used_by(self, habit: Habit) -> Bool { @size.measure() == habit.amo
 // Returns the pantry as it stands today, with its lots in the order that they'll be used. `habit`
 // has to have held since the pantry's own day.
 pub fn Pantry.on(self, today: Date, habit: Habit?) -> Pantry {
+  // Nothing is counted that has spoiled, or has been used up.
+  claim every lot in result.lots { lot.left > 0 and not lot.has_spoiled(today, habit) }
+  claim if habit is some(usage) { result.is_lower_by(self, usage, days_between(@day, today)) }
+
+  // No lot comes back or grows.
+  claim every lot in result.lots {
+    any earlier in @lots {
+      lot.is_from(earlier) and lot.left * @scale <= earlier.left * result.scale
+    }
+  }
+
+  claim if habit is some(usage) { result.scale % usage.interval.days() == 0 }
+
   // A clock that's set back brings nothing back, and uses no day twice.
   day = if @lots.is_empty() or days_between(@day, today) > 0 { today } else { @day }
 
   var ready = @in_multiple_of(habit?.interval.days() else 1)
+  spec unsorted = ready
   ready.lots = ready.lots.sorted_by(
     lot => (lot.days_fresh(@day, habit) else Int.max_value(), lot.bought.day_number(), lot.id)
   )
-  ready.run_down(day, habit)
+  now = ready.run_down(day, habit)
+  proof if habit is some(usage) {
+    rescaling_adds_nothing(unsorted.lots, ready.scale, @lots, @scale, usage)
+    prove in_use(ready.lots, usage) == in_use(unsorted.lots, usage)
+    days_add_up(now, ready, self, usage, days_between(@day, today))
+  }
+
+  now
 }
 
 fn Pantry.run_down(self, day: Date, habit: Habit?) -> Pantry {
+  proved require if habit is some(usage) { @scale % usage.interval.days() == 0 }
+  claim result.day == day and result.scale == @scale
+  claim every lot in result.lots { lot.left > 0 and not lot.has_spoiled(day, habit) }
+  claim every lot in result.lots {
+    any earlier in @lots { lot.is_from(earlier) and lot.left <= earlier.left }
+  }
+
+  claim if habit is some(usage) and in_use(result.lots, usage) > 0 {
+    in_use(result.lots, usage) + @daily_use(usage) * days_between(@day, day) <= in_use(@lots, usage)
+  }
+
   used = if habit is some(usage) {
     @portions(usage, days_between(@day, day))
   } else {
@@ -69,6 +108,12 @@ fn Pantry.run_down(self, day: Date, habit: Habit?) -> Pantry {
 
   var lots = List<Lot>()
   for at, lot in @lots {
+    invariant if habit is some(usage) {
+      so_far = @used_before(usage, days_between(@day, day), at)
+      in_use(lots, usage) + so_far <= in_use(@lots[..at], usage)
+        and (in_use(lots, usage) == 0 or so_far >= @daily_use(usage) * days_between(@day, day))
+    }
+
     has_spoiled = lot.days_fresh(day, habit) is some(days) and days <= 0
     if used[at] < lot.left and not has_spoiled {
       lots.push(Lot { ..lot, left: lot.left - used[at] })
@@ -80,16 +125,25 @@ fn Pantry.run_down(self, day: Date, habit: Habit?) -> Pantry {
 
 // Returns the crumbs that she uses in a day.
 pub fn Pantry.daily_use(self, habit: Habit) -> i128 {
-  require @scale % habit.interval.days() == 0
+  proved require @scale % habit.interval.days() == 0
+  claim result > 0 and result * habit.interval.days() == habit.amount.magnitude() * 1000 * @scale
 
   habit.amount.magnitude() * 1000 * (@scale / habit.interval.days())
 }
 
 // Returns the crumbs of each lot that she uses in the next `days`, taking the lots in order.
 pub fn Pantry.portions(self, habit: Habit, days: Int) -> List<i128> {
+  proved require @scale % habit.interval.days() == 0
+  claim result.size == @lots.size
+  claim every at in 0..@lots.size { result[at] == @portion(habit, days, at) }
+  claim result.sum() == @used_before(habit, days, @lots.size)
+
   daily = @daily_use(habit)
   var portions = List<i128>(), used: i128 = 0
-  for lot in @lots {
+  for at, lot in @lots {
+    invariant portions.size == at and every i in 0..at { portions[i] == @portion(habit, days, i) }
+    invariant used == portions.sum() and used == @used_before(habit, days, at)
+
     time = min(days, lot.days_fresh(@day, habit) else days)
     portion = if lot.is_used_by(habit) { (daily * time - used).clamp(0, lot.left) } else { 0 }
     portions.push(portion)
@@ -111,11 +165,20 @@ pub fn Pantry.joined(self, other: Pantry) -> Pantry {
 // Returns the same pantry, at a scale that `divisor` goes into. That's exact, unless many odd
 // intervals have outgrown a Scale. Then each lot is rounded down, by under a millionth of a piece.
 fn Pantry.in_multiple_of(self, divisor: Scale) -> Pantry {
+  claim result.day == @day and result.scale % divisor == 0 and result.lots.size == @lots.size
+  claim every at in 0..@lots.size {
+    result.lots[at].is_from(@lots[at])
+      and result.lots[at].left * @scale <= @lots[at].left * result.scale
+  }
+
   scale = Scale.of(i128(@scale / @scale.gcd(divisor)) * divisor) else divisor
   lots = @lots.map(lot => Lot { ..lot, left: rescaled(lot.left, @scale, scale) })
   Pantry { day: @day, scale, lots }
 }
 
 fn rescaled(crumbs: Crumbs, from: Scale, to: Scale) -> Crumbs {
+  claim result * from <= crumbs * to
+  claim if to % from == 0 { result * from == crumbs * to }
+
   if to % from == 0 { crumbs * (to / from) } else { crumbs / from * to }
 }

@@ -113,7 +113,11 @@ pub fn sample_book(today: Date) -> Book {
       added.in_basket = product.size(weeks)
       for (count, ago) in lots_of(product) {
         packs = Packs { count, size: product.size(ago / 7) }
-        stocking.add_lot(edit added, NewLot { packs, bought: today.plus_days(-ago) else continue }, today)
+        stocking.add_lot(
+          edit added,
+          NewLot { packs, bought: today.plus_days(-ago) else continue },
+          today,
+        )
       }
     })
   }

@@ -8,6 +8,9 @@ import ./quantity { Quantity, Thousandths }
 fn run_down(edit item: Item, today: Date) { item.pantry = item.pantry?.on(today, item.habit) }
 
 pub fn set_habit(edit item: Item, habit: Habit, today: Date) {
+  // The days up to today are counted at the old usage and keeping time.
+  claim item.pantry == (old item).pantry?.on(today, old item.habit) and item.habit == habit
+
   run_down(edit item, today)
   item.habit = habit
 }
@@ -88,6 +91,8 @@ fn has_lot(given: Pantry?, id: Int) -> Bool {
 // Takes back just that change, and keeps any that she has made since, here or in another tab. The
 // pantry isn't run down to today first, so the days since count as if there had been no change.
 pub fn Undo.apply(self, edit item: Item) {
+  claim item.notes == old item.notes
+
   if edit item.pantry is some(kept) {
     kept.lots.retain(lot => has_lot(@before, lot.id) or not has_lot(@after, lot.id))
   }

@@ -16,6 +16,16 @@ pub type Portion = i128 where 0 <= it <= 1_500_000_000_000_000_000_000_000
 // her usage's interval, which is how the advice counts.
 pub data Usable { amount: Portion, days: Int, will_spoil: Bool }
 
+// It's all that she'll get through of the lots, and those are the whole days that it takes.
+pub spec fn Usable.is_part_of(self, now: Pantry, habit: Habit) -> Bool {
+  require now.scale % habit.interval.days() == 0
+
+  (used, daily) = (now.used_before(habit, habit.keeps.days(), now.lots.size), now.daily_use(habit))
+  (Int(@amount) - 1) * now.scale < used * habit.interval.days() <= Int(@amount) * now.scale
+    and @days * daily <= used < (@days + 1) * daily
+    and @will_spoil == (used < now.lots.sum(lot => Int(lot.left)))
+}
+
 pub type Unknown = no_usage | other_measure(Measure)
 pub type Outlook = known(Usable) | unknown(Unknown)
 
@@ -28,6 +38,17 @@ pub type Supply {
 
 // Returns none if the item isn't in the pantry.
 pub fn Supply.of(item: Item, today: Date) -> Supply? {
+  claim (result is none) == (item.pantry is none)
+  claim if result is some(found) and item.pantry is some(saved) {
+    found.lots.map(held => held.lot) == saved.on(today, item.habit).lots
+      and found.outlook == outlook_for(saved.on(today, item.habit), item.habit)
+  }
+
+  // She's never told that her supply will last longer than the item keeps.
+  claim if result?.outlook is some(:known(usable)) {
+    item.habit is some(habit) and 0 <= usable.days <= habit.keeps.days()
+  }
+
   now = (try item.pantry).on(today, item.habit)
   usable = item.habit.map(habit => now.portions(habit, habit.keeps.days()))
   lots = List.filled_by(now.lots.size, at => {
@@ -50,6 +71,14 @@ pub fn Supply.of(item: Item, today: Date) -> Supply? {
 }
 
 fn outlook_for(now: Pantry, usage: Habit?) -> Outlook {
+  proved require if usage is some(habit) { now.scale % habit.interval.days() == 0 }
+  claim (result is :known(_))
+    == (usage is some(habit)
+      and every lot in now.lots { lot.size.measure() == habit.amount.measure() })
+  claim if result is :known(usable) and usage is some(habit) {
+    usable.is_part_of(now, habit) and 0 <= usable.days <= habit.keeps.days()
+  }
+
   habit = usage else return :unknown(:no_usage)
   if now.lots.first_where(lot => not lot.is_used_by(habit)) is some(stray) {
     return :unknown(:other_measure(stray.size.measure()))
@@ -59,6 +88,7 @@ fn outlook_for(now: Pantry, usage: Habit?) -> Outlook {
 
   // It's rounded up, so that the advice never finds room that isn't there.
   step = now.scale / habit.interval.days()
+  proof rounds_up(Int(usable), step, habit.interval.days())
   :known(Usable {
     amount: (usable + step - 1) / step,
     days: Int(usable / now.daily_use(habit)),
@@ -96,4 +126,14 @@ pub fn Supply.left(self) -> List<Rough> {
 pub fn Supply.spoiling(self) -> Rough? {
   crumbs = @lots.sum(held => held.spoiling)
   if crumbs > 0 { @rough(crumbs, try @usage_unit) } else { none }
+}
+
+proof fn rounds_up(crumbs: Int, step: Int, interval: Int) {
+  require crumbs >= 0 and step > 0 and interval > 0
+
+  spec steps = (crumbs + step - 1) / step
+  claim (steps - 1) * (step * interval) < crumbs * interval <= steps * (step * interval)
+
+  mul_monotonic((steps - 1) * step + 1, crumbs, interval)
+  mul_monotonic(crumbs, steps * step, interval)
 }

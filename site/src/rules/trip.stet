@@ -1,12 +1,15 @@
 // The list for the trip: what's running out, and where it's cheapest to buy.
-import time { Date }
+import time { Date, days_between }
 import ./advice { Situation }
 import ./basket { Line }
 import ./book { Book }
-import ./item { Item, Note }
+import ./item { Habit, Item, Note }
+import ./ledger { Entry }
 import ./quantity { Measure }
-import ./supply { Supply, Unknown }
+import ./supply { Supply, Unknown, Usable }
 import ./tag { Money, Packages, Tag }
+
+part trip_spec
 
 pub const low_days = 7
 
@@ -26,6 +29,18 @@ pub type Need = buy(Pick) | apart(Excuse)
 
 // Returns none unless the item belongs on the list.
 pub fn need_of(id: Int, item: Item, today: Date) -> Need? {
+  spec outlook = Supply.of(item, today)?.outlook
+  claim (result is none)
+    == (outlook is none or (outlook is some(:known(usable)) and usable.days >= 7))
+
+  // She's never told to buy more than she can use before it spoils.
+  claim if result is some(:buy(pick)) {
+    outlook is some(:known(usable))
+      and item.habit is some(habit)
+      and pick.count > 0
+      and is_used_in_time(pick, habit, usable)
+  }
+
   usable = match (try Supply.of(item, today)).outlook {
     :unknown(reason) => return :apart(:unknown_supply(reason))
     :known(found) => found
@@ -36,39 +51,75 @@ pub fn need_of(id: Int, item: Item, today: Date) -> Need? {
   line = Line.of(id, item, habit.amount) else return :apart(:no_price(habit.amount.measure()))
   next_sale = line.record.rhythm()?.next
 
-  var best: Pick? = none, excuse = Excuse.lasts_until_sale
+  var picks = List<Pick>(), excuse = Excuse.lasts_until_sale
   for note in prices_to_try(line, today) {
-    given = Situation {
+    invariant every pick in picks { pick.count == 0 or is_used_in_time(pick, habit, usable) }
+
+    situation = Situation {
       day: today,
       tag: note.tag,
       habit,
       next_sale,
       at_home: :in_pantry(usable),
-    }.advise() else panic("the price is in her usage's measure")
-
-    pick = Pick { note, count: given.count }
-    if given.reason == :would_spoil { excuse = :would_spoil }
-    if pick.count > 0 and not (best is some(leader) and leader.is_cheaper_than(pick)) {
-      best = pick
     }
+
+    given = situation.advise() else panic("the price is in her usage's measure")
+    proof unfold situation.is_used_within(given.count, habit.keeps.days())
+    picks.push(Pick { note, count: given.count })
+    if given.reason == :would_spoil { excuse = :would_spoil }
   }
 
-  if best is some(pick) { :buy(pick) } else { :apart(excuse) }
+  if find_best(picks) is some(at) { :buy(picks[at]) } else { :apart(excuse) }
+}
+
+fn find_best(picks: [Pick]) -> Int? {
+  claim if result is some(at) { is_best(picks, at) } else { picks.all(pick => pick.count == 0) }
+
+  var best: Int? = none
+  for at, pick in picks {
+    invariant if best is some(leader) {
+      is_best(picks[..at], leader)
+    } else {
+      picks[..at].all(other => other.count == 0)
+    }
+
+    if pick.count == 0 or (best is some(leader) and picks[leader].is_cheaper_than(pick)) {
+      continue
+    }
+
+    prove every i in 0..at { picks[i].count == 0 or not beats(picks[i], pick) } by {
+      if best is some(leader) { cheaper_is_transitive(picks[i], picks[leader], pick) }
+    }
+
+    best = at
+  }
+
+  best
 }
 
 // It has the lower bill per unit bought.
 fn Pick.is_cheaper_than(self, other: Pick) -> Bool {
+  claim result == beats(self, other)
+
   other.note.tag.size.magnitude() * other.count * @bill().units
     < @note.tag.size.magnitude() * @count * other.bill().units
 }
 
 // Returns the prices from the earliest to the latest. A usual price keeps only an everyday offer.
 fn prices_to_try(line: Line, today: Date) -> List<Note> {
+  claim result == line.record.entries.flat_map(entry => prices_in(line, entry, today))
+
   entries = line.record.entries
   usual = line.current_prices(today)
   var notes = List<Note>()
   for at, entry in entries {
+    invariant notes == entries[..at].flat_map(seen => prices_in(line, seen, today))
+
     note = entry.note
+    prove every earlier in entries[..at] { days_between(note.day, earlier.note.day) <= 0 }
+    prove still_holds(entries, entry, today)
+      == (basket.is_recent_deal(entry, today)
+        and not entries[at..].any(later => supersedes(later.note, note)))
     if usual.has(at) {
       is_everyday_offer = not entry.is_sale and note.tag.group_size() > 1
       notes.push(
@@ -90,7 +141,9 @@ fn prices_to_try(line: Line, today: Date) -> List<Note> {
 }
 
 fn supersedes(later: Note, note: Note) -> Bool {
-  later.day > note.day and later.store == note.store and later.tag.size.is_about(note.tag.size)
+  days_between(note.day, later.day) > 0
+    and later.store == note.store
+    and later.tag.size.is_about(note.tag.size)
 }
 
 pub data Errand { key id: Int, name: Text, pick: Pick }
