@@ -320,6 +320,4 @@ proof fn holds_in_crumbs(
   claim crumbs + bought * scale <= daily * days
 
   mul_monotonic(bought * interval + usable, days * usage, scale)
-  prove daily * interval * days == usage * scale * days
-  prove (crumbs + bought * scale) * interval <= daily * days * interval
 }

@@ -70,7 +70,6 @@ proof fn days_add_up(now: Pantry, ready: Pantry, saved: Pantry, habit: Habit, da
 
   if left != 0 {
     total = left + ready.daily_use(habit) * days
-    mul_monotonic(total, had, saved.scale)
     mul_monotonic(
       total * saved.scale,
       in_use(saved.lots, habit) * ready.scale,

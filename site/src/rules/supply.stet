@@ -133,7 +133,4 @@ proof fn rounds_up(crumbs: Int, step: Int, interval: Int) {
 
   spec steps = (crumbs + step - 1) / step
   claim (steps - 1) * (step * interval) < crumbs * interval <= steps * (step * interval)
-
-  mul_monotonic((steps - 1) * step + 1, crumbs, interval)
-  mul_monotonic(crumbs, steps * step, interval)
 }

@@ -65,9 +65,4 @@ proof fn ratios_chain(a: Int, per_a: Int, b: Int, per_b: Int, c: Int, per_c: Int
   claim if per_b > 0 and b * per_a <= a * per_b and c * per_b <= b * per_c {
     c * per_a <= a * per_c
   }
-
-  if per_b > 0 and b * per_a <= a * per_b and c * per_b <= b * per_c {
-    mul_monotonic(b * per_a, a * per_b, per_c)
-    mul_monotonic(c * per_b, b * per_c, per_a)
-  }
 }
