@@ -119,9 +119,11 @@ fn explain(given: Advice) -> Text {
 }
 
 pub view AdviceCard(item: Item, record: Ledger) {
+  live can_buy = not is_past(record) and not item.name.is_empty()
+
   <section class="card stack advice" aria-label="How many to buy">
     <h2>{headline(item, record)}</h2>
-    if not is_past(record) and not @is_overridden {
+    if @can_buy and not @is_overridden {
       <InPantry stock={Supply.of(item, calendar.today)}/>
     }
     if is_past(record) {
@@ -140,7 +142,7 @@ pub view AdviceCard(item: Item, record: Ledger) {
         <Obstacles habit={habit} sold_by={record.unit.measure}/>
       }
     }
-    if not is_past(record) and not item.name.is_empty() {
+    if @can_buy {
       <PantryFields on_tag={record.latest().note.tag.size}/>
       <PurchaseForm advised={situation_for(item, record)?.advise()?.count}/>
     }

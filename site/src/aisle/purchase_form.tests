@@ -169,3 +169,19 @@ test "two tabs that buy at once both keep their lots, and an Undo takes back jus
   first.click("Undo")
   expect lots(second) == ["3 lb"]
 }
+
+test "a half-typed use-by date or a slip in the packs at home isn't recorded as a blank" {
+  set_time_limit(120s)
+  tab = open_tag(stocked(butter(), 1))
+  before = saved_items(tab)
+  if each(false, true) {
+    tab.type("Packs at home", "2x")
+  } else {
+    tab.focus("Use-by date")
+    for key in "0 3 1 0".words() { tab.press(key) }
+  }
+
+  enter_purchase(tab, "1")
+  tab.click("Record")
+  expect saved_items(tab) == before and tab.count(css(".advice .alert")) == 1
+}

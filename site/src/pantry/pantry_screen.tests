@@ -1,7 +1,10 @@
 import test_tabs { BrowserTab, css, open_tab, wait }
-import ../rules/examples { butter, days_ago, pounds, stocked, usage }
-import ../rules/item { Item }
+import ../rules/examples { butter, days_ago, pounds, stocked, today, usage }
+import ../rules/item { Habit, Item, Note, Span }
 import ../rules/pantry
+import ../rules/quantity { Quantity }
+import ../rules/stocking
+import ../rules/tag { Tag }
 import ../steps { begin_lot, come_back, lots_left, open_with, pantry_says, saved_items }
 
 with test_tabs
@@ -177,4 +180,52 @@ test "correcting or deleting a price leaves the pantry as it was" {
   tab.click("More")
   tab.click("Delete item")
   expect tab.has_text(css("dialog"), "and takes it out of your pantry")
+}
+
+test "a lot isn't added while its use-by date is half typed" {
+  set_time_limit(120s)
+  tab = open_pantry([butter()])
+  begin_lot(tab, "Butter", "1", "1", "lb")
+  tab.focus("Use-by date")
+  for key in "0 3 1 0".words() { tab.press(key) }
+  tab.click("Add to pantry")
+  expect saved_items(tab) == [butter()] and tab.is_visible("Add to pantry")
+}
+
+test "the largest and the smallest lots and usages that can be entered are all shown" {
+  set_time_limit(120s)
+  (vat, drop) =
+    (Quantity { amount: 100_000, unit: :gallon }, Quantity { amount: 0.001, unit: :milliliter })
+  (longest, shortest) = (Span { count: 9_999, period: :year }, Span { count: 1, period: :day })
+  var items = List<Item>()
+  for amount in [vat, drop] {
+    for interval in [longest, shortest] {
+      notes = [vat, drop].map(size => Note {
+        day: today,
+        store: "Depot",
+        tag: Tag { size, price: 10_000_000 },
+      })
+
+      for count in [pantry.PackCount(9_999), 0.001] {
+        var item = stocked(
+          Item { name: "Oil {items.size}", notes },
+          count,
+          size: if count > 1 { vat } else { drop },
+        )
+
+        // This leaves the scale near its limit.
+        for days in [9_973, 101] { stocking.set_habit(edit item, usage(vat, days), today) }
+        stocking.set_habit(edit item, Habit { amount, interval, keeps: longest }, today)
+        items.push(item)
+      }
+    }
+  }
+
+  tab = open_pantry(items)
+  tab.resize(340, 700)
+  expect tab.texts(css(".days")).last() == "3,649,635 days of supply" and lots_left(tab).size == 8
+  expect lots_left(tab).has("999,900,000 gal") and lots_left(tab).has("under 0.001 ml")
+  expect not tab.overflows_horizontally(css("html"))
+  tab.click("Trip")
+  expect tab.count(css(".errand")) == 3 and not tab.overflows_horizontally(css("html"))
 }
