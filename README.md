@@ -19,6 +19,10 @@ A first visit opens on a sample book, which is kept apart from your own. Press "
 
 Serve site/dist at the top of a site, with index.html as the answer to any unknown path. A release has a service worker, so that it can open without a signal.
 
+## Open questions
+
+- **Should an item be listed if it has under 7 days of supply, but enough to reach its next sale?** The Aisle's count for it is none. For now it's listed apart, with that reason and no cost.
+
 ## The rules that it keeps
 
 The proofs are about the answers that the rules give. Passing what you typed to them, showing their answers, and that they give one without a panic are only tested.
@@ -32,14 +36,22 @@ The proofs are about the answers that the rules give. Passing what you typed to 
 - Only tested: the receipt on the screen, and that an offer's unit price is shown with the number that it takes.
 
 **The pantry never counts what's been used up or has spoiled,** however often or seldom you open the page.
+- Proved: however many days have passed since the pantry was saved, it has no lot that has spoiled, and none has come back or grown. What's left in your usage's measure is down by at least your full usage for each of those days, or is nothing. A new usage or keeping time first runs it down to today at the old one.
+- Proved: taking the lots in order, each is used until it's finished or spoils, and the days of supply are the whole days that this lasts. Some is said to spoil exactly when that leaves any. The supply is known exactly when the item has a usage and every lot is in its measure.
+- Only tested, against a model that lives through every day: the order of the lots, that no more is taken off than was used or spoiled, and what adding, correcting, removing, buying and Undo do. It's also only tested that opening the page saves nothing, and that the screens show those amounts.
 
 **You're never told to buy more than you can use before it spoils,** in the Aisle or on the list for the trip. That holds even if the next package would be free, and the answer may be none.
 - Proved: if you're told to buy any, those and the packs at home, each at its own size, get used up within the time that the item keeps, and by the use-by date if you gave one. It's enough to last until the expected sale, unless one more would spoil or it has reached 9,999. It's no more than that takes, except to complete one group of an offer. A week is 7 days, a month 30 and a year 365.
 - Proved: a group is completed when the rule below says so, and only then. The days of supply are the whole days that those and the packs at home will last, up to the time that the item keeps. The reason says truly whether the count is the fewest that will last (up to 9,999), more to complete an offer, or fewer since another would spoil.
-- Only tested: that the screen hands the expected sale to the rule, and the words for each reason.
+- Proved: of the pantry, "the packs at home" above are the part that you can use before it spoils. What you're told to buy is finished in time, however many of the pantry's lots are used before it. The list's count and that part get used up within the time that the item keeps.
+- Only tested: that the screen hands the expected sale and the pantry to the rule, that what you're told to buy makes no older lot spoil, and the words for each reason.
+
+**The list for the trip has what's running out, at the best price.**
+- Proved: an item is on it, or listed apart, exactly when it's in the pantry and its supply is under 7 days or unknown. The prices to try are just those that the rule below gives. Of the counts that it's handed, the one that's chosen has the lowest bill per unit, and is the last of any that tie.
+- Only tested: that each of those prices is handed over with the Aisle's count, the reasons, the grouping, the totals and the alphabetical order.
 
 **You're never told that your supply will last longer than the item keeps.**
-- Proved: that holds of the days of supply for any count, including none. Some of what's at home is said to spoil exactly when it can't all be used in that time, whatever the use-by date.
+- Proved: that holds of the days of supply for any count, including none, and of the pantry's. Typed packs are said to spoil exactly when they can't all be used in that time, whatever the shelf's use-by date.
 - Only tested: the words and the bars that show those.
 
 **An everyday price or offer is never counted as a sale.** So an everyday offer never changes when the next sale is expected.
@@ -62,7 +74,7 @@ The proofs are about the answers that the rules give. Passing what you typed to 
 
 **After one visit, it opens without a signal.** That's only tested, by site/test/offline.mjs, which `stet release --scripts` runs on the release itself. It restarts Chromium with a server that drops every request, opens each screen and saves a price. It then finds that price again with a server that never answers. It doesn't cover a new release replacing an old one, or a browser that clears its storage.
 
-It's also proved that a reported shrink is a package at the same store that's over 1% and at most 25% smaller, and that a backup is only restored, or an item deleted, after you've answered yes to a question. Deleting an item or a price, or correcting a price, loses no other, and a restore brings all of a backup's items. Correcting a store's capitals leaves it with no other spelling. What the question says, which item or price a button acts on, finding every shrink, the charts and saving are only tested. The limits on sizes and prices, and that an offer saves something, are checked at run time, as a form, a backup or the saved book is read.
+It's also proved that a reported shrink is a package at the same store that's over 1% and at most 25% smaller, and that a backup is only restored, or an item deleted, after you've answered yes to a question. Deleting an item or a price, or correcting a price, loses no other, correcting or deleting a price leaves the item's lots as they were, and a restore brings all of a backup's items. Correcting a store's capitals leaves it with no other spelling. What the question says, which item or price a button acts on, finding every shrink, the charts and saving are only tested. The limits on sizes and prices, and that an offer saves something, are checked at run time, as a form, a backup or the saved book is read.
 
 ## How it decides
 
@@ -77,19 +89,21 @@ The brief leaves these open.
 - **An offer's group is completed** if you need at least half of it or the rest would cost nothing, unless any would spoil or that makes over 9,999. An offer that saves nothing is refused.
 - **Advice** is only for a price that's dated today. While "Packs at home" is blank, it counts the part of your pantry that you can use before it spoils, and warns of the rest. A typed number, even 0, overrides the pantry. There's no count while a use-by date is half typed. A month is 30 days.
 - **Typed packs at home** have a size of their own. It starts as the tag's when you enter their number, and after that only you change it. It's forgotten with the number, when you clear that or go on to another item. There's no count and no bill while they're in another measure than the tag, or their number or size can't be read. They're taken to keep for the item's full time from today. The use-by date is the shelf package's and doesn't shorten that, so when it comes sooner, the last bar is called "Shelf use-by" and not "Keeps".
-- **A purchase** is from 1 to 9,999 packs of today's tag. It saves the price, and adds a lot with today's date and any use-by date. Typed packs at home first replace the item's lots, dated today. Undo puts the pantry back and keeps the price.
-- **Lots** are used steadily at your usage, the one that spoils first going first, with ties to the older. Days with nothing at home use nothing. A lot spoils on its date plus the time that the item keeps, or on any earlier use-by date, and on that day what's left is gone. A change of usage or keeping time applies from today, and nothing that's gone comes back. An amount that you enter is what's left today. Correcting or deleting a price never changes a lot.
-- **An item's supply is unknown** while it has no usage, or has a lot in another measure. That lot isn't used, though it can spoil, and the pantry gives the item no days and no count.
-- **The list for the trip** tries the prices in your usage's measure. Those are the stores' latest usual prices, as the basket finds them, with any everyday offer, and the sales and offers of today and the six days before, unless that package was noted at that store on a later day. Each gets the Aisle's count, with the next sale that the saved prices give. The lowest bill per unit bought wins, and a tie goes to the latest price. An item is listed apart if it has no price to try, if even one would spoil, or if its supply is unknown.
+- **A purchase** is from 1 to 9,999 packs of today's tag. It saves the price, and adds a lot with today's date and any use-by date. Typed packs at home first replace the item's lots, dated today. Undo puts the pantry back and keeps the price. The number follows the advice until you type your own, and an item needn't have a usage to be bought. Nothing is recorded while the store is blank, or the packs at home or the use-by date can't be read. If the browser can't store a purchase, you're told, and it's left out of the pantry.
+- **An Undo** of a purchase or a removal takes back just that change, and keeps any that you've made since, in any tab. Taking an item out removes its lots and keeps its prices, and correcting a lot to 0 removes it. Deleting an item from the book takes it out too, with no Undo.
+- **Lots** are used steadily at your usage, the one that spoils first going first, with ties to the older. Days with nothing at home use nothing. A lot spoils on its date plus the time that the item keeps, or on any earlier use-by date, and on that day what's left is gone. A change of usage or keeping time applies from today, and nothing that's gone comes back. An amount that you enter is what's left today. Correcting or deleting a price never changes a lot. A lot that has already spoiled when you add it isn't counted, and you're told. If the device's date goes back past an item's last change, its lots wait for that day to come again.
+- **What's left** is kept as an exact fraction, and only rounded to be shown. After a great many different intervals for one item, a change of usage can round a lot down by under a millionth of a piece, a milligram or a microliter. The advice rounds the usable part up by less than that.
+- **An item's supply is unknown** while it has no usage, or has a lot in another measure. That lot isn't used, though it can spoil, and the pantry gives the item no days and no count. Such items come last on the Pantry screen.
+- **The list for the trip** tries the prices in your usage's measure. Those are the stores' latest usual prices, as the basket finds them, with any everyday offer, and the sales and offers of today and the six days before, unless that package was noted at that store on a later day. Each gets the Aisle's count, with the next sale that the saved prices give. The lowest bill per unit bought wins, and a tie goes to the latest price. An item is listed apart if it has no price to try, if even one would spoil, if it will last until its next sale, or if its supply is unknown. Pressing a line opens the Aisle with its item, store and unit, dated today, and you still read the size and the price off the shelf.
 - **A shrink** is a size that's new to a store and from 1% to 25% smaller than the last similar one there. It's withdrawn if the larger size is seen there again. The rule would rather miss a shrink than accuse a store wrongly: 16 oz to 14.5 oz is missed if a 12 oz package was noted there in between, and one leftover 16 oz package withdraws a shrink for good. There's no way to mark goods that are weighed out, so enter the price of 1 lb or 1 kg, or a lighter piece will look like a shrink.
 - **A store's capitals** change throughout the book when you correct a price and retype the same name with other capitals, whatever else you correct with it. A new price, one that's moved from another store and one that's brought back by Undo all take the book's spelling.
-- **A restore** replaces your whole book, and gives its items new addresses. So a dialog or an Undo that's still open in another tab can't change a restored item, and an old bookmark of an item's page finds nothing.
+- **A restore** replaces your whole book, and gives its items new addresses. So a dialog or an Undo that's still open on an item in another tab can't change a restored item, and an old bookmark of an item's page finds nothing.
 - **An unreadable book** gets a warning on every screen, in the sample too, and each further one gets its own. The first save afterward has to keep a copy of its text. If the browser has no room for that, as with some 25,000 prices, or the text was cut in the middle of an emoji, you're told that the save failed. It goes through once you've discarded the text, which you can download first.
 - **The basket** holds fixed amounts, and charges for part of a package in proportion. Each item is at the cheapest of the stores' latest usual prices, leaving out any that's over 90 days older than the newest. A usual price is the price of one package, unless that itself was reduced in a sale. If all of an item's prices were, they all count. An item's first usual price stands in for earlier days.
 - **The loss to shrinking** is what an item would save today if its package still had its old size, at the store that gives its cost. It counts that store's shrinks since the chart's start, and any that was first seen elsewhere in that time, before that store had the smaller size.
 
 ## The code
 
-In site/src, rules/ has the rules, with no vars or views. state/ has the saved books and today's date, aisle/, book/ and basket/ have the screens, and parts/ has what they share. Tests are beside what they test. In rules/, day_order.stet and the files that end in _spec or _proof are only for proofs. They state the rules apart from the code, so don't merge them with it. saved/ records the layout of what's stored, so run `stet accept` after changing that.
+In site/src, rules/ has the rules, with no vars or views. state/ has the saved books, today's date and the pantry's Undo, aisle/, pantry/, book/ and basket/ have the screens, and parts/ has what they share. Tests are beside what they test. In rules/, day_order.stet and the files that end in _spec or _proof are only for proofs. They state the rules apart from the code, so don't merge them with it. saved/ records the layout of what's stored, so run `stet accept` after changing that.
 
-The page uses Stet's look, data table, icons, file button, dialogs, toasts, tabs, menus, tooltips and comboboxes. The charts are drawn here, since Stet has no part for them. The receipt and the few stores' prices are plain lists and not data tables, since they have no headers and nothing to sort.
+The page uses Stet's look, data table, icons, file button, dialogs, toasts, tabs, menus, tooltips and comboboxes. The charts are drawn here, since Stet has no part for them. The receipt and the few stores' prices are plain lists and not data tables, since they have no headers and nothing to sort. So are an item's lots and the list for the trip, whose order is fixed. The data table's groups have subtotals, but each of the trip's lines is one button.
