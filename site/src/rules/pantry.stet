@@ -153,6 +153,8 @@ pub fn Pantry.portions(self, habit: Habit, days: Int) -> List<i128> {
   portions
 }
 
+pub fn Pantry.lot(self, id: Int) -> Lot? { @lots.first_where(lot => lot.id == id) }
+
 // Returns this pantry with another's lots too.
 pub fn Pantry.joined(self, other: Pantry) -> Pantry {
   require @day == other.day

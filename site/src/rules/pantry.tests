@@ -1,6 +1,6 @@
 import ./examples { butter, days_ago, pounds, stocked, today, usage }
 import ./item { Item }
-import ./stocking { set_habit }
+import ./stocking { Purchase, set_habit }
 
 // Returns the packs that are left of each lot, this many days from today.
 fn packs_left(item: Item, days: Int = 0) -> List<F64> {
@@ -78,4 +78,22 @@ test "a clock that's set back brings nothing back, and uses no day twice" {
   expect packs_left(item, days: -7) == [5.0]
   set_habit(edit item, usage(pounds(1), 7), days_ago(7))
   expect packs_left(item, days: 7) == [4.0]
+}
+
+test "an Undo counts the days since as if there had been no change, even after another" {
+  var item = stocked(butter(), 4)
+  purchase = Purchase { count: 3, size: pounds(1), use_by: days_ago(-30) }
+  undo = stocking.make(edit item, :buy(purchase), today)
+  set_habit(edit item, usage(pounds(1), 10), days_ago(-7))
+  undo.apply(edit item)
+  expect packs_left(item, days: 7) == [3.0]
+}
+
+test "an Undo keeps a later correction, and doesn't bring back a lot that was removed since" {
+  var item = stocked(stocked(stocked(butter(), 1), 2), 3)
+  undo = stocking.make(edit item, :remove_lot(1), today)
+  stocking.correct_lot(edit item, 2, 5, today)
+  _ = stocking.make(edit item, :remove_lot(3), today)
+  undo.apply(edit item)
+  expect packs_left(item) == [1.0, 5.0]
 }

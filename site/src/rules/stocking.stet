@@ -33,7 +33,7 @@ pub fn add_lot(edit item: Item, added: NewLot, today: Date) -> ignorable Bool {
   })
 
   item.pantry = pantry.on(today, item.habit)
-  item.pantry is some(now) and now.lots.any(lot => lot.id == item.lots_added)
+  item.pantry?.lot(item.lots_added) is not none
 }
 
 // This does nothing if the lot has gone meanwhile.
@@ -84,28 +84,26 @@ pub fn make(edit item: Item, change: Change, today: Date) -> Undo {
   Undo { before, after: item.pantry, habit: item.habit }
 }
 
-fn has_lot(given: Pantry?, id: Int) -> Bool {
-  given is some(found) and found.lots.any(lot => lot.id == id)
-}
-
-// Takes back just that change, and keeps any that she has made since, here or in another tab. The
-// pantry isn't run down to today first, so the days since count as if there had been no change.
+// Takes back just that change, and keeps any that she has made since, here or in another tab. A lot
+// that hasn't been touched since becomes what it would have been without the change.
 pub fn Undo.apply(self, edit item: Item) {
   claim item.notes == old item.notes
 
-  if edit item.pantry is some(kept) {
-    kept.lots.retain(lot => has_lot(@before, lot.id) or not has_lot(@after, lot.id))
-  }
+  day = [item.pantry?.day, @before?.day, @after?.day].filter_map(one => one).max() else return
+  empty = Pantry { day }
+  var now = (item.pantry else empty).on(day, item.habit)
+  var undone = (@before else empty).on(day, @habit)
+  untouched = (@after else empty).on(day, @habit).on(day, item.habit)
 
-  before = @before else {
-    if item.pantry?.lots.is_empty() == true { item.pantry = none }
-    return
-  }
+  undone.lots.retain(lot => now.lot(lot.id) == untouched.lot(lot.id))
+  now.lots.retain(lot => not untouched.lots.has(lot) and not @has_added(lot.id))
+  merged = now.joined(undone)
 
-  now = item.pantry else Pantry { day: before.day }
-  var removed = before.on(max(before.day, now.day), @habit)
-  removed.lots.retain(lot => not has_lot(@after, lot.id) and not has_lot(item.pantry, lot.id))
-  if @after is none or not removed.lots.is_empty() {
-    item.pantry = now.on(removed.day, item.habit).joined(removed)
-  }
+  // An item that has run out stays, unless this change put it in, or a later one took it out.
+  stays = @before is not none and (@after is none or item.pantry is not none)
+  item.pantry = if stays or not merged.lots.is_empty() { merged } else { none }
+}
+
+fn Undo.has_added(self, id: Int) -> Bool {
+  @before?.lot(id) is none and @after?.lot(id) is not none
 }

@@ -2,7 +2,7 @@ import ./advice { Situation }
 import ./examples { butter, days_ago, ounces, pounds, stocked, today, usage }
 import ./item { Note }
 import ./pantry { Packs }
-import ./stocking { NewLot, Purchase }
+import ./stocking { NewLot, Purchase, Undo }
 import ./tag { Offer, Tag }
 import ./trip
 
@@ -100,6 +100,16 @@ fn amount_of(number: Few, is_counted: Bool) -> Quantity {
 
 fn half_packs(halves: Few) -> pantry.PackCount { quantity.Thousandths.units(halves * 500) }
 
+// On odd days her usage is saved again first, which runs the saved pantry down.
+fn undo_later(edit item: Item, edit model: Model, undo: Undo, days: Age) {
+  for _ in 0..days { model.live_a_day() }
+  if days % 2 == 1 and item.habit is some(habit) {
+    stocking.set_habit(edit item, habit, days_ago(-model.day))
+  }
+
+  undo.apply(edit item)
+}
+
 fn take_step(edit item: Item, edit model: Model, step: Step) {
   day = days_ago(-model.day)
   match step {
@@ -136,8 +146,7 @@ fn take_step(edit item: Item, edit model: Model, step: Step) {
       at = place % model.lots.size
       undo = stocking.make(edit item, :remove_lot(model.lots[at].id), day)
       if undo_after is some(days) {
-        for _ in 0..days { model.live_a_day() }
-        undo.apply(edit item)
+        undo_later(edit item, edit model, undo, days)
       } else {
         model.lots.remove(at)
       }
@@ -166,8 +175,7 @@ fn take_step(edit item: Item, edit model: Model, step: Step) {
 
       model.added += if typed.left > 0 { 2 } else { 1 }
       if undo_after is some(days) {
-        for _ in 0..days { model.live_a_day() }
-        undo.apply(edit item)
+        undo_later(edit item, edit model, undo, days)
       } else {
         if typed_halves is not none { model.lots = [typed] }
         model.lots.push(ModelLot { ..typed, id: model.added, use_by, left: count * size * 420 })
