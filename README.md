@@ -38,7 +38,7 @@ The proofs are about the answers that the rules give. Passing what you typed to 
 **The pantry never counts what's been used up or has spoiled,** however often or seldom you open the page.
 - Proved: however many days have passed since the pantry was saved, it has no lot that has spoiled, and none has come back or grown. What's left in your usage's measure is down by at least your full usage for each of those days, or is nothing. A new usage or keeping time first runs it down to today at the old one.
 - Proved: taking the lots in order, each is used until it's finished or spoils, and the days of supply are the whole days that this lasts. Some is said to spoil exactly when that leaves any. The supply is known exactly when the item has a usage and every lot is in its measure.
-- Only tested, against a model that lives through every day: the order of the lots, that no more is taken off than was used or spoiled, and what adding, correcting, removing, buying and Undo do. It's also only tested that opening the page saves nothing, and that the screens show those amounts.
+- Only tested, against a model that lives through every day: the order of the lots, that no more is taken off than was used or spoiled, and what adding, correcting, removing, buying and Undo do. Also only tested are that opening the page saves nothing, the amount that will spoil, and what the screens show.
 
 **You're never told to buy more than you can use before it spoils,** in the Aisle or on the list for the trip. That holds even if the next package would be free, and the answer may be none.
 - Proved: if you're told to buy any, those and the packs at home, each at its own size, get used up within the time that the item keeps, and by the use-by date if you gave one. It's enough to last until the expected sale, unless one more would spoil or it has reached 9,999. It's no more than that takes, except to complete one group of an offer. A week is 7 days, a month 30 and a year 365.
