@@ -19,10 +19,6 @@ A first visit opens on a sample book, which is kept apart from your own. Press "
 
 Serve site/dist at the top of a site, with index.html as the answer to any unknown path. A release has a service worker, so that it can open without a signal.
 
-## Open questions
-
-- **Should an item be listed if it has under 7 days of supply, but enough to reach its next sale?** The Aisle's count for it is none. For now it's listed apart, with that reason and no cost.
-
 ## The rules that it keeps
 
 The proofs are about the answers that the rules give. Passing what you typed to them, showing their answers, and that they give one without a panic are only tested.
@@ -45,6 +41,10 @@ The proofs are about the answers that the rules give. Passing what you typed to 
 - Proved: a group is completed when the rule below says so, and only then. The days of supply are the whole days that those and the packs at home will last, up to the time that the item keeps. The reason says truly whether the count is the fewest that will last (up to 9,999), more to complete an offer, or fewer since another would spoil.
 - Proved: of the pantry, "the packs at home" above are the part that you can use before it spoils. What you're told to buy is finished in time, however many of the pantry's lots are used before it. The list's count and that part get used up within the time that the item keeps.
 - Only tested: that the screen hands the expected sale and the pantry to the rule, that what you're told to buy makes no older lot spoil, and the words for each reason.
+
+**A high price never gets a larger count than an ordinary one would, and a good one never gets a smaller.**
+
+**You're never told to buy any when what's at home will last through the days that are planned for.**
 
 **The list for the trip has what's running out, at the best price.**
 - Proved: an item is on it, or listed apart, exactly when it's in the pantry and its supply is under 7 days or unknown. The prices to try are just those that the rule below gives. Of the counts that it's handed, the one that's chosen has the lowest bill per unit, and is the last of any that tie.
@@ -84,9 +84,10 @@ The brief leaves these open.
 - **A sale** is a price that you marked as one, an offer, or a price that's at least 10% under half or more of the last three unmarked prices for that package at that store, unless it's an everyday price or offer. Sightings no more than 10 days apart are one sale.
 - **An everyday offer** is a "Some free" or "Bundle" offer that's been noted with the same terms, for the same package at the same store, at most 10 days apart each time, for more than 28 days from first to last. The tag that you're typing counts as a sighting. The terms are the offer's own, such as "2 for $9.50", so the price of one may change, and a size within 1% of the run's last, on an earlier day, is the same package. Other notes in between don't break a run. No sighting in such a run is counted, labeled or charted as a sale. It's still an offer for its unit price, its rank, the bill and the basket, where it lowers the cost "With sales and offers". An offer that's noted less often can't be told from a string of sales, and is counted as those.
 - **An everyday price** is a price with no "Some free" or "Bundle" offer that has had such a run, at exactly the same price. Sightings count whether or not you marked them "On sale". None of them is counted, labeled or charted as a sale, and each is a usual price for the basket. Your mark is kept, and shows when you correct the price. Unmarked sightings are still what a later drop of 10% is measured from. A price that's noted more than 10 days apart never becomes an everyday one, so a standing "On sale" tag that you note every other week is a string of sales, and the start of a lasting cut is a sale.
-- **The next sale** is one median gap after the start of the last, or after its latest sighting if it has outlasted that gap. With fewer than two sales, or one that's overdue, the advice is for a week.
+- **The next sale** is one median gap after the start of the last, or after its latest sighting if it has outlasted that gap.
+- **The days that are planned for** are those until the next sale. With fewer than two sales, or one that's overdue, they're a week. A "High price" gets a week too, unless the next sale is sooner. The advice says that the price is high just when that shortens the plan, so when the sale is over 7 days off.
 - **A Book card** shows the price that was noted last. If the item is sold in several measures, it has the latest shrink in any of them, and the expected sale that's nearest to today, whether coming or overdue.
-- **An offer's group is completed** if you need at least half of it or the rest would cost nothing, unless any would spoil or that makes over 9,999. An offer that saves nothing is refused.
+- **An offer's group is completed** if you need any of it and the tag is a "Good price" or "Lowest yet". At the other ranks, you have to need at least half of it, or the rest has to cost nothing. At any rank, it isn't completed if any would spoil or that makes over 9,999, and you're then told to buy just what you need. An offer that saves nothing is refused.
 - **Advice** is only for a price that's dated today. While "Packs at home" is blank, it counts the part of your pantry that you can use before it spoils, and warns of the rest. A typed number, even 0, overrides the pantry. There's no count while a use-by date is half typed. A month is 30 days.
 - **Typed packs at home** have a size of their own. It starts as the tag's when you enter their number, and after that only you change it. It's forgotten with the number, when you clear that or go on to another item. There's no count and no bill while they're in another measure than the tag, or their number or size can't be read. They're taken to keep for the item's full time from today. The use-by date is the shelf package's and doesn't shorten that, so when it comes sooner, the last bar is called "Shelf use-by" and not "Keeps".
 - **A purchase** is from 1 to 9,999 packs of today's tag. It saves the price, and adds a lot with today's date and any use-by date. Typed packs at home first replace the item's lots, dated today. Undo puts the pantry back and keeps the price. The number follows the advice until you type your own, and an item needn't have a usage to be bought. Nothing is recorded while the store is blank, or the packs at home or the use-by date can't be read. If the browser can't store a purchase, you're told, and it's left out of the pantry.
@@ -94,7 +95,7 @@ The brief leaves these open.
 - **Lots** are used steadily at your usage, the one that spoils first going first, with ties to the older. Days with nothing at home use nothing. A lot spoils on its date plus the time that the item keeps, or on any earlier use-by date, and on that day what's left is gone. A change of usage or keeping time applies from today, and nothing that's gone comes back. An amount that you enter is what's left today. Correcting or deleting a price never changes a lot. A lot that has already spoiled when you add it isn't counted, and you're told. If the device's date goes back past an item's last change, its lots wait for that day to come again.
 - **What's left** is kept as an exact fraction, and only rounded to be shown. After a great many different intervals for one item, a change of usage can round a lot down by under a millionth of a piece, a milligram or a microliter. The advice rounds the usable part up by less than that.
 - **An item's supply is unknown** while it has no usage, or has a lot in another measure. That lot isn't used, though it can spoil, and the pantry gives the item no days and no count. Such items come last on the Pantry screen.
-- **The list for the trip** tries the prices in your usage's measure. Those are the stores' latest usual prices, as the basket finds them, with any everyday offer, and the sales and offers of today and the six days before, unless that package was noted at that store on a later day. Each gets the Aisle's count, with the next sale that the saved prices give. The lowest bill per unit bought wins, and a tie goes to the latest price. An item is listed apart if it has no price to try, if even one would spoil, if it will last until its next sale, or if its supply is unknown. Pressing a line opens the Aisle with its item, store and unit, dated today, and you still read the size and the price off the shelf.
+- **The list for the trip** tries the prices in your usage's measure. Those are the stores' latest usual prices, as the basket finds them, with any everyday offer, and the sales and offers of today and the six days before, unless that package was noted at that store on a later day. Each is ranked as the Aisle would rank that tag at that store today, so a price from an earlier day ties with its own note. It gets the Aisle's count for that rank, with the next sale that the saved prices give. The lowest bill per unit bought wins, and a tie goes to the latest price. An item is listed apart if it has no price to try, if even one would spoil, if it will last until its next sale, or if its supply is unknown. Pressing a line opens the Aisle with its item, store and unit, dated today, and you still read the size and the price off the shelf.
 - **A shrink** is a size that's new to a store and from 1% to 25% smaller than the last similar one there. It's withdrawn if the larger size is seen there again. The rule would rather miss a shrink than accuse a store wrongly: 16 oz to 14.5 oz is missed if a 12 oz package was noted there in between, and one leftover 16 oz package withdraws a shrink for good. There's no way to mark goods that are weighed out, so enter the price of 1 lb or 1 kg, or a lighter piece will look like a shrink.
 - **A store's capitals** change throughout the book when you correct a price and retype the same name with other capitals, whatever else you correct with it. A new price, one that's moved from another store and one that's brought back by Undo all take the book's spelling.
 - **A restore** replaces your whole book, and gives its items new addresses. So a dialog or an Undo that's still open on an item in another tab can't change a restored item, and an old bookmark of an item's page finds nothing.
