@@ -93,6 +93,7 @@ fn situation_for(item: Item, record: Ledger) -> Situation? {
   Situation {
     day: note.day,
     tag: note.tag,
+    verdict: record.rank.verdict(),
     habit: try item.habit,
     next_sale: record.rhythm()?.next,
     at_home,
@@ -133,6 +134,7 @@ pub view AdviceCard(item: Item, record: Ledger) {
         <p class="why">
           "{words.outlook(record.rhythm(), situation.day)} "
           if situation.days_to_sale() is none { "For now, plan on a week. " }
+          if situation.is_plan_shortened() { "The price is high, so plan on a week. " }
           {explain(given)}
           if given.spoils_at_home { " Some of what's at home will spoil before you can use it." }
         </p>
@@ -220,8 +222,11 @@ view PantryFields(on_tag: Quantity) {
 }
 
 view DayBars(situation: Situation, given: Advice) {
+  // The next sale's bar has to fit, even when the plan stops short of it.
+  live horizon = situation.days_to_sale() else situation.days_to_cover()
+
   // A shelf life of years would flatten the other bars, so it's left to run off the end.
-  live scale = F64(max(given.days_supplied, situation.days_to_cover())) * 1.25
+  live scale = F64(max(given.days_supplied, @horizon)) * 1.25
 
   // What's at home may outlast the package on the shelf.
   live is_cut_short = situation.days_fresh() < situation.habit.keeps.days()

@@ -2,6 +2,7 @@ import random
 import test_tabs { BrowserTab, css }
 import ../rules/examples {
   birch_offer, birch_price, butter, every_week, days_ago, ounces, seen, standing_tag, stocked,
+  pounds, usage, usual_butter,
 }
 import ../rules/item { Habit, Note, PeriodCount, Span }
 import ../rules/quantity { Quantity }
@@ -13,21 +14,22 @@ import ../steps {
 with test_tabs
 
 // A 10 oz package lasts ten days, and the sales were 70 and 30 days ago.
-fn open_coffee(keeps: PeriodCount) -> BrowserTab {
+fn open_coffee(keeps: PeriodCount, also: [Note] = []) -> BrowserTab {
   habit = Habit {
     amount: ounces(14),
     interval: Span { count: 2, period: :week },
     keeps: Span { count: keeps, period: :day },
   }
 
-  notes = [70, 30].map(ago => seen(ago, 10, 2, offer: :marked_down))
+  notes = [70, 30].map(ago => seen(ago, 10, 2, offer: :marked_down)) + also.list()
   tab = open_with([Item { name: "Coffee", notes, habit }, Item { name: "Tea", habit }])
   copy_tag(tab, "Coffee", "10", "3")
   tab
 }
 
 test "at the usual price, she buys just enough to reach the next sale" {
-  tab = open_coffee(365)
+  tab = open_coffee(365, also: [60, 50, 20, 10].map(ago => seen(ago, 10, 3)))
+  expect tab.is_visible("Ordinary price")
   expect advised(tab) == ["Buy 1", "1 × $3.00 $3.00", "Total $3.00"]
   expect tab.texts(css(".why")) == [
     "It goes on sale about every 40 days. The next is due around Mar 11. You'll have enough for 10 days.",
@@ -185,9 +187,10 @@ fn copy_butter(tab: BrowserTab, size: Str, unit: Str, price: Str) {
   tab.type("Price for one", price)
 }
 
-// It keeps for three weeks, which is 3 lb.
+// It keeps for three weeks, which is 3 lb. The deli is so dear that no tag here is a high price.
 fn open_butter(size: Str, unit: Str, price: Str) -> BrowserTab {
-  tab = open_with([butter(keeps: 21)])
+  deli = [60, 30].map(ago => seen(ago, 1, 5, store: "Deli"))
+  tab = open_with([butter(keeps: 21, also: deli)])
   tab.type("Item", "Butter")
   tab.type("Store", "Alder")
   copy_butter(tab, size, unit, price)
@@ -441,7 +444,7 @@ test "the tag being typed can make an offer an everyday one, which is ranked and
   tab = open_birch_offer([29, 22, 15, 8])
   expect tab.texts(css(".stores small")) == ["1 week ago, on sale", "today"]
   expect tab.texts(css(".bars .sale dd:last-child")) == ["49 days"]
-  expect advised(tab) == ["Buy 8", "4 × “2 for $9.50” $38.00", "Total $38.00"]
+  expect advised(tab) == ["Buy 2", "1 × “2 for $9.50” $9.50", "Total $9.50"]
   expect tab.texts(css(".unit-price")) == ["$4.75 per lb"]
   expect tab.is_visible("Tied for highest of 8 prices, if you take 2.")
 }
@@ -559,4 +562,78 @@ test "a lot in another measure gives no count and says why, unless she types a n
   expect tab.has_text(css(".in-pantry"), "A lot in your pantry is by volume, and your usage isn't")
   tab.type("Packs at home", "5")
   expect advised(tab)[0] == "Buy 2"
+}
+
+fn open_at_birch(item: Item, price: Str) -> BrowserTab {
+  tab = open_with([item])
+  copy_tag(tab, "Butter", "1", price, store: "Birch")
+  tab
+}
+
+// Returns the rank, the count and the total.
+fn judged(tab: BrowserTab) -> List<Text> {
+  tab.texts(css(".rank h2, .advice > h2, .receipt li:last-child"))
+}
+
+test "a high price gets a week's worth, and the next sale is still shown" {
+  tab = open_at_birch(butter(also: usual_butter), "8.99")
+  plan = "It goes on sale about every 56 days. The next is due around Apr 19. "
+    + "The price is high, so plan on a week."
+  expect judged(tab) == ["High price", "Buy 1", "Total $8.99"] and tab.value("I bought") == "1"
+  expect tab.texts(css(".why")) == ["{plan} You'll have enough for 7 days."]
+  expect tab.texts(css(".bars dd:last-child")) == ["49 days", "7 days", "365 days"]
+  expect tab.attribute(css(".sale .bar"), "style") == "width: 80%;"
+  expect tab.attribute(css(".supply .bar"), "style") == "width: 11%;"
+
+  tab.type("Packs at home", "1")
+  expect advised(tab) == ["None needed"]
+  expect tab.texts(css(".why")) == ["{plan} What's at home will last 7 days."]
+}
+
+test "saving or buying at a high price keeps the plan at a week" {
+  tab = open_at_birch(butter(also: usual_butter), "8.99")
+  tab.click("Save price")
+  expect judged(tab) == ["High price", "Buy 1", "Total $8.99"]
+  tab.click("Record")
+  expect judged(tab) == ["High price", "None needed"]
+  expect in_pantry(tab) == ["Your pantry has 1 lb."]
+}
+
+test "an ordinary or a good price still gets enough to reach the next sale" {
+  tab = open_at_birch(butter(also: usual_butter), "4.50")
+  expect judged(tab) == ["Ordinary price", "Buy 7", "Total $31.50"]
+  expect not tab.has_text(css(".why"), "a week")
+  copy_alder_sale(tab)
+  expect judged(tab) == ["Good price", "Buy 7", "Total $21.00"]
+  expect not tab.has_text(css(".why"), "a week")
+}
+
+test "a high price is planned for until the next sale if that's sooner, and then gets no word" {
+  for (wait, count, total, word) in [
+    (49, 7, "$62.93", "The price is high, so plan on a week"),
+    (8, 7, "$62.93", "The price is high, so plan on a week"),
+    (7, 7, "$62.93", ""),
+    (3, 3, "$26.97", ""),
+    (0, 7, "$62.93", "For now, plan on a week"),
+  ] {
+    sales = [168, 112, 56].map(
+      ago => seen(ago - wait, 1, 3, offer: :marked_down, unit: :pound, store: "Alder")
+    )
+    daily = Item { name: "Butter", notes: sales + usual_butter, habit: usage(pounds(1), 1) }
+    tab = open_at_birch(daily, "8.99")
+    expect judged(tab) == ["High price", "Buy {count}", "Total {total}"]
+
+    // The first two sentences are about the sales.
+    said = tab.texts(css(".why"))[0].split_text(". ").list()
+    expect said[2..said.size - 1].join(". ") == word
+    tab.close()
+  }
+}
+
+test "at a high price, a group is still completed if she needs half of it" {
+  tab = open_at_birch(butter(also: usual_butter), "9")
+  tab.click("Bundle")
+  tab.type("Packages in the offer", "2")
+  tab.type("Price for all", "17")
+  expect judged(tab) == ["High price", "Buy 2", "Total $17.00"]
 }

@@ -1,5 +1,5 @@
 import test_tabs { BrowserTab, css, open_tab }
-import ../rules/examples { butter, milk, pounds, seen, stocked, usage }
+import ../rules/examples { butter, milk, pounds, seen, stocked, usage, usual_butter }
 import ../rules/item { Item, Note }
 import ../rules/quantity { Quantity }
 import ../steps { advised, choose_backup, open_with }
@@ -11,19 +11,15 @@ fn listed(tab: BrowserTab) -> List<Text> {
 }
 
 fn open_trip(also: [Note] = []) -> BrowserTab {
-  usual = [
-    seen(3, 1, 4.75, unit: :pound, store: "Birch"),
-    seen(2, 1, 5, unit: :pound, store: "Alder"),
-  ]
   cup = Quantity { amount: 1, unit: :piece }
   offers = [45, 38, 31, 24, 17, 10].map(
     ago => seen(ago, 1, 1, offer: :for_price_of(3, 2), unit: :piece, store: "Birch")
   )
-  weekly = Item { name: "Tea", habit: usage(pounds(1), 7), notes: usual }
+  weekly = Item { name: "Tea", habit: usage(pounds(1), 7), notes: usual_butter }
   items = [
     stocked(Item { name: "Yogurt", notes: offers, habit: usage(cup, 1, keeps: 14) }, 2, size: cup),
     milk(14),
-    stocked(butter(also: usual + also.list()), 0.5),
+    stocked(butter(also: usual_butter + also.list()), 0.5),
     stocked(Item { ..weekly, name: "Rice" }, 1),
     weekly,
   ]
@@ -32,11 +28,11 @@ fn open_trip(also: [Note] = []) -> BrowserTab {
 }
 
 const whole_list: List<Text> = [
-  "$41.25 in all",
+  "$12.75 in all",
   "Alder", "$4.00",
   "Milk", "1 × 1 gal at $4.00", "$4.00",
-  "Birch", "$37.25",
-  "Butter", "7 × 1 lb at $4.75", "$33.25",
+  "Birch", "$8.75",
+  "Butter", "1 × 1 lb at $4.75", "$4.75",
   "Yogurt", "6 × 1 ct at $1.00 3 for the price of 2", "$4.00",
 ]
 
@@ -83,7 +79,7 @@ test "a line opens the Aisle on that item and store, today, and buying it takes 
   expect advised(tab)[0] == "Buy 1"
   tab.click("Record")
   tab.click("Trip")
-  expect listed(tab)[0] == "$37.25 in all" and tab.texts(css(".stop h2")) == ["Birch"]
+  expect listed(tab)[0] == "$8.75 in all" and tab.texts(css(".stop h2")) == ["Birch"]
 }
 
 test "what can't be counted is listed apart, with the reason and no cost" {

@@ -1,20 +1,23 @@
 // How many packages to buy today.
 import time { Date, days_between }
+import ./history { Verdict }
 import ./item { Habit }
 import ./pantry { Packs, Pantry }
 import ./supply { Usable }
 import ./tag { Packages, Tag, max_packages }
 
-// With no sale in sight, she buys for a week, which is about one shopping trip.
+// With no sale in sight, or at a high price, she buys for a week, which is about one shopping trip.
 const trip_days = 7
 
 // What's at home. Typed packs are taken to be fresh, and of the pantry only the usable part counts.
 pub type Stock = typed(Packs) | in_pantry(Usable)
 
-// What's at home gets used first. `use_by` is the date on today's package.
+// What's at home gets used first. `verdict` is how the tag ranks, and `use_by` is the date on
+// today's package.
 pub data Situation {
   day: Date,
   tag: Tag,
+  verdict: Verdict,
   habit: Habit,
   next_sale: Date? = none,
   at_home: Stock? = none,
@@ -46,14 +49,21 @@ pub fn Situation.days_to_sale(self) -> Int? {
   if wait > 0 { wait } else { none }
 }
 
+// Returns whether a high price makes her plan for less than the wait for the next sale.
+pub fn Situation.is_plan_shortened(self) -> Bool {
+  @verdict == :high and @days_to_sale() is some(wait) and wait > trip_days
+}
+
 pub fn Situation.days_to_cover(self) -> Int {
   claim result > 0
   claim if @next_sale is some(sale) and days_between(@day, sale) > 0 {
-    result == days_between(@day, sale)
+    wait = days_between(@day, sale)
+    result == if @verdict == :high { min(wait, 7) } else { wait }
   } else {
     result == 7
   }
 
+  if @is_plan_shortened() { return trip_days }
   @days_to_sale() else trip_days
 }
 

@@ -9,6 +9,7 @@ fn situation(wait: Int, keeps: PeriodCount = 365, offer: Offer = :marked_down) -
   Situation {
     day: today,
     tag: Tag { size: ounces(10), price: 3, offer },
+    verdict: :ordinary,
     habit: Habit {
       amount: ounces(7),
       interval: Span { count: 1, period: :week },
@@ -34,6 +35,16 @@ test "with no sale in sight, she buys for a week" {
   expect Situation { ..situation(40), next_sale: none }.days_to_cover() == 7
   expect situation(0).days_to_cover() == 7 and situation(-30).days_to_cover() == 7
   expect situation(1).days_to_cover() == 1
+}
+
+test "at a high price, she buys for a week, or until the next sale if that's sooner" {
+  plans = [-1, 0, 1, 6, 7, 8, 9000].map(wait => {
+    given = Situation { ..situation(wait), verdict: :high }
+    (given.days_to_cover(), given.is_plan_shortened())
+  })
+
+  expect plans == [(7, false), (7, false), (1, false), (6, false), (7, false), (7, true), (7, true)]
+  expect advised(Situation { ..situation(60, keeps: 9), verdict: :high }) == (0, :would_spoil)
 }
 
 test "what's at home counts toward the wait, and toward spoiling" {

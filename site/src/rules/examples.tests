@@ -60,6 +60,11 @@ pub fn butter(keeps: PeriodCount = 365, also: [Note] = []) -> Item {
   Item { name: "Butter", notes: sales + also.list(), habit }
 }
 
+pub const usual_butter: List<Note> = [
+  seen(3, 1, 4.75, unit: :pound, store: "Birch"),
+  seen(2, 1, 5, unit: :pound, store: "Alder"),
+]
+
 pub fn birch_offer(days: [Int]) -> List<Note> {
   days.map(ago => seen(ago, 1, 5, offer: :for_total(2, 9.50), unit: :pound, store: "Birch"))
 }

@@ -146,6 +146,12 @@ pub fn Ledger.ending_with(note: Note, saved: [Note]) -> Ledger {
     else panic("the note is in its own measure")
 }
 
+// Returns the rank that `ending_with` gives, without the work of finding the sales and shrinks.
+pub fn rank_of(note: Note, saved: [Note]) -> Rank {
+  earlier = saved.filter(other => other.day <= note.day and other != note)
+  compare(note, earlier.filter(other => other.tag.size.measure() == note.tag.size.measure())).0
+}
+
 pub fn Ledger.latest(self) -> read Entry { @entries[@entries.size - 1] }
 
 pub fn Ledger.lowest(self) -> Entry {

@@ -26,6 +26,14 @@ test "a note is ranked neither against itself nor against later days" {
   expect ledger.latest().note == saved[1] and ledger.lowest().note == saved[1]
 }
 
+test "a note's rank by itself is the one in its ledger" (notes: List<Note>, note: Note) {
+  for known in [notes, notes + [note], notes + saved] {
+    for tried in known + [note] {
+      expect rank_of(tried, known) == Ledger.ending_with(tried, known).rank
+    }
+  }
+}
+
 test "notes in other measures change nothing" (notes: List<Note>, note: Note) {
   alike = notes.filter(other => other.tag.size.unit.measure == note.tag.size.unit.measure)
   expect Ledger.ending_with(note, notes) == Ledger.ending_with(note, alike)

@@ -1,5 +1,6 @@
 import ./advice { Situation }
 import ./examples { butter, days_ago, ounces, pounds, stocked, today, usage }
+import ./history { Verdict }
 import ./item { Note }
 import ./pantry { Packs }
 import ./stocking { NewLot, Purchase, Undo }
@@ -228,7 +229,7 @@ fn Model.waste(self) -> Int {
   @lots.sum(lot => lot.left) - used
 }
 
-data Shelf { size: Few, group: Few, use_in: Days?, sale_in: Days }
+data Shelf { size: Few, group: Few, verdict: Verdict, use_in: Days?, sale_in: Days }
 
 test "buying what the Aisle or the list says never adds to what's thrown out" (
   lots: List<(Few, Age, Days?)>,
@@ -252,6 +253,7 @@ test "buying what the Aisle or the list says never adds to what's thrown out" (
   in_aisle = Situation {
     day,
     tag,
+    verdict: shelf.verdict,
     habit: item.habit else panic("it was set"),
     next_sale: day.plus_days(shelf.sale_in),
     at_home: :in_pantry(usable),

@@ -58,6 +58,7 @@ pub fn need_of(id: Int, item: Item, today: Date) -> Need? {
     situation = Situation {
       day: today,
       tag: note.tag,
+      verdict: ledger.rank_of(Note { ..note, day: today }, item.notes).verdict(),
       habit,
       next_sale,
       at_home: :in_pantry(usable),

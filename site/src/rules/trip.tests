@@ -66,6 +66,24 @@ test "a tie goes to the latest price, in whatever order they were entered" {
     == ("Birch", 1, 2.00)
 }
 
+test "a price is ranked as if it were typed today" {
+  // Birch's is high beside the three sales, unless two dearer prices have been noted by today.
+  for (cedar_days, count) in [([2, 1], 7), ([2, -1], 1), ([-2, -1], 1)] {
+    dearer = cedar_days.map(ago => pound_at("Cedar", ago, 6))
+    item = stocked(butter(also: birch_price([3], 4.75) + dearer), 0.5)
+    expect chosen(item)?.1 == count
+  }
+
+  // Beside five sales and two dearer prices it's high, unless it ties with two notes of its own.
+  // Today's note is the tag itself, so it's no tie.
+  others = [231, 175].map(ago => pound_at("Alder", ago, 3, offer: :marked_down))
+    + [2, 1].map(ago => pound_at("Cedar", ago, 6))
+  for (birch_days, count) in [([4, 3], 7), ([4, 0], 1)] {
+    item = stocked(butter(also: birch_price(birch_days, 4.75) + others), 0.5)
+    expect chosen(item)?.1 == count
+  }
+}
+
 test "an item that can't be priced or counted is listed apart, with the reason" {
   expect need_of(1, rice([]), today) == :apart(:no_price(:weight))
   expect need_of(1, rice(milk(10).notes), today) == :apart(:no_price(:weight))
