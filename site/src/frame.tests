@@ -10,11 +10,14 @@ with test_tabs
 test "a first visit opens on a worked example" {
   tab = open_tab("/")
 
-  // Three 10.5 oz bags cost $18.98, and four last the 42 days to the next sale.
+  // Three 10.5 oz bags cost $18.98, and the four that last the 42 days to the next sale are
+  // rounded up to two groups.
   expect tab.texts(css(".unit-price, .shrink h3, .advice > h2"))
-    == ["$0.603 per oz", "Shrunk from 12 oz to 10.5 oz", "Buy 4"]
+    == ["$0.603 per oz", "Shrunk from 12 oz to 10.5 oz", "Buy 6"]
+  expect tab.texts(css(".bars .supply dd:last-child, .receipt li:last-child"))
+    == ["77 days", "Total $37.96"]
   tab.resize(390, 800)
-  expect tab.texts(css(".gist")) == ["$0.603 per oz (taking 3) Good price · Buy 4 · It has shrunk"]
+  expect tab.texts(css(".gist")) == ["$0.603 per oz (taking 3) Good price · Buy 6 · It has shrunk"]
 }
 
 test "the sample has a pantry, with something to buy and something that will spoil" {

@@ -35,7 +35,7 @@ function weakSignal() {}
 
 async function visitAtHome(tab) {
   await tab.visit(origin);
-  await tab.sees("Buy 4");
+  await tab.sees("Buy 6");
   await tab.until("the service worker", async () => {
     const registration = await navigator.serviceWorker.getRegistration();
     return registration?.active?.state === "activated";
@@ -45,7 +45,7 @@ async function visitAtHome(tab) {
 // She has only seen the Aisle, so the other screens have to have been fetched for her.
 async function openEveryScreen(tab) {
   for (const [address, text] of [
-    ["/", "Buy 4"],
+    ["/", "Buy 6"],
     ["/pantry", "3 days of supply"],
     ["/trip", "in all"],
     ["/book", "Toilet paper"],

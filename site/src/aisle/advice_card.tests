@@ -2,7 +2,7 @@ import random
 import test_tabs { BrowserTab, css }
 import ../rules/examples {
   birch_offer, birch_price, butter, every_week, days_ago, ounces, seen, standing_tag, stocked,
-  pounds, usage, usual_butter,
+  pounds, tuna, usage, usual_butter,
 }
 import ../rules/item { Habit, Note, PeriodCount, Span }
 import ../rules/quantity { Quantity }
@@ -636,4 +636,40 @@ test "at a high price, a group is still completed if she needs half of it" {
   tab.type("Packages in the offer", "2")
   tab.type("Price for all", "17")
   expect judged(tab) == ["High price", "Buy 2", "Total $17.00"]
+}
+
+fn open_three_for_two(item: Item, price: Str) -> BrowserTab {
+  tab = open_with([item])
+  copy_tag(tab, "Tuna", "5", price, store: "Alder")
+  tab.click("Some free")
+  tab
+}
+
+test "the lowest offer yet gets whole groups, unless she needs none" {
+  tab = open_three_for_two(tuna(), "1.50")
+  expect judged(tab) == ["Lowest yet", "Buy 3", "Total $3.00"] and tab.value("I bought") == "3"
+  expect supply(tab) == "21 days"
+  expect tab.has_text(css(".why"), "That completes the offer, and you'll have enough for 21 days.")
+  tab.type("Packs at home", "1")
+  expect advised(tab) == ["None needed"]
+
+  tab.type("Packs at home", "")
+  tab.click("Change usage")
+  tab.type("We use", "20")
+  tab.click("Save usage")
+  expect advised(tab) == ["Buy 6", "2 × “3 for the price of 2” $6.00", "Total $6.00"]
+}
+
+test "a good offer gets just what she needs if the whole group would spoil" {
+  tab = open_three_for_two(tuna(), "1.50")
+  tab.type("Use-by date", "2027-03-21")
+  expect advised(tab) == ["Buy 1", "1 × $1.50, no offer $1.50", "Total $1.50"]
+  tab.type("Use-by date", "2027-03-22")
+  expect advised(tab)[0] == "Buy 3"
+}
+
+test "an ordinary or a first offer isn't completed for a third of a group" {
+  expect judged(open_three_for_two(tuna(), "2.25")) == ["Ordinary price", "Buy 1", "Total $2.25"]
+  expect judged(open_three_for_two(Item { ..tuna(), notes: [] }, "1.50"))
+    == ["First price", "Buy 1", "Total $1.50"]
 }

@@ -1,5 +1,5 @@
 import test_tabs { BrowserTab, css, open_tab }
-import ../rules/examples { butter, milk, pounds, seen, stocked, usage, usual_butter }
+import ../rules/examples { butter, milk, ounces, pounds, seen, stocked, tuna, usage, usual_butter }
 import ../rules/item { Item, Note }
 import ../rules/quantity { Quantity }
 import ../steps { advised, choose_backup, open_with }
@@ -62,6 +62,23 @@ test "a sale that was followed by a higher price isn't tried, but one that came 
     "Birch", "$4.00",
     "Yogurt", "6 × 1 ct at $1.00 3 for the price of 2", "$4.00",
   ]
+}
+
+test "a good offer gets a whole group, and a high price a week's worth" {
+  offer = [seen(1, 5, 1.50, offer: :for_price_of(3, 2), store: "Alder")]
+  run_out = stocked(tuna(also: offer), 1, ago: 7, size: ounces(5))
+  tuna_line: List<Text> = ["Tuna", "3 × 5 oz at $1.50 3 for the price of 2", "$3.00"]
+
+  tab = open_with([run_out, stocked(butter(also: usual_butter), 0.5)], address: "/trip")
+  expect listed(tab)
+    == ["$7.75 in all", "Alder", "$3.00"]
+      + tuna_line
+      + ["Birch", "$4.75", "Butter", "1 × 1 lb at $4.75", "$4.75"]
+
+  on_sale = stocked(butter(also: usual_butter + alder_sale(1)), 0.5)
+  expect listed(open_with([run_out, on_sale], address: "/trip"))
+    == ["$24.00 in all", "Alder", "$24.00", "Butter", "7 × 1 lb at $3.00 On sale", "$21.00"]
+      + tuna_line
 }
 
 test "a line opens the Aisle on that item and store, today, and buying it takes it off the list" {

@@ -160,20 +160,22 @@ spec fn rest_of_group(tag: Tag, count: Packages) -> Int {
   tag.group_size() - count % tag.group_size()
 }
 
-// She needs at least half of the last group anyway, or the rest of it would cost nothing.
-spec fn is_worth_completing(tag: Tag, needed: Packages) -> Bool {
+// The price is good, or she needs at least half of the last group anyway, or the rest of it would
+// cost nothing.
+spec fn is_worth_completing(tag: Tag, verdict: Verdict, needed: Packages) -> Bool {
   opaque
 
   rest = rest_of_group(tag, needed)
   rest < tag.group_size()
     and needed + rest <= max_packages
-    and (rest * 2 <= tag.group_size()
+    and (verdict is :good | :lowest
+      or rest * 2 <= tag.group_size()
       or tag.bill(needed + rest).total() <= tag.bill(needed).total())
 }
 
 // Returns the next multiple of the offer, if it's worth going up to.
-fn round_up_to_offer(tag: Tag, needed: Packages) -> Packages? {
-  claim (result is not none) == is_worth_completing(tag, needed)
+fn round_up_to_offer(tag: Tag, verdict: Verdict, needed: Packages) -> Packages? {
+  claim (result is not none) == is_worth_completing(tag, verdict, needed)
   claim if result is some(count) { count == needed + rest_of_group(tag, needed) }
   claim if result is some(count) {
     needed < count < needed + tag.group_size() and count % tag.group_size() == 0
@@ -183,7 +185,9 @@ fn round_up_to_offer(tag: Tag, needed: Packages) -> Packages? {
   prove bill.singles == needed % tag.group_size()
   if bill.singles == 0 { return none }
   rounded = try Packages.of((bill.groups + 1) * tag.group_size())
-  is_worth_it = bill.singles * 2 >= tag.group_size() or tag.bill(rounded).total() <= bill.total()
+  is_worth_it = verdict is :good | :lowest
+    or bill.singles * 2 >= tag.group_size()
+    or tag.bill(rounded).total() <= bill.total()
   if is_worth_it { rounded } else { none }
 }
 
@@ -222,7 +226,7 @@ pub fn Situation.advise(self) -> Advice? {
   spec fewest = @fewest_that_last(@days_to_cover())
   claim if result is some(advice) {
     (advice.count > fewest)
-      == (is_worth_completing(@tag, fewest)
+      == (is_worth_completing(@tag, @verdict, fewest)
         and @is_used_within(fewest + rest_of_group(@tag, fewest), @days_fresh()))
   }
 
@@ -264,7 +268,7 @@ pub fn Situation.advise(self) -> Advice? {
   }
 
   if needed > limit { return @advice_to_buy(limit, :would_spoil) }
-  if round_up_to_offer(@tag, needed) is some(rounded) and rounded <= limit {
+  if round_up_to_offer(@tag, @verdict, needed) is some(rounded) and rounded <= limit {
     return @advice_to_buy(rounded, :completes_offer)
   }
 

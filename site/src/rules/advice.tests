@@ -83,6 +83,32 @@ test "even a free package isn't advised if it would spoil" {
   expect advised(situation(20, keeps: 29, offer: :for_price_of(3, 2))) == (2, :covers_wait)
 }
 
+fn good_offer(wait: Int, keeps: PeriodCount = 365) -> Situation {
+  Situation { ..situation(wait, keeps: keeps, offer: :for_price_of(3, 2)), verdict: :good }
+}
+
+test "a good offer gets whole groups, however little of the last she needs" {
+  verdict = each(Verdict.good, Verdict.lowest)
+  expect [1, 30, 31].map(wait => advised(Situation { ..good_offer(wait), verdict }))
+    == [(3, :completes_offer), (3, :covers_wait), (6, :completes_offer)]
+  expect advised(Situation { ..good_offer(40), verdict, at_home: packs(4, 10) })
+    == (0, :covers_wait)
+  for other in [Verdict.first, :ordinary, :high] {
+    expect advised(Situation { ..good_offer(1), verdict: other }) == (1, :covers_wait)
+  }
+}
+
+test "a good offer's group isn't completed if any would spoil, or the cart would overflow" {
+  expect advised(good_offer(40, keeps: 60)) == (6, :completes_offer)
+  expect advised(good_offer(40, keeps: 59)) == (4, :covers_wait)
+  expect advised(Situation { ..good_offer(40), use_by: days_ago(-59) }) == (4, :covers_wait)
+
+  // She uses 14 of these a week, and the groups of five end at 9,995 and 10,000.
+  tag = Tag { size: ounces(0.5), price: 3, offer: :for_price_of(5, 4) }
+  expect advised(Situation { ..good_offer(4_996, keeps: 9_999), tag }) == (9_995, :completes_offer)
+  expect advised(Situation { ..good_offer(4_998, keeps: 9_999), tag }) == (9_996, :covers_wait)
+}
+
 test "there's no advice across measures" {
   tag = Tag { size: Quantity { amount: 10, unit: :fluid_ounce }, price: 3 }
   expect Situation { ..situation(40), tag }.advise() is none

@@ -78,6 +78,15 @@ pub const every_week: List<Int> = List.filled_by(18, week => 120 - 7 * week)
 
 pub const standing_tag: List<Note> = birch_price(every_week, 4.75, offer: :marked_down)
 
+// The household uses a 5 oz can a week, and has noted one price.
+pub fn tuna(also: [Note] = []) -> Item {
+  Item {
+    name: "Tuna",
+    notes: [seen(20, 5, 1.50, store: "Alder")] + also.list(),
+    habit: usage(ounces(5), 7, keeps: 730),
+  }
+}
+
 // The household uses 2 qt a week and has run out, and its only prices are yesterday's.
 pub fn milk(keeps: PeriodCount) -> Item {
   notes = [
