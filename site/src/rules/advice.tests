@@ -1,7 +1,7 @@
 import ./examples { days_ago, ounces, today }
 import ./item { PeriodCount, Span }
 import ./pantry { PackCount }
-import ./quantity { Amount, Quantity }
+import ./quantity { Amount, Quantity, Thousandths }
 import ./tag { Offer }
 
 // The household uses an ounce a day, so a package lasts ten days.
@@ -121,4 +121,33 @@ test "whatever is advised is used up while it's fresh" (given: Situation) {
   // A lot in the pantry may spoil sooner than a new package would.
   has_old_lot = given.at_home is some(:in_pantry(usable)) and usable.will_spoil
   expect advice.count == 0 or advice.spoils_at_home == has_old_lot
+}
+
+// Returns the count, found a package at a time from README.md's words. Each package lasts ten days.
+fn model_count(verdict: Verdict, wait: Int, keeps: Int, days_at_home: Int, group: Int) -> Int {
+  planned = if wait <= 0 or (verdict == :high and wait > 7) { 7 } else { wait }
+  var count = 0
+  while days_at_home + count * 10 < planned {
+    if days_at_home + (count + 1) * 10 > keeps { return count }
+    count += 1
+  }
+
+  var whole = count
+  while whole % group != 0 { whole += 1 }
+  is_wanted = verdict == :good or verdict == :lowest or (whole - count) * 2 <= group
+  if is_wanted and days_at_home + whole * 10 <= keeps { whole } else { count }
+}
+
+test "the count agrees with a model, at every rank" {
+  (verdict, group) = (each(Verdict.first, :lowest, :good, :ordinary, :high), each(1, 2, 3, 5))
+  offer: Offer = if group > 1 { :for_price_of(group, group - 1) } else { :regular }
+  for wait in -1..65 {
+    for keeps in [5, 10, 19, 30, 49, 50, 61, 365] {
+      for days_at_home in [0, 1, 6, 7, 8, 25] {
+        at_home = PackCount.of(Thousandths.units(days_at_home * 1000)).map(count => packs(count, 1))
+        given = Situation { ..situation(wait, keeps: keeps, offer: offer), verdict, at_home }
+        expect advised(given).0 == model_count(verdict, wait, keeps, days_at_home, group)
+      }
+    }
+  }
 }

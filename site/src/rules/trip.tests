@@ -1,6 +1,8 @@
+import random
 import ./examples {
   birch_offer, birch_price, butter, days_ago, milk, pounds, seen, stocked, today, usage,
 }
+import ./ledger { Ledger }
 import ./tag { Offer, Price }
 
 fn chosen(item: Item) -> (Text, Int, Money)? {
@@ -93,4 +95,30 @@ test "an item that can't be priced or counted is listed apart, with the reason" 
   // The next sale is in two days, and she has enough for three.
   sales = [58, 28].map(ago => pound_at("Alder", ago, 3, offer: :marked_down))
   expect need_of(1, rice(sales), today) == :apart(:lasts_until_sale)
+}
+
+test "the list's count is the Aisle's for that tag today, given the same next sale" (seed: u32) {
+  var dice = random.new(seed), notes = List<Note>()
+  prices: List<Price> = [3, 4, 6]
+  offers: List<Offer> = [:regular, :regular, :for_price_of(3, 2), :for_total(4, 11)]
+  for _ in 0..dice.below(8) + 1 {
+    store = if dice.below(2) == 0 { "Alder" } else { "Birch" }
+    ago = dice.below(5) * 3 - 3
+    notes.push(pound_at(store, ago, prices[dice.below(3)], offer: offers[dice.below(4)]))
+  }
+
+  item = stocked(butter(also: notes), 0.5)
+  some(:buy(pick)) = need_of(1, item, today) else panic("she runs out before the next sale")
+  some(:known(usable)) = Supply.of(item, today)?.outlook else panic("it's all by weight")
+  typed = Ledger.ending_with(Note { ..pick.note, day: today }, item.notes)
+  in_aisle = Situation {
+    day: today,
+    tag: pick.note.tag,
+    verdict: typed.rank.verdict(),
+    habit: item.habit else panic("butter has a usage"),
+    next_sale: Ledger.of(item.notes, :weight)?.rhythm()?.next,
+    at_home: :in_pantry(usable),
+  }
+
+  expect in_aisle.advise()?.count == pick.count
 }
