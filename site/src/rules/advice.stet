@@ -51,6 +51,8 @@ pub fn Situation.days_to_sale(self) -> Int? {
 
 // Returns whether a high price makes her plan for less than the wait for the next sale.
 pub fn Situation.is_plan_shortened(self) -> Bool {
+  claim result == (@verdict == :high and @next_sale is some(sale) and days_between(@day, sale) > 7)
+
   @verdict == :high and @days_to_sale() is some(wait) and wait > trip_days
 }
 
@@ -209,6 +211,18 @@ pub fn Situation.advise(self) -> Advice? {
   // She's never told that her supply will last longer than the item keeps.
   claim if result is some(advice) { advice.days_supplied <= @habit.keeps.days() }
 
+  // She's never told to buy any when what's at home will last through the days that are planned.
+  claim if result is some(advice) and @lasts(0, @days_to_cover()) { advice.count == 0 }
+
+  // At a good price, no package misses the offer, unless the rest of its group would spoil or
+  // overflow the cart.
+  claim if result is some(advice) and @verdict is :good | :lowest {
+    whole = advice.count + rest_of_group(@tag, advice.count)
+    advice.count % @tag.group_size() == 0
+      or whole > max_packages
+      or not @is_used_within(whole, @days_fresh())
+  }
+
   // It's enough to last, unless one more would spoil or the cart is full.
   claim if result is some(advice) and not @lasts(advice.count, @days_to_cover()) {
     advice.count == max_packages or not @is_used_within(advice.count + 1, @days_fresh())
@@ -286,6 +300,82 @@ fn Situation.advice_to_buy(self, count: Packages, reason: Reason) -> Advice {
   days = total / (@habit.amount.magnitude() * 1000)
   spoils_at_home = short < 0 or (@at_home is some(:in_pantry(usable)) and usable.will_spoil)
   Advice { count, reason, days_supplied: Int(min(days, keeps)), spoils_at_home }
+}
+
+// An ordinary price is advised as if the rank didn't count. A high one never gets more than that,
+// and a good one never gets fewer.
+pub proof fn price_steers_the_right_way(given: Situation) {
+  claim if given.advise() returns some(steered)
+      and Situation { ..given, verdict: :ordinary }.advise() returns some(plain) {
+    match given.verdict {
+      :high => steered.count <= plain.count
+      :good | :lowest => steered.count >= plain.count
+      :first | :ordinary => steered.count == plain.count
+    }
+  }
+
+  usual = Situation { ..given, verdict: :ordinary }
+  fewer = given.fewest_that_last(given.days_to_cover())
+  more = usual.fewest_that_last(usual.days_to_cover())
+  prove fewer <= more
+  prove given.most_used_within(given.days_fresh()) == usual.most_used_within(usual.days_fresh())
+  group_stays_worth_completing(given.tag, fewer, more)
+}
+
+// If she'd complete a group for a week's need, a larger need fills that group or completes it too.
+proof fn group_stays_worth_completing(tag: Tag, fewer: Packages, more: Packages) {
+  spec whole = fewer + rest_of_group(tag, fewer)
+  claim if is_worth_completing(tag, :high, fewer) and fewer <= more < whole {
+    is_worth_completing(tag, :ordinary, more) and more + rest_of_group(tag, more) == whole
+  }
+
+  if fewer <= more < whole {
+    prove more / tag.group_size() == fewer / tag.group_size()
+    prove tag.bill(fewer).total() <= tag.bill(more).total()
+  }
+}
+
+// If the pantry's days of supply reach through the plan, she's told to buy none.
+pub proof fn full_pantry_gets_none(given: Situation, now: Pantry) {
+  require now.scale % given.habit.interval.days() == 0
+
+  claim if given.at_home is some(:in_pantry(usable))
+      and usable.is_part_of(now, given.habit)
+      and usable.days >= given.days_to_cover()
+      and given.advise() returns some(advice) {
+    advice.count == 0
+  }
+
+  if given.at_home is some(:in_pantry(usable))
+      and usable.is_part_of(now, given.habit)
+      and usable.days >= given.days_to_cover() {
+    lasts_in_crumbs(
+      now.used_before(given.habit, given.habit.keeps.days(), now.lots.size),
+      Int(usable.amount),
+      Int(now.daily_use(given.habit)),
+      Int(given.habit.amount.magnitude()) * 1000,
+      given.days_to_cover(),
+      given.habit.interval.days(),
+      now.scale,
+    )
+    prove given.lasts(0, given.days_to_cover())
+  }
+}
+
+proof fn lasts_in_crumbs(
+  crumbs: Int,
+  usable: Int,
+  daily: Int,
+  usage: Int,
+  days: Int,
+  interval: Int,
+  scale: Int,
+) {
+  require interval > 0 and scale > 0 and daily * interval == usage * scale
+  require crumbs * interval <= usable * scale and days * daily <= crumbs
+  claim days * usage <= usable
+
+  mul_monotonic(days * daily, crumbs, interval)
 }
 
 // What she's told to buy is finished before it spoils, however many of the pantry's lots go first.

@@ -148,6 +148,9 @@ pub fn Ledger.ending_with(note: Note, saved: [Note]) -> Ledger {
 
 // Returns the rank that `ending_with` gives, without the work of finding the sales and shrinks.
 pub fn rank_of(note: Note, saved: [Note]) -> Rank {
+  claim is_ranked_among(result, note, rivals(note, saved))
+
+  proof rivals_are_kept(note, saved)
   earlier = saved.filter(other => other.day <= note.day and other != note)
   compare(note, earlier.filter(other => other.tag.size.measure() == note.tag.size.measure())).0
 }

@@ -102,6 +102,13 @@ pub proof fn newest_note_sees_the_same_sales(note: Note, saved: [Note]) {
   every_sighting_is_known(note, saved, notes)
 }
 
+// The list for the trip ranks a tag just as the Aisle does.
+pub proof fn list_and_aisle_rank_alike(note: Note, saved: [Note]) {
+  claim if rank_of(note, saved) returns alone and Ledger.ending_with(note, saved) returns judged {
+    alone == judged.rank
+  }
+}
+
 // A drop in an unmarked price is measured from the unmarked prices of its package at its store.
 spec fn is_measured_from(note: Note, others: [Note]) -> Bool {
   note.tag.offer is :regular and any other in others { sales.is_same_unmarked_package(other, note) }
