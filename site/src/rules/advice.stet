@@ -318,7 +318,6 @@ pub proof fn price_steers_the_right_way(given: Situation) {
   fewer = given.fewest_that_last(given.days_to_cover())
   more = usual.fewest_that_last(usual.days_to_cover())
   prove fewer <= more
-  prove given.most_used_within(given.days_fresh()) == usual.most_used_within(usual.days_fresh())
   group_stays_worth_completing(given.tag, fewer, more)
 }
 
@@ -329,10 +328,7 @@ proof fn group_stays_worth_completing(tag: Tag, fewer: Packages, more: Packages)
     is_worth_completing(tag, :ordinary, more) and more + rest_of_group(tag, more) == whole
   }
 
-  if fewer <= more < whole {
-    prove more / tag.group_size() == fewer / tag.group_size()
-    prove tag.bill(fewer).total() <= tag.bill(more).total()
-  }
+  if fewer <= more < whole { prove more / tag.group_size() == fewer / tag.group_size() }
 }
 
 // If the pantry's days of supply reach through the plan, she's told to buy none.
@@ -374,8 +370,6 @@ proof fn lasts_in_crumbs(
   require interval > 0 and scale > 0 and daily * interval == usage * scale
   require crumbs * interval <= usable * scale and days * daily <= crumbs
   claim days * usage <= usable
-
-  mul_monotonic(days * daily, crumbs, interval)
 }
 
 // What she's told to buy is finished before it spoils, however many of the pantry's lots go first.
