@@ -590,6 +590,13 @@ test "a high price gets a week's worth, and the next sale is still shown" {
   expect tab.texts(css(".why")) == ["{plan} What's at home will last 7 days."]
 }
 
+test "in a book of sales alone, the usual price is a high one" {
+  tab = open_at_birch(butter(keeps: 21), "4.50")
+  expect judged(tab) == ["High price", "Buy 1", "Total $4.50"]
+  tab.type("Packs at home", "2")
+  expect advised(tab) == ["None needed"]
+}
+
 test "saving or buying at a high price keeps the plan at a week" {
   tab = open_at_birch(butter(also: usual_butter), "8.99")
   tab.click("Save price")
