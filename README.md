@@ -2,7 +2,7 @@
 
 A shopper's record of shelf prices. It exposes shrinking packages, learns how often things go on sale, and says how many to buy today. It's a web page with no server, written in Stet. Stet's pages are experimental, and this one has only been tried in Chromium.
 
-- **Aisle:** copy a shelf tag, with any offer. As you type, you get the unit price, its rank in the item's history, and a warning if the package has shrunk. Say once how fast you use the item and how long it keeps, and you're also told how many to buy and what they'll cost. "I bought" saves the price and puts the packs in your pantry.
+- **Aisle:** copy a shelf tag, with any offer. As you type, you get the unit price, its rank in the item's history, and a warning if the package has shrunk. Say once how fast you use the item and how long it keeps, and you're also told how many to buy and what they'll cost. A high price gets a week's worth, and a good offer gets whole groups. "I bought" saves the price and puts the packs in your pantry.
 - **Pantry:** see each item's lots, what's left, the days of supply and how much will spoil. It runs itself down at your usage. You can add, correct or remove a lot, or take an item out.
 - **Trip:** see what has under 7 days of supply, where to buy it, how many, and the bill at each store.
 - **Book:** see each item's chart, sales, shrinks and stores, and correct or delete its prices.
@@ -18,6 +18,10 @@ A first visit opens on a sample book, which is kept apart from your own. Press "
     stet release         # writes the site to site/dist
 
 Serve site/dist at the top of a site, with index.html as the answer to any unknown path. A release has a service worker, so that it can open without a signal.
+
+## Open questions
+
+- **Should the usual price count as high in a book that has little but sales?** Butter at $4.50 is a "High price" beside three $3.00 sales and nothing else, so it gets a week's worth. That changes cases 1 to 4 of "Two wrong answers to how many to buy", which the latest ticket doesn't list among the old answers that change. With 2 lb at home, it's now "None needed" and not "Buy 1". For now the count follows the rank, as that ticket's rule says.
 
 ## The rules that it keeps
 
@@ -36,19 +40,23 @@ The proofs are about the answers that the rules give. Passing what you typed to 
 - Proved: taking the lots in order, each is used until it's finished or spoils, and the days of supply are the whole days that this lasts. Some is said to spoil exactly when that leaves any. The supply is known exactly when the item has a usage and every lot is in its measure.
 - Only tested, against a model that lives through every day: the order of the lots, that no more is taken off than was used or spoiled, and what adding, correcting, removing, buying and Undo do. Also only tested are that opening the page saves nothing, the amount that will spoil, and what the screens show.
 
-**You're never told to buy more than you can use before it spoils,** in the Aisle or on the list for the trip. That holds even if the next package would be free, and the answer may be none.
-- Proved: if you're told to buy any, those and the packs at home, each at its own size, get used up within the time that the item keeps, and by the use-by date if you gave one. It's enough to last until the expected sale, unless one more would spoil or it has reached 9,999. It's no more than that takes, except to complete one group of an offer. A week is 7 days, a month 30 and a year 365.
+**You're never told to buy more than you can use before it spoils,** in the Aisle or on the list for the trip. That holds even if the next package would be free or complete a good offer, and the answer may be none.
+- Proved: if you're told to buy any, those and the packs at home, each at its own size, get used up within the time that the item keeps, and by the use-by date if you gave one. It's enough to last through the days that are planned for, unless one more would spoil or it has reached 9,999. It's no more than that takes, except to complete one group of an offer. A week is 7 days, a month 30 and a year 365.
 - Proved: a group is completed when the rule below says so, and only then. The days of supply are the whole days that those and the packs at home will last, up to the time that the item keeps. The reason says truly whether the count is the fewest that will last (up to 9,999), more to complete an offer, or fewer since another would spoil.
 - Proved: of the pantry, "the packs at home" above are the part that you can use before it spoils. What you're told to buy is finished in time, however many of the pantry's lots are used before it. The list's count and that part get used up within the time that the item keeps.
 - Only tested: that the screen hands the expected sale and the pantry to the rule, that what you're told to buy makes no older lot spoil, and the words for each reason.
 
-**A high price never gets a larger count than an ordinary one would, and a good one never gets a smaller.**
+**A high price never gets a larger count than an ordinary one would, and a good one never gets a smaller.** An ordinary price gets the count that every price did before the rank steered it.
+- Proved: that holds for any tag, usage, next sale and stock at home, and "Lowest yet" counts as good. A "First price" gets the same as an ordinary one. The days that are planned for follow the rule below. At a good price the count is in whole groups, unless the rest of the last would spoil or make over 9,999.
+- Only tested: that the Aisle hands the rule the rank that it shows, and the words about a high price.
 
 **You're never told to buy any when what's at home will last through the days that are planned for.**
+- Proved: the count is none whenever the typed packs, or the usable part of the pantry, cover your usage for those days. That includes whenever the pantry's days of supply are at least that many.
+- Only tested: that the Aisle and the list hand what's at home to the rule.
 
 **The list for the trip has what's running out, at the best price.**
-- Proved: an item is on it, or listed apart, exactly when it's in the pantry and its supply is under 7 days or unknown. The prices to try are just those that the rule below gives. Of the counts that it's handed, the one that's chosen has the lowest bill per unit, and is the last of any that tie.
-- Only tested: that each of those prices is handed over with the Aisle's count, the reasons, the grouping, the totals and the alphabetical order.
+- Proved: an item is on it, or listed apart, exactly when it's in the pantry and its supply is under 7 days or unknown. The prices to try are just those that the rule below gives. Its way of ranking a tag gives the same rank as the Aisle's. Of the counts that it's handed, the one that's chosen has the lowest bill per unit, and is the last of any that tie.
+- Only tested: that each of those prices is ranked as today's and handed over with the Aisle's count for that rank, the reasons, the grouping, the totals and the alphabetical order.
 
 **You're never told that your supply will last longer than the item keeps.**
 - Proved: that holds of the days of supply for any count, including none, and of the pantry's. Typed packs are said to spoil exactly when they can't all be used in that time, whatever the shelf's use-by date.
@@ -87,7 +95,7 @@ The brief leaves these open.
 - **The next sale** is one median gap after the start of the last, or after its latest sighting if it has outlasted that gap.
 - **The days that are planned for** are those until the next sale. With fewer than two sales, or one that's overdue, they're a week. A "High price" gets a week too, unless the next sale is sooner. The advice says that the price is high just when that shortens the plan, so when the sale is over 7 days off.
 - **A Book card** shows the price that was noted last. If the item is sold in several measures, it has the latest shrink in any of them, and the expected sale that's nearest to today, whether coming or overdue.
-- **An offer's group is completed** if you need any of it and the tag is a "Good price" or "Lowest yet". At the other ranks, you have to need at least half of it, or the rest has to cost nothing. At any rank, it isn't completed if any would spoil or that makes over 9,999, and you're then told to buy just what you need. An offer that saves nothing is refused.
+- **An offer's group is completed** if you need any of it and the tag is a "Good price" or "Lowest yet". At the other ranks, you have to need at least half of it, or the rest has to cost nothing. At any rank, it isn't completed if any would spoil or that makes over 9,999, and you're then told to buy no more than you need. An offer that saves nothing is refused.
 - **Advice** is only for a price that's dated today. While "Packs at home" is blank, it counts the part of your pantry that you can use before it spoils, and warns of the rest. A typed number, even 0, overrides the pantry. There's no count while a use-by date is half typed. A month is 30 days.
 - **Typed packs at home** have a size of their own. It starts as the tag's when you enter their number, and after that only you change it. It's forgotten with the number, when you clear that or go on to another item. There's no count and no bill while they're in another measure than the tag, or their number or size can't be read. They're taken to keep for the item's full time from today. The use-by date is the shelf package's and doesn't shorten that, so when it comes sooner, the last bar is called "Shelf use-by" and not "Keeps".
 - **A purchase** is from 1 to 9,999 packs of today's tag. It saves the price, and adds a lot with today's date and any use-by date. Typed packs at home first replace the item's lots, dated today. Undo puts the pantry back and keeps the price. The number follows the advice until you type your own, and an item needn't have a usage to be bought. Nothing is recorded while the store is blank, or the packs at home or the use-by date can't be read. If the browser can't store a purchase, you're told, and it's left out of the pantry.
