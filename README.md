@@ -25,10 +25,10 @@ Serve site/dist at the top of a site, with index.html as the answer to any unkno
 
 ## The rules that it keeps
 
-The proofs are about the answers that the rules give. Passing what you typed to them, showing their answers, and that they give one without a panic are only tested.
+The proofs cover the calculations. Reading what you type, handing the right facts to each calculation, showing its answer and not crashing are only tested. REVIEWS.md lists the bugs that are known.
 
 **Prices by weight are never compared with prices by volume or count.** An item that's sold in two ways has two histories.
-- Proved: a history has all of an item's prices in one measure, and no others. Every comparison of exact unit prices, every shrink and every cost in the basket stays within one measure. There's no advice unless the package, your usage and any packs at home are all in one measure. Each unit has the right measure and its legal size, except that the US units are rounded up by under 0.002%. Those convert to each other exactly.
+- Proved: each history has all of the item's prices in its own measure, and none in another. Every comparison of exact unit prices, every shrink and every cost in the basket stays within one measure. There's no advice unless the package, your usage and any packs at home are all in one measure. Each unit has the right measure and its legal size, except that the US units are rounded up by under 0.002%. Those convert to each other exactly.
 - Only tested: that each unit's label picks that unit, and that each screen draws from one history at a time.
 
 **An offer's price applies only to the whole multiples that it requires.**
@@ -36,37 +36,39 @@ The proofs are about the answers that the rules give. Passing what you typed to 
 - Only tested: the receipt on the screen, and that an offer's unit price is shown with the number that it takes.
 
 **The pantry never counts what's been used up or has spoiled,** however often or seldom you open the page.
-- Proved: however many days have passed since the pantry was saved, it has no lot that has spoiled, and none has come back or grown. What's left in your usage's measure is down by at least your full usage for each of those days, or is nothing. A new usage or keeping time first runs it down to today at the old one.
-- Proved: taking the lots in order, each is used until it's finished or spoils, and the days of supply are the whole days that this lasts. Some is said to spoil exactly when that leaves any. The supply is known exactly when the item has a usage and every lot is in its measure.
+- Proved: as the days pass, spoiled lots drop out, and no lot comes back or grows. What's left in your usage's measure falls by at least your usage each day, until it's gone. A new usage or keeping time only applies from today.
+- Proved: the days of supply are the whole days that the lots last, if each in turn is used until it's finished or spoils. You're warned of spoiling exactly when that would leave some unused. The supply is known exactly when the item has a usage and every lot is in its measure.
 - Only tested, against a model that lives through every day: the order of the lots, that no more is taken off than was used or spoiled, and what adding, correcting, removing, buying and Undo do. Also only tested are that opening the page saves nothing, the amount that will spoil, and what the screens show.
+- Known bugs: two Undos, or packs at home that you typed on an earlier day, can put back what's gone. A purchase can be lost if the device's date has gone back.
 
 **You're never told to buy more than you can use before it spoils,** in the Aisle or on the list for the trip. That holds even if the next package would be free or complete a good offer, and the answer may be none.
-- Proved: if you're told to buy any, those and the packs at home, each at its own size, get used up within the time that the item keeps, and by the use-by date if you gave one. It's enough to last through the days that are planned for, unless one more would spoil or it has reached 9,999. It's no more than that takes, except to complete one group of an offer. A week is 7 days, a month 30 and a year 365.
-- Proved: a group is completed when the rule below says so, and only then. The days of supply are the whole days that those and the packs at home will last, up to the time that the item keeps. The reason says truly whether the count is the fewest that will last (up to 9,999), more to complete an offer, or fewer since another would spoil.
-- Proved: of the pantry, "the packs at home" above are the part that you can use before it spoils. What you're told to buy is finished in time, however many of the pantry's lots are used before it. The list's count and that part get used up within the time that the item keeps.
-- Only tested: that the screen hands the expected sale and the pantry to the rule, that what you're told to buy makes no older lot spoil, and the words for each reason.
+- Proved: if you're told to buy any, those and the packs at home, each at its own size, get used up within the time that the item keeps, and by the use-by date if you gave one. Of the pantry, that counts the part that you can use before it spoils. A week is 7 days, a month 30 and a year 365.
+- Proved: the count is the fewest that will last through the days that are planned for, up to 9,999. It's only more to complete one group of an offer, by the rule below. It's only fewer if another wouldn't be finished in time, supposing that everything at home is used first. The reason that's given says which of these it is.
+- Proved: the days of supply are the whole days that what you buy and what's at home will last, up to the time that the item keeps.
+- Only tested: that what you're told to buy makes no older lot spoil, and the words for each reason.
+- Known bugs: a use-by date with a two-digit year is ignored, so you can be told to buy too many. And you can be told that a package would spoil when you could finish it by using it before what's at home.
 
-**A high price never gets a larger count than an ordinary one would, and a good one never gets a smaller.** An ordinary price gets the count that every price did before the rank steered it.
-- Proved: that holds for any tag, usage, next sale and stock at home, and "Lowest yet" counts as good. A "First price" gets the same as an ordinary one. The days that are planned for follow the rule below. At a good price the count is in whole groups, unless the rest of the last would spoil or make over 9,999.
-- Only tested: that the Aisle hands the rule the rank that it shows, and the words about a high price.
+**A high price never gets a larger count than an ordinary one would, and a good one never gets a smaller.** An offer is ranked at the price of a whole group, even if you're told to buy too few to get it.
+- Proved: that holds when only the rank differs, whatever the tag, usage, next sale and stock at home. "Lowest yet" counts as good. A "First price" gets the same as an ordinary one. The days that are planned for follow the rule below. At a good price the count is in whole groups, unless the rest of the last would spoil or make over 9,999.
+- Only tested: that the count uses the rank that you see, and the words about a high price.
 
 **You're never told to buy any when what's at home will last through the days that are planned for.**
 - Proved: the count is none whenever the typed packs, or the usable part of the pantry, cover your usage for those days. That includes whenever the pantry's days of supply are at least that many.
-- Only tested: that the Aisle and the list hand what's at home to the rule.
 
 **The list for the trip has what's running out, at the best price.**
-- Proved: an item is on it, or listed apart, exactly when it's in the pantry and its supply is under 7 days or unknown. The prices to try are just those that the rule below gives. Its way of ranking a tag gives the same rank as the Aisle's. Of the counts that it's handed, the one that's chosen has the lowest bill per unit, and is the last of any that tie.
-- Only tested: that each of those prices is ranked as today's and handed over with the Aisle's count for that rank, the reasons, the grouping, the totals and the alphabetical order.
+- Proved, one step at a time: an item is picked out exactly when it's in the pantry and its supply is under 7 days or unknown. The prices to try are those that the rule below gives. A tag is ranked as in the Aisle. The choice is the one with the lowest bill per unit, and of a tie, the last that was tried.
+- Only tested: putting those steps together. That includes that every such item shows, that it's only listed apart for a true reason, and that its line has the best price and the right count. The grouping, the totals and the alphabetical order are only tested too.
 
 **You're never told that your supply will last longer than the item keeps.**
 - Proved: that holds of the days of supply for any count, including none, and of the pantry's. Typed packs are said to spoil exactly when they can't all be used in that time, whatever the shelf's use-by date.
 - Only tested: the words and the bars that show those.
 
-**An everyday price or offer is never counted as a sale.** So an everyday offer never changes when the next sale is expected.
+**An everyday price or offer is never counted as a sale.** So an everyday offer never changes when the next sale is expected. But it only becomes one once you've noted it for over 28 days, at most 10 days apart, and until then it counts as a sale.
 - Proved: the everyday prices and offers, the sales and the next sale's date are just what the rules below say. No everyday sighting is judged to be a sale, in the book or beside the tag that you're typing, and none begins or ends one.
-- Proved: if you delete every sighting of an everyday price or offer, and any other everyday ones remain so, each history's sales and next sale stay the same, in whatever order the notes were entered. That leaves out deleting unmarked sightings while another unmarked price remains for that package at that store, since a drop is measured from them. A tag with no note dated after it finds the same sales as the whole history would with that tag in it. The next sale is expected after the last was seen, unless the calendar has run out.
-- Proved: of the waits for a sale that are found for an item's measures, a Book card has the one nearest to today, whichever measure was noted last.
-- Only tested: turning each history's next sale into such a wait, the Book's filters, and each screen's labels and chart marks.
+- Proved: the sales and the next sale would be the same if you'd never noted an everyday price or offer. There are two exceptions: when a drop of 10% is measured from it, and when another run needs its sightings to count as everyday.
+- Proved: the Aisle finds the same sales for your newest tag as the Book would with that tag saved. The next sale is expected after the last one was seen.
+- Proved: if an item is sold in several measures, its Book card has the expected sale that's nearest to today.
+- Only tested: counting the days to that sale, the Book's filters, and each screen's labels and chart marks.
 
 **A price is ranked against the right ones.**
 - Proved: those are all of the item's other prices in that measure, up to that day, and no others. The numbers that are cheaper and dearer, and the best before it, go by what the till charges for a full group. It's "Lowest yet" exactly when it beats them all, and good or high by the thirds below.
@@ -77,12 +79,21 @@ The proofs are about the answers that the rules give. Passing what you typed to 
 - Only tested: the size of that loss, the percentages, and which days are charted.
 
 **A book that can't be read stays downloadable until you agree to discard it.**
-- Proved: its text is only discarded after you've answered yes to a question. The compiler checks that nothing else writes to storage but the three functions that save a book.
-- Only tested: that a save keeps the text exactly as it was, that the warning and its download outlast saves, restores and reloads in every tab, and that a yes discards just the text that you were asked about.
+- Proved: discarding its text waits until you've answered yes to a question. The only other thing that writes to storage is saving a book.
+- Only tested: that saving a book doesn't lose or change that text, that the warning and its download outlast saves, restores and reloads in every tab, and that a yes discards just the text that you were asked about.
 
 **After one visit, it opens without a signal.** That's only tested, by site/test/offline.mjs, which `stet release --scripts` runs on the release itself. It restarts Chromium with a server that drops every request, opens each screen and saves a price. It then finds that price again with a server that never answers. It doesn't cover a new release replacing an old one, or a browser that clears its storage.
 
-It's also proved that a reported shrink is a package at the same store that's over 1% and at most 25% smaller, and that a backup is only restored, or an item deleted, after you've answered yes to a question. Deleting an item or a price, or correcting a price, loses no other, correcting or deleting a price leaves the item's lots as they were, and a restore brings all of a backup's items. Correcting a store's capitals leaves it with no other spelling. What the question says, which item or price a button acts on, finding every shrink, the charts and saving are only tested. The limits on sizes and prices, and that an offer saves something, are checked at run time, as a form, a backup or the saved book is read.
+**A reported shrink is a smaller package at the same store.**
+- Proved: it's over 1% and at most 25% smaller.
+- Only tested: finding the shrinks, and the charts.
+
+**Changing one thing in the book loses nothing else.**
+- Proved: a backup is only restored, or an item deleted, after you've answered yes to a question. A restore brings all of the backup's items.
+- Proved: deleting an item loses no other. Correcting or deleting a price loses no other price, and leaves the lots alone. Correcting a store's capitals changes them throughout the book.
+- Only tested: what the question says, which item or price a button acts on, the Undo of a deleted price, and saving.
+
+The limits on sizes and prices, and that an offer saves something, are checked whenever a form, a backup or the saved book is read.
 
 ## How it decides
 
