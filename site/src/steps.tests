@@ -33,6 +33,11 @@ pub fn copy_tag(tab: BrowserTab, name: Str, size: Str, price: Str, store: Str = 
   tab.type("Price for one", price)
 }
 
+pub fn press_keys(tab: BrowserTab, field: Str, keys: Str) {
+  tab.focus(field)
+  for key in keys.words() { tab.press(key) }
+}
+
 // Returns the advice's headline and its receipt.
 pub fn advised(tab: BrowserTab) -> List<Text> { tab.texts(css(".advice > h2, .receipt li")) }
 

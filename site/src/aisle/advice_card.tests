@@ -8,7 +8,7 @@ import ../rules/item { Habit, Note, PeriodCount, Span }
 import ../rules/quantity { Quantity }
 import ../steps {
   advised, begin_lot, come_back, copy_alder_sale, copy_tag, lots_left, open_with, pantry_says,
-  saved_items,
+  press_keys, saved_items,
 }
 
 with test_tabs
@@ -339,11 +339,6 @@ test "a use-by date isn't shown as how long the item keeps" {
   tab.type("Use-by date", "2027-03-02")
   expect tab.texts(css(".bars dt, .bars dd:last-child"))[2..]
     == ["Supply", "14 days", "Shelf use-by", "1 day"]
-}
-
-fn press_keys(tab: BrowserTab, field: Str, keys: Str) {
-  tab.focus(field)
-  for key in keys.words() { tab.press(key) }
 }
 
 test "a use-by date with no year isn't taken for no date" {

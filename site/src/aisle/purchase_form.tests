@@ -1,8 +1,9 @@
 import test_tabs { BrowserTab, css, open_tab }
-import ../rules/examples { butter, stocked }
+import ../rules/examples { butter, stocked, usual_butter }
 import ../rules/item { Item }
 import ../steps {
-  advised, come_back, copy_alder_sale, copy_tag, lots_left, open_with, pantry_says, saved_items,
+  advised, come_back, copy_alder_sale, copy_tag, lots_left, open_with, pantry_says, press_keys,
+  saved_items,
 }
 
 with test_tabs
@@ -184,4 +185,23 @@ test "a half-typed use-by date or a slip in the packs at home isn't recorded as 
   enter_purchase(tab, "1")
   tab.click("Record")
   expect saved_items(tab) == before and tab.count(css(".advice .alert")) == 1
+}
+
+test "a use-by date with a short year gets no count and no purchase, and stays to be corrected" {
+  set_time_limit(120s)
+  tab = open_tag(butter(also: usual_butter))
+  press_keys(tab, "Use-by date", "0 3 0 8 2 7")
+  expect advised(tab) == ["How many?"]
+  expect tab.texts(css(".why")) == ["Enter the use-by date's year in full, as four digits."]
+  enter_purchase(tab, "1")
+  tab.click("Record")
+  expect saved_items(tab) == [butter(also: usual_butter)]
+  expect tab.value("Use-by date") == "0027-03-08" and lots(tab) == []
+  expect tab.value("Use-by date") == "0027-03-08" and advised(tab) == ["How many?"]
+
+  press_keys(tab, "Use-by date", "right right 2 0 2 7")
+  expect advised(tab) == ["Buy 1", "1 × $3.00 $3.00", "Total $3.00"]
+  tab.click("Record")
+  tab.click("Pantry")
+  expect tab.texts(css(".lots li")) == ["1 lb (1 × 1 lb) From Mar 1, 2027, spoils Mar 8, 2027"]
 }
