@@ -1,0 +1,87 @@
+// Whatever is keyed into a date field is either taken as that date, or stops what rests on it.
+import test_tabs { BrowserTab, css }
+import ../rules/examples { butter, usual_butter }
+import ../steps { advised, begin_lot, copy_alder_sale, open_with, press_keys, saved_items }
+
+with test_tabs
+
+const item = butter(also: usual_butter)
+const years: List<Text> = ["", "27", "202", "2027", "20277"]
+
+// A blank part is rubbed out. The field moves on by itself after two digits.
+fn key_in(tab: BrowserTab, field: Str, month: Str, day: Str, year: Str) {
+  tab.focus("Item")
+  keys = [month, day, year].map(part => {
+    if part == "" { "backspace right" } else { part.bytes.map(digit => "{Char(digit)}").join(" ") }
+  })
+
+  press_keys(tab, field, keys.join(" "))
+}
+
+fn open_sale() -> BrowserTab {
+  tab = open_with([item])
+  copy_alder_sale(tab)
+  tab.type("I bought", "1")
+  tab
+}
+
+test "the use-by date is blank, or limits the count, or the advice says why there's none" {
+  set_time_limit(120s)
+  (tab, year) = (open_sale(), years[each(0..years.size)])
+  for (month, day) in [("04", "12"), ("04", "31"), ("04", ""), ("", "12"), ("", "")] {
+    key_in(tab, "Use-by date", month, day, year)
+    is_whole = month == "04" and day == "12" and year != ""
+    if is_whole and year == "2027" {
+      expect advised(tab)[0] == "Buy 6"
+    } else if month + day + year == "" {
+      expect advised(tab)[0] == "Buy 7"
+    } else {
+      reason = if not is_whole {
+        "Finish the use-by date, or leave it out."
+      } else if year.size < 4 {
+        "Enter the use-by date's year in full, as four digits."
+      } else {
+        "Check the year of the use-by date."
+      }
+
+      expect advised(tab) == ["How many?"] and tab.texts(css(".why")) == [reason]
+      tab.click("Record")
+      expect saved_items(tab) == [item] and advised(tab) == ["How many?"]
+      expect tab.count(css("input:invalid")) == 1
+    }
+  }
+}
+
+test "a tag gets a count and a Record button just when its own date reads as today" {
+  set_time_limit(120s)
+  (tab, year) = (open_sale(), years[each(0..years.size)])
+  for (month, day) in [("03", "01"), ("03", ""), ("", "01"), ("", "")] {
+    tab.type("Date", "2027-03-01")
+    tab.focus("Item")
+    expect advised(tab)[0] == "Buy 7"
+    key_in(tab, "Date", month, day, year)
+    tab.focus("Item")
+    is_today = (month, day, year) == ("03", "01", "2027")
+    expect advised(tab).any(line => line.starts_with("Buy")) == is_today
+    expect tab.is_visible("Record") == is_today
+  }
+}
+
+test "a lot is only added by hand once both of its dates can be read" {
+  set_time_limit(120s)
+  tab = open_with([item], address: "/pantry")
+  begin_lot(tab, "Butter", "2", "1", "lb")
+  (field, month) = each(("Date", "02"), ("Use-by date", "04"))
+  for year in years.filter(one => one != "2027") {
+    key_in(tab, field, month, "12", year)
+    tab.click("Add to pantry")
+    expect saved_items(tab) == [item]
+  }
+
+  key_in(tab, field, month, "12", "2027")
+  tab.click("Add to pantry")
+  expect tab.has_text(
+    css(".lots li"),
+    if field == "Date" { "Feb 12, 2027" } else { "Apr 12, 2027" },
+  )
+}
