@@ -46,7 +46,7 @@ The proofs cover the calculations. Reading what you type, handing the right fact
 - Proved: the count is the fewest that will last through the days that are planned for, up to 9,999. It's only more to complete one group of an offer, by the rule below. It's only fewer if another wouldn't be finished in time, supposing that everything at home is used first. The reason that's given says which of these it is.
 - Proved: the days of supply are the whole days that what you buy and what's at home will last, up to the time that the item keeps.
 - Only tested: that what you're told to buy makes no older lot spoil, and the words for each reason.
-- Known bugs: a use-by date with a two-digit year is ignored, so you can be told to buy too many. And you can be told that a package would spoil when you could finish it by using it before what's at home.
+- Known bug: you can be told that a package would spoil when you could finish it by using it before what's at home.
 
 **A high price never gets a larger count than an ordinary one would, and a good one never gets a smaller.** An offer is ranked at the price of a whole group, even if you're told to buy too few to get it.
 - Proved: that holds when only the rank differs, whatever the tag, usage, next sale and stock at home. "Lowest yet" counts as good. A "First price" gets the same as an ordinary one. The days that are planned for follow the rule below. At a good price the count is in whole groups, unless the rest of the last would spoil or make over 9,999.
@@ -107,7 +107,8 @@ The brief leaves these open.
 - **The days that are planned for** are those until the next sale. With fewer than two sales, or one that's overdue, they're a week. A "High price" gets a week too, unless the next sale is sooner. The advice says that the price is high just when that shortens the plan, so when the sale is over 7 days off.
 - **A Book card** shows the price that was noted last. If the item is sold in several measures, it has the latest shrink in any of them, and the expected sale that's nearest to today, whether coming or overdue.
 - **An offer's group is completed** if you need any of it and the tag is a "Good price" or "Lowest yet". At the other ranks, you have to need at least half of it, or the rest has to cost nothing. At any rank, it isn't completed if any would spoil or that makes over 9,999, and you're then told to buy no more than you need. An offer that saves nothing is refused.
-- **Advice** is only for a price that's dated today. While "Packs at home" is blank, it counts the part of your pantry that you can use before it spoils, and warns of the rest. A typed number, even 0, overrides the pantry. There's no count while a use-by date is half typed. A month is 30 days.
+- **Advice** is only for a price that's dated today. While "Packs at home" is blank, it counts the part of your pantry that you can use before it spoils, and warns of the rest. A typed number, even 0, overrides the pantry. A month is 30 days.
+- **A date that can't be read** is one that's half typed, doesn't exist, or has a year of other than four digits. It stays in its field to be corrected. While it's the use-by date, there's no count and no purchase, and the advice says why. While it's the tag's own date, the tag isn't judged.
 - **Typed packs at home** have a size of their own. It starts as the tag's when you enter their number, and after that only you change it. It's forgotten with the number, when you clear that or go on to another item. There's no count and no bill while they're in another measure than the tag, or their number or size can't be read. They're taken to keep for the item's full time from today. The use-by date is the shelf package's and doesn't shorten that, so when it comes sooner, the last bar is called "Shelf use-by" and not "Keeps".
 - **A purchase** is from 1 to 9,999 packs of today's tag. It saves the price, and adds a lot with today's date and any use-by date. Typed packs at home first replace the item's lots, dated today. Undo puts the pantry back and keeps the price. The number follows the advice until you type your own, and an item needn't have a usage to be bought. Nothing is recorded while the store is blank, or the packs at home or the use-by date can't be read. If the browser can't store a purchase, you're told, and it's left out of the pantry.
 - **An Undo** of a purchase or a removal takes back just that change, and keeps any that you've made since, in any tab. Taking an item out removes its lots and keeps its prices, and correcting a lot to 0 removes it. Deleting an item from the book takes it out too, with no Undo.

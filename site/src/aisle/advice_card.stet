@@ -1,12 +1,11 @@
 // How many to buy, why, and what they'll cost.
 import browser
 import editing { Draft }
-import time { Date }
 import ../parts/habit_editor { HabitEditor }
-import ../parts/inputs { QuantityField }
+import ../parts/inputs { QuantityField, date_typed }
 import ../parts/words
 import ../rules/advice { Advice, Situation, Stock }
-import ../rules/draft { Problem }
+import ../rules/draft { DateDraft, Problem }
 import ../rules/item { Habit, Item }
 import ../rules/ledger { Ledger }
 import ../rules/pantry { Packs, TypedStock }
@@ -27,10 +26,7 @@ fn TypedSize.quantity(self) -> Quantity? { Quantity.typed(@amount, @unit) }
 // can tell a blank field from a mistyped one, so a slip in the number doesn't lose the size.
 var typed_packs = Draft<TypedStock?>.blank()
 var typed_size: TypedSize? = none
-var use_by: Date? = none
-
-// A date that's half typed reads as a blank one and sends no input event, so the field is asked.
-var is_use_by_unfinished = false
+var use_by = DateDraft {}
 
 // Any number, even 0, overrides the pantry.
 live is_overridden = not @typed_packs.text().is_blank()
@@ -42,7 +38,7 @@ task forget_last_item {
   restart on price_form.item_key, books.is_sample
 
   forget_packs()
-  @use_by = none
+  @use_by = DateDraft {}
 }
 
 pub fn forget_packs() {
@@ -57,8 +53,7 @@ fn recount() -> List<Packs>? fails Problem {
 }
 
 pub fn purchase_of(count: Bought, size: Quantity) -> Purchase fails Problem {
-  if @is_use_by_unfinished { fail Problem.half_a_use_by }
-  Purchase { count, size, use_by: @use_by, recount: recount() }
+  Purchase { count, size, use_by: @use_by.use_by(), recount: recount() }
 }
 
 // The size comes and goes with the number, and only takes the tag's when it first comes.
@@ -70,8 +65,9 @@ fn follow_number(on_tag: Quantity) {
   }
 }
 
-fn check_use_by(heard: browser.Event?) {
-  @is_use_by_unfinished = heard?.target?.as<HTMLInputElement>()?.validity.bad_input == true
+fn use_by_problem() -> Problem? {
+  _ = @use_by.use_by() catch found { return found }
+  none
 }
 
 fn is_past(record: Ledger) -> Bool { record.latest().note.day < calendar.today }
@@ -79,7 +75,6 @@ fn is_past(record: Ledger) -> Bool { record.latest().note.day < calendar.today }
 // Returns none until she has given her usage, what's at home is known, and any use-by date can be
 // read.
 fn situation_for(item: Item, record: Ledger) -> Situation? {
-  if @is_use_by_unfinished { return none }
   note = record.latest().note
   at_home: Stock? = if (recount() catch _ { return none }) is some(typed) {
     typed.first().map(packs => Stock.typed(packs))
@@ -97,7 +92,7 @@ fn situation_for(item: Item, record: Ledger) -> Situation? {
     habit: try item.habit,
     next_sale: record.rhythm()?.next,
     at_home,
-    use_by: @use_by,
+    use_by: @use_by.use_by() catch _ { return none },
   }
 }
 
@@ -145,6 +140,7 @@ pub view AdviceCard(item: Item, record: Ledger) {
       }
     }
     if @can_buy {
+      if use_by_problem() is some(problem) { <p class="why">{problem.message}</p> }
       <PantryFields on_tag={record.latest().note.tag.size}/>
       <PurchaseForm advised={situation_for(item, record)?.advise()?.count}/>
     }
@@ -188,9 +184,6 @@ view Obstacles(habit: Habit, sold_by: Measure) {
       </p>
     }
   }
-  if @is_use_by_unfinished {
-    <p class="why">{Problem.half_a_use_by.message}</p>
-  }
 }
 
 view PantryFields(on_tag: Quantity) {
@@ -211,11 +204,12 @@ view PantryFields(on_tag: Quantity) {
       "Use-by date"
       <input
         type="date"
-        value={edit @use_by}
-        on.mount={@is_use_by_unfinished = false}
-        on.input={check_use_by(browser.event_of(event.handle))}
-        on.keyup={check_use_by(browser.event_of(event.handle))}
-        on.blur={check_use_by(browser.event_of(event.handle))}
+        aria-invalid={use_by_problem() is not none}
+        value={edit @use_by.text}
+        on.mount={@use_by.is_unfinished = false}
+        on.input={@use_by = date_typed(browser.event_of(event.handle))}
+        on.keyup={@use_by = date_typed(browser.event_of(event.handle))}
+        on.blur={@use_by = date_typed(browser.event_of(event.handle))}
       />
     </label>
   </div>

@@ -55,7 +55,11 @@ fn find_problem() -> Problem? {
     _ = finish() catch found { return found }
   } else {
     _ = @typed.preview(calendar.today) catch found {
-      return if found is :no_saving | :future_day | :ancient_day { found } else { none }
+      return if found is :no_saving | :half_a_day | :future_day | :ancient_day {
+        found
+      } else {
+        none
+      }
     }
   }
 
@@ -79,7 +83,12 @@ fn set_name(text: Str) {
 // The store and the date stay, since the next item is likely from the same trip.
 fn clear() {
   (@name, @last_saved, @has_tried_saving) = ("", none, false)
-  @typed = NoteDraft { store: @typed.store, day: @typed.day, unit: @typed.unit }
+  @typed = NoteDraft {
+    store: @typed.store,
+    day: @typed.day,
+    is_day_unreadable: @typed.is_day_unreadable,
+    unit: @typed.unit,
+  }
 }
 
 pub fn begin(item_name: Str) {

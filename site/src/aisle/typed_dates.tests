@@ -10,7 +10,8 @@ const years: List<Text> = ["", "27", "202", "2027", "20277"]
 
 // A blank part is rubbed out. The field moves on by itself after two digits.
 fn key_in(tab: BrowserTab, field: Str, month: Str, day: Str, year: Str) {
-  tab.focus("Item")
+  // Coming from another field starts at the month.
+  tab.focus(if tab.is_visible("Store") { "Price for one" } else { "Item" })
   keys = [month, day, year].map(part => {
     if part == "" { "backspace right" } else { part.bytes.map(digit => "{Char(digit)}").join(" ") }
   })
@@ -47,7 +48,7 @@ test "the use-by date is blank, or limits the count, or the advice says why ther
       expect advised(tab) == ["How many?"] and tab.texts(css(".why")) == [reason]
       tab.click("Record")
       expect saved_items(tab) == [item] and advised(tab) == ["How many?"]
-      expect tab.count(css("input:invalid")) == 1
+      expect tab.attribute("Use-by date", "aria-invalid") == "true"
     }
   }
 }
@@ -60,8 +61,11 @@ test "a tag gets a count and a Record button just when its own date reads as tod
     tab.focus("Item")
     expect advised(tab)[0] == "Buy 7"
     key_in(tab, "Date", month, day, year)
-    tab.focus("Item")
+    tab.click("Some free")
+    tab.click("On sale")
     is_today = (month, day, year) == ("03", "01", "2027")
+    expect tab.is_visible("Finish the date, with its year as four digits.") == not is_today
+    expect (tab.value("Date") == "2027-03-01") == is_today
     expect advised(tab).any(line => line.starts_with("Buy")) == is_today
     expect tab.is_visible("Record") == is_today
   }
@@ -84,4 +88,31 @@ test "a lot is only added by hand once both of its dates can be read" {
     css(".lots li"),
     if field == "Date" { "Feb 12, 2027" } else { "Apr 12, 2027" },
   )
+}
+
+test "an item with no usage is asked for the year too" {
+  set_time_limit(120s)
+  tab = open_with([])
+  copy_alder_sale(tab)
+  key_in(tab, "Use-by date", "04", "12", "27")
+  expect tab.texts(css(".why")) == ["Enter the use-by date's year in full, as four digits."]
+}
+
+test "a price isn't saved or corrected while its date can't be read" {
+  set_time_limit(120s)
+  tab = open_sale()
+  is_new = each(true, false)
+  if not is_new {
+    tab.click("Full history")
+    tab.click(css("tbody tr:first-child button[aria-label=Correct]"))
+    tab.type("Price for one", "9")
+  }
+
+  for year in ["27", "20277"] {
+    key_in(tab, "Date", "02", "12", year)
+    tab.click(if is_new { "Save price" } else { "Save" })
+    expect saved_items(tab) == [item]
+  }
+
+  expect tab.is_visible("Finish the date, with its year as four digits.")
 }

@@ -57,7 +57,7 @@ pub view AddLotDialog(item_name: Str = "", package: Quantity? = none, on.close) 
         <QuantityField label="Size of each" amount={edit @typed.amount} unit={edit @typed.unit}/>
       </div>
       <div class="dates">
-        <DayField day={edit @typed.day}/>
+        <DayField day={edit @typed.day} is_unreadable={edit @typed.is_day_unreadable}/>
         <label>"Use-by date" <input type="date" value={edit @typed.use_by}/></label>
       </div>
       if @problem is some(problem) { <p class="alert danger" role="alert">{problem.message}</p> }

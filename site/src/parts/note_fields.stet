@@ -13,7 +13,7 @@ pub view NoteFields(edit typed: NoteDraft) {
       known={books.stores}
       on.input={@typed.store = value}
     />
-    <DayField day={edit @typed.day}/>
+    <DayField day={edit @typed.day} is_unreadable={edit @typed.is_day_unreadable}/>
   </div>
   <div class="pair">
     <QuantityField label="Package size" amount={edit @typed.amount} unit={edit @typed.unit}/>
