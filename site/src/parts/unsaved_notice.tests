@@ -1,0 +1,111 @@
+import json { Json }
+import test_tabs { BrowserTab, css, open_tab, wait }
+import ../rules/book { Book }
+import ../rules/examples { butter, usual_butter }
+import ../rules/item { Item }
+import ../steps { begin_lot, book_of, choose_backup, copy_tag, lots_left, open_with, saved_items }
+
+with test_tabs
+
+const warning = "Closing or reloading this tab loses them. A backup keeps them."
+
+fn is_warned(tab: BrowserTab) -> Bool { tab.has_text(css("body"), warning) }
+
+fn is_warned_on_every_screen(tab: BrowserTab) -> Bool {
+  ["Pantry", "Trip", "Book", "Basket", "Settings", "Aisle"].all(screen => {
+    tab.click(css("nav a", text: screen))
+    is_warned(tab)
+  })
+}
+
+fn dismiss_notices(tab: BrowserTab) {
+  while tab.is_visible("Dismiss") { tab.click("Dismiss") }
+}
+
+fn save_price(tab: BrowserTab, name: Str) {
+  tab.click("Aisle")
+  copy_tag(tab, name, "8", "3")
+  tab.click("Save price")
+}
+
+fn add_butter(tab: BrowserTab) {
+  tab.click("Pantry")
+  begin_lot(tab, "Butter", "2", "1", "lb")
+  tab.click("Add to pantry")
+}
+
+fn restore_rice(tab: BrowserTab) {
+  tab.click("Settings")
+  choose_backup(tab, `{"price_book":` + json.encode(book_of([Item { name: "Rice" }])) + "}")
+  tab.click("Restore")
+}
+
+fn download_backup(tab: BrowserTab) -> Text {
+  tab.click("Settings")
+  tab.click("Download")
+  wait(1s)  // Only ten downloads can begin every 1.2 s.
+  tab.downloads().last()?.text() else panic("it was downloaded")
+}
+
+fn backup_of_storage(tab: BrowserTab) -> Text {
+  `{"price_book":` + (tab.stored(:unsent, "book") else "") + "}"
+}
+
+test "the warning stays on every screen until everything is saved, and a backup has it all" {
+  set_time_limit(120s)
+  tab = open_with([butter(also: usual_butter)])
+  tab.set_storage_full(true)
+  save_price(tab, "Jam")
+  dismiss_notices(tab)
+  save_price(tab, "Tea")
+  add_butter(tab)
+  wait(2m)
+  expect is_warned_on_every_screen(tab)
+
+  elsewhere = open_tab("/settings", browser: "phone")
+  choose_backup(elsewhere, download_backup(tab))
+  elsewhere.click("Restore")
+  expect saved_items(elsewhere).map(item => (item.name, item.notes.size, item.pantry?.lots.size))
+    == [("Butter", 5, 1), ("Jam", 1, none), ("Tea", 1, none)]
+
+  tab.set_storage_full(false)
+  expect is_warned(tab)
+  save_price(tab, "Oats")
+  expect not is_warned(tab) and not tab.has_text(css("body"), "couldn't be saved")
+  tab.visit("/pantry")
+  expect lots_left(tab) == ["2 lb"]
+  expect saved_items(tab).map(item => item.name) == ["Butter", "Jam", "Tea", "Oats"]
+}
+
+test "a restore that isn't saved is warned of, even after an earlier notice" {
+  tab = open_with([butter()])
+  tab.set_storage_full(true)
+  if each(false, true) {
+    save_price(tab, "Jam")
+    dismiss_notices(tab)
+    wait(2m)
+  }
+
+  restore_rice(tab)
+  expect is_warned_on_every_screen(tab)
+}
+
+test "she's warned in a browser that has never been able to store anything" {
+  tab = open_tab("/")
+  tab.set_storage_full(true)
+  tab.click("Start my own book")
+  dismiss_notices(tab)
+  save_price(tab, "Tea")
+  expect is_warned_on_every_screen(tab)
+}
+
+test "another tab's save doesn't end the warning" {
+  (first, second) = (open_with([butter()]), open_tab("/"))
+  first.set_storage_full(true)
+  save_price(first, "Jam")
+  first.set_storage_full(false)
+  save_price(second, "Tea")
+  expect is_warned_on_every_screen(first) and not is_warned(second)
+  save_price(first, "Oats")
+  expect is_warned(first) == (download_backup(first) != backup_of_storage(first))
+}
