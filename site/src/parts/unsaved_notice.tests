@@ -1,4 +1,5 @@
 import json { Json }
+import random
 import test_tabs { BrowserTab, css, open_tab, wait }
 import ../rules/book { Book }
 import ../rules/examples { butter, usual_butter }
@@ -108,4 +109,56 @@ test "another tab's save doesn't end the warning" {
   expect is_warned_on_every_screen(first) and not is_warned(second)
   save_price(first, "Oats")
   expect is_warned(first) == (download_backup(first) != backup_of_storage(first))
+}
+
+type Event =
+  | fill_storage
+  | free_storage
+  | note_price
+  | note_same_price
+  | record
+  | add_lot
+  | restore
+  | choose_currency
+  | undo
+  | dismiss
+  | put_away
+  | reload
+
+fn take_step(tab: BrowserTab, event: Event, step: Int) {
+  match event {
+    :fill_storage => tab.set_storage_full(true)
+    :free_storage => tab.set_storage_full(false)
+    :note_price => save_price(tab, "Item {step}")
+    :note_same_price => save_price(tab, "Jam")
+    :record => {
+      tab.click("Aisle")
+      copy_tag(tab, "Jam", "8", "3")
+      tab.type("I bought", "1")
+      tab.click("Record")
+    }
+    :add_lot => add_butter(tab)
+    :restore => restore_rice(tab)
+    :choose_currency => tab.type("Currency", if step % 2 == 0 { "Euro (€)" } else { "Dollar ($)" })
+    :undo => if tab.count(css(".toast button", text: "Undo")) == 1 { tab.click("Undo") }
+    :dismiss => dismiss_notices(tab)
+    :put_away => {
+      tab.hide()
+      wait(2m)
+      tab.show()
+    }
+    :reload => tab.reload()
+  }
+}
+
+test "whatever happens in either of two tabs, each warns just while its book isn't the saved one" {
+  set_time_limit(120s)
+  tabs = [open_with([butter()], address: "/settings"), open_tab("/settings")]
+  var dice = random.new(each(1..=6))
+  for step in 0..30 {
+    take_step(tabs[dice.below(2)], Event.all[dice.below(Event.all.size)], step)
+    for tab in tabs {
+      expect is_warned(tab) == (download_backup(tab) != backup_of_storage(tab))
+    }
+  }
 }
