@@ -78,6 +78,10 @@ The proofs cover the calculations. Reading what you type, handing the right fact
 - Proved: each of your usual items is counted once, at its own amount, or else is listed as having no price in that measure. Its usual cost follows the rule below. Its cost with sales is the lowest of that and the sales and offers of that day and the six before. Each total is the sum of its items'. An item's loss to shrinking is between nothing and its whole cost, and is nothing unless a shrink was found since the chart's start.
 - Only tested: the size of that loss, the percentages, and which days are charted.
 
+**The page never shows an unsaved change to your book without a warning.** The warning is on every screen of that tab, in the sample too, and has a button for a backup. It can't be dismissed, and goes once everything is saved. The next change tries again. Changes to the sample itself only get a notice.
+- Only tested: that includes random steps in two tabs, after each of which a tab has to warn exactly when its book isn't the stored one.
+- Known bug: once a save has failed in one tab and another tab has saved something else, the first can't save until it's reloaded. It keeps its warning, and its backup lacks the other tab's changes.
+
 **A book that can't be read stays downloadable until you agree to discard it.**
 - Proved: discarding its text waits until you've answered yes to a question. The only other thing that writes to storage is saving a book.
 - Only tested: that saving a book doesn't lose or change that text, that the warning and its download outlast saves, restores and reloads in every tab, and that a yes discards just the text that you were asked about.

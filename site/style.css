@@ -14,6 +14,7 @@
 }
 
 body, .shell { background: var(--paper); }
+html:has(.unsaved) { scroll-padding-top: 11rem; }
 h1, h2, h3, p { margin: 0; overflow-wrap: anywhere; }
 main > h1, dialog h2 { margin-bottom: 1rem; }
 h1 { font-size: clamp(1.6rem, 4vw, 2.2rem); }

@@ -31,6 +31,7 @@ claim before unreadable.discard(_) { dialog.confirm returned true }
 
 claim never uses Storage.set except [
   unreadable.discard,
+  books.catch_up,
   books.change,
   books.open_own,
   books.replace_own,

@@ -5,6 +5,7 @@ import widgets/dialog
 import widgets/toasts
 import widgets/tooltips
 import ./parts/unreadable_notice { UnreadableNotice }
+import ./parts/unsaved_notice { UnsavedNotice }
 import ./state/books
 import ./state/unreadable
 
@@ -34,6 +35,7 @@ pub view Frame(children: view()) {
     // The key closes any dialog that was about the other book.
     <main class="flow" key={books.is_sample}>
       for text in unreadable.texts { <UnreadableNotice text={text}/> }
+      if books.is_own_unsaved { <UnsavedNotice/> }
       <SampleNotice/>
       children()
     </main>

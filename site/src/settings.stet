@@ -15,10 +15,14 @@ import ./state/calendar
 data Backup { price_book: Book }
 Backup is Json { is_saved = true }
 
-fn download() {
-  text = json.encode(Backup { price_book: books.current })
-  name = if books.is_sample { "price-book-sample" } else { "price-book" }
-  Files.download(File([text], "{name}-{calendar.today}.json"))
+fn download(given: Book, name: Str) {
+  Files.download(File([json.encode(Backup { price_book: given })], "{name}-{calendar.today}.json"))
+}
+
+pub fn download_own() { download(books.own_book, "price-book") }
+
+fn download_current() {
+  if books.is_sample { download(books.current, "price-book-sample") } else { download_own() }
 }
 
 fn describe(given: Book) -> Text {
@@ -60,7 +64,7 @@ view SettingsScreen() at "/settings" in Frame {
         "This book has {describe(books.current)}. It's kept only in this browser, so download a copy now and then."
       </p>
       <div class="row">
-        <button on.click={download()}><Icon name={icons.download}/>"Download"</button>
+        <button on.click={download_current()}><Icon name={icons.download}/>"Download"</button>
         <uploads.FileButton
           accept=".json"
           multiple={false}

@@ -30,8 +30,8 @@ pub fn date_typed(heard: browser.Event?) -> DateDraft {
   DateDraft { text: field.value, is_unfinished: field.validity.bad_input }
 }
 
-// A `day` of none stands for today. It only changes to a date that can be read, and a long year doesn't
-// stop its form, so the form has to refuse while `is_unreadable`.
+// A `day` of none stands for today. It only changes to a date that can be read, and a long year
+// doesn't stop its form, so the form has to refuse while `is_unreadable`.
 pub view DayField(edit day: Date?, edit is_unreadable: Bool) {
   live shown = @day else calendar.today
 

@@ -1,7 +1,6 @@
-import json { Json }
+import json
 import random
 import test_tabs { BrowserTab, css, open_tab, wait }
-import ../rules/book { Book }
 import ../rules/examples { butter, usual_butter }
 import ../rules/item { Item }
 import ../steps { begin_lot, book_of, choose_backup, copy_tag, lots_left, open_with, saved_items }
@@ -20,7 +19,7 @@ fn is_warned_on_every_screen(tab: BrowserTab) -> Bool {
 }
 
 fn dismiss_notices(tab: BrowserTab) {
-  while tab.is_visible("Dismiss") { tab.click("Dismiss") }
+  if tab.is_visible(css("#notices button")) { tab.click(css("#notices button")) }
 }
 
 fn save_price(tab: BrowserTab, name: Str) {
@@ -161,4 +160,61 @@ test "whatever happens in either of two tabs, each warns just while its book isn
       expect is_warned(tab) == (download_backup(tab) != backup_of_storage(tab))
     }
   }
+}
+
+test "the warning stays beside the sample, and its backup is of her own book" {
+  tab = open_with([butter()])
+  tab.set_storage_full(true)
+  save_price(tab, "Jam")
+  shown = download_backup(tab)
+  tab.click("Open the sample")
+  expect is_warned_on_every_screen(tab)
+  tab.click("Download a backup")
+  expect tab.downloads()[1].name == "price-book-2027-03-01.json"
+    and tab.downloads()[1].text() == shown
+}
+
+test "on a phone, the warning is in sight from the foot of the page" {
+  set_time_limit(120s)
+  tab = open_with([butter()])
+  tab.resize(340, 700)
+  tab.set_storage_full(true)
+  copy_tag(tab, "Butter", "1", "3")
+  tab.click("Record")
+  (bar, notice) = (tab.bounding_box(css(".shell > header")), tab.bounding_box(css(".unsaved")))
+  expect tab.bounding_box("Item").y < 0.0 and 0.0 <= notice.y < 100.0 and not notice.overlaps(bar)
+  expect not tab.overflows_horizontally(css("html"))
+}
+
+test "the warning goes when an unsaved change is taken back" {
+  tab = open_with([butter()], address: "/settings")
+  tab.set_storage_full(true)
+  tab.type("Currency", "Euro (€)")
+  expect is_warned(tab)
+  tab.type("Currency", "Dollar ($)")
+  expect not is_warned(tab)
+}
+
+test "an unsaved change beside an unreadable book is warned of, until discarding that saves it" {
+  tab = open_tab("/")
+  tab.store(:unsent, "book", "[oops")
+  tab.set_storage_full(true)
+  save_price(tab, "Jam")
+  expect is_warned(tab) and tab.is_visible("Download the text")
+  tab.set_storage_full(false)
+  tab.click("Discard the text")
+  tab.click("Discard it")
+  expect not is_warned(tab) and saved_items(tab).map(item => item.name) == ["Jam"]
+}
+
+test "the warning goes when another tab saves the same change" {
+  (first, second) = (open_with([butter()]), open_tab("/"))
+  first.set_storage_full(true)
+  save_price(first, "Jam")
+  first.set_storage_full(false)
+  expect is_warned(first)
+  save_price(second, "Jam")
+  expect not is_warned(first)
+  save_price(first, "Tea")
+  expect saved_items(first).map(item => item.name) == ["Butter", "Jam", "Tea"]
 }

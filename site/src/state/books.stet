@@ -1,4 +1,5 @@
 // Her own price book and the sample one. Both are saved in the browser, and one is open.
+import json
 import storage
 import ../rules/book { Book }
 import ../rules/item { Item }
@@ -7,7 +8,9 @@ import ./calendar
 
 pub const own_key = "book"
 
-live own = storage.slot(own_key, Book(), area: :unsent)
+// The slot's own notice can be dismissed for good, so the frame draws `is_own_unsaved` in its
+// place.
+live own = storage.slot(own_key, Book(), area: :unsent, shows_notice: false)
 live example = storage.slot("sample", sample_book(calendar.today))
 
 // This belongs to one tab, so that a look at the sample in another can't send her notes there.
@@ -20,6 +23,8 @@ pub live is_sample = @wants_sample or not @has_own
 
 pub live current = if @is_sample { @example.value } else { @own.value }
 pub live has_save_failed = if @is_sample { @example.has_failed } else { @own.has_failed }
+pub live own_book = @own.value
+pub live is_own_unsaved = @own.has_failed
 pub live stores = @current.stores()
 
 pub fn change<R: Owned>(make_change: pure fn(edit Book) -> R) -> R {
@@ -37,6 +42,16 @@ pub fn open_own() {
 
 pub fn retry_failed_save() {
   if @own.has_failed { @own.set(@own.value) }
+}
+
+live other_tabs = storage.watch(own_key, on.outside_change: catch_up())
+
+// Another tab may have saved the very change that this one couldn't. The slot only stops calling
+// it unsaved once it has written it too.
+pub fn catch_up() {
+  if @own.has_failed and Storage.get(:unsent, own_key) == json.encode(@own.value) {
+    @own.set(@own.value)
+  }
 }
 
 pub fn open_sample() { @wants_sample = true }
