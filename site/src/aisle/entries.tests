@@ -1,7 +1,8 @@
+import random
 import test_tabs { BrowserTab, css, wait }
-import ../rules/examples { butter, stocked, usual_butter }
+import ../rules/examples { butter, days_ago, stocked, usual_butter }
 import ../rules/item { Item }
-import ../steps { advised, copy_alder_sale, open_with, pantry_says }
+import ../steps { advised, copy_alder_sale, open_with, pantry_says, saved_items }
 
 with test_tabs
 
@@ -57,4 +58,90 @@ test "the last trip's use-by date isn't used for today's tag" {
   expect tab.value("Use-by date") == "" and advised(tab)[0] == "Buy 1"
   tab.type("I bought", "2")
   expect pantry_after_recording(tab) == ["2 lb left", "14 days of supply"]
+}
+
+// The rest compares the fields with a model of the tag that's on show.
+data Model { packs: Text = "", use_by: Text = "", is_saved: Bool = false }
+
+type Step = enter | correct | look_away | save | record | new_tag | overnight
+
+fn correct_tag(tab: BrowserTab, way: Int) {
+  (field, slip) =
+    [("Price for one", ""), ("Package size", "x"), ("Store", ""), ("Date", "2027-02-01")][way]
+  whole = tab.value(field)
+  for text in [slip, whole[..]] {
+    tab.type(field, text)
+    tab.focus("Item")
+  }
+}
+
+// Every way leads to another tag for the same item.
+fn start_tag(tab: BrowserTab, edit model: Model, way: Int) {
+  match way {
+    0 => copy_from_trip(tab)
+    1 => {
+      tab.click("Full history")
+      tab.click("Note a price")
+    }
+    2 => tab.click("Clear")
+    3 if model.is_saved => tab.click("Note another")
+    else => {}
+  }
+
+  if way < 2 {
+    tab.type("Package size", "1")
+    tab.type("Price for one", "3")
+  } else {
+    copy_alder_sale(tab)
+  }
+
+  model = Model {}
+}
+
+// The purchase is undone, so that Butter stays on the list for the trip.
+fn record_and_undo(tab: BrowserTab, edit model: Model) {
+  tab.type("I bought", "1")
+  tab.click("Record")
+  lots = (saved_items(tab)[0].pantry else panic("it's in the pantry")).lots
+  expect lots.size == if model.packs == "" { 1 } else { 2 }
+  newest = lots.max_by(lot => lot.id) else panic("one was bought")
+  expect (newest.use_by.map(day => "{day}") else "") == model.use_by
+  tab.click("Undo")
+  model = Model { use_by: model.use_by, is_saved: true }
+}
+
+test "whatever she does, the fields hold just what she typed for this tag" {
+  set_time_limit(5m)
+  tab = open_sale(stocked(butter(also: usual_butter), 1, ago: 7))
+  var dice = random.new(each(1..=4)), model = Model {}
+  for _ in 0..50 {
+    match Step.all[dice.below(Step.all.size)] {
+      :enter => {
+        (model.packs, model.use_by) = ("{1 + dice.below(3)}", "{days_ago(-60 - dice.below(60))}")
+        tab.type("Packs at home", model.packs)
+        tab.type("Use-by date", model.use_by)
+      }
+      :correct => if not model.is_saved { correct_tag(tab, dice.below(4)) }
+      :look_away => {
+        tab.click(["Full history", "Pantry", "Trip"][dice.below(3)])
+        tab.click("Aisle")
+      }
+      :save => if not model.is_saved {
+        tab.click("Save price")
+        model.is_saved = true
+      }
+      :record => record_and_undo(tab, edit model)
+      :new_tag => start_tag(tab, edit model, dice.below(5))
+      :overnight => {
+        wait(24h)
+        model.packs = ""
+
+        // A saved tag is now a past price, which has no fields.
+        if model.is_saved { start_tag(tab, edit model, dice.below(5)) }
+      }
+    }
+
+    expect (tab.value("Packs at home"), tab.value("Use-by date")) == (model.packs, model.use_by)
+    expect tab.is_visible("Size of each") == (model.packs != "")
+  }
 }
