@@ -39,7 +39,7 @@ The proofs cover the calculations. Reading what you type, handing the right fact
 - Proved: as the days pass, spoiled lots drop out, and no lot comes back or grows. What's left in your usage's measure falls by at least your usage each day, until it's gone. A new usage or keeping time only applies from today.
 - Proved: the days of supply are the whole days that the lots last, if each in turn is used until it's finished or spoils. You're warned of spoiling exactly when that would leave some unused. The supply is known exactly when the item has a usage and every lot is in its measure.
 - Only tested, against a model that lives through every day: the order of the lots, that no more is taken off than was used or spoiled, and what adding, correcting, removing, buying and Undo do. Also only tested are that opening the page saves nothing, the amount that will spoil, and what the screens show.
-- Known bugs: two Undos, or packs at home that you typed on an earlier day, can put back what's gone. A purchase can be lost if the device's date has gone back.
+- Known bugs: two Undos can put back what's gone. A purchase can be lost if the device's date has gone back.
 
 **You're never told to buy more than you can use before it spoils,** in the Aisle or on the list for the trip. That holds even if the next package would be free or complete a good offer, and the answer may be none.
 - Proved: if you're told to buy any, those and the packs at home, each at its own size, get used up within the time that the item keeps, and by the use-by date if you gave one. Of the pantry, that counts the part that you can use before it spoils. A week is 7 days, a month 30 and a year 365.
@@ -113,7 +113,9 @@ The brief leaves these open.
 - **An offer's group is completed** if you need any of it and the tag is a "Good price" or "Lowest yet". At the other ranks, you have to need at least half of it, or the rest has to cost nothing. At any rank, it isn't completed if any would spoil or that makes over 9,999, and you're then told to buy no more than you need. An offer that saves nothing is refused.
 - **Advice** is only for a price that's dated today. While "Packs at home" is blank, it counts the part of your pantry that you can use before it spoils, and warns of the rest. A typed number, even 0, overrides the pantry. A month is 30 days.
 - **A date that can't be read** is one that's half typed, doesn't exist, or has a year of other than four digits. It stays in its field to be corrected. While it's the use-by date, there's no count and no purchase, and the advice says why. While it's the tag's own date, the tag isn't judged.
-- **Typed packs at home** have a size of their own. It starts as the tag's when you enter their number, and after that only you change it. It's forgotten with the number, when you clear that or go on to another item. There's no count and no bill while they're in another measure than the tag, or their number or size can't be read. They're taken to keep for the item's full time from today. The use-by date is the shelf package's and doesn't shorten that, so when it comes sooner, the last bar is called "Shelf use-by" and not "Keeps".
+- **What you type beside a tag** belongs to that tag: the packs at home, their size and the use-by date. They last through any correction, a save and a look at another screen. Record and a new day clear all but the date.
+- **A new tag** starts with those blank, even for the same item. It begins with a Trip line, "Note a price", "Clear", a change to the item's name other than its capitals, or anything that you type in the form after a save. "Note another" takes you to the form, and the saved tag stays on show with its entries until you type there.
+- **Typed packs at home** have a size of their own. It starts as the tag's when you enter their number, and after that only you change it. It's forgotten with the number. There's no count and no bill while they're in another measure than the tag, or their number or size can't be read. They're taken to keep for the item's full time from today. The use-by date is the shelf package's and doesn't shorten that, so when it comes sooner, the last bar is called "Shelf use-by" and not "Keeps".
 - **A purchase** is from 1 to 9,999 packs of today's tag. It saves the price, and adds a lot with today's date and any use-by date. Typed packs at home first replace the item's lots, dated today. Undo puts the pantry back and keeps the price. The number follows the advice until you type your own, and an item needn't have a usage to be bought. Nothing is recorded while the store is blank, or the packs at home or the use-by date can't be read. If the browser can't store a purchase, you're told, and it's left out of the pantry.
 - **An Undo** of a purchase or a removal takes back just that change, and keeps any that you've made since, in any tab. Taking an item out removes its lots and keeps its prices, and correcting a lot to 0 removes it. Deleting an item from the book takes it out too, with no Undo.
 - **Lots** are used steadily at your usage, the one that spoils first going first, with ties to the older. Days with nothing at home use nothing. A lot spoils on its date plus the time that the item keeps, or on any earlier use-by date, and on that day what's left is gone. A change of usage or keeping time applies from today, and nothing that's gone comes back. An amount that you enter is what's left today. Correcting or deleting a price never changes a lot. A lot that has already spoiled when you add it isn't counted, and you're told. If the device's date goes back past an item's last change, its lots wait for that day to come again.

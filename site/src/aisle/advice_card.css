@@ -1,6 +1,4 @@
 h2 { font-size: 1.75rem; }
-.pair { grid-template-columns: minmax(0, 1fr) 9.5rem; }
-.pair > :nth-child(3) { grid-column: 1 / -1; }
 
 .bars { display: grid; grid-template-columns: auto 1fr auto; align-items: center; gap: 0.2rem 0.6rem; margin: 0; font-size: 0.85rem; }
 .bars > div { display: contents; }

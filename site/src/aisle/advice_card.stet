@@ -1,74 +1,16 @@
 // How many to buy, why, and what they'll cost.
-import browser
-import editing { Draft }
 import ../parts/habit_editor { HabitEditor }
-import ../parts/inputs { QuantityField, date_typed }
 import ../parts/words
 import ../rules/advice { Advice, Situation, Stock }
-import ../rules/draft { DateDraft, Problem }
+import ../rules/draft { Problem }
 import ../rules/item { Habit, Item }
 import ../rules/ledger { Ledger }
-import ../rules/pantry { Packs, TypedStock }
-import ../rules/quantity { Measure, Quantity, TypedAmount, Unit }
-import ../rules/stocking { Bought, Purchase }
+import ../rules/quantity { Measure }
 import ../rules/supply { Supply }
-import ../state/books
 import ../state/calendar
-import ./price_form
+import ./entries { PantryFields }
 import ./purchase_form { PurchaseForm }
 import ./receipt { Receipt }
-
-data TypedSize { amount: TypedAmount?, unit: Unit }
-
-fn TypedSize.quantity(self) -> Quantity? { Quantity.typed(@amount, @unit) }
-
-// These are outside the view, since it goes away for a moment whenever a price is retyped. A Draft
-// can tell a blank field from a mistyped one, so a slip in the number doesn't lose the size.
-var typed_packs = Draft<TypedStock?>.blank()
-var typed_size: TypedSize? = none
-var use_by = DateDraft {}
-
-// Any number, even 0, overrides the pantry.
-live is_overridden = not @typed_packs.text().is_blank()
-live packs_at_home: TypedStock? = if @is_overridden { @typed_packs.value() } else { 0.0 }
-
-live size_at_home = @typed_size?.quantity()
-
-task forget_last_item {
-  restart on price_form.item_key, books.is_sample
-
-  forget_packs()
-  @use_by = DateDraft {}
-}
-
-pub fn forget_packs() {
-  (@typed_packs, @typed_size) = (Draft<TypedStock?>.blank(), none)
-}
-
-// Returns the packs that she has typed, which are an empty list for 0, and none for a blank.
-fn recount() -> List<Packs>? fails Problem {
-  if not @is_overridden { return none }
-  count = pantry.pack_count(@packs_at_home else fail Problem.half_a_recount) else return some([])
-  some([Packs { count, size: @size_at_home else fail Problem.half_a_recount }])
-}
-
-pub fn purchase_of(count: Bought, size: Quantity) -> Purchase fails Problem {
-  Purchase { count, size, use_by: @use_by.use_by(), recount: recount() }
-}
-
-// The size comes and goes with the number, and only takes the tag's when it first comes.
-fn follow_number(on_tag: Quantity) {
-  if @typed_packs.text().is_blank() {
-    @typed_size = none
-  } else if @typed_size is none {
-    @typed_size = TypedSize { amount: on_tag.typed_amount(), unit: on_tag.unit }
-  }
-}
-
-fn use_by_problem() -> Problem? {
-  _ = @use_by.use_by() catch found { return found }
-  none
-}
 
 fn is_past(record: Ledger) -> Bool { record.latest().note.day < calendar.today }
 
@@ -76,7 +18,7 @@ fn is_past(record: Ledger) -> Bool { record.latest().note.day < calendar.today }
 // read.
 fn situation_for(item: Item, record: Ledger) -> Situation? {
   note = record.latest().note
-  at_home: Stock? = if (recount() catch _ { return none }) is some(typed) {
+  at_home: Stock? = if (entries.recount() catch _ { return none }) is some(typed) {
     typed.first().map(packs => Stock.typed(packs))
   } else if Supply.of(item, note.day) is some(stock) {
     :known(usable) = stock.outlook else return none
@@ -92,7 +34,7 @@ fn situation_for(item: Item, record: Ledger) -> Situation? {
     habit: try item.habit,
     next_sale: record.rhythm()?.next,
     at_home,
-    use_by: @use_by.use_by() catch _ { return none },
+    use_by: entries.use_by() catch _ { return none },
   }
 }
 
@@ -119,7 +61,7 @@ pub view AdviceCard(item: Item, record: Ledger) {
 
   <section class="card stack advice" aria-label="How many to buy">
     <h2>{headline(item, record)}</h2>
-    if @can_buy and not @is_overridden {
+    if @can_buy and not entries.is_overridden {
       <InPantry stock={Supply.of(item, calendar.today)}/>
     }
     if is_past(record) {
@@ -140,7 +82,7 @@ pub view AdviceCard(item: Item, record: Ledger) {
       }
     }
     if @can_buy {
-      if use_by_problem() is some(problem) { <p class="why">{problem.message}</p> }
+      if entries.use_by_problem() is some(problem) { <p class="why">{problem.message}</p> }
       <PantryFields on_tag={record.latest().note.tag.size}/>
       <PurchaseForm advised={situation_for(item, record)?.advise()?.count}/>
     }
@@ -174,45 +116,16 @@ view Obstacles(habit: Habit, sold_by: Measure) {
       "{habit.amount.measure().name}, so there's no telling how long it would last."
     </p>
   }
-  if @packs_at_home != 0.0 {
-    if @packs_at_home is none or @size_at_home is none {
+  if entries.packs_at_home != 0.0 {
+    if entries.packs_at_home is none or entries.size_at_home is none {
       <p class="why">{Problem.half_a_recount.message}</p>
-    } else if @size_at_home is some(size) and size.measure() != sold_by {
+    } else if entries.size_at_home is some(size) and size.measure() != sold_by {
       <p class="why">
         "This package is sold by {sold_by.name}, and you gave your packs at home by "
         "{size.measure().name}, so they can't be added up."
       </p>
     }
   }
-}
-
-view PantryFields(on_tag: Quantity) {
-  <div class="pair">
-    <label>
-      "Packs at home"
-      <input
-        inputmode="decimal"
-        placeholder="From pantry"
-        value={edit @typed_packs}
-        on.input={follow_number(on_tag)}
-      />
-    </label>
-    if @typed_size is some(size) {
-      <QuantityField label="Size of each" amount={edit size.amount} unit={edit size.unit}/>
-    }
-    <label>
-      "Use-by date"
-      <input
-        type="date"
-        aria-invalid={use_by_problem() is not none}
-        value={edit @use_by.text}
-        on.mount={@use_by.is_unfinished = false}
-        on.input={@use_by = date_typed(browser.event_of(event.handle))}
-        on.keyup={@use_by = date_typed(browser.event_of(event.handle))}
-        on.blur={@use_by = date_typed(browser.event_of(event.handle))}
-      />
-    </label>
-  </div>
 }
 
 view DayBars(situation: Situation, given: Advice) {

@@ -76,7 +76,7 @@ fn correct_tag(tab: BrowserTab, way: Int) {
 }
 
 // Every way leads to another tag for the same item.
-fn start_tag(tab: BrowserTab, edit model: Model, way: Int) {
+fn copy_next_tag(tab: BrowserTab, edit model: Model, way: Int) {
   match way {
     0 => copy_from_trip(tab)
     1 => {
@@ -131,13 +131,13 @@ test "whatever she does, the fields hold just what she typed for this tag" {
         model.is_saved = true
       }
       :record => record_and_undo(tab, edit model)
-      :new_tag => start_tag(tab, edit model, dice.below(5))
+      :new_tag => copy_next_tag(tab, edit model, dice.below(5))
       :overnight => {
         wait(24h)
         model.packs = ""
 
         // A saved tag is now a past price, which has no fields.
-        if model.is_saved { start_tag(tab, edit model, dice.below(5)) }
+        if model.is_saved { copy_next_tag(tab, edit model, dice.below(5)) }
       }
     }
 

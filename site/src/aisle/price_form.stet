@@ -4,12 +4,14 @@ import icons { Icon }
 import unicode
 import ../parts/inputs { NameField }
 import ../parts/note_fields { NoteFields }
+import ../rules/book { is_same_name }
 import ../rules/draft { NoteDraft, Problem }
 import ../rules/item { Item, Note }
 import ../rules/quantity { Unit }
 import ../rules/sample
 import ../state/books
 import ../state/calendar
+import ./entries
 
 var name = ""
 var typed = NoteDraft {}
@@ -71,17 +73,25 @@ fn finish() -> Note fails Problem {
   spelled().finish(calendar.today)
 }
 
+// Whatever she types after a save is the next tag's.
+fn leave_saved() {
+  if @is_saved { entries.start_tag() }
+  @last_saved = none
+}
+
 // A known item brings its unit, but not its size. She has to read that off the package, or a
 // smaller one would slip by.
 fn set_name(text: Str) {
-  (@name, @last_saved) = (text, none)
+  leave_saved()
+  if not is_same_name(@name, text) { entries.start_tag() }
+  @name = text
   if @typed.amount is none and books.current.item_named(text).latest_note() is some(note) {
     @typed.unit = note.tag.size.unit
   }
 }
 
 // The store and the date stay, since the next item is likely from the same trip.
-fn clear() {
+fn empty_form() {
   (@name, @last_saved, @has_tried_saving) = ("", none, false)
   @typed = NoteDraft {
     store: @typed.store,
@@ -89,6 +99,11 @@ fn clear() {
     is_day_unreadable: @typed.is_day_unreadable,
     unit: @typed.unit,
   }
+}
+
+fn clear() {
+  empty_form()
+  entries.start_tag()
 }
 
 pub fn begin(item_name: Str) {
@@ -112,7 +127,7 @@ fn save() {
 }
 
 pub fn show_saved(item_name: Str, note: Note) {
-  clear()
+  empty_form()
   @last_saved = (item_name, note)
 }
 
@@ -127,7 +142,7 @@ pub view PriceForm(children: view()) {
   <form
     class="card"
     aria-label="Note a price"
-    on.input={@last_saved = none}
+    on.input={leave_saved()}
     on.submit={if @is_saved { Window.focus("item") } else { save() }}
   >
     <NameField

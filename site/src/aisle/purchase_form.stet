@@ -3,7 +3,7 @@ import ../rules/draft { Problem }
 import ../rules/stocking { Bought }
 import ../state/calendar
 import ../state/pantry_changes
-import ./advice_card
+import ./entries
 import ./price_form
 
 var purchases = 0
@@ -17,7 +17,7 @@ pub view PurchaseForm(advised: Int?) {
 fn record(typed: Bought?) -> Bool fails Problem {
   count = typed else fail Problem.no_count
   (name, note) = price_form.finish_shown()
-  purchase = advice_card.purchase_of(count, note.tag.size)
+  purchase = entries.purchase_of(count, note.tag.size)
   message = if purchase.use_by is some(last_day) and last_day <= calendar.today {
     "Its use-by date has come, so it isn't counted in your pantry."
   } else {
@@ -26,7 +26,7 @@ fn record(typed: Bought?) -> Bool fails Problem {
 
   if not pantry_changes.buy(name, note, purchase, message) { return false }
   price_form.show_saved(name, note)
-  advice_card.forget_packs()
+  entries.keep_only_use_by()
   @purchases += 1
   true
 }

@@ -1,0 +1,98 @@
+// What she types beside one shelf tag. It's kept outside any view, so that it outlasts a correction
+// of the tag and a look at another screen.
+import browser
+import editing { Draft }
+import time { Date }
+import ../parts/inputs { QuantityField, date_typed }
+import ../rules/draft { DateDraft, Problem }
+import ../rules/pantry { Packs, TypedStock }
+import ../rules/quantity { Quantity, TypedAmount, Unit }
+import ../rules/stocking { Bought, Purchase }
+import ../state/calendar
+
+data TypedSize { amount: TypedAmount?, unit: Unit }
+
+fn TypedSize.quantity(self) -> Quantity? { Quantity.typed(@amount, @unit) }
+
+// A Draft can tell a blank field from a mistyped one, so a slip in the number doesn't lose the
+// size.
+data Entries {
+  packs: Draft<TypedStock?> = Draft<TypedStock?>.blank(),
+  size: TypedSize? = none,
+  use_by: DateDraft = DateDraft {},
+}
+
+var typed = Entries {}
+
+// Any number, even 0, overrides the pantry.
+pub live is_overridden = not @typed.packs.text().is_blank()
+pub live packs_at_home: TypedStock? = if @is_overridden { @typed.packs.value() } else { 0.0 }
+
+pub live size_at_home = @typed.size?.quantity()
+
+pub fn start_tag() { @typed = Entries {} }
+
+// A purchase or a new day puts the numbers out of date, but not what's printed on the package.
+pub fn keep_only_use_by() { @typed = Entries { use_by: @typed.use_by } }
+
+task forget_overnight {
+  restart on calendar.today
+
+  keep_only_use_by()
+}
+
+// Returns the packs that she has typed, which are an empty list for 0, and none for a blank.
+pub fn recount() -> List<Packs>? fails Problem {
+  if not @is_overridden { return none }
+  count = pantry.pack_count(@packs_at_home else fail Problem.half_a_recount) else return some([])
+  some([Packs { count, size: @size_at_home else fail Problem.half_a_recount }])
+}
+
+pub fn use_by() -> Date? fails Problem { @typed.use_by.use_by() }
+
+pub fn use_by_problem() -> Problem? {
+  _ = use_by() catch found { return found }
+  none
+}
+
+pub fn purchase_of(count: Bought, size: Quantity) -> Purchase fails Problem {
+  Purchase { count, size, use_by: use_by(), recount: recount() }
+}
+
+// The size comes and goes with the number, and only takes the tag's when it first comes.
+fn follow_number(on_tag: Quantity) {
+  if not @is_overridden {
+    @typed.size = none
+  } else if @typed.size is none {
+    @typed.size = TypedSize { amount: on_tag.typed_amount(), unit: on_tag.unit }
+  }
+}
+
+pub view PantryFields(on_tag: Quantity) {
+  <div class="pair">
+    <label>
+      "Packs at home"
+      <input
+        inputmode="decimal"
+        placeholder="From pantry"
+        value={edit @typed.packs}
+        on.input={follow_number(on_tag)}
+      />
+    </label>
+    if @typed.size is some(size) {
+      <QuantityField label="Size of each" amount={edit size.amount} unit={edit size.unit}/>
+    }
+    <label>
+      "Use-by date"
+      <input
+        type="date"
+        aria-invalid={use_by_problem() is not none}
+        value={edit @typed.use_by.text}
+        on.mount={@typed.use_by.is_unfinished = false}
+        on.input={@typed.use_by = date_typed(browser.event_of(event.handle))}
+        on.keyup={@typed.use_by = date_typed(browser.event_of(event.handle))}
+        on.blur={@typed.use_by = date_typed(browser.event_of(event.handle))}
+      />
+    </label>
+  </div>
+}
