@@ -36,3 +36,4 @@ input:invalid:not(:focus) { border-color: var(--dear); }
 
 .cards { display: grid; grid-template-columns: repeat(auto-fit, minmax(min(20rem, 100%), 1fr)); gap: 1rem; }
 .card.stack { --gap: 0.8rem; align-content: start; }
+.cards[hidden], .pair[hidden] { display: none; }

@@ -56,42 +56,57 @@ fn explain(given: Advice) -> Text {
   }
 }
 
-pub view AdviceCard(item: Item, record: Ledger) {
-  live can_buy = not is_past(record) and not item.name.is_empty()
+fn can_buy(item: Item, record: Ledger) -> Bool { not is_past(record) and not item.name.is_empty() }
+
+// `judged` is none while the tag can't be read.
+pub view AdviceCard(judged: (Item, Ledger)?) {
+  live on_tag = if judged is some((item, record)) and can_buy(item, record) {
+    record.latest().note.tag.size
+  } else {
+    none
+  }
 
   <section class="card stack advice" aria-label="How many to buy">
-    <h2>{headline(item, record)}</h2>
-    if @can_buy and not entries.is_overridden {
-      <InPantry stock={Supply.of(item, calendar.today)}/>
-    }
-    if is_past(record) {
-      <p>"How many to buy is only worked out for a price that's dated today."</p>
-    } else if item.habit is some(habit) {
-      if situation_for(item, record) is some(situation) and situation.advise() is some(given) {
-        <p class="why">
-          "{words.outlook(record.rhythm(), situation.day)} "
-          if situation.days_to_sale() is none { "For now, plan on a week. " }
-          if situation.is_plan_shortened() { "The price is high, so plan on a week. " }
-          {explain(given)}
-          if given.spoils_at_home { " Some of what's at home will spoil before you can use it." }
-        </p>
-        <DayBars situation={situation} given={given}/>
-        if given.count > 0 { <Receipt tag={situation.tag} count={given.count}/> }
+    if judged is some((item, record)) { <Count item={item} record={record}/> }
+    <PantryFields on_tag={@on_tag}/>
+    if judged is some((item, record)) {
+      if can_buy(item, record) {
+        <PurchaseForm advised={situation_for(item, record)?.advise()?.count}/>
+      }
+      if item.name.is_empty() {
+        <p>"Name the item to find out."</p>
       } else {
-        <Obstacles habit={habit} sold_by={record.unit.measure}/>
+        <HabitEditor item={item} package={record.latest().note.tag.size}/>
       }
     }
-    if @can_buy {
-      if entries.use_by_problem() is some(problem) { <p class="why">{problem.message}</p> }
-      <PantryFields on_tag={record.latest().note.tag.size}/>
-      <PurchaseForm advised={situation_for(item, record)?.advise()?.count}/>
-    }
-    if item.name.is_empty() {
-      <p>"Name the item to find out."</p>
-    } else {
-      <HabitEditor item={item} package={record.latest().note.tag.size}/>
-    }
   </section>
+}
+
+view Count(item: Item, record: Ledger) {
+  <h2>{headline(item, record)}</h2>
+  if can_buy(item, record) and not entries.is_overridden {
+    <InPantry stock={Supply.of(item, calendar.today)}/>
+  }
+  if is_past(record) {
+    <p>"How many to buy is only worked out for a price that's dated today."</p>
+  } else if item.habit is some(habit) {
+    if situation_for(item, record) is some(situation) and situation.advise() is some(given) {
+      <p class="why">
+        "{words.outlook(record.rhythm(), situation.day)} "
+        if situation.days_to_sale() is none { "For now, plan on a week. " }
+        if situation.is_plan_shortened() { "The price is high, so plan on a week. " }
+        {explain(given)}
+        if given.spoils_at_home { " Some of what's at home will spoil before you can use it." }
+      </p>
+      <DayBars situation={situation} given={given}/>
+      if given.count > 0 { <Receipt tag={situation.tag} count={given.count}/> }
+    } else {
+      <Obstacles habit={habit} sold_by={record.unit.measure}/>
+    }
+  }
+  if can_buy(item, record) and entries.use_by_problem() is some(problem) {
+    <p class="why">{problem.message}</p>
+  }
 }
 
 view InPantry(stock: Supply?) {

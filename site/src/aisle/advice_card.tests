@@ -360,11 +360,25 @@ test "the count comes back just when the unfinished date has gone from its field
   press_keys(tab, "Use-by date", "backspace")
   expect advised(tab)[0] == "Buy 3" and tab.count(css("input:invalid")) == 0
 
-  // The field is drawn afresh when the price is retyped.
-  press_keys(tab, "Use-by date", "0 3")
+  // It outlasts a retyped price, and can then be finished.
+  tab.focus("Item")
+  press_keys(tab, "Use-by date", "0 3 1 0")
   tab.type("Price for one", "")
+  expect not tab.is_visible(css(".advice"))
   tab.type("Price for one", "4")
-  expect advised(tab)[0] == "Buy 3" and tab.count(css("input:invalid")) == 0
+  expect advised(tab) == ["How many?"] and tab.count(css("input:invalid")) == 1
+  press_keys(tab, "Use-by date", "right right 2 0 2 7")
+  expect advised(tab)[0] == "Buy 1"
+
+  // The field is drawn afresh for a new tag, and after another screen.
+  for clicks in [["Clear", "Aisle"], ["Pantry", "Aisle"]] {
+    tab.type("Use-by date", "2027-03-10")
+    press_keys(tab, "Use-by date", "backspace")
+    expect advised(tab) == ["How many?"]
+    for label in clicks { tab.click(label) }
+    if clicks[0] == "Clear" { copy_alder_sale(tab) }
+    expect advised(tab)[0] == "Buy 3" and tab.count(css("input:invalid")) == 0
+  }
 }
 
 test "no count is given while any entry that it rests on can't be read" {

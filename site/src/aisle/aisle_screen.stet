@@ -21,7 +21,13 @@ view AisleScreen() at "/" in Frame {
     </PriceForm>
     <div id="appraisal" class="stack">
       if @judged is some((item, record)) {
-        <Appraisal item={item} record={record}/>
+        <ShelfTag
+          name={item.name}
+          entry={record.latest()}
+          unit={record.unit}
+          is_saved={price_form.is_saved}
+        />
+        if record.latest().shrink is some(shrink) { <ShrinkNotice shrink={shrink}/> }
       } else {
         <div class="empty">
           <Icon name={icons.scan_barcode}/>
@@ -30,6 +36,11 @@ view AisleScreen() at "/" in Frame {
           <p>"For something that's weighed out, enter the price of 1 lb or 1 kg."</p>
         </div>
       }
+      // The advice card's fields have to outlast a retyped price.
+      <div class="cards" hidden={@judged is none}>
+        if @judged is some((item, record)) { <RankCard item={item} record={record}/> }
+        <AdviceCard judged={@judged}/>
+      </div>
     </div>
   </div>
 }
@@ -44,18 +55,4 @@ view Gist(item: Item, record: Ledger) {
     </span>
     <Icon name={icons.arrow_down}/>
   </button>
-}
-
-view Appraisal(item: Item, record: Ledger) {
-  <ShelfTag
-    name={item.name}
-    entry={record.latest()}
-    unit={record.unit}
-    is_saved={price_form.is_saved}
-  />
-  if record.latest().shrink is some(shrink) { <ShrinkNotice shrink={shrink}/> }
-  <div class="cards">
-    <RankCard item={item} record={record}/>
-    <AdviceCard item={item} record={record}/>
-  </div>
 }

@@ -23,6 +23,7 @@ data Entries {
 }
 
 var typed = Entries {}
+pub var tags_started = 0
 
 // Any number, even 0, overrides the pantry.
 pub live is_overridden = not @typed.packs.text().is_blank()
@@ -30,7 +31,10 @@ pub live packs_at_home: TypedStock? = if @is_overridden { @typed.packs.value() }
 
 pub live size_at_home = @typed.size?.quantity()
 
-pub fn start_tag() { @typed = Entries {} }
+pub fn start_tag() {
+  @typed = Entries {}
+  @tags_started += 1
+}
 
 // A purchase or a new day puts the numbers out of date, but not what's printed on the package.
 pub fn keep_only_use_by() { @typed = Entries { use_by: @typed.use_by } }
@@ -68,15 +72,17 @@ fn follow_number(on_tag: Quantity) {
   }
 }
 
-pub view PantryFields(on_tag: Quantity) {
-  <div class="pair">
+// Only its own field can hold a date that's half typed. So the fields are hidden, and not taken
+// away, while there's no `on_tag` to buy, and each new tag gets new ones.
+pub view PantryFields(on_tag: Quantity?) {
+  <div class="pair" hidden={on_tag is none} key={@tags_started}>
     <label>
       "Packs at home"
       <input
         inputmode="decimal"
         placeholder="From pantry"
         value={edit @typed.packs}
-        on.input={follow_number(on_tag)}
+        on.input={follow_number(on_tag else return)}
       />
     </label>
     if @typed.size is some(size) {
