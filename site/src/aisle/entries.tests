@@ -60,6 +60,36 @@ test "the last trip's use-by date isn't used for today's tag" {
   expect pantry_after_recording(tab) == ["2 lb left", "14 days of supply"]
 }
 
+test "her own number outlasts a retyped price, the history and a new offer" {
+  tab = open_sale(butter(also: usual_butter))
+  tab.type("I bought", "2")
+  tab.type("Price for one", "")
+  tab.type("Price for one", "2.99")
+  expect tab.value("I bought") == "2"
+  tab.click("Full history")
+  tab.back()
+  expect tab.value("I bought") == "2"
+  tab.click("Bundle")
+  tab.type("Price for all", "8")
+  expect tab.value("I bought") == "2" and advised(tab)[0] == "Buy 9"
+  expect pantry_after_recording(tab) == ["2 lb left", "14 days of supply"]
+}
+
+test "the number follows the advice again for a new tag, or on a new day" {
+  tab = open_sale(butter(also: usual_butter))
+  tab.type("I bought", "2")
+  if each(false, true) {
+    wait(16h)
+  } else {
+    tab.click("Clear")
+    copy_alder_sale(tab)
+  }
+
+  expect tab.value("I bought") == "7"
+  tab.type("Packs at home", "3")
+  expect tab.value("I bought") == "4"
+}
+
 // The rest compares the fields with a model of the tag that's on show.
 data Model { packs: Text = "", use_by: Text = "", is_saved: Bool = false }
 
