@@ -91,9 +91,9 @@ test "the number follows the advice again for a new tag, or on a new day" {
 }
 
 // The rest compares the fields with a model of the tag that's on show.
-data Model { packs: Text = "", use_by: Text = "", is_saved: Bool = false }
+data Model { packs: Text = "", use_by: Text = "", bought: Text? = none, is_saved: Bool = false }
 
-type Step = enter | correct | look_away | save | record | new_tag | overnight
+type Step = enter | count | correct | look_away | save | record | new_tag | overnight
 
 fn correct_tag(tab: BrowserTab, way: Int) {
   (field, slip) =
@@ -128,13 +128,24 @@ fn copy_next_tag(tab: BrowserTab, edit model: Model, way: Int) {
   model = Model {}
 }
 
+// Returns what "I bought" should hold.
+fn Model.count(self, tab: BrowserTab) -> Text {
+  @bought else advised(tab)[0].strip_prefix("Buy ") else ""
+}
+
 // The purchase is undone, so that Butter stays on the list for the trip.
 fn record_and_undo(tab: BrowserTab, edit model: Model) {
-  tab.type("I bought", "1")
+  (count, before) = (model.count(tab), saved_items(tab))
   tab.click("Record")
-  lots = (saved_items(tab)[0].pantry else panic("it's in the pantry")).lots
-  expect lots.size == if model.packs == "" { 1 } else { 2 }
-  newest = lots.max_by(lot => lot.id) else panic("one was bought")
+  packs = count.to_int() else {
+    expect saved_items(tab) == before
+    return
+  }
+
+  stock = saved_items(tab)[0].pantry else panic("it's in the pantry")
+  expect stock.lots.size == if model.packs == "" { 1 } else { 2 }
+  newest = stock.lots.max_by(lot => lot.id) else panic("one was bought")
+  expect newest.left == newest.size.magnitude() * 1000 * stock.scale * packs
   expect (newest.use_by.map(day => "{day}") else "") == model.use_by
   tab.click("Undo")
   model = Model { use_by: model.use_by, is_saved: true }
@@ -151,6 +162,12 @@ test "whatever she does, the fields hold just what she typed for this tag" {
         tab.type("Packs at home", model.packs)
         tab.type("Use-by date", model.use_by)
       }
+      :count => {
+        text = ["2", "11", "12", "2x", ""][dice.below(5)]
+        tab.type("I bought", "1")
+        tab.type("I bought", text)
+        model.bought = text
+      }
       :correct => if not model.is_saved { correct_tag(tab, dice.below(4)) }
       :look_away => {
         tab.click(["Full history", "Pantry", "Trip"][dice.below(3)])
@@ -164,7 +181,7 @@ test "whatever she does, the fields hold just what she typed for this tag" {
       :new_tag => copy_next_tag(tab, edit model, dice.below(5))
       :overnight => {
         wait(24h)
-        model.packs = ""
+        (model.packs, model.bought) = ("", none)
 
         // A saved tag is now a past price, which has no fields.
         if model.is_saved { copy_next_tag(tab, edit model, dice.below(5)) }
@@ -173,5 +190,6 @@ test "whatever she does, the fields hold just what she typed for this tag" {
 
     expect (tab.value("Packs at home"), tab.value("Use-by date")) == (model.packs, model.use_by)
     expect tab.is_visible("Size of each") == (model.packs != "")
+    expect tab.value("I bought") == model.count(tab)
   }
 }
