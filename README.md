@@ -82,6 +82,10 @@ The proofs cover the calculations. Reading what you type, handing the right fact
 - Only tested: that includes random steps in two tabs, after each of which a tab has to warn exactly when its book isn't the stored one.
 - Known bug: once a save has failed in one tab and another tab has saved something else, the first can't save until it's reloaded. It keeps its warning, and its backup lacks the other tab's changes.
 
+**Record adds just the number that you last typed for this tag, or else the advised one,** and never uses another tag's entries.
+- Proved: nothing that's in the use-by field is read as no date at all.
+- Only tested, against a model, through random corrections, saves, new tags, screens and days: what each field holds, and the lot that Record adds.
+
 **A book that can't be read stays downloadable until you agree to discard it.**
 - Proved: discarding its text waits until you've answered yes to a question. The only other thing that writes to storage is saving a book.
 - Only tested: that saving a book doesn't lose or change that text, that the warning and its download outlast saves, restores and reloads in every tab, and that a yes discards just the text that you were asked about.
@@ -113,8 +117,8 @@ The brief leaves these open.
 - **An offer's group is completed** if you need any of it and the tag is a "Good price" or "Lowest yet". At the other ranks, you have to need at least half of it, or the rest has to cost nothing. At any rank, it isn't completed if any would spoil or that makes over 9,999, and you're then told to buy no more than you need. An offer that saves nothing is refused.
 - **Advice** is only for a price that's dated today. While "Packs at home" is blank, it counts the part of your pantry that you can use before it spoils, and warns of the rest. A typed number, even 0, overrides the pantry. A month is 30 days.
 - **A date that can't be read** is one that's half typed, doesn't exist, or has a year of other than four digits. It stays in its field to be corrected. But a browser can't put back a date that's half typed or doesn't exist, so that use-by date is blank after a look at another screen, and the tag's date is its last good one. While it's the use-by date, there's no count and no purchase, and the advice says why. While it's the tag's own date, the tag isn't judged.
-- **What you type beside a tag** belongs to that tag: the packs at home, their size and the use-by date. They last through any correction, a save and a look at another screen. Record and a new day clear all but the date.
-- **A new tag** starts with those blank, even for the same item. It begins with a Trip line, "Note a price", "Clear", a change to the item's name other than its capitals, or anything that you type in the form after a save. "Note another" takes you to the form, and the saved tag stays on show with its entries until you type there.
+- **What you type beside a tag** belongs to that tag: the packs at home, their size, the use-by date and your own number in "I bought". They last through any correction, a save and a look at another screen. Record and a new day clear all but the date.
+- **A new tag** starts without those, even for the same item. It begins with a Trip line, "Note a price", "Clear", a change to the item's name other than its capitals, or anything that you type in the form after a save. "Note another" takes you to the form, and the saved tag stays on show with its entries until you type there.
 - **Typed packs at home** have a size of their own. It starts as the tag's when you enter their number, and after that only you change it. It's forgotten with the number. There's no count and no bill while they're in another measure than the tag, or their number or size can't be read. They're taken to keep for the item's full time from today. The use-by date is the shelf package's and doesn't shorten that, so when it comes sooner, the last bar is called "Shelf use-by" and not "Keeps".
 - **A purchase** is from 1 to 9,999 packs of today's tag. It saves the price, and adds a lot with today's date and any use-by date. Typed packs at home first replace the item's lots, dated today. Undo puts the pantry back and keeps the price. The number follows the advice until you type your own, and an item needn't have a usage to be bought. Nothing is recorded while the store is blank, or the packs at home or the use-by date can't be read. If the browser can't store a purchase, you're told, and it's left out of the pantry.
 - **An Undo** of a purchase or a removal takes back just that change, and keeps any that you've made since, in any tab. Taking an item out removes its lots and keeps its prices, and correcting a lot to 0 removes it. Deleting an item from the book takes it out too, with no Undo.

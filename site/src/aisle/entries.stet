@@ -20,6 +20,7 @@ data Entries {
   packs: Draft<TypedStock?> = Draft<TypedStock?>.blank(),
   size: TypedSize? = none,
   use_by: DateDraft = DateDraft {},
+  bought: Draft<Bought?>? = none,  // It's none until she types her own number.
 }
 
 var typed = Entries {}
@@ -57,6 +58,12 @@ pub fn use_by() -> Date? fails Problem { @typed.use_by.use_by() }
 pub fn use_by_problem() -> Problem? {
   _ = use_by() catch found { return found }
   none
+}
+
+// A number of her own that can't be read doesn't fall back on the advice.
+pub fn count_bought(advised: Bought?) -> Bought fails Problem {
+  count = if @typed.bought is some(own) { own.value() } else { advised }
+  count else fail Problem.no_count
 }
 
 pub fn purchase_of(count: Bought, size: Quantity) -> Purchase fails Problem {
@@ -101,4 +108,20 @@ pub view PantryFields(on_tag: Quantity?) {
       />
     </label>
   </div>
+}
+
+pub view CountField(advised: Bought?) {
+  live wanted = @typed.bought else Draft.of(advised)
+  var shown = @wanted
+
+  task follow {
+    restart on @wanted
+
+    @shown = @wanted
+  }
+
+  <label>
+    "I bought"
+    <input inputmode="numeric" value={edit @shown} on.input={@typed.bought = @shown}/>
+  </label>
 }

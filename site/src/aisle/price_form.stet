@@ -22,7 +22,6 @@ var has_tried_saving = false
 var last_saved: (Text, Note)? = none
 
 pub live is_saved = @last_saved is not none
-pub live item_key = unicode.name_key(@last_saved?.0 else @name)
 live problem = find_problem()
 
 // The item and the note to pass judgment on.

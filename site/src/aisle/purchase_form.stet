@@ -3,19 +3,19 @@ import ../rules/draft { Problem }
 import ../rules/stocking { Bought }
 import ../state/calendar
 import ../state/pantry_changes
-import ./entries
+import ./entries { CountField }
 import ./price_form
 
 var purchases = 0
 
 // The form is replaced after each purchase, so a double press can't record the next advised count.
 pub view PurchaseForm(advised: Int?) {
-  <CountForm key={(@purchases, price_form.item_key)} advised={Bought.of(advised else 0)}/>
+  <CountForm key={(@purchases, entries.tags_started)} advised={Bought.of(advised else 0)}/>
 }
 
 // Returns false if the browser couldn't store it.
-fn record(typed: Bought?) -> Bool fails Problem {
-  count = typed else fail Problem.no_count
+fn record(advised: Bought?) -> Bool fails Problem {
+  count = entries.count_bought(advised)
   (name, note) = price_form.finish_shown()
   purchase = entries.purchase_of(count, note.tag.size)
   message = if purchase.use_by is some(last_day) and last_day <= calendar.today {
@@ -32,18 +32,17 @@ fn record(typed: Bought?) -> Bool fails Problem {
 }
 
 view CountForm(advised: Bought?) {
-  var count = advised
-  var is_her_own = false
   var refusal: Text? = none
 
-  task follow_advice {
-    restart on advised
+  // She's no longer asked for a year that she has since given.
+  task drop_refusal {
+    restart on entries.use_by_problem()
 
-    if not @is_her_own { @count = advised }
+    @refusal = none
   }
 
   fn submit() {
-    is_stored = record(@count) catch found {
+    is_stored = record(advised) catch found {
       @refusal = found.message
       return
     }
@@ -53,10 +52,7 @@ view CountForm(advised: Bought?) {
 
   <form aria-label="Record a purchase" on.submit={submit()}>
     <div class="pair">
-      <label>
-        "I bought"
-        <input inputmode="numeric" value={edit @count} on.input={@is_her_own = true}/>
-      </label>
+      <CountField advised={advised}/>
       <button>"Record"</button>
     </div>
     if @refusal is some(message) { <p class="alert danger" role="alert">{message}</p> }

@@ -198,8 +198,11 @@ test "a use-by date with a short year gets no count and no purchase, and stays t
   expect saved_items(tab) == [butter(also: usual_butter)]
   expect tab.value("Use-by date") == "0027-03-08" and lots(tab) == []
   expect tab.value("Use-by date") == "0027-03-08" and advised(tab) == ["How many?"]
+  tab.click("Record")
+  expect tab.has_text(css(".advice .alert"), "year in full")
 
   press_keys(tab, "Use-by date", "right right 2 0 2 7")
+  expect tab.count(css(".advice .alert")) == 0
   expect advised(tab) == ["Buy 1", "1 × $3.00 $3.00", "Total $3.00"]
   tab.click("Record")
   tab.click("Pantry")
