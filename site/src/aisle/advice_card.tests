@@ -689,3 +689,47 @@ test "an ordinary or a first offer isn't completed for a third of a group" {
   expect judged(open_three_for_two(Item { ..tuna(), notes: [] }, "1.50"))
     == ["First price", "Buy 1", "Total $1.50"]
 }
+
+// Returns the headline, the days of supply and the reason.
+fn advised_by(tab: BrowserTab, use_by: Str) -> List<Text> {
+  tab.type("Use-by date", use_by)
+  reason = tab.texts(css(".why"))[0].cut_text("Apr 19. ").1 else panic("the sale is due then")
+  [advised(tab)[0], supply(tab), reason]
+}
+
+test "a package that spoils before what's at home is used first" {
+  is_typed = each(false, true)
+  item = butter(also: usual_butter)
+  tab = open_tag(if is_typed { item } else { stocked(item, 3) })
+  if is_typed { tab.type("Packs at home", "3") }
+  expect advised_by(tab, "2027-03-08")
+    == ["Buy 1", "28 days", "You'll have enough for 28 days. Any more would spoil."]
+  expect advised_by(tab, "2027-03-07")
+    == ["Skip it", "21 days", "Even one would spoil before you finished it."]
+  expect advised_by(tab, "2027-04-30") == ["Buy 4", "49 days", "You'll have enough for 49 days."]
+  expect advised_by(tab, "2027-03-22")
+    == ["Buy 3", "42 days", "You'll have enough for 42 days. Any more would spoil."]
+  expect advised(tab)[2] == "Total $9.00"
+  tab.click("Record")
+  tab.click("Pantry")
+  expect pantry_says(tab) == ["6 lb left", "42 days of supply"]
+}
+
+test "she buys no more than leaves time for what's at home, and is told that's why" {
+  item = butter(also: usual_butter)
+  no_more = "With any more, some of what's at home would spoil."
+  expect advised_by(open_tag(stocked(item, 2, use_by: days_ago(-21))), "2027-03-15")
+    == ["Buy 1", "21 days", "You'll have enough for 21 days. {no_more}"]
+
+  tab = open_tag(stocked(item, 3, use_by: days_ago(-21)))
+  expect advised_by(tab, "2027-03-15")
+    == ["Skip it", "21 days", "You'd use it first, and some of what's at home would then spoil."]
+
+  short_lived = butter(keeps: 28, also: usual_butter)
+  for is_typed in [false, true] {
+    other = open_tag(if is_typed { short_lived } else { stocked(short_lived, 3) })
+    if is_typed { other.type("Packs at home", "3") }
+    expect advised_by(other, "2027-03-22")
+      == ["Buy 1", "28 days", "You'll have enough for 28 days. {no_more}"]
+  }
+}
