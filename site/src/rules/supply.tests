@@ -1,4 +1,4 @@
-import ./advice { Situation }
+import ./advice { Situation, Stock }
 import ./examples { butter, days_ago, ounces, pounds, stocked, today, usage }
 import ./history { Verdict }
 import ./item { Note }
@@ -64,7 +64,7 @@ fn Model.throw_out(edit self) {
 }
 
 // Returns how much was used.
-fn Model.live_a_day(edit self) -> ignorable Int {
+fn Model.use_a_day(edit self) -> ignorable Int {
   @lots = @lots.sorted_by(lot => (@last_day(lot), lot.bought, lot.id))
   var used = 0
   if @habit is some(habit) {
@@ -76,6 +76,11 @@ fn Model.live_a_day(edit self) -> ignorable Int {
     }
   }
 
+  used
+}
+
+fn Model.live_a_day(edit self) -> ignorable Int {
+  used = @use_a_day()
   @day += 1
   @throw_out()
   used
@@ -222,19 +227,63 @@ test "running a pantry down every day comes to the same as doing it once" (steps
   }
 }
 
-// Returns how much would be thrown out if she did nothing more.
-fn Model.waste(self) -> Int {
-  var future = copy self, used = 0
-  while not future.lots.is_empty() { used += future.live_a_day() }
-  @lots.sum(lot => lot.left) - used
+// Returns how much would be thrown out if she did nothing more, of one lot or of them all.
+fn Model.waste(self, of_lot: Int? = none) -> Int {
+  var future = copy self, wasted = 0
+  while not future.lots.is_empty() {
+    future.use_a_day()
+    future.day += 1
+    wasted += future.lots.sum(lot => {
+      if future.last_day(lot) <= future.day and (of_lot else lot.id) == lot.id {
+        lot.left
+      } else {
+        0
+      }
+    })
+
+    future.throw_out()
+  }
+
+  wasted
 }
 
 data Shelf { size: Few, group: Few, verdict: Verdict, use_in: Days?, sale_in: Days }
 
-test "buying what the Aisle or the list says never adds to what's thrown out" (
+fn Model.after_buying(self, count: Int, shelf: Shelf) -> Model {
+  var after = copy self
+  after.add_fresh(count * shelf.size * 420, shelf.use_in.map(more => @day + more))
+  after
+}
+
+fn Model.add_fresh(edit self, left: Int, use_by: Int?) {
+  @added += 1
+  @lots.push(ModelLot { id: @added, size: 1, is_counted: false, bought: @day, use_by, left })
+}
+
+fn Model.is_too_many(self, count: Int, shelf: Shelf) -> Bool {
+  @after_buying(count, shelf).waste() > @waste()
+}
+
+// Returns the count from README.md's words, and whether spoiling cut it short. The rest of this
+// offer's group is always free.
+fn Model.count(self, at_home: Int, shelf: Shelf) -> (Int, Bool) {
+  planned = if shelf.verdict == :high { min(shelf.sale_in, 7) } else { shelf.sale_in }
+  daily = @habit?.daily else panic("it was set")
+  var count = 0
+  while at_home + count * shelf.size * 420 < planned * daily {
+    if @is_too_many(count + 1, shelf) { return (count, true) }
+    count += 1
+  }
+
+  whole = count.ceil_div(shelf.group) * shelf.group
+  (if @is_too_many(whole, shelf) { count } else { whole }, false)
+}
+
+test "the count stops just where more would be thrown out, and blames what would be" (
   lots: List<(Few, Age, Days?)>,
   habit: (Few, Few, Days),
   days: Age,
+  typed_halves: Few?,
   shelf: Shelf,
 ) {
   var item = Item { name: "Rice", pantry: Pantry { day: today } }, model = Model {}
@@ -249,31 +298,33 @@ test "buying what the Aisle or the list says never adds to what's thrown out" (
   tag = Tag { size: amount_of(shelf.size, false), price: 1, offer }
   item.notes = [Note { day, store: "Corner", tag }]
 
+  on_list = if trip.need_of(1, item, day) is some(:buy(pick)) { pick.count } else { 0 }
+  expect not model.is_too_many(on_list, Shelf { ..shelf, use_in: none })
+
   :known(usable) = supply_of(item, days: model.day).outlook else panic("it's all by weight")
-  in_aisle = Situation {
+  var at_home = Stock.in_pantry(usable), counted = model.lots.sum(lot => lot.left) - model.waste()
+  if typed_halves is some(halves) {
+    at_home = :typed(Packs { count: half_packs(halves), size: amount_of(2, false) })
+    (counted, model.lots) = (halves * 420, [])
+    model.add_fresh(counted, none)
+  }
+
+  given = Situation {
     day,
     tag,
     verdict: shelf.verdict,
     habit: item.habit else panic("it was set"),
     next_sale: day.plus_days(shelf.sale_in),
-    at_home: :in_pantry(usable),
+    at_home,
     use_by: shelf.use_in.map(more => days_ago(-model.day - more)),
-  }.advise()?.count else panic("it's all by weight")
+  }.advise() else panic("it's all by weight")
 
-  on_list = if trip.need_of(1, item, day) is some(:buy(pick)) { pick.count } else { 0 }
+  (count, is_cut_short) = model.count(counted, shelf)
+  expect given.count == count and not model.is_too_many(given.count, shelf)
+  expect (given.reason is :covers_wait | :completes_offer) == not is_cut_short
 
-  told: List<(Int, Days?)> = [(in_aisle, shelf.use_in), (on_list, none)]
-  for (count, use_in) in told {
-    var after = copy model
-    after.lots.push(ModelLot {
-      id: model.added + 1,
-      size: shelf.size,
-      is_counted: false,
-      bought: model.day,
-      use_by: use_in.map(more => model.day + more),
-      left: count * shelf.size * 420,
-    })
-
-    expect after.waste() == model.waste()
-  }
+  one_more = model.after_buying(count + 1, shelf)
+  expect (given.reason == :would_spoil)
+    == (is_cut_short and one_more.waste(of_lot: one_more.added) > 0)
+  expect count == 0 or model.after_buying(count, shelf).outlook()?.0 == given.days_supplied
 }
