@@ -41,12 +41,12 @@ The proofs cover the calculations. Reading what you type, handing the right fact
 - Only tested, against a model that lives through every day: the order of the lots, that no more is taken off than was used or spoiled, and what adding, correcting, removing, buying and Undo do. Also only tested are that opening the page saves nothing, the amount that will spoil, and what the screens show.
 - Known bugs: two Undos can put back what's gone. A purchase can be lost if the device's date has gone back.
 
-**You're never told to buy more than you can use before it spoils,** in the Aisle or on the list for the trip. That holds even if the next package would be free or complete a good offer, and the answer may be none.
-- Proved: if you're told to buy any, those and the packs at home, each at its own size, get used up within the time that the item keeps, and by the use-by date if you gave one. Of the pantry, that counts the part that you can use before it spoils. A week is 7 days, a month 30 and a year 365.
-- Proved: the count is the fewest that will last through the days that are planned for, up to 9,999. It's only more to complete one group of an offer, by the rule below. It's only fewer if another wouldn't be finished in time, supposing that everything at home is used first. The reason that's given says which of these it is.
+**You're never told to buy more than you can use before it spoils, or so much that something at home spoils instead,** in the Aisle or on the list for the trip. That holds even if the next package would be free or complete a good offer, and the answer may be none.
+- Proved: if you're told to buy any, they alone can be used by any use-by date. They and the packs at home, each at its own size, get used up within the time that the item keeps. Of the pantry, that counts the part that you can use before it spoils. A week is 7 days, a month 30 and a year 365.
+- Proved: the Aisle finds room for a count exactly when the pantry would throw out no more with it than without it, given lots that are in the order that they spoil. With no use-by date on the tag, the only limit is the time that the item keeps.
+- Proved: the count is the fewest that will last through the days that are planned for, up to 9,999. It's only more to complete one group of an offer, by the rule below. It's only fewer if there's no room for another. The reason that's given says which of these it is.
 - Proved: the days of supply are the whole days that what you buy and what's at home will last, up to the time that the item keeps.
-- Only tested: that what you're told to buy makes no older lot spoil, and the words for each reason.
-- Known bug: you can be told that a package would spoil when you could finish it by using it before what's at home.
+- Only tested, against a model that lives through every day: the order of the lots, that the room is as exact beside typed packs, and that the reason blames the right one of the new package and what's at home. The words for each reason are only tested too.
 
 **A high price never gets a larger count than an ordinary one would, and a good one never gets a smaller.** An offer is ranked at the price of a whole group, even if you're told to buy too few to get it.
 - Proved: that holds when only the rank differs, whatever the tag, usage, next sale and stock at home. "Lowest yet" counts as good. A "First price" gets the same as an ordinary one. The days that are planned for follow the rule below. At a good price the count is in whole groups, unless the rest of the last would spoil or make over 9,999.
@@ -116,6 +116,7 @@ The brief leaves these open.
 - **A Book card** shows the price that was noted last. If the item is sold in several measures, it has the latest shrink in any of them, and the expected sale that's nearest to today, whether coming or overdue.
 - **An offer's group is completed** if you need any of it and the tag is a "Good price" or "Lowest yet". At the other ranks, you have to need at least half of it, or the rest has to cost nothing. At any rank, it isn't completed if any would spoil or that makes over 9,999, and you're then told to buy no more than you need. An offer that saves nothing is refused.
 - **Advice** is only for a price that's dated today. While "Packs at home" is blank, it counts the part of your pantry that you can use before it spoils, and warns of the rest. A typed number, even 0, overrides the pantry. A month is 30 days.
+- **A count is too many** just when recording it would leave more to spoil, of the new packs or of what's at home, than buying none would. What spoils first is used first, so a package with an early use-by date goes before older ones that keep longer. The reason blames the new package if one more would itself spoil, and otherwise what's at home.
 - **A date that can't be read** is one that's half typed, doesn't exist, or has a year of other than four digits. It stays in its field to be corrected. But a browser can't put back a date that's half typed or doesn't exist, so that use-by date is blank after a look at another screen, and the tag's date is its last good one. While it's the use-by date, there's no count and no purchase, and the advice says why. While it's the tag's own date, the tag isn't judged.
 - **What you type beside a tag** belongs to that tag: the packs at home, their size, the use-by date and your own number in "I bought". They last through any correction, a save and a look at another screen. Record and a new day clear all but the date.
 - **A new tag** starts without those, even for the same item. It begins with a Trip line, "Note a price", "Clear", a change to the item's name other than its capitals, or anything that you type in the form after a save. "Note another" takes you to the form, and the saved tag stays on show with its entries until you type there.

@@ -42,7 +42,7 @@ pub fn headline(item: Item, record: Ledger) -> Text {
   if is_past(record) { return "A past price" }
   given = situation_for(item, record)?.advise() else return "How many?"
   if given.count > 0 { return "Buy {given.count}" }
-  if given.reason == :would_spoil { "Skip it" } else { "None needed" }
+  if given.reason is :would_spoil | :crowds_out { "Skip it" } else { "None needed" }
 }
 
 fn explain(given: Advice) -> Text {
@@ -53,6 +53,10 @@ fn explain(given: Advice) -> Text {
     :completes_offer => "That completes the offer, and you'll have enough for {lasts}."
     :would_spoil if given.count == 0 => "Even one would spoil before you finished it."
     :would_spoil => "You'll have enough for {lasts}. Any more would spoil."
+    :crowds_out if given.count == 0 =>
+      "You'd use it first, and some of what's at home would then spoil."
+    :crowds_out =>
+      "You'll have enough for {lasts}. With any more, some of what's at home would spoil."
   }
 }
 

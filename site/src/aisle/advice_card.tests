@@ -64,8 +64,9 @@ test "each reason for a count is put in its own words" {
     ("1", "", "Buy 3", "You'll have enough for 40 days."),
     ("2", "", "Buy 3", "That completes the offer, and you'll have enough for 50 days."),
     ("4", "", "None needed", "What's at home will last 40 days."),
-    ("1", "2027-03-21", "Buy 1", "You'll have enough for 20 days. Any more would spoil."),
-    ("1", "2027-03-20", "Skip it", "Even one would spoil before you finished it."),
+    ("1", "2027-03-21", "Buy 2", "You'll have enough for 30 days. Any more would spoil."),
+    ("1", "2027-03-20", "Buy 1", "You'll have enough for 20 days. Any more would spoil."),
+    ("1", "2027-03-10", "Skip it", "Even one would spoil before you finished it."),
   ] {
     tab.type("Packs at home", packs)
     tab.type("Use-by date", use_by)

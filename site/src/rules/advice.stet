@@ -3,8 +3,10 @@ import time { Date, days_between }
 import ./history { Verdict }
 import ./item { Habit }
 import ./pantry { Packs, Pantry }
-import ./supply { Usable }
+import ./supply { Portion, Turn, Usable, is_portion_of }
 import ./tag { Packages, Tag, max_packages }
+
+part advice_proof
 
 // With no sale in sight, or at a high price, she buys for a week, which is about one shopping trip.
 const trip_days = 7
@@ -12,8 +14,7 @@ const trip_days = 7
 // What's at home. Typed packs are taken to be fresh, and of the pantry only the usable part counts.
 pub type Stock = typed(Packs) | in_pantry(Usable)
 
-// What's at home gets used first. `verdict` is how the tag ranks, and `use_by` is the date on
-// today's package.
+// `verdict` is how the tag ranks, and `use_by` is the date on today's package.
 pub data Situation {
   day: Date,
   tag: Tag,
@@ -25,9 +26,10 @@ pub data Situation {
 }
 
 pub type Reason =
-  | covers_wait      // It's the fewest that will last, which may be none.
+  | covers_wait  // It's the fewest that will last, which may be none.
   | completes_offer  // It's more than that, to make up the offer's multiple.
-  | would_spoil      // It's fewer than that, since another would spoil.
+  | would_spoil  // It's fewer than that, since another would spoil.
+  | crowds_out  // It's fewer than that, since something at home would spoil in another's place.
 
 // `days_supplied` is how long these and the ones at home will last, until they run out or spoil.
 pub data Advice {
@@ -80,7 +82,7 @@ pub fn Situation.days_fresh(self) -> Int {
   days_between(@day, @use_by else return keeps).clamp(0, keeps)
 }
 
-// The next four are the claims' terms. They're about `count` new packages and those at home, each
+// The next few are the claims' terms. They're about `count` new packages and those at home, each
 // at its own size, and both sides are multiplied out so that nothing is rounded.
 spec fn Situation.supply(self, count: Int) -> Int {
   bought = count * 1000 * Int(@tag.size.magnitude())
@@ -104,6 +106,46 @@ pub spec fn Situation.is_used_within(self, count: Int, days: Int) -> Bool {
   @supply(count) <= days * @habit.amount.magnitude() * 1000
 }
 
+// The new packages and `other` can all be used in `days`.
+spec fn Situation.fits(self, count: Int, other: Int, days: Int) -> Bool {
+  opaque
+
+  count * 1000 * Int(@tag.size.magnitude()) * @habit.interval.days() + other
+    <= days * @habit.amount.magnitude() * 1000
+}
+
+// They're finished while they're fresh, after those of these lots that spoil no later.
+spec fn Situation.fits_after(self, count: Int, turns: [Turn]) -> Bool {
+  every turn in turns {
+    turn.days > @days_fresh() or @fits(count, Int(turn.used), @days_fresh())
+  }
+}
+
+// Those of these lots that spoil later are still used in time, after them.
+spec fn Situation.fits_before(self, count: Int, turns: [Turn]) -> Bool {
+  every turn in turns {
+    turn.days <= @days_fresh() or @fits(count, Int(turn.used), turn.days)
+  }
+}
+
+// None of them would spoil. If they keep for the full time, everything at home goes first.
+spec fn Situation.is_finished(self, count: Int) -> Bool {
+  opaque
+
+  @fits(count, 0, @days_fresh())
+    and (@days_fresh() < @habit.keeps.days() or @is_used_within(count, @days_fresh()))
+    and @fits_after(count, @turns())
+}
+
+// Nor would any more of what's at home.
+spec fn Situation.has_room_for(self, count: Int) -> Bool {
+  opaque
+
+  @is_finished(count)
+    and @is_used_within(count, @habit.keeps.days())
+    and @fits_before(count, @turns())
+}
+
 // The supply is good for these whole days, and by one more it's used up or has spoiled.
 spec fn Situation.runs_out_after(self, count: Int, days: Int) -> Bool {
   keeps = @habit.keeps.days()
@@ -117,12 +159,11 @@ spec fn Situation.has_too_much(self) -> Bool {
 
 proof fn more_lasts_longer(given: Situation, fewer: Int, more: Int, days: Int) {
   claim if fewer <= more and given.lasts(fewer, days) { given.lasts(more, days) }
-  claim if fewer <= more and given.is_used_within(more, days) { given.is_used_within(fewer, days) }
 }
 
-proof fn used_up_by_any_later_day(given: Situation, count: Int, sooner: Int, later: Int) {
-  claim if count > 0 and given.is_used_within(count, sooner) and sooner <= max(later, 0) {
-    given.is_used_within(count, later)
+proof fn fits_by_any_later_day(given: Situation, count: Int, sooner: Int, later: Int) {
+  claim if count > 0 and given.fits(count, 0, sooner) and sooner <= max(later, 0) {
+    given.fits(count, 0, later)
   }
 }
 
@@ -135,9 +176,15 @@ fn Situation.stocked(self) -> i128 {
   }
 }
 
-// Returns how many packages short she'd be after this many days, as a numerator and a denominator.
-fn Situation.shortfall(self, days: Int) -> (i128, i128) {
-  short = @habit.amount.magnitude() * days * 1000 - @stocked()
+// Typed packs have no turns of their own, since they keep for the item's full time.
+fn Situation.turns(self) -> [Turn] {
+  if @at_home is some(:in_pantry(usable)) { usable.turns } else { [] }
+}
+
+// Returns how many packages short she'd be after this many days if she had `at_hand`, as a
+// numerator and a denominator.
+fn Situation.shortfall(self, at_hand: i128, days: Int) -> (i128, i128) {
+  short = @habit.amount.magnitude() * days * 1000 - at_hand
   (short, @tag.size.magnitude() * @habit.interval.days() * 1000)
 }
 
@@ -145,16 +192,52 @@ fn Situation.fewest_that_last(self, days: Int) -> Packages {
   claim result == max_packages or @lasts(result, days)
   claim result == 0 or not @lasts(result - 1, days)
 
-  (short, package) = @shortfall(days)
+  (short, package) = @shortfall(@stocked(), days)
   Int(min((max(short, 0) + package - 1) / package, max_packages))
 }
 
-fn Situation.most_used_within(self, days: Int) -> Packages {
-  claim every count in 1..=result { @is_used_within(count, days) }
-  claim result == max_packages or not @is_used_within(result + 1, days)
+// Returns the most packages that she can get through in `days`, along with `other`.
+fn Situation.most_that_fit(self, other: i128, days: Int) -> Packages {
+  claim every count in 1..=max_packages { @fits(count, Int(other), days) == (count <= result) }
 
-  (short, package) = @shortfall(days)
+  (short, package) = @shortfall(other, days)
   Int(min(max(short, 0) / package, max_packages))
+}
+
+// Returns the most packages that she'd finish, after whatever spoils no later than they do.
+fn Situation.most_finished(self) -> Packages {
+  claim every count in 1..=max_packages { @is_finished(count) == (count <= result) }
+
+  fresh = @days_fresh()
+  var most = @most_that_fit(if fresh < @habit.keeps.days() { 0 } else { @stocked() }, fresh)
+  spec first = most
+  for at, turn in @turns() {
+    invariant every count in 1..=max_packages {
+      (count <= most) == (count <= first and @fits_after(count, @turns()[..at]))
+    }
+
+    if turn.days <= fresh { most = min(most, @most_that_fit(turn.used, fresh)) }
+  }
+
+  most
+}
+
+// Returns the most of those that also leave time for whatever spoils later.
+fn Situation.room(self) -> Packages {
+  claim every count in 1..=max_packages { @has_room_for(count) == (count <= result) }
+
+  fresh = @days_fresh()
+  var most = min(@most_finished(), @most_that_fit(@stocked(), @habit.keeps.days()))
+  spec first = most
+  for at, turn in @turns() {
+    invariant every count in 1..=max_packages {
+      (count <= most) == (count <= first and @fits_before(count, @turns()[..at]))
+    }
+
+    if turn.days > fresh { most = min(most, @most_that_fit(turn.used, turn.days)) }
+  }
+
+  most
 }
 
 // The packages that `count` leaves out of the offer's last group.
@@ -205,8 +288,11 @@ pub fn Situation.advise(self) -> Advice? {
   }
 
   claim if result is some(advice) and advice.count > 0 and @use_by is some(last_day) {
-    @is_used_within(advice.count, days_between(@day, last_day))
+    @fits(advice.count, 0, days_between(@day, last_day))
   }
+
+  // Nor so much that something at home spoils instead.
+  claim if result is some(advice) and advice.count > 0 { @has_room_for(advice.count) }
 
   // She's never told that her supply will last longer than the item keeps.
   claim if result is some(advice) { advice.days_supplied <= @habit.keeps.days() }
@@ -218,14 +304,12 @@ pub fn Situation.advise(self) -> Advice? {
   // overflow the cart.
   claim if result is some(advice) and @verdict is :good | :lowest {
     whole = advice.count + rest_of_group(@tag, advice.count)
-    advice.count % @tag.group_size() == 0
-      or whole > max_packages
-      or not @is_used_within(whole, @days_fresh())
+    advice.count % @tag.group_size() == 0 or whole > max_packages or not @has_room_for(whole)
   }
 
   // It's enough to last, unless one more would spoil or the cart is full.
   claim if result is some(advice) and not @lasts(advice.count, @days_to_cover()) {
-    advice.count == max_packages or not @is_used_within(advice.count + 1, @days_fresh())
+    advice.count == max_packages or not @has_room_for(advice.count + 1)
   }
 
   // One fewer wouldn't last, unless it makes up an offer's multiple.
@@ -241,7 +325,7 @@ pub fn Situation.advise(self) -> Advice? {
   claim if result is some(advice) {
     (advice.count > fewest)
       == (is_worth_completing(@tag, @verdict, fewest)
-        and @is_used_within(fewest + rest_of_group(@tag, fewest), @days_fresh()))
+        and @has_room_for(fewest + rest_of_group(@tag, fewest)))
   }
 
   // The reason says truly how the count differs from the fewest that would last.
@@ -249,7 +333,10 @@ pub fn Situation.advise(self) -> Advice? {
     match advice.reason {
       :covers_wait => advice.count == fewest
       :completes_offer => advice.count > fewest and advice.count % @tag.group_size() == 0
-      :would_spoil => advice.count < fewest and not @is_used_within(advice.count + 1, @days_fresh())
+      :would_spoil => advice.count < fewest and not @is_finished(advice.count + 1)
+      :crowds_out => advice.count < fewest
+        and @is_finished(advice.count + 1)
+        and not @has_room_for(advice.count + 1)
     }
   }
 
@@ -261,10 +348,7 @@ pub fn Situation.advise(self) -> Advice? {
   if @tag.size.measure() != @habit.amount.measure() { return none }
   if @at_home is some(:typed(packs)) and packs.size.measure() != @tag.size.measure() { return none }
   needed = @fewest_that_last(@days_to_cover())
-  limit = @most_used_within(@days_fresh())
-
-  // A full group that's over the limit would spoil.
-  proof more_lasts_longer(self, limit + 1, needed + rest_of_group(@tag, needed), @days_fresh())
+  limit = @room()
 
   // A full group lasts, since fewer do.
   proof more_lasts_longer(self, needed, needed + rest_of_group(@tag, needed), @days_to_cover())
@@ -272,16 +356,21 @@ pub fn Situation.advise(self) -> Advice? {
   // One group fewer, which is up to 99 packages, wouldn't.
   prove every count in -99..needed { needed == 0 or not @lasts(count, @days_to_cover()) }
 
-  // What's used while it's fresh is used before either deadline.
-  prove every count in 1..=limit { @is_used_within(count, @habit.keeps.days()) } by {
-    used_up_by_any_later_day(self, count, @days_fresh(), @habit.keeps.days())
-  }
-
+  // What's used while it's fresh is used by the use-by date.
   prove every count in 1..=limit {
-    if @use_by is some(last_day) { @is_used_within(count, days_between(@day, last_day)) }
+    if @use_by is some(last_day) { @fits(count, 0, days_between(@day, last_day)) }
+  } by {
+    unfold @has_room_for(count)
+    unfold @is_finished(count)
+    if @use_by is some(last_day) {
+      fits_by_any_later_day(self, count, @days_fresh(), days_between(@day, last_day))
+    }
   }
 
-  if needed > limit { return @advice_to_buy(limit, :would_spoil) }
+  if needed > limit {
+    return @advice_to_buy(limit, if limit == @most_finished() { :would_spoil } else { :crowds_out })
+  }
+
   if round_up_to_offer(@tag, @verdict, needed) is some(rounded) and rounded <= limit {
     return @advice_to_buy(rounded, :completes_offer)
   }
@@ -295,7 +384,7 @@ fn Situation.advice_to_buy(self, count: Packages, reason: Reason) -> Advice {
   claim result.spoils_at_home == @has_too_much()
 
   keeps = @habit.keeps.days()
-  (short, _) = @shortfall(keeps)
+  (short, _) = @shortfall(@stocked(), keeps)
   total = @tag.size.magnitude() * count * 1000 * @habit.interval.days() + @stocked()
   days = total / (@habit.amount.magnitude() * 1000)
   spoils_at_home = short < 0 or (@at_home is some(:in_pantry(usable)) and usable.will_spoil)
@@ -370,52 +459,4 @@ proof fn lasts_in_crumbs(
   require interval > 0 and scale > 0 and daily * interval == usage * scale
   require crumbs * interval <= usable * scale and days * daily <= crumbs
   claim days * usage <= usable
-}
-
-// What she's told to buy is finished before it spoils, however many of the pantry's lots go first.
-pub proof fn new_lot_is_finished_in_time(given: Situation, now: Pantry, ahead: Int) {
-  spec habit = given.habit
-
-  require now.scale % habit.interval.days() == 0 and 0 <= ahead <= now.lots.size
-  require given.at_home is some(:in_pantry(usable)) and usable.is_part_of(now, habit)
-
-  claim if given.advise() returns some(advice) and advice.count > 0 {
-    bought = advice.count * 1000 * Int(given.tag.size.magnitude()) * now.scale
-    now.used_before(habit, habit.keeps.days(), ahead) + bought
-      <= now.daily_use(habit) * given.days_fresh()
-  }
-
-  pantry.more_lots_give_more(now, habit, habit.keeps.days(), ahead, now.lots.size)
-  if given.advise() returns some(advice)
-      and advice.count > 0
-      and given.at_home is some(:in_pantry(usable)) {
-    prove given.is_used_within(advice.count, given.days_fresh())
-    holds_in_crumbs(
-      now.used_before(habit, habit.keeps.days(), now.lots.size),
-      Int(usable.amount),
-      advice.count * 1000 * Int(given.tag.size.magnitude()),
-      Int(now.daily_use(habit)),
-      Int(habit.amount.magnitude()) * 1000,
-      given.days_fresh(),
-      habit.interval.days(),
-      now.scale,
-    )
-  }
-}
-
-proof fn holds_in_crumbs(
-  crumbs: Int,
-  usable: Int,
-  bought: Int,
-  daily: Int,
-  usage: Int,
-  days: Int,
-  interval: Int,
-  scale: Int,
-) {
-  require interval > 0 and scale > 0 and daily * interval == usage * scale
-  require crumbs * interval <= usable * scale and bought * interval + usable <= days * usage
-  claim crumbs + bought * scale <= daily * days
-
-  mul_monotonic(bought * interval + usable, days * usage, scale)
 }

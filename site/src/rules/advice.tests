@@ -116,7 +116,9 @@ test "there's no advice across measures" {
 
 test "whatever is advised is used up while it's fresh" (given: Situation) {
   advice = given.advise() else return
-  expect advice.count == 0 or advice.days_supplied <= given.days_fresh()
+  (bought, habit) = (given.tag.size.magnitude() * advice.count, given.habit)
+  expect bought * habit.interval.days() <= habit.amount.magnitude() * given.days_fresh()
+  expect advice.days_supplied <= habit.keeps.days()
 
   // A lot in the pantry may spoil sooner than a new package would.
   has_old_lot = given.at_home is some(:in_pantry(usable)) and usable.will_spoil

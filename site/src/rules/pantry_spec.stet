@@ -40,6 +40,13 @@ pub spec fn Pantry.used_before(self, habit: Habit, days: Int, count: Int) -> Int
   max(earlier, min(earlier + lot.in_use(habit), @daily_use(habit) * time))
 }
 
+// The days that she has to use a lot in.
+pub spec fn Pantry.days_to_use(self, habit: Habit, at: Int) -> Int {
+  require 0 <= at < @lots.size
+
+  min(habit.keeps.days(), @lots[at].days_fresh(@day, habit) else habit.keeps.days())
+}
+
 pub spec fn Pantry.portion(self, habit: Habit, days: Int, at: Int) -> Int {
   require 0 <= at < @lots.size and @scale % habit.interval.days() == 0
 
@@ -83,4 +90,55 @@ pub proof fn more_lots_give_more(now: Pantry, habit: Habit, days: Int, fewer: In
   claim now.used_before(habit, days, fewer) <= now.used_before(habit, days, more)
 
   if fewer < more { more_lots_give_more(now, habit, days, fewer, more - 1) }
+}
+
+// It's `now` with one more lot, at `place`, and the lots are in the order that they spoil.
+pub spec fn Pantry.adds_lot_to(self, now: Pantry, habit: Habit, place: Int) -> Bool {
+  (@day, @scale, @lots.size) == (now.day, now.scale, now.lots.size + 1)
+    and @scale % habit.interval.days() == 0
+    and 0 <= place <= now.lots.size
+    and (every at in 0..now.lots.size {
+      now.lots[at] == @lots[if at < place { at } else { at + 1 }]
+    })
+    and every later in 0..@lots.size {
+      every earlier in 0..later { @days_to_use(habit, earlier) <= @days_to_use(habit, later) }
+    }
+}
+
+// She gets through all of a new lot on top of the first `count`, exactly when it fits in its own
+// time, and in that of each lot that it goes before.
+pub proof fn added_lot_is_all_gain(
+  now: Pantry,
+  after: Pantry,
+  habit: Habit,
+  place: Int,
+  count: Int,
+) {
+  require after.adds_lot_to(now, habit, place) and 0 <= count <= now.lots.size
+  require after.lots[place].in_use(habit) > 0
+
+  spec (keeps, daily) = (habit.keeps.days(), now.daily_use(habit))
+  spec (crumbs, fresh) = (after.lots[place].in_use(habit), after.days_to_use(habit, place))
+  spec used = now.used_before(habit, keeps, count)
+  spec fits = crumbs <= daily * fresh and every at in 0..count {
+    now.used_before(habit, keeps, at + 1) + crumbs <= daily * max(fresh, now.days_to_use(habit, at))
+  }
+
+  claim if count <= place {
+    after.used_before(habit, keeps, count) == used and fits == (used + crumbs <= daily * fresh)
+  }
+
+  claim if count >= place {
+    gain = after.used_before(habit, keeps, count + 1) - used
+    gain <= crumbs and fits == (gain == crumbs)
+  }
+
+  claim if fits {
+    used + crumbs <= daily * after.days_to_use(habit, max(count, place))
+  }
+
+  if count > 0 { added_lot_is_all_gain(now, after, habit, place, count - 1) }
+  if count > place {
+    mul_monotonic(after.days_to_use(habit, count - 1), after.days_to_use(habit, count), Int(daily))
+  }
 }

@@ -12,18 +12,36 @@ pub data Holding { key id: Int, lot: Lot, spoils_on: Date?, spoiling: i128 }
 
 pub type Portion = i128 where 0 <= it <= 1_500_000_000_000_000_000_000_000
 
-// What she can use before it spoils. `amount` is in thousandths of a magnitude, times the days in
-// her usage's interval, which is how the advice counts.
-pub data Usable { amount: Portion, days: Int, will_spoil: Bool }
+// A lot's turn to be used. It spoils in `days`, and `used` is what she'll get through of it and the
+// lots before it.
+pub data Turn { days: Int, used: Portion }
+
+// What she can use before it spoils. The amounts are in thousandths of a magnitude, times the days
+// in her usage's interval, which is how the advice counts.
+pub data Usable { amount: Portion, days: Int, will_spoil: Bool, turns: List<Turn> }
+
+// It's these crumbs, rounded up.
+pub spec fn is_portion_of(amount: Portion, crumbs: Int, now: Pantry, habit: Habit) -> Bool {
+  (Int(amount) - 1) * now.scale < crumbs * habit.interval.days() <= Int(amount) * now.scale
+}
+
+spec fn Turn.is_of(self, now: Pantry, habit: Habit, at: Int) -> Bool {
+  require 0 <= at < now.lots.size and now.scale % habit.interval.days() == 0
+
+  @days == now.days_to_use(habit, at)
+    and is_portion_of(@used, now.used_before(habit, habit.keeps.days(), at + 1), now, habit)
+}
 
 // It's all that she'll get through of the lots, and those are the whole days that it takes.
 pub spec fn Usable.is_part_of(self, now: Pantry, habit: Habit) -> Bool {
   require now.scale % habit.interval.days() == 0
 
   (used, daily) = (now.used_before(habit, habit.keeps.days(), now.lots.size), now.daily_use(habit))
-  (Int(@amount) - 1) * now.scale < used * habit.interval.days() <= Int(@amount) * now.scale
+  is_portion_of(@amount, used, now, habit)
     and @days * daily <= used < (@days + 1) * daily
     and @will_spoil == (used < now.lots.sum(lot => Int(lot.left)))
+    and @turns.size == now.lots.size
+    and every at in 0..now.lots.size { @turns[at].is_of(now, habit, at) }
 }
 
 pub type Unknown = no_usage | other_measure(Measure)
@@ -84,16 +102,33 @@ fn outlook_for(now: Pantry, usage: Habit?) -> Outlook {
     return :unknown(:other_measure(stray.size.measure()))
   }
 
-  usable = now.portions(habit, habit.keeps.days()).sum()
+  keeps = habit.keeps.days()
+  var usable: i128 = 0, turns = List<Turn>()
+  for at, portion in now.portions(habit, keeps) {
+    invariant usable == now.used_before(habit, keeps, at)
+    invariant turns.size == at and every i in 0..at { turns[i].is_of(now, habit, i) }
 
-  // It's rounded up, so that the advice never finds room that isn't there.
-  step = now.scale / habit.interval.days()
-  proof rounds_up(Int(usable), step, habit.interval.days())
+    usable += portion
+    days = min(keeps, now.lots[at].days_fresh(now.day, habit) else keeps)
+    turns.push(Turn { days, used: as_portion(usable, now, habit) })
+  }
+
   :known(Usable {
-    amount: (usable + step - 1) / step,
+    amount: as_portion(usable, now, habit),
     days: Int(usable / now.daily_use(habit)),
     will_spoil: usable < now.lots.sum(lot => lot.left),
+    turns,
   })
+}
+
+// It's rounded up, so that the advice never finds room that isn't there.
+fn as_portion(crumbs: i128, now: Pantry, habit: Habit) -> Portion {
+  proved require crumbs >= 0 and now.scale % habit.interval.days() == 0
+  claim is_portion_of(result, Int(crumbs), now, habit)
+
+  step = now.scale / habit.interval.days()
+  proof rounds_up(Int(crumbs), step, habit.interval.days())
+  (crumbs + step - 1) / step
 }
 
 pub fn Supply.days(self) -> Int? {
