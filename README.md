@@ -19,13 +19,9 @@ A first visit opens on a sample book, which is kept apart from your own. Press "
 
 Serve site/dist at the top of a site, with index.html as the answer to any unknown path. A release has a service worker, so that it can open without a signal.
 
-## Open questions
-
-- **Should the usual price count as high in a book that has little but sales?** Butter at $4.50 is a "High price" beside three $3.00 sales and nothing else, so it gets a week's worth. That changes cases 1 to 4 of "Two wrong answers to how many to buy", which the latest ticket doesn't list among the old answers that change. With 2 lb at home, it's now "None needed" and not "Buy 1". For now the count follows the rank, as that ticket's rule says.
-
 ## The rules that it keeps
 
-The proofs cover the calculations. Reading what you type, handing the right facts to each calculation, showing its answer and not crashing are only tested. REVIEWS.md lists the bugs that are known.
+The proofs cover the calculations. Reading what you type, handing the right facts to each calculation, showing its answer and not crashing are only tested. Four of the bugs in REVIEWS.md remain, numbers 2, 5, 6 and 9, and each is named below.
 
 **Prices by weight are never compared with prices by volume or count.** An item that's sold in two ways has two histories.
 - Proved: each history has all of the item's prices in its own measure, and none in another. Every comparison of exact unit prices, every shrink and every cost in the basket stays within one measure. There's no advice unless the package, your usage and any packs at home are all in one measure. Each unit has the right measure and its legal size, except that the US units are rounded up by under 0.002%. Those convert to each other exactly.
@@ -39,7 +35,7 @@ The proofs cover the calculations. Reading what you type, handing the right fact
 - Proved: as the days pass, spoiled lots drop out, and no lot comes back or grows. What's left in your usage's measure falls by at least your usage each day, until it's gone. A new usage or keeping time only applies from today.
 - Proved: the days of supply are the whole days that the lots last, if each in turn is used until it's finished or spoils. You're warned of spoiling exactly when that would leave some unused. The supply is known exactly when the item has a usage and every lot is in its measure.
 - Only tested, against a model that lives through every day: the order of the lots, that no more is taken off than was used or spoiled, and what adding, correcting, removing, buying and Undo do. Also only tested are that opening the page saves nothing, the amount that will spoil, and what the screens show.
-- Known bugs: two Undos can put back what's gone. A purchase can be lost if the device's date has gone back.
+- Known bugs: two Undos that are pressed oldest first can leave food in the pantry that was never there (2). If the device's date has gone back past an item's last change, a purchase is aged from that later day, so it can spoil sooner than the advice said, or be lost (5).
 
 **You're never told to buy more than you can use before it spoils, or so much that something at home spoils instead,** in the Aisle or on the list for the trip. That holds even if the next package would be free or complete a good offer, and the answer may be none.
 - Proved: if you're told to buy any, they alone can be used by any use-by date. They and the packs at home, each at its own size, get used up within the time that the item keeps. Of the pantry, that counts the part that you can use before it spoils. A week is 7 days, a month 30 and a year 365.
@@ -80,7 +76,7 @@ The proofs cover the calculations. Reading what you type, handing the right fact
 
 **The page never shows an unsaved change to your book without a warning.** The warning is on every screen of that tab, in the sample too, and has a button for a backup. It can't be dismissed, and goes once everything is saved. The next change tries again. Changes to the sample itself only get a notice.
 - Only tested: that includes random steps in two tabs, after each of which a tab has to warn exactly when its book isn't the stored one.
-- Known bug: once a save has failed in one tab and another tab has saved something else, the first can't save until it's reloaded. It keeps its warning, and its backup lacks the other tab's changes.
+- Known bug (9): once a save has failed in one tab and another tab has saved something else, the first can't save until it's reloaded. It keeps its warning, and its backup lacks the other tab's changes.
 
 **Record adds just the number that you last typed for this tag, or else the advised one,** and never uses another tag's entries.
 - Proved: nothing that's in the use-by field is read as no date at all.
@@ -100,6 +96,7 @@ The proofs cover the calculations. Reading what you type, handing the right fact
 - Proved: a backup is only restored, or an item deleted, after you've answered yes to a question. A restore brings all of the backup's items.
 - Proved: deleting an item loses no other. Correcting or deleting a price loses no other price, and leaves the lots alone. Correcting a store's capitals changes them throughout the book.
 - Only tested: what the question says, which item or price a button acts on, the Undo of a deleted price, and saving.
+- Known bug (6): the Undo of a deleted price puts it last among that day's, which can change the sales and the price on a Book card.
 
 The limits on sizes and prices, and that an offer saves something, are checked whenever a form, a backup or the saved book is read.
 
@@ -107,7 +104,7 @@ The limits on sizes and prices, and that an offer saves something, are checked w
 
 The brief leaves these open.
 
-- **A rank** is among the item's other prices up to that day, with each offer taken in full. The cheapest third is good and the dearest third is high, with ties counted half on each side.
+- **A rank** is among the item's other prices up to that day, with each offer taken in full. The cheapest third is good and the dearest third is high, with ties counted half on each side. The count follows the rank even in a book that has little but sales, where the usual price is a high one.
 - **A sale** is a price that you marked as one, an offer, or a price that's at least 10% under half or more of the last three unmarked prices for that package at that store, unless it's an everyday price or offer. Sightings no more than 10 days apart are one sale.
 - **An everyday offer** is a "Some free" or "Bundle" offer that's been noted with the same terms, for the same package at the same store, at most 10 days apart each time, for more than 28 days from first to last. The tag that you're typing counts as a sighting. The terms are the offer's own, such as "2 for $9.50", so the price of one may change, and a size within 1% of the run's last, on an earlier day, is the same package. Other notes in between don't break a run. No sighting in such a run is counted, labeled or charted as a sale. It's still an offer for its unit price, its rank, the bill and the basket, where it lowers the cost "With sales and offers". An offer that's noted less often can't be told from a string of sales, and is counted as those.
 - **An everyday price** is a price with no "Some free" or "Bundle" offer that has had such a run, at exactly the same price. Sightings count whether or not you marked them "On sale". None of them is counted, labeled or charted as a sale, and each is a usual price for the basket. Your mark is kept, and shows when you correct the price. Unmarked sightings are still what a later drop of 10% is measured from. A price that's noted more than 10 days apart never becomes an everyday one, so a standing "On sale" tag that you note every other week is a string of sales, and the start of a lasting cut is a sale.
