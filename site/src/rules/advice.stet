@@ -161,12 +161,6 @@ proof fn more_lasts_longer(given: Situation, fewer: Int, more: Int, days: Int) {
   claim if fewer <= more and given.lasts(fewer, days) { given.lasts(more, days) }
 }
 
-proof fn fits_by_any_later_day(given: Situation, count: Int, sooner: Int, later: Int) {
-  claim if count > 0 and given.fits(count, 0, sooner) and sooner <= max(later, 0) {
-    given.fits(count, 0, later)
-  }
-}
-
 // Returns the amount at home, in thousandths of a magnitude, times the days in her interval.
 fn Situation.stocked(self) -> i128 {
   match @at_home {
@@ -359,12 +353,6 @@ pub fn Situation.advise(self) -> Advice? {
   // What's used while it's fresh is used by the use-by date.
   prove every count in 1..=limit {
     if @use_by is some(last_day) { @fits(count, 0, days_between(@day, last_day)) }
-  } by {
-    unfold @has_room_for(count)
-    unfold @is_finished(count)
-    if @use_by is some(last_day) {
-      fits_by_any_later_day(self, count, @days_fresh(), days_between(@day, last_day))
-    }
   }
 
   if needed > limit {

@@ -75,9 +75,6 @@ pub proof fn no_use_by_means_the_full_time(given: Situation, count: Packages, no
       pantry.more_lots_give_more(now, habit, keeps, at + 1, now.lots.size)
     }
   }
-
-  unfold given.has_room_for(count)
-  unfold given.is_finished(count)
 }
 
 // Rounding up what's at home changes no answer, since the other terms are whole.

@@ -127,7 +127,6 @@ fn as_portion(crumbs: i128, now: Pantry, habit: Habit) -> Portion {
   claim is_portion_of(result, Int(crumbs), now, habit)
 
   step = now.scale / habit.interval.days()
-  proof rounds_up(Int(crumbs), step, habit.interval.days())
   (crumbs + step - 1) / step
 }
 
@@ -161,11 +160,4 @@ pub fn Supply.left(self) -> List<Rough> {
 pub fn Supply.spoiling(self) -> Rough? {
   crumbs = @lots.sum(held => held.spoiling)
   if crumbs > 0 { @rough(crumbs, try @usage_unit) } else { none }
-}
-
-proof fn rounds_up(crumbs: Int, step: Int, interval: Int) {
-  require crumbs >= 0 and step > 0 and interval > 0
-
-  spec steps = (crumbs + step - 1) / step
-  claim (steps - 1) * (step * interval) < crumbs * interval <= steps * (step * interval)
 }
