@@ -279,8 +279,8 @@ fn Model.count(self, at_home: Int, shelf: Shelf) -> (Int, Bool) {
   (if @is_too_many(whole, shelf) { count } else { whole }, false)
 }
 
-test "the count stops just where more would be thrown out, and blames what would be" (
-  lots: List<(Few, Age, Days?)>,
+fn expect_model_count(
+  lots: [(Few, Age, Days?)],
   habit: (Few, Few, Days),
   days: Age,
   typed_halves: Few?,
@@ -288,7 +288,7 @@ test "the count stops just where more would be thrown out, and blames what would
 ) {
   var item = Item { name: "Rice", pantry: Pantry { day: today } }, model = Model {}
   take_step(edit item, edit model, :use_at(habit.0, habit.1, habit.2, false))
-  for (halves, ago, use_in) in lots.first_items(3) {
+  for (halves, ago, use_in) in lots {
     take_step(edit item, edit model, :add(halves, 1, false, ago, use_in))
   }
 
@@ -327,4 +327,35 @@ test "the count stops just where more would be thrown out, and blames what would
   expect (given.reason == :would_spoil)
     == (is_cut_short and one_more.waste(of_lot: one_more.added) > 0)
   expect count == 0 or model.after_buying(count, shelf).outlook()?.0 == given.days_supplied
+}
+
+test "the count stops just where more would be thrown out, and blames what would be" (
+  lots: List<(Few, Age, Days?)>,
+  habit: (Few, Few, Days),
+  days: Age,
+  typed_halves: Few?,
+  shelf: Shelf,
+) {
+  expect_model_count(lots.first_items(3), habit, days, typed_halves, shelf)
+}
+
+// Generated lots seldom leave just too little time, so this tries every small case of that.
+test "that holds with two lots that spoil before, with or after the new packages" {
+  amounts: List<Few> = [1, 4, 7]
+  dates: List<Days?> = [4, 6, 9, none]
+  (first, second, size) = (amounts[each(0..3)], amounts[each(0..3)], each(1, 2))
+  for first_date in dates {
+    for second_date in dates {
+      for use_in in 1..=9 {
+        shelf = Shelf { size, group: 3, verdict: :ordinary, use_in, sale_in: 7 }
+        expect_model_count(
+          [(first, 0, first_date), (second, 1, second_date)],
+          (2, 3, 9),
+          1,
+          none,
+          shelf,
+        )
+      }
+    }
+  }
 }
