@@ -54,7 +54,7 @@ fn explain(given: Advice) -> Text {
     :would_spoil if given.count == 0 => "Even one would spoil before you finished it."
     :would_spoil => "You'll have enough for {lasts}. Any more would spoil."
     :crowds_out if given.count == 0 =>
-      "You'd use it first, and some of what's at home would then spoil."
+      "You'd use the new one first, and some of what's at home would then spoil."
     :crowds_out =>
       "You'll have enough for {lasts}. With any more, some of what's at home would spoil."
   }

@@ -723,8 +723,11 @@ test "she buys no more than leaves time for what's at home, and is told that's w
     == ["Buy 1", "21 days", "You'll have enough for 21 days. {no_more}"]
 
   tab = open_tag(stocked(item, 3, use_by: days_ago(-21)))
-  expect advised_by(tab, "2027-03-15")
-    == ["Skip it", "21 days", "You'd use it first, and some of what's at home would then spoil."]
+  expect advised_by(tab, "2027-03-15") == [
+    "Skip it",
+    "21 days",
+    "You'd use the new one first, and some of what's at home would then spoil.",
+  ]
 
   short_lived = butter(keeps: 28, also: usual_butter)
   for is_typed in [false, true] {
