@@ -79,7 +79,7 @@ The proofs cover the calculations. Reading what you type, handing the right fact
 - Known bug (9): once a save has failed in one tab and another tab has saved something else, the first can't save until it's reloaded. It keeps its warning, and its backup lacks the other tab's changes.
 
 **Record adds just the number that you last typed for this tag, or else the advised one,** and never uses another tag's entries.
-- Proved: nothing that's in the use-by field is read as no date at all.
+- Proved: a use-by date is only read as none if the browser says that its field is blank. Asking the browser, and stopping the count and the purchase, are only tested.
 - Only tested, against a model, through random corrections, saves, new tags, screens and days: what each field holds, and the lot that Record adds.
 
 **A book that can't be read stays downloadable until you agree to discard it.**
@@ -114,7 +114,7 @@ The brief leaves these open.
 - **An offer's group is completed** if you need any of it and the tag is a "Good price" or "Lowest yet". At the other ranks, you have to need at least half of it, or the rest has to cost nothing. At any rank, it isn't completed if any would spoil or that makes over 9,999, and you're then told to buy no more than you need. An offer that saves nothing is refused.
 - **Advice** is only for a price that's dated today. While "Packs at home" is blank, it counts the part of your pantry that you can use before it spoils, and warns of the rest. A typed number, even 0, overrides the pantry. A month is 30 days.
 - **A count is too many** just when recording it would leave more to spoil, of the new packs or of what's at home, than buying none would. What spoils first is used first, so a package with an early use-by date goes before older ones that keep longer. The reason blames the new package if one more would itself spoil, and otherwise what's at home.
-- **A date that can't be read** is one that's half typed, doesn't exist, or has a year of other than four digits. It stays in its field to be corrected. But a browser can't put back a date that's half typed or doesn't exist, so that use-by date is blank after a look at another screen, and the tag's date is its last good one. While it's the use-by date, there's no count and no purchase, and the advice says why. While it's the tag's own date, the tag isn't judged.
+- **A date that can't be read** is one that's half typed, doesn't exist, or has a year of other than four digits. While it's the use-by date, there's no count and no purchase, and the advice says why. While it's the tag's own date, the tag isn't judged. It stays in its field to be corrected, except after a look at another screen. The tag's date is then its last good one, and a use-by date that's half typed or doesn't exist is blank, since a browser can't put those back.
 - **What you type beside a tag** belongs to that tag: the packs at home, their size, the use-by date and your own number in "I bought". They last through any correction, a save and a look at another screen. Record and a new day clear all but the date.
 - **A new tag** starts without those, even for the same item. It begins with a Trip line, "Note a price", "Clear", a change to the item's name other than its capitals, or anything that you type in the form after a save. "Note another" takes you to the form, and the saved tag stays on show with its entries until you type there.
 - **Typed packs at home** have a size of their own. It starts as the tag's when you enter their number, and after that only you change it. It's forgotten with the number. There's no count and no bill while they're in another measure than the tag, or their number or size can't be read. They're taken to keep for the item's full time from today. The use-by date is the shelf package's and doesn't shorten that, so when it comes sooner, the last bar is called "Shelf use-by" and not "Keeps".
