@@ -3,7 +3,7 @@ import random
 import test_tabs { BrowserTab, css, open_tab, wait }
 import ./rules/book { Book }
 import ./rules/item { Item }
-import ./steps { book_of, choose_backup, copy_tag, saved_items }
+import ./steps { copy_tag, restore_items, saved_items }
 
 with test_tabs
 
@@ -161,8 +161,7 @@ test "whatever happens in either of two tabs, an unreadable book goes only when 
       }
       :restore => {
         tab.click("Settings")
-        choose_backup(tab, `{"price_book":` + json.encode(book_of([Item { name: "Jam" }])) + "}")
-        tab.click("Restore")
+        restore_items(tab, [Item { name: "Jam" }])
         expect saved_names(tab) == ["Jam"]
       }
       :reload => tab.reload()

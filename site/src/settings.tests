@@ -1,18 +1,15 @@
-import test_tabs { BrowserTab, css, open_tab }
+import test_tabs { css, open_tab }
 import ./rules/examples { butter, ounces, seen, stocked, today }
 import ./rules/item { Item }
 import ./rules/sample { sample_book }
-import ./steps { book_of, choose_backup, copy_tag, open_with, saved_items }
+import ./steps {
+  backup_of, book_of, choose_backup, copy_tag, open_with, restore_items, saved_items,
+}
 
 with test_tabs
 
 const tea = Item { name: "Tea", notes: [seen(7, 4, 5)], in_basket: ounces(8) }
 const rice = Item { name: "Rice", notes: [seen(3, 40, 2)], in_basket: ounces(40) }
-
-fn restore_items(tab: BrowserTab, items: [Item]) {
-  choose_backup(tab, json.encode(Backup { price_book: book_of(items) }))
-  tab.click("Restore")
-}
 
 test "a backup brings a whole book back, but only once she agrees" {
   tab = open_with([tea], address: "/settings")
@@ -38,7 +35,7 @@ test "an older book or backup opens with an empty pantry" {
     tab.store(:unsent, "book", older_book)
     tab.reload()
   } else {
-    choose_backup(tab, `{"price_book":` + older_book + "}")
+    choose_backup(tab, backup_of(older_book))
     tab.click("Restore")
   }
 
@@ -115,7 +112,7 @@ test "no change that's begun in one book lands in another that has taken its pla
 test "a backup replaces an unreadable book, and takes new items whatever its own ids were" {
   tab = open_tab("/settings")
   tab.store(:unsent, "book", "[oops")
-  text = json.encode(Backup { price_book: book_of([tea]) })
+  text = backup_of(json.encode(book_of([tea])))
   expect text.contains(`"next_id":2`)
   choose_backup(tab, text.replace(`"next_id":2`, `"next_id":9223372036854775807`))
   tab.click("Restore")

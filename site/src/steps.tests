@@ -41,16 +41,32 @@ pub fn press_keys(tab: BrowserTab, field: Str, keys: Str) {
 // Returns the advice's headline and its receipt.
 pub fn advised(tab: BrowserTab) -> List<Text> { tab.texts(css(".advice > h2, .receipt li")) }
 
-// The tag is like those of the example butter's sales.
-pub fn copy_alder_sale(tab: BrowserTab) {
+// The sale tag is like those of the example butter's sales.
+pub fn copy_sale_tag(tab: BrowserTab) {
   copy_tag(tab, "Butter", "1", "3", store: "Alder")
   tab.click("On sale")
 }
+
+pub fn open_sale_tag(item: Item) -> BrowserTab {
+  tab = open_with([item])
+  copy_sale_tag(tab)
+  tab
+}
+
+// Returns the backup of a book's saved text. It's written out here, and not by the page's code, so
+// that a change to the format is noticed.
+pub fn backup_of(saved_book: Str) -> Text { `{"price_book":` + saved_book + "}" }
 
 pub fn choose_backup(tab: BrowserTab, contents: [u8]) {
   tab.add_file("backup.json", "application/json", contents)
   tab.click("Restore a backup")
   tab.type(css("input[type=file]"), "backup.json")
+}
+
+// She has to be on the Settings screen.
+pub fn restore_items(tab: BrowserTab, items: [Item]) {
+  choose_backup(tab, backup_of(json.encode(book_of(items))))
+  tab.click("Restore")
 }
 
 // The page is closed meanwhile.

@@ -7,8 +7,8 @@ import ../rules/examples {
 import ../rules/item { Habit, Note, PeriodCount, Span }
 import ../rules/quantity { Quantity }
 import ../steps {
-  advised, begin_lot, come_back, copy_alder_sale, copy_tag, lots_left, open_with, pantry_says,
-  press_keys, saved_items,
+  advised, begin_lot, come_back, copy_sale_tag, copy_tag, lots_left, open_sale_tag, open_with,
+  pantry_says, press_keys, saved_items,
 }
 
 with test_tabs
@@ -377,7 +377,7 @@ test "the count comes back just when the unfinished date has gone from its field
     press_keys(tab, "Use-by date", "backspace")
     expect advised(tab) == ["How many?"]
     for label in clicks { tab.click(label) }
-    if clicks[0] == "Clear" { copy_alder_sale(tab) }
+    if clicks[0] == "Clear" { copy_sale_tag(tab) }
     expect advised(tab)[0] == "Buy 3" and tab.count(css("input:invalid")) == 0
   }
 }
@@ -415,14 +415,8 @@ test "no count is given while any entry that it rests on can't be read" {
   }
 }
 
-fn open_alder_sale(at_birch: [Note]) -> BrowserTab {
-  tab = open_with([butter(also: at_birch)])
-  copy_alder_sale(tab)
-  tab
-}
-
 test "another store's everyday offer doesn't hide the sales" {
-  tab = open_alder_sale(birch_offer(every_week))
+  tab = open_sale_tag(butter(also: birch_offer(every_week)))
   expect advised(tab) == ["Buy 7", "7 × $3.00 $21.00", "Total $21.00"]
   expect tab.has_text(css(".why"), "about every 56 days.")
   expect tab.texts(css(".bars .sale dd:last-child")) == ["49 days"]
@@ -431,13 +425,13 @@ test "another store's everyday offer doesn't hide the sales" {
 }
 
 test "an offer that ran for just 28 days is a sale" {
-  tab = open_alder_sale(birch_offer([48, 41, 34, 27, 20]))
+  tab = open_sale_tag(butter(also: birch_offer([48, 41, 34, 27, 20])))
   expect advised(tab)[0] == "Buy 5" and tab.has_text(css(".why"), "about every 41 days.")
   expect tab.texts(css(".bars .sale dd:last-child")) == ["34 days"]
 }
 
 test "an offer that ran for 29 days is an everyday offer" {
-  tab = open_alder_sale(birch_offer([48, 41, 34, 27, 19]))
+  tab = open_sale_tag(butter(also: birch_offer([48, 41, 34, 27, 19])))
   expect advised(tab)[0] == "Buy 7" and tab.has_text(css(".why"), "about every 56 days.")
 }
 
@@ -470,7 +464,7 @@ test "an old receipt from the start of an everyday offer isn't labeled as a sale
 }
 
 test "another store's everyday price doesn't hide the sales, though its tag says On sale" {
-  tab = open_alder_sale(standing_tag)
+  tab = open_sale_tag(butter(also: standing_tag))
   expect advised(tab) == ["Buy 7", "7 × $3.00 $21.00", "Total $21.00"]
   expect tab.has_text(css(".why"), "about every 56 days.")
   expect tab.texts(css(".bars .sale dd:last-child")) == ["49 days"]
@@ -482,23 +476,27 @@ fn marked(days: [Int]) -> List<Note> { birch_price(days, 4.75, offer: :marked_do
 
 test "a price that stayed for 29 days is an everyday price, however many sightings are marked" {
   (days, marks) = ([48, 41, 34, 27, 19], each(5, 2))
-  tab = open_alder_sale(marked(days[..marks]) + birch_price(days[marks..], 4.75))
+  tab = open_sale_tag(butter(also: marked(days[..marks]) + birch_price(days[marks..], 4.75)))
   expect advised(tab)[0] == "Buy 7" and tab.has_text(css(".why"), "about every 56 days.")
 }
 
 test "a price that stayed for just 28 days, or changed on the way, is no everyday price" {
   changed = marked([48, 41, 27, 19]) + birch_price([34], 4.50, offer: :marked_down)
-  tab = open_alder_sale(if each(false, true) { changed } else { marked([48, 41, 34, 27, 20]) })
+  tab = open_sale_tag(
+    butter(also: if each(false, true) { changed } else { marked([48, 41, 34, 27, 20]) })
+  )
   expect advised(tab)[0] == "Buy 5" and tab.has_text(css(".why"), "about every 41 days.")
 }
 
 test "a cut that has lasted is an everyday price" {
-  tab = open_alder_sale(birch_price([56, 49, 42], 5) + birch_price([35, 28, 21, 14, 7, 0], 4.40))
+  tab = open_sale_tag(
+    butter(also: birch_price([56, 49, 42], 5) + birch_price([35, 28, 21, 14, 7, 0], 4.40))
+  )
   expect advised(tab)[0] == "Buy 7" and tab.has_text(css(".why"), "about every 56 days.")
 }
 
 test "a drop from an unmarked everyday price is still a sale" {
-  tab = open_alder_sale(birch_price(every_week, 5) + birch_price([33], 4))
+  tab = open_sale_tag(butter(also: birch_price(every_week, 5) + birch_price([33], 4)))
   expect advised(tab)[0] == "Buy 4" and tab.has_text(css(".why"), "about every 30 days.")
 }
 
@@ -511,17 +509,11 @@ test "the tag being typed can make an everyday price, and is then not labeled as
   expect tab.has_text(css(".shelf-tag"), "On sale") == (first == 28)
 }
 
-fn open_tag(item: Item) -> BrowserTab {
-  tab = open_with([item])
-  copy_alder_sale(tab)
-  tab
-}
-
 fn in_pantry(tab: BrowserTab) -> List<Text> { tab.texts(css(".in-pantry")) }
 
 test "just the part of the pantry that she can use counts, unless she types a number" {
   is_added_today = each(false, true)
-  tab = open_tag(
+  tab = open_sale_tag(
     if is_added_today { butter(keeps: 21) } else { stocked(butter(keeps: 21), 9, ago: 14) }
   )
   if is_added_today {
@@ -543,7 +535,7 @@ test "just the part of the pantry that she can use counts, unless she types a nu
 }
 
 test "the count follows a corrected lot" {
-  tab = open_tag(stocked(stocked(butter(), 4, ago: 14), 3, ago: 7, use_by: days_ago(-7)))
+  tab = open_sale_tag(stocked(stocked(butter(), 4, ago: 14), 3, ago: 7, use_by: days_ago(-7)))
   expect advised(tab)[0] == "Buy 3" and warns_of_spoiling(tab)
   tab.click("Pantry")
   tab.click("Correct 2 lb of Butter")
@@ -554,7 +546,7 @@ test "the count follows a corrected lot" {
 }
 
 test "a new usage applies to what's left today" {
-  tab = open_tag(stocked(butter(), 7, ago: 14))
+  tab = open_sale_tag(stocked(butter(), 7, ago: 14))
   expect advised(tab)[0] == "Buy 2" and in_pantry(tab) == ["Your pantry has 5 lb."]
   tab.click("Change usage")
   tab.type("We use", "2")
@@ -567,7 +559,7 @@ test "a new usage applies to what's left today" {
 
 test "a lot in another measure gives no count and says why, unless she types a number" {
   bottle = Quantity { amount: 500, unit: :milliliter }
-  tab = open_tag(stocked(stocked(butter(), 7, ago: 14), 1, size: bottle))
+  tab = open_sale_tag(stocked(stocked(butter(), 7, ago: 14), 1, size: bottle))
   expect advised(tab) == ["How many?"]
   expect tab.has_text(css(".in-pantry"), "A lot in your pantry is by volume, and your usage isn't")
   tab.type("Packs at home", "5")
@@ -620,7 +612,7 @@ test "an ordinary or a good price still gets enough to reach the next sale" {
   tab = open_at_birch(butter(also: usual_butter), "4.50")
   expect judged(tab) == ["Ordinary price", "Buy 7", "Total $31.50"]
   expect not tab.has_text(css(".why"), "a week")
-  copy_alder_sale(tab)
+  copy_sale_tag(tab)
   expect judged(tab) == ["Good price", "Buy 7", "Total $21.00"]
   expect not tab.has_text(css(".why"), "a week")
 }
@@ -701,7 +693,7 @@ fn advised_by(tab: BrowserTab, use_by: Str) -> List<Text> {
 test "a package that spoils before what's at home is used first" {
   is_typed = each(false, true)
   item = butter(also: usual_butter)
-  tab = open_tag(if is_typed { item } else { stocked(item, 3) })
+  tab = open_sale_tag(if is_typed { item } else { stocked(item, 3) })
   if is_typed { tab.type("Packs at home", "3") }
   expect advised_by(tab, "2027-03-08")
     == ["Buy 1", "28 days", "You'll have enough for 28 days. Any more would spoil."]
@@ -719,10 +711,10 @@ test "a package that spoils before what's at home is used first" {
 test "she buys no more than leaves time for what's at home, and is told that's why" {
   item = butter(also: usual_butter)
   no_more = "With any more, some of what's at home would spoil."
-  expect advised_by(open_tag(stocked(item, 2, use_by: days_ago(-21))), "2027-03-15")
+  expect advised_by(open_sale_tag(stocked(item, 2, use_by: days_ago(-21))), "2027-03-15")
     == ["Buy 1", "21 days", "You'll have enough for 21 days. {no_more}"]
 
-  tab = open_tag(stocked(item, 3, use_by: days_ago(-21)))
+  tab = open_sale_tag(stocked(item, 3, use_by: days_ago(-21)))
   expect advised_by(tab, "2027-03-15") == [
     "Skip it",
     "21 days",
@@ -731,7 +723,7 @@ test "she buys no more than leaves time for what's at home, and is told that's w
 
   short_lived = butter(keeps: 28, also: usual_butter)
   for is_typed in [false, true] {
-    other = open_tag(if is_typed { short_lived } else { stocked(short_lived, 3) })
+    other = open_sale_tag(if is_typed { short_lived } else { stocked(short_lived, 3) })
     if is_typed { other.type("Packs at home", "3") }
     expect advised_by(other, "2027-03-22")
       == ["Buy 1", "28 days", "You'll have enough for 28 days. {no_more}"]

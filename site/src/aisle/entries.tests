@@ -1,16 +1,9 @@
 import random
 import test_tabs { BrowserTab, css, wait }
 import ../rules/examples { butter, days_ago, stocked, usual_butter }
-import ../rules/item { Item }
-import ../steps { advised, copy_alder_sale, open_with, pantry_says, saved_items }
+import ../steps { advised, copy_sale_tag, open_sale_tag, pantry_says, saved_items }
 
 with test_tabs
-
-fn open_sale(item: Item) -> BrowserTab {
-  tab = open_with([item])
-  copy_alder_sale(tab)
-  tab
-}
 
 fn copy_from_trip(tab: BrowserTab) {
   tab.click("Trip")
@@ -27,7 +20,7 @@ fn pantry_after_recording(tab: BrowserTab) -> List<Text> {
 
 test "the packs that she typed three weeks ago aren't counted, or put back in the pantry" {
   set_time_limit(5m)
-  tab = open_sale(stocked(butter(keeps: 14, also: usual_butter), 2))
+  tab = open_sale_tag(stocked(butter(keeps: 14, also: usual_butter), 2))
   tab.type("Packs at home", "2")
   tab.click("Save price")
   wait(24h * 21)
@@ -38,7 +31,7 @@ test "the packs that she typed three weeks ago aren't counted, or put back in th
 }
 
 test "a tag that's left overnight loses its packs at home, and keeps its use-by date" {
-  tab = open_sale(stocked(butter(keeps: 14, also: usual_butter), 2))
+  tab = open_sale_tag(stocked(butter(keeps: 14, also: usual_butter), 2))
   tab.type("Packs at home", "2")
   tab.type("Use-by date", "2027-03-15")
   wait(16h)
@@ -48,7 +41,7 @@ test "a tag that's left overnight loses its packs at home, and keeps its use-by 
 
 test "the last trip's use-by date isn't used for today's tag" {
   set_time_limit(5m)
-  tab = open_sale(butter(also: usual_butter))
+  tab = open_sale_tag(butter(also: usual_butter))
   tab.type("Use-by date", "2027-03-15")
   expect advised(tab)[0] == "Buy 2"
   tab.click("Record")
@@ -61,7 +54,7 @@ test "the last trip's use-by date isn't used for today's tag" {
 }
 
 test "her own number outlasts a retyped price, the history and a new offer" {
-  tab = open_sale(butter(also: usual_butter))
+  tab = open_sale_tag(butter(also: usual_butter))
   tab.type("I bought", "2")
   tab.type("Price for one", "")
   tab.type("Price for one", "2.99")
@@ -76,13 +69,13 @@ test "her own number outlasts a retyped price, the history and a new offer" {
 }
 
 test "the number follows the advice again for a new tag, or on a new day" {
-  tab = open_sale(butter(also: usual_butter))
+  tab = open_sale_tag(butter(also: usual_butter))
   tab.type("I bought", "2")
   if each(false, true) {
     wait(16h)
   } else {
     tab.click("Clear")
-    copy_alder_sale(tab)
+    copy_sale_tag(tab)
   }
 
   expect tab.value("I bought") == "7"
@@ -122,7 +115,7 @@ fn copy_next_tag(tab: BrowserTab, edit model: Model, way: Int) {
     tab.type("Package size", "1")
     tab.type("Price for one", "3")
   } else {
-    copy_alder_sale(tab)
+    copy_sale_tag(tab)
   }
 
   model = Model {}
@@ -153,7 +146,7 @@ fn record_and_undo(tab: BrowserTab, edit model: Model) {
 
 test "whatever she does, the fields hold just what she typed for this tag" {
   set_time_limit(5m)
-  tab = open_sale(stocked(butter(also: usual_butter), 1, ago: 7))
+  tab = open_sale_tag(stocked(butter(also: usual_butter), 1, ago: 7))
   var dice = random.new(each(1..=4)), model = Model {}
   for _ in 0..50 {
     match Step.all[dice.below(Step.all.size)] {

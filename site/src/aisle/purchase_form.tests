@@ -1,18 +1,11 @@
 import test_tabs { BrowserTab, css, open_tab }
 import ../rules/examples { butter, stocked, usual_butter }
-import ../rules/item { Item }
 import ../steps {
-  advised, come_back, copy_alder_sale, copy_tag, lots_left, open_with, pantry_says, press_keys,
-  saved_items,
+  advised, come_back, copy_sale_tag, copy_tag, lots_left, open_sale_tag, open_with, pantry_says,
+  press_keys, saved_items,
 }
 
 with test_tabs
-
-fn open_tag(item: Item) -> BrowserTab {
-  tab = open_with([item])
-  copy_alder_sale(tab)
-  tab
-}
 
 fn enter_purchase(tab: BrowserTab, count: Str) {
   tab.type("I bought", count)
@@ -29,7 +22,7 @@ fn lots(tab: BrowserTab) -> List<Text> {
 
 test "a double click records one price and one lot, and Undo keeps the price" {
   set_time_limit(120s)
-  tab = open_tag(butter())
+  tab = open_sale_tag(butter())
   expect advised(tab)[0] == "Buy 7" and tab.value("I bought") == "7"
   tab.double_click("Record")
   expect advised(tab) == ["None needed"] and tab.has_text(css(".why"), "will last 49 days.")
@@ -43,7 +36,7 @@ test "a double click records one price and one lot, and Undo keeps the price" {
 
 test "a double press on fewer than advised doesn't record the rest" {
   set_time_limit(120s)
-  tab = open_tag(butter())
+  tab = open_sale_tag(butter())
   tab.resize(each(390, 1200), 800)
   tab.type("I bought", "2")
   if each(false, true) {
@@ -57,17 +50,17 @@ test "a double press on fewer than advised doesn't record the rest" {
 }
 
 test "a purchase after the pantry has run out starts afresh" {
-  var tab = open_tag(butter())
+  var tab = open_sale_tag(butter())
   tab.click("Record")
   tab = come_back(tab, 63, "/")
-  copy_alder_sale(tab)
+  copy_sale_tag(tab)
   enter_purchase(tab, "2")
   tab.click("Pantry")
   expect pantry_says(tab) == ["2 lb left", "14 days of supply"]
 }
 
 test "typed packs replace the lots once she records a purchase, and Undo brings those back" {
-  tab = open_tag(stocked(butter(), 7, ago: 14))
+  tab = open_sale_tag(stocked(butter(), 7, ago: 14))
   tab.type("Packs at home", "1")
   expect advised(tab)[0] == "Buy 6" and lots(tab) == ["5 lb"]
   tab.click("Record")
@@ -78,7 +71,7 @@ test "typed packs replace the lots once she records a purchase, and Undo brings 
 }
 
 test "a typed 0 empties the pantry first, and the use-by date is only the new lot's" {
-  tab = open_tag(stocked(butter(), 7, ago: 14))
+  tab = open_sale_tag(stocked(butter(), 7, ago: 14))
   typed = each("0", "2")
   tab.type("Packs at home", typed)
   tab.type("Use-by date", "2027-04-01")
@@ -91,7 +84,7 @@ test "a typed 0 empties the pantry first, and the use-by date is only the new lo
 }
 
 test "the count follows the advice until she types her own" {
-  tab = open_tag(butter())
+  tab = open_sale_tag(butter())
   tab.type("Packs at home", "3")
   expect tab.value("I bought") == "4"
   tab.type("I bought", "9")
@@ -100,7 +93,7 @@ test "the count follows the advice until she types her own" {
 }
 
 test "a price that's already saved isn't saved again, and each Undo takes back its own lot" {
-  tab = open_tag(butter())
+  tab = open_sale_tag(butter())
   tab.click("Save price")
   enter_purchase(tab, "2")
   enter_purchase(tab, "1")
@@ -124,7 +117,7 @@ test "a new item can be bought before it has a usage, but not from an old receip
 }
 
 test "nothing is recorded while the count, the store or the packs at home can't be read" {
-  tab = open_tag(butter())
+  tab = open_sale_tag(butter())
   for count in ["0", "10000", "1.5", "-1", "x", ""] { enter_purchase(tab, count) }
   expect tab.texts(css(".advice .alert")) == ["Enter how many you bought."]
   tab.type("Store", "")
@@ -140,14 +133,14 @@ test "nothing is recorded while the count, the store or the packs at home can't 
 }
 
 test "she's told if what she bought is past its use-by date" {
-  tab = open_tag(butter())
+  tab = open_sale_tag(butter())
   tab.type("Use-by date", "2027-03-01")
   enter_purchase(tab, "1")
   expect tab.has_text(css(".toast"), "Its use-by date has come") and lots(tab) == []
 }
 
 test "a purchase that the browser couldn't store counts once when it's tried again" {
-  tab = open_tag(stocked(butter(), 1))
+  tab = open_sale_tag(stocked(butter(), 1))
   tab.set_storage_full(true)
   tab.click("Record")
   expect tab.is_visible("That couldn't be saved, so it isn't in your pantry.")
@@ -159,9 +152,9 @@ test "a purchase that the browser couldn't store counts once when it's tried aga
 }
 
 test "two tabs that buy at once both keep their lots, and an Undo takes back just one" {
-  first = open_tag(butter())
+  first = open_sale_tag(butter())
   second = open_tab("/")
-  copy_alder_sale(second)
+  copy_sale_tag(second)
   first.type("I bought", "2")
   second.type("I bought", "3")
   first.click("Record")
@@ -173,7 +166,7 @@ test "two tabs that buy at once both keep their lots, and an Undo takes back jus
 
 test "a half-typed use-by date or a slip in the packs at home isn't recorded as a blank" {
   set_time_limit(120s)
-  tab = open_tag(stocked(butter(), 1))
+  tab = open_sale_tag(stocked(butter(), 1))
   before = saved_items(tab)
   if each(false, true) {
     tab.type("Packs at home", "2x")
@@ -189,7 +182,7 @@ test "a half-typed use-by date or a slip in the packs at home isn't recorded as 
 
 test "a use-by date with a short year gets no count and no purchase, and stays to be corrected" {
   set_time_limit(120s)
-  tab = open_tag(butter(also: usual_butter))
+  tab = open_sale_tag(butter(also: usual_butter))
   press_keys(tab, "Use-by date", "0 3 0 8 2 7")
   expect advised(tab) == ["How many?"]
   expect tab.texts(css(".why")) == ["Enter the use-by date's year in full, as four digits."]

@@ -1,7 +1,9 @@
 // Whatever is keyed into a date field is either taken as that date, or stops what rests on it.
 import test_tabs { BrowserTab, css }
 import ../rules/examples { butter, usual_butter }
-import ../steps { advised, begin_lot, copy_alder_sale, open_with, press_keys, saved_items }
+import ../steps {
+  advised, begin_lot, copy_sale_tag, open_sale_tag, open_with, press_keys, saved_items,
+}
 
 with test_tabs
 
@@ -19,16 +21,10 @@ fn key_in(tab: BrowserTab, field: Str, month: Str, day: Str, year: Str) {
   press_keys(tab, field, keys.join(" "))
 }
 
-fn open_sale() -> BrowserTab {
-  tab = open_with([item])
-  copy_alder_sale(tab)
-  tab.type("I bought", "1")
-  tab
-}
-
 test "the use-by date is blank, or limits the count, or the advice says why there's none" {
   set_time_limit(120s)
-  (tab, year) = (open_sale(), years[each(0..years.size)])
+  (tab, year) = (open_sale_tag(item), years[each(0..years.size)])
+  tab.type("I bought", "1")
   for (month, day) in [("04", "12"), ("04", "31"), ("04", ""), ("", "12"), ("", "")] {
     key_in(tab, "Use-by date", month, day, year)
     is_whole = month == "04" and day == "12" and year != ""
@@ -55,7 +51,8 @@ test "the use-by date is blank, or limits the count, or the advice says why ther
 
 test "a tag gets a count and a Record button just when its own date reads as today" {
   set_time_limit(120s)
-  (tab, year) = (open_sale(), years[each(0..years.size)])
+  (tab, year) = (open_sale_tag(item), years[each(0..years.size)])
+  tab.type("I bought", "1")
   for (month, day) in [("03", "01"), ("03", ""), ("", "01"), ("", "")] {
     tab.type("Date", "2027-03-01")
     tab.focus("Item")
@@ -93,14 +90,15 @@ test "a lot is only added by hand once both of its dates can be read" {
 test "an item with no usage is asked for the year too" {
   set_time_limit(120s)
   tab = open_with([])
-  copy_alder_sale(tab)
+  copy_sale_tag(tab)
   key_in(tab, "Use-by date", "04", "12", "27")
   expect tab.texts(css(".why")) == ["Enter the use-by date's year in full, as four digits."]
 }
 
 test "a price isn't saved or corrected while its date can't be read" {
   set_time_limit(120s)
-  tab = open_sale()
+  tab = open_sale_tag(item)
+  tab.type("I bought", "1")
   is_new = each(true, false)
   if not is_new {
     tab.click("Full history")

@@ -7,7 +7,7 @@ with test_tabs
 
 // The coffee goes from $16 to $20 as it shrinks. The rice goes from $9 to $6, and is $4 in its
 // sale.
-const pantry = [
+const items = [
   Item { name: "Coffee", notes: [seen(140, 10, 8), seen(105, 8, 8)], in_basket: ounces(20) },
   Item {
     name: "Rice",
@@ -20,7 +20,7 @@ const pantry = [
 fn totals(tab: BrowserTab) -> List<Text> { tab.texts(css(".stats dd")) }
 
 test "the totals and the rows follow the chosen range" {
-  tab = open_with(pantry, address: "/basket")
+  tab = open_with(items, address: "/basket")
   expect totals(tab) == ["$26.00", "2 items", "+4.0%", "from $25.00", "$4.00", "of today's cost"]
   expect tab.is_visible("Since Oct 12, 2026")
   expect tab.texts(css("tbody tr"))
@@ -30,13 +30,13 @@ test "the totals and the rows follow the chosen range" {
 }
 
 test "the rows sort by cost, and not by how it's written" {
-  tab = open_with(pantry, address: "/basket")
+  tab = open_with(items, address: "/basket")
   tab.click("Now")
   expect tab.texts(css("tbody a")) == ["Rice", "Coffee"]
 }
 
 test "the chart steps down with the usual price, and dips for the week of the sale" {
-  tab = open_with(pantry, address: "/basket?range=quarter")
+  tab = open_with(items, address: "/basket?range=quarter")
   expect tab.texts(css(".grid-line span")) == ["$22.00", "$24.00", "$26.00", "$28.00", "$30.00"]
   usual = tab.attribute(css("polyline.series-0"), "points") else ""
   on_sale = tab.attribute(css("polyline.series-1"), "points") else ""
@@ -45,7 +45,7 @@ test "the chart steps down with the usual price, and dips for the week of the sa
 }
 
 test "the keyboard can reach every figure that the chart shows to a mouse" {
-  tab = open_with(pantry, address: "/basket?range={each("quarter", "year", "everything")}")
+  tab = open_with(items, address: "/basket?range={each("quarter", "year", "everything")}")
   tab.press_in("Show the figures", "enter")
   rows = tab.texts(css("details tbody td")).chunks(3).list().reversed()
   expect rows.size * 2 == tab.count(css(".point"))
@@ -59,7 +59,7 @@ test "the keyboard can reach every figure that the chart shows to a mouse" {
 }
 
 test "an item joins with one package, and leaves without disturbing the others" {
-  tab = open_with(pantry, address: "/basket")
+  tab = open_with(items, address: "/basket")
   tab.type("Items in the basket", "te")
   tab.click(css("[role=option]"))
   expect totals(tab)[..4] == ["$31.00", "3 items", "+3.3%", "from $30.00"]
@@ -68,7 +68,7 @@ test "an item joins with one package, and leaves without disturbing the others" 
 }
 
 test "an amount can be changed, and one in another measure is left out" {
-  tab = open_with(pantry, address: "/basket")
+  tab = open_with(items, address: "/basket")
   tab.click("Change 20 oz of Coffee")
   tab.type("Usual amount: unit", "L")
   tab.click("Save")

@@ -5,7 +5,7 @@ import ../steps { copy_tag, open_with }
 
 with test_tabs
 
-const pantry = [
+const items = [
   Item { name: "Tea", notes: [46, 16].map(ago => seen(ago, 10, 2, offer: :marked_down)) },
   Item { name: "jam", notes: [seen(0, 8, 40), seen(30, 10, 20)] },
   Item { name: "Rice", notes: [45, 15].map(ago => seen(ago, 10, 3, offer: :for_price_of(2, 1))) },
@@ -13,7 +13,7 @@ const pantry = [
 ]
 
 test "items are listed by name, with their latest prices and their news" {
-  tab = open_with(pantry, address: "/book")
+  tab = open_with(items, address: "/book")
   expect tab.texts(css(".item h2")) == ["Flour", "jam", "Rice", "Tea"]
   expect tab.texts(css(".item p"))
     == ["No prices yet", "$5.00 per oz", "$0.150 per oz (taking 2)", "$0.200 per oz"]
@@ -22,7 +22,7 @@ test "items are listed by name, with their latest prices and their news" {
 }
 
 test "the list can be filtered and searched" {
-  tab = open_with(pantry, address: "/book")
+  tab = open_with(items, address: "/book")
   tab.click("Sale soon (1)")
   expect tab.texts(css(".item h2")) == ["Tea"]
   tab.click("Shrunk (1)")
@@ -38,7 +38,7 @@ test "an empty book says how to fill it" {
 }
 
 test "a half-filled form outlasts a look at the history" {
-  tab = open_with(pantry)
+  tab = open_with(items)
   copy_tag(tab, "Rice", "10", "2.50")
   tab.click("Full history")
   expect tab.texts(css("h1")) == ["Rice"]
@@ -47,7 +47,7 @@ test "a half-filled form outlasts a look at the history" {
 }
 
 test "an item's screen starts a new note for it" {
-  tab = open_with(pantry)
+  tab = open_with(items)
   copy_tag(tab, "Rice", "10", "2.50")
   tab.click("Book")
   tab.click(css(".item", showing: "Tea"))

@@ -3,10 +3,10 @@ import ../steps { open_with, saved_items }
 
 with test_tabs
 
-const pantry = [Item { name: "Sopu" }, Item { name: "Rice" }]
+const items = [Item { name: "Sopu" }, Item { name: "Rice" }]
 
 test "an item can be renamed, but not to another's name" {
-  tab = open_with(pantry, address: "/book/1")
+  tab = open_with(items, address: "/book/1")
   tab.click("More")
   tab.click("Rename")
   tab.type("Name", "rice")
@@ -18,7 +18,7 @@ test "an item can be renamed, but not to another's name" {
 }
 
 test "an item is deleted only if she confirms it" {
-  tab = open_with(pantry, address: "/book/1")
+  tab = open_with(items, address: "/book/1")
   tab.click("More")
   tab.click("Delete item")
   tab.click("Cancel")
@@ -26,5 +26,5 @@ test "an item is deleted only if she confirms it" {
   tab.click("More")
   tab.click("Delete item")
   tab.click("Delete it")
-  expect saved_items(tab) == [pantry[1]]
+  expect saved_items(tab) == [items[1]]
 }

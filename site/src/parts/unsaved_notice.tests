@@ -1,9 +1,10 @@
-import json
 import random
 import test_tabs { BrowserTab, css, open_tab, wait }
 import ../rules/examples { butter, usual_butter }
 import ../rules/item { Item }
-import ../steps { begin_lot, book_of, choose_backup, copy_tag, lots_left, open_with, saved_items }
+import ../steps {
+  backup_of, begin_lot, choose_backup, copy_tag, lots_left, open_with, restore_items, saved_items,
+}
 
 with test_tabs
 
@@ -36,8 +37,7 @@ fn add_butter(tab: BrowserTab) {
 
 fn restore_rice(tab: BrowserTab) {
   tab.click("Settings")
-  choose_backup(tab, `{"price_book":` + json.encode(book_of([Item { name: "Rice" }])) + "}")
-  tab.click("Restore")
+  restore_items(tab, [Item { name: "Rice" }])
 }
 
 fn download_backup(tab: BrowserTab) -> Text {
@@ -47,9 +47,7 @@ fn download_backup(tab: BrowserTab) -> Text {
   tab.downloads().last()?.text() else panic("it was downloaded")
 }
 
-fn backup_of_storage(tab: BrowserTab) -> Text {
-  `{"price_book":` + (tab.stored(:unsent, "book") else "") + "}"
-}
+fn backup_of_storage(tab: BrowserTab) -> Text { backup_of(tab.stored(:unsent, "book") else "") }
 
 test "the warning stays on every screen until everything is saved, and a backup has it all" {
   set_time_limit(120s)
