@@ -4,6 +4,7 @@ import ../rules/examples { butter, usual_butter }
 import ../steps {
   advised, begin_lot, copy_sale_tag, open_sale_tag, open_with, press_keys, saved_items,
 }
+import ./aisle_steps { open_butter }
 
 with test_tabs
 
@@ -49,6 +50,54 @@ test "the use-by date is blank, or limits the count, or the advice says why ther
   }
 }
 
+test "a use-by date with no year isn't taken for no date" {
+  set_time_limit(120s)
+  tab = open_butter("1", "lb", "4.50")
+  press_keys(tab, "Use-by date", "0 3 1 0")
+  expect advised(tab) == ["How many?"]
+  expect tab.texts(css(".why")) == ["Finish the use-by date, or leave it out."]
+  for key in "2 0 2 7".words() { tab.press(key) }
+  expect advised(tab)[0] == "Buy 1"
+}
+
+test "the count comes back just when the unfinished date has gone from its field" {
+  set_time_limit(120s)
+  tab = open_butter("1", "lb", "4.50")
+  press_keys(tab, "Use-by date", "0 3")
+  tab.click("On sale")
+  expect advised(tab) == ["How many?"] and tab.count(css("input:invalid")) == 1
+  press_keys(tab, "Use-by date", "backspace")
+  expect advised(tab)[0] == "Buy 3" and tab.count(css("input:invalid")) == 0
+
+  // It outlasts a retyped price, and can then be finished.
+  tab.focus("Item")
+  press_keys(tab, "Use-by date", "0 3 1 0")
+  tab.type("Price for one", "")
+  expect not tab.is_visible(css(".advice"))
+  tab.type("Price for one", "4")
+  expect advised(tab) == ["How many?"] and tab.count(css("input:invalid")) == 1
+  press_keys(tab, "Use-by date", "right right 2 0 2 7")
+  expect advised(tab)[0] == "Buy 1"
+
+  // The field is drawn afresh for a new tag, and after another screen.
+  for clicks in [["Clear", "Aisle"], ["Pantry", "Aisle"]] {
+    tab.type("Use-by date", "2027-03-10")
+    press_keys(tab, "Use-by date", "backspace")
+    expect advised(tab) == ["How many?"]
+    for label in clicks { tab.click(label) }
+    if clicks[0] == "Clear" { copy_sale_tag(tab) }
+    expect advised(tab)[0] == "Buy 3" and tab.count(css("input:invalid")) == 0
+  }
+}
+
+test "an item with no usage is asked for the year too" {
+  set_time_limit(120s)
+  tab = open_with([])
+  copy_sale_tag(tab)
+  key_in(tab, "Use-by date", "04", "12", "27")
+  expect tab.texts(css(".why")) == ["Enter the use-by date's year in full, as four digits."]
+}
+
 test "a tag gets a count and a Record button just when its own date reads as today" {
   set_time_limit(120s)
   (tab, year) = (open_sale_tag(item), years[each(0..years.size)])
@@ -66,33 +115,6 @@ test "a tag gets a count and a Record button just when its own date reads as tod
     expect advised(tab).any(line => line.starts_with("Buy")) == is_today
     expect tab.is_visible("Record") == is_today
   }
-}
-
-test "a lot is only added by hand once both of its dates can be read" {
-  set_time_limit(120s)
-  tab = open_with([item], address: "/pantry")
-  begin_lot(tab, "Butter", "2", "1", "lb")
-  (field, month) = each(("Date", "02"), ("Use-by date", "04"))
-  for year in years.filter(one => one != "2027") {
-    key_in(tab, field, month, "12", year)
-    tab.click("Add to pantry")
-    expect saved_items(tab) == [item]
-  }
-
-  key_in(tab, field, month, "12", "2027")
-  tab.click("Add to pantry")
-  expect tab.has_text(
-    css(".lots li"),
-    if field == "Date" { "Feb 12, 2027" } else { "Apr 12, 2027" },
-  )
-}
-
-test "an item with no usage is asked for the year too" {
-  set_time_limit(120s)
-  tab = open_with([])
-  copy_sale_tag(tab)
-  key_in(tab, "Use-by date", "04", "12", "27")
-  expect tab.texts(css(".why")) == ["Enter the use-by date's year in full, as four digits."]
 }
 
 test "a price isn't saved or corrected while its date can't be read" {
@@ -113,4 +135,23 @@ test "a price isn't saved or corrected while its date can't be read" {
   }
 
   expect tab.is_visible("Finish the date, with its year as four digits.")
+}
+
+test "a lot is only added by hand once both of its dates can be read" {
+  set_time_limit(120s)
+  tab = open_with([item], address: "/pantry")
+  begin_lot(tab, "Butter", "2", "1", "lb")
+  (field, month) = each(("Date", "02"), ("Use-by date", "04"))
+  for year in years.filter(one => one != "2027") {
+    key_in(tab, field, month, "12", year)
+    tab.click("Add to pantry")
+    expect saved_items(tab) == [item]
+  }
+
+  key_in(tab, field, month, "12", "2027")
+  tab.click("Add to pantry")
+  expect tab.has_text(
+    css(".lots li"),
+    if field == "Date" { "Feb 12, 2027" } else { "Apr 12, 2027" },
+  )
 }
