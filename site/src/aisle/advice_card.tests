@@ -1,6 +1,6 @@
 import test_tabs { BrowserTab, css }
 import ../rules/examples { butter, days_ago, seen, stocked, usual_butter }
-import ../steps { advised, open_sale_tag, pantry_says, press_keys }
+import ../steps { advised, copy_tag, open_sale_tag, open_with, pantry_says, press_keys }
 import ./aisle_steps { enter_packs, open_butter, open_coffee, supply }
 
 with test_tabs
@@ -73,6 +73,19 @@ test "the longest supply that can be entered still gets its bars" {
   enter_packs(tab, "9999", "100000", "kg")
   expect advised(tab) == ["None needed"]
   expect tab.attribute(css(".supply .bar"), "style") == "width: 80%;"
+}
+
+test "a tag with no name gets a unit price, but no count and no purchase" {
+  tab = open_with([butter(also: usual_butter)])
+  copy_tag(tab, "", "1", "3", store: "Alder")
+  tab.type("Package size: unit", "lb")
+  tab.click("On sale")
+  expect tab.texts(css(".shelf-tag h2, .unit-price, .rank h2"))
+    == ["$3.00 per lb", "This package", "First price"]
+  expect tab.texts(css(".advice > h2, .advice > p")) == ["How many?", "Name the item to find out."]
+  expect not tab.is_visible("Packs at home") and not tab.is_visible("Record")
+  tab.type("Item", "Butter")
+  expect advised(tab)[0] == "Buy 7" and tab.is_visible("Packs at home") and tab.is_visible("Record")
 }
 
 test "an old receipt gets no advice, since its days to spoiling would count from back then" {

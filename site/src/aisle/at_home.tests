@@ -71,6 +71,16 @@ test "packs of no size give no count, and the size of no packs doesn't matter" {
   expect advised(tab)[0] == "Buy 3"
 }
 
+test "a number that rounds to no packs counts as 0, but its size is named beside another obstacle" {
+  tab = open_butter("1", "lb", "4.50")
+  enter_packs(tab, "0.0004", "500", "ml")
+  expect advised(tab)[0] == "Buy 3"
+  tab.type("Package size: unit", "ct")
+  expect advised(tab) == ["How many?"] and tab.count(css(".why")) == 2
+  tab.type("Packs at home", "0")
+  expect tab.count(css(".why")) == 1
+}
+
 test "what's at home outlasts a retyped price and a save, but not a change of item" {
   tab = open_coffee(365)
   tab.type("Packs at home", "1.5")

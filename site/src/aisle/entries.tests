@@ -83,6 +83,21 @@ test "the number follows the advice again for a new tag, or on a new day" {
   expect tab.value("I bought") == "4"
 }
 
+test "a saved tag keeps its entries through Note another, until she copies the next" {
+  tab = open_sale_tag(butter(also: usual_butter))
+  fields = ["Packs at home", "Use-by date", "I bought"]
+  tab.type("Packs at home", "3")
+  tab.type("Use-by date", "2027-03-22")
+  tab.type("I bought", "2")
+  tab.click("Save price")
+  tab.click("Note another")
+  expect tab.is_visible("Saved") and advised(tab)[0] == "Buy 3"
+  expect fields.map(field => tab.value(field)) == ["3", "2027-03-22", "2"]
+  copy_sale_tag(tab)
+  expect not tab.is_visible("Saved") and advised(tab)[0] == "Buy 7"
+  expect fields.map(field => tab.value(field)) == ["", "", "7"]
+}
+
 // The rest compares the fields with a model of the tag that's on show.
 data Model { packs: Text = "", use_by: Text = "", bought: Text? = none, is_saved: Bool = false }
 

@@ -4,6 +4,7 @@ import ../steps {
   advised, come_back, copy_sale_tag, copy_tag, lots_left, open_sale_tag, open_with, pantry_says,
   press_keys, saved_items,
 }
+import ./aisle_steps { enter_packs }
 
 with test_tabs
 
@@ -81,6 +82,17 @@ test "a typed 0 empties the pantry first, and the use-by date is only the new lo
   expect shown[0] == "3 lb (3 × 1 lb) From Mar 1, 2027, spoils Apr 1, 2027"
   expect shown[1..].join("")
     == if typed == "0" { "" } else { "2 lb (2 × 1 lb) From Mar 1, 2027, spoils Feb 29, 2028" }
+}
+
+test "typed packs in another measure get no count, but are recorded beside the purchase" {
+  tab = open_sale_tag(butter(also: usual_butter))
+  enter_packs(tab, "2", "500", "ml")
+  expect advised(tab) == ["How many?"]
+  enter_purchase(tab, "1")
+  tab.click("Pantry")
+  expect pantry_says(tab) == ["1,000 ml and 1 lb left", "Supply unknown"]
+  tab.click("Remove 1,000 ml of Butter")
+  expect pantry_says(tab) == ["1 lb left", "7 days of supply"]
 }
 
 test "the count follows the advice until she types her own" {

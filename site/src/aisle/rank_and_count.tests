@@ -80,6 +80,21 @@ test "a high price is planned for until the next sale if that's sooner, and then
   }
 }
 
+test "an overdue sale could come any day, so she plans on a week with no word about the price" {
+  sales =
+    [175, 119, 63].map(ago => seen(ago, 1, 3, offer: :marked_down, unit: :pound, store: "Alder"))
+  outlook = "It goes on sale about every 56 days. The next could come any day."
+  tab = open_at_birch(Item { ..butter(), notes: sales + usual_butter }, "4.75")
+  expect judged(tab) == ["High price", "Buy 1", "Total $4.75"]
+  expect tab.texts(css(".why"))
+    == ["{outlook} For now, plan on a week. You'll have enough for 7 days."]
+  expect tab.texts(css(".bars dt")) == ["Supply", "Keeps"]
+  tab.click("Book")
+  expect tab.texts(css(".badge")) == ["Sale due any day"] and tab.is_visible("Sale soon (1)")
+  tab.click(css(".item"))
+  expect tab.texts(css(".outlook")) == [outlook]
+}
+
 test "at a high price, a group is still completed if she needs half of it" {
   tab = open_at_birch(butter(also: usual_butter), "9")
   tab.click("Bundle")

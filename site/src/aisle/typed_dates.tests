@@ -117,6 +117,25 @@ test "a tag gets a count and a Record button just when its own date reads as tod
   }
 }
 
+test "a tag's unfinished date outlasts Clear, and is its last good one after another screen" {
+  set_time_limit(120s)
+  message = "Finish the date, with its year as four digits."
+  tab = open_sale_tag(item)
+  tab.type("Date", "2027-02-01")
+  tab.focus("Item")
+  expect advised(tab) == ["A past price"]
+  press_keys(tab, "Date", "backspace")
+  expect tab.is_visible(message)
+  tab.click("Clear")
+  copy_sale_tag(tab)
+  expect tab.is_visible(message) and advised(tab) == [] and tab.is_visible("Copy a shelf tag")
+  tab.click("Pantry")
+  tab.click("Aisle")
+  expect tab.value("Date") == "2027-02-01" and not tab.is_visible(message)
+  expect tab.texts(css(".advice > h2, .advice > p"))[..2]
+    == ["A past price", "How many to buy is only worked out for a price that's dated today."]
+}
+
 test "a price isn't saved or corrected while its date can't be read" {
   set_time_limit(120s)
   tab = open_sale_tag(item)

@@ -1,7 +1,8 @@
 import random
 import test_tabs { BrowserTab, css, in_row, open_tab, wait }
-import ../rules/examples { seen }
-import ../rules/item { Item }
+import time { Date }
+import ../rules/examples { seen, today }
+import ../rules/item { Item, Note }
 import ../steps { copy_tag, open_with, saved_items }
 
 with test_tabs
@@ -29,6 +30,18 @@ test "a correction changes only what was retyped, and has to make sense" {
   tab.click("Save")
   expect saved_items(tab)[0].notes
     == [soup.notes[0], seen(0, 10, 2.80, offer: :for_total(2, 5), store: "Depot")]
+}
+
+test "a saved price from the year 27 is listed, but isn't corrected until its year is" {
+  ancient = Note { ..seen(0, 1, 4, unit: :pound, store: "Alder"), day: Date { ..today, year: 27 } }
+  tea = Item { name: "Tea", notes: [ancient] }
+  tab = open_with([tea], address: "/book/1")
+  expect tab.texts(css("tbody tr")) == ["Mar 1, 27 Alder 1 lb for $4.00 $4.00 per lb"]
+  tab.click("Correct")
+  tab.type("Price for one", "5")
+  tab.click("Save")
+  expect tab.texts(css("dialog .alert")) == ["Check the year of that date."]
+  expect tab.value("Date") == "0027-03-01" and saved_items(tab) == [tea]
 }
 
 test "a double click deletes one price, and Undo brings it back" {

@@ -1,5 +1,5 @@
 import test_tabs { BrowserTab, css, open_tab, wait }
-import ../rules/examples { butter, days_ago, pounds, stocked, today, usage }
+import ../rules/examples { butter, days_ago, pounds, stocked, today, usage, usual_butter }
 import ../rules/item { Habit, Item, Note, Span }
 import ../rules/pantry
 import ../rules/quantity { Quantity }
@@ -45,6 +45,21 @@ test "an item's own button brings its name and its size" {
   expect lots_left(tab) == ["1.5 lb", "3 lb"]
   expect pantry_says(tab)
     == ["4.5 lb left", "28 days of supply", "0.5 lb will spoil before you can use it."]
+}
+
+test "a known item brings its unit to a new lot, unless she has already typed a size" {
+  tab = open_pantry([butter(also: usual_butter)])
+  tab.click("Add a lot")
+  tab.type("Item", "Butter")
+  expect tab.value("Size of each: unit") == "pound" and tab.value("Size of each") == ""
+  tab.click("Cancel")
+  tab.click("Add a lot")
+  tab.type("Size of each", "8")
+  tab.type("Item", "Butter")
+  expect tab.value("Size of each: unit") == "ounce"
+  tab.type("Packs left today", "3")
+  tab.click("Add to pantry")
+  expect pantry_says(tab) == ["1.5 lb left", "10 days of supply"]
 }
 
 test "a lot that makes no sense isn't added, and she's told if one has already spoiled" {

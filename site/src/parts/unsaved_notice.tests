@@ -97,6 +97,18 @@ test "she's warned in a browser that has never been able to store anything" {
   expect is_warned_on_every_screen(tab)
 }
 
+test "a failed save to the sample only gets a notice, which she can dismiss" {
+  notice = "Your changes couldn't be saved on this device."
+  tab = open_tab("/")
+  tab.set_storage_full(true)
+  tab.click("Save price")
+  expect not tab.is_visible("Saved")
+  expect tab.has_text(css("#notices"), notice) and not is_warned(tab)
+  dismiss_notices(tab)
+  tab.click("Pantry")
+  expect not tab.has_text(css("body"), notice) and not is_warned(tab)
+}
+
 test "another tab's save doesn't end the warning" {
   (first, second) = (open_with([butter()]), open_tab("/"))
   first.set_storage_full(true)

@@ -21,7 +21,13 @@ pub type Step =
 
 pub data ModelLot { id: Int, size: Int, is_counted: Bool, bought: Int, use_by: Int?, left: Int }
 pub data ModelHabit { daily: Int, keeps: Int, is_counted: Bool }
-pub data Model { day: Int = 0, added: Int = 0, lots: List<ModelLot> = [], habit: ModelHabit? = none }
+
+pub data Model {
+  day: Int = 0,
+  added: Int = 0,
+  lots: List<ModelLot> = [],
+  habit: ModelHabit? = none,
+}
 
 fn Model.last_day(self, lot: ModelLot) -> Int {
   min(lot.use_by else 1_000_000, lot.bought + (@habit?.keeps else 1_000_000))
