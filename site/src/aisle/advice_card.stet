@@ -12,12 +12,12 @@ import ./entries { PantryFields }
 import ./purchase_form { PurchaseForm }
 import ./receipt { Receipt }
 
-fn is_past(record: Ledger) -> Bool { record.latest().note.day < calendar.today }
+fn is_past(ledger: Ledger) -> Bool { ledger.latest().note.day < calendar.today }
 
 // Returns none until she has given her usage, what's at home is known, and any use-by date can be
 // read.
-fn situation_for(item: Item, record: Ledger) -> Situation? {
-  note = record.latest().note
+fn situation_for(item: Item, ledger: Ledger) -> Situation? {
+  note = ledger.latest().note
   at_home: Stock? = if (entries.recount() catch _ { return none }) is some(typed) {
     typed.first().map(packs => Stock.typed(packs))
   } else if Supply.of(item, note.day) is some(stock) {
@@ -30,17 +30,17 @@ fn situation_for(item: Item, record: Ledger) -> Situation? {
   Situation {
     day: note.day,
     tag: note.tag,
-    verdict: record.rank.verdict(),
+    verdict: ledger.rank.verdict(),
     habit: try item.habit,
-    next_sale: record.rhythm()?.next,
+    next_sale: ledger.rhythm()?.next,
     at_home,
     use_by: entries.use_by() catch _ { return none },
   }
 }
 
-pub fn headline(item: Item, record: Ledger) -> Text {
-  if is_past(record) { return "A past price" }
-  given = situation_for(item, record)?.advise() else return "How many?"
+pub fn headline(item: Item, ledger: Ledger) -> Text {
+  if is_past(ledger) { return "A past price" }
+  given = situation_for(item, ledger)?.advise() else return "How many?"
   if given.count > 0 { return "Buy {given.count}" }
   if given.reason is :would_spoil | :crowds_out { "Skip it" } else { "None needed" }
 }
@@ -60,43 +60,43 @@ fn explain(given: Advice) -> Text {
   }
 }
 
-fn can_buy(item: Item, record: Ledger) -> Bool { not is_past(record) and not item.name.is_empty() }
+fn can_buy(item: Item, ledger: Ledger) -> Bool { not is_past(ledger) and not item.name.is_empty() }
 
 // `judged` is none while the tag can't be read.
 pub view AdviceCard(judged: (Item, Ledger)?) {
-  live on_tag = if judged is some((item, record)) and can_buy(item, record) {
-    record.latest().note.tag.size
+  live on_tag = if judged is some((item, ledger)) and can_buy(item, ledger) {
+    ledger.latest().note.tag.size
   } else {
     none
   }
 
   <section class="card stack advice" aria-label="How many to buy">
-    if judged is some((item, record)) { <Count item={item} record={record}/> }
+    if judged is some((item, ledger)) { <Count item={item} ledger={ledger}/> }
     <PantryFields on_tag={@on_tag}/>
-    if judged is some((item, record)) {
-      if can_buy(item, record) {
-        <PurchaseForm advised={situation_for(item, record)?.advise()?.count}/>
+    if judged is some((item, ledger)) {
+      if can_buy(item, ledger) {
+        <PurchaseForm advised={situation_for(item, ledger)?.advise()?.count}/>
       }
       if item.name.is_empty() {
         <p>"Name the item to find out."</p>
       } else {
-        <HabitEditor item={item} package={record.latest().note.tag.size}/>
+        <HabitEditor item={item} package={ledger.latest().note.tag.size}/>
       }
     }
   </section>
 }
 
-view Count(item: Item, record: Ledger) {
-  <h2>{headline(item, record)}</h2>
-  if can_buy(item, record) and not entries.is_overridden {
+view Count(item: Item, ledger: Ledger) {
+  <h2>{headline(item, ledger)}</h2>
+  if can_buy(item, ledger) and not entries.is_overridden {
     <InPantry stock={Supply.of(item, calendar.today)}/>
   }
-  if is_past(record) {
+  if is_past(ledger) {
     <p>"How many to buy is only worked out for a price that's dated today."</p>
   } else if item.habit is some(habit) {
-    if situation_for(item, record) is some(situation) and situation.advise() is some(given) {
+    if situation_for(item, ledger) is some(situation) and situation.advise() is some(given) {
       <p class="why">
-        "{words.outlook(record.rhythm(), situation.day)} "
+        "{words.outlook(ledger.rhythm(), situation.day)} "
         if situation.days_to_sale() is none { "For now, plan on a week. " }
         if situation.is_plan_shortened() { "The price is high, so plan on a week. " }
         {explain(given)}
@@ -105,10 +105,10 @@ view Count(item: Item, record: Ledger) {
       <DayBars situation={situation} given={given}/>
       if given.count > 0 { <Receipt tag={situation.tag} count={given.count}/> }
     } else {
-      <Obstacles habit={habit} sold_by={record.unit.measure}/>
+      <Obstacles habit={habit} sold_by={ledger.unit.measure}/>
     }
   }
-  if can_buy(item, record) and entries.use_by_problem() is some(problem) {
+  if can_buy(item, ledger) and entries.use_by_problem() is some(problem) {
     <p class="why">{problem.message}</p>
   }
 }

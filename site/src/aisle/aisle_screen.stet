@@ -17,17 +17,17 @@ view AisleScreen() at "/" in Frame {
   <h1>"Is it a good price?"</h1>
   <div class="aisle">
     <PriceForm>
-      if @judged is some((item, record)) { <Gist item={item} record={record}/> }
+      if @judged is some((item, ledger)) { <Gist item={item} ledger={ledger}/> }
     </PriceForm>
     <div id="appraisal" class="stack">
-      if @judged is some((item, record)) {
+      if @judged is some((item, ledger)) {
         <ShelfTag
           name={item.name}
-          entry={record.latest()}
-          unit={record.unit}
+          entry={ledger.latest()}
+          unit={ledger.unit}
           is_saved={price_form.is_saved}
         />
-        if record.latest().shrink is some(shrink) { <ShrinkNotice shrink={shrink}/> }
+        if ledger.latest().shrink is some(shrink) { <ShrinkNotice shrink={shrink}/> }
       } else {
         <div class="empty">
           <Icon name={icons.scan_barcode}/>
@@ -38,7 +38,7 @@ view AisleScreen() at "/" in Frame {
       }
       // The advice card's fields have to outlast a retyped price.
       <div class="cards" hidden={@judged is none}>
-        if @judged is some((item, record)) { <RankCard item={item} record={record}/> }
+        if @judged is some((item, ledger)) { <RankCard item={item} ledger={ledger}/> }
         <AdviceCard judged={@judged}/>
       </div>
     </div>
@@ -46,12 +46,12 @@ view AisleScreen() at "/" in Frame {
 }
 
 // On a phone the appraisal is below the form, so its gist shows where she's typing.
-view Gist(item: Item, record: Ledger) {
+view Gist(item: Item, ledger: Ledger) {
   <button type="button" class="gist plain" on.click={Window.scroll_to("appraisal")}>
     <span>
-      <strong>{words.unit_price(record.latest(), record.unit)}</strong>
-      " {words.verdict(record.rank.verdict())} · {advice_card.headline(item, record)}"
-      if record.latest().shrink is not none { " · It has shrunk" }
+      <strong>{words.unit_price(ledger.latest(), ledger.unit)}</strong>
+      " {words.verdict(ledger.rank.verdict())} · {advice_card.headline(item, ledger)}"
+      if ledger.latest().shrink is not none { " · It has shrunk" }
     </span>
     <Icon name={icons.arrow_down}/>
   </button>

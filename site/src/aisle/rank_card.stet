@@ -6,10 +6,10 @@ import ../rules/item { Item }
 import ../rules/ledger { Ledger }
 import ../state/books
 
-pub view RankCard(item: Item, record: Ledger) {
-  live verdict = record.rank.verdict()
-  live group_size = record.latest().note.tag.group_size()
-  live left_out = item.notes.count(note => note.tag.size.measure() != record.unit.measure)
+pub view RankCard(item: Item, ledger: Ledger) {
+  live verdict = ledger.rank.verdict()
+  live group_size = ledger.latest().note.tag.group_size()
+  live left_out = item.notes.count(note => note.tag.size.measure() != ledger.unit.measure)
 
   <section class="card stack rank" aria-label="Rank">
     <hgroup>
@@ -20,21 +20,21 @@ pub view RankCard(item: Item, record: Ledger) {
         </p>
       } else {
         <p>
-          {words.place(record.rank)} if @group_size > 1 { ", if you take {@group_size}" } "."
+          {words.place(ledger.rank)} if @group_size > 1 { ", if you take {@group_size}" } "."
         </p>
       }
     </hgroup>
-    if record.earlier_low is some(low) {
-      <PriceLine record={record}/>
+    if ledger.earlier_low is some(low) {
+      <PriceLine ledger={ledger}/>
       <p class="earlier-low">
-        "The best before this was {words.unit_price(low, record.unit)}, at {low.note.store} "
+        "The best before this was {words.unit_price(low, ledger.unit)}, at {low.note.store} "
         "on {locale.date(low.note.day)}."
       </p>
-      <StorePrices record={record}/>
+      <StorePrices ledger={ledger}/>
     }
     if @left_out > 0 {
       <p class="muted left-out">
-        "This leaves out {@left_out.with_noun("price", "prices")} not sold by {record.unit.measure.name}."
+        "This leaves out {@left_out.with_noun("price", "prices")} not sold by {ledger.unit.measure.name}."
       </p>
     }
     if books.current.id_of(item.name) is some(id) {
@@ -44,9 +44,9 @@ pub view RankCard(item: Item, record: Ledger) {
 }
 
 // Each price is a dot on a line that runs from the lowest to the highest.
-view PriceLine(record: Ledger) {
-  live prices = record.entries.map(entry => entry.price)
-  live low = record.lowest().price
+view PriceLine(ledger: Ledger) {
+  live prices = ledger.entries.map(entry => entry.price)
+  live low = ledger.lowest().price
   live high = @prices.max() else @low
 
   fn percent_along(price: F64) -> F64 {
@@ -58,7 +58,7 @@ view PriceLine(record: Ledger) {
       for i, price in @prices[..@prices.size - 1] key i {
         <span class="dot" style.left="{percent_along(price)}%"></span>
       }
-      <span class="pin" style.left="{percent_along(record.latest().price)}%">"This"</span>
+      <span class="pin" style.left="{percent_along(ledger.latest().price)}%">"This"</span>
     </div>
     <div class="ends"><span>{words.rate(@low)}</span><span>{words.rate(@high)}</span></div>
   </div>

@@ -54,14 +54,14 @@ view ItemCard(item: Summary) {
     <div>
       <h2>{item.name}</h2>
       <p class="muted">
-        if item.record is some(record) {
-          {words.unit_price(record.latest(), record.unit)}
+        if item.ledger is some(ledger) {
+          {words.unit_price(ledger.latest(), ledger.unit)}
         } else {
           "No prices yet"
         }
       </p>
     </div>
-    if item.record is some(record) and record.entries.size > 1 { <Sparkline record={record}/> }
+    if item.ledger is some(ledger) and ledger.entries.size > 1 { <Sparkline ledger={ledger}/> }
     <div class="badges">
       if item.days_to_sale is some(wait) {
         <span class="badge" class.success={item.passes(:sale_soon)}>
@@ -75,8 +75,8 @@ view ItemCard(item: Summary) {
   </a>
 }
 
-view Sparkline(record: Ledger) {
-  points = record.entries.map(entry => (entry.note.day, entry.price))
+view Sparkline(ledger: Ledger) {
+  points = ledger.entries.map(entry => (entry.note.day, entry.price))
   area = Plot.around(points) else return
 
   <svg viewBox="0 0 100 100" preserveAspectRatio="none" aria-hidden="true">

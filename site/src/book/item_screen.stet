@@ -57,8 +57,8 @@ view Measures(id: Int, item: Item) {
       <h2>"No prices yet"</h2>
       <HabitEditor item={item} package={none}/>
     </section>
-    some(record) if @measures.size == 1 => <Findings id={id} item={item} record={record}/>
-    some(record) => <div>
+    some(ledger) if @measures.size == 1 => <Findings id={id} item={item} ledger={ledger}/>
+    some(ledger) => <div>
       <tabs.Tabs
         id="measures"
         aria-label="Measure"
@@ -68,7 +68,7 @@ view Measures(id: Int, item: Item) {
       >
         view label(measure) { "By {measure.name}" }
       </tabs.Tabs>
-      <tabs.Panel id="measures"><Findings id={id} item={item} record={record}/></tabs.Panel>
+      <tabs.Panel id="measures"><Findings id={id} item={item} ledger={ledger}/></tabs.Panel>
     </div>
   }
 }
@@ -79,51 +79,51 @@ fn point_for(entry: Entry, unit: Unit) -> Point {
   Point { day: entry.note.day, value: entry.price, tip, mark }
 }
 
-fn store_lines(record: Ledger) -> List<Series> {
-  record.entries.group_by(entry => entry.note.store).map((store, entries) => Series {
+fn store_lines(ledger: Ledger) -> List<Series> {
+  ledger.entries.group_by(entry => entry.note.store).map((store, entries) => Series {
     name: store,
-    points: entries.map(entry => point_for(entry, record.unit)),
+    points: entries.map(entry => point_for(entry, ledger.unit)),
   })
 }
 
-view Findings(id: Int, item: Item, record: Ledger) {
+view Findings(id: Int, item: Item, ledger: Ledger) {
   <div class="stack findings">
     <section class="card stack">
       <hgroup>
-        <h2>"Price {words.per(record.unit)}"</h2>
-        low = record.lowest()
+        <h2>"Price {words.per(ledger.unit)}"</h2>
+        low = ledger.lowest()
         <p class="lowest">
-          "The lowest was {words.unit_price(low, record.unit)}, at {low.note.store} on {locale.date(low.note.day)}."
+          "The lowest was {words.unit_price(low, ledger.unit)}, at {low.note.store} on {locale.date(low.note.day)}."
         </p>
       </hgroup>
-      <Chart label="The unit price of {item.name} over time" lines={store_lines(record)}/>
+      <Chart label="The unit price of {item.name} over time" lines={store_lines(ledger)}/>
     </section>
-    for i, shrink in record.shrinks().reversed() key i { <ShrinkNotice shrink={shrink}/> }
+    for i, shrink in ledger.shrinks().reversed() key i { <ShrinkNotice shrink={shrink}/> }
     <div class="cards">
-      <SalesCard item={item} record={record}/>
+      <SalesCard item={item} ledger={ledger}/>
       <section class="card stack">
-        <h2>"Latest at each store"</h2><StorePrices record={record}/>
+        <h2>"Latest at each store"</h2><StorePrices ledger={ledger}/>
       </section>
     </div>
     <section class="card stack">
       <h2>"Every price"</h2>
-      <NoteTable id={id} record={record}/>
+      <NoteTable id={id} ledger={ledger}/>
     </section>
   </div>
 }
 
-view SalesCard(item: Item, record: Ledger) {
+view SalesCard(item: Item, ledger: Ledger) {
   <section class="card stack">
     <h2>"Sales and usage"</h2>
-    <p class="outlook">{words.outlook(record.rhythm(), calendar.today)}</p>
-    if not record.sales.is_empty() {
+    <p class="outlook">{words.outlook(ledger.rhythm(), calendar.today)}</p>
+    if not ledger.sales.is_empty() {
       <div class="row sales">
         "Last seen:"
-        for i, sale in record.sales.last_items(5) key i {
+        for i, sale in ledger.sales.last_items(5) key i {
           <span class="badge warning">{locale.date(sale.first, :month_and_day)}</span>
         }
       </div>
     }
-    <HabitEditor item={item} package={record.latest().note.tag.size}/>
+    <HabitEditor item={item} package={ledger.latest().note.tag.size}/>
   </section>
 }

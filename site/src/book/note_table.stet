@@ -18,9 +18,9 @@ import ../state/calendar
 data Row { at: Int, day: Date, store: Text, unit_price: F64 }
 pub Row is fields.Fields
 
-fn rows_of(record: Ledger) -> List<Row> {
-  List.filled_by(record.entries.size, at => {
-    entry = record.entries[at]
+fn rows_of(ledger: Ledger) -> List<Row> {
+  List.filled_by(ledger.entries.size, at => {
+    entry = ledger.entries[at]
     Row { at, day: entry.note.day, store: entry.note.store, unit_price: entry.price }
   })
 }
@@ -41,7 +41,7 @@ task drop_undo {
   delete_note.stop()
 }
 
-pub view NoteTable(id: Int, record: Ledger) {
+pub view NoteTable(id: Int, ledger: Ledger) {
   var correcting: Note? = none
 
   live columns = [
@@ -51,11 +51,11 @@ pub view NoteTable(id: Int, record: Ledger) {
     data_table.column("unit_price", "Unit price"),
     data_table.actions_column("Actions", width: 96),
   ]
-  live table = data_table.table(rows_of(record), row => "{row.at}", @columns, default_sort: "-day")
+  live table = data_table.table(rows_of(ledger), row => "{row.at}", @columns, default_sort: "-day")
 
   <data_table.Table table={@table} label="Prices">
     view cell(row, field) {
-      entry = record.entries.get(row.at) else return
+      entry = ledger.entries.get(row.at) else return
       tag = entry.note.tag
       match field {
         "day" => "{locale.date(row.day)}"
@@ -65,7 +65,7 @@ pub view NoteTable(id: Int, record: Ledger) {
             <span class="badge" class.warning={entry.is_sale}>{words.offer(offer)}</span>
           }
         </span>
-        "unit_price" => "{words.unit_price(entry, record.unit)}"
+        "unit_price" => "{words.unit_price(entry, ledger.unit)}"
         "actions" => <span>
           <button class="icon ghost" aria-label="Correct" on.click={@correcting = entry.note}>
             <Icon name={icons.pencil}/>

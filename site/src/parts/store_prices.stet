@@ -4,9 +4,9 @@ import ../rules/ledger { Ledger }
 import ../state/calendar
 import ./words
 
-pub view StorePrices(record: Ledger) {
+pub view StorePrices(ledger: Ledger) {
   <ul class="list stores" aria-label="Latest at each store">
-    for entry in record.by_store() key entry.note.store {
+    for entry in ledger.by_store() key entry.note.store {
       <li>
         <div>
           if entry.note.store.is_empty() { "Here" } else { {entry.note.store} }
@@ -15,7 +15,7 @@ pub view StorePrices(record: Ledger) {
             if entry.is_sale { ", on sale" }
           </small>
         </div>
-        <span class="number">{words.unit_price(entry, record.unit)}</span>
+        <span class="number">{words.unit_price(entry, ledger.unit)}</span>
       </li>
     }
   </ul>

@@ -53,13 +53,13 @@ pub type Line {
   pub readonly id: Int,
   pub readonly name: Text,
   pub readonly amount: Quantity,
-  pub readonly record: Ledger,
+  pub readonly ledger: Ledger,
 }
-  claim @amount.measure() == @record.unit.measure
+  claim @amount.measure() == @ledger.unit.measure
 
 // Returns none if the item has no price in the amount's measure.
 pub fn Line.of(id: Int, item: Item, amount: Quantity) -> Line? {
-  Line { id, name: item.name, amount, record: try Ledger.of(item.notes, amount.measure()) }
+  Line { id, name: item.name, amount, ledger: try Ledger.of(item.notes, amount.measure()) }
 }
 
 // Returns the cheapest of the stores' latest usual prices, as a cost and the note that gives it.
@@ -68,7 +68,7 @@ fn Line.usual(self, day: Date) -> (Cents, Note) {
   claim @is_usual_cost(result.0, day) and result.0 >= 0
 
   choices = @current_prices(day).map(at => {
-    note = @record.entries[at].note
+    note = @ledger.entries[at].note
     (single_cost(@amount, note.tag), note)
   })
 
@@ -84,14 +84,14 @@ fn single_cost(amount: Quantity, tag: Tag) -> Cents {
 
 // Returns the places of the entries that give each store's latest usual price.
 pub fn Line.current_prices(self, day: Date) -> List<Int> {
-  claim every at in result { 0 <= at < @record.entries.size }
-  claim every at in 0..@record.entries.size {
-    result.has(at) == @is_current(@record.entries[at], day)
+  claim every at in result { 0 <= at < @ledger.entries.size }
+  claim every at in 0..@ledger.entries.size {
+    result.has(at) == @is_current(@ledger.entries[at], day)
   }
 
   claim not result.is_empty()
 
-  entries = @record.entries
+  entries = @ledger.entries
   has_usual = entries.any(shows_usual_price)
   first = entries.first_where(shows_usual_price) else entries[0]
   last_day = max(day, first.note.day)
@@ -127,10 +127,10 @@ pub fn Line.usual_cost(self, day: Date) -> Cents {
 // Returns the cost for someone who takes up any sale or offer of the past week.
 pub fn Line.sale_cost(self, day: Date) -> Cents {
   claim 0 <= result <= @usual_cost(day)
-  claim @is_sale_cost(result, @record.entries, @usual_cost(day), day)
+  claim @is_sale_cost(result, @ledger.entries, @usual_cost(day), day)
 
   var cost = @usual_cost(day)
-  for entry in @record.entries {
+  for entry in @ledger.entries {
     if is_recent_deal(entry, day) { cost = min(cost, cost_of(@amount, entry.note.tag)) }
   }
 
@@ -145,7 +145,7 @@ pub fn Line.shrink_cost(self, start: Date, today: Date) -> Cents {
   (cost, note) = @usual(today)
   size = note.tag.size
   var original = size
-  for shrink in reverse @record.shrinks_reaching(note.store) {
+  for shrink in reverse @ledger.shrinks_reaching(note.store) {
     invariant original.magnitude() >= size.magnitude()
     invariant original == size or @has_shrunk_since(start)
 
@@ -201,7 +201,7 @@ pub fn Basket.shrink_cost(self, start: Date, today: Date) -> Cents {
 // Returns the days to chart, from the first price or from `reach` days back, up to today. They're
 // a week apart, or a day in a young book, or more in one that's years old.
 pub fn Basket.chart_days(self, today: Date, reach: Int?) -> List<Date> {
-  first = @lines.map(line => line.record.entries[0].note.day).min() else today
+  first = @lines.map(line => line.ledger.entries[0].note.day).min() else today
   age = max(days_between(first, today), 0)
   span = min(age, reach else age)
   step = if span <= 28 { 1 } else { max(7, span.ceil_div(104)) }

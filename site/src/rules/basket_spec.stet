@@ -23,7 +23,7 @@ spec fn is_reduced(entry: Entry) -> Bool {
 
 // A reduced price only counts for an item that has never been seen at any other.
 spec fn Line.counts(self, entry: Entry) -> Bool {
-  not is_reduced(entry) or every other in @record.entries { is_reduced(other) }
+  not is_reduced(entry) or every other in @ledger.entries { is_reduced(other) }
 }
 
 // An item's first price stands in for earlier days.
@@ -31,7 +31,7 @@ spec fn Line.is_known(self, entry: Entry, day: Date) -> Bool {
   opaque
 
   @counts(entry)
-    and (days_between(entry.note.day, day) >= 0 or every other in @record.entries {
+    and (days_between(entry.note.day, day) >= 0 or every other in @ledger.entries {
       not @counts(other) or days_between(entry.note.day, other.note.day) >= 0
     })
 }
@@ -42,7 +42,7 @@ pub spec fn Line.is_current(self, entry: Entry, day: Date) -> Bool {
 
   claim if result { @is_known(entry, day) }
 
-  @is_known(entry, day) and every other in @record.entries {
+  @is_known(entry, day) and every other in @ledger.entries {
     age = days_between(entry.note.day, other.note.day)
     not @is_known(other, day) or age <= if other.note.store == entry.note.store { 0 } else { 90 }
   }
@@ -50,10 +50,10 @@ pub spec fn Line.is_current(self, entry: Entry, day: Date) -> Bool {
 
 // It's the cheapest of the current prices, without any offer.
 spec fn Line.is_usual_cost(self, cost: Cents, day: Date) -> Bool {
-  (any entry in @record.entries {
+  (any entry in @ledger.entries {
     @is_current(entry, day) and cost == in_proportion(@amount, entry.note.tag)
   })
-    and every entry in @record.entries {
+    and every entry in @ledger.entries {
       not @is_current(entry, day) or cost <= in_proportion(@amount, entry.note.tag)
     }
 }
@@ -74,7 +74,7 @@ spec fn Line.is_sale_cost(self, cost: Cents, entries: [Entry], usual: Cents, day
 }
 
 spec fn Line.has_shrunk_since(self, start: Date) -> Bool {
-  any entry in @record.entries { entry.shrink is some(shrink) and shrink.after.day > start }
+  any entry in @ledger.entries { entry.shrink is some(shrink) and shrink.after.day > start }
 }
 
 spec fn is_priced(item: Item) -> Bool {
@@ -89,7 +89,7 @@ spec fn Line.is_for(self, item: Item) -> Bool {
   @name == item.name
     and item.in_basket == @amount
     and ledger.are_entries_of(
-      @record.entries,
+      @ledger.entries,
       ledger.history_in(item.notes, @amount.measure()),
       item.notes,
     )
@@ -99,7 +99,7 @@ spec fn Line.is_for(self, item: Item) -> Bool {
 spec fn Line.are_last_visits(self, visits: Map<Text, Date>, done: Int, day: Date) -> Bool {
   require 0 <= done
 
-  entries = @record.entries
+  entries = @ledger.entries
   (every store, visit in visits {
     any i in done..entries.size {
       @is_known(entries[i], day) and entries[i].note.store == store and entries[i].note.day == visit
@@ -113,7 +113,7 @@ spec fn Line.are_last_visits(self, visits: Map<Text, Date>, done: Int, day: Date
 }
 
 proof fn known_by_last_day(line: Line, day: Date, first: Entry) {
-  spec entries = line.record.entries
+  spec entries = line.ledger.entries
 
   require identical(first, entries.first_where(shows_usual_price) else entries[0])
 
@@ -138,7 +138,7 @@ proof fn known_by_last_day(line: Line, day: Date, first: Entry) {
 }
 
 proof fn rest_are_stale(line: Line, visits: Map<Text, Date>, at: Int, day: Date) {
-  spec entries = line.record.entries
+  spec entries = line.ledger.entries
 
   require 0 <= at < entries.size and line.are_last_visits(visits, at + 1, day)
   require any _, visit in visits { days_between(entries[at].note.day, visit) > 90 }
@@ -147,7 +147,7 @@ proof fn rest_are_stale(line: Line, visits: Map<Text, Date>, at: Int, day: Date)
 }
 
 proof fn last_visit_decides(line: Line, visits: Map<Text, Date>, at: Int, day: Date) {
-  spec entries = line.record.entries
+  spec entries = line.ledger.entries
 
   require 0 <= at < entries.size and line.are_last_visits(visits, at + 1, day)
 

@@ -7,11 +7,11 @@ import ./shrinks { Shrink }
 
 const soon_days = 14
 
-// `record` is in the measure that was noted last, but the sale and the shrink may be in any.
+// `ledger` is in the measure that was noted last, but the sale and the shrink may be in any.
 pub data Summary {
   key id: Int,
   name: Text,
-  record: Ledger? = none,
+  ledger: Ledger? = none,
   days_to_sale: Int? = none,
   last_shrink: Shrink? = none,
 }
@@ -44,7 +44,7 @@ pub fn Summary.of(id: Int, item: Item, today: Date) -> Summary {
     name: item.name,
     days_to_sale: nearest_sale(item, today),
     last_shrink: ledgers.filter_map(one => one.shrinks().last()).max_by(shrink => shrink.after.day),
-    record: ledgers.first_where(one => one.unit.measure == noted_last),
+    ledger: ledgers.first_where(one => one.unit.measure == noted_last),
   }
 }
 

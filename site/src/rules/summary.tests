@@ -12,7 +12,7 @@ test "a card shows the price that was noted last, and keeps another measure's ne
   sticks = every_week.map(ago => seen(ago, 4, 5, offer: :for_total(2, 9), unit: :piece))
   item = butter(also: sticks)
   card = Summary.of(1, item, today)
-  expect card.record?.unit.measure == :count and card.days_to_sale == 49
+  expect card.ledger?.unit.measure == :count and card.days_to_sale == 49
   expect Ledger.of(item.notes, :weight)?.rhythm()?.next == today.plus_days(49)
 }
 

@@ -4,7 +4,7 @@ import ./advice { Situation }
 import ./basket { Line }
 import ./book { Book }
 import ./item { Habit, Item, Note }
-import ./ledger { Entry }
+import ./ledger { Entry, rank_of }
 import ./quantity { Measure }
 import ./supply { Supply, Unknown, Usable }
 import ./tag { Money, Packages, Tag }
@@ -49,7 +49,7 @@ pub fn need_of(id: Int, item: Item, today: Date) -> Need? {
   if usable.days >= low_days { return none }
   habit = item.habit else panic("a supply is only known with a usage")
   line = Line.of(id, item, habit.amount) else return :apart(:no_price(habit.amount.measure()))
-  next_sale = line.record.rhythm()?.next
+  next_sale = line.ledger.rhythm()?.next
 
   var picks = List<Pick>(), excuse = Excuse.lasts_until_sale
   for note in prices_to_try(line, today) {
@@ -58,7 +58,7 @@ pub fn need_of(id: Int, item: Item, today: Date) -> Need? {
     situation = Situation {
       day: today,
       tag: note.tag,
-      verdict: ledger.rank_of(Note { ..note, day: today }, item.notes).verdict(),
+      verdict: rank_of(Note { ..note, day: today }, item.notes).verdict(),
       habit,
       next_sale,
       at_home: :in_pantry(usable),
@@ -108,9 +108,9 @@ fn Pick.is_cheaper_than(self, other: Pick) -> Bool {
 
 // Returns the prices from the earliest to the latest. A usual price keeps only an everyday offer.
 fn prices_to_try(line: Line, today: Date) -> List<Note> {
-  claim result == line.record.entries.flat_map(entry => prices_in(line, entry, today))
+  claim result == line.ledger.entries.flat_map(entry => prices_in(line, entry, today))
 
-  entries = line.record.entries
+  entries = line.ledger.entries
   usual = line.current_prices(today)
   var notes = List<Note>()
   for at, entry in entries {

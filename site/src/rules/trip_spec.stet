@@ -20,7 +20,7 @@ spec fn still_holds(entries: [Entry], deal: Entry, today: Date) -> Bool {
 
 spec fn prices_in(line: Line, entry: Entry, today: Date) -> [Note] {
   (if line.is_current(entry, today) { [as_usual(entry)] } else { [] })
-    + if still_holds(line.record.entries, entry, today) { [entry.note] } else { [] }
+    + if still_holds(line.ledger.entries, entry, today) { [entry.note] } else { [] }
 }
 
 spec fn Pick.cents(self) -> Int { @note.tag.bill(@count).total().units }
