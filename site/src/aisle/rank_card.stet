@@ -8,7 +8,7 @@ import ../state/books
 
 pub view RankCard(item: Item, ledger: Ledger) {
   live verdict = ledger.rank.verdict()
-  live group_size = ledger.latest().note.tag.group_size()
+  live tag = ledger.latest().note.tag
   live left_out = item.notes.count(note => note.tag.size.measure() != ledger.unit.measure)
 
   <section class="card stack rank" aria-label="Rank">
@@ -20,7 +20,9 @@ pub view RankCard(item: Item, ledger: Ledger) {
         </p>
       } else {
         <p>
-          {words.place(ledger.rank)} if @group_size > 1 { ", if you take {@group_size}" } "."
+          {words.place(ledger.rank)} if @tag.has_group_offer() {
+            ", if you take {@tag.group_size()}"
+          } "."
         </p>
       }
     </hgroup>

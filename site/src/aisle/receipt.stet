@@ -4,7 +4,7 @@ import ../rules/tag { Packages, Tag }
 
 pub view Receipt(tag: Tag, count: Packages) {
   live bill = tag.bill(count)
-  live group = if tag.group_size() > 1 {
+  live group = if tag.has_group_offer() {
     "“{words.offer(tag.offer)}”"
   } else {
     words.money(tag.price)

@@ -10,7 +10,7 @@ pub view ShelfTag(name: Str, entry: Entry, unit: Unit, is_saved: Bool) {
     <div class="unit-side">
       <small>"Unit price"</small>
       <p class="unit-price"><strong>{words.rate(entry.price)}</strong>" {words.per(unit)}"</p>
-      if @tag.group_size() > 1 {
+      if @tag.has_group_offer() {
         <p class="condition">
           "in multiples of {@tag.group_size()}, otherwise {words.rate(entry.single_price)}"
         </p>

@@ -34,8 +34,9 @@ pub fn per(unit: Unit) -> Text {
 
 // An offer's unit price is always given with the number that it takes.
 pub fn unit_price(entry: Entry, unit: Unit) -> Text {
-  group_size = entry.note.tag.group_size()
-  "{rate(entry.price)} {per(unit)}" + (if group_size > 1 { " (taking {group_size})" } else { "" })
+  tag = entry.note.tag
+  condition = if tag.has_group_offer() { " (taking {tag.group_size()})" } else { "" }
+  "{rate(entry.price)} {per(unit)}{condition}"
 }
 
 pub fn offer(given: Offer) -> Text {

@@ -38,10 +38,10 @@ pub fn cost_of(amount: Quantity, tag: Tag) -> Cents {
 pub fn growth(then: Cents, now: Cents) -> F64 { F64(now - then) / F64(max(then, 1)) }
 
 // A tag for several packages still gives the usual price of one.
-fn shows_usual_price(entry: Entry) -> Bool { not entry.is_sale or entry.note.tag.group_size() > 1 }
+fn shows_usual_price(entry: Entry) -> Bool { not entry.is_sale or entry.note.tag.has_group_offer() }
 
 // An everyday offer is no sale, but it still saves money.
-fn shows_discount(entry: Entry) -> Bool { entry.is_sale or entry.note.tag.group_size() > 1 }
+fn shows_discount(entry: Entry) -> Bool { entry.is_sale or entry.note.tag.has_group_offer() }
 
 pub fn is_recent_deal(entry: Entry, day: Date) -> Bool {
   claim result == is_deal_of_week(entry, day)

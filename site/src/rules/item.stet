@@ -8,6 +8,11 @@ import ./tag { Tag }
 // A shelf tag, as it was seen in one store on one day.
 pub data Note { day: Date, store: Text, tag: Tag }
 
+// Returns whether both are of the same package at the same store, whatever their days and prices.
+pub fn Note.is_same_package(self, other: Note) -> Bool {
+  @store == other.store and @tag.size.is_about(other.tag.size)
+}
+
 pub table Period | days: Int {
   day            | 1
   week           | 7

@@ -20,7 +20,7 @@ pub data Entry { note: Note, price: F64, single_price: F64, is_sale: Bool, shrin
 // isn't called a sale, even if she marked it as one.
 pub fn Entry.shown_offer(self) -> Offer? {
   if @note.tag.offer is :regular { return none }
-  if @is_sale or @note.tag.group_size() > 1 { @note.tag.offer } else { none }
+  if @is_sale or @note.tag.has_group_offer() { @note.tag.offer } else { none }
 }
 
 pub type Ledger {
@@ -205,11 +205,8 @@ pub fn Ledger.shrinks_reaching(self, store: Str) -> List<Shrink> {
 }
 
 fn Ledger.had_size_before(self, store: Str, note: Note) -> Bool {
-  @entries.any(
-    entry => entry.note.store == store
-      and entry.note.day < note.day
-      and entry.note.tag.size.is_about(note.tag.size)
-  )
+  there = Note { ..note, store }
+  @entries.any(entry => entry.note.day < note.day and entry.note.is_same_package(there))
 }
 
 // Returns the latest price at each store, with the cheapest first. If several packages were noted

@@ -149,14 +149,13 @@ fn run_ends(notes: [Note]) -> List<Int> {
 fn continues_run(earlier: Note, note: Note) -> Bool {
   claim result == is_next_in_run(earlier, note)
 
-  has_same_terms = if note.tag.group_size() > 1 {
+  has_same_terms = if note.tag.has_group_offer() {
     earlier.tag.offer == note.tag.offer
   } else {
-    earlier.tag.group_size() == 1 and earlier.tag.price == note.tag.price
+    not earlier.tag.has_group_offer() and earlier.tag.price == note.tag.price
   }
 
-  earlier.store == note.store
-    and has_same_terms
+  has_same_terms
     and 0 < days_between(earlier.day, note.day) <= longest_gap_days
-    and earlier.tag.size.is_about(note.tag.size)
+    and earlier.is_same_package(note)
 }

@@ -66,9 +66,7 @@ fn undercuts(note: Note, other: Note) -> Bool {
 fn is_usual_price_for(other: Note, note: Note) -> Bool {
   claim result == is_same_unmarked_package(other, note)
 
-  other.store == note.store
-    and other.tag.offer is :regular
-    and other.tag.size.is_about(note.tag.size)
+  other.tag.offer is :regular and other.is_same_package(note)
 }
 
 // The first and the last day on which one sale was seen.

@@ -18,10 +18,6 @@ fn are_similar(a: Quantity, b: Quantity) -> Bool {
   min(a.magnitude(), b.magnitude()) * 4 >= max(a.magnitude(), b.magnitude()) * 3
 }
 
-fn is_same_package(a: Note, b: Note) -> Bool {
-  a.store == b.store and a.tag.size.is_about(b.tag.size)
-}
-
 // Returns the shrink that the note at this place in the history reveals. A store may stock two
 // sizes side by side, so the smaller has to be new there, and the larger mustn't be seen again
 // in `known`, which may go on past the history's end.
@@ -33,8 +29,8 @@ pub fn shrink_at(history: History, at: Size, known: [Note]) -> Shrink? {
     note => note.store == after.store and are_similar(note.tag.size, after.tag.size)
   )
   if before.tag.size.magnitude() <= after.tag.size.magnitude() { return none }
-  if earlier.any(note => is_same_package(note, after)) { return none }
-  if known.any(note => note.day >= after.day and is_same_package(note, before)) { return none }
+  if earlier.any(note => note.is_same_package(after)) { return none }
+  if known.any(note => note.day >= after.day and note.is_same_package(before)) { return none }
 
   Shrink { before, after }
 }

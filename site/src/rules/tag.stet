@@ -45,6 +45,13 @@ pub fn Tag.group_size(self) -> Packages {
   }
 }
 
+// Returns whether it's an offer on several packages, and not a price for one.
+pub fn Tag.has_group_offer(self) -> Bool {
+  claim result == (@offer is :for_price_of(_, _) | :for_total(_, _))
+
+  @group_size() > 1
+}
+
 pub fn Tag.group_price(self) -> Money {
   claim 0 < result <= @price * @group_size()
 

@@ -122,7 +122,7 @@ fn prices_to_try(line: Line, today: Date) -> List<Note> {
       == (basket.is_recent_deal(entry, today)
         and not entries[at..].any(later => supersedes(later.note, note)))
     if usual.has(at) {
-      is_everyday_offer = not entry.is_sale and note.tag.group_size() > 1
+      is_everyday_offer = not entry.is_sale and note.tag.has_group_offer()
       notes.push(
         if is_everyday_offer {
           note
@@ -142,9 +142,7 @@ fn prices_to_try(line: Line, today: Date) -> List<Note> {
 }
 
 fn supersedes(later: Note, note: Note) -> Bool {
-  days_between(note.day, later.day) > 0
-    and later.store == note.store
-    and later.tag.size.is_about(note.tag.size)
+  days_between(note.day, later.day) > 0 and later.is_same_package(note)
 }
 
 pub data Errand { key id: Int, name: Text, pick: Pick }
