@@ -5,15 +5,10 @@ import ./book { Book }
 import ./item { Item, Note }
 import ./ledger { Entry, Ledger }
 import ./quantity { Quantity }
+import ./shelf_prices { current_prices, is_current, is_deal_of_week, is_recent_deal }
 import ./tag { Tag }
 
 part basket_spec
-
-// A store's price is dropped once the item has been noted elsewhere this much later.
-const stale_days = 90
-
-// A sale price is taken to hold for this long after it was seen.
-const sale_days = 7
 
 // A huge amount that's bought in tiny packages could cost more than a Decimal holds.
 pub type Cents = i128
@@ -37,18 +32,6 @@ pub fn cost_of(amount: Quantity, tag: Tag) -> Cents {
 // Returns a change in cost as a fraction. A tiny amount may have cost less than a cent.
 pub fn growth(then: Cents, now: Cents) -> F64 { F64(now - then) / F64(max(then, 1)) }
 
-// A tag for several packages still gives the usual price of one.
-fn shows_usual_price(entry: Entry) -> Bool { not entry.is_sale or entry.note.tag.has_group_offer() }
-
-// An everyday offer is no sale, but it still saves money.
-fn shows_discount(entry: Entry) -> Bool { entry.is_sale or entry.note.tag.has_group_offer() }
-
-pub fn is_recent_deal(entry: Entry, day: Date) -> Bool {
-  claim result == is_deal_of_week(entry, day)
-
-  shows_discount(entry) and 0 <= days_between(entry.note.day, day) < sale_days
-}
-
 pub type Line {
   pub readonly id: Int,
   pub readonly name: Text,
@@ -67,7 +50,7 @@ pub fn Line.of(id: Int, item: Item, amount: Quantity) -> Line? {
 fn Line.usual(self, day: Date) -> (Cents, Note) {
   claim @is_usual_cost(result.0, day) and result.0 >= 0
 
-  choices = @current_prices(day).map(at => {
+  choices = current_prices(@ledger, day).map(at => {
     note = @ledger.entries[at].note
     (single_cost(@amount, note.tag), note)
   })
@@ -80,42 +63,6 @@ fn single_cost(amount: Quantity, tag: Tag) -> Cents {
   claim result == in_proportion(amount, tag) and result >= 0
 
   cost_of(amount, Tag { ..tag, offer: :regular })
-}
-
-// Returns the places of the entries that give each store's latest usual price.
-pub fn Line.current_prices(self, day: Date) -> List<Int> {
-  claim every at in result { 0 <= at < @ledger.entries.size }
-  claim every at in 0..@ledger.entries.size {
-    result.has(at) == @is_current(@ledger.entries[at], day)
-  }
-
-  claim not result.is_empty()
-
-  entries = @ledger.entries
-  has_usual = entries.any(shows_usual_price)
-  first = entries.first_where(shows_usual_price) else entries[0]
-  last_day = max(day, first.note.day)
-  proof known_by_last_day(self, day, first)
-
-  var last_visits = Map<Text, Date>(), current = List<Int>()
-  for at, entry in reverse entries {
-    invariant @are_last_visits(last_visits, at, day)
-    invariant every i in current { at <= i < entries.size }
-    invariant every i in at..entries.size { current.has(i) == @is_current(entries[i], day) }
-    invariant not current.is_empty() or last_visits.size == 0
-
-    note = entry.note
-    if note.day > last_day or (has_usual and not shows_usual_price(entry)) { continue }
-    if last_visits.any((_, later) => days_between(note.day, later) > stale_days) {
-      proof rest_are_stale(self, last_visits, at, day)
-      break
-    }
-
-    proof last_visit_decides(self, last_visits, at, day)
-    if last_visits.get_or_insert(note.store, note.day) == note.day { current.push(at) }
-  }
-
-  current
 }
 
 pub fn Line.usual_cost(self, day: Date) -> Cents {

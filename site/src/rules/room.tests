@@ -55,7 +55,7 @@ fn expect_model_count(
   tag = Tag { size: amount_of(shelf.size, false), price: 1, offer }
   item.notes = [Note { day, store: "Corner", tag }]
 
-  on_list = if trip.need_of(1, item, day) is some(:buy(pick)) { pick.count } else { 0 }
+  on_list = if trip.need_of(item, day) is some(:buy(pick)) { pick.count } else { 0 }
   expect not is_too_many(model, on_list, Shelf { ..shelf, use_in: none })
 
   some(:known(usable)) = Supply.of(item, day)?.outlook else panic("it's all by weight")

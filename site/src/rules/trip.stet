@@ -1,11 +1,11 @@
 // The list for the trip: what's running out, and where it's cheapest to buy.
 import time { Date, days_between }
 import ./advice { Situation }
-import ./basket { Line }
 import ./book { Book }
 import ./item { Habit, Item, Note }
-import ./ledger { Entry, rank_of }
+import ./ledger { Entry, Ledger, rank_of }
 import ./quantity { Measure }
+import ./shelf_prices { current_prices, is_current, is_deal_of_week, is_recent_deal }
 import ./supply { Supply, Unknown, Usable }
 import ./tag { Money, Packages, Tag }
 
@@ -28,7 +28,7 @@ pub type Excuse =
 pub type Need = buy(Pick) | apart(Excuse)
 
 // Returns none unless the item belongs on the list.
-pub fn need_of(id: Int, item: Item, today: Date) -> Need? {
+pub fn need_of(item: Item, today: Date) -> Need? {
   spec outlook = Supply.of(item, today)?.outlook
   claim (result is none)
     == (outlook is none or (outlook is some(:known(usable)) and usable.days >= 7))
@@ -48,11 +48,12 @@ pub fn need_of(id: Int, item: Item, today: Date) -> Need? {
 
   if usable.days >= low_days { return none }
   habit = item.habit else panic("a supply is only known with a usage")
-  line = Line.of(id, item, habit.amount) else return :apart(:no_price(habit.amount.measure()))
-  next_sale = line.ledger.rhythm()?.next
+  measure = habit.amount.measure()
+  ledger = Ledger.of(item.notes, measure) else return :apart(:no_price(measure))
+  next_sale = ledger.rhythm()?.next
 
   var picks = List<Pick>(), excuse = Excuse.lasts_until_sale
-  for note in prices_to_try(line, today) {
+  for note in prices_to_try(ledger, today) {
     invariant every pick in picks { pick.count == 0 or is_used_in_time(pick, habit, usable) }
 
     situation = Situation {
@@ -107,19 +108,19 @@ fn Pick.is_cheaper_than(self, other: Pick) -> Bool {
 }
 
 // Returns the prices from the earliest to the latest. A usual price keeps only an everyday offer.
-fn prices_to_try(line: Line, today: Date) -> List<Note> {
-  claim result == line.ledger.entries.flat_map(entry => prices_in(line, entry, today))
+fn prices_to_try(ledger: Ledger, today: Date) -> List<Note> {
+  claim result == ledger.entries.flat_map(entry => prices_in(ledger, entry, today))
 
-  entries = line.ledger.entries
-  usual = line.current_prices(today)
+  entries = ledger.entries
+  usual = current_prices(ledger, today)
   var notes = List<Note>()
   for at, entry in entries {
-    invariant notes == entries[..at].flat_map(seen => prices_in(line, seen, today))
+    invariant notes == entries[..at].flat_map(seen => prices_in(ledger, seen, today))
 
     note = entry.note
     prove every earlier in entries[..at] { days_between(note.day, earlier.note.day) <= 0 }
     prove still_holds(entries, entry, today)
-      == (basket.is_recent_deal(entry, today)
+      == (is_recent_deal(entry, today)
         and not entries[at..].any(later => supersedes(later.note, note)))
     if usual.has(at) {
       is_everyday_offer = not entry.is_sale and note.tag.has_group_offer()
@@ -132,7 +133,7 @@ fn prices_to_try(line: Line, today: Date) -> List<Note> {
       )
     }
 
-    if basket.is_recent_deal(entry, today)
+    if is_recent_deal(entry, today)
         and not entries[at..].any(later => supersedes(later.note, note)) {
       notes.push(note)
     }
@@ -157,7 +158,7 @@ pub fn Trip.total(self) -> Money { @stops.sum(stop => stop.total()) }
 pub fn Trip.of(given: Book, today: Date) -> Trip {
   var errands = List<Errand>(), apart = List<Excused>()
   for id, item in given.items {
-    need = need_of(id, item, today) else continue
+    need = need_of(item, today) else continue
     match need {
       :buy(pick) => errands.push(Errand { id, name: item.name, pick })
       :apart(excuse) => apart.push(Excused { id, name: item.name, excuse })

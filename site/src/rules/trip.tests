@@ -6,7 +6,7 @@ import ./ledger { Ledger }
 import ./tag { Offer, Price }
 
 fn chosen(item: Item) -> (Text, Int, Money)? {
-  :buy(pick) = try need_of(1, item, today) else return none
+  :buy(pick) = try need_of(item, today) else return none
   (pick.note.store, pick.count, pick.bill())
 }
 
@@ -23,12 +23,12 @@ test "the lowest bill per unit wins, of the counts that won't spoil" {
   expect chosen(milk(10)) == ("Birch", 2, 3.00)
   expect chosen(milk(11)) == ("Cedar", 3, 3.60)
   expect chosen(milk(14)) == ("Alder", 1, 4.00)
-  expect need_of(1, milk(3), today) == :apart(:would_spoil)
+  expect need_of(milk(3), today) == :apart(:would_spoil)
 }
 
 test "only a pantry item with under 7 days of supply is on the list" {
   expect chosen(stocked(butter(), 0.999)) == ("Alder", 7, 21.00)
-  expect need_of(1, stocked(butter(), 1), today) is none and need_of(1, butter(), today) is none
+  expect need_of(stocked(butter(), 1), today) is none and need_of(butter(), today) is none
 
   // There's plenty, but it spoils in six days.
   expect chosen(stocked(butter(), 9, use_by: days_ago(-6))) == ("Alder", 7, 21.00)
@@ -87,14 +87,14 @@ test "a price is ranked as if it were typed today" {
 }
 
 test "an item that can't be priced or counted is listed apart, with the reason" {
-  expect need_of(1, rice([]), today) == :apart(:no_price(:weight))
-  expect need_of(1, rice(milk(10).notes), today) == :apart(:no_price(:weight))
-  expect need_of(1, stocked(Item { name: "Jam" }, 9), today) == :apart(:unknown_supply(:no_usage))
-  expect need_of(1, stocked(milk(10), 9), today) == :apart(:unknown_supply(:other_measure(:weight)))
+  expect need_of(rice([]), today) == :apart(:no_price(:weight))
+  expect need_of(rice(milk(10).notes), today) == :apart(:no_price(:weight))
+  expect need_of(stocked(Item { name: "Jam" }, 9), today) == :apart(:unknown_supply(:no_usage))
+  expect need_of(stocked(milk(10), 9), today) == :apart(:unknown_supply(:other_measure(:weight)))
 
   // The next sale is in two days, and she has enough for three.
   sales = [58, 28].map(ago => pound_at("Alder", ago, 3, offer: :marked_down))
-  expect need_of(1, rice(sales), today) == :apart(:lasts_until_sale)
+  expect need_of(rice(sales), today) == :apart(:lasts_until_sale)
 }
 
 test "the list's count is the Aisle's for that tag today, given the same next sale" (seed: u32) {
@@ -108,7 +108,7 @@ test "the list's count is the Aisle's for that tag today, given the same next sa
   }
 
   item = stocked(butter(also: notes), 0.5)
-  some(:buy(pick)) = need_of(1, item, today) else panic("she runs out before the next sale")
+  some(:buy(pick)) = need_of(item, today) else panic("she runs out before the next sale")
   some(:known(usable)) = Supply.of(item, today)?.outlook else panic("it's all by weight")
   typed = Ledger.ending_with(Note { ..pick.note, day: today }, item.notes)
   in_aisle = Situation {

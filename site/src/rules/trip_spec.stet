@@ -11,16 +11,16 @@ spec fn as_usual(entry: Entry) -> Note {
 spec fn still_holds(entries: [Entry], deal: Entry, today: Date) -> Bool {
   opaque
 
-  basket.is_deal_of_week(deal, today) and every other in entries {
+  is_deal_of_week(deal, today) and every other in entries {
     other.note.store != deal.note.store
       or not other.note.tag.size.is_about(deal.note.tag.size)
       or days_between(deal.note.day, other.note.day) <= 0
   }
 }
 
-spec fn prices_in(line: Line, entry: Entry, today: Date) -> [Note] {
-  (if line.is_current(entry, today) { [as_usual(entry)] } else { [] })
-    + if still_holds(line.ledger.entries, entry, today) { [entry.note] } else { [] }
+spec fn prices_in(ledger: Ledger, entry: Entry, today: Date) -> [Note] {
+  (if is_current(ledger, entry, today) { [as_usual(entry)] } else { [] })
+    + if still_holds(ledger.entries, entry, today) { [entry.note] } else { [] }
 }
 
 spec fn Pick.cents(self) -> Int { @note.tag.bill(@count).total().units }
