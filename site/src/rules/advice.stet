@@ -1,4 +1,4 @@
-// How many packages to buy today.
+// How many packages to buy today. `Situation.advise` gives the answer.
 import time { Date, days_between }
 import ./history { Verdict }
 import ./item { Habit }
@@ -6,6 +6,7 @@ import ./pantry { Packs, Pantry }
 import ./supply { Portion, Turn, Usable, is_portion_of }
 import ./tag { Packages, Tag, max_packages }
 
+part advice_spec
 part advice_proof
 
 // With no sale in sight, or at a high price, she buys for a week, which is about one shopping trip.
@@ -82,85 +83,6 @@ pub fn Situation.days_fresh(self) -> Int {
   days_between(@day, @use_by else return keeps).clamp(0, keeps)
 }
 
-// The next few are the claims' terms. They're about `count` new packages and those at home, each
-// at its own size, and both sides are multiplied out so that nothing is rounded.
-spec fn Situation.supply(self, count: Int) -> Int {
-  bought = count * 1000 * Int(@tag.size.magnitude())
-  match @at_home {
-    none => bought * @habit.interval.days()
-    some(:typed(packs)) =>
-      (bought + packs.count.units * Int(packs.size.magnitude())) * @habit.interval.days()
-    some(:in_pantry(usable)) => bought * @habit.interval.days() + Int(usable.amount)
-  }
-}
-
-spec fn Situation.lasts(self, count: Int, days: Int) -> Bool {
-  opaque
-
-  @supply(count) >= days * @habit.amount.magnitude() * 1000
-}
-
-pub spec fn Situation.is_used_within(self, count: Int, days: Int) -> Bool {
-  opaque
-
-  @supply(count) <= days * @habit.amount.magnitude() * 1000
-}
-
-// The new packages and `other` can all be used in `days`.
-spec fn Situation.fits(self, count: Int, other: Int, days: Int) -> Bool {
-  opaque
-
-  count * 1000 * Int(@tag.size.magnitude()) * @habit.interval.days() + other
-    <= days * @habit.amount.magnitude() * 1000
-}
-
-// They're finished while they're fresh, after those of these lots that spoil no later.
-spec fn Situation.fits_after(self, count: Int, turns: [Turn]) -> Bool {
-  every turn in turns {
-    turn.days > @days_fresh() or @fits(count, Int(turn.used), @days_fresh())
-  }
-}
-
-// Those of these lots that spoil later are still used in time, after them.
-spec fn Situation.fits_before(self, count: Int, turns: [Turn]) -> Bool {
-  every turn in turns {
-    turn.days <= @days_fresh() or @fits(count, Int(turn.used), turn.days)
-  }
-}
-
-// None of them would spoil. If they keep for the full time, everything at home goes first.
-spec fn Situation.is_finished(self, count: Int) -> Bool {
-  opaque
-
-  @fits(count, 0, @days_fresh())
-    and (@days_fresh() < @habit.keeps.days() or @is_used_within(count, @days_fresh()))
-    and @fits_after(count, @turns())
-}
-
-// Nor would any more of what's at home.
-spec fn Situation.has_room_for(self, count: Int) -> Bool {
-  opaque
-
-  @is_finished(count)
-    and @is_used_within(count, @habit.keeps.days())
-    and @fits_before(count, @turns())
-}
-
-// The supply is good for these whole days, and by one more it's used up or has spoiled.
-spec fn Situation.runs_out_after(self, count: Int, days: Int) -> Bool {
-  keeps = @habit.keeps.days()
-  @lasts(count, days) and days <= keeps and (days == keeps or not @lasts(count, days + 1))
-}
-
-spec fn Situation.has_too_much(self) -> Bool {
-  not @is_used_within(0, @habit.keeps.days())
-    or (@at_home is some(:in_pantry(usable)) and usable.will_spoil)
-}
-
-proof fn more_lasts_longer(given: Situation, fewer: Int, more: Int, days: Int) {
-  claim if fewer <= more and given.lasts(fewer, days) { given.lasts(more, days) }
-}
-
 // Returns the amount at home, in thousandths of a magnitude, times the days in her interval.
 fn Situation.stocked(self) -> i128 {
   match @at_home {
@@ -232,24 +154,6 @@ fn Situation.room(self) -> Packages {
   }
 
   most
-}
-
-// The packages that `count` leaves out of the offer's last group.
-spec fn rest_of_group(tag: Tag, count: Packages) -> Int {
-  tag.group_size() - count % tag.group_size()
-}
-
-// The price is good, or she needs at least half of the last group anyway, or the rest of it would
-// cost nothing.
-spec fn is_worth_completing(tag: Tag, verdict: Verdict, needed: Packages) -> Bool {
-  opaque
-
-  rest = rest_of_group(tag, needed)
-  rest < tag.group_size()
-    and needed + rest <= max_packages
-    and (verdict is :good | :lowest
-      or rest * 2 <= tag.group_size()
-      or tag.bill(needed + rest).total() <= tag.bill(needed).total())
 }
 
 // Returns the next multiple of the offer, if it's worth going up to.
@@ -377,74 +281,4 @@ fn Situation.advice_to_buy(self, count: Packages, reason: Reason) -> Advice {
   days = total / (@habit.amount.magnitude() * 1000)
   spoils_at_home = short < 0 or (@at_home is some(:in_pantry(usable)) and usable.will_spoil)
   Advice { count, reason, days_supplied: Int(min(days, keeps)), spoils_at_home }
-}
-
-// An ordinary price is advised as if the rank didn't count. A high one never gets more than that,
-// and a good one never gets fewer.
-pub proof fn price_steers_the_right_way(given: Situation) {
-  claim if given.advise() returns some(steered)
-      and Situation { ..given, verdict: :ordinary }.advise() returns some(plain) {
-    match given.verdict {
-      :high => steered.count <= plain.count
-      :good | :lowest => steered.count >= plain.count
-      :first | :ordinary => steered.count == plain.count
-    }
-  }
-
-  usual = Situation { ..given, verdict: :ordinary }
-  fewer = given.fewest_that_last(given.days_to_cover())
-  more = usual.fewest_that_last(usual.days_to_cover())
-  prove fewer <= more
-  group_stays_worth_completing(given.tag, fewer, more)
-}
-
-// If she'd complete a group for a week's need, a larger need fills that group or completes it too.
-proof fn group_stays_worth_completing(tag: Tag, fewer: Packages, more: Packages) {
-  spec whole = fewer + rest_of_group(tag, fewer)
-  claim if is_worth_completing(tag, :high, fewer) and fewer <= more < whole {
-    is_worth_completing(tag, :ordinary, more) and more + rest_of_group(tag, more) == whole
-  }
-
-  if fewer <= more < whole { prove more / tag.group_size() == fewer / tag.group_size() }
-}
-
-// If the pantry's days of supply reach through the plan, she's told to buy none.
-pub proof fn full_pantry_gets_none(given: Situation, now: Pantry) {
-  require now.scale % given.habit.interval.days() == 0
-
-  claim if given.at_home is some(:in_pantry(usable))
-      and usable.is_part_of(now, given.habit)
-      and usable.days >= given.days_to_cover()
-      and given.advise() returns some(advice) {
-    advice.count == 0
-  }
-
-  if given.at_home is some(:in_pantry(usable))
-      and usable.is_part_of(now, given.habit)
-      and usable.days >= given.days_to_cover() {
-    lasts_in_crumbs(
-      now.used_before(given.habit, given.habit.keeps.days(), now.lots.size),
-      Int(usable.amount),
-      Int(now.daily_use(given.habit)),
-      Int(given.habit.amount.magnitude()) * 1000,
-      given.days_to_cover(),
-      given.habit.interval.days(),
-      now.scale,
-    )
-    prove given.lasts(0, given.days_to_cover())
-  }
-}
-
-proof fn lasts_in_crumbs(
-  crumbs: Int,
-  usable: Int,
-  daily: Int,
-  usage: Int,
-  days: Int,
-  interval: Int,
-  scale: Int,
-) {
-  require interval > 0 and scale > 0 and daily * interval == usage * scale
-  require crumbs * interval <= usable * scale and days * daily <= crumbs
-  claim days * usage <= usable
 }

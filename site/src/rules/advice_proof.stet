@@ -1,5 +1,65 @@
-// The advice's sums, held against what the pantry would really throw out.
+// The count's lemmas, and the rules that compare two counts or hold one against the pantry.
 part of advice
+
+proof fn more_lasts_longer(given: Situation, fewer: Int, more: Int, days: Int) {
+  claim if fewer <= more and given.lasts(fewer, days) { given.lasts(more, days) }
+}
+
+// An ordinary price is advised as if the rank didn't count. A high one never gets more than that,
+// and a good one never gets fewer.
+pub proof fn price_steers_the_right_way(given: Situation) {
+  claim if given.advise() returns some(steered)
+      and Situation { ..given, verdict: :ordinary }.advise() returns some(plain) {
+    match given.verdict {
+      :high => steered.count <= plain.count
+      :good | :lowest => steered.count >= plain.count
+      :first | :ordinary => steered.count == plain.count
+    }
+  }
+
+  usual = Situation { ..given, verdict: :ordinary }
+  fewer = given.fewest_that_last(given.days_to_cover())
+  more = usual.fewest_that_last(usual.days_to_cover())
+  prove fewer <= more
+  group_stays_worth_completing(given.tag, fewer, more)
+}
+
+// If she'd complete a group for a week's need, a larger need fills that group or completes it too.
+proof fn group_stays_worth_completing(tag: Tag, fewer: Packages, more: Packages) {
+  spec whole = fewer + rest_of_group(tag, fewer)
+  claim if is_worth_completing(tag, :high, fewer) and fewer <= more < whole {
+    is_worth_completing(tag, :ordinary, more) and more + rest_of_group(tag, more) == whole
+  }
+
+  if fewer <= more < whole { prove more / tag.group_size() == fewer / tag.group_size() }
+}
+
+// If the pantry's days of supply reach through the plan, she's told to buy none.
+pub proof fn full_pantry_gets_none(given: Situation, now: Pantry) {
+  require now.scale % given.habit.interval.days() == 0
+
+  claim if given.at_home is some(:in_pantry(usable))
+      and usable.is_part_of(now, given.habit)
+      and usable.days >= given.days_to_cover()
+      and given.advise() returns some(advice) {
+    advice.count == 0
+  }
+
+  if given.at_home is some(:in_pantry(usable))
+      and usable.is_part_of(now, given.habit)
+      and usable.days >= given.days_to_cover() {
+    lasts_in_crumbs(
+      now.used_before(given.habit, given.habit.keeps.days(), now.lots.size),
+      Int(usable.amount),
+      Int(now.daily_use(given.habit)),
+      Int(given.habit.amount.magnitude()) * 1000,
+      given.days_to_cover(),
+      given.habit.interval.days(),
+      now.scale,
+    )
+    prove given.lasts(0, given.days_to_cover())
+  }
+}
 
 // The pantry has room for a count exactly when she'd get through all of that much more with it, so
 // that no more spoils. `after` has the purchase at `place`, among lots in the order that they
@@ -105,6 +165,23 @@ proof fn fits_in_crumbs(
   )
 }
 
+// The last two are the bare arithmetic of going from crumbs to portions. If the crumbs last for
+// some days, so does their portion.
+proof fn lasts_in_crumbs(
+  crumbs: Int,
+  usable: Int,
+  daily: Int,
+  usage: Int,
+  days: Int,
+  interval: Int,
+  scale: Int,
+) {
+  require interval > 0 and scale > 0 and daily * interval == usage * scale
+  require crumbs * interval <= usable * scale and days * daily <= crumbs
+  claim days * usage <= usable
+}
+
+// A purchase fits beside the crumbs exactly when it fits beside their portion.
 proof fn holds_in_crumbs(
   crumbs: Int,
   usable: Int,
