@@ -3,7 +3,8 @@ import time { Date, days_between }
 import ./history { Verdict }
 import ./item { Habit }
 import ./pantry { Packs, Pantry }
-import ./supply { Portion, Turn, Usable, is_portion_of }
+import ./scales { Portions, specks, specks_in }
+import ./supply { Turn, Usable, is_portions_of }
 import ./tag { Packages, Tag, max_packages }
 
 part advice_spec
@@ -83,11 +84,15 @@ pub fn Situation.days_fresh(self) -> Int {
   days_between(@day, @use_by else return keeps).clamp(0, keeps)
 }
 
-// Returns the amount at home, in thousandths of a magnitude, times the days in her interval.
-fn Situation.stocked(self) -> i128 {
+// scales.stet says what a portion is.
+fn Situation.daily_portions(self) -> i128 { specks(@habit.amount) }
+
+fn Situation.package_portions(self) -> i128 { specks(@tag.size) * @habit.interval.days() }
+
+fn Situation.home_portions(self) -> i128 {
   match @at_home {
     none => 0
-    some(:typed(packs)) => packs.amount() * @habit.interval.days()
+    some(:typed(packs)) => packs.specks() * @habit.interval.days()
     some(:in_pantry(usable)) => usable.amount
   }
 }
@@ -97,27 +102,20 @@ fn Situation.turns(self) -> [Turn] {
   if @at_home is some(:in_pantry(usable)) { usable.turns } else { [] }
 }
 
-// Returns how many packages short she'd be after this many days if she had `at_hand`, as a
-// numerator and a denominator.
-fn Situation.shortfall(self, at_hand: i128, days: Int) -> (i128, i128) {
-  short = @habit.amount.magnitude() * days * 1000 - at_hand
-  (short, @tag.size.magnitude() * @habit.interval.days() * 1000)
-}
-
 fn Situation.fewest_that_last(self, days: Int) -> Packages {
   claim result == max_packages or @lasts(result, days)
   claim result == 0 or not @lasts(result - 1, days)
 
-  (short, package) = @shortfall(@stocked(), days)
+  (short, package) = (@daily_portions() * days - @home_portions(), @package_portions())
   Int(min((max(short, 0) + package - 1) / package, max_packages))
 }
 
-// Returns the most packages that she can get through in `days`, along with `other`.
+// Returns the most packages that she can get through in `days`, along with `other` portions.
 fn Situation.most_that_fit(self, other: i128, days: Int) -> Packages {
   claim every count in 1..=max_packages { @fits(count, Int(other), days) == (count <= result) }
 
-  (short, package) = @shortfall(other, days)
-  Int(min(max(short, 0) / package, max_packages))
+  spare = @daily_portions() * days - other
+  Int(min(max(spare, 0) / @package_portions(), max_packages))
 }
 
 // Returns the most packages that she'd finish, after whatever spoils no later than they do.
@@ -125,7 +123,7 @@ fn Situation.most_finished(self) -> Packages {
   claim every count in 1..=max_packages { @is_finished(count) == (count <= result) }
 
   fresh = @days_fresh()
-  var most = @most_that_fit(if fresh < @habit.keeps.days() { 0 } else { @stocked() }, fresh)
+  var most = @most_that_fit(if fresh < @habit.keeps.days() { 0 } else { @home_portions() }, fresh)
   spec first = most
   for at, turn in @turns() {
     invariant every count in 1..=max_packages {
@@ -143,7 +141,7 @@ fn Situation.room(self) -> Packages {
   claim every count in 1..=max_packages { @has_room_for(count) == (count <= result) }
 
   fresh = @days_fresh()
-  var most = min(@most_finished(), @most_that_fit(@stocked(), @habit.keeps.days()))
+  var most = min(@most_finished(), @most_that_fit(@home_portions(), @habit.keeps.days()))
   spec first = most
   for at, turn in @turns() {
     invariant every count in 1..=max_packages {
@@ -276,9 +274,8 @@ fn Situation.advice_to_buy(self, count: Packages, reason: Reason) -> Advice {
   claim result.spoils_at_home == @has_too_much()
 
   keeps = @habit.keeps.days()
-  (short, _) = @shortfall(@stocked(), keeps)
-  total = @tag.size.magnitude() * count * 1000 * @habit.interval.days() + @stocked()
-  days = total / (@habit.amount.magnitude() * 1000)
-  spoils_at_home = short < 0 or (@at_home is some(:in_pantry(usable)) and usable.will_spoil)
+  days = (@package_portions() * count + @home_portions()) / @daily_portions()
+  spoils_at_home = @home_portions() > @daily_portions() * keeps
+    or (@at_home is some(:in_pantry(usable)) and usable.will_spoil)
   Advice { count, reason, days_supplied: Int(min(days, keeps)), spoils_at_home }
 }

@@ -52,7 +52,7 @@ pub proof fn full_pantry_gets_none(given: Situation, now: Pantry) {
       now.used_before(given.habit, given.habit.keeps.days(), now.lots.size),
       Int(usable.amount),
       Int(now.daily_use(given.habit)),
-      Int(given.habit.amount.magnitude()) * 1000,
+      specks_in(given.habit.amount),
       given.days_to_cover(),
       given.habit.interval.days(),
       now.scale,
@@ -77,8 +77,7 @@ pub proof fn room_means_no_more_spoils(
     and after.adds_lot_to(now, habit, place)
     and usable.is_part_of(now, habit)
   require count > 0 and after.days_to_use(habit, place) == given.days_fresh()
-  require after.lots[place].in_use(habit)
-    == count * 1000 * Int(given.tag.size.magnitude()) * now.scale
+  require after.lots[place].in_use(habit) == count * specks_in(given.tag.size) * now.scale
 
   claim given.has_room_for(count)
     == (after.used_before(habit, keeps, after.lots.size)
@@ -142,13 +141,13 @@ proof fn fits_in_crumbs(
   given: Situation,
   count: Packages,
   now: Pantry,
-  other: Portion,
+  other: Portions,
   crumbs: Int,
   days: Int,
 ) {
-  spec (habit, bought) = (given.habit, count * 1000 * Int(given.tag.size.magnitude()))
+  spec (habit, bought) = (given.habit, count * specks_in(given.tag.size))
 
-  require now.scale % habit.interval.days() == 0 and is_portion_of(other, crumbs, now, habit)
+  require now.scale % habit.interval.days() == 0 and is_portions_of(other, crumbs, now, habit)
 
   claim given.fits(count, Int(other), days)
     == (crumbs + bought * now.scale <= now.daily_use(habit) * days)
@@ -158,7 +157,7 @@ proof fn fits_in_crumbs(
     Int(other),
     bought,
     Int(now.daily_use(habit)),
-    Int(habit.amount.magnitude()) * 1000,
+    specks_in(habit.amount),
     days,
     habit.interval.days(),
     now.scale,
@@ -166,7 +165,7 @@ proof fn fits_in_crumbs(
 }
 
 // The last two are the bare arithmetic of going from crumbs to portions. If the crumbs last for
-// some days, so does their portion.
+// some days, so do their portions.
 proof fn lasts_in_crumbs(
   crumbs: Int,
   usable: Int,
@@ -181,7 +180,7 @@ proof fn lasts_in_crumbs(
   claim days * usage <= usable
 }
 
-// A purchase fits beside the crumbs exactly when it fits beside their portion.
+// A purchase fits beside the crumbs exactly when it fits beside their portions.
 proof fn holds_in_crumbs(
   crumbs: Int,
   usable: Int,

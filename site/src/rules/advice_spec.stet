@@ -1,10 +1,10 @@
 // The terms of the count's claims, stated apart from the code that follows them.
 part of advice
 
-// These are about `count` new packages and those at home, each at its own size. Both sides are
-// multiplied out, so that nothing is rounded.
+// These are about `count` new packages and those at home, each at its own size. They count in
+// portions, so that nothing is rounded.
 spec fn Situation.supply(self, count: Int) -> Int {
-  bought = count * 1000 * Int(@tag.size.magnitude())
+  bought = count * specks_in(@tag.size)
   match @at_home {
     none => bought * @habit.interval.days()
     some(:typed(packs)) =>
@@ -16,21 +16,20 @@ spec fn Situation.supply(self, count: Int) -> Int {
 spec fn Situation.lasts(self, count: Int, days: Int) -> Bool {
   opaque
 
-  @supply(count) >= days * @habit.amount.magnitude() * 1000
+  @supply(count) >= days * specks_in(@habit.amount)
 }
 
 pub spec fn Situation.is_used_within(self, count: Int, days: Int) -> Bool {
   opaque
 
-  @supply(count) <= days * @habit.amount.magnitude() * 1000
+  @supply(count) <= days * specks_in(@habit.amount)
 }
 
 // The new packages and `other` can all be used in `days`.
 spec fn Situation.fits(self, count: Int, other: Int, days: Int) -> Bool {
   opaque
 
-  count * 1000 * Int(@tag.size.magnitude()) * @habit.interval.days() + other
-    <= days * @habit.amount.magnitude() * 1000
+  count * specks_in(@tag.size) * @habit.interval.days() + other <= days * specks_in(@habit.amount)
 }
 
 // They're finished while they're fresh, after those of these lots that spoil no later.

@@ -3,6 +3,7 @@
 import time { Date, days_between }
 import ./item { Habit }
 import ./quantity { Quantity, Thousandths }
+import ./scales { specks, specks_in }
 
 part pantry_spec
 
@@ -19,13 +20,13 @@ pub fn pack_count(typed: TypedStock) -> PackCount? {
 // The packs at home, which needn't be the size of those on the shelf.
 pub data Packs { count: PackCount, size: Quantity }
 
-// Returns the amount in thousandths of a magnitude, since a pack may be partly used.
-pub fn Packs.amount(self) -> i128 { @size.magnitude() * @count.units }
+// The count's units are thousandths of a pack, so this needs no factor to be in specks.
+pub fn Packs.specks(self) -> i128 { @size.magnitude() * @count.units }
 
+// This is the most specks that a lot can have.
 const largest_amount: i128 = 4_000_000_000_000_000_000_000
 
-// An egg every three days is a third of one a day. So a pantry splits each thousandth of a
-// magnitude into `scale` crumbs, enough to make a day's use a whole number of them.
+// A pantry splits each speck into `scale` crumbs, as scales.stet explains.
 pub type Scale = Int where 1 <= it <= 10_000_000_000
 pub type Crumbs = i128 where 0 <= it <= largest_amount * 10_000_000_000
 
@@ -101,7 +102,7 @@ fn Pantry.run_down(self, day: Date, habit: Habit?) -> Pantry {
   }
 
   used = if habit is some(usage) {
-    @portions(usage, days_between(@day, day))
+    @crumbs_used(usage, days_between(@day, day))
   } else {
     List.filled(@lots.size, i128(0))
   }
@@ -126,31 +127,31 @@ fn Pantry.run_down(self, day: Date, habit: Habit?) -> Pantry {
 // Returns the crumbs that she uses in a day.
 pub fn Pantry.daily_use(self, habit: Habit) -> i128 {
   proved require @scale % habit.interval.days() == 0
-  claim result > 0 and result * habit.interval.days() == habit.amount.magnitude() * 1000 * @scale
+  claim result > 0 and result * habit.interval.days() == specks_in(habit.amount) * @scale
 
-  habit.amount.magnitude() * 1000 * (@scale / habit.interval.days())
+  specks(habit.amount) * (@scale / habit.interval.days())
 }
 
 // Returns the crumbs of each lot that she uses in the next `days`, taking the lots in order.
-pub fn Pantry.portions(self, habit: Habit, days: Int) -> List<i128> {
+pub fn Pantry.crumbs_used(self, habit: Habit, days: Int) -> List<i128> {
   proved require @scale % habit.interval.days() == 0
   claim result.size == @lots.size
-  claim every at in 0..@lots.size { result[at] == @portion(habit, days, at) }
+  claim every at in 0..@lots.size { result[at] == @used_of_lot(habit, days, at) }
   claim result.sum() == @used_before(habit, days, @lots.size)
 
   daily = @daily_use(habit)
-  var portions = List<i128>(), used: i128 = 0
+  var by_lot = List<i128>(), used: i128 = 0
   for at, lot in @lots {
-    invariant portions.size == at and every i in 0..at { portions[i] == @portion(habit, days, i) }
-    invariant used == portions.sum() and used == @used_before(habit, days, at)
+    invariant by_lot.size == at and every i in 0..at { by_lot[i] == @used_of_lot(habit, days, i) }
+    invariant used == by_lot.sum() and used == @used_before(habit, days, at)
 
     time = min(days, lot.days_fresh(@day, habit) else days)
-    portion = if lot.is_used_by(habit) { (daily * time - used).clamp(0, lot.left) } else { 0 }
-    portions.push(portion)
-    used += portion
+    crumbs = if lot.is_used_by(habit) { (daily * time - used).clamp(0, lot.left) } else { 0 }
+    by_lot.push(crumbs)
+    used += crumbs
   }
 
-  portions
+  by_lot
 }
 
 pub fn Pantry.lot(self, id: Int) -> Lot? { @lots.first_where(lot => lot.id == id) }

@@ -22,7 +22,7 @@ pub spec fn in_use(lots: [Lot], habit: Habit) -> Int { lots.sum(lot => lot.in_us
 // is. Both sides are multiplied out, so that nothing is rounded.
 spec fn Pantry.is_lower_by(self, earlier: Pantry, habit: Habit, days: Int) -> Bool {
   (now, then) = (in_use(@lots, habit), in_use(earlier.lots, habit))
-  used = Int(habit.amount.magnitude()) * 1000 * days
+  used = specks_in(habit.amount) * days
   now == 0
     or (now * habit.interval.days() + used * @scale) * earlier.scale
       <= then * habit.interval.days() * @scale
@@ -47,7 +47,7 @@ pub spec fn Pantry.days_to_use(self, habit: Habit, at: Int) -> Int {
   min(habit.keeps.days(), @lots[at].days_fresh(@day, habit) else habit.keeps.days())
 }
 
-pub spec fn Pantry.portion(self, habit: Habit, days: Int, at: Int) -> Int {
+pub spec fn Pantry.used_of_lot(self, habit: Habit, days: Int, at: Int) -> Int {
   require 0 <= at < @lots.size and @scale % habit.interval.days() == 0
 
   @used_before(habit, days, at + 1) - @used_before(habit, days, at)

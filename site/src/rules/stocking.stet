@@ -29,7 +29,7 @@ pub fn add_lot(edit item: Item, added: NewLot, today: Date) -> ignorable Bool {
     size: added.packs.size,
     bought: added.bought,
     use_by: added.use_by,
-    left: added.packs.amount() * pantry.scale,
+    left: added.packs.specks() * pantry.scale,
   })
 
   item.pantry = pantry.on(today, item.habit)
@@ -41,7 +41,7 @@ pub fn correct_lot(edit item: Item, id: Int, count: PackCount, today: Date) {
   run_down(edit item, today)
   if edit item.pantry is some(now) {
     now.lots = now.lots.map(lot => {
-      left = Packs { count, size: lot.size }.amount() * now.scale
+      left = Packs { count, size: lot.size }.specks() * now.scale
       if lot.id == id { Lot { ..lot, left } } else { lot }
     })
   }
@@ -63,7 +63,7 @@ fn buy(edit item: Item, purchase: Purchase, today: Date) {
     for packs in at_home { add_lot(edit item, NewLot { packs, bought: today }, today) }
   }
 
-  packs = Packs { count: Thousandths.units(purchase.count * 1000), size: purchase.size }
+  packs = Packs { count: Thousandths(purchase.count), size: purchase.size }
   add_lot(edit item, NewLot { packs, bought: today, use_by: purchase.use_by }, today)
 }
 

@@ -3,6 +3,7 @@ import time { Date }
 import ./item { Habit, Item }
 import ./pantry { Lot, Pantry }
 import ./quantity { Measure, Quantity, Unit }
+import ./scales { Portions, specks }
 
 // An amount to show, which is never added up or compared.
 pub data Rough { number: F64, unit: Unit }
@@ -10,18 +11,15 @@ pub data Rough { number: F64, unit: Unit }
 // A lot as it stands today. `spoiling` is the crumbs of it that she won't get to in time.
 pub data Holding { key id: Int, lot: Lot, spoils_on: Date?, spoiling: i128 }
 
-pub type Portion = i128 where 0 <= it <= 1_500_000_000_000_000_000_000_000
-
 // A lot's turn to be used. It spoils in `days`, and `used` is what she'll get through of it and the
 // lots before it.
-pub data Turn { days: Int, used: Portion }
+pub data Turn { days: Int, used: Portions }
 
-// What she can use before it spoils. The amounts are in thousandths of a magnitude, times the days
-// in her usage's interval, which is how the advice counts.
-pub data Usable { amount: Portion, days: Int, will_spoil: Bool, turns: List<Turn> }
+// What she can use before it spoils, in the portions that the advice counts in.
+pub data Usable { amount: Portions, days: Int, will_spoil: Bool, turns: List<Turn> }
 
 // It's these crumbs, rounded up.
-pub spec fn is_portion_of(amount: Portion, crumbs: Int, now: Pantry, habit: Habit) -> Bool {
+pub spec fn is_portions_of(amount: Portions, crumbs: Int, now: Pantry, habit: Habit) -> Bool {
   (Int(amount) - 1) * now.scale < crumbs * habit.interval.days() <= Int(amount) * now.scale
 }
 
@@ -29,7 +27,7 @@ spec fn Turn.is_of(self, now: Pantry, habit: Habit, at: Int) -> Bool {
   require 0 <= at < now.lots.size and now.scale % habit.interval.days() == 0
 
   @days == now.days_to_use(habit, at)
-    and is_portion_of(@used, now.used_before(habit, habit.keeps.days(), at + 1), now, habit)
+    and is_portions_of(@used, now.used_before(habit, habit.keeps.days(), at + 1), now, habit)
 }
 
 // It's all that she'll get through of the lots, and those are the whole days that it takes.
@@ -37,7 +35,7 @@ pub spec fn Usable.is_part_of(self, now: Pantry, habit: Habit) -> Bool {
   require now.scale % habit.interval.days() == 0
 
   (used, daily) = (now.used_before(habit, habit.keeps.days(), now.lots.size), now.daily_use(habit))
-  is_portion_of(@amount, used, now, habit)
+  is_portions_of(@amount, used, now, habit)
     and @days * daily <= used < (@days + 1) * daily
     and @will_spoil == (used < now.lots.sum(lot => Int(lot.left)))
     and @turns.size == now.lots.size
@@ -68,7 +66,7 @@ pub fn Supply.of(item: Item, today: Date) -> Supply? {
   }
 
   now = (try item.pantry).on(today, item.habit)
-  usable = item.habit.map(habit => now.portions(habit, habit.keeps.days()))
+  crumbs_used = item.habit.map(habit => now.crumbs_used(habit, habit.keeps.days()))
   lots = List.filled_by(now.lots.size, at => {
     lot = now.lots[at]
     is_used = item.habit is some(habit) and lot.is_used_by(habit)
@@ -76,7 +74,7 @@ pub fn Supply.of(item: Item, today: Date) -> Supply? {
       id: lot.id,
       lot,
       spoils_on: lot.spoils_on(item.habit),
-      spoiling: if is_used and usable is some(portions) { lot.left - portions[at] } else { 0 },
+      spoiling: if is_used and crumbs_used is some(used) { lot.left - used[at] } else { 0 },
     }
   })
 
@@ -104,17 +102,17 @@ fn outlook_for(now: Pantry, usage: Habit?) -> Outlook {
 
   keeps = habit.keeps.days()
   var usable: i128 = 0, turns = List<Turn>()
-  for at, portion in now.portions(habit, keeps) {
+  for at, crumbs in now.crumbs_used(habit, keeps) {
     invariant usable == now.used_before(habit, keeps, at)
     invariant turns.size == at and every i in 0..at { turns[i].is_of(now, habit, i) }
 
-    usable += portion
+    usable += crumbs
     days = min(keeps, now.lots[at].days_fresh(now.day, habit) else keeps)
-    turns.push(Turn { days, used: as_portion(usable, now, habit) })
+    turns.push(Turn { days, used: in_portions(usable, now, habit) })
   }
 
   :known(Usable {
-    amount: as_portion(usable, now, habit),
+    amount: in_portions(usable, now, habit),
     days: Int(usable / now.daily_use(habit)),
     will_spoil: usable < now.lots.sum(lot => lot.left),
     turns,
@@ -122,9 +120,9 @@ fn outlook_for(now: Pantry, usage: Habit?) -> Outlook {
 }
 
 // It's rounded up, so that the advice never finds room that isn't there.
-fn as_portion(crumbs: i128, now: Pantry, habit: Habit) -> Portion {
+fn in_portions(crumbs: i128, now: Pantry, habit: Habit) -> Portions {
   proved require crumbs >= 0 and now.scale % habit.interval.days() == 0
-  claim is_portion_of(result, Int(crumbs), now, habit)
+  claim is_portions_of(result, Int(crumbs), now, habit)
 
   step = now.scale / habit.interval.days()
   (crumbs + step - 1) / step
@@ -136,7 +134,7 @@ pub fn Supply.days(self) -> Int? {
 
 // Returns how many packs of this size some crumbs come to.
 pub fn Supply.packs(self, crumbs: i128, size: Quantity) -> F64 {
-  F64(crumbs) / F64(size.magnitude() * 1000 * @scale)
+  F64(crumbs) / F64(specks(size) * @scale)
 }
 
 pub fn Supply.rough(self, crumbs: i128, unit: Unit) -> Rough {

@@ -5,6 +5,7 @@ import ./book { Book }
 import ./item { Habit, Item, Note }
 import ./ledger { Entry, Ledger, rank_of }
 import ./quantity { Measure }
+import ./scales { specks_in }
 import ./shelf_prices { current_prices, is_current, is_deal_of_week, is_recent_deal }
 import ./supply { Supply, Unknown, Usable }
 import ./tag { Money, Packages, Tag }

@@ -48,8 +48,8 @@ spec fn is_best(picks: [Pick], at: Int) -> Bool {
 
 // It's all used up while it keeps, along with what she can use of the pantry.
 spec fn is_used_in_time(pick: Pick, habit: Habit, usable: Usable) -> Bool {
-  pick.amount() * 1000 * habit.interval.days() + Int(usable.amount)
-    <= habit.keeps.days() * Int(habit.amount.magnitude()) * 1000
+  pick.count * specks_in(pick.note.tag.size) * habit.interval.days() + Int(usable.amount)
+    <= habit.keeps.days() * specks_in(habit.amount)
 }
 
 proof fn cheaper_is_transitive(a: Pick, b: Pick, c: Pick) {
