@@ -1,10 +1,11 @@
 // What she types beside one shelf tag. It's kept outside any view, so that it outlasts a correction
 // of the tag and a look at another screen.
-import browser
 import editing { Draft }
 import time { Date }
-import ../parts/inputs { QuantityField, date_typed }
-import ../rules/draft { DateDraft, Problem }
+import ../parts/date_fields { LiveUseByField }
+import ../parts/inputs { QuantityField }
+import ../rules/date_draft { DateDraft }
+import ../rules/draft { Problem }
 import ../rules/pantry { Packs, TypedStock }
 import ../rules/quantity { Quantity, TypedAmount, Unit }
 import ../rules/stocking { Bought, Purchase }
@@ -53,7 +54,7 @@ pub fn recount() -> List<Packs>? fails Problem {
   some([Packs { count, size: @size_at_home else fail Problem.half_a_recount }])
 }
 
-pub fn use_by() -> Date? fails Problem { @typed.use_by.use_by() }
+pub fn use_by() -> Date? fails Problem { @typed.use_by.as_use_by() }
 
 pub fn use_by_problem() -> Problem? {
   _ = use_by() catch found { return found }
@@ -95,18 +96,7 @@ pub view PantryFields(on_tag: Quantity?) {
     if @typed.size is some(size) {
       <QuantityField label="Size of each" amount={edit size.amount} unit={edit size.unit}/>
     }
-    <label>
-      "Use-by date"
-      <input
-        type="date"
-        aria-invalid={use_by_problem() is not none}
-        value={edit @typed.use_by.text}
-        on.mount={@typed.use_by.is_unfinished = false}
-        on.input={@typed.use_by = date_typed(browser.event_of(event.handle))}
-        on.keyup={@typed.use_by = date_typed(browser.event_of(event.handle))}
-        on.blur={@typed.use_by = date_typed(browser.event_of(event.handle))}
-      />
-    </label>
+    <LiveUseByField class="use-by" typed={edit @typed.use_by}/>
   </div>
 }
 

@@ -92,12 +92,7 @@ fn set_name(text: Str) {
 // The store and the date stay, since the next item is likely from the same trip.
 fn empty_form() {
   (@name, @last_saved, @has_tried_saving) = ("", none, false)
-  @typed = NoteDraft {
-    store: @typed.store,
-    day: @typed.day,
-    is_day_unreadable: @typed.is_day_unreadable,
-    unit: @typed.unit,
-  }
+  @typed = NoteDraft { store: @typed.store, day: @typed.day, unit: @typed.unit }
 }
 
 fn clear() {

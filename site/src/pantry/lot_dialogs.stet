@@ -2,7 +2,8 @@
 import unicode
 import widgets/dialog
 import widgets/toasts
-import ../parts/inputs { DayField, NameField, QuantityField }
+import ../parts/date_fields { DayField, FormUseByField }
+import ../parts/inputs { NameField, QuantityField }
 import ../rules/draft { LotDraft, Problem }
 import ../rules/pantry { Lot, TypedStock }
 import ../rules/quantity { Quantity }
@@ -57,8 +58,8 @@ pub view AddLotDialog(item_name: Str = "", package: Quantity? = none, on.close) 
         <QuantityField label="Size of each" amount={edit @typed.amount} unit={edit @typed.unit}/>
       </div>
       <div class="dates">
-        <DayField day={edit @typed.day} is_unreadable={edit @typed.is_day_unreadable}/>
-        <label>"Use-by date" <input type="date" value={edit @typed.use_by}/></label>
+        <DayField typed={edit @typed.day}/>
+        <FormUseByField typed={edit @typed.use_by}/>
       </div>
       if @problem is some(problem) { <p class="alert danger" role="alert">{problem.message}</p> }
       <footer>

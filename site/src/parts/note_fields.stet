@@ -1,7 +1,8 @@
 // The fields for a shelf tag, and for where and when it was seen.
 import ../rules/draft { NoteDraft, OfferKind }
 import ../state/books
-import ./inputs { DayField, NameField, QuantityField }
+import ./date_fields { DayField }
+import ./inputs { NameField, QuantityField }
 
 pub view NoteFields(edit typed: NoteDraft) {
   <div class="pair">
@@ -13,7 +14,7 @@ pub view NoteFields(edit typed: NoteDraft) {
       known={books.stores}
       on.input={@typed.store = value}
     />
-    <DayField day={edit @typed.day} is_unreadable={edit @typed.is_day_unreadable}/>
+    <DayField typed={edit @typed.day}/>
   </div>
   <div class="pair">
     <QuantityField label="Package size" amount={edit @typed.amount} unit={edit @typed.unit}/>

@@ -1,6 +1,7 @@
 // A note or a lot while it's being typed, when any part of it may be missing.
 import time { Date }
 import unicode
+import ./date_draft { DateDraft }
 import ./item { Note }
 import ./pantry { Packs, TypedStock }
 import ./quantity { Quantity, TypedAmount, Unit }
@@ -14,34 +15,9 @@ pub table OfferKind | label: Str {
   for_total         | "Bundle"
 }
 
-// What's in a date field. A browser gives no text for a date that's half typed or doesn't exist.
-pub data DateDraft { text: Text = "", is_unfinished: Bool = false }
-
-pub fn DateDraft.is_blank(self) -> Bool { @text.is_empty() and not @is_unfinished }
-
-// Returns none unless it's a whole date, with a year of four digits.
-pub fn DateDraft.date(self) -> Date? {
-  day = try Date.parse(@text)
-  if @is_unfinished or day.year < 1000 { none } else { day }
-}
-
-pub fn DateDraft.use_by(self) -> Date? fails Problem {
-  // Nothing that she has typed passes for no date at all.
-  claim if succeeds { (result is none) == (@text == "" and not @is_unfinished) }
-
-  if @is_blank() { return none }
-  if @date() is some(day) { return day }
-  if @is_unfinished { fail Problem.half_a_use_by }
-
-  // A date field reads a year of "27" as 0027.
-  fail if @text.starts_with("0") { Problem.short_use_by_year } else { Problem.long_use_by_year }
-}
-
-// A `day` of none stands for today, so a form that's left open overnight keeps up.
 pub data NoteDraft {
   store: Text = "",
-  day: Date? = none,
-  is_day_unreadable: Bool = false,
+  day: DateDraft = DateDraft {},
   amount: TypedAmount? = none,
   unit: Unit = :ounce,
   price: Price? = none,
@@ -84,19 +60,12 @@ pub fn NoteDraft.preview(self, today: Date) -> Note fails Problem {
   price = @price else fail Problem.no_price
   offer = @offer() else fail Problem.half_an_offer
   if not is_real_offer(offer, price) { fail Problem.no_saving }
-  if @is_day_unreadable { fail Problem.half_a_day }
 
-  Note { day: day_up_to(today, @day), store: unicode.trim(@store), tag: Tag { size, price, offer } }
-}
-
-fn day_up_to(today: Date, typed: Date?) -> Date fails Problem {
-  day = typed else today
-  if day > today { fail Problem.future_day }
-
-  // A date field reads a year of "27" as the year 27.
-  if day.year < 1000 { fail Problem.ancient_day }
-
-  day
+  Note {
+    day: @day.as_day_up_to(today),
+    store: unicode.trim(@store),
+    tag: Tag { size, price, offer },
+  }
 }
 
 pub fn NoteDraft.finish(self, today: Date) -> Note fails Problem {
@@ -108,7 +77,7 @@ pub fn NoteDraft.of(note: Note) -> NoteDraft {
   tag = note.tag
   plain = NoteDraft {
     store: note.store,
-    day: note.day,
+    day: DateDraft { date: note.day },
     amount: tag.size.typed_amount(),
     unit: tag.size.unit,
     price: tag.price,
@@ -126,14 +95,16 @@ pub data LotDraft {
   packs: TypedStock? = none,
   amount: TypedAmount? = none,
   unit: Unit = :ounce,
-  day: Date? = none,
-  is_day_unreadable: Bool = false,
-  use_by: Date? = none,
+  day: DateDraft = DateDraft {},
+  use_by: DateDraft = DateDraft {},
 }
 
 pub fn LotDraft.finish(self, today: Date) -> NewLot fails Problem {
   count = pantry.pack_count(@packs else fail Problem.no_packs) else fail Problem.no_packs
   size = Quantity.typed(@amount, @unit) else fail Problem.no_size
-  if @is_day_unreadable { fail Problem.half_a_day }
-  NewLot { packs: Packs { count, size }, bought: day_up_to(today, @day), use_by: @use_by }
+  NewLot {
+    packs: Packs { count, size },
+    bought: @day.as_day_up_to(today),
+    use_by: @use_by.as_use_by(),
+  }
 }
