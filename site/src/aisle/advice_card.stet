@@ -5,12 +5,13 @@ import ../rules/advice { Advice, Situation, Stock }
 import ../rules/draft { Problem }
 import ../rules/item { Habit, Item }
 import ../rules/ledger { Ledger }
+import ../rules/pantry { Packs }
 import ../rules/quantity { Measure }
 import ../rules/supply { Supply }
 import ../state/calendar
-import ./entries { PantryFields }
 import ./purchase_form { PurchaseForm }
 import ./receipt { Receipt }
+import ./tag_on_show { EntryFields }
 
 fn is_past(ledger: Ledger) -> Bool { ledger.latest().note.day < calendar.today }
 
@@ -18,13 +19,15 @@ fn is_past(ledger: Ledger) -> Bool { ledger.latest().note.day < calendar.today }
 // read.
 fn situation_for(item: Item, ledger: Ledger) -> Situation? {
   note = ledger.latest().note
-  at_home: Stock? = if (entries.recount() catch _ { return none }) is some(typed) {
-    typed.first().map(packs => Stock.typed(packs))
-  } else if Supply.of(item, note.day) is some(stock) {
-    :known(usable) = stock.outlook else return none
-    Stock.in_pantry(usable)
-  } else {
-    none
+  at_home: Stock? = match tag_on_show.entries.at_home() {
+    :unreadable => return none
+    :zero | :trace(_) => none
+    :packs(packs) => Stock.typed(packs)
+    :blank => match Supply.of(item, note.day)?.outlook {
+      none => none
+      some(:known(usable)) => Stock.in_pantry(usable)
+      some(:unknown(_)) => return none
+    }
   }
 
   Situation {
@@ -34,7 +37,7 @@ fn situation_for(item: Item, ledger: Ledger) -> Situation? {
     habit: try item.habit,
     next_sale: ledger.rhythm()?.next,
     at_home,
-    use_by: entries.use_by() catch _ { return none },
+    use_by: tag_on_show.entries.use_by.as_use_by() catch _ { return none },
   }
 }
 
@@ -72,7 +75,7 @@ pub view AdviceCard(judged: (Item, Ledger)?) {
 
   <section class="card stack advice" aria-label="How many to buy">
     if judged is some((item, ledger)) { <Count item={item} ledger={ledger}/> }
-    <PantryFields on_tag={@on_tag}/>
+    <EntryFields on_tag={@on_tag}/>
     if judged is some((item, ledger)) {
       if can_buy(item, ledger) {
         <PurchaseForm advised={situation_for(item, ledger)?.advise()?.count}/>
@@ -88,7 +91,7 @@ pub view AdviceCard(judged: (Item, Ledger)?) {
 
 view Count(item: Item, ledger: Ledger) {
   <h2>{headline(item, ledger)}</h2>
-  if can_buy(item, ledger) and not entries.is_overridden {
+  if can_buy(item, ledger) and tag_on_show.entries.at_home() is :blank {
     <InPantry stock={Supply.of(item, calendar.today)}/>
   }
   if is_past(ledger) {
@@ -108,7 +111,7 @@ view Count(item: Item, ledger: Ledger) {
       <Obstacles habit={habit} sold_by={ledger.unit.measure}/>
     }
   }
-  if can_buy(item, ledger) and entries.use_by_problem() is some(problem) {
+  if can_buy(item, ledger) and tag_on_show.entries.use_by.use_by_problem() is some(problem) {
     <p class="why">{problem.message}</p>
   }
 }
@@ -135,15 +138,13 @@ view Obstacles(habit: Habit, sold_by: Measure) {
       "{habit.amount.measure().name}, so there's no telling how long it would last."
     </p>
   }
-  if entries.packs_at_home != 0.0 {
-    if entries.packs_at_home is none or entries.size_at_home is none {
-      <p class="why">{Problem.half_a_recount.message}</p>
-    } else if entries.size_at_home is some(size) and size.measure() != sold_by {
-      <p class="why">
-        "This package is sold by {sold_by.name}, and you gave your packs at home by "
-        "{size.measure().name}, so they can't be added up."
-      </p>
-    }
+  match tag_on_show.entries.at_home() {
+    :unreadable | :trace(none) => <p class="why">{Problem.half_a_recount.message}</p>
+    :packs(Packs { size, .. }) | :trace(some(size)) if size.measure() != sold_by => <p class="why">
+      "This package is sold by {sold_by.name}, and you gave your packs at home by "
+      "{size.measure().name}, so they can't be added up."
+    </p>
+    else => {}
   }
 }
 

@@ -9,9 +9,11 @@ import ./advice_card { AdviceCard }
 import ./price_form { PriceForm }
 import ./rank_card { RankCard }
 import ./shelf_tag { ShelfTag }
+import ./tag_on_show
 
 view AisleScreen() at "/" in Frame {
-  live judged = price_form.shown.map(((item, note)) => (item, Ledger.ending_with(note, item.notes)))
+  live judged =
+    tag_on_show.shown.map(((item, note)) => (item, Ledger.ending_with(note, item.notes)))
 
   <title>"Price Book"</title>
   <h1>"Is it a good price?"</h1>
@@ -25,7 +27,7 @@ view AisleScreen() at "/" in Frame {
           name={item.name}
           entry={ledger.latest()}
           unit={ledger.unit}
-          is_saved={price_form.is_saved}
+          is_saved={tag_on_show.is_saved}
         />
         if ledger.latest().shrink is some(shrink) { <ShrinkNotice shrink={shrink}/> }
       } else {

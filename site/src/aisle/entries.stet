@@ -1,117 +1,72 @@
-// What she types beside one shelf tag. It's kept outside any view, so that it outlasts a correction
-// of the tag and a look at another screen.
+// What she types beside one shelf tag: her packs at home, its use-by date and how many she bought.
 import editing { Draft }
-import time { Date }
-import ../parts/date_fields { LiveUseByField }
-import ../parts/inputs { QuantityField }
 import ../rules/date_draft { DateDraft }
 import ../rules/draft { Problem }
-import ../rules/pantry { Packs, TypedStock }
+import ../rules/pantry { Packs, TypedStock, pack_count }
 import ../rules/quantity { Quantity, TypedAmount, Unit }
-import ../rules/stocking { Bought, Purchase }
-import ../state/calendar
+import ../rules/stocking { Bought, Purchase, Recount }
 
-data TypedSize { amount: TypedAmount?, unit: Unit }
+pub data TypedSize { amount: TypedAmount?, unit: Unit }
 
-fn TypedSize.quantity(self) -> Quantity? { Quantity.typed(@amount, @unit) }
-
-// A Draft can tell a blank field from a mistyped one, so a slip in the number doesn't lose the
-// size.
-data Entries {
+// Entries with a new `id` get new fields. Nothing else empties a date that's half typed, or keeps
+// the second half of a double press off the next Record.
+pub data Entries {
+  id: Int = 0,
+  // A Draft can tell a blank field from a mistyped one, so a slip in the number doesn't lose the
+  // size.
   packs: Draft<TypedStock?> = Draft<TypedStock?>.blank(),
   size: TypedSize? = none,
   use_by: DateDraft = DateDraft {},
   bought: Draft<Bought?>? = none,  // It's none until she types her own number.
 }
 
-var typed = Entries {}
-pub var tags_started = 0
-
-// Any number, even 0, overrides the pantry.
-pub live is_overridden = not @typed.packs.text().is_blank()
-pub live packs_at_home: TypedStock? = if @is_overridden { @typed.packs.value() } else { 0.0 }
-
-pub live size_at_home = @typed.size?.quantity()
-
-pub fn start_tag() {
-  @typed = Entries {}
-  @tags_started += 1
-}
+pub fn Entries.for_new_tag(self) -> Entries { Entries { id: @id + 1 } }
 
 // A purchase or a new day puts the numbers out of date, but not what's printed on the package.
-pub fn keep_only_use_by() { @typed = Entries { use_by: @typed.use_by } }
+pub fn Entries.after_purchase(self) -> Entries { Entries { id: @id + 1, use_by: @use_by } }
 
-task forget_overnight {
-  restart on calendar.today
+pub fn Entries.on_new_day(self) -> Entries { Entries { id: @id, use_by: @use_by } }
 
-  keep_only_use_by()
-}
+// What her packs at home come to. Anything but a blank overrides the pantry.
+pub type TypedPacks =
+  | blank
+  | unreadable
+  | zero
+  | trace(size: Quantity?)  // The number is over 0, but rounds to no packs.
+  | packs(Packs)
 
-// Returns the packs that she has typed, which are an empty list for 0, and none for a blank.
-pub fn recount() -> List<Packs>? fails Problem {
-  if not @is_overridden { return none }
-  count = pantry.pack_count(@packs_at_home else fail Problem.half_a_recount) else return some([])
-  some([Packs { count, size: @size_at_home else fail Problem.half_a_recount }])
-}
-
-pub fn use_by() -> Date? fails Problem { @typed.use_by.as_use_by() }
-
-pub fn use_by_problem() -> Problem? {
-  _ = use_by() catch found { return found }
-  none
-}
-
-// A number of her own that can't be read doesn't fall back on the advice.
-pub fn count_bought(advised: Bought?) -> Bought fails Problem {
-  count = if @typed.bought is some(own) { own.value() } else { advised }
-  count else fail Problem.no_count
-}
-
-pub fn purchase_of(count: Bought, size: Quantity) -> Purchase fails Problem {
-  Purchase { count, size, use_by: use_by(), recount: recount() }
+pub fn Entries.at_home(self) -> TypedPacks {
+  if @packs.text().is_blank() { return :blank }
+  number = @packs.value() else return :unreadable
+  if number == 0.0 { return :zero }
+  size = if @size is some(typed) { Quantity.typed(typed.amount, typed.unit) } else { none }
+  count = pack_count(number) else return :trace(size)
+  :packs(Packs { count, size: size else return :unreadable })
 }
 
 // The size comes and goes with the number, and only takes the tag's when it first comes.
-fn follow_number(on_tag: Quantity) {
-  if not @is_overridden {
-    @typed.size = none
-  } else if @typed.size is none {
-    @typed.size = TypedSize { amount: on_tag.typed_amount(), unit: on_tag.unit }
+pub fn Entries.follow_number(edit self, on_tag: Quantity) {
+  if @at_home() is :blank {
+    @size = none
+  } else if @size is none {
+    @size = TypedSize { amount: on_tag.typed_amount(), unit: on_tag.unit }
   }
 }
 
-// Only its own field can hold a date that's half typed. So the fields are hidden, and not taken
-// away, while there's no `on_tag` to buy, and each new tag gets new ones.
-pub view PantryFields(on_tag: Quantity?) {
-  <div class="pair" hidden={on_tag is none} key={@tags_started}>
-    <label>
-      "Packs at home"
-      <input
-        inputmode="decimal"
-        placeholder="From pantry"
-        value={edit @typed.packs}
-        on.input={follow_number(on_tag else return)}
-      />
-    </label>
-    if @typed.size is some(size) {
-      <QuantityField label="Size of each" amount={edit size.amount} unit={edit size.unit}/>
-    }
-    <LiveUseByField class="use-by" typed={edit @typed.use_by}/>
-  </div>
+// A number of her own that can't be read doesn't fall back on the advice.
+pub fn Entries.count_bought(self, advised: Bought?) -> Bought fails Problem {
+  count = if @bought is some(own) { own.value() } else { advised }
+  count else fail Problem.no_count
 }
 
-pub view CountField(advised: Bought?) {
-  live wanted = @typed.bought else Draft.of(advised)
-  var shown = @wanted
-
-  task follow {
-    restart on @wanted
-
-    @shown = @wanted
+pub fn Entries.purchase_of(self, count: Bought, size: Quantity) -> Purchase fails Problem {
+  use_by = @use_by.as_use_by()
+  recount: Recount? = match @at_home() {
+    :blank => none
+    :unreadable => fail Problem.half_a_recount
+    :zero | :trace(_) => Recount.none_left
+    :packs(packs) => Recount.packs(packs)
   }
 
-  <label>
-    "I bought"
-    <input inputmode="numeric" value={edit @shown} on.input={@typed.bought = @shown}/>
-  </label>
+  Purchase { count, size, use_by, recount }
 }

@@ -1,5 +1,6 @@
 import test_tabs { css, open_tab, wait }
 import ../rules/examples { seen }
+import ../rules/item { Item }
 import ../steps { copy_tag, open_with, saved_items }
 
 with test_tabs

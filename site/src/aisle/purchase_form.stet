@@ -1,34 +1,10 @@
 // Where she says how many she bought, which saves the price and puts them in the pantry.
-import ../rules/draft { Problem }
 import ../rules/stocking { Bought }
-import ../state/calendar
-import ../state/pantry_changes
-import ./entries { CountField }
-import ./price_form
-
-var purchases = 0
+import ./tag_on_show { BoughtField }
 
 // The form is replaced after each purchase, so a double press can't record the next advised count.
 pub view PurchaseForm(advised: Int?) {
-  <CountForm key={(@purchases, entries.tags_started)} advised={Bought.of(advised else 0)}/>
-}
-
-// Returns false if the browser couldn't store it.
-fn record(advised: Bought?) -> Bool fails Problem {
-  count = entries.count_bought(advised)
-  (name, note) = price_form.finish_shown()
-  purchase = entries.purchase_of(count, note.tag.size)
-  message = if purchase.use_by is some(last_day) and last_day <= calendar.today {
-    "Its use-by date has come, so it isn't counted in your pantry."
-  } else {
-    "{count.with_noun("pack", "packs")} of {name} added to your pantry"
-  }
-
-  if not pantry_changes.buy(name, note, purchase, message) { return false }
-  price_form.show_saved(name, note)
-  entries.keep_only_use_by()
-  @purchases += 1
-  true
+  <CountForm key={tag_on_show.entries.id} advised={Bought.of(advised else 0)}/>
 }
 
 view CountForm(advised: Bought?) {
@@ -36,13 +12,13 @@ view CountForm(advised: Bought?) {
 
   // She's no longer asked for a year that she has since given.
   task drop_refusal {
-    restart on entries.use_by_problem()
+    restart on tag_on_show.entries.use_by.use_by_problem()
 
     @refusal = none
   }
 
   fn submit() {
-    is_stored = record(advised) catch found {
+    is_stored = tag_on_show.record(advised) catch found {
       @refusal = found.message
       return
     }
@@ -52,7 +28,7 @@ view CountForm(advised: Bought?) {
 
   <form aria-label="Record a purchase" on.submit={submit()}>
     <div class="pair">
-      <CountField advised={advised}/>
+      <BoughtField advised={advised}/>
       <button>"Record"</button>
     </div>
     if @refusal is some(message) { <p class="alert danger" role="alert">{message}</p> }

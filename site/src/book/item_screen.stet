@@ -2,7 +2,7 @@
 import locale
 import router
 import widgets/tabs
-import ../aisle/price_form
+import ../aisle/tag_on_show
 import ../frame { Frame }
 import ../parts/chart { Chart, Mark, Point, Series }
 import ../parts/habit_editor { HabitEditor }
@@ -27,7 +27,7 @@ view ItemScreen(id: Int) at "/book/{id}" in Frame {
         <button
           class="primary"
           on.click={
-            price_form.begin(item.name)
+            tag_on_show.begin(item.name)
             router.push("/")
           }
         >

@@ -2,7 +2,7 @@
 import icons { Icon }
 import locale
 import router
-import ../aisle/price_form
+import ../aisle/tag_on_show
 import ../frame { Frame }
 import ../parts/picture { Picture }
 import ../parts/words
@@ -84,7 +84,7 @@ view ErrandRow(errand: Errand) {
     <button
       class="plain errand"
       on.click={
-        price_form.begin_at(errand.name, note.store, note.tag.size.unit)
+        tag_on_show.begin_at(errand.name, note.store, note.tag.size.unit)
         router.push("/")
       }
     >

@@ -43,6 +43,11 @@ pub fn DateDraft.as_use_by(self) -> Date? fails Problem {
   }
 }
 
+pub fn DateDraft.use_by_problem(self) -> Problem? {
+  _ = @as_use_by() catch found { return found }
+  none
+}
+
 // Returns the day of a tag or a lot. No date stands for today, so a form that's left open overnight
 // keeps up.
 pub fn DateDraft.as_day_up_to(self, today: Date) -> Date fails Problem {

@@ -5,7 +5,7 @@ import ./examples { days_ago, usage }
 import ./item { Item }
 import ./pantry { PackCount, Packs }
 import ./quantity { Quantity, Thousandths }
-import ./stocking { NewLot, Purchase, Undo }
+import ./stocking { NewLot, Purchase, Recount, Undo }
 
 pub type Few = Int where 1 <= it <= 7
 pub type Days = Int where 1 <= it <= 24
@@ -158,8 +158,11 @@ pub fn take_step(edit item: Item, edit model: Model, step: Step) {
     }
     :buy(count, size, use_in, typed_halves, undo_after) => {
       (package, use_by) = (amount_of(size, false), use_in.map(days => model.day + days))
-      recount = typed_halves.map(halves => [halves].filter_map(one => Few.of(one)
-        .map(few => Packs { count: half_packs(few), size: package })))
+      recount = typed_halves.map(halves => match Few.of(halves) {
+        some(few) => Recount.packs(Packs { count: half_packs(few), size: package })
+        none => Recount.none_left
+      })
+
       purchase = Purchase {
         count,
         size: package,

@@ -49,18 +49,16 @@ pub fn correct_lot(edit item: Item, id: Int, count: PackCount, today: Date) {
 
 pub type Bought = Int where 1 <= it <= 9_999, "Enter a whole number from 1 to 9,999."
 
-// If she has typed her packs at home, even 0, `recount` is what replaces the item's lots.
-pub data Purchase {
-  count: Bought,
-  size: Quantity,
-  use_by: Date? = none,
-  recount: List<Packs>? = none,
-}
+// What she says is at home, in place of what the pantry has.
+pub type Recount = none_left | packs(Packs)
+
+// Any `recount` first replaces the item's lots.
+pub data Purchase { count: Bought, size: Quantity, use_by: Date? = none, recount: Recount? = none }
 
 fn buy(edit item: Item, purchase: Purchase, today: Date) {
   if purchase.recount is some(at_home) {
     item.pantry = Pantry { day: today }
-    for packs in at_home { add_lot(edit item, NewLot { packs, bought: today }, today) }
+    if at_home is :packs(packs) { add_lot(edit item, NewLot { packs, bought: today }, today) }
   }
 
   packs = Packs { count: Thousandths(purchase.count), size: purchase.size }
