@@ -1,51 +1,22 @@
 // How many to buy, why, and what they'll cost.
 import ../parts/habit_editor { HabitEditor }
 import ../parts/words
-import ../rules/advice { Advice, Situation, Stock }
-import ../rules/draft { Problem }
-import ../rules/item { Habit, Item }
-import ../rules/ledger { Ledger }
-import ../rules/pantry { Packs }
+import ../rules/advice { Advice, Situation }
 import ../rules/quantity { Measure }
 import ../rules/supply { Supply }
-import ../state/calendar
+import ./guidance { Answer, Guidance, Obstacle, Plan }
 import ./purchase_form { PurchaseForm }
 import ./receipt { Receipt }
 import ./tag_on_show { EntryFields }
 
-fn is_past(ledger: Ledger) -> Bool { ledger.latest().note.day < calendar.today }
-
-// Returns none until she has given her usage, what's at home is known, and any use-by date can be
-// read.
-fn situation_for(item: Item, ledger: Ledger) -> Situation? {
-  note = ledger.latest().note
-  at_home: Stock? = match tag_on_show.entries.at_home() {
-    :unreadable => return none
-    :zero | :trace(_) => none
-    :packs(packs) => Stock.typed(packs)
-    :blank => match Supply.of(item, note.day)?.outlook {
-      none => none
-      some(:known(usable)) => Stock.in_pantry(usable)
-      some(:unknown(_)) => return none
-    }
+pub fn headline(answer: Answer) -> Text {
+  match answer {
+    :past_price => "A past price"
+    :no_count(_) => "How many?"
+    :count(plan) if plan.advice.count > 0 => "Buy {plan.advice.count}"
+    :count(plan) if plan.advice.reason is :would_spoil | :crowds_out => "Skip it"
+    :count(_) => "None needed"
   }
-
-  Situation {
-    day: note.day,
-    tag: note.tag,
-    verdict: ledger.rank.verdict(),
-    habit: try item.habit,
-    next_sale: ledger.rhythm()?.next,
-    at_home,
-    use_by: tag_on_show.entries.use_by.as_use_by() catch _ { return none },
-  }
-}
-
-pub fn headline(item: Item, ledger: Ledger) -> Text {
-  if is_past(ledger) { return "A past price" }
-  given = situation_for(item, ledger)?.advise() else return "How many?"
-  if given.count > 0 { return "Buy {given.count}" }
-  if given.reason is :would_spoil | :crowds_out { "Skip it" } else { "None needed" }
 }
 
 fn explain(given: Advice) -> Text {
@@ -63,57 +34,62 @@ fn explain(given: Advice) -> Text {
   }
 }
 
-fn can_buy(item: Item, ledger: Ledger) -> Bool { not is_past(ledger) and not item.name.is_empty() }
-
-// `judged` is none while the tag can't be read.
-pub view AdviceCard(judged: (Item, Ledger)?) {
-  live on_tag = if judged is some((item, ledger)) and can_buy(item, ledger) {
-    ledger.latest().note.tag.size
-  } else {
-    none
+// Returns none for those that the pantry's line or the foot of the card already tells her of.
+fn describe(obstacle: Obstacle, sold_by: Measure) -> Text? {
+  match obstacle {
+    :unnamed | :no_usage | :unknown_supply => none
+    :usage_by(measure) => "This package is sold by {sold_by.name}, and you gave your usage by "
+      + "{measure.name}, so there's no telling how long it would last."
+    :packs_by(measure) => "This package is sold by {sold_by.name}, and you gave your packs at home "
+      + "by {measure.name}, so they can't be added up."
+    :unreadable(problem) => problem.message
   }
+}
+
+// `guidance` is none while the tag can't be read.
+pub view AdviceCard(guidance: Guidance?) {
+  live on_tag = if guidance is some(given) and given.can_buy { given.package } else { none }
 
   <section class="card stack advice" aria-label="How many to buy">
-    if judged is some((item, ledger)) { <Count item={item} ledger={ledger}/> }
+    if guidance is some(given) { <Count given={given}/> }
     <EntryFields on_tag={@on_tag}/>
-    if judged is some((item, ledger)) {
-      if can_buy(item, ledger) {
-        <PurchaseForm advised={situation_for(item, ledger)?.advise()?.count}/>
-      }
-      if item.name.is_empty() {
+    if guidance is some(given) {
+      if given.can_buy { <PurchaseForm advised={given.count()}/> }
+      if given.item.name.is_empty() {
         <p>"Name the item to find out."</p>
       } else {
-        <HabitEditor item={item} package={ledger.latest().note.tag.size}/>
+        <HabitEditor item={given.item} package={given.package}/>
       }
     }
   </section>
 }
 
-view Count(item: Item, ledger: Ledger) {
-  <h2>{headline(item, ledger)}</h2>
-  if can_buy(item, ledger) and tag_on_show.entries.at_home() is :blank {
-    <InPantry stock={Supply.of(item, calendar.today)}/>
-  }
-  if is_past(ledger) {
-    <p>"How many to buy is only worked out for a price that's dated today."</p>
-  } else if item.habit is some(habit) {
-    if situation_for(item, ledger) is some(situation) and situation.advise() is some(given) {
-      <p class="why">
-        "{words.outlook(ledger.rhythm(), situation.day)} "
-        if situation.days_to_sale() is none { "For now, plan on a week. " }
-        if situation.is_plan_shortened() { "The price is high, so plan on a week. " }
-        {explain(given)}
-        if given.spoils_at_home { " Some of what's at home will spoil before you can use it." }
-      </p>
-      <DayBars situation={situation} given={given}/>
-      if given.count > 0 { <Receipt tag={situation.tag} count={given.count}/> }
-    } else {
-      <Obstacles habit={habit} sold_by={ledger.unit.measure}/>
+view Count(given: Guidance) {
+  <h2>{headline(given.answer)}</h2>
+  if given.can_buy and given.uses_pantry { <InPantry stock={given.supply}/> }
+  match given.answer {
+    :past_price => <p>"How many to buy is only worked out for a price that's dated today."</p>
+    :no_count(obstacles) => {
+      for reason in obstacles.filter_map(one => describe(one, given.package.measure())) {
+        <p class="why">{reason}</p>
+      }
     }
+    :count(plan) => <Reasons plan={plan}/>
   }
-  if can_buy(item, ledger) and tag_on_show.entries.use_by.use_by_problem() is some(problem) {
-    <p class="why">{problem.message}</p>
-  }
+}
+
+view Reasons(plan: Plan) {
+  (situation, given) = (plan.situation, plan.advice)
+
+  <p class="why">
+    "{words.outlook(plan.rhythm, situation.day)} "
+    if situation.days_to_sale() is none { "For now, plan on a week. " }
+    if situation.is_plan_shortened() { "The price is high, so plan on a week. " }
+    {explain(given)}
+    if given.spoils_at_home { " Some of what's at home will spoil before you can use it." }
+  </p>
+  <DayBars situation={situation} given={given}/>
+  if given.count > 0 { <Receipt tag={situation.tag} count={given.count}/> }
 }
 
 view InPantry(stock: Supply?) {
@@ -128,24 +104,6 @@ view InPantry(stock: Supply?) {
       "Your pantry has none."
     }
   </p>
-}
-
-// Says why there's no count.
-view Obstacles(habit: Habit, sold_by: Measure) {
-  if habit.amount.measure() != sold_by {
-    <p class="why">
-      "This package is sold by {sold_by.name}, and you gave your usage by "
-      "{habit.amount.measure().name}, so there's no telling how long it would last."
-    </p>
-  }
-  match tag_on_show.entries.at_home() {
-    :unreadable | :trace(none) => <p class="why">{Problem.half_a_recount.message}</p>
-    :packs(Packs { size, .. }) | :trace(some(size)) if size.measure() != sold_by => <p class="why">
-      "This package is sold by {sold_by.name}, and you gave your packs at home by "
-      "{size.measure().name}, so they can't be added up."
-    </p>
-    else => {}
-  }
 }
 
 view DayBars(situation: Situation, given: Advice) {

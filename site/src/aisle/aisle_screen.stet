@@ -3,26 +3,26 @@ import icons { Icon }
 import ../frame { Frame }
 import ../parts/shrink_notice { ShrinkNotice }
 import ../parts/words
-import ../rules/item { Item }
+import ../rules/item
 import ../rules/ledger { Ledger }
 import ./advice_card { AdviceCard }
+import ./guidance { JudgedTag }
 import ./price_form { PriceForm }
 import ./rank_card { RankCard }
 import ./shelf_tag { ShelfTag }
 import ./tag_on_show
 
 view AisleScreen() at "/" in Frame {
-  live judged =
-    tag_on_show.shown.map(((item, note)) => (item, Ledger.ending_with(note, item.notes)))
-
   <title>"Price Book"</title>
   <h1>"Is it a good price?"</h1>
   <div class="aisle">
     <PriceForm>
-      if @judged is some((item, ledger)) { <Gist item={item} ledger={ledger}/> }
+      if tag_on_show.judged is some(tag) and tag_on_show.guidance is some(given) {
+        <Gist ledger={tag.ledger} headline={advice_card.headline(given.answer)}/>
+      }
     </PriceForm>
     <div id="appraisal" class="stack">
-      if @judged is some((item, ledger)) {
+      if tag_on_show.judged is some(JudgedTag { item, ledger }) {
         <ShelfTag
           name={item.name}
           entry={ledger.latest()}
@@ -39,20 +39,20 @@ view AisleScreen() at "/" in Frame {
         </div>
       }
       // The advice card's fields have to outlast a retyped price.
-      <div class="cards" hidden={@judged is none}>
-        if @judged is some((item, ledger)) { <RankCard item={item} ledger={ledger}/> }
-        <AdviceCard judged={@judged}/>
+      <div class="cards" hidden={tag_on_show.judged is none}>
+        if tag_on_show.judged is some(tag) { <RankCard item={tag.item} ledger={tag.ledger}/> }
+        <AdviceCard guidance={tag_on_show.guidance}/>
       </div>
     </div>
   </div>
 }
 
 // On a phone the appraisal is below the form, so its gist shows where she's typing.
-view Gist(item: Item, ledger: Ledger) {
+view Gist(ledger: Ledger, headline: Str) {
   <button type="button" class="gist plain" on.click={Window.scroll_to("appraisal")}>
     <span>
       <strong>{words.unit_price(ledger.latest(), ledger.unit)}</strong>
-      " {words.verdict(ledger.rank.verdict())} · {advice_card.headline(item, ledger)}"
+      " {words.verdict(ledger.rank.verdict())} · {headline}"
       if ledger.latest().shrink is not none { " · It has shrunk" }
     </span>
     <Icon name={icons.arrow_down}/>

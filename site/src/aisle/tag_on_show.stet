@@ -5,7 +5,7 @@ import unicode
 import ../parts/note_fields { NoteFields }
 import ../rules/book { is_same_name }
 import ../rules/draft { NoteDraft, Problem }
-import ../rules/item { Item, Note }
+import ../rules/item { Note }
 import ../rules/quantity { Quantity, Unit }
 import ../rules/sample
 import ../rules/stocking { Bought }
@@ -14,6 +14,7 @@ import ../state/calendar
 import ../state/pantry_changes
 import ./entries { Entries }
 import ./entry_fields { CountField, PantryFields }
+import ./guidance { Guidance, JudgedTag }
 
 // These three are the form.
 pub var name = ""
@@ -29,8 +30,9 @@ pub var entries = Entries {}
 pub live is_saved = @saved is not none
 pub live problem = find_problem()
 
-// The item and the note to pass judgment on.
-pub live shown: (Item, Note)? = find_shown()
+// These are none while the tag can't be read.
+pub live judged = judge()
+pub live guidance = @judged.map(tag => Guidance.of(tag, @entries, calendar.today))
 
 // Every new tag starts here, and its callers are the rest of this section.
 fn start_tag() { (@saved, @entries) = (none, @entries.for_new_tag()) }
@@ -125,15 +127,15 @@ fn spelled() -> NoteDraft {
   NoteDraft { ..@typed, store: books.current.spell_store(@typed.store) }
 }
 
-fn find_shown() -> (Item, Note)? {
+fn judge() -> JudgedTag? {
   if @saved is some((saved_name, saved_note)) {
     saved_item = books.current.item_named(saved_name)
     found = books.current.find_again(saved_item, saved_note)
-    return if saved_item.notes.has(found) { (saved_item, found) } else { none }
+    return if saved_item.notes.has(found) { JudgedTag.of(saved_item, found) } else { none }
   }
 
   note = spelled().preview(calendar.today) catch _ { return none }
-  (books.current.item_named(@name), note)
+  JudgedTag.of(books.current.item_named(@name), note)
 }
 
 // A blank field is only pointed out once she has tried to save, but a wrong entry is at once.
@@ -160,7 +162,7 @@ fn finish() -> Note fails Problem {
 
 // Returns the item's name and the note that's on show, whether or not it has been saved.
 fn finish_shown() -> (Text, Note) fails Problem {
-  if @is_saved and @shown is some((item, note)) { return (item.name, note) }
+  if @is_saved and @judged is some(tag) { return (tag.item.name, tag.note()) }
   (unicode.trim(@name), finish())
 }
 

@@ -32,20 +32,20 @@ pub fn DateDraft.text(self) -> Text {
   }
 }
 
-pub fn DateDraft.as_use_by(self) -> Date? fails Problem {
-  // Only a blank passes for no date at all.
-  claim if succeeds { (result is none) == (@date is none and @slip is none) }
-
-  fail match @slip else return @date {
+pub fn DateDraft.use_by_problem(self) -> Problem? {
+  match try @slip {
     :unfinished => Problem.half_a_use_by
     :short_year(_) => Problem.short_use_by_year
     :long_year(_) => Problem.long_use_by_year
   }
 }
 
-pub fn DateDraft.use_by_problem(self) -> Problem? {
-  _ = @as_use_by() catch found { return found }
-  none
+pub fn DateDraft.as_use_by(self) -> Date? fails Problem {
+  // Only a blank passes for no date at all.
+  claim if succeeds { (result is none) == (@date is none and @slip is none) }
+
+  if @use_by_problem() is some(problem) { fail problem }
+  @date
 }
 
 // Returns the day of a tag or a lot. No date stands for today, so a form that's left open overnight
