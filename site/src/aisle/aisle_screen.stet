@@ -3,7 +3,6 @@ import icons { Icon }
 import ../frame { Frame }
 import ../parts/shrink_notice { ShrinkNotice }
 import ../parts/words
-import ../rules/item
 import ../rules/ledger { Ledger }
 import ./advice_card { AdviceCard }
 import ./guidance { JudgedTag }

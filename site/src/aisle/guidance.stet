@@ -32,7 +32,8 @@ pub data Plan { situation: Situation, rhythm: Rhythm?, advice: Advice }
 
 pub type Answer = past_price | no_count(List<Obstacle>) | count(Plan)
 
-// `supply` is the pantry's today, and is only looked for if `uses_pantry`.
+// `supply` is what the pantry has today. It's none unless `uses_pantry`, which means that she has
+// typed no packs at home.
 pub data Guidance {
   item: Item,
   package: Quantity,

@@ -24,7 +24,7 @@ var has_tried_saving = false
 // A save empties the form, and leaves its item's name and its note here until the next tag starts.
 var saved: (Text, Note)? = none
 
-// They belong to the tag on show, whether or not it has been saved.
+// The entries belong to the tag on show, whether or not it has been saved.
 pub var entries = Entries {}
 
 pub live is_saved = @saved is not none
@@ -34,7 +34,7 @@ pub live problem = find_problem()
 pub live judged = judge()
 pub live guidance = @judged.map(tag => Guidance.of(tag, @entries, calendar.today))
 
-// Every new tag starts here, and its callers are the rest of this section.
+// Every new tag starts here. The ways to start one follow, down to `begin_with_book`.
 fn start_tag() { (@saved, @entries) = (none, @entries.for_new_tag()) }
 
 // Whatever she types in the form after a save is the next tag's.
