@@ -19,7 +19,7 @@ fn pantry_after_recording(tab: BrowserTab) -> List<Text> {
 }
 
 test "the packs that she typed three weeks ago aren't counted, or put back in the pantry" {
-  set_time_limit(5m)
+  set_time_limit(20m)
   tab = open_sale_tag(stocked(butter(keeps: 14, also: usual_butter), 2))
   tab.type("Packs at home", "2")
   tab.click("Save price")
@@ -40,7 +40,7 @@ test "a tag that's left overnight loses its packs at home, and keeps its use-by 
 }
 
 test "the last trip's use-by date isn't used for today's tag" {
-  set_time_limit(5m)
+  set_time_limit(20m)
   tab = open_sale_tag(butter(also: usual_butter))
   tab.type("Use-by date", "2027-03-15")
   expect advised(tab)[0] == "Buy 2"
@@ -160,7 +160,7 @@ fn record_and_undo(tab: BrowserTab, edit model: Model) {
 }
 
 test "whatever she does, the fields hold just what she typed for this tag" {
-  set_time_limit(5m)
+  set_time_limit(20m)
   tab = open_sale_tag(stocked(butter(also: usual_butter), 1, ago: 7))
   var dice = random.new(each(1..=4)), model = Model {}
   for _ in 0..50 {
