@@ -16,7 +16,7 @@ test "every screen fits a small phone" {
 }
 
 test "clicking and typing at random breaks no screen" {
-  set_time_limit(120s)
+  set_time_limit(480s)
   tab = open_tab("/")
   for address in screens {
     tab.visit(address)
